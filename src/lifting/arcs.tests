@@ -1,0 +1,141 @@
+import math { tau }
+import random
+import ./plane { Metres }
+import ./samples { at }
+
+fn short_way(mast: Point, jib: Radius, a: Point, b: Point) -> Arc { ways_round(mast, jib, a, b)[0] }
+
+test "the shorter way round comes first" {
+  (east, north) = (at(10, 0), at(0, 10))
+  quarter = Arc { mast: at(0, 0), jib: 30, from: east, to: north }
+  rest = Arc { ..quarter, from: north, to: east }
+  expect ways_round(at(0, 0), 30, east, north) == [quarter, rest]
+  expect ways_round(at(0, 0), 30, north, east) == [quarter, rest]
+}
+
+test "cranes whose circles overlap only clash when their jibs sweep the shared part" {
+  facing_east = short_way(at(0, 0), 30, at(5, -5), at(5, 5))
+  facing_west = short_way(at(50, 0), 30, at(45, -5), at(45, 5))
+  expect facing_east.overlaps(facing_west)
+  expect not facing_east.overlaps(short_way(at(50, 0), 30, at(55, -5), at(55, 5)))
+  expect facing_east.overlaps(ways_round(at(50, 0), 30, at(55, -5), at(55, 5))[1])
+}
+
+test "arcs that touch overlap, and a centimetre between them is enough" {
+  facing_east = short_way(at(0, 0), 30, at(5, -5), at(5, 5))
+  expect facing_east.overlaps(short_way(at(60, 0), 30, at(55, -5), at(55, 5)))
+  expect not facing_east.overlaps(short_way(at(60.01, 0), 30, at(55, -5), at(55, 5)))
+}
+
+test "a jib that stays still sweeps just the line that it's on" {
+  still = short_way(at(0, 0), 30, at(5, 0), at(20, 0))
+  expect still.overlaps(short_way(at(25, -20), 30, at(25, -10), at(25, -10)))
+  expect not still.overlaps(short_way(at(-5, -20), 30, at(-5, -10), at(-5, -10)))
+  expect not still.overlaps(short_way(at(0, 0.01), 30, at(5, 0.01), at(20, 0.01)))
+}
+
+test "opposite arcs of one crane overlap at its mast" {
+  north = short_way(at(0, 0), 30, at(1, 9), at(-1, 9))
+  expect north.overlaps(short_way(at(0, 0), 30, at(1, -9), at(-1, -9)))
+}
+
+test "the longest jibs work in the far corner of the plan" {
+  (mast, other_mast) = (at(10_000_000, -10_000_000), at(9_998_500, -10_000_000))
+  arc = short_way(mast, 1000, at(9_999_000, -10_000_000), at(10_000_000, -9_999_999.999))
+  expect arc.overlaps(
+    short_way(other_mast, 1000, at(9_998_501, -10_000_000), at(9_998_500, -9_999_000))
+  )
+  expect not arc.overlaps(
+    short_way(other_mast, 1000, at(9_998_499, -10_000_000), at(9_998_500, -9_999_000))
+  )
+}
+
+// The model works with angles and floats, and shares nothing with the code.
+type Sector { x: F64, y: F64, radius: F64, start: F64, sweep: F64 }
+
+fn turn(angle: F64) -> F64 { angle - (angle / tau).floor() * tau }
+
+fn bearing(mast: Point, point: Point) -> F64 { F64(point.y - mast.y).atan2(F64(point.x - mast.x)) }
+
+fn sector(arc: Arc) -> Sector {
+  start = bearing(arc.mast, arc.from)
+  sweep = turn(bearing(arc.mast, arc.to) - start)
+  Sector { x: F64(arc.mast.x), y: F64(arc.mast.y), radius: F64(arc.jib), start, sweep }
+}
+
+fn Sector.point(self, angle: F64, distance: F64) -> (F64, F64) {
+  (@x + distance * angle.cos(), @y + distance * angle.sin())
+}
+
+const model_step = 0.1  // metres
+
+// Points all round the edge, at most `model_step` apart.
+fn Sector.outline(self) -> List<(F64, F64)> {
+  var points = List<(F64, F64)>(), walked = 0.0
+  while walked < @radius * max(@sweep, 1.0) + model_step {
+    points.push(@point(@start + min(walked / @radius, @sweep), @radius))
+    if walked < @radius {
+      points.extend([@point(@start, walked), @point(@start + @sweep, walked)])
+    }
+
+    walked += model_step
+  }
+
+  points
+}
+
+// 0 for a point inside.
+fn Sector.distance_to(self, point: (F64, F64)) -> F64 {
+  (dx, dy) = (point.0 - @x, point.1 - @y)
+  if turn(dy.atan2(dx) - @start) <= @sweep { return max(dx.hypot(dy) - @radius, 0.0) }
+  min(@distance_to_side(@start, point), @distance_to_side(@start + @sweep, point))
+}
+
+fn Sector.distance_to_side(self, angle: F64, point: (F64, F64)) -> F64 {
+  along = (point.0 - @x) * angle.cos() + (point.1 - @y) * angle.sin()
+  (x, y) = @point(angle, along.clamp(0.0, @radius))
+  (point.0 - x).hypot(point.1 - y)
+}
+
+fn Sector.distance_to_nearest(self, points: [(F64, F64)]) -> F64 {
+  var nearest = F64.infinity()
+  for point in points { nearest = min(nearest, @distance_to(point)) }
+  nearest
+}
+
+// Up to `most` metres either way. Half are whole metres, so that things line up and touch.
+fn random_offset(edit rng: random.Rng, most: Int) -> Metres {
+  if rng.below(2) == 0 { return Metres(rng.below(2 * most + 1) - most) }
+  Metres.units(rng.below(2000 * most + 1) - 1000 * most)
+}
+
+fn random_point(edit rng: random.Rng, near: Point, most: Int) -> Point {
+  at(near.x + random_offset(edit rng, most), near.y + random_offset(edit rng, most))
+}
+
+fn random_arc(edit rng: random.Rng) -> Arc {
+  mast = random_point(edit rng, at(0, 0), 15)
+  loop {
+    (from, to) = (random_point(edit rng, mast, 3), random_point(edit rng, mast, 3))
+    if from != mast and to != mast {
+      return Arc { mast, jib: Metres(5 + rng.below(15)), from, to }
+    }
+  }
+}
+
+test "overlaps agree with a model that measures the distance between arcs" {
+  var rng = random.new(1), overlapping = 0
+  for _ in 0..3000 {
+    (a, b) = (random_arc(edit rng), random_arc(edit rng))
+    gap = min(
+      sector(a).distance_to_nearest(sector(b).outline()),
+      sector(b).distance_to_nearest(sector(a).outline()),
+    )
+
+    expect a.overlaps(b) == b.overlaps(a)
+    if a.overlaps(b) { overlapping += 1 }
+    expect if a.overlaps(b) { gap < model_step } else { gap > 0.0 }
+  }
+
+  expect 1000 < overlapping < 2000
+}

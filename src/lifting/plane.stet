@@ -1,0 +1,57 @@
+// Points and directions on the site plan, in whole millimetres. x runs east and y runs north.
+pub module
+
+import json { Json }
+
+pub type Metres = Decimal(3)
+
+// The range leaves room for national grid references.
+pub type Coordinate = Metres where -10_000_000 <= it <= 10_000_000
+
+// The length of a jib, or a distance along one. No crane comes near a kilometre.
+pub type Radius = Metres where 0 < it <= 1000
+
+pub data Point { x: Coordinate, y: Coordinate }
+
+pub Point is Json
+
+// A displacement in millimetres, or a direction.
+pub data Vector { x: Int, y: Int }
+
+// From the origin of the plan.
+pub fn Point.position(self) -> Vector { Vector { x: @x.units, y: @y.units } }
+
+pub fn Point.to(self, other: Point) -> Vector {
+  Vector { x: other.x.units - @x.units, y: other.y.units - @y.units }
+}
+
+pub fn dot(a: Vector, b: Vector) -> i128 { i128(a.x) * b.x + i128(a.y) * b.y }
+
+// Positive if b is less than half a turn anticlockwise of a, and 0 if they're in line.
+pub fn cross(a: Vector, b: Vector) -> i128 { i128(a.x) * b.y - i128(a.y) * b.x }
+
+pub fn Vector.plus(self, other: Vector) -> Vector { Vector { x: @x + other.x, y: @y + other.y } }
+
+pub fn Vector.is_zero(self) -> Bool { @x == 0 and @y == 0 }
+
+pub fn Vector.opposite(self) -> Vector { Vector { x: -@x, y: -@y } }
+
+// A quarter of a turn anticlockwise.
+pub fn Vector.left(self) -> Vector { Vector { x: -@y, y: @x } }
+
+pub fn Vector.length(self) -> F64 { F64(@x).hypot(F64(@y)) }
+
+pub fn Vector.is_within(self, distance: Metres) -> Bool {
+  dot(self, self) <= i128(distance.units) * distance.units
+}
+
+// About the same direction, with about that length. The zero vector stays as it is.
+pub fn Vector.scaled_to(self, length: Int) -> Vector {
+  if @is_zero() { return self }
+  factor = F64(length) / @length()
+  Vector { x: nearest(F64(@x) * factor), y: nearest(F64(@y) * factor) }
+}
+
+fn nearest(part: F64) -> Int {
+  part.round().to_int() else panic("a part of a vector is no longer than the vector")
+}
