@@ -36,6 +36,17 @@ pub fn Arc.overlaps(self, other: Arc) -> Bool {
   not @wedges().all(a => theirs.all(b => convex.are_apart(:wedge(a), :wedge(b))))
 }
 
+// Whether the jib passes over any part of a polygon, or touches its edge. An arc that meets no
+// edge is either all outside the polygon or all inside, and its mast tells which.
+pub fn Arc.sweeps_over(self, corners: [Point]) -> Bool {
+  edges = plane.edges(corners)
+  edges.any(((start, end)) => @meets_line(start, end)) or plane.encloses(edges, @mast)
+}
+
+fn Arc.meets_line(self, start: Point, end: Point) -> Bool {
+  not @wedges().all(wedge => convex.are_apart(:wedge(wedge), :segment(start, end)))
+}
+
 // Cuts the arc into convex pieces: whole quarter turns, and then what's left.
 fn Arc.wedges(self) -> List<Wedge> {
   last = @mast.to(@to)

@@ -1,7 +1,7 @@
 import math { tau }
 import random
 import ./plane { Metres }
-import ./samples { at }
+import ./samples { at, square }
 
 fn short_way(mast: Point, jib: Radius, a: Point, b: Point) -> Arc { ways_round(mast, jib, a, b)[0] }
 
@@ -138,4 +138,45 @@ test "overlaps agree with a model that measures the distance between arcs" {
   }
 
   expect 1000 < overlapping < 2000
+}
+
+test "an arc sweeps over an area that it crosses, contains or lies inside" {
+  arc = short_way(at(0, 0), 30, at(10, 0), at(0, 10))
+  expect arc.sweeps_over(square(20, 20, 50))
+  expect arc.sweeps_over(square(5, 5, 1))
+  expect arc.sweeps_over(square(-100, -100, 200))
+  expect arc.sweeps_over(square(-100, -100, 200).reversed())
+  expect arc.sweeps_over(square(30, 0, 5))
+  expect not arc.sweeps_over(square(30.01, 0, 5))
+  expect not arc.sweeps_over(square(-10, -10, 9))
+}
+
+test "a crane can work in the notch of an area that bends round it" {
+  bend = [at(-9, 40), at(-9, -9), at(40, -9), at(40, -1), at(-1, -1), at(-1, 40)]
+  expect not short_way(at(0, 0), 30, at(10, 0), at(0, 10)).sweeps_over(bend)
+  expect short_way(at(0, 0), 30, at(10, 0), at(-1, 10)).sweeps_over(bend)
+}
+
+test "an area may be as large as the plan" {
+  half = [at(-10_000_000, -10_000_000), at(10_000_000, -10_000_000), at(10_000_000, 10_000_000)]
+  expect short_way(at(0, 1400), 1000, at(0, 1000), at(900, 1400)).sweeps_over(half)
+  expect not short_way(at(0, 1415), 1000, at(0, 1000), at(900, 1415)).sweeps_over(half)
+}
+
+test "meeting a line agrees with a model that measures the distance to it" {
+  var rng = random.new(2), meeting = 0
+  for _ in 0..3000 {
+    arc = random_arc(edit rng)
+    (start, end) = (random_point(edit rng, at(0, 0), 20), random_point(edit rng, at(0, 0), 20))
+    points = List.filled_by(601, i => {
+      part = F64(i) / 600.0
+      (F64(start.x) + part * F64(end.x - start.x), F64(start.y) + part * F64(end.y - start.y))
+    })
+
+    gap = sector(arc).distance_to_nearest(points)
+    if arc.meets_line(start, end) { meeting += 1 }
+    expect if arc.meets_line(start, end) { gap < model_step } else { gap > 0.0 }
+  }
+
+  expect 1000 < meeting < 2000
 }

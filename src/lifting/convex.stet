@@ -7,7 +7,7 @@ import ./plane { Point, Radius, Vector, cross, dot }
 // A slice of a circle, of at most a quarter turn anticlockwise from `first` to `last`.
 internal data Wedge { centre: Point, radius: Radius, first: Vector, last: Vector }
 
-internal type Shape = wedge(Wedge)
+internal type Shape = wedge(Wedge) | segment(Point, Point)
 
 // Long enough that rounding a direction to whole numbers hardly turns it.
 const direction_length = 1_000_000_000
@@ -37,6 +37,7 @@ fn likely_directions(a: Shape, b: Shape) -> List<Vector> {
 fn Shape.corners(self) -> List<Vector> {
   match self {
     :wedge(wedge) => [wedge.centre.position(), wedge.tip(wedge.first), wedge.tip(wedge.last)]
+    :segment(start, end) => [start.position(), end.position()]
   }
 }
 
@@ -47,6 +48,7 @@ fn Wedge.tip(self, side: Vector) -> Vector {
 fn Shape.sides(self) -> List<Vector> {
   match self {
     :wedge(wedge) => [wedge.first, wedge.last]
+    :segment(start, end) => [start.to(end)]
   }
 }
 
@@ -54,6 +56,7 @@ fn Shape.sides(self) -> List<Vector> {
 fn Shape.extent(self, direction: Vector) -> i128 {
   match self {
     :wedge(wedge) => dot(direction, wedge.centre.position()) + wedge.extent_from_centre(direction)
+    :segment(start, end) => max(dot(direction, start.position()), dot(direction, end.position()))
   }
 }
 

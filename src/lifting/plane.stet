@@ -55,3 +55,21 @@ pub fn Vector.scaled_to(self, length: Int) -> Vector {
 fn nearest(part: F64) -> Int {
   part.round().to_int() else panic("a part of a vector is no longer than the vector")
 }
+
+// Joins each corner of a polygon to the next, and the last to the first.
+pub fn edges(corners: [Point]) -> List<(Point, Point)> {
+  List.filled_by(corners.size, i => (corners[i], corners[(i + 1) % corners.size]))
+}
+
+// Whether the edges wind round a point that isn't on any of them. Counting turns, and not just
+// crossings, keeps the middle of an outline that crosses itself inside.
+pub fn encloses(edges: [(Point, Point)], point: Point) -> Bool {
+  var turns = 0
+  for (start, end) in edges {
+    side = cross(start.to(end), start.to(point))
+    if start.y <= point.y < end.y and side > 0 { turns += 1 }
+    if end.y <= point.y < start.y and side < 0 { turns -= 1 }
+  }
+
+  turns != 0
+}
