@@ -1,0 +1,41 @@
+// Times as the clock on the site shows them, to the minute.
+pub module
+
+// Minutes since midnight. 1440 is the midnight that ends the day.
+pub type Minute = Int where 0 <= it <= 1440
+
+// It includes its start and not its end, so one span can begin as another finishes.
+pub data Span { start: Minute, end: Minute } where start < end
+
+pub fn Span.minutes(self) -> Int { @end - @start }
+
+pub fn Span.meets(self, other: Span) -> Bool { @start < other.end and other.start < @end }
+
+pub fn Span.includes(self, other: Span) -> Bool { @start <= other.start and other.end <= @end }
+
+pub Span is Shown {
+  fn text(self) -> Text { "{clock_text(@start)}-{clock_text(@end)}" }
+}
+
+pub Span is FromText {
+  misfit = "must be a start and a later end, as in 07:00-18:00"
+
+  fn read(text: Str) -> Span? {
+    (from, to) = text.cut('-')
+    start = try read_clock(from.trim())
+    end = try read_clock((try to).trim())
+    if start < end { Span { start, end } } else { none }
+  }
+}
+
+fn clock_text(minute: Minute) -> Text { "{(minute / 60).zero_pad(2)}:{(minute % 60).zero_pad(2)}" }
+
+fn read_clock(text: Str) -> Minute? {
+  (hour_text, some(minute_text)) = text.cut(':') else return none
+  if hour_text.size > 2 or minute_text.size != 2 { return none }
+  hour = try hour_text.parse_digits(10)
+  minute = try minute_text.parse_digits(10)
+  if hour <= 24 and minute < 60 { Minute.of(hour * 60 + minute) } else { none }
+}
+
+pub type Weekday = monday | tuesday | wednesday | thursday | friday | saturday | sunday
