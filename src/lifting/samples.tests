@@ -1,7 +1,7 @@
 // Values that the tests share.
 import ./plane { Metres, Point }
 import ./sites { ChartRow, Crane, Site }
-import ./times { Span }
+import ./times { Date, Span }
 
 pub fn at(x: Metres, y: Metres) -> Point { Point { x, y } }
 
@@ -10,6 +10,8 @@ pub fn square(x: Metres, y: Metres, side: Metres) -> List<Point> {
 }
 
 pub fn hours(text: Str) -> Span { Span.read(text) else panic("the test's span is valid") }
+
+pub fn date(text: Str) -> Date { Date.read(text) else panic("the test's date is valid") }
 
 // TC1 and TC2 share the space between them, and TC3 is far from both.
 pub fn three_cranes() -> Site {

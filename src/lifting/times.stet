@@ -1,6 +1,8 @@
 // Times as the clock on the site shows them, to the minute.
 pub module
 
+import time
+
 // Minutes since midnight. 1440 is the midnight that ends the day.
 pub type Minute = Int where 0 <= it <= 1440
 
@@ -39,3 +41,25 @@ fn read_clock(text: Str) -> Minute? {
 }
 
 pub type Weekday = monday | tuesday | wednesday | thursday | friday | saturday | sunday
+
+// Days since 1970 began.
+pub data Date { number: time.DayNumber }
+
+pub fn Date.weekday(self) -> Weekday { Weekday.all[(@number + 3).floor_mod(7)] }
+
+pub Date is Shown {
+  fn text(self) -> Text { "{time.Date.from_day_number(@number)}" }
+}
+
+pub Date is FromText {
+  misfit = "must be a date, as in 2027-01-31"
+
+  fn read(text: Str) -> Date? { Date { number: (try time.Date.parse(text)).day_number() } }
+}
+
+// The first minute that hasn't begun yet.
+pub data Now { date: Date, minute: Minute }
+
+pub fn Now.is_after(self, date: Date, minute: Int) -> Bool {
+  date.number < @date.number or (date == @date and minute < @minute)
+}

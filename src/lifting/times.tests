@@ -17,3 +17,9 @@ test "a span needs two real times, in order" {
 }
 
 test "a span reads back as it's written" (span: Span) { expect Span.read("{span}") == span }
+
+expect Date.read("2027-01-07")?.weekday() == :thursday
+expect Date.read("1969-12-28")?.weekday() == :sunday
+expect Date.read("2027-02-29") is none
+
+test "a date reads back as it's written" (date: Date) { expect Date.read("{date}") == date }

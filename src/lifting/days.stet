@@ -1,0 +1,93 @@
+// One day's bookings, which never clash.
+pub module
+
+import json { Json }
+import ./routes { Lift, Route }
+import ./times { Minute, Span }
+
+// Stays the same through every version of a request.
+pub type LiftId = Int where it >= 1
+
+pub data Booking { id: LiftId, lift: Lift, span: Span, route: Route }
+
+pub type Day { pub readonly bookings: List<Booking> = [] }
+  claim every j in 0..@bookings.size {
+    every i in 0..j { not clash(@bookings[i], @bookings[j]) }
+  }
+
+// A saved day is booked again as it's read, in case someone has edited the file.
+pub Day is StandIn {
+  rejection = "has bookings that clash"
+
+  fn stand_in(self) -> List<Booking> { @bookings }
+
+  fn from_stand_in(take bookings: List<Booking>) -> Day? {
+    var day = Day {}
+    for booking in take bookings {
+      if day.bookings.any(other => clash(other, booking)) { return none }
+      day.add(booking)
+    }
+
+    day
+  }
+}
+
+pub Booking is Json
+
+pub fn Day.new() -> Day { Day {} }
+
+// A crane that has been moved in the site file still does one lift at a time.
+fn share_space(a: Route, b: Route) -> Bool { a.crane == b.crane or a.arc.overlaps(b.arc) }
+
+fn clash(a: Booking, b: Booking) -> Bool { a.span.meets(b.span) and share_space(a.route, b.route) }
+
+// Whether a lift could use this route for that long, from that minute.
+pub spec fn is_free(day: Day, route: Route, start: Int, minutes: Int) -> Bool {
+  every booking in day.bookings {
+    booking.span.end <= start
+      or start + minutes <= booking.span.start
+      or not share_space(booking.route, route)
+  }
+}
+
+// The earliest free span of that length inside `window`.
+internal fn Day.earliest(self, route: Route, window: Span, minutes: Int) -> Span? {
+  require minutes >= 1
+  claim if result is some(span) {
+    window.includes(span)
+      and span.minutes() == minutes
+      and is_free(self, route, span.start, minutes)
+  }
+
+  claim every start in window.start..window.end - minutes + 1 {
+    if is_free(self, route, start, minutes) { result is some(span) and span.start <= start }
+  }
+
+  var start: Minute = window.start
+  while minutes <= window.end - start {
+    invariant window.start <= start
+    invariant every earlier in window.start..start { not is_free(self, route, earlier, minutes) }
+
+    span = Span { start, end: start + minutes }
+    in_the_way = @bookings.first_where(
+      booking => booking.span.meets(span) and share_space(booking.route, route)
+    ) else return span
+    start = in_the_way.span.end
+  }
+
+  none
+}
+
+internal fn Day.add(edit self, take booking: Booking) {
+  proved require is_free(self, booking.route, booking.span.start, booking.span.minutes())
+  claim @bookings == old @bookings + [old booking]
+
+  @bookings.push(booking)
+}
+
+internal fn Day.remove(edit self, index: Size) -> Booking {
+  require index < @bookings.size
+  claim result == (old @bookings)[index] and @bookings == (old @bookings).without(index)
+
+  @bookings.remove(index)
+}
