@@ -45,6 +45,8 @@ pub type Weekday = monday | tuesday | wednesday | thursday | friday | saturday |
 // Days since 1970 began.
 pub data Date { number: time.DayNumber }
 
+pub const last_day = 2_932_896  // 9999-12-31
+
 pub fn Date.weekday(self) -> Weekday { Weekday.all[(@number + 3).floor_mod(7)] }
 
 pub Date is Shown {

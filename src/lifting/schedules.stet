@@ -1,0 +1,227 @@
+// Books a lift into the earliest slot of its window, or says why not and what would work.
+pub module
+
+import json { Json }
+import ./days { Booking, Day, LiftId }
+import ./routes { Lift, Obstacle, Route }
+import ./sites { Minutes, Name, Site }
+import ./times { Date, Now, Span }
+
+pub type Schedule { pub readonly days: Map<Date, Day> = Map() }
+
+pub Schedule is Json
+
+pub fn Schedule.new() -> Schedule { Schedule {} }
+
+pub fn Schedule.on(self, date: Date) -> Day { @days.get(date) else Day.new() }
+
+// The whole lift has to fit inside `window`.
+pub data Job { lift: Lift, minutes: Minutes, date: Date, window: Span }
+
+pub data Slot { date: Date, span: Span, route: Route }
+
+pub type Reason =
+  | no_crane(obstacles: List<(Name, Obstacle)>)
+  | longer_than_day
+  | window_too_short
+  | closed
+  | outside_hours
+  | too_late
+  | busy
+
+pub type Outcome = booked(Slot) | refused(Reason, offer: Slot?)
+
+// Whether a lift that takes this long could be made on this route, starting then.
+pub spec fn can_start(
+  schedule: Schedule,
+  site: Site,
+  now: Now,
+  route: Route,
+  minutes: Int,
+  date: Date,
+  start: Int,
+) -> Bool {
+  not site.closed.has(date.weekday())
+    and site.hours.start <= start
+    and start + minutes <= site.hours.end
+    and (date.number > now.date.number or (date == now.date and start >= now.minute))
+    and days.is_free(schedule.on(date), route, start, minutes)
+}
+
+pub spec fn is_feasible(schedule: Schedule, site: Site, now: Now, job: Job, slot: Slot) -> Bool {
+  routes.is_safe_route(site, job.lift, slot.route)
+    and slot.span.minutes() == job.minutes
+    and can_start(schedule, site, now, slot.route, job.minutes, slot.date, slot.span.start)
+}
+
+pub fn Schedule.book(edit self, site: Site, now: Now, id: LiftId, job: Job) -> Outcome {
+  claim result == (old self).decide(site, now, job)
+
+  // It adds just the booking that it reports, and leaves every other one alone.
+  claim every date: Date {
+    if result is :booked(slot) and slot.date == date {
+      @on(date).bookings
+        == (old self).on(date).bookings
+          + [Booking { id, lift: job.lift, span: slot.span, route: slot.route }]
+    } else {
+      @on(date) == (old self).on(date)
+    }
+  }
+
+  outcome = @decide(site, now, job)
+  if outcome is :booked(slot) {
+    var day = @on(slot.date)
+    day.add(Booking { id, lift: job.lift, span: slot.span, route: slot.route })
+    @days[slot.date] = day
+  }
+
+  outcome
+}
+
+fn Schedule.decide(self, site: Site, now: Now, job: Job) -> Outcome {
+  claim if result is :booked(slot) {
+    is_feasible(self, site, now, job, slot)
+      and slot.date == job.date
+      and job.window.includes(slot.span)
+  }
+
+  // A lift is only refused if no crane could make it at any minute of its window.
+  claim if result is :refused(_, _) {
+    every route in routes.routes(site, job.lift) {
+      every start in job.window.start..job.window.end - job.minutes + 1 {
+        not can_start(self, site, now, route, job.minutes, job.date, start)
+      }
+    }
+  }
+
+  // The offer is feasible, and nothing earlier is, from the start of the day that was asked for.
+  claim if result is :refused(_, some(offer)) { is_feasible(self, site, now, job, offer) }
+  claim if result is :refused(_, offer) {
+    is_earliest(self, site, now, routes.routes(site, job.lift), job, offer)
+  }
+
+  choices = routes.routes(site, job.lift)
+  if @earliest_in(site, now, choices, job.minutes, job.date, job.window) is some(slot) {
+    return :booked(slot)
+  }
+
+  :refused(reason(site, now, job, choices), offer: @earliest_offer(site, now, choices, job))
+}
+
+// No route can start before the offer, on the job's day or later. With no offer, none ever can.
+pub spec fn is_earliest(
+  schedule: Schedule,
+  site: Site,
+  now: Now,
+  choices: [Route],
+  job: Job,
+  offer: Slot?,
+) -> Bool {
+  every date: Date {
+    every route in choices {
+      every start in 0..1440 {
+        if date.number >= job.date.number
+            and can_start(schedule, site, now, route, job.minutes, date, start) {
+          offer is some(slot)
+            and (slot.date.number < date.number or (slot.date == date and slot.span.start <= start))
+        }
+      }
+    }
+  }
+}
+
+const whole_day = Span { start: 0, end: 1440 }
+
+fn Schedule.earliest_offer(self, site: Site, now: Now, choices: [Route], job: Job) -> Slot? {
+  claim if result is some(slot) {
+    choices.has(slot.route)
+      and slot.span.minutes() == job.minutes
+      and can_start(self, site, now, slot.route, job.minutes, slot.date, slot.span.start)
+  }
+
+  claim is_earliest(self, site, now, choices, job, result)
+
+  if choices.is_empty() or job.minutes > site.hours.minutes() { return none }
+
+  // This ends by the first open day that has no bookings.
+  for number in max(job.date.number, now.date.number)..times.last_day + 1 {
+    invariant every date: Date {
+      every route in choices {
+        every start in 0..1440 {
+          if job.date.number <= date.number < number {
+            not can_start(self, site, now, route, job.minutes, date, start)
+          }
+        }
+      }
+    }
+
+    if @earliest_in(site, now, choices, job.minutes, Date { number }, whole_day) is some(slot) {
+      return slot
+    }
+  }
+
+  none
+}
+
+// If several routes can start at the same minute, the first of them is taken.
+fn Schedule.earliest_in(
+  self,
+  site: Site,
+  now: Now,
+  choices: [Route],
+  minutes: Minutes,
+  date: Date,
+  window: Span,
+) -> Slot? {
+  claim if result is some(slot) {
+    choices.has(slot.route)
+      and slot.date == date
+      and window.includes(slot.span)
+      and slot.span.minutes() == minutes
+      and can_start(self, site, now, slot.route, minutes, date, slot.span.start)
+  }
+
+  claim every route in choices {
+    every start in window.start..window.end - minutes + 1 {
+      if can_start(self, site, now, route, minutes, date, start) {
+        result is some(slot) and slot.span.start <= start
+      }
+    }
+  }
+
+  usable = try usable_part(site, now, date, window)
+  day = @on(date)
+  var best: Slot? = none
+  for route in choices {
+    span = day.earliest(route, usable, minutes) else continue
+    if best is some(slot) and slot.span.start <= span.start { continue }
+    best = Slot { date, span, route }
+  }
+
+  best
+}
+
+// The part of the window that's in working hours, and not in the past.
+fn usable_part(site: Site, now: Now, date: Date, window: Span) -> Span? {
+  if site.closed.has(date.weekday()) or date.number < now.date.number { return none }
+  start = max(max(window.start, site.hours.start), if date == now.date { now.minute } else { 0 })
+  end = min(window.end, site.hours.end)
+  if start < end { Span { start, end } } else { none }
+}
+
+// Of the things that are wrong with a refused job, the one that's most basic.
+fn reason(site: Site, now: Now, job: Job, choices: [Route]) -> Reason {
+  if choices.is_empty() {
+    return :no_crane(site.cranes.filter_map(crane => {
+      :blocked(obstacle) = routes.fit(site, crane, job.lift) else return none
+      (crane.name, obstacle)
+    }))
+  }
+
+  if job.minutes > site.hours.minutes() { return :longer_than_day }
+  if job.minutes > job.window.minutes() { return :window_too_short }
+  if site.closed.has(job.date.weekday()) { return :closed }
+  latest_start = min(job.window.end, site.hours.end) - job.minutes
+  if latest_start < max(job.window.start, site.hours.start) { return :outside_hours }
+  if now.is_after(job.date, latest_start) { :too_late } else { :busy }
+}

@@ -1,0 +1,140 @@
+import random
+import ./plane { Metres, Point }
+import ./samples { at, date, hours, three_cranes }
+
+const thursday = "2027-01-07"
+
+fn dawn() -> Now { Now { date: date(thursday), minute: 6 * 60 } }
+
+fn job_at(point: Point, window: Str, minutes: Int = 30) -> Job {
+  lift = Lift { load_kg: 1000, pick_up: point, set_down: at(point.x, point.y + 5) }
+  Job { lift, minutes, date: date(thursday), window: hours(window) }
+}
+
+fn slot_text(slot: Slot) -> Text { "{slot.route.crane} {slot.date} {slot.span}" }
+
+fn Schedule.ask(edit self, job: Job, site: Site = three_cranes(), now: Now = dawn()) -> Text {
+  match @book(site, now, 1, job) {
+    :booked(slot) => slot_text(slot)
+    :refused(why, some(offer)) => "{why}, try {slot_text(offer)}"
+    :refused(why, none) => "{why}"
+  }
+}
+
+test "cranes work side by side unless their arcs overlap" {
+  var schedule = Schedule.new()
+  expect schedule.ask(job_at(at(10, 0), "9:00-12:00")) == "TC1 2027-01-07 09:00-09:30"
+  expect schedule.ask(job_at(at(50, 0), "9:00-12:00")) == "TC2 2027-01-07 09:30-10:00"
+  expect schedule.ask(job_at(at(70, 0), "9:00-12:00")) == "TC2 2027-01-07 09:00-09:30"
+}
+
+test "a lift goes to the crane that can start first, and to the first listed in a tie" {
+  var schedule = Schedule.new()
+  expect schedule.ask(job_at(at(30, 0), "8:00-12:00")) == "TC1 2027-01-07 08:00-08:30"
+  expect schedule.ask(job_at(at(-10, 0), "9:00-12:00")) == "TC1 2027-01-07 09:00-09:30"
+  expect schedule.ask(job_at(at(30, 0), "9:00-12:00")) == "TC2 2027-01-07 09:00-09:30"
+}
+
+test "the offer is the day's earliest slot, even before the window, and isn't held" {
+  var schedule = Schedule.new()
+  _ = schedule.ask(job_at(at(10, 0), "9:00-9:30"))
+  expect schedule.ask(job_at(at(10, 0), "9:00-9:59")) == "busy, try TC1 2027-01-07 07:00-07:30"
+  expect schedule.ask(job_at(at(10, 0), "7:00-7:30")) == "TC1 2027-01-07 07:00-07:30"
+}
+
+test "when the day is full, the offer is on the next working day" {
+  site = Site { ..three_cranes(), closed: [:friday, :saturday] }
+  var schedule = Schedule.new()
+  _ = schedule.ask(job_at(at(10, 0), "7:00-18:00", minutes: 631), site)
+  expect schedule.ask(job_at(at(10, 0), "9:00-12:00"), site)
+    == "busy, try TC1 2027-01-10 07:00-07:30"
+}
+
+test "nothing is booked or offered in the past" {
+  now = Now { date: date(thursday), minute: 9 * 60 + 1 }
+  var schedule = Schedule.new()
+  expect schedule.ask(job_at(at(10, 0), "9:00-9:30"), now: now)
+    == "too_late, try TC1 2027-01-07 09:01-09:31"
+  yesterday = Job { ..job_at(at(10, 0), "12:00-13:00"), date: date("2027-01-06") }
+  expect schedule.ask(yesterday, now: now) == "too_late, try TC1 2027-01-07 09:01-09:31"
+  expect schedule.ask(job_at(at(10, 0), "9:00-9:31"), now: now) == "TC1 2027-01-07 09:01-09:31"
+}
+
+test "each other refusal has its reason" {
+  var schedule = Schedule.new()
+  offer = "try TC1 2027-01-07 07:00-07:30"
+  expect schedule.ask(job_at(at(10, 0), "9:00-9:29")) == "window_too_short, {offer}"
+  expect schedule.ask(job_at(at(10, 0), "17:31-20:00")) == "outside_hours, {offer}"
+  expect schedule.ask(job_at(at(10, 0), "0:00-24:00", minutes: 661)) == "longer_than_day"
+  expect schedule.book(three_cranes(), dawn(), 1, job_at(at(0, 0), "9:00-10:00")) == :refused(
+    :no_crane([("TC1", :too_close), ("TC2", :out_of_reach), ("TC3", :out_of_reach)]),
+    offer: none,
+  )
+
+  site = Site { ..three_cranes(), closed: [:thursday, :friday] }
+  expect schedule.ask(job_at(at(10, 0), "9:00-10:00"), site)
+    == "closed, try TC1 2027-01-09 07:00-07:30"
+  expect schedule.ask(Job { ..job_at(at(10, 0), "9:00-10:00"), date: date("9999-12-31") }, site)
+    == "closed"
+  expect schedule.days.is_empty()
+}
+
+// Tries every minute of every day in turn, against a plain list of what has been booked.
+fn model_earliest(
+  taken: [Slot],
+  site: Site,
+  now: Now,
+  job: Job,
+  day_count: Int,
+  window: Span,
+) -> Slot? {
+  choices = routes.routes(site, job.lift)
+  for number in job.date.number..job.date.number + day_count {
+    for start in site.hours.start..=site.hours.end - job.minutes {
+      (day, end) = (Date { number }, start + job.minutes)
+      if number * 1440 + start < now.date.number * 1440 + now.minute { continue }
+      if start < window.start or end > window.end or site.closed.has(day.weekday()) { continue }
+      at_once = taken.filter(
+        slot => slot.date == day and max(slot.span.start, start) < min(slot.span.end, end)
+      )
+      for route in choices {
+        if not at_once.any(slot => slot.route.arc.overlaps(route.arc)) {
+          return Slot { date: day, span: Span { start, end }, route }
+        }
+      }
+    }
+  }
+
+  none
+}
+
+test "bookings and offers agree with a model that tries every minute" {
+  site = Site { ..three_cranes(), hours: hours("7:00-9:00"), closed: [:saturday] }
+  var rng = random.new(each(0..10)), schedule = Schedule.new(), taken = List<Slot>()
+  now = Now { date: date(thursday), minute: 400 + rng.below(60) }
+  for _ in 0..60 {
+    pick_up = at(Metres(rng.below(100) - 20), Metres(rng.below(40) - 20))
+    set_down = at(pick_up.x + Metres(rng.below(21) - 10), Metres(rng.below(40) - 20))
+    start = 400 + rng.below(120)
+    job = Job {
+      lift: Lift { load_kg: rng.below(3000), pick_up, set_down },
+      minutes: 1 + rng.below(40),
+      date: Date { number: now.date.number - 1 + rng.below(4) },
+      window: Span { start, end: start + 1 + rng.below(120) },
+    }
+
+    in_window = model_earliest(taken, site, now, job, 1, job.window)
+    match schedule.book(site, now, 1, job) {
+      :booked(slot) => {
+        expect slot == in_window
+        taken.push(slot)
+      }
+      :refused(_, offer) => {
+        expect in_window is none
+        expect offer == model_earliest(taken, site, now, job, 10, site.hours)
+      }
+    }
+  }
+
+  expect taken.size >= 10
+}
