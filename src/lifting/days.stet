@@ -5,10 +5,10 @@ import json { Json }
 import ./routes { Lift, Route }
 import ./times { Minute, Span }
 
-// Stays the same through every version of a request.
-pub type LiftId = Int where it >= 1
+// Whose lift it is, and of what. `number` stays the same through every version of a request.
+pub data Tag { number: Int, requester: Text, load: Text }
 
-pub data Booking { id: LiftId, lift: Lift, span: Span, route: Route }
+pub data Booking { tag: Tag, lift: Lift, span: Span, route: Route }
 
 pub type Day { pub readonly bookings: List<Booking> = [] }
   claim every j in 0..@bookings.size {
@@ -85,9 +85,8 @@ internal fn Day.add(edit self, take booking: Booking) {
   @bookings.push(booking)
 }
 
-internal fn Day.remove(edit self, index: Size) -> Booking {
-  require index < @bookings.size
-  claim result == (old @bookings)[index] and @bookings == (old @bookings).without(index)
+internal fn Day.remove(edit self, unwanted: [Booking]) {
+  claim @bookings == (old @bookings).filter(booking => not unwanted.has(booking))
 
-  @bookings.remove(index)
+  @bookings.retain(booking => not unwanted.has(booking))
 }

@@ -1,6 +1,6 @@
 import ./arcs { Arc }
 import ./plane { Metres }
-import ./samples { at, hours }
+import ./samples { any_tag, at, hours }
 
 // A quarter turn of a 40 m jib. `facing` is 1 for east, and -1 for west.
 fn swing(crane: Str, mast_x: Metres, facing: Int) -> Route {
@@ -10,7 +10,7 @@ fn swing(crane: Str, mast_x: Metres, facing: Int) -> Route {
 
 fn day_with(route: Route, spans: [Str]) -> Day {
   lift = Lift { load_kg: 1, pick_up: route.arc.from, set_down: route.arc.to }
-  Day { bookings: spans.map(span => Booking { id: 1, lift, span: hours(span), route }) }
+  Day { bookings: spans.map(span => Booking { tag: any_tag(), lift, span: hours(span), route }) }
 }
 
 test "a lift waits for one whose arc overlaps its own, and for no other" {

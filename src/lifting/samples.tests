@@ -1,4 +1,5 @@
 // Values that the tests share.
+import ./days { Tag }
 import ./plane { Metres, Point }
 import ./sites { ChartRow, Crane, Site }
 import ./times { Date, Span }
@@ -12,6 +13,10 @@ pub fn square(x: Metres, y: Metres, side: Metres) -> List<Point> {
 pub fn hours(text: Str) -> Span { Span.read(text) else panic("the test's span is valid") }
 
 pub fn date(text: Str) -> Date { Date.read(text) else panic("the test's date is valid") }
+
+pub fn any_tag() -> Tag {
+  Tag { number: 1, requester: "ann@steel.example", load: "Rebar" }
+}
 
 // TC1 and TC2 share the space between them, and TC3 is far from both.
 pub fn three_cranes() -> Site {

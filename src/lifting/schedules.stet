@@ -2,7 +2,7 @@
 pub module
 
 import json { Json }
-import ./days { Booking, Day, LiftId }
+import ./days { Booking, Day, Tag }
 import ./routes { Lift, Obstacle, Route }
 import ./sites { Minutes, Name, Site }
 import ./times { Date, Now, Span }
@@ -54,7 +54,7 @@ pub spec fn is_feasible(schedule: Schedule, site: Site, now: Now, job: Job, slot
     and can_start(schedule, site, now, slot.route, job.minutes, slot.date, slot.span.start)
 }
 
-pub fn Schedule.book(edit self, site: Site, now: Now, id: LiftId, job: Job) -> Outcome {
+pub fn Schedule.book(edit self, site: Site, now: Now, tag: Tag, job: Job) -> Outcome {
   claim result == (old self).decide(site, now, job)
 
   // It adds just the booking that it reports, and leaves every other one alone.
@@ -62,7 +62,7 @@ pub fn Schedule.book(edit self, site: Site, now: Now, id: LiftId, job: Job) -> O
     if result is :booked(slot) and slot.date == date {
       @on(date).bookings
         == (old self).on(date).bookings
-          + [Booking { id, lift: job.lift, span: slot.span, route: slot.route }]
+          + [Booking { tag, lift: job.lift, span: slot.span, route: slot.route }]
     } else {
       @on(date) == (old self).on(date)
     }
@@ -71,11 +71,21 @@ pub fn Schedule.book(edit self, site: Site, now: Now, id: LiftId, job: Job) -> O
   outcome = @decide(site, now, job)
   if outcome is :booked(slot) {
     var day = @on(slot.date)
-    day.add(Booking { id, lift: job.lift, span: slot.span, route: slot.route })
+    day.add(Booking { tag, lift: job.lift, span: slot.span, route: slot.route })
     @days[slot.date] = day
   }
 
   outcome
+}
+
+internal fn Schedule.release(edit self, date: Date, unwanted: [Booking]) {
+  claim @on(date).bookings
+    == (old self).on(date).bookings.filter(booking => not unwanted.has(booking))
+  claim every other: Date {
+    if other != date { @on(other) == (old self).on(other) }
+  }
+
+  if edit @days.get(date) is some(day) { day.remove(unwanted) }
 }
 
 fn Schedule.decide(self, site: Site, now: Now, job: Job) -> Outcome {

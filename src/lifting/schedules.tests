@@ -1,6 +1,6 @@
 import random
 import ./plane { Metres, Point }
-import ./samples { at, date, hours, three_cranes }
+import ./samples { any_tag, at, date, hours, three_cranes }
 
 const thursday = "2027-01-07"
 
@@ -14,7 +14,7 @@ fn job_at(point: Point, window: Str, minutes: Int = 30) -> Job {
 fn slot_text(slot: Slot) -> Text { "{slot.route.crane} {slot.date} {slot.span}" }
 
 fn Schedule.ask(edit self, job: Job, site: Site = three_cranes(), now: Now = dawn()) -> Text {
-  match @book(site, now, 1, job) {
+  match @book(site, now, any_tag(), job) {
     :booked(slot) => slot_text(slot)
     :refused(why, some(offer)) => "{why}, try {slot_text(offer)}"
     :refused(why, none) => "{why}"
@@ -66,10 +66,11 @@ test "each other refusal has its reason" {
   expect schedule.ask(job_at(at(10, 0), "9:00-9:29")) == "window_too_short, {offer}"
   expect schedule.ask(job_at(at(10, 0), "17:31-20:00")) == "outside_hours, {offer}"
   expect schedule.ask(job_at(at(10, 0), "0:00-24:00", minutes: 661)) == "longer_than_day"
-  expect schedule.book(three_cranes(), dawn(), 1, job_at(at(0, 0), "9:00-10:00")) == :refused(
-    :no_crane([("TC1", :too_close), ("TC2", :out_of_reach), ("TC3", :out_of_reach)]),
-    offer: none,
-  )
+  expect schedule.book(three_cranes(), dawn(), any_tag(), job_at(at(0, 0), "9:00-10:00"))
+    == :refused(
+      :no_crane([("TC1", :too_close), ("TC2", :out_of_reach), ("TC3", :out_of_reach)]),
+      offer: none,
+    )
 
   site = Site { ..three_cranes(), closed: [:thursday, :friday] }
   expect schedule.ask(job_at(at(10, 0), "9:00-10:00"), site)
@@ -124,7 +125,7 @@ test "bookings and offers agree with a model that tries every minute" {
     }
 
     in_window = model_earliest(taken, site, now, job, 1, job.window)
-    match schedule.book(site, now, 1, job) {
+    match schedule.book(site, now, any_tag(), job) {
       :booked(slot) => {
         expect slot == in_window
         taken.push(slot)

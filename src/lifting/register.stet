@@ -1,0 +1,114 @@
+// Follows each lift through the versions of its request, so that a new one supersedes the last.
+pub module
+
+import json { Json }
+import ./days { Booking, Tag }
+import ./schedules { Job, Outcome, Schedule }
+import ./sites { Site }
+import ./times { Date, Now }
+
+pub data Request {
+  requester: Text,
+  load: Text,
+  job: Job,
+  own_ids: List<Text> = [],    // the ids by which a later request may refer to this one
+  refers_to: List<Text> = [],  // the ids that this one refers to, the closest first
+}
+
+// The load and date of a lift's latest version, and the ids of all its versions.
+data History { requester: Text, load_key: Text, date: Date, ids: List<Text> }
+
+// A lift's number is its place in `histories`, counting from 1.
+pub type Register { pub readonly schedule: Schedule, histories: List<History> }
+
+pub Register is Json
+
+pub fn Register.new() -> Register { Register { schedule: Schedule.new(), histories: [] } }
+
+// What became of the lift's earlier bookings. One that has begun stays, since the load may be in
+// the air.
+pub data Superseded { date: Date, released: List<Booking>, begun: List<Booking> }
+
+pub data Decision { tag: Tag, superseded: Superseded?, outcome: Outcome }
+
+pub fn Register.handle(edit self, site: Site, now: Now, request: Request) -> Decision {
+  // Nobody loses a booking to someone else's request, or once the lift has begun.
+  claim every date: Date {
+    every booking in (old @schedule).on(date).bookings {
+      if booking.tag.requester != request.requester or now.is_after(date, booking.span.start) {
+        @schedule.on(date).bookings.has(booking)
+      }
+    }
+  }
+
+  earlier = @find_earlier(request)
+  index = earlier else @histories.size
+  tag = Tag { number: index + 1, requester: request.requester, load: request.load }
+  var history = History {
+    requester: request.requester,
+    load_key: sites.name_key(request.load),
+    date: request.job.date,
+    ids: request.own_ids,
+  }
+
+  var superseded: Superseded? = none
+  if earlier is none {
+    @histories.push(history)
+  } else {
+    superseded = supersede(edit @schedule, now, tag, @histories[index].date)
+    history.ids.extend(@histories[index].ids)
+    @histories[index] = history
+  }
+
+  outcome = rebook(edit @schedule, site, now, tag, request.job, superseded)
+  Decision { tag, superseded, outcome }
+}
+
+// The requester's lift that the request refers to, or else theirs with the same load and day.
+fn Register.find_earlier(self, request: Request) -> Size? {
+  claim if result is some(index) {
+    index < @histories.size and @histories[index].requester == request.requester
+  }
+
+  for id in request.refers_to {
+    found =
+      @histories.find_last_where(lift => lift.requester == request.requester and lift.ids.has(id))
+    if found is not none { return found }
+  }
+
+  load_key = sites.name_key(request.load)
+  @histories.find_last_where(lift => {
+    lift.date == request.job.date
+      and lift.load_key == load_key
+      and lift.requester == request.requester
+  })
+}
+
+fn supersede(edit schedule: Schedule, now: Now, tag: Tag, date: Date) -> Superseded {
+  theirs = schedule.on(date).bookings
+    .filter(booking => booking.tag.number == tag.number and booking.tag.requester == tag.requester)
+  begun = theirs.filter(booking => now.is_after(date, booking.span.start))
+  released = theirs.filter(booking => not now.is_after(date, booking.span.start))
+  schedule.release(date, released)
+  Superseded { date, released, begun }
+}
+
+// A lift keeps the time that it had if that still suits, so that a repeat doesn't move it.
+fn rebook(
+  edit schedule: Schedule,
+  site: Site,
+  now: Now,
+  tag: Tag,
+  job: Job,
+  superseded: Superseded?,
+) -> Outcome {
+  if superseded is some(earlier)
+      and earlier.date == job.date
+      and earlier.released.first() is some(had)
+      and job.window.includes(had.span) {
+    outcome = schedule.book(site, now, tag, Job { ..job, window: had.span })
+    if outcome is :booked(_) { return outcome }
+  }
+
+  schedule.book(site, now, tag, job)
+}
