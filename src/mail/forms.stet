@@ -1,0 +1,167 @@
+// The lines of a request, such as "Weight: 1.2 t", among whatever else its sender wrote.
+pub module
+
+import lifting/plane { Coordinate, Metres, Point }
+import lifting/routes { Lift }
+import lifting/schedules { Job }
+import lifting/sites { Kg, Minutes, Name, Site }
+import lifting/times { Date, Span }
+
+pub table Field | label: Str | hint: Str {
+  load          | "Load"     | "a short name for the load"
+  weight        | "Weight"   | "whole kilograms or tonnes, as in 1200 kg or 1.2 t"
+  rigging       | "Rigging"  | "whole kilograms or tonnes, as in 200 kg or 0.2 t"
+  pick_up       | "Pick-up"  | "a named place, or x, y in metres on the site plan"
+  set_down      | "Set-down" | "a named place, or x, y in metres on the site plan"
+  date          | "Date"     | "year-month-day, as in 2027-01-31"
+  window        | "Window"   | "a start and a later end, as in 09:00-11:00"
+  duration      | "Duration" | "whole minutes or hours, as in 45 min or 2 h"
+}
+
+pub type Problem = missing(Field) | repeated(Field) | unreadable(Field)
+
+pub data Form { load: Name, job: Job }
+
+pub type Reading = complete(Form) | faulty(List<Problem>) | not_a_request
+
+// A request with no date is for `today`.
+pub fn read(text: Str, site: Site, today: Date) -> Reading {
+  var lines = Lines { values: labelled_values(text) }
+  if lines.values.is_empty() { return :not_a_request }
+
+  load = lines.required(:load, value => Name.of(Text(value)))
+  weight = lines.required(:weight, read_load_weight)
+  rigging = lines.optional(:rigging, 0, read_weight)
+  pick_up = lines.required(:pick_up, value => read_point(value, site))
+  set_down = lines.required(:set_down, value => read_point(value, site))
+  date = lines.optional(:date, today, value => Date.read(value))
+  window = lines.required(:window, value => Span.read(value.replace("–", "-").replace(" to ", "-")))
+  duration = lines.optional(:duration, site.lift_minutes, read_duration)
+
+  (
+    some(name),
+    some(load_kg),
+    some(rigging_kg),
+    some(from),
+    some(to),
+    some(day),
+    some(span),
+    some(minutes),
+  ) = (load, weight, rigging, pick_up, set_down, date, window, duration)
+    else return :faulty(lines.problems)
+  lift = Lift { load_kg, rigging_kg, pick_up: from, set_down: to }
+  :complete(Form { load: name, job: Job { lift, minutes, date: day, window: span } })
+}
+
+// Each method that returns none has noted why.
+type Lines { values: List<(Field, Text)>, problems: List<Problem> = [] }
+
+fn Lines.required<T: Owned>(edit self, field: Field, parse: fn(Str) -> T?) -> T? {
+  given = @values.filter(((each, _)) => each == field)
+  if given is [(_, text)] and parse(text) is some(value) { return value }
+  @problems.push(match given.size {
+    0 => :missing(field)
+    1 => :unreadable(field)
+    else => :repeated(field)
+  })
+
+  none
+}
+
+fn Lines.optional<T: Owned>(edit self, field: Field, take usual: T, parse: fn(Str) -> T?) -> T? {
+  if @values.any(((each, _)) => each == field) { @required(field, parse) } else { usual }
+}
+
+// A line that's quoted with > matches no label. Some mail programs quote without it, below the
+// earlier message's header, so reading stops there.
+fn labelled_values(text: Str) -> List<(Field, Text)> {
+  var values = List<(Field, Text)>()
+  for line in text.replace("\u{a0}", " ").lines() {
+    (label, some(value)) = line.cut(':') else continue
+    key = label_key(label)
+    if key == "sent" or (key == "from" and value.has('@')) { break }
+    if Field.all.first_where(field => label_key(field.label) == key) is some(field) {
+      values.push((field, value.words().list().join(" ")))
+    }
+  }
+
+  values
+}
+
+// "Pick-up", "pick up" and "* PICKUP" are the same label.
+fn label_key(label: Str) -> Text {
+  label.trim().lower_ascii().replace("-", "").replace(" ", "").replace("*", "")
+}
+
+// Splits "1.2 T" into "1.2" and "t".
+fn number_and_unit(text: Str) -> (Str, Text) {
+  end = text.skip(0, number_bytes)
+  (text[..end], text[end..].trim().lower_ascii())
+}
+
+const number_bytes = ascii_set("0123456789.,")
+
+type Tonnes = Decimal(3)
+
+// Kilograms have to be whole, since to some people "1.200 kg" means 1200.
+fn read_weight(text: Str) -> Kg? {
+  (number, unit) = number_and_unit(text)
+  match unit {
+    "kg" => {
+      kg = try number.replace(",", "").to_int()
+      if number.has(',') and number != kg.with_commas() { none } else { Kg.of(kg) }
+    }
+    "t" | "tonne" | "tonnes" => Kg.of((try Tonnes.read(number)).units)
+    else => none
+  }
+}
+
+fn read_load_weight(text: Str) -> Kg? {
+  kg = try read_weight(text)
+  if kg > 0 { kg } else { none }
+}
+
+fn read_duration(text: Str) -> Minutes? {
+  (number, unit) = number_and_unit(text)
+  count = try number.to_int()
+  match unit {
+    "min" | "mins" | "minute" | "minutes" => Minutes.of(count)
+    "h" | "hour" | "hours" => Minutes.of(try count.checked_mul(60))
+    else => none
+  }
+}
+
+fn read_point(text: Str, site: Site) -> Point? {
+  if site.place(text) is some(point) { return point }
+  (x, y) = text.trim_chars(ascii_set("()")).cut(',')
+  Point { x: try read_coordinate(x), y: try read_coordinate(try y) }
+}
+
+fn read_coordinate(text: Str) -> Coordinate? { Coordinate.of(try Metres.read(text.trim())) }
+
+// The lines that would ask for this lift.
+pub fn write(form: Form, site: Site) -> Text {
+  lift = form.job.lift
+  var text = ""
+  for field in Field.all {
+    value = match field {
+      :load => Text(form.load)
+      :weight => "{lift.load_kg} kg"
+      :rigging => if lift.rigging_kg == 0 { continue } else { "{lift.rigging_kg} kg" }
+      :pick_up => point_text(lift.pick_up, site)
+      :set_down => point_text(lift.set_down, site)
+      :date => "{form.job.date}"
+      :window => "{form.job.window}"
+      :duration => "{form.job.minutes} min"
+    }
+
+    text.add("{field.label}: {value}\n")
+  }
+
+  text
+}
+
+pub fn point_text(point: Point, site: Site) -> Text {
+  if site.places.first_where(place => place.at == point) is some(place) { return place.name }
+  "{point.x.text().without_trailing_zeros()}, {point.y.text().without_trailing_zeros()}"
+}
