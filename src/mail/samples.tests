@@ -20,3 +20,9 @@ pub fn one_crane() -> Site {
 
 pub const rebar_lines =
   "Load: Rebar\nWeight: 1.2 t\nPick-up: 10.5, -20\nSet-down: Core A\nWindow: 09:00-11:00\n"
+
+// One message, as an mbox file holds it. Each of `headers` ends with a line break.
+pub fn stored(id: Str, time: Str = "06:00:00", headers: Str = "", body: Str = "Hello\n") -> Text {
+  "From ann@steel.example Thu Jan  7 {time} 2027\nFrom: Ann <Ann@steel.example>\n"
+    + "Subject: About {id}\nMessage-ID: <{id}@steel.example>\n{headers}\n{body}\n"
+}

@@ -1,0 +1,82 @@
+// What the desk needs to know of one incoming message.
+pub module
+
+import codec
+import sha256
+import smtp
+import extra/mbox
+import extra/mime
+
+pub data Letter {
+  key: Text,   // the same for every copy of the message, whatever its flags
+  from: Text,  // the sender's address in lower case, or "" if there isn't just one
+  subject: Text,
+  message_id: Text?,
+  references: List<Text>,  // the ids of the messages before it, the oldest first
+  text: Text,
+  handling: Handling,
+}
+
+pub type Handling = reply_to(smtp.Mailbox) | leave(Unanswerable)
+
+pub table Unanswerable | why: Str {
+  no_sender            | "it has no usable sender"
+  automatic            | "it was sent automatically"
+  damaged              | "it's damaged"
+  no_request           | "it has no request lines in plain text"
+}
+
+pub fn read(message: mbox.Message) -> Letter {
+  (root, problems) = mime.parse(message.bytes, mime.Limits {})
+  headers = root.headers
+  sender = only_mailbox(headers, "from")
+  from = sender?.address.as_str().lower_ascii() else ""
+  subject = headers.get_text("subject") else ""
+  message_id = ids(headers, "message-id").first()
+  plain_parts =
+    root.body_parts("text/plain").filter(part => part.headers.content_type() == "text/plain")
+  text = plain_parts.map(part => part.text_lossy()).join("\n")
+
+  // The sender is part of the key, so that nobody can use up someone else's id.
+  identity = if message_id is some(id) {
+    "{from}\n{id}"
+  } else {
+    "{from}\n\n{message.received_at else Moment.epoch()}\n{headers.get_text("date") else ""}\n{subject}\n{text.trim()}"
+  }
+
+  parents = ids(headers, "in-reply-to")
+  references = ids(headers, "references").filter(id => not parents.has(id)) + parents
+  handling: Handling = if is_automatic(headers) {
+    :leave(:automatic)
+  } else if not problems.is_empty() {
+    :leave(:damaged)
+  } else if sender is some(mailbox) {
+    :reply_to(only_mailbox(headers, "reply-to") else mailbox)
+  } else {
+    :leave(:no_sender)
+  }
+
+  key = codec.hex(sha256.sha256(identity)[..16])
+  Letter { key, from, subject, message_id, references, text, handling }
+}
+
+fn only_mailbox(headers: mime.Headers, name: Str) -> smtp.Mailbox? {
+  [value] = headers.get_all(name) else return none
+  mailboxes = mime.parse_mailboxes_strict(value) catch mime.DecodeError(_) { return none }
+  [mailbox] = mailboxes else return none
+  smtp.Mailbox {
+    name: mailbox.name,
+    address: try smtp.Address.parse_international(mailbox.address),
+  }
+}
+
+fn ids(headers: mime.Headers, name: Str) -> List<Text> {
+  mime.parse_message_ids(headers.get(name) else []).filter(id => not id.is_empty())
+}
+
+// Bounces and out-of-office replies quote requests, and answering one could start a loop
+// (RFC 3834).
+fn is_automatic(headers: mime.Headers) -> Bool {
+  headers.get("auto-submitted") is some(value) and not value.trim().lower_ascii().starts_with("no")
+    or headers.content_type() == "multipart/report"
+}

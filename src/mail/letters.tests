@@ -1,0 +1,63 @@
+fn letter(text: Str) -> Letter { read(mbox.Message { bytes: copy text.bytes }) }
+
+fn destination(headers: Str) -> Text {
+  match letter("{headers}\n\nHello\n").handling {
+    :reply_to(mailbox) => mailbox.address.as_str()
+    :leave(why) => why.name
+  }
+}
+
+test "a reply goes to Reply-To if that's one good address, and otherwise to the sender" {
+  expect destination("From: Ann <Ann@a.example>") == "Ann@a.example"
+  expect destination("From: ann@a.example\nReply-To: Office <office@a.example>")
+    == "office@a.example"
+  bad = each("", "nobody", "<x@a.example", "x@a.example, y@a.example")
+  expect destination("From: ann@a.example\nReply-To: {bad}") == "ann@a.example"
+}
+
+test "some mail can't be answered" {
+  expect destination(each("To: x@a.example", "From: root", "From: x@a.example\nFrom: y@a.example"))
+    == "no_sender"
+  expect destination("From: ann@a.example\nAuto-Submitted: auto-replied") == "automatic"
+  expect destination("From: ann@a.example\nAuto-Submitted: No") == "ann@a.example"
+  expect destination("From: ann@a.example\nContent-Type: multipart/report; boundary=b")
+    == "automatic"
+  expect destination("From: ann@a.example\nContent-Type: multipart/mixed; boundary=b") == "damaged"
+}
+
+test "the text is decoded from the plain parts alone" {
+  message = """
+    From: =?utf-8?q?Zo=C3=AB?= <Zoe@A.example>
+    Subject: =?iso-8859-1?q?B=E9ton?=
+    Message-ID: <3@a>
+    In-Reply-To: <2@a>
+    References: <2@a> <1@a>
+    Content-Type: multipart/mixed; boundary=b
+
+    --b
+    Content-Type: text/plain; charset=iso-8859-1
+    Content-Transfer-Encoding: quoted-printable
+
+    Load: B=E9ton
+    --b
+    Content-Type: text/html
+
+    Weight: 1 t
+    --b--
+    """
+  found = letter(message)
+  expect (found.from, found.subject, found.text) == ("zoe@a.example", "Béton", "Load: Béton")
+  expect found.message_id == "3@a" and found.references == ["1@a", "2@a"]
+}
+
+test "a message is known by its sender and id, or without an id by what it says" {
+  first = letter("From: ann@a.example\nMessage-ID: <1@a>\n\nHello\n").key
+  expect letter("Received: again\nFrom: Ann <ANN@a.example>\nMessage-ID: <1@a>\n\nHello\n").key
+    == first
+  expect letter("From: bob@a.example\nMessage-ID: <1@a>\n\nHello\n").key != first
+  expect letter("From: ann@a.example\nMessage-ID: <2@a>\n\nHello\n").key != first
+
+  bare = letter("From: ann@a.example\n\nHello\n").key
+  expect letter("From: ann@a.example\nStatus: RO\n\nHello\n").key == bare
+  expect letter("From: ann@a.example\n\nGoodbye\n").key != bare
+}

@@ -1,0 +1,62 @@
+import ./samples { stored }
+
+fn subjects(file: [u8]) -> Text { waiting(file).map(letter => letter.subject).join(", ") }
+
+fn keys(file: [u8]) -> Set<Text> { Set.of(waiting(file).map(letter => letter.key)) }
+
+expect waiting("").is_empty()
+expect waiting("Not a mailbox\n") fails mbox.FormatError {}
+
+test "mail is taken by its time of receipt, and in a tie by its place in the file" {
+  undated = stored("c").replace(" Thu Jan  7 06:00:00 2027", "")
+  file = stored("b", "06:30:00") + undated + stored("d", "06:30:00") + stored("a", "06:29:59")
+  expect subjects(file) == "About a, About b, About c, About d"
+}
+
+test "answered and deleted mail isn't waiting, but mail that was only read is" {
+  file = stored("a", headers: "X-Status: A\n")
+    + stored("b", headers: "X-Status: D\n")
+    + stored("c", headers: "Status: RO\n")
+  expect subjects(file) == "About c"
+}
+
+test "a sender's Content-Length can't hide the next message" {
+  file =
+    stored("a", headers: "Content-Length: {6 + stored("b").size}\n") + stored("b") + stored("c")
+  expect subjects(file) == "About a, About b, About c"
+}
+
+test "marking changes nothing but the flags of the chosen messages" {
+  body = ">From the gate\n>>From the core\n"
+  (before, after) = (stored("a", headers: "X-UID: 7\n"), stored("c", body: "From here\n"))
+  file = before + stored("b", headers: "Status: RO\nX-Status: F\n", body: body) + after
+  marked = with_answered(file, keys(stored("b")))
+  expect marked.utf8_lossy()
+    == before + stored("b", headers: "Status: RO\nX-Status: AF\n", body: body) + after
+  expect with_answered(marked, keys(stored("b"))) == marked
+}
+
+table Ending    | text: Str {
+  blank_line    | "\n\nHello\n\n"
+  crlf          | "\r\n\r\nHello\r\n\r\n"
+  no_blank_line | "\n\nHello\n"
+  no_body       | "\n"
+}
+
+test "whichever messages are marked, the rest still wait and none changes" (
+  messages: List<(Ending, Bool)>,
+  is_last_line_cut: Bool,
+) {
+  var file = "", chosen = Set<Text>(), left = List<Text>()
+  for i, (ending, is_chosen) in messages {
+    one = "From a@a.example Thu Jan  7 06:00:00 2027\nFrom: a@a.example\nSubject: {i}{ending.text}"
+    file.add(one)
+    if is_chosen { chosen.add_all(keys(one)) } else { left.push("{i}") }
+  }
+
+  if is_last_line_cut { file = file.trim() }
+  marked = with_answered(file, chosen)
+  expect subjects(marked) == left.join(", ")
+  expect entries(marked).map(entry => letters.read(entry.message).key)
+    == waiting(file).map(letter => letter.key)
+}
