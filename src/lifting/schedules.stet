@@ -4,7 +4,7 @@ pub module
 import json { Json }
 import ./days { Booking, Day, Tag }
 import ./routes { Lift, Obstacle, Route }
-import ./sites { Minutes, Name, Site }
+import ./sites { Crane, Minutes, Site }
 import ./times { Date, Now, Span }
 
 pub type Schedule { pub readonly days: Map<Date, Day> = Map() }
@@ -21,7 +21,7 @@ pub data Job { lift: Lift, minutes: Minutes, date: Date, window: Span }
 pub data Slot { date: Date, span: Span, route: Route }
 
 pub type Reason =
-  | no_crane(obstacles: List<(Name, Obstacle)>)
+  | no_crane(obstacles: List<(Crane, Obstacle)>)
   | longer_than_day
   | window_too_short
   | closed
@@ -224,7 +224,7 @@ fn reason(site: Site, now: Now, job: Job, choices: [Route]) -> Reason {
   if choices.is_empty() {
     return :no_crane(site.cranes.filter_map(crane => {
       :blocked(obstacle) = routes.fit(site, crane, job.lift) else return none
-      (crane.name, obstacle)
+      (crane, obstacle)
     }))
   }
 

@@ -66,9 +66,10 @@ test "each other refusal has its reason" {
   expect schedule.ask(job_at(at(10, 0), "9:00-9:29")) == "window_too_short, {offer}"
   expect schedule.ask(job_at(at(10, 0), "17:31-20:00")) == "outside_hours, {offer}"
   expect schedule.ask(job_at(at(10, 0), "0:00-24:00", minutes: 661)) == "longer_than_day"
+  cranes = three_cranes().cranes
   expect schedule.book(three_cranes(), dawn(), any_tag(), job_at(at(0, 0), "9:00-10:00"))
     == :refused(
-      :no_crane([("TC1", :too_close), ("TC2", :out_of_reach), ("TC3", :out_of_reach)]),
+      :no_crane([(cranes[0], :too_close), (cranes[1], :out_of_reach), (cranes[2], :out_of_reach)]),
       offer: none,
     )
 

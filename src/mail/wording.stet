@@ -1,0 +1,118 @@
+// What a reply says.
+pub module
+
+import lifting/days { Booking }
+import lifting/plane { Point }
+import lifting/register { Decision, Superseded }
+import lifting/routes { Lift, Obstacle }
+import lifting/schedules { Job, Reason, Slot }
+import lifting/sites { Site }
+import lifting/times { Date }
+import ./forms { Field, Form, Problem }
+
+pub fn decision_text(site: Site, form: Form, decision: Decision) -> Text {
+  earlier = if decision.superseded is some(superseded) { superseded_text(superseded) } else { "" }
+  lift = form.job.lift
+  match decision.outcome {
+    :booked(slot) => "Confirmed: {form.load}\n{slot_text(slot)}\n"
+      + "{lift.hook_kg(site)} kg with rigging, at a radius of {radius_text(lift, slot.route.arc.mast)}\n\n"
+      + earlier
+      + "To change this lift, reply with all of these lines, as they should be.\n"
+      + "For another lift, send a new message with a different load.\n\n"
+      + forms.write(form, site)
+    :refused(reason, offer) => "Refused: {form.load}\n{reason_text(site, form.job, reason)}\n\n{earlier}{offer_text(site, form, offer)}"
+  }
+}
+
+pub fn slot_text(slot: Slot) -> Text { "{slot.route.crane} on {date_text(slot.date)}, {slot.span}" }
+
+pub fn date_text(date: Date) -> Text {
+  name = date.weekday().name
+  "{name[..1].upper_ascii()}{name[1..]} {date}"
+}
+
+// Rounded up, so that a lift just past a row of the chart doesn't seem to be on it.
+fn radius_text(lift: Lift, mast: Point) -> Text {
+  "{((lift.radius_from(mast) * 10.0).ceil() / 10.0).to_fixed(1)} m"
+}
+
+fn superseded_text(superseded: Superseded) -> Text {
+  var text = ""
+  for booking in superseded.released {
+    text.add(
+      "This request cancels your earlier booking:\n{booking_text(superseded.date, booking)}\n\n"
+    )
+  }
+
+  for booking in superseded.begun {
+    text.add(
+      "Your earlier booking had already begun, so it stands:\n{booking_text(superseded.date, booking)}\n\n"
+    )
+  }
+
+  text
+}
+
+pub fn booking_text(date: Date, booking: Booking) -> Text {
+  "{booking.tag.load}, {slot_text(Slot { date, span: booking.span, route: booking.route })}"
+}
+
+fn offer_text(site: Site, form: Form, offer: Slot?) -> Text {
+  slot = offer else return "No slot would work for this lift as it stands.\n"
+  "The earliest slot that would work is:\n{slot_text(slot)}\n\n"
+    + "It isn't held for you. To ask for it, reply with these lines.\n\n"
+    + forms.write(
+      Form { ..form, job: Job { ..form.job, date: slot.date, window: slot.span } },
+      site,
+    )
+}
+
+fn reason_text(site: Site, job: Job, reason: Reason) -> Text {
+  match reason {
+    :no_crane(obstacles) => "No crane can make this lift.\n"
+      + obstacles
+        .map(
+          ((
+            crane,
+            obstacle,
+          )) => "{crane.name}: {obstacle_text(site, job.lift, crane.mast, obstacle)}"
+        )
+        .join("\n")
+    :longer_than_day => "{job.minutes} min is longer than the working day, {site.hours}."
+    :window_too_short => "The lift takes {job.minutes} min, which doesn't fit in {job.window}."
+    :closed => "The site is closed on {date_text(job.date)}."
+    :outside_hours => "Too little of {job.window} is in working hours, {site.hours}."
+    :too_late => "It's too late for {job.window} on {date_text(job.date)}."
+    :busy => "Other lifts leave no {job.minutes} min free in {job.window} on {date_text(job.date)}."
+  }
+}
+
+fn obstacle_text(site: Site, lift: Lift, mast: Point, obstacle: Obstacle) -> Text {
+  match obstacle {
+    :out_of_reach => "{radius_text(lift, mast)} is out of reach."
+    :too_close => "it's too close to the mast."
+    :too_heavy(capacity_kg) => "{lift.hook_kg(site)} kg with rigging is over its {capacity_kg} kg at {radius_text(lift, mast)}."
+    :excluded(areas) => "either way round, the jib would pass over {areas.join(" or ")}."
+  }
+}
+
+pub fn problems_text(site: Site, problems: [Problem]) -> Text {
+  var text = "Your request couldn't be read, so nothing was booked or changed.\n\n"
+  for problem in problems { text.add("{problem_text(problem)}\n") }
+  text.add("\nPlease send it again in full, one lift to a message.\n")
+  text.add("Rigging, Date and Duration may be left out.\n\n")
+  for field in Field.all { text.add("{field.label}: {field.hint}\n") }
+  if not site.places.is_empty() {
+    text.add("\nThe named places are:\n{site.places.map(place => place.name).join("\n")}\n")
+  }
+
+  text
+}
+
+pub fn problem_text(problem: Problem) -> Text {
+  match problem {
+    :missing(field) => "The {field.label} line is missing."
+    :repeated(field) => "The {field.label} line is there more than once."
+    :unreadable(field) => "The {field.label} line wasn't understood."
+  }
+}
