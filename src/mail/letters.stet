@@ -11,6 +11,7 @@ pub data Letter {
   key: Text,   // the same for every copy of the message, whatever its flags
   from: Text,  // the sender's address in lower case, or "" if there isn't just one
   subject: Text,
+  date: Text?,
   message_id: Text?,
   references: List<Text>,  // the ids of the messages before it, the oldest first
   text: Text,
@@ -32,6 +33,7 @@ pub fn read(message: mbox.Message) -> Letter {
   sender = only_mailbox(headers, "from")
   from = sender?.address.as_str().lower_ascii() else ""
   subject = headers.get_text("subject") else ""
+  date = headers.get_text("date")
   message_id = ids(headers, "message-id").first()
   plain_parts =
     root.body_parts("text/plain").filter(part => part.headers.content_type() == "text/plain")
@@ -41,7 +43,7 @@ pub fn read(message: mbox.Message) -> Letter {
   identity = if message_id is some(id) {
     "{from}\n{id}"
   } else {
-    "{from}\n\n{message.received_at else Moment.epoch()}\n{headers.get_text("date") else ""}\n{subject}\n{text.trim()}"
+    "{from}\n\n{message.received_at else Moment.epoch()}\n{date else ""}\n{subject}\n{text.trim()}"
   }
 
   parents = ids(headers, "in-reply-to")
@@ -57,7 +59,7 @@ pub fn read(message: mbox.Message) -> Letter {
   }
 
   key = codec.hex(sha256.sha256(identity)[..16])
-  Letter { key, from, subject, message_id, references, text, handling }
+  Letter { key, from, subject, date, message_id, references, text, handling }
 }
 
 fn only_mailbox(headers: mime.Headers, name: Str) -> smtp.Mailbox? {
