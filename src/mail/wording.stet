@@ -1,4 +1,4 @@
-// What a reply says.
+// What a reply says, and the line that sums it up for the coordinator.
 pub module
 
 import lifting/days { Booking }
@@ -24,7 +24,24 @@ pub fn decision_text(site: Site, form: Form, decision: Decision) -> Text {
   }
 }
 
-pub fn slot_text(slot: Slot) -> Text { "{slot.route.crane} on {date_text(slot.date)}, {slot.span}" }
+pub fn decision_summary(site: Site, form: Form, decision: Decision) -> Text {
+  var summary = match decision.outcome {
+    :booked(slot) => "confirmed {form.load}: {slot_text(slot)}."
+    :refused(reason, _) =>
+      "refused {form.load}: {reason_text(site, form.job, reason).replace("\n", " ")}"
+  }
+
+  if decision.outcome is :refused(_, some(offer)) { summary.add(" Offered {slot_text(offer)}.") }
+  if decision.superseded is some(earlier) {
+    for booking in earlier.released {
+      summary.add(" Released {booking_text(earlier.date, booking)}.")
+    }
+  }
+
+  summary
+}
+
+fn slot_text(slot: Slot) -> Text { "{slot.route.crane} on {date_text(slot.date)}, {slot.span}" }
 
 pub fn date_text(date: Date) -> Text {
   name = date.weekday().name
@@ -109,7 +126,11 @@ pub fn problems_text(site: Site, problems: [Problem]) -> Text {
   text
 }
 
-pub fn problem_text(problem: Problem) -> Text {
+pub fn problems_summary(problems: [Problem]) -> Text {
+  "unreadable: {problems.map(problem_text).join(" ")}"
+}
+
+fn problem_text(problem: Problem) -> Text {
   match problem {
     :missing(field) => "The {field.label} line is missing."
     :repeated(field) => "The {field.label} line is there more than once."

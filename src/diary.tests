@@ -1,0 +1,68 @@
+import lifting/times { Date }
+import mail/mailboxes
+import ./samples { lift_lines, message, site_json }
+import ./site_file
+
+fn thursday() -> Date { Date.read("2027-01-07") else panic("that's a date") }
+
+fn Diary.receive(edit self, stored: Str) -> Handled {
+  (site, mailbox) = site_file.read(site_json())
+  desk = Desk { site, mailbox, now: Now { date: thursday(), minute: 0 }, moment: Moment.epoch() }
+  @handle(desk, mailboxes.waiting(stored)[0])
+}
+
+fn Diary.loads(self) -> Text {
+  @register.schedule.on(thursday()).bookings.map(booking => booking.tag.load).join(", ")
+}
+
+test "a message that's delivered twice is answered once" {
+  var diary = Diary.new()
+  request = message("ann", "1", lift_lines("Rebar"))
+  expect diary.receive(request)
+    == :replied("confirmed Rebar: TC1 on Thursday 2027-01-07, 09:00-09:30.")
+  diary = json.decode_saved<Diary>(json.encode(diary))
+  expect diary.receive(request) == :already_answered
+  expect diary.unsent.size == 1
+}
+
+test "replying to a request or to its confirmation amends the lift, but only for its sender" {
+  var diary = Diary.new()
+  _ = diary.receive(message("ann", "1", lift_lines("Rebar")))
+  parent = each("1@trade.example", diary.unsent[0].message_id[..])
+  headers = "{each("In-Reply-To", "References")}: <{parent}>\n"
+  _ = diary.receive(
+    message("bob", "2", lift_lines("Ply"), headers + "Reply-To: ann@trade.example\n")
+  )
+  expect diary.loads() == "Rebar, Ply"
+
+  expect diary.receive(message("ANN", "3", lift_lines("Mesh", "09:30-10:00"), headers)) == :replied(
+    "refused Mesh: Other lifts leave no 30 min free in 09:30-10:00 on Thursday 2027-01-07."
+      + " Offered TC1 on Thursday 2027-01-07, 07:00-07:30."
+      + " Released Rebar, TC1 on Thursday 2027-01-07, 09:00-09:30."
+  )
+  expect diary.loads() == "Ply"
+}
+
+test "two replies to someone else's announcement are two lifts" {
+  var diary = Diary.new()
+  headers = "In-Reply-To: <notice@quay-street.example>\n"
+  _ = diary.receive(message("ann", "1", lift_lines("Rebar"), headers))
+  _ = diary.receive(message("ann", "2", lift_lines("Mesh"), headers))
+  expect diary.loads() == "Rebar, Mesh"
+}
+
+test "an amendment that can't be read is answered, and the booking stands" {
+  var diary = Diary.new()
+  _ = diary.receive(message("ann", "1", lift_lines("Rebar")))
+  expect diary.receive(message("ann", "2", lift_lines("Rebar", "after lunch")))
+    == :replied("unreadable: The Window line wasn't understood.")
+  expect diary.loads() == "Rebar" and diary.unsent.size == 2
+}
+
+test "mail that isn't a person's request is left for the coordinator" {
+  var diary = Diary.new()
+  expect diary.receive(message("ann", "1", "Thanks!")) == :left(:no_request)
+  expect diary.receive(message("ann", "2", lift_lines("Rebar"), "Auto-Submitted: auto-replied\n"))
+    == :left(:automatic)
+  expect diary.unsent.is_empty() and diary.answered.is_empty() and diary.loads() == ""
+}
