@@ -8,4 +8,6 @@ folder src/mail restricted
 
 // All that this program may access. If its code needs more, stet check says what to add.
 limits src/main.stet
-  may read args
+  may read /etc/localtime, /usr/share/zoneinfo
+  may edit args
+  only src/store may use files except files.read

@@ -1,0 +1,62 @@
+// Reads and changes the files: the site's folder, and the two mailboxes.
+import error
+import io
+import json
+import smtp
+import system
+import extra/mbox
+import lifting/sites { Site }
+import mail/letters { Letter }
+import mail/mailboxes
+import mail/replies { Reply }
+import ./diary { Diary }
+import ./site_file
+
+// A site has one diary, beside its site file, so that no run can miss the others' bookings.
+fn diary_path(folder: Path) -> Path { "{folder}/diary.json" }
+
+// Keeps other runs away from the site until it's dropped.
+pub fn lock(folder: Path) -> io.Lock { io.lock("{folder}/") }
+
+pub fn read_site(folder: Path) -> (Site, smtp.Mailbox) {
+  path: Path = "{folder}/site.json"
+  site_file.read(io.read(path)) catch site_file.Invalid(e) { fail invalid(path, e.why) }
+}
+
+pub fn read_diary(folder: Path) -> Diary {
+  path = diary_path(folder)
+  saved = io.read(path) catch io.Error { reason: :missing, .. } { return Diary.new() }
+  json.decode_saved<Diary>(saved) catch e { fail invalid(path, "{e}") }
+}
+
+pub fn save_diary(folder: Path, diary: Diary) { io.save(diary_path(folder), json.encode(diary)) }
+
+pub fn read_inbox(path: Path) -> List<Letter> {
+  contents = io.read(path)
+  mailboxes.waiting(contents) catch e { fail invalid(path, "{e}") }
+}
+
+// A mailbox is replaced whole, so a crash can't leave half a message. If another program has
+// changed it meanwhile, `update` starts again from what's there.
+pub fn add_to_outbox(path: Path, unsent: [Reply]) {
+  if unsent.is_empty() { return }
+  io.update(path, contents => {
+    replies.appended(contents else [], unsent) catch e { fail invalid(path, "{e}") }
+  })
+}
+
+// With no keys this still syncs the inbox, in case an earlier run was killed before it had.
+pub fn mark_answered(path: Path, keys: Set<Text>) {
+  io.update(path, contents => {
+    mailboxes.with_answered(
+      contents else fail io.error(path, :missing),
+      keys,
+    ) catch mbox.FormatError(e) {
+      fail invalid(path, "{e}")
+    }
+  })
+}
+
+fn invalid(path: Path, why: Str) -> error.Error {
+  error.other("{path}: {system.unquoted_line(why)}")
+}
