@@ -7,10 +7,11 @@ import system
 import zone
 import lifting/times { Date, Now }
 import mail/letters { Letter }
+import mail/wording
 import ./diary { Desk, Handled }
 import ./store
 
-// Books crane lifts that are requested by email.
+// Books crane lifts that are requested by email. SITE is a folder that has site.json.
 data Options {
   now: zone.LocalTime?,  // act as if the site's clock showed this, as in 2027-01-07T06:30
   command: Command,
@@ -18,6 +19,7 @@ data Options {
 
 type Command =
   | book(site: cli.File, inbox: cli.File, outbox: cli.File)  // answer the requests in INBOX
+  | show(site: cli.File)                                     // list the bookings from today on
 
 Options is cli.Cli { now as "--now TIME", command as "COMMAND" }
 
@@ -30,6 +32,7 @@ fn main() -> u8 {
 fn run(options: Options) {
   report = match options.command {
     :book(site, inbox, outbox) => book(site.path(), inbox.path(), outbox.path(), options.now)
+    :show(site) => show(site.path(), options.now)
   }
 
   // The lines quote other people's mail.
@@ -77,6 +80,15 @@ fn report_line(letter: Letter, handled: Handled) -> Text {
     :already_answered => "{sender}: \"{letter.subject}\" has been answered already."
     :left(reason) => "{sender}: \"{letter.subject}\" is left for you, as {reason.why}."
   }
+}
+
+fn show(folder: Path, given_time: zone.LocalTime?) -> List<Text> {
+  (site, _) = store.read_site(folder)
+  (now, _) = read_clock(given_time)
+  store.read_diary(folder).register.schedule.from_day(now.date).map(((date, booking)) => {
+    "{date} {booking.span} {booking.route.crane} {booking.tag.load}, {booking.lift.load_kg} kg,"
+      + " for {booking.tag.requester}. {wording.path_text(site, booking.lift, booking.route)}."
+  })
 }
 
 // The site's clock is this machine's local time.

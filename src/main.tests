@@ -88,6 +88,22 @@ test "a minute that has begun on the site's clock can't be booked" with scenario
   })
 }
 
+test "show lists the bookings in order of time, from today on" with scenarios {
+  inbox = message("ann", "1", lift_lines("Rebar") + "\nDate: 2027-01-08")
+    + message("bob", "2", lift_lines("Ply", "14:00-15:00"))
+    + message("cat", "3", lift_lines("Bricks"))
+  with_site(inbox, () => {
+    expect run_command("show site") == CommandResult {}
+    _ = run_command(book_command)
+    path = "From West gate to Core A, slewing anticlockwise.\n"
+    friday = "2027-01-08 09:00-09:30 TC1 Rebar, 1200 kg, for ann@trade.example. {path}"
+    expect run_command("--now 2027-01-07T23:00 show site").stdout
+      == "2027-01-07 09:00-09:30 TC1 Bricks, 1200 kg, for cat@trade.example. {path}"
+        + "2027-01-07 14:00-14:30 TC1 Ply, 1200 kg, for bob@trade.example. {path}{friday}"
+    expect run_command("--now 2027-01-08T00:00 show site").stdout == friday
+  })
+}
+
 test "a file that can't be read stops the run before anything changes" with scenarios {
   path = each("site/site.json", "site/diary.json", "in")
   with_site(two_requests(), () => {
@@ -122,7 +138,11 @@ test "mistakes on the command line" with scenarios {
 }
 
 test "two runs at once act as if one came after the other" with scenarios {
-  other = each(book_command, "--now 2027-01-07T06:30 book site in2 out")
+  other = each(
+    book_command,
+    "--now 2027-01-07T06:30 book site in2 out",
+    "--now 2027-01-07T06:30 show site",
+  )
   with_site(two_requests(), () => check_concurrent(book_command, other))
 }
 

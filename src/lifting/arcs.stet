@@ -29,6 +29,10 @@ pub fn ways_round(mast: Point, jib: Radius, a: Point, b: Point) -> List<Arc> {
   }
 }
 
+pub fn Arc.is_still(self) -> Bool {
+  cross(@mast.to(@from), @mast.to(@to)) == 0 and dot(@mast.to(@from), @mast.to(@to)) > 0
+}
+
 // Arcs that touch count as overlapping, so all the arcs around one mast do.
 pub fn Arc.overlaps(self, other: Arc) -> Bool {
   if not @mast.to(other.mast).is_within(@jib + other.jib) { return false }

@@ -235,3 +235,13 @@ fn reason(site: Site, now: Now, job: Job, choices: [Route]) -> Reason {
   if latest_start < max(job.window.start, site.hours.start) { return :outside_hours }
   if now.is_after(job.date, latest_start) { :too_late } else { :busy }
 }
+
+// The bookings from this day on, in order of time.
+pub fn Schedule.from_day(self, first: Date) -> List<(Date, Booking)> {
+  var found = List<(Date, Booking)>()
+  for date, day in @days {
+    if date.number >= first.number { found.extend(day.bookings.map(booking => (date, booking))) }
+  }
+
+  found.sorted_by(((date, booking)) => (date.number, booking.span.start))
+}

@@ -4,7 +4,7 @@ pub module
 import lifting/days { Booking }
 import lifting/plane { Point }
 import lifting/register { Decision, Superseded }
-import lifting/routes { Lift, Obstacle }
+import lifting/routes { Lift, Obstacle, Route }
 import lifting/schedules { Job, Reason, Slot }
 import lifting/sites { Site }
 import lifting/times { Date }
@@ -15,6 +15,7 @@ pub fn decision_text(site: Site, form: Form, decision: Decision) -> Text {
   lift = form.job.lift
   match decision.outcome {
     :booked(slot) => "Confirmed: {form.load}\n{slot_text(slot)}\n"
+      + "{path_text(site, lift, slot.route)}\n"
       + "{lift.hook_kg(site)} kg with rigging, at a radius of {radius_text(lift, slot.route.arc.mast)}\n\n"
       + earlier
       + "To change this lift, reply with all of these lines, as they should be.\n"
@@ -46,6 +47,19 @@ fn slot_text(slot: Slot) -> Text { "{slot.route.crane} on {date_text(slot.date)}
 pub fn date_text(date: Date) -> Text {
   name = date.weekday().name
   "{name[..1].upper_ascii()}{name[1..]} {date}"
+}
+
+// The driver has to go this way round, since the other may cross another lift or an exclusion area.
+pub fn path_text(site: Site, lift: Lift, route: Route) -> Text {
+  slew = if route.arc.is_still() {
+    "without slewing"
+  } else if route.arc.from == lift.pick_up {
+    "slewing anticlockwise"
+  } else {
+    "slewing clockwise"
+  }
+
+  "From {forms.point_text(lift.pick_up, site)} to {forms.point_text(lift.set_down, site)}, {slew}"
 }
 
 // Rounded up, so that a lift just past a row of the chart doesn't seem to be on it.

@@ -14,6 +14,7 @@ test "a confirmation gives the crane, the time and the request as it was underst
   expect answer(edit desk, rebar_lines) == """
     Confirmed: Rebar
     TC1 on Thursday 2027-01-07, 09:00-09:30
+    From 10.5, -20 to Core A, slewing anticlockwise
     1350 kg with rigging, at a radius of 22.6 m
 
     To change this lift, reply with all of these lines, as they should be.
@@ -28,6 +29,13 @@ test "a confirmation gives the crane, the time and the request as it was underst
     Duration: 30 min
 
     """
+}
+
+test "a confirmation says which way the jib goes" {
+  (pick_up, slew) = each(("0, 20", "slewing clockwise"), ("20, 30", "without slewing"))
+  var desk = Register.new()
+  expect answer(edit desk, rebar_lines.replace("10.5, -20", pick_up))
+    .contains("to Core A, {slew}\n")
 }
 
 test "a refusal gives the reason, what was cancelled, and lines that book the offer" {
