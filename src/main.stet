@@ -5,6 +5,8 @@ import io
 import printf
 import system
 import zone
+import lifting/schedules { Schedule }
+import lifting/sites { Site }
 import lifting/times { Date, Now }
 import mail/letters { Letter }
 import mail/wording
@@ -70,7 +72,7 @@ fn book(folder: Path, inbox: Path, outbox: Path, given_time: zone.LocalTime?) ->
   diary.forget_sent()
   store.save_diary(folder, diary)
   store.mark_answered(inbox, answered)
-  report
+  report + warnings(diary.register.schedule, site, now)
 }
 
 fn report_line(letter: Letter, handled: Handled) -> Text {
@@ -85,9 +87,18 @@ fn report_line(letter: Letter, handled: Handled) -> Text {
 fn show(folder: Path, given_time: zone.LocalTime?) -> List<Text> {
   (site, _) = store.read_site(folder)
   (now, _) = read_clock(given_time)
-  store.read_diary(folder).register.schedule.from_day(now.date).map(((date, booking)) => {
+  schedule = store.read_diary(folder).register.schedule
+  lines = schedule.from_day(now.date).map(((date, booking)) => {
     "{date} {booking.span} {booking.route.crane} {booking.tag.load}, {booking.lift.load_kg} kg,"
       + " for {booking.tag.requester}. {wording.path_text(site, booking.lift, booking.route)}."
+  })
+
+  lines + warnings(schedule, site, now)
+}
+
+fn warnings(schedule: Schedule, site: Site, now: Now) -> List<Text> {
+  schedule.outdated(site, now).map(((date, booking)) => {
+    "WARNING: the site file no longer allows {wording.booking_text(date, booking)}, for {booking.tag.requester}."
   })
 }
 

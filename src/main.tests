@@ -104,6 +104,30 @@ test "show lists the bookings in order of time, from today on" with scenarios {
   })
 }
 
+test "a booking that a new site file rules out is warned of until it has ended" with scenarios {
+  (was, is_now) = each(
+    (`"kg": 4500`, `"kg": 1349`),
+    (`"jib": 40`, `"jib": 45`),
+    (`"x": 0, "y": 0`, `"x": 1, "y": 0`),
+    (`"TC1"`, `"TC9"`),
+    (`"x": -30, "y": 5`, `"x": 5, "y": 5`),
+    ("07:00-", "09:01-"),
+    ("saturday", "thursday"),
+  )
+
+  with_site(two_requests(), () => {
+    _ = run_command(book_command)
+    write_file(
+      "site/site.json",
+      site_json().replace(`"kg": 2500`, `"kg": 1000`).replace(was, is_now),
+    )
+    warning = "WARNING: the site file no longer allows Rebar, TC1 on Thursday 2027-01-07, 09:00-09:30, for ann@trade.example.\n"
+    expect run_command(book_command) == CommandResult { stdout: warning }
+    expect run_command("--now 2027-01-07T09:29 show site").stdout.ends_with(warning)
+    expect not run_command("--now 2027-01-07T09:30 show site").stdout.contains("WARNING")
+  })
+}
+
 test "a file that can't be read stops the run before anything changes" with scenarios {
   path = each("site/site.json", "site/diary.json", "in")
   with_site(two_requests(), () => {

@@ -121,3 +121,22 @@ fn capacity_at(crane: Crane, point: Point) -> Kg? {
 pub fn Lift.radius_from(self, mast: Point) -> F64 {
   max(mast.to(@pick_up).length(), mast.to(@set_down).length()) / 1000.0
 }
+
+// Whether a route that was booked under an older site file is still safe under this one.
+pub fn still_fits(site: Site, lift: Lift, route: Route) -> Bool {
+  claim if result {
+    every area in site.exclusions { not route.arc.sweeps_over(area.corners) }
+  }
+
+  claim if result {
+    any crane in site.cranes {
+      crane.name == route.crane and is_within_chart(site, crane, lift)
+    }
+  }
+
+  crane = site.cranes.first_where(crane => crane.name == route.crane) else return false
+  crane.mast == route.arc.mast
+    and crane.jib == route.arc.jib
+    and fit(site, crane, lift) is :fits(_)
+    and not site.exclusions.any(area => route.arc.sweeps_over(area.corners))
+}

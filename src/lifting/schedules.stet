@@ -245,3 +245,13 @@ pub fn Schedule.from_day(self, first: Date) -> List<(Date, Booking)> {
 
   found.sorted_by(((date, booking)) => (date.number, booking.span.start))
 }
+
+// The bookings that haven't ended, and that a change to the site file has since ruled out.
+pub fn Schedule.outdated(self, site: Site, now: Now) -> List<(Date, Booking)> {
+  @from_day(now.date).filter(((date, booking)) => {
+    if now.is_after(date, booking.span.end - 1) { return false }
+    site.closed.has(date.weekday())
+      or not site.hours.includes(booking.span)
+      or not routes.still_fits(site, booking.lift, booking.route)
+  })
+}
