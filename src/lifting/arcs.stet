@@ -1,9 +1,11 @@
 // The arc that a jib sweeps, seen from above: a slice of the circle around its mast.
 pub module
 
+part proofs/arcs
+
 import json { Json }
-import ./convex { Wedge }
-import ./plane { Point, Radius, Vector, cross, dot }
+import ./convex { Shape, Side, Wedge }
+import ./plane { Offset, Point, Radius, Spot, Vector, ahead, cross, dot, leftward, offset }
 
 // The jib sweeps anticlockwise from where it points at `from` to where it points at `to`. If those
 // are in the same direction, it stays still, and the arc is just the jib.
@@ -11,6 +13,25 @@ pub data Arc { mast: Point, jib: Radius, from: Point, to: Point }
   where is_under_jib(mast, jib, from) and is_under_jib(mast, jib, to)
 
 pub Arc is Json
+
+// Whether the jib passes over the spot.
+pub spec fn Arc.covers(self, spot: Spot) -> Bool {
+  plane.is_in_circle(spot, @mast, @jib)
+    and is_between(offset(@mast, spot), @mast.to(@from), @mast.to(@to))
+}
+
+// Whether a ray passes over p as it turns anticlockwise from `first` to `last`.
+spec fn is_between(p: Offset, first: Vector, last: Vector) -> Bool {
+  turn = first.x * last.y - first.y * last.x
+  if turn > 0 { return leftward(first, p) >= 0 and leftward(last, p) <= 0 }
+  if turn < 0 { return leftward(first, p) >= 0 or leftward(last, p) <= 0 }
+  is_half_turn = first.x * last.x + first.y * last.y < 0
+  if is_half_turn {
+    leftward(first, p) >= 0
+  } else {
+    leftward(first, p) == 0 and ahead(first, p) >= 0
+  }
+}
 
 pub fn is_under_jib(mast: Point, jib: Radius, point: Point) -> Bool {
   point != mast and mast.to(point).is_within(jib)
@@ -35,7 +56,20 @@ pub fn Arc.is_still(self) -> Bool {
 
 // Arcs that touch count as overlapping, so all the arcs around one mast do.
 pub fn Arc.overlaps(self, other: Arc) -> Bool {
-  if not @mast.to(other.mast).is_within(@jib + other.jib) { return false }
+  claim never panics
+  claim terminates
+  claim if not result {
+    every spot: Spot { not (@covers(spot) and other.covers(spot)) }
+  }
+
+  if not @mast.to(other.mast).is_within(@jib + other.jib) {
+    prove every spot: Spot { not (@covers(spot) and other.covers(spot)) } by {
+      circles_apart(self, other, spot)
+    }
+
+    return false
+  }
+
   theirs = other.wedges()
   not @wedges().all(a => theirs.all(b => convex.are_apart(:wedge(a), :wedge(b))))
 }
@@ -43,21 +77,64 @@ pub fn Arc.overlaps(self, other: Arc) -> Bool {
 // Whether the jib passes over any part of a polygon, or touches its edge. An arc that meets no
 // edge is either all outside the polygon or all inside, and its mast tells which.
 pub fn Arc.sweeps_over(self, corners: [Point]) -> Bool {
+  claim if not result {
+    every i in 0..corners.size {
+      every spot: Spot {
+        if plane.is_on_segment(spot, corners[i], corners[(i + 1) % corners.size]) {
+          not @covers(spot)
+        }
+      }
+    }
+  }
+
   edges = plane.edges(corners)
   edges.any(((start, end)) => @meets_line(start, end)) or plane.encloses(edges, @mast)
 }
 
 fn Arc.meets_line(self, start: Point, end: Point) -> Bool {
+  claim if not result {
+    every spot: Spot {
+      if plane.is_on_segment(spot, start, end) { not @covers(spot) }
+    }
+  }
+
   not @wedges().all(wedge => convex.are_apart(:wedge(wedge), :segment(start, end)))
 }
 
 // Cuts the arc into convex pieces: whole quarter turns, and then what's left.
 fn Arc.wedges(self) -> List<Wedge> {
-  last = @mast.to(@to)
-  var wedges = List<Wedge>(), first = @mast.to(@from)
+  claim every spot: Spot {
+    if @covers(spot) {
+      any wedge in result { Shape.wedge(wedge).holds(spot) }
+    }
+  }
+
+  last: Side = @mast.to(@to)
+  var wedges = List<Wedge>(), first: Side = @mast.to(@from)
   while not is_within_quarter_turn(first, last) {
+    decreases quarter_turns(first, last)
+    invariant wedges.size + quarter_turns(first, last) <= 3
+    invariant every spot: Spot {
+      if @covers(spot) {
+        is_between(offset(@mast, spot), first, last)
+          or any wedge in wedges { Shape.wedge(wedge).holds(spot) }
+      }
+    }
+
+    prove every spot: Spot { splits(offset(@mast, spot), first, last) } by {
+      quarter_splits(offset(@mast, spot), first, last)
+    }
+
     wedges.push(Wedge { centre: @mast, radius: @jib, first, last: first.left() })
     first = first.left()
+  }
+
+  prove every spot: Spot {
+    if is_between(offset(@mast, spot), first, last) {
+      convex.is_in_wedge(offset(@mast, spot), first, last)
+    }
+  } by {
+    narrow_is_wedge(offset(@mast, spot), first, last)
   }
 
   wedges.push(Wedge { centre: @mast, radius: @jib, first, last })

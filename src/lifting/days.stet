@@ -2,6 +2,7 @@
 pub module
 
 import json { Json }
+import ./plane { Spot }
 import ./routes { Lift, Route }
 import ./times { Minute, Span }
 
@@ -13,6 +14,11 @@ pub data Booking { tag: Tag, lift: Lift, span: Span, route: Route }
 pub type Day { pub readonly bookings: List<Booking> = [] }
   claim every j in 0..@bookings.size {
     every i in 0..j { not clash(@bookings[i], @bookings[j]) }
+  }
+
+  // No two jibs are over the same spot in the same minute.
+  claim every j in 0..@bookings.size {
+    every i in 0..j { jibs_never_meet(@bookings[i], @bookings[j]) }
   }
 
 // A saved day is booked again as it's read, in case someone has edited the file.
@@ -37,9 +43,27 @@ pub Booking is Json
 pub fn Day.new() -> Day { Day {} }
 
 // A crane that has been moved in the site file still does one lift at a time.
-fn share_space(a: Route, b: Route) -> Bool { a.crane == b.crane or a.arc.overlaps(b.arc) }
+fn share_space(a: Route, b: Route) -> Bool {
+  claim never panics
+  claim terminates
+  claim if not result {
+    every spot: Spot { not (a.arc.covers(spot) and b.arc.covers(spot)) }
+  }
+
+  a.crane == b.crane or a.arc.overlaps(b.arc)
+}
 
 fn clash(a: Booking, b: Booking) -> Bool { a.span.meets(b.span) and share_space(a.route, b.route) }
+
+spec fn jibs_never_meet(a: Booking, b: Booking) -> Bool {
+  every minute: Minute {
+    every spot: Spot { not (is_over(a, minute, spot) and is_over(b, minute, spot)) }
+  }
+}
+
+spec fn is_over(booking: Booking, minute: Int, spot: Spot) -> Bool {
+  booking.span.start <= minute < booking.span.end and booking.route.arc.covers(spot)
+}
 
 // Whether a lift could use this route for that long, from that minute.
 pub spec fn is_free(day: Day, route: Route, start: Int, minutes: Int) -> Bool {

@@ -46,14 +46,15 @@ pub fn Vector.is_within(self, distance: Metres) -> Bool {
 }
 
 // About the same direction, with about that length. The zero vector stays as it is.
-pub fn Vector.scaled_to(self, length: Int) -> Vector {
+pub fn Vector.scaled_to(self, length: Size) -> Vector {
   if @is_zero() { return self }
   factor = F64(length) / @length()
-  Vector { x: nearest(F64(@x) * factor), y: nearest(F64(@y) * factor) }
-}
 
-fn nearest(part: F64) -> Int {
-  part.round().to_int() else panic("a part of a vector is no longer than the vector")
+  // No part of a vector is longer than the vector, whatever the floats' rounding says.
+  Vector {
+    x: (F64(@x) * factor).round().to_int_clamped(-length, length),
+    y: (F64(@y) * factor).round().to_int_clamped(-length, length),
+  }
 }
 
 // Joins each corner of a polygon to the next, and the last to the first.
@@ -72,4 +73,35 @@ pub fn encloses(edges: [(Point, Point)], point: Point) -> Bool {
   }
 
   turns != 0
+}
+
+// ## For claims
+
+// The point (x / scale, y / scale), in millimetres. Two thin arcs can cross between whole
+// millimetres, so claims have to speak of fractions too.
+pub data Spot { x: i128, y: i128, scale: i128 } where scale >= 1
+
+// The way from a point to a spot, multiplied by the spot's scale.
+pub spec data Offset { x: Int, y: Int }
+
+pub spec fn offset(from: Point, to: Spot) -> Offset {
+  Offset { x: to.x - from.x.units * to.scale, y: to.y - from.y.units * to.scale }
+}
+
+// As `dot` and `cross`.
+pub spec fn ahead(a: Vector, b: Offset) -> Int { a.x * b.x + a.y * b.y }
+
+pub spec fn leftward(a: Vector, b: Offset) -> Int { a.x * b.y - a.y * b.x }
+
+pub spec fn is_in_circle(spot: Spot, centre: Point, radius: Radius) -> Bool {
+  (p, r) = (offset(centre, spot), radius.units * spot.scale)
+  p.x * p.x + p.y * p.y <= r * r
+}
+
+pub spec fn is_on_segment(spot: Spot, start: Point, end: Point) -> Bool {
+  any part: i128 {
+    0 <= part <= spot.scale
+      and spot.x == start.x.units * (spot.scale - part) + end.x.units * part
+      and spot.y == start.y.units * (spot.scale - part) + end.y.units * part
+  }
 }
