@@ -69,6 +69,9 @@ fn answered_copy(take message: mbox.Message) -> List<u8> {
   written
 }
 
+// The first message of a file may have blank lines before its separator, which count too.
 fn separator_size(stored: [u8]) -> Size {
-  (stored.find('\n') else panic("a message that was answered has lines after its separator")) + 1
+  start = stored.find_bytes("From ") else panic("a message begins with a separator")
+  length = stored[start..].find('\n') else panic("a message that was answered has a header")
+  start + length + 1
 }

@@ -36,6 +36,12 @@ test "marking changes nothing but the flags of the chosen messages" {
   expect with_answered(marked, keys(stored("b"))) == marked
 }
 
+test "the first message keeps its separator when blank lines come before it" {
+  blank = each("\n", "\r\n\n")
+  expect with_answered(blank + stored("a"), keys(stored("a"))).utf8_lossy()
+    == blank + stored("a", headers: "X-Status: A\n")
+}
+
 table Ending    | text: Str {
   blank_line    | "\n\nHello\n\n"
   crlf          | "\r\n\r\nHello\r\n\r\n"
