@@ -95,7 +95,7 @@ test "show lists the bookings in order of time, from today on" with scenarios {
   with_site(inbox, () => {
     expect run_command("show site") == CommandResult {}
     _ = run_command(book_command)
-    path = "From West gate to Core A, slewing anticlockwise.\n"
+    path = "West gate to Core A, slewing anticlockwise.\n"
     friday = "2027-01-08 09:00-09:30 TC1 Rebar, 1200 kg, for ann@trade.example. {path}"
     expect run_command("--now 2027-01-07T23:00 show site").stdout
       == "2027-01-07 09:00-09:30 TC1 Bricks, 1200 kg, for cat@trade.example. {path}"

@@ -52,7 +52,7 @@ assert [(m["To"], m["In-Reply-To"], m.defects) for m in mailbox.mbox("outbox")] 
     (f"t{i % 20}@trade.example", f"<{i}@trade.example>", []) for i in range(REQUESTS)]
 
 Lift = collections.namedtuple("Lift", "start end mast bearing sweep")
-LINE = re.compile(r"(\S+) (\S+)-(\S+) (\S+) (\S+), (\d+) kg, for (\S+)\. From (.+) to (.+), (\D+)\.")
+LINE = re.compile(r"(\S+) (\S+)-(\S+) (\S+) (\S+), (\d+) kg, for (\S+)\. (.+) to (.+), (\D+)\.")
 days, latest_versions = collections.defaultdict(list), set()
 for line in run("show", "site").splitlines():
     date, start, end, crane, load, kg, who, *ends, slew = LINE.fullmatch(line).groups()

@@ -59,7 +59,7 @@ pub fn path_text(site: Site, lift: Lift, route: Route) -> Text {
     "slewing clockwise"
   }
 
-  "From {forms.point_text(lift.pick_up, site)} to {forms.point_text(lift.set_down, site)}, {slew}"
+  "{forms.point_text(lift.pick_up, site)} to {forms.point_text(lift.set_down, site)}, {slew}"
 }
 
 // Rounded up, so that a lift just past a row of the chart doesn't seem to be on it.

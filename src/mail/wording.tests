@@ -14,7 +14,7 @@ test "a confirmation gives the crane, the time and the request as it was underst
   expect answer(edit desk, rebar_lines) == """
     Confirmed: Rebar
     TC1 on Thursday 2027-01-07, 09:00-09:30
-    From 10.5, -20 to Core A, slewing anticlockwise
+    10.5, -20 to Core A, slewing anticlockwise
     1350 kg with rigging, at a radius of 22.6 m
 
     To change this lift, reply with all of these lines, as they should be.
