@@ -46,6 +46,7 @@ pub fn Day.new() -> Day { Day {} }
 fn share_space(a: Route, b: Route) -> Bool {
   claim never panics
   claim terminates
+  claim if a.crane == b.crane { result }
   claim if not result {
     every spot: Spot { not (a.arc.covers(spot) and b.arc.covers(spot)) }
   }

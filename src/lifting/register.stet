@@ -3,6 +3,7 @@ pub module
 
 import json { Json }
 import ./days { Booking, Tag }
+import ./routes
 import ./schedules { Job, Outcome, Schedule }
 import ./sites { Site }
 import ./times { Date, Now }
@@ -41,6 +42,8 @@ pub fn Register.handle(edit self, site: Site, now: Now, request: Request) -> Dec
     }
   }
 
+  claim is_sound(@schedule, site, now, request.job, result.outcome)
+
   earlier = @find_earlier(request)
   index = earlier else @histories.size
   tag = Tag { number: index + 1, requester: request.requester, load: request.load }
@@ -62,6 +65,31 @@ pub fn Register.handle(edit self, site: Site, now: Now, request: Request) -> Dec
 
   outcome = rebook(edit @schedule, site, now, tag, request.job, superseded)
   Decision { tag, superseded, outcome }
+}
+
+// What a requester is told is true of their job, and of the schedule as it then stands.
+spec fn is_sound(schedule: Schedule, site: Site, now: Now, job: Job, outcome: Outcome) -> Bool {
+  match outcome {
+    :booked(slot) => routes.is_safe_route(site, job.lift, slot.route)
+      and slot.date == job.date
+      and job.window.includes(slot.span)
+      and any booking in schedule.on(slot.date).bookings {
+        booking.span == slot.span and booking.route == slot.route
+      }
+    :refused(_, offer) => schedules.is_earliest(
+      schedule,
+      site,
+      now,
+      routes.routes(site, job.lift),
+      job,
+      offer,
+    )
+      and if offer is some(slot) {
+        schedules.is_feasible(schedule, site, now, job, slot)
+      } else {
+        true
+      }
+  }
 }
 
 // The requester's lift that the request refers to, or else theirs with the same load and day.
@@ -102,6 +130,11 @@ fn rebook(
   job: Job,
   superseded: Superseded?,
 ) -> Outcome {
+  claim is_sound(schedule, site, now, job, result)
+  claim every date: Date {
+    (old schedule).on(date).bookings.is_prefix_of(schedule.on(date).bookings)
+  }
+
   if superseded is some(earlier)
       and earlier.date == job.date
       and earlier.released.first() is some(had)

@@ -56,6 +56,7 @@ pub spec fn is_feasible(schedule: Schedule, site: Site, now: Now, job: Job, slot
 
 pub fn Schedule.book(edit self, site: Site, now: Now, tag: Tag, job: Job) -> Outcome {
   claim result == (old self).decide(site, now, job)
+  claim if result is :refused(_, _) { identical(self, old self) }
 
   // It adds just the booking that it reports, and leaves every other one alone.
   claim every date: Date {
