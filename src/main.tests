@@ -170,6 +170,32 @@ test "two runs at once act as if one came after the other" with scenarios {
   with_site(two_requests(), () => check_concurrent(book_command, other))
 }
 
+test "mail that arrives while a run is deciding is kept, and answered once" with scenarios {
+  with_site(two_requests(), () => {
+    operation = each(1..=60)
+    (_, arrival) = sim.pause_at_file_operation(
+      operation,
+      1m,
+      () => run_command(book_command),
+      _ => {
+        if read_file("out") is not none { return false }
+        write_file("in", contents("in") + contents("in2"))
+        true
+      },
+    )
+
+    has_arrived = arrival == true
+
+    // So every operation up to the writing of the outbox is tried.
+    if operation == 1 { expect has_arrived }
+    if operation == 60 { expect not has_arrived }
+    if not has_arrived { return }
+
+    expect run_command(book_command).exit_code == 0
+    expect sent() == two_replies + ["cat@trade.example <3@trade.example> Confirmed: Bricks"]
+  })
+}
+
 test "after kills, power cuts and disk faults, the next run answers each request once"
     with scenarios {
   with_site(two_requests(), () => {
