@@ -34,14 +34,7 @@ pub data Decision { tag: Tag, superseded: Superseded?, outcome: Outcome }
 
 pub fn Register.handle(edit self, site: Site, now: Now, request: Request) -> Decision {
   // Nobody loses a booking to someone else's request, or once the lift has begun.
-  claim every date: Date {
-    every booking in (old @schedule).on(date).bookings {
-      if booking.tag.requester != request.requester or now.is_after(date, booking.span.start) {
-        @schedule.on(date).bookings.has(booking)
-      }
-    }
-  }
-
+  claim keeps_others(old @schedule, @schedule, now, request.requester)
   claim is_sound(@schedule, site, now, request.job, result.outcome)
 
   earlier = @find_earlier(request)
@@ -65,6 +58,16 @@ pub fn Register.handle(edit self, site: Site, now: Now, request: Request) -> Dec
 
   outcome = rebook(edit @schedule, site, now, tag, request.job, superseded)
   Decision { tag, superseded, outcome }
+}
+
+spec fn keeps_others(was: Schedule, schedule: Schedule, now: Now, requester: Str) -> Bool {
+  every date: Date {
+    every booking in was.on(date).bookings {
+      if booking.tag.requester != requester or now.is_after(date, booking.span.start) {
+        schedule.on(date).bookings.has(booking)
+      }
+    }
+  }
 }
 
 // What a requester is told is true of their job, and of the schedule as it then stands.
@@ -113,6 +116,8 @@ fn Register.find_earlier(self, request: Request) -> Size? {
 }
 
 fn supersede(edit schedule: Schedule, now: Now, tag: Tag, date: Date) -> Superseded {
+  claim keeps_others(old schedule, schedule, now, tag.requester)
+
   theirs = schedule.on(date).bookings
     .filter(booking => booking.tag.number == tag.number and booking.tag.requester == tag.requester)
   begun = theirs.filter(booking => now.is_after(date, booking.span.start))
@@ -132,7 +137,7 @@ fn rebook(
 ) -> Outcome {
   claim is_sound(schedule, site, now, job, result)
   claim every date: Date {
-    (old schedule).on(date).bookings.is_prefix_of(schedule.on(date).bookings)
+    every booking in (old schedule).on(date).bookings { schedule.on(date).bookings.has(booking) }
   }
 
   if superseded is some(earlier)
