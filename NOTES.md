@@ -30,7 +30,8 @@
 
 ## Other rules
 - A lift's radius is that of its further end. Between two rows of a chart, the outer one applies.
-- The jib takes the shorter way round, and the longer only to avoid an exclusion area.
+- The jib takes the shorter way round, and the longer only to avoid an exclusion area. Exactly half
+  a turn goes anticlockwise if it can.
 - Arcs that touch overlap, and those within a few millimetres may count as touching.
 - Slots start on any minute that hasn't begun, and one may start as another ends.
 - A lift goes to the crane that can start first, and in a tie to the first in the site file.

@@ -28,19 +28,41 @@ pub type Fit = fits(Route) | blocked(Obstacle)
 // A requester can declare more rigging than the site allows for, but not less.
 pub fn Lift.hook_kg(self, site: Site) -> Int { @load_kg + max(@rigging_kg, site.rigging_kg) }
 
+// In square millimetres.
+spec fn squared_radius(crane: Crane, point: Point) -> Int {
+  (x, y) = (point.x.units - crane.mast.x.units, point.y.units - crane.mast.y.units)
+  x * x + y * y
+}
+
+spec fn squared(radius: Radius) -> Int { radius.units * radius.units }
+
+// Neither end of the lift is at the mast, or inside the crane's least radius.
+pub spec fn is_off_mast(crane: Crane, lift: Lift) -> Bool {
+  nearer = min(squared_radius(crane, lift.pick_up), squared_radius(crane, lift.set_down))
+  if crane.min_radius is some(least) { nearer >= squared(least) } else { nearer > 0 }
+}
+
+// Neither end of the lift is beyond the jib, or beyond the chart.
+pub spec fn is_in_reach(crane: Crane, lift: Lift) -> Bool {
+  further = max(squared_radius(crane, lift.pick_up), squared_radius(crane, lift.set_down))
+  further <= squared(crane.jib) and any row in crane.chart { further <= squared(row.radius) }
+}
+
 // Whether the chart allows this weight at the point's radius, and at every row on the way out.
 pub spec fn chart_allows(crane: Crane, point: Point, kg: Int) -> Bool {
-  (x, y) = (point.x.units - crane.mast.x.units, point.y.units - crane.mast.y.units)
   any last, row in crane.chart {
-    x * x + y * y <= row.radius.units * row.radius.units
+    squared_radius(crane, point) <= squared(row.radius)
       and every i in 0..last + 1 { crane.chart[i].kg >= kg }
   }
 }
 
-// The chart allows the load with either figure for its rigging, at both ends of the lift.
-pub spec fn is_within_chart(site: Site, crane: Crane, lift: Lift) -> Bool {
-  kg = lift.load_kg + max(site.rigging_kg, lift.rigging_kg)
+spec fn allows_both_ends(crane: Crane, lift: Lift, kg: Int) -> Bool {
   chart_allows(crane, lift.pick_up, kg) and chart_allows(crane, lift.set_down, kg)
+}
+
+// The chart allows the load with either figure for its rigging.
+pub spec fn is_within_chart(site: Site, crane: Crane, lift: Lift) -> Bool {
+  allows_both_ends(crane, lift, lift.load_kg + max(site.rigging_kg, lift.rigging_kg))
 }
 
 // The route is that crane's whole jib, going between the two ends of the lift.
@@ -53,17 +75,53 @@ pub spec fn is_sweep_of(route: Route, crane: Crane, lift: Lift) -> Bool {
       or (from == lift.set_down and to == lift.pick_up))
 }
 
+pub spec fn can_lift(site: Site, crane: Crane, lift: Lift) -> Bool {
+  is_off_mast(crane, lift) and is_in_reach(crane, lift) and is_within_chart(site, crane, lift)
+}
+
+pub spec fn is_clear(site: Site, arc: Arc) -> Bool {
+  every area in site.exclusions { not arc.sweeps_over(area.corners) }
+}
+
 pub spec fn is_safe_route(site: Site, lift: Lift, route: Route) -> Bool {
-  (any crane in site.cranes {
-    is_sweep_of(route, crane, lift) and is_within_chart(site, crane, lift)
-  }) and every area in site.exclusions { not route.arc.sweeps_over(area.corners) }
+  is_clear(site, route.arc) and any crane in site.cranes {
+    is_sweep_of(route, crane, lift) and can_lift(site, crane, lift)
+  }
+}
+
+// The jib takes the shorter way round, unless that's over an exclusion area. For exactly half a
+// turn, anticlockwise counts as the shorter.
+pub spec fn goes_right_way(site: Site, lift: Lift, arc: Arc) -> Bool {
+  turn = plane.cross(arc.mast.to(arc.from), arc.mast.to(arc.to))
+  turn > 0
+    or (turn == 0 and arc.from == lift.pick_up)
+    or not is_clear(site, Arc { ..arc, from: arc.to, to: arc.from })
+}
+
+// All that the rules ask of a route. It doesn't depend on how `fit` finds one.
+pub spec fn is_allowed_route(site: Site, lift: Lift, route: Route) -> Bool {
+  is_safe_route(site, lift, route) and goes_right_way(site, lift, route.arc)
+}
+
+// Whether a refusal that blames this obstacle tells the truth.
+pub spec fn is_real_obstacle(site: Site, crane: Crane, lift: Lift, obstacle: Obstacle) -> Bool {
+  match obstacle {
+    :too_close => not is_off_mast(crane, lift)
+    :out_of_reach => not is_in_reach(crane, lift)
+    :too_heavy(capacity_kg) => not is_within_chart(site, crane, lift)
+      and allows_both_ends(crane, lift, capacity_kg)
+      and not allows_both_ends(crane, lift, capacity_kg + 1)
+    :excluded(_) => every route: Route {
+      if is_sweep_of(route, crane, lift) { not is_clear(site, route.arc) }
+    }
+  }
 }
 
 // The route of each crane that can make the lift, in the site file's order.
 pub fn routes(site: Site, lift: Lift) -> List<Route> {
-  claim every route in result { is_safe_route(site, lift, route) }
-  claim every crane in site.cranes {
-    if fit(site, crane, lift) is :fits(route) { result.has(route) }
+  claim every route in result { is_allowed_route(site, lift, route) }
+  claim every route: Route {
+    if is_allowed_route(site, lift, route) { result.has(route) }
   }
 
   var found = List<Route>()
@@ -71,18 +129,32 @@ pub fn routes(site: Site, lift: Lift) -> List<Route> {
     if fit(site, crane, lift) is :fits(route) { found.push(route) }
   }
 
+  prove every crane in site.cranes {
+    if fit(site, crane, lift) is :fits(route) { found.has(route) }
+  }
+
   found
 }
 
-// The jib takes the shorter way round, unless that's over an exclusion area.
 pub fn fit(site: Site, crane: Crane, lift: Lift) -> Fit {
   claim if result is :fits(route) {
     is_sweep_of(route, crane, lift)
-      and is_within_chart(site, crane, lift)
-      and every area in site.exclusions { not route.arc.sweeps_over(area.corners) }
+      and can_lift(site, crane, lift)
+      and is_clear(site, route.arc)
+      and goes_right_way(site, lift, route.arc)
   }
 
-  claim if result is :blocked(:too_heavy(_)) { not is_within_chart(site, crane, lift) }
+  // No crane is overlooked, and it has no other route that the rules allow.
+  claim every route: Route {
+    if is_sweep_of(route, crane, lift)
+        and can_lift(site, crane, lift)
+        and is_clear(site, route.arc)
+        and goes_right_way(site, lift, route.arc) {
+      result == :fits(route)
+    }
+  }
+
+  claim if result is :blocked(obstacle) { is_real_obstacle(site, crane, lift, obstacle) }
 
   if is_too_close(crane, lift.pick_up) or is_too_close(crane, lift.set_down) {
     return :blocked(:too_close)
@@ -124,13 +196,13 @@ pub fn Lift.radius_from(self, mast: Point) -> F64 {
 
 // Whether a route that was booked under an older site file is still safe under this one.
 pub fn still_fits(site: Site, lift: Lift, route: Route) -> Bool {
-  claim if result {
-    every area in site.exclusions { not route.arc.sweeps_over(area.corners) }
-  }
-
+  claim if result { is_clear(site, route.arc) }
   claim if result {
     any crane in site.cranes {
-      crane.name == route.crane and is_within_chart(site, crane, lift)
+      crane.name == route.crane
+        and crane.mast == route.arc.mast
+        and crane.jib == route.arc.jib
+        and can_lift(site, crane, lift)
     }
   }
 

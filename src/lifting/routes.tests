@@ -55,6 +55,17 @@ test "the jib goes the long way round an exclusion area, if that's clear" {
   expect first_crane_fit(lift, site) == :blocked(:excluded(["School", "Railway"]))
 }
 
+test "for exactly half a turn, the jib goes anticlockwise unless that's excluded" {
+  lift = Lift { load_kg: 1, pick_up: at(10, 0), set_down: at(-20, 0) }
+  by_north = Arc { mast: at(0, 0), jib: 40, from: lift.pick_up, to: lift.set_down }
+  expect first_crane_fit(lift) == :fits(Route { crane: "TC1", arc: by_north })
+
+  school = Exclusion { name: "School", corners: square(0, 25, 5) }
+  by_south = Arc { ..by_north, from: lift.set_down, to: lift.pick_up }
+  expect first_crane_fit(lift, Site { ..three_cranes(), exclusions: [school] })
+    == :fits(Route { crane: "TC1", arc: by_south })
+}
+
 test "every crane that can make a lift has a route" {
   lift = Lift { load_kg: 2000, pick_up: at(24, 0), set_down: at(24, 5) }
   expect routes(three_cranes(), lift).map(route => route.crane) == ["TC1", "TC2"]
