@@ -9,6 +9,8 @@
 - **Does a slewing zone mean the whole circle?** It's taken to be the arc that a lift sweeps, out to
   the tip of the jib and seen from above. Heights, counter-jibs, idle cranes and the slew from one
   lift to the next aren't considered, and there's no margin of space or time between lifts.
+- **Is the long way round a slot that would work?** Only if the short way is over an exclusion area.
+  A lift waits, or is refused, even if slewing the long way would miss the other lifts.
 - **What's offered when the working day is full?** The earliest slot of the next day that has one.
 - **What else touches the mailboxes?** Each is replaced whole, and a change by another program is
   noticed up to the instant before that. Mail programs' own locks aren't taken, so fetch and send

@@ -79,19 +79,7 @@ spec fn is_sound(schedule: Schedule, site: Site, now: Now, job: Job, outcome: Ou
       and any booking in schedule.on(slot.date).bookings {
         booking.span == slot.span and booking.route == slot.route
       }
-    :refused(_, offer) => schedules.is_earliest(
-      schedule,
-      site,
-      now,
-      routes.routes(site, job.lift),
-      job,
-      offer,
-    )
-      and if offer is some(slot) {
-        schedules.is_feasible(schedule, site, now, job, slot)
-      } else {
-        true
-      }
+    :refused(_, offer) => schedules.is_earliest_offer(schedule, site, now, job, offer)
   }
 }
 

@@ -1,6 +1,8 @@
 // Books a lift into the earliest slot of its window, or says why not and what would work.
 pub module
 
+part rules/schedules
+
 import json { Json }
 import ./days { Booking, Day, Tag }
 import ./routes { Lift, Obstacle, Route }
@@ -30,29 +32,6 @@ pub type Reason =
   | busy
 
 pub type Outcome = booked(Slot) | refused(Reason, offer: Slot?)
-
-// Whether a lift that takes this long could be made on this route, starting then.
-pub spec fn can_start(
-  schedule: Schedule,
-  site: Site,
-  now: Now,
-  route: Route,
-  minutes: Int,
-  date: Date,
-  start: Int,
-) -> Bool {
-  not site.closed.has(date.weekday())
-    and site.hours.start <= start
-    and start + minutes <= site.hours.end
-    and (date.number > now.date.number or (date == now.date and start >= now.minute))
-    and days.is_free(schedule.on(date), route, start, minutes)
-}
-
-pub spec fn is_feasible(schedule: Schedule, site: Site, now: Now, job: Job, slot: Slot) -> Bool {
-  routes.is_safe_route(site, job.lift, slot.route)
-    and slot.span.minutes() == job.minutes
-    and can_start(schedule, site, now, slot.route, job.minutes, slot.date, slot.span.start)
-}
 
 pub fn Schedule.book(edit self, site: Site, now: Now, tag: Tag, job: Job) -> Outcome {
   claim result == (old self).decide(site, now, job)
@@ -90,26 +69,10 @@ internal fn Schedule.release(edit self, date: Date, unwanted: [Booking]) {
 }
 
 fn Schedule.decide(self, site: Site, now: Now, job: Job) -> Outcome {
-  claim if result is :booked(slot) {
-    is_feasible(self, site, now, job, slot)
-      and slot.date == job.date
-      and job.window.includes(slot.span)
-  }
-
-  // A lift is only refused if no crane could make it at any minute of its window.
-  claim if result is :refused(_, _) {
-    every route in routes.routes(site, job.lift) {
-      every start in job.window.start..job.window.end - job.minutes + 1 {
-        not can_start(self, site, now, route, job.minutes, job.date, start)
-      }
-    }
-  }
-
-  // The offer is feasible, and nothing earlier is, from the start of the day that was asked for.
-  claim if result is :refused(_, some(offer)) { is_feasible(self, site, now, job, offer) }
-  claim if result is :refused(_, offer) {
-    is_earliest(self, site, now, routes.routes(site, job.lift), job, offer)
-  }
+  claim if result is :booked(slot) { is_first_in_window(self, site, now, job, slot) }
+  claim if result is :refused(_, _) { is_window_full(self, site, now, job) }
+  claim if result is :refused(why, _) { is_true_reason(site, now, job, why) }
+  claim if result is :refused(_, offer) { is_earliest_offer(self, site, now, job, offer) }
 
   choices = routes.routes(site, job.lift)
   if @earliest_in(site, now, choices, job.minutes, job.date, job.window) is some(slot) {
@@ -120,7 +83,7 @@ fn Schedule.decide(self, site: Site, now: Now, job: Job) -> Outcome {
 }
 
 // No route can start before the offer, on the job's day or later. With no offer, none ever can.
-pub spec fn is_earliest(
+spec fn is_earliest(
   schedule: Schedule,
   site: Site,
   now: Now,
@@ -146,6 +109,7 @@ const whole_day = Span { start: 0, end: 1440 }
 fn Schedule.earliest_offer(self, site: Site, now: Now, choices: [Route], job: Job) -> Slot? {
   claim if result is some(slot) {
     choices.has(slot.route)
+      and slot.date.number >= job.date.number
       and slot.span.minutes() == job.minutes
       and can_start(self, site, now, slot.route, job.minutes, slot.date, slot.span.start)
   }
@@ -222,6 +186,8 @@ fn usable_part(site: Site, now: Now, date: Date, window: Span) -> Span? {
 
 // Of the things that are wrong with a refused job, the one that's most basic.
 fn reason(site: Site, now: Now, job: Job, choices: [Route]) -> Reason {
+  claim if choices == routes.routes(site, job.lift) { is_true_reason(site, now, job, result) }
+
   if choices.is_empty() {
     return :no_crane(site.cranes.filter_map(crane => {
       :blocked(obstacle) = routes.fit(site, crane, job.lift) else return none

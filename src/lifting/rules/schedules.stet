@@ -1,0 +1,107 @@
+// What the claims mean by a slot that works, and by a fair refusal.
+part of schedules
+
+// Whether a lift that takes this long would be in working hours and not in the past.
+pub spec fn is_working_time(site: Site, now: Now, date: Date, start: Int, minutes: Int) -> Bool {
+  not site.closed.has(date.weekday())
+    and site.hours.start <= start
+    and start + minutes <= site.hours.end
+    and (date.number > now.date.number or (date == now.date and start >= now.minute))
+}
+
+// Whether a lift that takes this long could be made on this route, starting then.
+spec fn can_start(
+  schedule: Schedule,
+  site: Site,
+  now: Now,
+  route: Route,
+  minutes: Int,
+  date: Date,
+  start: Int,
+) -> Bool {
+  is_working_time(site, now, date, start, minutes)
+    and days.is_free(schedule.on(date), route, start, minutes)
+}
+
+// The slot would do for the lift, if no other lifts were booked.
+pub spec fn is_workable(site: Site, now: Now, job: Job, slot: Slot) -> Bool {
+  routes.is_allowed_route(site, job.lift, slot.route)
+    and slot.span.end == slot.span.start + job.minutes
+    and is_working_time(site, now, slot.date, slot.span.start, job.minutes)
+}
+
+pub spec fn is_feasible(schedule: Schedule, site: Site, now: Now, job: Job, slot: Slot) -> Bool {
+  is_workable(site, now, job, slot)
+    and days.is_free(schedule.on(slot.date), slot.route, slot.span.start, job.minutes)
+}
+
+pub spec fn is_in_window(job: Job, slot: Slot) -> Bool {
+  slot.date == job.date and job.window.start <= slot.span.start and slot.span.end <= job.window.end
+}
+
+pub spec fn is_first_in_window(
+  schedule: Schedule,
+  site: Site,
+  now: Now,
+  job: Job,
+  slot: Slot,
+) -> Bool {
+  is_feasible(schedule, site, now, job, slot) and is_in_window(job, slot) and every other: Slot {
+    if is_feasible(schedule, site, now, job, other) and is_in_window(job, other) {
+      slot.span.start <= other.span.start
+    }
+  }
+}
+
+// No crane could make the lift at any minute of its window.
+pub spec fn is_window_full(schedule: Schedule, site: Site, now: Now, job: Job) -> Bool {
+  every slot: Slot {
+    not (is_feasible(schedule, site, now, job, slot) and is_in_window(job, slot))
+  }
+}
+
+// The offer is feasible, and nothing earlier is, from the start of the day that was asked for.
+// With no offer, nothing from then on is.
+pub spec fn is_earliest_offer(
+  schedule: Schedule,
+  site: Site,
+  now: Now,
+  job: Job,
+  offer: Slot?,
+) -> Bool {
+  if offer is some(slot) and not could_offer(schedule, site, now, job, slot) { return false }
+  every other: Slot {
+    if could_offer(schedule, site, now, job, other) {
+      offer is some(slot) and not starts_before(other, slot)
+    }
+  }
+}
+
+spec fn could_offer(schedule: Schedule, site: Site, now: Now, job: Job, slot: Slot) -> Bool {
+  is_feasible(schedule, site, now, job, slot) and slot.date.number >= job.date.number
+}
+
+spec fn starts_before(a: Slot, b: Slot) -> Bool {
+  a.date.number < b.date.number or (a.date == b.date and a.span.start < b.span.start)
+}
+
+pub spec fn is_true_reason(site: Site, now: Now, job: Job, why: Reason) -> Bool {
+  // The first and last starts that keep the lift in both its window and the working hours.
+  first = max(job.window.start, site.hours.start)
+  last = min(job.window.end, site.hours.end) - job.minutes
+  match why {
+    :no_crane(obstacles) => (every crane in site.cranes {
+      any blamed in obstacles { blamed.0 == crane }
+    }) and every blamed in obstacles { routes.is_real_obstacle(site, blamed.0, job.lift, blamed.1) }
+    :longer_than_day => site.hours.start + job.minutes > site.hours.end
+    :window_too_short => job.window.start + job.minutes > job.window.end
+    :closed => site.closed.has(job.date.weekday())
+    :outside_hours => last < first
+    :too_late => job.date.number < now.date.number or (job.date == now.date and last < now.minute)
+
+    // Nothing but other lifts is in the way.
+    :busy => first <= last
+      and is_working_time(site, now, job.date, last, job.minutes)
+      and any route: Route { routes.is_allowed_route(site, job.lift, route) }
+  }
+}
