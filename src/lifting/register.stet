@@ -1,10 +1,11 @@
 // Follows each lift through the versions of its request, so that a new one supersedes the last.
 pub module
 
+part rules/register
+
 import json { Json }
 import ./days { Booking, Tag }
-import ./routes
-import ./schedules { Job, Outcome, Schedule }
+import ./schedules { Job, Outcome, Schedule, Slot }
 import ./sites { Site }
 import ./times { Date, Now }
 
@@ -35,7 +36,8 @@ pub data Decision { tag: Tag, superseded: Superseded?, outcome: Outcome }
 pub fn Register.handle(edit self, site: Site, now: Now, request: Request) -> Decision {
   // Nobody loses a booking to someone else's request, or once the lift has begun.
   claim keeps_others(old @schedule, @schedule, now, request.requester)
-  claim is_sound(@schedule, site, now, request.job, result.outcome)
+  claim result.tag.requester == request.requester and result.tag.load == request.load
+  claim is_sound(@schedule, site, now, result.tag, request.job, result.outcome)
 
   earlier = @find_earlier(request)
   index = earlier else @histories.size
@@ -67,19 +69,6 @@ spec fn keeps_others(was: Schedule, schedule: Schedule, now: Now, requester: Str
         schedule.on(date).bookings.has(booking)
       }
     }
-  }
-}
-
-// What a requester is told is true of their job, and of the schedule as it then stands.
-spec fn is_sound(schedule: Schedule, site: Site, now: Now, job: Job, outcome: Outcome) -> Bool {
-  match outcome {
-    :booked(slot) => routes.is_safe_route(site, job.lift, slot.route)
-      and slot.date == job.date
-      and job.window.includes(slot.span)
-      and any booking in schedule.on(slot.date).bookings {
-        booking.span == slot.span and booking.route == slot.route
-      }
-    :refused(_, offer) => schedules.is_earliest_offer(schedule, site, now, job, offer)
   }
 }
 
@@ -123,7 +112,7 @@ fn rebook(
   job: Job,
   superseded: Superseded?,
 ) -> Outcome {
-  claim is_sound(schedule, site, now, job, result)
+  claim is_sound(schedule, site, now, tag, job, result)
   claim every date: Date {
     every booking in (old schedule).on(date).bookings { schedule.on(date).bookings.has(booking) }
   }

@@ -66,6 +66,15 @@ test "a repeat keeps its time, even when an earlier one has come free" {
   expect register.listing() == "09:30-10:00 ann 2, 14:00-14:30 bob 1"
 }
 
+test "an amendment that has outgrown its old slot gets another in its window" {
+  var register = Register.new()
+  rebar = request("ann", "Rebar", "9:00-12:00")
+  register.ask(rebar)
+  register.ask(request("bob", "Ply", "9:00-12:00"))
+  register.ask(Request { ..rebar, job: Job { ..rebar.job, minutes: 31 } })
+  expect register.listing() == "09:30-10:00 bob 2, 10:00-10:31 ann 1"
+}
+
 test "a load that turns out too heavy loses its booking" {
   var register = Register.new()
   register.ask(request("ann", "Rebar", "9:00-12:00"))
