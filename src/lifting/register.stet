@@ -25,7 +25,11 @@ pub type Register { pub readonly schedule: Schedule, histories: List<History> }
 
 pub Register is Json
 
-pub fn Register.new() -> Register { Register { schedule: Schedule.new(), histories: [] } }
+pub fn Register.new() -> Register {
+  claim every now: Now { result.tracks_bookings(now) }
+
+  Register { schedule: Schedule.new(), histories: [] }
+}
 
 // What became of the lift's earlier bookings. One that has begun stays, since the load may be in
 // the air.
@@ -34,10 +38,19 @@ pub data Superseded { date: Date, released: List<Booking>, begun: List<Booking> 
 pub data Decision { tag: Tag, superseded: Superseded?, outcome: Outcome }
 
 pub fn Register.handle(edit self, site: Site, now: Now, request: Request) -> Decision {
-  // Nobody loses a booking to someone else's request, or once the lift has begun.
-  claim keeps_others(old @schedule, @schedule, now, request.requester)
   claim result.tag.requester == request.requester and result.tag.load == request.load
   claim is_sound(@schedule, site, now, result.tag, request.job, result.outcome)
+  claim changes_as_told(old @schedule, @schedule, request.job, result)
+
+  // Nobody loses a booking to a request for another lift, or once the lift has begun.
+  claim keeps_others(old @schedule, @schedule, now, result.tag)
+
+  // The earlier versions' bookings go, whatever day they're on, if the clock was never put back.
+  claim if (old self).tracks_bookings(now) {
+    has_only_latest(@schedule, now, request.job, result) and every later: Now {
+      if not now.is_after(later.date, later.minute) { @tracks_bookings(later) }
+    }
+  }
 
   earlier = @find_earlier(request)
   index = earlier else @histories.size
@@ -62,16 +75,6 @@ pub fn Register.handle(edit self, site: Site, now: Now, request: Request) -> Dec
   Decision { tag, superseded, outcome }
 }
 
-spec fn keeps_others(was: Schedule, schedule: Schedule, now: Now, requester: Str) -> Bool {
-  every date: Date {
-    every booking in was.on(date).bookings {
-      if booking.tag.requester != requester or now.is_after(date, booking.span.start) {
-        schedule.on(date).bookings.has(booking)
-      }
-    }
-  }
-}
-
 // The requester's lift that the request refers to, or else theirs with the same load and day.
 fn Register.find_earlier(self, request: Request) -> Size? {
   claim if result is some(index) {
@@ -93,7 +96,18 @@ fn Register.find_earlier(self, request: Request) -> Size? {
 }
 
 fn supersede(edit schedule: Schedule, now: Now, tag: Tag, date: Date) -> Superseded {
-  claim keeps_others(old schedule, schedule, now, tag.requester)
+  claim result.date == date
+  claim every booking: Booking {
+    result.released.has(booking)
+      == ((old schedule).on(date).bookings.has(booking) and is_replaceable(booking, date, now, tag))
+  }
+
+  claim every day: Date {
+    every booking: Booking {
+      schedule.on(day).bookings.has(booking)
+        == ((old schedule).on(day).bookings.has(booking) and not is_released(booking, day, result))
+    }
+  }
 
   theirs = schedule.on(date).bookings
     .filter(booking => booking.tag.number == tag.number and booking.tag.requester == tag.requester)
@@ -114,7 +128,11 @@ fn rebook(
 ) -> Outcome {
   claim is_sound(schedule, site, now, tag, job, result)
   claim every date: Date {
-    every booking in (old schedule).on(date).bookings { schedule.on(date).bookings.has(booking) }
+    every booking: Booking {
+      schedule.on(date).bookings.has(booking)
+        == ((old schedule).on(date).bookings.has(booking)
+          or is_confirmed(booking, date, tag, job, result))
+    }
   }
 
   if superseded is some(earlier)

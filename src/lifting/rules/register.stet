@@ -1,4 +1,4 @@
-// What the claims mean by a sound decision.
+// What the claims mean by a sound decision, and by superseding a lift.
 part of register
 
 // What a requester is told is true of their job, and of the schedule as it then stands.
@@ -22,4 +22,70 @@ pub spec fn is_sound(
 
 spec fn booking_of(tag: Tag, job: Job, slot: Slot) -> Booking {
   Booking { tag, lift: job.lift, span: slot.span, route: slot.route }
+}
+
+spec fn is_confirmed(booking: Booking, date: Date, tag: Tag, job: Job, outcome: Outcome) -> Bool {
+  outcome is :booked(slot) and date == slot.date and booking == booking_of(tag, job, slot)
+}
+
+spec fn is_released(booking: Booking, date: Date, superseded: Superseded?) -> Bool {
+  superseded is some(earlier) and date == earlier.date and earlier.released.has(booking)
+}
+
+// It's a booking of the tag's lift, and hasn't begun.
+spec fn is_replaceable(booking: Booking, date: Date, now: Now, tag: Tag) -> Bool {
+  booking.tag.number == tag.number
+    and booking.tag.requester == tag.requester
+    and not now.is_after(date, booking.span.start)
+}
+
+// The schedule loses just the bookings that the decision says were released, and gains just the one
+// that it confirms.
+pub spec fn changes_as_told(
+  was: Schedule,
+  schedule: Schedule,
+  job: Job,
+  decision: Decision,
+) -> Bool {
+  every date: Date {
+    every booking: Booking {
+      had = was.on(date).bookings.has(booking)
+      released = is_released(booking, date, decision.superseded)
+      confirmed = is_confirmed(booking, date, decision.tag, job, decision.outcome)
+      (had or not released)
+        and schedule.on(date).bookings.has(booking) == (confirmed or (had and not released))
+    }
+  }
+}
+
+pub spec fn keeps_others(was: Schedule, schedule: Schedule, now: Now, tag: Tag) -> Bool {
+  every date: Date {
+    every booking in was.on(date).bookings {
+      is_replaceable(booking, date, now, tag) or schedule.on(date).bookings.has(booking)
+    }
+  }
+}
+
+// The lift has no booking still to come, unless it's the one that the decision confirms.
+spec fn has_only_latest(schedule: Schedule, now: Now, job: Job, decision: Decision) -> Bool {
+  every date: Date {
+    every booking in schedule.on(date).bookings {
+      if is_replaceable(booking, date, now, decision.tag) {
+        is_confirmed(booking, date, decision.tag, job, decision.outcome)
+      }
+    }
+  }
+}
+
+// Each booking that hasn't begun is on the day where its lift's history says to look. It can't be a
+// claim on Register, since putting the clock back can make it false.
+spec fn Register.tracks_bookings(self, now: Now) -> Bool {
+  every date: Date {
+    every booking in @schedule.on(date).bookings {
+      now.is_after(date, booking.span.start)
+        or (@histories.get(booking.tag.number - 1) is some(lift)
+          and lift.requester == booking.tag.requester
+          and lift.date == date)
+    }
+  }
 }
