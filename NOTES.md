@@ -4,6 +4,9 @@
 - **What makes two requests versions of one lift?** The spec doesn't say. They are if they come from
   the same address, and either the later one replies to the earlier (or to its answer), or both name
   the same load on the same day. So two lifts of "Rebar" on one day need different names.
+- **What if a request could be a version of two lifts?** It supersedes one, and the other keeps its
+  booking. That's the lift of the closest message that it replies to. If it replies to none, it's
+  the newest lift with its load and day.
 - **Does a refused amendment keep the earlier booking?** No, since the spec says that it supersedes
   it, and the old booking may be for a weight that's now known to be wrong. The refusal says so.
 - **Does a slewing zone mean the whole circle?** It's taken to be the arc that a lift sweeps, out to

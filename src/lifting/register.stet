@@ -42,6 +42,15 @@ pub fn Register.handle(edit self, site: Site, now: Now, request: Request) -> Dec
   claim is_sound(@schedule, site, now, result.tag, request.job, result.outcome)
   claim changes_as_told(old @schedule, @schedule, request.job, result)
 
+  // It's a new lift just if it's no version of an earlier one, and later requests can find it.
+  claim is_right_lift(old @histories, request, result.tag.number - 1)
+  claim is_recorded(old @histories, @histories, request, result.tag.number - 1)
+
+  // A new lift gets the first slot of its window.
+  claim if result.outcome is :booked(slot) and result.tag.number > old @histories.size {
+    schedules.is_first_in_window(old @schedule, site, now, request.job, slot)
+  }
+
   // Nobody loses a booking to a request for another lift, or once the lift has begun.
   claim keeps_others(old @schedule, @schedule, now, result.tag)
 
@@ -77,9 +86,8 @@ pub fn Register.handle(edit self, site: Site, now: Now, request: Request) -> Dec
 
 // The requester's lift that the request refers to, or else theirs with the same load and day.
 fn Register.find_earlier(self, request: Request) -> Size? {
-  claim if result is some(index) {
-    index < @histories.size and @histories[index].requester == request.requester
-  }
+  claim if result is some(index) { index < @histories.size }
+  claim is_right_lift(@histories, request, result else @histories.size)
 
   for id in request.refers_to {
     found =
@@ -127,6 +135,10 @@ fn rebook(
   superseded: Superseded?,
 ) -> Outcome {
   claim is_sound(schedule, site, now, tag, job, result)
+  claim if superseded is none and result is :booked(slot) {
+    schedules.is_first_in_window(old schedule, site, now, job, slot)
+  }
+
   claim every date: Date {
     every booking: Booking {
       schedule.on(date).bookings.has(booking)

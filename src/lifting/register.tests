@@ -57,6 +57,15 @@ test "a reference to any earlier version can change the load and the day" {
   expect (register.listing(), register.listing(friday)) == ("13:00-13:30 ann 1", "")
 }
 
+test "a reply amends the lift that it answers, and spares another with its new load and day" {
+  var register = Register.new()
+  register.ask(Request { ..request("ann", "Rebar", "9:00-12:00"), own_ids: ["a1"] })
+  register.ask(request("ann", "Rebar", "9:00-12:00", on: friday))
+  register.ask(Request { ..request("ann", "Rebar", "9:00-12:00", on: friday), refers_to: ["a1"] })
+  expect register.listing() == ""
+  expect register.listing(friday) == "09:00-09:30 ann 2, 09:30-10:00 ann 1"
+}
+
 test "a repeat keeps its time, even when an earlier one has come free" {
   var register = Register.new()
   register.ask(request("bob", "Ply", "9:00-9:30"))

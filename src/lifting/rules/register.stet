@@ -89,3 +89,35 @@ spec fn Register.tracks_bookings(self, now: Now) -> Bool {
     }
   }
 }
+
+spec fn History.is_replied_to(self, request: Request) -> Bool {
+  @requester == request.requester and any id in request.refers_to { @ids.has(id) }
+}
+
+spec fn History.has_same_load_and_day(self, request: Request) -> Bool {
+  @requester == request.requester
+    and @load_key == sites.name_key(request.load)
+    and @date == request.job.date
+}
+
+// Whether the request is a version of the lift at this index, or is rightly a new one at the end.
+// A reply counts for more than a load and a day.
+spec fn is_right_lift(histories: [History], request: Request, index: Int) -> Bool {
+  if any lift in histories { lift.is_replied_to(request) } {
+    histories.get(index) is some(lift) and lift.is_replied_to(request)
+  } else if any lift in histories { lift.has_same_load_and_day(request) } {
+    histories.get(index) is some(lift) and lift.has_same_load_and_day(request)
+  } else {
+    index == histories.size
+  }
+}
+
+// The lift at this index takes the request's load and day, and adds its ids. No other changes.
+spec fn is_recorded(was: [History], histories: [History], request: Request, index: Int) -> Bool {
+  earlier_ids = was.get(index)?.ids else []
+  histories.size == max(was.size, index + 1)
+    and histories.get(index) is some(lift)
+    and lift.has_same_load_and_day(request)
+    and lift.ids == request.own_ids + earlier_ids
+    and every i, other in was { i == index or histories.get(i) == other }
+}
