@@ -1,5 +1,7 @@
+import random
 import ./routes { Lift }
 import ./samples { at, date, hours, three_cranes }
+import ./times { Span }
 
 const thursday = "2027-01-07"
 const friday = "2027-01-08"
@@ -100,4 +102,97 @@ test "a lift that has begun keeps its slot, and the new version can still be ame
   register.ask(request("ann", "Rebar", "9:00-12:00"), minute: 9 * 60 + 1)
   register.ask(request("ann", "Rebar", "11:00-12:00"), minute: 9 * 60 + 2)
   expect register.listing() == "09:00-09:30 ann 1, 11:00-11:30 ann 1"
+}
+
+// The rules in NOTES.md for one crane, on plain lists. Times are minutes since 1970.
+type Model { versions: List<(Int, Request)> = [], held: List<Held> = [] }
+
+data Held { number: Int, requester: Text, load: Text, start: Int, end: Int }
+
+fn minutes_since_1970(day: Date, minute: Int) -> Int { day.number * 1440 + minute }
+
+fn Model.number_for(self, asked: Request) -> Int {
+  theirs = @versions.filter(((_, version)) => version.requester == asked.requester)
+  for id in asked.refers_to {
+    if theirs.first_where(((_, version)) => version.own_ids.has(id)) is some((number, _)) {
+      return number
+    }
+  }
+
+  latest = Map.of_pairs(theirs)
+  same = latest.filter_map((number, version) => {
+    if version.load == asked.load and version.job.date == asked.job.date { number } else { none }
+  })
+
+  same.max() else ((@versions.map(((number, _)) => number).max() else 0) + 1)
+}
+
+fn Model.ask(edit self, asked: Request, working: Span, now: Int) {
+  (number, job) = (@number_for(asked), asked.job)
+  @versions.push((number, asked))
+  had = @held.filter(held => held.number == number and held.start >= now)
+  @held.retain(held => not had.has(held))
+
+  (opens, closes) = (max(job.window.start, working.start), min(job.window.end, working.end))
+  var starts = List<Int>()
+  for minute in opens..=closes - job.minutes {
+    start = minutes_since_1970(job.date, minute)
+    if start >= now and @held.all(held => held.end <= start or start + job.minutes <= held.start) {
+      starts.push(start)
+    }
+  }
+
+  // The old slot is kept if the window still has all of it, and the lift still fits in it.
+  suits = had.first_where(held => {
+    minutes_since_1970(job.date, job.window.start) <= held.start
+      and held.end <= minutes_since_1970(job.date, job.window.end)
+      and held.start + job.minutes <= held.end
+  })
+
+  start = suits?.start else starts.first() else return
+  end = start + job.minutes
+  @held.push(Held { number, requester: asked.requester, load: asked.load, start, end })
+}
+
+fn Register.held(self) -> List<Held> {
+  @schedule.from_day(date(thursday)).map(((day, booking)) => Held {
+    number: booking.tag.number,
+    requester: booking.tag.requester,
+    load: booking.tag.load,
+    start: minutes_since_1970(day, booking.span.start),
+    end: minutes_since_1970(day, booking.span.end),
+  })
+}
+
+test "amendments agree with a model, as time passes and the register is saved and read" {
+  site = Site { ..three_cranes(), hours: hours("7:00-9:00") }
+  var rng = random.new(each(0..12)), register = Register.new(), model = Model {}
+  var now = Now { date: date(thursday), minute: 400 }, released = 0, begun = 0, refused = 0
+  for step in 0..50 {
+    now.minute += rng.below(5)
+    opens = 410 + 10 * rng.below(10)
+    usual = request(["ann", "bob"][rng.below(2)], ["a", "b", "c"][rng.below(3)], "7:00-9:00")
+    asked = Request {
+      ..usual,
+      job: Job {
+        ..usual.job,
+        minutes: 10 + 5 * rng.below(4),
+        date: Date { number: now.date.number + rng.below(2) },
+        window: Span { start: opens, end: opens + 10 + 10 * rng.below(12) },
+      },
+      own_ids: ["{step}"],
+      refers_to: List.filled_by(rng.below(3), _ => "{rng.below(50)}"),
+    }
+
+    decision = register.handle(site, now, asked)
+    model.ask(asked, site.hours, minutes_since_1970(now.date, now.minute))
+    expect register.held() == model.held.sorted_by(held => held.start)
+
+    released += decision.superseded?.released.size else 0
+    begun += decision.superseded?.begun.size else 0
+    if decision.outcome is :refused(_, _) { refused += 1 }
+    if step % 10 == 0 { register = json.decode<Register>(json.encode(register)) }
+  }
+
+  expect released > 0 and begun > 0 and refused > 0
 }
