@@ -30,7 +30,7 @@ pub type Handled = replied(summary: Text) | already_answered | left(Unanswerable
 
 pub fn Diary.handle(edit self, desk: Desk, letter: Letter) -> Handled {
   // A message that has been answered gets no second reply, and changes no booking.
-  claim if (old @answered).has(letter.key) { result is :already_answered }
+  claim (result is :already_answered) == (old @answered).has(letter.key)
   claim if result is not :replied(_) { identical(self, old self) }
 
   // A message counts as answered just when one reply is added for it, and none is forgotten.
@@ -42,6 +42,34 @@ pub fn Diary.handle(edit self, desk: Desk, letter: Letter) -> Handled {
 
   claim every key: Text {
     if key != letter.key { @answered.has(key) == (old @answered).has(key) }
+  }
+
+  // Only mail that can't be answered, or isn't a request, is left without a reply.
+  spec reading = forms.read(letter.text, desk.site, desk.now.date)
+  claim if result is :left(_) { letter.handling is :leave(_) or reading is :not_a_request }
+
+  // The register is asked for this sender's lift as it was read, so its claims are about that.
+  claim Register.handle.calls.size <= 1
+  claim before Register.handle(lifts, site, now, request) {
+    identical(lifts, old @register)
+      and site == desk.site
+      and now == desk.now
+      and request.requester == letter.from
+      and reading is :complete(form)
+      and request.load == form.load
+      and request.job == form.job
+  }
+
+  // The reply is to this letter's requester, and tells them what was done about this letter.
+  claim if result is :replied(_) {
+    match reading {
+      :not_a_request => false
+      :faulty(problems) => identical(@register, old @register)
+        and ends_with_reply(@unsent, letter, wording.problems_text(desk.site, problems))
+      :complete(form) => last Register.handle returned decision
+        and register.changes_as_told(old @register.schedule, @register.schedule, form.job, decision)
+        and ends_with_reply(@unsent, letter, wording.decision_text(desk.site, form, decision))
+    }
   }
 
   if @answered.has(letter.key) { return :already_answered }
@@ -66,6 +94,12 @@ pub fn Diary.handle(edit self, desk: Desk, letter: Letter) -> Handled {
   @unsent.push(replies.write(desk.mailbox, letter, requester, body, desk.moment))
   _ = @answered.add(letter.key)
   :replied(summary)
+}
+
+spec fn ends_with_reply(unsent: [Reply], letter: Letter, body: Str) -> Bool {
+  letter.handling is :reply_to(requester)
+    and unsent.last() is some(reply)
+    and replies.answers(reply, letter, requester, body)
 }
 
 fn request_of(desk: Desk, letter: Letter, form: Form) -> Request {

@@ -19,6 +19,35 @@ pub fn reply_id(desk: smtp.Mailbox, letter: Letter) -> Text {
   "lift-{letter.key}@{domain else panic("the desk's address has a domain")}"
 }
 
+// The mail goes to that address alone, and names the letter's id if a header can hold it.
+spec fn is_addressed(mail: smtp.Mail, letter: Letter, to: smtp.Mailbox) -> Bool {
+  mail.to is [only]
+    and only.address == to.address
+    and mail.cc.is_empty()
+    and mail.bcc.is_empty()
+    and if letter.message_id is some(id) and is_plain_id(id) {
+      any header in mail.headers { header.name == "In-Reply-To" and header.value == "<{id}>" }
+    } else {
+      true
+    }
+}
+
+spec fn is_plain_id(id: Str) -> Bool {
+  id.size <= 898 and not id.contains("=?") and every byte in id.bytes { ' ' < byte <= '~' }
+}
+
+// The reply is what smtp writes for a mail that's addressed rightly, and begins with this body.
+pub spec fn answers(reply: Reply, letter: Letter, to: smtp.Mailbox, body: Str) -> Bool {
+  opaque
+
+  any mail: smtp.Mail {
+    is_addressed(mail, letter, to)
+      and mail.text.starts_with(body)
+      and render(mail, letter, reply.written_at) returns text
+      and text == reply.text
+  }
+}
+
 pub fn write(
   desk: smtp.Mailbox,
   letter: Letter,
@@ -26,29 +55,24 @@ pub fn write(
   body: Str,
   now: Moment,
 ) -> Reply {
-  var text = ""
-  compose(desk, letter, to, body).write(now, "lift-{letter.key}", edit text) catch e {
+  claim answers(result, letter, to, body)
+
+  text = render(compose(desk, letter, to, body), letter, now) catch e {
     panic("a reply has only what a header can hold: {e}")
   }
 
-  Reply {
-    message_id: reply_id(desk, letter),
-    sender: desk.address.as_str(),
-    written_at: now,
-    text: text.replace("\r\n", "\n"),
-  }
+  Reply { message_id: reply_id(desk, letter), sender: desk.address.as_str(), written_at: now, text }
+}
+
+fn render(mail: smtp.Mail, letter: Letter, now: Moment) -> Text {
+  var text = ""
+  mail.write(now, "lift-{letter.key}", edit text)
+  text.replace("\r\n", "\n")
 }
 
 fn compose(desk: smtp.Mailbox, letter: Letter, to: smtp.Mailbox, body: Str) -> smtp.Mail {
-  claim result.to is [only]
-    and only.address == to.address
-    and result.cc.is_empty()
-    and result.bcc.is_empty()
-  claim if letter.message_id is some(id) and fits_header(id) {
-    any header in result.headers {
-      header.name == "In-Reply-To" and header.value == bracketed(id)
-    }
-  }
+  claim is_addressed(result, letter, to)
+  claim result.text.starts_with(body)
 
   subject = one_line(letter.subject)
   var headers: List<smtp.Header> = [smtp.Header { name: "Auto-Submitted", value: "auto-replied" }]

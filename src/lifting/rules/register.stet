@@ -2,7 +2,7 @@
 part of register
 
 // What a requester is told is true of their job, and of the schedule as it then stands.
-pub spec fn is_sound(
+spec fn is_sound(
   schedule: Schedule,
   site: Site,
   now: Now,
@@ -58,7 +58,7 @@ pub spec fn changes_as_told(
   }
 }
 
-pub spec fn keeps_others(was: Schedule, schedule: Schedule, now: Now, tag: Tag) -> Bool {
+spec fn keeps_others(was: Schedule, schedule: Schedule, now: Now, tag: Tag) -> Bool {
   every date: Date {
     every booking in was.on(date).bookings {
       is_replaceable(booking, date, now, tag) or schedule.on(date).bookings.has(booking)
