@@ -10,7 +10,7 @@ import lifting/sites { Site }
 import lifting/times { Date, Now }
 import mail/letters { Letter }
 import mail/wording
-import ./diary { Desk, Handled }
+import ./diary { Desk, Diary, Handled }
 import ./store
 
 // Books crane lifts that are requested by email. SITE is a folder that has site.json.
@@ -24,6 +24,9 @@ type Command =
   | show(site: cli.File)                                     // list the bookings from today on
 
 Options is cli.Cli { now as "--now TIME", command as "COMMAND" }
+
+// Only `book` changes a file, so no other command can get round its claims.
+claim never uses files except [files.read, book]
 
 fn main() -> u8 {
   options = cli.read<Options>("liftbook") catch e { return cli.report(e) }
@@ -44,13 +47,46 @@ fn run(options: Options) {
 // Returns a line for each message that was waiting. Wherever it's interrupted, the next run
 // finishes the work: the diary is saved first, and the mailboxes are then brought up to it.
 fn book(folder: Path, inbox: Path, outbox: Path, given_time: zone.LocalTime?) -> List<Text> {
+  claim never uses files except [
+    files.read,
+    store.lock,
+    store.save_diary,
+    store.add_to_outbox,
+    store.mark_answered,
+  ]
+
+  claim before store.read_diary(from) { from == folder and store.lock(folder) returned _ }
+
+  // Each waiting message is handled once, in order, before anything is saved.
+  claim before Diary.handle(_, _, letter) {
+    last store.read_inbox returned waiting and waiting.get(Diary.handle.calls.size) == letter
+  }
+
+  claim before store.save_diary(_, _) {
+    last store.read_inbox returned waiting and Diary.handle.calls.size == waiting.size
+  }
+
+  // No save forgets that a message was answered, or drops a reply before it's in the outbox.
+  claim before store.save_diary(_, saved) {
+    last store.read_diary returned was
+      and (every key in was.answered { saved.answered.has(key) })
+      and (was.unsent.is_prefix_of(saved.unsent) or store.add_to_outbox returned _)
+  }
+
+  claim before Diary.forget_sent(sent_from) {
+    last store.add_to_outbox(_, sent) returned _ and sent == sent_from.unsent
+  }
+
   // No reply goes out before the diary that holds it is saved.
   claim before store.add_to_outbox(_, sent) {
     last store.save_diary(_, saved) returned _ and saved.unsent == sent
   }
 
-  // No message is marked as answered before the replies are in the outbox.
+  // No message is marked as answered before the replies are in the outbox, or unless it has one.
   claim before store.mark_answered(_, _) { store.add_to_outbox returned _ }
+  claim before store.mark_answered(_, keys) {
+    last store.save_diary(_, saved) returned _ and every key in keys { saved.answered.has(key) }
+  }
 
   if io.is_same_file(inbox, outbox) { fail error.other("INBOX and OUTBOX are the same file") }
   _lock = store.lock(folder)
@@ -60,6 +96,8 @@ fn book(folder: Path, inbox: Path, outbox: Path, given_time: zone.LocalTime?) ->
   (now, moment) = read_clock(given_time)
   desk = Desk { site, mailbox, now, moment }
   for letter in letters {
+    invariant every key in answered { diary.answered.has(key) }
+
     report.push(report_line(letter, diary.handle(desk, letter)))
     if diary.answered.has(letter.key) { _ = answered.add(letter.key) }
   }
