@@ -33,6 +33,17 @@ spec fn is_between(p: Offset, first: Vector, last: Vector) -> Bool {
   }
 }
 
+// The claims that arcs are apart would mean little if `covers` left something out. An arc covers
+// both ends of its lift, and a jib that goes on round to where it began covers its circle.
+pub proof fn covers_enough(arc: Arc, spot: Spot) {
+  claim arc.covers(plane.spot_at(arc.from)) and arc.covers(plane.spot_at(arc.to))
+  claim if plane.is_in_circle(spot, arc.mast, arc.jib) and not arc.is_still() {
+    arc.covers(spot) or Arc { ..arc, from: arc.to, to: arc.from }.covers(spot)
+  }
+
+  both_ways_cover(offset(arc.mast, spot), arc.mast.to(arc.from), arc.mast.to(arc.to))
+}
+
 pub fn is_under_jib(mast: Point, jib: Radius, point: Point) -> Bool {
   point != mast and mast.to(point).is_within(jib)
 }
@@ -61,6 +72,11 @@ pub fn Arc.overlaps(self, other: Arc) -> Bool {
   claim if not result {
     every spot: Spot { not (@covers(spot) and other.covers(spot)) }
   }
+
+  // Cranes whose circles are apart never hold each other up.
+  spec apart = @mast.to(other.mast)
+  spec reach = @jib.units + other.jib.units
+  claim if apart.x * apart.x + apart.y * apart.y > reach * reach { not result }
 
   if not @mast.to(other.mast).is_within(@jib + other.jib) {
     prove every spot: Spot { not (@covers(spot) and other.covers(spot)) } by {

@@ -47,6 +47,7 @@ fn share_space(a: Route, b: Route) -> Bool {
   claim never panics
   claim terminates
   claim if a.crane == b.crane { result }
+  claim if a.crane != b.crane { result == a.arc.overlaps(b.arc) }
   claim if not result {
     every spot: Spot { not (a.arc.covers(spot) and b.arc.covers(spot)) }
   }
@@ -64,6 +65,12 @@ spec fn jibs_never_meet(a: Booking, b: Booking) -> Bool {
 
 spec fn is_over(booking: Booking, minute: Int, spot: Spot) -> Bool {
   booking.span.start <= minute < booking.span.end and booking.route.arc.covers(spot)
+}
+
+// No crane has two lifts in the same minute.
+pub proof fn one_lift_at_a_time(day: Day, a: Booking, b: Booking) {
+  require day.bookings.has(a), day.bookings.has(b), a != b, a.route.crane == b.route.crane
+  claim a.span.end <= b.span.start or b.span.end <= a.span.start
 }
 
 // Whether a lift could use this route for that long, from that minute.

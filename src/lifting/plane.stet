@@ -81,6 +81,8 @@ pub fn encloses(edges: [(Point, Point)], point: Point) -> Bool {
 // millimetres, so claims have to speak of fractions too.
 pub data Spot { x: i128, y: i128, scale: i128 } where scale >= 1
 
+pub spec fn spot_at(point: Point) -> Spot { Spot { x: point.x.units, y: point.y.units, scale: 1 } }
+
 // The way from a point to a spot, multiplied by the spot's scale.
 pub spec data Offset { x: Int, y: Int }
 

@@ -15,7 +15,11 @@ pub Schedule is Json
 
 pub fn Schedule.new() -> Schedule { Schedule {} }
 
-pub fn Schedule.on(self, date: Date) -> Day { @days.get(date) else Day.new() }
+pub fn Schedule.on(self, date: Date) -> Day {
+  claim if @days.get(date) is some(day) { result == day } else { result.bookings.is_empty() }
+
+  @days.get(date) else Day.new()
+}
 
 // The whole lift has to fit inside `window`.
 pub data Job { lift: Lift, minutes: Minutes, date: Date, window: Span }

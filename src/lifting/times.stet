@@ -63,5 +63,9 @@ pub Date is FromText {
 pub data Now { date: Date, minute: Minute }
 
 pub fn Now.is_after(self, date: Date, minute: Int) -> Bool {
+  claim if 0 <= minute < 1440 {
+    result == (date.number * 1440 + minute < @date.number * 1440 + @minute)
+  }
+
   date.number < @date.number or (date == @date and minute < @minute)
 }

@@ -54,6 +54,17 @@ proof fn narrow_is_wedge(p: Offset, first: Side, last: Side) {
   seen_from(p, first, last)
 }
 
+proof fn both_ways_cover(p: Offset, first: Side, last: Side) {
+  claim if cross(first, last) != 0 or dot(first, last) <= 0 {
+    is_between(p, first, last) or is_between(p, last, first)
+  }
+
+  seen_from(p, first, last)
+  prove if cross(first, last) == 0 and dot(first, last) < 0 and leftward(first, p) < 0 {
+    leftward(last, p) > 0
+  }
+}
+
 // What's between `first` and `last` is in the first quarter turn, or in what's left.
 spec fn splits(p: Offset, first: Side, last: Side) -> Bool {
   not is_between(p, first, last)
