@@ -103,16 +103,33 @@ pub fn Arc.sweeps_over(self, corners: [Point]) -> Bool {
     }
   }
 
+  // No point under the jib is inside the polygon.
+  claim if not result {
+    every point: Point {
+      if @covers(plane.spot_at(point)) { plane.winding(plane.edges(corners), point) == 0 }
+    }
+  }
+
   edges = plane.edges(corners)
+  prove every point: Point {
+    if @covers(plane.spot_at(point)) and every edge in edges { @misses(edge.0, edge.1) } {
+      plane.winding(edges, point) == plane.winding(edges, @mast)
+    }
+  } by {
+    winds_as_at_mast(self, edges, point)
+  }
+
   edges.any(((start, end)) => @meets_line(start, end)) or plane.encloses(edges, @mast)
 }
 
-fn Arc.meets_line(self, start: Point, end: Point) -> Bool {
-  claim if not result {
-    every spot: Spot {
-      if plane.is_on_segment(spot, start, end) { not @covers(spot) }
-    }
+spec fn Arc.misses(self, start: Point, end: Point) -> Bool {
+  every spot: Spot {
+    if plane.is_on_segment(spot, start, end) { not @covers(spot) }
   }
+}
+
+fn Arc.meets_line(self, start: Point, end: Point) -> Bool {
+  claim if not result { @misses(start, end) }
 
   not @wedges().all(wedge => convex.are_apart(:wedge(wedge), :segment(start, end)))
 }

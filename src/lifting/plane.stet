@@ -1,6 +1,8 @@
 // Points and directions on the site plan, in whole millimetres. x runs east and y runs north.
 pub module
 
+part proofs/plane
+
 import json { Json }
 
 pub type Metres = Decimal(3)
@@ -59,12 +61,17 @@ pub fn Vector.scaled_to(self, length: Size) -> Vector {
 
 // Joins each corner of a polygon to the next, and the last to the first.
 pub fn edges(corners: [Point]) -> List<(Point, Point)> {
+  claim result.size == corners.size
+  claim every i, edge in result { edge == (corners[i], corners[(i + 1) % corners.size]) }
+
   List.filled_by(corners.size, i => (corners[i], corners[(i + 1) % corners.size]))
 }
 
 // Whether the edges wind round a point that isn't on any of them. Counting turns, and not just
 // crossings, keeps the middle of an outline that crosses itself inside.
 pub fn encloses(edges: [(Point, Point)], point: Point) -> Bool {
+  claim result == (winding(edges, point) != 0)
+
   var turns = 0
   for (start, end) in edges {
     side = cross(start.to(end), start.to(point))
@@ -106,4 +113,21 @@ pub spec fn is_on_segment(spot: Spot, start: Point, end: Point) -> Bool {
       and spot.x == start.x.units * (spot.scale - part) + end.x.units * part
       and spot.y == start.y.units * (spot.scale - part) + end.y.units * part
   }
+}
+
+// Positive if the point is to the left of the line from `start` to `end`, and 0 if it's on it.
+pub spec fn side_of(start: Point, end: Point, point: Point) -> Int {
+  (end.x.units - start.x.units) * (point.y.units - start.y.units)
+    - (end.y.units - start.y.units) * (point.x.units - start.x.units)
+}
+
+// How many times the edges go anticlockwise round the point. It's 0 for a point outside them.
+pub spec fn winding(edges: [(Point, Point)], point: Point) -> Int {
+  edges.sum(edge => passes_east(edge.0, edge.1, point))
+}
+
+// 1 for an edge that passes due east of the point going north, and -1 for one going south.
+spec fn passes_east(start: Point, end: Point, point: Point) -> Int {
+  if start.y <= point.y < end.y and side_of(start, end, point) > 0 { return 1 }
+  if end.y <= point.y < start.y and side_of(start, end, point) < 0 { -1 } else { 0 }
 }

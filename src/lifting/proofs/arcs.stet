@@ -90,3 +90,62 @@ spec fn quarter_turns(first: Side, last: Side) -> Int {
     3
   }
 }
+
+// The jib is a path from the mast to each point that it covers, so an edge that it misses can't
+// come between them.
+proof fn winds_as_at_mast(arc: Arc, edges: [(Point, Point)], point: Point) {
+  require every i, edge in edges { edge.1 == edges[(i + 1) % edges.size].0 }
+  require arc.covers(plane.spot_at(point)), every edge in edges { arc.misses(edge.0, edge.1) }
+  claim plane.winding(edges, point) == plane.winding(edges, arc.mast)
+
+  prove every edge in edges { not plane.cuts(edge.0, edge.1, arc.mast, point) } by {
+    cut_is_covered(arc, edge.0, edge.1, point)
+  }
+
+  plane.same_winding(edges, arc.mast, point)
+}
+
+proof fn cut_is_covered(arc: Arc, start: Point, end: Point, point: Point) {
+  require arc.covers(plane.spot_at(point))
+  claim if plane.cuts(start, end, arc.mast, point) { not arc.misses(start, end) }
+
+  if plane.cuts(start, end, arc.mast, point) {
+    (at_start, at_end) =
+      (plane.side_of(arc.mast, point, start), plane.side_of(arc.mast, point, end))
+    (at_mast, at_point) = (plane.side_of(start, end, arc.mast), plane.side_of(start, end, point))
+    prove at_point - at_mast == at_start - at_end
+    sign = if at_start > at_end { 1 } else { -1 }
+    (scale, part, out) = (sign * (at_start - at_end), sign * at_start, -sign * at_mast)
+    prove 0 <= part <= scale and 0 <= out <= scale and 1 <= scale <= 1 << 72
+    spot = Spot {
+      x: start.x.units * (scale - part) + end.x.units * part,
+      y: start.y.units * (scale - part) + end.y.units * part,
+      scale,
+    }
+
+    plane.part_way_along(spot, start, end, part)
+    way = arc.mast.to(point)
+    prove offset(arc.mast, spot).x == way.x * out and offset(arc.mast, spot).y == way.y * out
+    nearer_is_covered(arc, point, spot, out)
+  }
+}
+
+// The spot is `out / spot.scale` of the way from the mast to the point.
+proof fn nearer_is_covered(arc: Arc, point: Point, spot: Spot, out: Int) {
+  require arc.covers(plane.spot_at(point)), 0 <= out <= spot.scale
+  require offset(arc.mast, spot).x == arc.mast.to(point).x * out
+  require offset(arc.mast, spot).y == arc.mast.to(point).y * out
+  claim arc.covers(spot)
+
+  (p, q) = (offset(arc.mast, plane.spot_at(point)), offset(arc.mast, spot))
+  (first, last) = (arc.mast.to(arc.from), arc.mast.to(arc.to))
+  prove q.x == p.x * out and q.y == p.y * out
+  prove leftward(first, q) == leftward(first, p) * out
+  prove leftward(last, q) == leftward(last, p) * out
+  prove ahead(first, q) == ahead(first, p) * out
+  prove is_between(q, first, last)
+  mul_monotonic(p.x * p.x + p.y * p.y, arc.jib.units * arc.jib.units, out * out)
+  prove out * out <= spot.scale * spot.scale
+  mul_monotonic(out * out, spot.scale * spot.scale, arc.jib.units * arc.jib.units)
+  prove plane.is_in_circle(spot, arc.mast, arc.jib)
+}
