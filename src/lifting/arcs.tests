@@ -180,3 +180,98 @@ test "meeting a line agrees with a model that measures the distance to it" {
 
   expect 1000 < meeting < 2000
 }
+
+// The proofs only say that no contact is missed. These tests are for the other mistake, which would
+// refuse or delay a lift for nothing.
+const tolerance = 0.005  // metres
+
+fn Sector.corners(self) -> List<(F64, F64)> {
+  [(@x, @y), @point(@start, @radius), @point(@start + @sweep, @radius)]
+}
+
+// The next three measure between shapes that are apart.
+fn Sector.gap_to_line(self, start: (F64, F64), end: (F64, F64)) -> F64 {
+  (dx, dy) = (end.0 - start.0, end.1 - start.1)
+  nearest = @corners().map(((x, y)) => {
+    along = ((x - start.0) * dx + (y - start.1) * dy) / max(dx * dx + dy * dy, 1e-12)
+    (start.0 + along.clamp(0.0, 1.0) * dx, start.1 + along.clamp(0.0, 1.0) * dy)
+  })
+
+  @distance_to_nearest(nearest + [start, end])
+}
+
+fn Sector.gap_to_sides(self, other: Sector) -> F64 {
+  corners = other.corners()
+  min(@gap_to_line(corners[0], corners[1]), @gap_to_line(corners[0], corners[2]))
+}
+
+fn Sector.gap_to(self, other: Sector) -> F64 {
+  at_side = min(@gap_to_sides(other), other.gap_to_sides(self))
+  facing = (@y - other.y).atan2(@x - other.x)
+  if turn(facing - other.start) > other.sweep { return at_side }
+  min(at_side, @distance_to(other.point(facing, other.radius)))
+}
+
+fn eastwards(point: Point, mm: Int) -> Point { at(point.x + Metres.units(mm), point.y) }
+
+fn Arc.moved(self, mm: Int) -> Arc {
+  Arc { mast: eastwards(@mast, mm), jib: @jib, from: eastwards(@from, mm), to: eastwards(@to, mm) }
+}
+
+// Finds a shift at which two shapes are apart, although they met with a millimetre less.
+fn just_apart(meet: fn(Int) -> Bool) -> Int {
+  var near = 0, far = 5_000_000
+  while far - near > 1 {
+    middle = (near + far) / 2
+    if meet(middle) { near = middle } else { far = middle }
+  }
+
+  far
+}
+
+test "arcs only count as overlapping when they're within a few millimetres" {
+  stretch = each(1, 50)  // Jibs go up to a kilometre.
+  var rng = random.new(3), tried = 0
+  for _ in 0..1000 {
+    (short_a, short_b) = (random_arc(edit rng), random_arc(edit rng))
+    a = Arc { ..short_a, jib: short_a.jib * stretch }
+    b = Arc { ..short_b, jib: short_b.jib * stretch }
+    if not a.overlaps(b) { continue }
+    shift = just_apart(mm => a.overlaps(b.moved(mm)))
+    expect 0.0 < sector(a).gap_to(sector(b.moved(shift))) < tolerance
+    tried += 1
+  }
+
+  expect tried > 300
+}
+
+test "a lift that ends right by the mast doesn't make the jib seem longer" {
+  still = short_way(at(0, 0), 1000, at(0.001, 0.001), at(0.001, 0.001))  // Its tip is at 707.107.
+  expect still.sweeps_over(square(707.106, 700, 50))
+  expect not still.sweeps_over(square(707.111, 700, 50))
+
+  near = Arc { mast: at(7.853, 4.93), jib: 450, from: at(7.885, 4.922), to: at(5.853, 3.93) }
+  far = Arc { mast: at(769.069, 4), jib: 450, from: at(766.069, 3), to: at(768.802, 5.243) }
+  expect not near.overlaps(far)
+}
+
+test "an area is only in the way when it's within a few millimetres of the arc" {
+  stretch = each(1, 50)
+  var rng = random.new(4), tried = 0
+  for _ in 0..1000 {
+    short = random_arc(edit rng)
+    arc = Arc { ..short, jib: short.jib * stretch }
+    area = List.filled_by(3 + rng.below(4), _ => random_point(edit rng, at(0, 0), 30 * stretch))
+    if not arc.sweeps_over(area) { continue }
+    shift = just_apart(mm => arc.sweeps_over(area.map(corner => eastwards(corner, mm))))
+    moved = area.map(corner => (F64(eastwards(corner, shift).x), F64(corner.y)))
+    gaps = List.filled_by(moved.size, i => {
+      sector(arc).gap_to_line(moved[i], moved[(i + 1) % moved.size])
+    })
+
+    expect gaps.all(gap => gap > 0.0) and gaps.any(gap => gap < tolerance)
+    tried += 1
+  }
+
+  expect tried > 300
+}

@@ -134,9 +134,13 @@ fn Wedge.side_extent(self, side: Side, direction: Direction) -> i128 {
     }
   }
 
+  // A short side is measured in finer parts of a millimetre, so that rounding its length adds at
+  // most a millimetre to the longest jib.
+  square = Int(dot(side, side))
+  parts = if square < 1_000_000 { 1_000_000 } else { 1000 }
+  length = (square * (parts * parts)).isqrt()
   along = dot(direction, side)
-  micrometres = Int(dot(side, side) * 1_000_000).isqrt()
-  extent = if along <= 0 { 0 } else { along * @radius.units * 1000 / micrometres + 1 }
+  extent = if along <= 0 { 0 } else { along * @radius.units * parts / length + 1 }
   prove every spot: Spot {
     if is_behind_side(spot, self, side, direction) {
       ahead(direction, offset(@centre, spot)) <= extent * spot.scale
@@ -149,7 +153,8 @@ fn Wedge.side_extent(self, side: Side, direction: Direction) -> i128 {
       @radius.units,
       spot.scale,
       extent,
-      micrometres,
+      length,
+      parts,
     )
   }
 

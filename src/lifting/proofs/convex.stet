@@ -39,19 +39,27 @@ proof fn shadow_bound(side: Vector, direction: Vector, p: Offset) {
       + (side.x * direction.y - side.y * direction.x) * leftward(side, p)
 }
 
-// The same in plain numbers. `micrometres` is at most a thousand times the side's length.
-proof fn scaled_bound(reach: Int, square: Int, along: Int, shadow: Int, r: Int, micrometres: Int) {
-  require square > 0, along > 0, shadow >= 0, r >= 0, micrometres > 0
+// The same in plain numbers. `length` is at most `parts` times the side's length.
+proof fn scaled_bound(
+  reach: Int,
+  square: Int,
+  along: Int,
+  shadow: Int,
+  r: Int,
+  length: Int,
+  parts: Int,
+) {
+  require square > 0, along > 0, shadow >= 0, r >= 0, length > 0, parts > 0
   require reach * square <= along * shadow, shadow * shadow <= square * (r * r)
-  require micrometres * micrometres <= square * 1_000_000
-  claim reach * micrometres <= along * r * 1000
+  require length * length <= square * (parts * parts)
+  claim reach * length <= along * r * parts
 
-  mul_monotonic(shadow * shadow, square * (r * r), micrometres * micrometres)
-  mul_monotonic(micrometres * micrometres, square * 1_000_000, square * (r * r))
-  root_keeps_order(shadow * micrometres, square * r * 1000)
-  mul_monotonic(reach * square, along * shadow, micrometres)
-  mul_monotonic(shadow * micrometres, square * r * 1000, along)
-  prove reach * micrometres * square <= along * r * 1000 * square
+  mul_monotonic(shadow * shadow, square * (r * r), length * length)
+  mul_monotonic(length * length, square * (parts * parts), square * (r * r))
+  root_keeps_order(shadow * length, square * r * parts)
+  mul_monotonic(reach * square, along * shadow, length)
+  mul_monotonic(shadow * length, square * r * parts, along)
+  prove reach * length * square <= along * r * parts * square
 }
 
 proof fn side_bound(
@@ -61,16 +69,17 @@ proof fn side_bound(
   radius: Int,
   scale: Int,
   extent: Int,
-  micrometres: Int,
+  length: Int,
+  parts: Int,
 ) {
   require squared(side) > 0, radius >= 0, scale >= 1, ahead(side, p) >= 0
   require p.x * p.x + p.y * p.y <= (radius * scale) * (radius * scale)
   require (side.x * direction.y - side.y * direction.x) * leftward(side, p) <= 0
-  require extent >= 0
+  require extent >= 0, parts > 0
   require if direction.x * side.x + direction.y * side.y > 0 {
-    micrometres > 0
-      and micrometres * micrometres <= squared(side) * 1_000_000
-      and (direction.x * side.x + direction.y * side.y) * radius * 1000 <= extent * micrometres
+    length > 0
+      and length * length <= squared(side) * (parts * parts)
+      and (direction.x * side.x + direction.y * side.y) * radius * parts <= extent * length
   }
 
   claim ahead(direction, p) <= extent * scale
@@ -85,10 +94,11 @@ proof fn side_bound(
       along,
       ahead(side, p),
       radius * scale,
-      micrometres,
+      length,
+      parts,
     )
-    mul_monotonic(along * radius * 1000, extent * micrometres, scale)
-    prove ahead(direction, p) * micrometres <= extent * scale * micrometres
+    mul_monotonic(along * radius * parts, extent * length, scale)
+    prove ahead(direction, p) * length <= extent * scale * length
   } else {
     prove ahead(direction, p) * squared(side) <= 0
     prove ahead(direction, p) <= 0
