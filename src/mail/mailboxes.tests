@@ -13,6 +13,30 @@ test "mail is taken by its time of receipt, and in a tie by its place in the fil
   expect subjects(file) == "About a, About b, About c, About d"
 }
 
+type Arrival = early | late | undated
+
+test "in a mailbox of any order, all the early mail comes first and none is lost" (
+  pattern: List<Arrival>,
+) {
+  var file = stored("first")
+  var early: List<Text> = ["About first"]
+  var late = List<Text>()
+  var is_late = false
+
+  // Repeating makes it long enough that a sort could reorder ties.
+  for i, arrival in pattern.first_items(15).flat_map(arrival => [arrival, pattern[0], arrival]) {
+    if arrival is not :undated { is_late = arrival is :late }
+    if is_late { late.push("About {i}") } else { early.push("About {i}") }
+    file.add(match arrival {
+      :early => stored("{i}", "06:00:00")
+      :late => stored("{i}", "06:00:01")
+      :undated => stored("{i}").replace(" Thu Jan  7 06:00:00 2027", "")
+    })
+  }
+
+  expect subjects(file) == (early + late).join(", ")
+}
+
 test "answered and deleted mail isn't waiting, but mail that was only read is" {
   file = stored("a", headers: "X-Status: A\n")
     + stored("b", headers: "X-Status: D\n")
