@@ -29,7 +29,14 @@ pub fn read_diary(folder: Path) -> Diary {
   json.decode_saved<Diary>(saved) catch e { fail invalid(path, "{e}") }
 }
 
-pub fn save_diary(folder: Path, diary: Diary) { io.save(diary_path(folder), json.encode(diary)) }
+pub fn save_diary(folder: Path, diary: Diary) {
+  claim never uses files except [io.save]
+  claim if succeeds {
+    last io.save(path, _, durable) returned _ and path == diary_path(folder) and durable
+  }
+
+  io.save(diary_path(folder), json.encode(diary))
+}
 
 pub fn read_inbox(path: Path) -> List<Letter> {
   contents = io.read(path)
@@ -39,6 +46,12 @@ pub fn read_inbox(path: Path) -> List<Letter> {
 // A mailbox is replaced whole, so a crash can't leave half a message. If another program has
 // changed it meanwhile, `update` starts again from what's there.
 pub fn add_to_outbox(path: Path, unsent: [Reply]) {
+  claim never uses files except [io.update]
+  claim if succeeds and not unsent.is_empty() {
+    io.update(path: path) returned _
+      and any replies.appended(_, added) returned _ { added == unsent }
+  }
+
   if unsent.is_empty() { return }
   io.update(path, contents => {
     replies.appended(contents else [], unsent) catch e { fail invalid(path, "{e}") }
@@ -47,6 +60,8 @@ pub fn add_to_outbox(path: Path, unsent: [Reply]) {
 
 // With no keys this still syncs the inbox, in case an earlier run was killed before it had.
 pub fn mark_answered(path: Path, keys: Set<Text>) {
+  claim never uses files except [io.update]
+
   io.update(path, contents => {
     mailboxes.with_answered(
       contents else fail io.error(path, :missing),
