@@ -54,23 +54,52 @@ See [example/site.json](example/site.json). Lengths are in metres, with x east a
 
 ## What's proved, and what's only tested
 
-Proved, for the site file and the request as they were read:
+The proofs are about the site file, the clock and each message as they were read, and about runs that
+don't panic. Each item says where its proof stops.
+
+**Safety**
 - No two bookings have their jibs over the same spot in the same minute, and no crane has two at
   once.
 - A lift is only booked or offered on a crane whose chart allows its weight and rigging at both
-  ends, and on an arc that touches no edge of an exclusion area. Noticing a crane that stands
-  inside an area is only tested.
-- A slot that's offered is free, in working hours and not in the past. No crane that can make the
-  lift has an earlier one, from the start of the day that was asked for. A lift is only refused if
-  none of them has a slot in its window. That the tool doesn't overlook a crane, or see a clash
-  between arcs that are apart, is only tested.
-- Nobody's booking is removed by a request from another address, or once it has begun.
-- A message that the diary has as answered gets no second reply and changes nothing. Replies reach
-  the outbox only after the diary is saved, and the inbox is marked only after that. Recognizing a
-  second copy of a message is only tested.
-- A reply is composed with one recipient, and with the request's Message-ID if a header can hold
-  it. Choosing that recipient is only tested.
+  ends. Both ends are within the jib, and neither is inside `min_radius`.
+- Its arc touches no edge of an exclusion area, and covers no point inside one.
 
-Only tested: reading mail, requests and the site file; the order of receipt; finding the earlier
-version of a request; the replies' words; keeping the rest of each mailbox; and recovery from kills,
-power cuts, disk faults and two runs at once. The diary is checked for clashes each time it's read.
+**Confirmations and refusals**
+- A confirmed slot is in the window, as long as the lift, in working hours and not in the past. The
+  diary then has it for that requester and that lift.
+- A new lift gets the first slot in its window. That an amended one keeps its time if it can, or
+  else gets the first slot, and which crane wins a tie, are only tested.
+- A lift, new or amended, is only refused if no crane has a slot in its window. The reason is true,
+  as is each crane's being too close, out of reach or overloaded. A crane only counts as excluded if
+  both ways round meet an area. Which areas are named is only tested.
+- The slot that's offered would work, and no earlier one would on any crane, from the start of the
+  day that was asked for. If none is offered, there's none.
+- In these, a jib goes the long way round only to avoid an area, and "meet" and "free" are as the
+  tool judges them. It's proved to miss no contact, and to see none between cranes whose circles are
+  apart. That it sees none across any other gap of 5 mm or more is only tested.
+
+**Amendments**
+- A request is a version of an earlier lift just if it's from the same address, and refers to that
+  lift's messages or has its load and day. Collecting the ids that a message has and refers to, and
+  choosing between two lifts that match in the same way, are only tested.
+- The earlier versions' bookings go, unless they've begun. This takes it that the clock isn't put
+  back, and that nobody edits `diary.json`.
+- No other booking goes, even the same requester's, and none is added but the one that's confirmed.
+
+**Replies**
+- A message that the diary has as answered gets no second reply and changes nothing. Any other that
+  was read as a person's request gets one reply. Recognizing a second copy is only tested.
+- That reply is worded from that request's own decision. It's composed for one recipient, the one
+  that was read from the message, and with the message's Message-ID if a header can hold it.
+  Choosing between From and Reply-To, and the words themselves, are only tested.
+- A run handles every message that it found waiting, and never forgets that one was answered.
+  Replies reach the outbox only after the diary is saved, and are kept in the diary until then. The
+  inbox is marked only after that. Only `book` changes a file.
+
+**Only tested:** reading mail, requests, the site file and the clock; the order of receipt; saving
+and reading the diary; adding a reply to the outbox once; marking the right messages, and keeping
+the rest of each mailbox; `show` and the warnings; and recovery from kills, power cuts, disk faults
+and two runs at once.
+
+**Checked on every run:** that the site file keeps its rules, such as that a chart allows no more
+weight further out, and that no bookings in the diary clash.
