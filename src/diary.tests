@@ -59,6 +59,14 @@ test "an amendment that can't be read is answered, and the booking stands" {
   expect diary.loads() == "Rebar" and diary.unsent.size == 2
 }
 
+test "a load that's too heavy with its rigging isn't booked, however that's labelled" {
+  var diary = Diary.new()
+  rigging = each("Rigging weight: 800 kg", "Rigging 800 kg", "Sent: by lorry\nRigging: 800 kg")
+  lines = lift_lines("Rebar").replace("1.2 t", "4.3 t")
+  expect diary.receive(message("ann", "1", "{lines}\n{rigging}")) is :replied(_)
+  expect diary.loads() == ""
+}
+
 test "mail that isn't a person's request is left for the coordinator" {
   var diary = Diary.new()
   expect diary.receive(message("ann", "1", "Thanks!")) == :left(:no_request)
