@@ -74,6 +74,66 @@ test "every problem is reported, and a bad optional line doesn't get the default
   ])
 }
 
+table Bullet | text: Str {
+  plain      | ""
+  dot        | "• "
+  number     | "6. "
+  em_space   | "\u{2003}"
+  invisible  | "\u{200b}"
+}
+
+table Phrase | before: Str   | after: Str {
+  exact      | ""            | ""
+  qualified  | "Extra "      | ""
+  described  | "Figure for " | ""
+  needed     | ""            | " needed"
+  bracketed  | ""            | " (est.)"
+}
+
+table Joint  | text: Str {
+  colon      | ": "
+  space      | " "
+  dash       | " - "
+  equals     | "="
+  wide_colon | "："
+}
+
+// Lines that give none of a request's values, although they look a little as if they did.
+table Remark | text: Str {
+  blank      | ""
+  sent       | "Sent: by lorry"
+  origin     | "From: our yard @ 08:00"
+  crew       | "Our rigging crew arrives at 08:30"
+  firm       | "Acme Rigging Ltd, 12 Quay Street"
+  flexible   | "The date is flexible."
+  quoted     | "> Rigging: 800 kg"
+  confirmed  | "1350 kg with rigging, at a radius of 22.4 m"
+}
+
+test "an optional value that's given is used or queried, and never replaced by the default" (
+  bullet: Bullet,
+  phrase: Phrase,
+  joint: Joint,
+  remarks: List<Remark>,
+) {
+  usual = rebar().job
+  (field, value, job) = each(
+    (Field.rigging, "800 kg", Job { ..usual, lift: Lift { ..usual.lift, rigging_kg: 800 } }),
+    (Field.date, "2027-01-08", Job { ..usual, date: Date { number: today().number + 1 } }),
+    (Field.duration, "90 min", Job { ..usual, minutes: 90 }),
+  )
+
+  text = rebar_lines + remarks.map(remark => "{remark.text}\n").join("")
+  expect reading(text) == :complete(rebar())
+
+  meant = Reading.complete(Form { ..rebar(), job })
+  loose = "{bullet.text}{phrase.before}{field.label}{phrase.after}{joint.text}{value}\n"
+  expect reading(text + loose) == meant or reading(text + loose) == :faulty([:unreadable(field)])
+
+  // So a requester who is queried can always put it right.
+  expect reading("{text}{field.label}: {value}\n") == meant
+}
+
 test "what's written asks for the same lift" (job: Job) {
   form = Form { load: "Rebar: 12 mm", job }
   expect reading(write(form, one_crane()))
