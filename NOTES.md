@@ -46,6 +46,9 @@
 - A repeated or amended lift keeps its time if that still suits. A booking that has begun stays,
   and the new version is booked as well.
 - A request that can't be read is told why, and changes no booking. Quoted lines aren't read.
+- If Rigging, Date or Duration has no line of its own, but another line seems to give it, as in
+  "Rigging weight: 800 kg", the request can't be read. That's a line with the name among its first
+  three words and a figure after it.
 - A weight needs its unit, and kilograms are whole.
 - The order of receipt is the time on each message's mbox separator line, and then the file's order.
 - A requester is their From address, in any case, which isn't authenticated. A reply goes to

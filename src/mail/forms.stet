@@ -1,11 +1,12 @@
 // The lines of a request, such as "Weight: 1.2 t", among whatever else its sender wrote.
 pub module
 
+import unicode
 import lifting/plane { Coordinate, Metres, Point }
 import lifting/routes { Lift }
 import lifting/schedules { Job }
 import lifting/sites { Kg, Minutes, Name, Site }
-import lifting/times { Date, Span }
+import lifting/times { Date, Span, Weekday }
 
 pub table Field | label: Str | hint: Str {
   load          | "Load"     | "a short name for the load"
@@ -26,7 +27,7 @@ pub type Reading = complete(Form) | faulty(List<Problem>) | not_a_request
 
 // A request with no date is for `today`.
 pub fn read(text: Str, site: Site, today: Date) -> Reading {
-  var lines = Lines { values: labelled_values(text) }
+  var lines = Lines.new(text)
   if lines.values.is_empty() { return :not_a_request }
 
   load = lines.required(:load, value => Name.of(Text(value)))
@@ -53,8 +54,26 @@ pub fn read(text: Str, site: Site, today: Date) -> Reading {
   :complete(Form { load: name, job: Job { lift, minutes, date: day, window: span } })
 }
 
-// Each method that returns none has noted why.
-type Lines { values: List<(Field, Text)>, problems: List<Problem> = [] }
+// `remarks` are the lines with no label of ours. Each method that returns none has noted why.
+type Lines {
+  values: List<(Field, Text)> = [],
+  remarks: List<Text> = [],
+  problems: List<Problem> = [],
+}
+
+fn Lines.new(text: Str) -> Lines {
+  var lines = Lines {}
+  for line in own_lines(text.replace("\u{a0}", " ")) {
+    if labelled(line) is some((key, value))
+        and Field.all.first_where(field => label_key(field.label) == key) is some(field) {
+      lines.values.push((field, value.words().list().join(" ")))
+    } else {
+      lines.remarks.push(line)
+    }
+  }
+
+  lines
+}
 
 fn Lines.required<T: Owned>(edit self, field: Field, parse: fn(Str) -> T?) -> T? {
   given = @values.filter(((each, _)) => each == field)
@@ -68,24 +87,67 @@ fn Lines.required<T: Owned>(edit self, field: Field, parse: fn(Str) -> T?) -> T?
   none
 }
 
+// The usual value mustn't stand in for one that was given in other words, which may be more.
 fn Lines.optional<T: Owned>(edit self, field: Field, take usual: T, parse: fn(Str) -> T?) -> T? {
-  if @values.any(((each, _)) => each == field) { @required(field, parse) } else { usual }
+  if @values.any(((each, _)) => each == field) { return @required(field, parse) }
+  if not @remarks.any(remark => seems_to_give(remark, field)) { return usual }
+  @problems.push(:unreadable(field))
+  none
 }
 
-// A line that's quoted with > matches no label. Some mail programs quote without it, below the
-// earlier message's header, so reading stops there.
-fn labelled_values(text: Str) -> List<(Field, Text)> {
-  var values = List<(Field, Text)>()
-  for line in text.replace("\u{a0}", " ").lines() {
-    (label, some(value)) = line.cut(':') else continue
-    key = label_key(label)
-    if key == "sent" or (key == "from" and value.has('@')) { break }
-    if Field.all.first_where(field => label_key(field.label) == key) is some(field) {
-      values.push((field, value.words().list().join(" ")))
+const weight_words: List<Text> = [
+  "kg", "kgs", "kilo", "kilos", "kilograms", "t", "te", "ton", "tons", "tonne", "tonnes", "lb",
+  "lbs",
+]
+
+// The field is named in the first three words, and a figure follows. Rigging is also a trade, so
+// its figure has to look like a weight.
+fn seems_to_give(remark: Str, field: Field) -> Bool {
+  (line, name) = (remark.lower_ascii(), field.label.lower_ascii())
+  (_, some(rest)) = line.cut_text(name) else return false
+  if not plain_words(line).first_items(3).has(name) { return false }
+  if not has_digit(rest) { return false }
+  later = plain_words(rest)
+  field != :rigging or later.is_empty() or later.any(word => weight_words.has(word))
+}
+
+// The runs of letters.
+fn plain_words(text: Str) -> List<Str> {
+  unicode.split_where(text, c => not unicode.is_letter(c)).filter(word => not word.is_empty())
+}
+
+// The lines that aren't quoted. Some mail programs quote without >, below the earlier message's
+// header, so reading stops there.
+fn own_lines(text: Str) -> List<Str> {
+  var own = List<Str>(), is_after_from = false
+  for line in text.lines() {
+    if is_marked_as_quoted(line) { continue }
+    if labelled(line) is some((key, value)) {
+      if key == "from" and has_address(value) { break }
+      if key == "sent" and is_after_from and could_be_date(value) { break }
+      if key == "from" { is_after_from = true }
     }
+
+    own.push(line)
   }
 
-  values
+  own
+}
+
+fn is_marked_as_quoted(line: Str) -> Bool { line.trim().starts_with(">") }
+
+fn has_address(text: Str) -> Bool { text.words().any(word => word.trim_chars("@").has('@')) }
+
+fn has_digit(text: Str) -> Bool { text.bytes.any(byte => byte.is_digit()) }
+
+fn could_be_date(text: Str) -> Bool {
+  has_digit(text) or Weekday.from_name(text.trim().lower_ascii()) is not none
+}
+
+// The key of a line's label, and what follows the colon.
+fn labelled(line: Str) -> (Text, Str)? {
+  (label, value) = line.cut(':')
+  (label_key(label), try value)
 }
 
 // "Pick-up", "pick up" and "* PICKUP" are the same label.
