@@ -67,6 +67,16 @@ test "a load that's too heavy with its rigging isn't booked, however that's labe
   expect diary.loads() == ""
 }
 
+test "thanks for an old confirmation, quoted without >, don't bring its time back" {
+  var diary = Diary.new()
+  _ = diary.receive(message("ann", "1", lift_lines("Rebar")))
+  _ = diary.receive(message("ann", "2", lift_lines("Rebar", "14:00-15:00")))
+  (_, some(confirmation)) = diary.unsent[0].text.cut_text("\n\n") else panic("it has a body")
+  thanks = " Thanks!\n    On Thursday, 7 January 2027 at 06:30:00 GMT, Quay Street lifts"
+    + " <lifts@quay-street.example> wrote:  \n \n {confirmation}"
+  expect diary.receive(message("ann", "3", thanks)) == :left(:no_request)
+}
+
 test "mail that isn't a person's request is left for the coordinator" {
   var diary = Diary.new()
   expect diary.receive(message("ann", "1", "Thanks!")) == :left(:no_request)
