@@ -39,6 +39,33 @@ test "quoted lines aren't read" {
   expect reading("Thanks!\n{quoted}") == :not_a_request
 }
 
+// How mail programs introduce the message that's being answered.
+table Introduction | text: Str {
+  english          | "On Thursday, 7 January 2027 at 06:30:00 GMT, Lifts <lifts@site.example> wrote:"
+  padded           | "    On 7 Jan 2027, at 06:30, lifts@site.example wrote:  "
+  wrapped          | "On Thu, 7 Jan 2027 at 06:30, Quay Street lifts <\nlifts@site.example> wrote:"
+  french           | "Le jeudi 7 janvier 2027 à 06:30, Lifts <lifts@site.example> a écrit\u{a0}:"
+  german           | "Am 7. Januar 2027 um 06:30 hat Lifts <lifts@site.example> Folgendes geschrieben:"
+  header           | "-----Original Message-----\nFrom: Lifts <lifts@site.example>\nSubject: Re: Rebar"
+  named_header     | "From: Lifts\nSent: 07 January 2027 06:30\nTo: Ann"
+}
+
+test "a quoted request makes no difference to how a message is read" (
+  introduction: Introduction,
+  earlier: Job,
+) {
+  own = each("Thanks!\n", "Window: 14:00-15:00\n", Text(rebar_lines))
+  lines = "Confirmed: Mesh\n\n" + write(Form { load: "Mesh", job: earlier }, one_crane())
+  marked = lines.lines().map(line => "> {line}\n").join("")
+  gap = each("\n", "\n \n")
+  expect reading("{own}\n{introduction.text}{gap}{each(lines, marked)}") == reading(own)
+
+  // Where the marks show the end of the quote, the answer can come below it.
+  if introduction is not :header | :named_header {
+    expect reading("{introduction.text}{gap}{marked}\n{own}") == reading(own)
+  }
+}
+
 test "a weight that could be misread is refused" {
   weight = each(
     "1200",
@@ -103,6 +130,8 @@ table Remark | text: Str {
   blank      | ""
   sent       | "Sent: by lorry"
   origin     | "From: our yard @ 08:00"
+  advice     | "Our engineer wrote:"
+  contact    | "Figures from bob@steel.example:"
   crew       | "Our rigging crew arrives at 08:30"
   firm       | "Acme Rigging Ltd, 12 Quay Street"
   flexible   | "The date is flexible."
