@@ -45,7 +45,9 @@
 - Every version of a request gets its own reply, even if a later one is already waiting.
 - A repeated or amended lift keeps its time if that still suits. A booking that has begun stays,
   and the new version is booked as well.
-- A request that can't be read is told why, and changes no booking. Quoted lines aren't read.
+- A request that can't be read is told why, and changes no booking.
+- Quoted lines aren't read. They're those marked with >, all that's below a mail header's From line,
+  and all below a line like "On 7 Jan 2027 at 06:30, X <x@y> wrote:" unless > marks follow it.
 - If Rigging, Date or Duration has no line of its own, but another line seems to give it, as in
   "Rigging weight: 800 kg", the request can't be read. That's a line with the name among its first
   three words and a figure after it.

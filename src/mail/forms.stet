@@ -117,11 +117,13 @@ fn plain_words(text: Str) -> List<Str> {
 }
 
 // The lines that aren't quoted. Some mail programs quote without >, below the earlier message's
-// header, so reading stops there.
+// header or a line that names its sender, so reading stops there.
 fn own_lines(text: Str) -> List<Str> {
+  lines = text.lines().filter(line => not line.is_blank())
   var own = List<Str>(), is_after_from = false
-  for line in text.lines() {
+  for i, line in lines {
     if is_marked_as_quoted(line) { continue }
+    if introduces_quote(lines[..i]) { break }
     if labelled(line) is some((key, value)) {
       if key == "from" and has_address(value) { break }
       if key == "sent" and is_after_from and could_be_date(value) { break }
@@ -132,6 +134,24 @@ fn own_lines(text: Str) -> List<Str> {
   }
 
   own
+}
+
+// Whether they end as "On 7 Jan 2027 at 06:30, Ann <ann@steel.example> wrote:" does, in any
+// language. That may be wrapped over two lines.
+fn introduces_quote(lines: [Str]) -> Bool {
+  last = lines.last() else return false
+  if is_marked_as_quoted(last) or not last.trim().ends_with(":") { return false }
+  ending = lines.last_items(2).filter(line => not is_marked_as_quoted(line)).join(" ")
+  has_address(ending) and ending.words().any(is_year) and ending.words().any(is_clock_time)
+}
+
+fn is_year(word: Str) -> Bool {
+  word.trim_chars(ascii_set(",.")).parse_digits(10) is some(2000..=2999)
+}
+
+fn is_clock_time(word: Str) -> Bool {
+  (hour, some(rest)) = word.cut(':') else return false
+  has_digit(hour) and has_digit(rest)
 }
 
 fn is_marked_as_quoted(line: Str) -> Bool { line.trim().starts_with(">") }

@@ -131,7 +131,7 @@ table Remark | text: Str {
   sent       | "Sent: by lorry"
   origin     | "From: our yard @ 08:00"
   advice     | "Our engineer wrote:"
-  contact    | "Figures from bob@steel.example:"
+  contact    | "Allow 2400 kg in all.\nFigures from bob@steel.example:"
   crew       | "Our rigging crew arrives at 08:30"
   firm       | "Acme Rigging Ltd, 12 Quay Street"
   flexible   | "The date is flexible."
