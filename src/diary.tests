@@ -1,3 +1,4 @@
+import codec
 import lifting/times { Date }
 import mail/mailboxes
 import ./samples { lift_lines, message, site_json }
@@ -75,6 +76,13 @@ test "thanks for an old confirmation, quoted without >, don't bring its time bac
   thanks = " Thanks!\n    On Thursday, 7 January 2027 at 06:30:00 GMT, Quay Street lifts"
     + " <lifts@quay-street.example> wrote:  \n \n {confirmation}"
   expect diary.receive(message("ann", "3", thanks)) == :left(:no_request)
+}
+
+test "a request whose Rigging line was lost to damage isn't booked without it" {
+  var diary = Diary.new()
+  encoded = codec.base64(lift_lines("Rebar").replace("1.2 t", "4.3 t") + "\nRigging: 800 kg\n")
+  request = message("ann", "1", encoded[..encoded.size - 19], "Content-Transfer-Encoding: base64\n")
+  expect diary.receive(request) == :left(:damaged)
 }
 
 test "mail that isn't a person's request is left for the coordinator" {
