@@ -50,6 +50,41 @@ test "the text is decoded from the plain parts alone" {
   expect found.message_id == "3@a" and found.references == ["1@a", "2@a"]
 }
 
+type Damage = lost | garbled | cut_short
+
+test "text in Base64 is read whole, or the message is left" (
+  text: Text,
+  damage: Damage,
+  place: Size,
+) {
+  (before, after) = each(
+    ("", ""),
+    ("Content-Type: multipart/mixed; boundary=b\n\n--b\n\nHello\n--b\n", "\n--b--\n"),
+  )
+
+  head = "From: ann@a.example\n{before}Content-Transfer-Encoding: base64\n\n"
+  encoded = codec.base64("Load: {text}")
+  whole = letter(head + encoded + after)
+  expect whole.handling is :reply_to(_) and whole.text.contains("Load: ")
+
+  // A cut between two groups of four leaves nothing to notice.
+  at = place % encoded.size
+  damaged = match damage {
+    :lost => "{encoded[..at]}{encoded[at + 1..]}"
+    :garbled => "{encoded[..at]}*{encoded[at + 1..]}"
+    :cut_short => Text(encoded[..at | 1])
+  }
+
+  found = letter(head + damaged + after)
+  expect found.handling is :leave(:damaged) or found.text == whole.text
+}
+
+test "a flaw in an encoding that loses nothing doesn't hold a message up" {
+  encoding = each("quoted-printable", "utf-8")
+  found = letter("From: ann@a.example\nContent-Transfer-Encoding: {encoding}\n\nx=y\n")
+  expect found.handling is :reply_to(_) and found.text == "x=y\n"
+}
+
 test "a message is known by its sender and id, or without an id by what it says" {
   first = letter("From: ann@a.example\nMessage-ID: <1@a>\n\nHello\n").key
   expect letter("Received: again\nFrom: Ann <ANN@a.example>\nMessage-ID: <1@a>\n\nHello\n").key
