@@ -50,7 +50,7 @@ pub fn read(message: mbox.Message) -> Letter {
   references = ids(headers, "references").filter(id => not parents.has(id)) + parents
   handling: Handling = if is_automatic(headers) {
     :leave(:automatic)
-  } else if not problems.is_empty() {
+  } else if not problems.is_empty() or plain_parts.any(has_lost_text) {
     :leave(:damaged)
   } else if sender is some(mailbox) {
     :reply_to(only_mailbox(headers, "reply-to") else mailbox)
@@ -60,6 +60,14 @@ pub fn read(message: mbox.Message) -> Letter {
 
   key = codec.hex(sha256.sha256(identity)[..16])
   Letter { key, from, subject, date, message_id, references, text, handling }
+}
+
+// What's left could still read as a request, with no Rigging line. The other encodings keep the
+// bytes that they can't decode.
+fn has_lost_text(part: mime.Part) -> Bool {
+  if part.headers.transfer_encoding() is not :base64 | :uuencode { return false }
+  _ = part.decoded_body_strict() catch mime.DecodeError(_) { return true }
+  false
 }
 
 fn only_mailbox(headers: mime.Headers, name: Str) -> smtp.Mailbox? {
