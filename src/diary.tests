@@ -92,3 +92,11 @@ test "mail that isn't a person's request is left for the coordinator" {
     == :left(:automatic)
   expect diary.unsent.is_empty() and diary.answered.is_empty() and diary.loads() == ""
 }
+
+test "a bounce that holds one of the desk's replies isn't answered" {
+  var diary = Diary.new()
+  _ = diary.receive(message("ann", "1", lift_lines("Rebar")))
+  notice = "This address failed. Below is a copy of the message.\n\n{diary.unsent[0].text}"
+  expect diary.receive(message("MAILER-DAEMON", "2", notice, "Return-Path: <>\n"))
+    == :left(:automatic)
+}
