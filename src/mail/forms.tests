@@ -47,6 +47,7 @@ table Introduction | text: Str {
   french           | "Le jeudi 7 janvier 2027 à 06:30, Lifts <lifts@site.example> a écrit\u{a0}:"
   german           | "Am 7. Januar 2027 um 06:30 hat Lifts <lifts@site.example> Folgendes geschrieben:"
   header           | "-----Original Message-----\nFrom: Lifts <lifts@site.example>\nSubject: Re: Rebar"
+  folded_header    | "From: Quay Street lifts\n <lifts@site.example>\nTo: ann@steel.example"
   named_header     | "From: Lifts\nSent: 07 January 2027 06:30\nTo: Ann"
 }
 
@@ -61,7 +62,7 @@ test "a quoted request makes no difference to how a message is read" (
   expect reading("{own}\n{introduction.text}{gap}{each(lines, marked)}") == reading(own)
 
   // Where the marks show the end of the quote, the answer can come below it.
-  if introduction is not :header | :named_header {
+  if introduction is not :header | :folded_header | :named_header {
     expect reading("{introduction.text}{gap}{marked}\n{own}") == reading(own)
   }
 }

@@ -25,6 +25,20 @@ test "some mail can't be answered" {
   expect destination("From: ann@a.example\nContent-Type: multipart/mixed; boundary=b") == "damaged"
 }
 
+test "mail that a machine sent is left, whatever it says, and a person's isn't" (text: Text) {
+  (header, is_from_machine) = each(
+    ("Return-Path: <>", true),
+    ("Return-path: < >", true),
+    ("Auto-Submitted: auto-generated", true),
+    ("Content-Type: multipart/report; boundary=b", true),
+    ("Return-Path: <ann@a.example>", false),
+    ("Auto-Submitted: no", false),
+  )
+
+  handling = letter("From: ann@a.example\n{header}\n\n{text}").handling
+  expect if is_from_machine { handling is :leave(:automatic) } else { handling is :reply_to(_) }
+}
+
 test "the text is decoded from the plain parts alone" {
   message = """
     From: =?utf-8?q?Zo=C3=AB?= <Zoe@A.example>
