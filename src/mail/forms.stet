@@ -124,6 +124,9 @@ fn own_lines(text: Str) -> List<Str> {
   for i, line in lines {
     if is_marked_as_quoted(line) { continue }
     if introduces_quote(lines[..i]) { break }
+
+    // It's folded.
+    if is_after_from and line.trim().starts_with("<") and has_address(line) { break }
     if labelled(line) is some((key, value)) {
       if key == "from" and has_address(value) { break }
       if key == "sent" and is_after_from and could_be_date(value) { break }

@@ -89,4 +89,5 @@ fn ids(headers: mime.Headers, name: Str) -> List<Text> {
 fn is_automatic(headers: mime.Headers) -> Bool {
   headers.get("auto-submitted") is some(value) and not value.trim().lower_ascii().starts_with("no")
     or headers.content_type() == "multipart/report"
+    or (headers.get_text("return-path") is some(path) and path.replace(" ", "") == "<>")
 }
