@@ -60,6 +60,13 @@ test "marking changes nothing but the flags of the chosen messages" {
   expect with_answered(marked, keys(stored("b"))) == marked
 }
 
+test "marking keeps what mail programs have noted in a message" {
+  notes = "X-IMAPbase: 123 9\nX-UID: 7\nX-Mozilla-Keys: $label1\nContent-Length: 10\n"
+  file = stored("a", headers: notes, body: "From here\n")
+  expect with_answered(file, keys(file)).utf8_lossy()
+    == stored("a", headers: "{notes}X-Status: A\n", body: "From here\n")
+}
+
 test "the first message keeps its separator when blank lines come before it" {
   blank = each("\n", "\r\n\n")
   expect with_answered(blank + stored("a"), keys(stored("a"))).utf8_lossy()
