@@ -97,3 +97,37 @@ test "whichever messages are marked, the rest still wait and none changes" (
   expect entries(marked).map(entry => letters.read(entry.message).key)
     == waiting(file).map(letter => letter.key)
 }
+
+table Extra     | text: Str {
+  read          | "Status: RO\n"
+  flagged       | "X-Status: F\n"
+  no_flags      | "x-status:\n"
+  unknown_flags | "X-Status: sent\n"
+  keywords      | "X-Keywords: urgent, two words\n"
+  uid           | "X-UID: 7\n"
+  mozilla       | "X-Mozilla-Status: 0005\nX-Mozilla-Status2: 00000000\n"
+  length        | "Content-Length: 10\n"
+  folded        | "Received: by\n\tsite.example\n"
+  stray         | "not a field\n"
+}
+
+// Whether `changed` is `original` with this put in at one place.
+fn has_only_added(changed: Str, original: Str, added: Str) -> Bool {
+  for at in 0..=original.size {
+    if changed == "{original[..at]}{added}{original[at..]}" { return true }
+  }
+
+  false
+}
+
+type Extras = List<Extra> where it.size <= 8
+
+test "marking a message adds the flag, and keeps every byte that was there" (extras: Extras) {
+  eol = each("\n", "\r\n")
+  headers = extras.map(extra => extra.text).join("")
+  one = stored("a", headers: headers, body: "From here\n>From there\nX-Status: F\n")
+  file = (one + stored("b")).replace("\n", eol)
+  marked = with_answered(file, keys(one)).utf8_lossy()
+  expect subjects(marked) == "About b"
+  expect has_only_added(marked, file, "A") or has_only_added(marked, file, "X-Status: A{eol}")
+}
