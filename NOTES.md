@@ -59,6 +59,7 @@
   header can hold is referred to in the reply's text.
 - Automatic or damaged mail, and mail with no usable sender or no request lines in plain text, is
   listed at each run until it's marked as answered or deleted.
+- A message is marked as answered by an A in its X-Status field, and is otherwise left as it was.
 - Changing the site file moves no booking. Both commands warn of those that it rules out.
 - Coordinates go to the millimetre, up to 10,000 km. Jibs go up to 1 km, and weights to a million
   tonnes.

@@ -2,6 +2,7 @@
 pub module
 
 import extra/mbox
+import extra/mime
 import ./letters { Letter }
 
 // A message, and where it is in the file.
@@ -43,30 +44,40 @@ pub fn waiting(file: [u8]) -> List<Letter> fails mbox.FormatError | mbox.TooLarg
   found.map(((_, letter)) => letter)
 }
 
-// Marks the messages with these keys as answered, and keeps every byte of the others.
+// Marks the messages with these keys as answered, and keeps every byte that's there.
 pub fn with_answered(file: [u8], keys: Set<Text>) -> List<u8>
     fails mbox.FormatError | mbox.TooLargeError {
   var marked = List<u8>(), copied: Size = 0
   for entry in entries(file) {
     if not is_waiting(entry.message) or not keys.has(letters.read(entry.message).key) { continue }
-
-    // The old separator line stays, since a new one would lose its time zone.
-    marked.extend(file[copied..entry.start + separator_size(file[entry.start..entry.end])])
-    written = answered_copy(entry.message)
-    marked.extend(written[separator_size(written)..])
-    copied = entry.end
+    start = entry.start + separator_size(file[entry.start..entry.end])
+    (offset, mark) = answered_mark(file[start..entry.end])
+    marked.extend(file[copied..start + offset])
+    marked.extend(mark)
+    copied = start + offset
   }
 
   marked.extend(file[copied..])
   marked
 }
 
-fn answered_copy(take message: mbox.Message) -> List<u8> {
-  var flags = message.take_flags(), written = List<u8>()
-  flags.standard.push(:answered)
-  message.set_flags(flags)
-  mbox.write(message, edit written)
-  written
+// Where to add to a stored message's header, and what. Message.set_flags would drop the fields in
+// which mail programs keep their own ids and tags.
+fn answered_mark(stored: [u8]) -> (Size, Text) {
+  header = mime.Headers.parse(stored).raw
+  var end: Size = 0
+  for line in header.split('\n') {
+    if line.is_empty() or line == "\r" { break }
+    if line.cut(':') is (name, some(_)) and name.trim_end().equals_no_case_ascii("x-status") {
+      return (end + line.skip(name.size + 1, " "), "A")
+    }
+
+    end += line.size + 1
+  }
+
+  // The file may end in the middle of a line.
+  if end > header.size { return (header.size, "\nX-Status: A\n") }
+  (end, if header[..end].ends_with("\r\n") { "X-Status: A\r\n" } else { "X-Status: A\n" })
 }
 
 // The first message of a file may have blank lines before its separator, which count too.

@@ -67,6 +67,13 @@ test "marking keeps what mail programs have noted in a message" {
     == stored("a", headers: "{notes}X-Status: A\n", body: "From here\n")
 }
 
+test "a byte order mark before the header doesn't move the flag" {
+  (was, marked) = each(("", "X-Status: A\n"), ("X-Status: F\n", "X-Status: AF\n"))
+  file = stored("a", headers: was).replace("From: ", "\u{feff}From: ")
+  expect with_answered(file, keys(file)).utf8_lossy()
+    == stored("a", headers: marked).replace("From: ", "\u{feff}From: ")
+}
+
 test "the first message keeps its separator when blank lines come before it" {
   blank = each("\n", "\r\n\n")
   expect with_answered(blank + stored("a"), keys(stored("a"))).utf8_lossy()
