@@ -41,6 +41,17 @@ odd = {
     "references": message(f"References:{many(ID)}"),
     "references and parents": message(
         f"References:{many(' <a{}>' + chr(10), 450_000)}In-Reply-To:{many(ID, 450_000)}"),
+    "one parent many times": message(f"In-Reply-To:{many(' <0@trade.example>' + chr(10))}"),
+    "own lifts last": message("References:" + "".join(
+        f" <{i}@trade.example>\n" for i in range(5000)) + many(ID, 700_000)),
+    "fields": message(many("X-{}: a\n")),
+    "flags": message(many("X-Keywords: {}\n")),
+    "subject": message(f"Subject:{many(' {}' + chr(10))}"),
+    "addresses": message(f"Reply-To:{many(' {}@a.example,' + chr(10))}"),
+    "labels": message(body=many("Rigging: {} kg\n")),
+    "remarks": message(body=many("The rigging date {}:\n")),
+    "quoted lines": message(body=many("> {}\n")),
+    "one line": message(body=many("rigging {} ") + ":\nend\n"),
 }
 
 times = {name: round(cpu_seconds(text), 2) for name, text in odd.items()}
