@@ -89,7 +89,10 @@ fn Register.find_earlier(self, request: Request) -> Size? {
   claim if result is some(index) { index < @histories.size }
   claim is_right_lift(@histories, request, result else @histories.size)
 
+  // A sender can list any number of ids, so only one that's known is looked for.
+  known = @known_ids(request)
   for id in request.refers_to {
+    if not known.has(id) { continue }
     found =
       @histories.find_last_where(lift => lift.requester == request.requester and lift.ids.has(id))
     if found is not none { return found }
@@ -101,6 +104,27 @@ fn Register.find_earlier(self, request: Request) -> Size? {
       and lift.load_key == load_key
       and lift.requester == request.requester
   })
+}
+
+// The ids that the request refers to, and that belong to one of its requester's lifts.
+fn Register.known_ids(self, request: Request) -> Set<Text> {
+  claim every lift in @histories {
+    every id in lift.ids {
+      if lift.requester == request.requester and request.refers_to.has(id) { result.has(id) }
+    }
+  }
+
+  var known = Set<Text>()
+  if request.refers_to.is_empty() { return known }
+  wanted = Set.of(request.refers_to)
+  for lift in @histories {
+    if lift.requester != request.requester { continue }
+    for id in lift.ids {
+      if wanted.has(id) { _ = known.add(id) }
+    }
+  }
+
+  known
 }
 
 fn supersede(edit schedule: Schedule, now: Now, tag: Tag, date: Date) -> Superseded {

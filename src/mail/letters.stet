@@ -47,7 +47,8 @@ pub fn read(message: mbox.Message) -> Letter {
   }
 
   parents = ids(headers, "in-reply-to")
-  references = ids(headers, "references").filter(id => not parents.has(id)) + parents
+  parent_set = Set.of(parents)
+  references = ids(headers, "references").filter(id => not parent_set.has(id)) + parents
   handling: Handling = if is_automatic(headers) {
     :leave(:automatic)
   } else if not problems.is_empty() or plain_parts.any(has_lost_text) {

@@ -26,10 +26,26 @@ fn entries(file: [u8]) -> List<Entry> {
 }
 
 fn is_waiting(message: mbox.Message) -> Bool {
-  var bare = copy message
+  var bare = mbox.Message { bytes: status_lines(message.bytes) }
   flags = bare.take_flags().standard
   not flags.has(:answered) and not flags.has(:deleted) and not message.is_folder_data()
 }
+
+// The header's lines that hold flags. `take_flags` takes quadratic time over a sender's keywords,
+// so it isn't shown those.
+fn status_lines(message: [u8]) -> List<u8> {
+  var lines = List<u8>()
+  for line in message.split('\n') {
+    if is_header_end(line) { break }
+    if field_name(line).ends_with("status") { lines += concat([line, "\n"]) }
+  }
+
+  lines
+}
+
+fn is_header_end(line: [u8]) -> Bool { line.is_empty() or line == "\r" }
+
+fn field_name(line: [u8]) -> List<u8> { line.cut(':').0.trim_end().lower_ascii() }
 
 // The messages that aren't answered or deleted, in order of receipt. One with no time of receipt
 // stays behind the one before it in the file.
@@ -67,9 +83,9 @@ fn answered_mark(stored: [u8]) -> (Size, Text) {
   header = mime.Headers.parse(stored).raw
   var end: Size = 0
   for line in header.split('\n') {
-    if line.is_empty() or line == "\r" { break }
-    if line.cut(':') is (name, some(_)) and name.trim_end().equals_no_case_ascii("x-status") {
-      return (end + line.skip(name.size + 1, " "), "A")
+    if is_header_end(line) { break }
+    if field_name(line) == "x-status" and line.find(':') is some(colon) {
+      return (end + line.skip(colon + 1, " "), "A")
     }
 
     end += line.size + 1

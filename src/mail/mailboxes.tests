@@ -44,6 +44,12 @@ test "answered and deleted mail isn't waiting, but mail that was only read is" {
   expect subjects(file) == "About c"
 }
 
+test "flags are read from Thunderbird's field too, and never from the body" {
+  file = stored("a", headers: "X-Mozilla-Status: {each("0003", "0009")}\n")
+    + stored("b", headers: "X-Mozilla-Status: 0001\n", body: "X-Status: A\n")
+  expect subjects(file) == "About b"
+}
+
 test "a sender's Content-Length can't hide the next message" {
   file =
     stored("a", headers: "Content-Length: {6 + stored("b").size}\n") + stored("b") + stored("c")
