@@ -7,6 +7,11 @@ test "places are found whatever their case and spacing" {
   expect site.place("Core C") is none
 }
 
+test "a place can be named although the site file has a no-break space in it" {
+  (site, _) = read(site_json().replace("Core A", "Core\u{a0}A"))
+  expect site.place("Core A") == Point { x: 10, y: 15 }
+}
+
 test "a mistake in the site file is refused, with the reason" {
   (right, wrong, reason) = each(
     (`"kg": 4500`, `"kg": 8500`, "can't allow more weight further out"),
