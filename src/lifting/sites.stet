@@ -53,7 +53,7 @@ pub data Site {
 pub Site is Json
 
 // Names that differ only in case or spacing are the same.
-pub fn name_key(name: Str) -> Text { unicode.name_key(name.words().list().join(" ")) }
+pub fn name_key(name: Str) -> Text { unicode.name_key(unicode.words(name).join(" ")) }
 
 fn are_distinct(keys: [Text]) -> Bool { Set.of(keys).size == keys.size }
 
