@@ -114,4 +114,8 @@ fn request_of(desk: Desk, letter: Letter, form: Form) -> Request {
   }
 }
 
-pub fn Diary.forget_sent(edit self) { @unsent.clear() }
+pub fn Diary.forget_sent(edit self) {
+  claim @unsent.is_empty() and identical(@register, old @register)
+
+  @unsent.clear()
+}

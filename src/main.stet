@@ -57,6 +57,21 @@ fn book(folder: Path, inbox: Path, outbox: Path, given_time: zone.LocalTime?) ->
 
   claim before store.read_diary(from) { from == folder and store.lock(folder) returned _ }
 
+  // Each step is given the file that's meant for it.
+  claim before store.read_site(from) { from == folder }
+  claim before store.read_inbox(from) { from == inbox }
+  claim before store.save_diary(to, _) { to == folder }
+  claim before store.add_to_outbox(to, _) { to == outbox }
+  claim before store.mark_answered(to, _) { to == inbox }
+
+  // Messages are judged by the site file and the clock as they were read.
+  claim before Diary.handle(_, desk, _) {
+    last store.read_site returned described
+      and desk.site == described.0
+      and last read_clock(given_time) returned clock
+      and desk.now == clock.0
+  }
+
   // Each waiting message is handled once, in order, before anything is saved.
   claim before Diary.handle(_, _, letter) {
     last store.read_inbox returned waiting and waiting.get(Diary.handle.calls.size) == letter
