@@ -1,9 +1,25 @@
 # Notes
 
 ## Open questions about the spec
+- **Can mail be delivered during a run?** It's taken that it isn't. A mailbox is replaced whole, so
+  mail that's added in the instant before that is lost, even if its program took the usual locks.
+  Taking `INBOX.lock` would close the gap, but the tool would need leave to write any file.
+- **Can the outbox be sent after a run has died?** It's taken that the run is repeated first.
+  Otherwise, if it died just after writing the outbox, the same replies are written again, with the
+  same Message-IDs. The alternative is to risk never sending them.
+- **Is a slot offered when it's decided, or when the run ends?** When it's decided. So a later
+  request in the same run may take it, or free an earlier one, before the refusal is sent. Offers
+  could be worked out after the last request instead.
+- **Does an amendment keep the lines that it leaves out?** No. With no Rigging, Date or Duration it
+  gets the defaults, even if the earlier version declared more. They could be carried over.
+- **Is a changed message with the same Message-ID a new request?** No. It's marked as answered with
+  no reply, even if its weight differs. It could be left for the coordinator.
+- **What if the site file lengthens a jib or moves a mast?** The crane's bookings are warned of, but
+  keep their old arcs, and new lifts are only kept clear of those. They could be worked out again.
 - **What makes two requests versions of one lift?** The spec doesn't say. They are if they come from
   the same address, and either the later one replies to the earlier (or to its answer), or both name
-  the same load on the same day. So two lifts of "Rebar" on one day need different names.
+  the same load on the same day. So two lifts of "Rebar" on one day need different names. A request
+  that couldn't be read isn't a version, so a reply to it needs the References field to reach one.
 - **What if a request could be a version of two lifts?** It supersedes one, and the other keeps its
   booking. That's the lift of the closest message that it replies to. If it replies to none, it's
   the newest lift with its load and day.
@@ -15,10 +31,6 @@
 - **Is the long way round a slot that would work?** Only if the short way is over an exclusion area.
   A lift waits, or is refused, even if slewing the long way would miss the other lifts.
 - **What's offered when the working day is full?** The earliest slot of the next day that has one.
-- **What else touches the mailboxes?** Each is replaced whole, and a change by another program is
-  noticed up to the instant before that. Mail programs' own locks aren't taken, so fetch and send
-  mail between runs. If a run dies just after writing the outbox, and that's sent and emptied before
-  the next run, the same replies are written again, with the same Message-IDs.
 - **How is a lift cancelled?** The spec has no cancellations, so there's only amending.
 
 ## Rules that must always hold
@@ -40,8 +52,8 @@
 - Arcs that touch overlap, and those within a few millimetres may count as touching.
 - Slots start on any minute that hasn't begun, and one may start as another ends.
 - A lift goes to the crane that can start first, and in a tie to the first in the site file.
-- An offer may be earlier than the window, and isn't held. A later request in the same run may take
-  it. There's none if no crane can make the lift, or it's longer than the working day.
+- An offer may be earlier than the window, and isn't held. There's none if no crane can make the
+  lift, or it's longer than the working day.
 - Every version of a request gets its own reply, even if a later one is already waiting.
 - A repeated or amended lift keeps its time if that still suits. A booking that has begun stays,
   and the new version is booked as well.
@@ -53,13 +65,14 @@
   three words and a figure after it.
 - A weight needs its unit, and kilograms are whole.
 - The order of receipt is the time on each message's mbox separator line, and then the file's order.
-- A requester is their From address, in any case, which isn't authenticated. A reply goes to
-  Reply-To if that's one valid address.
-- Two messages with the same sender and Message-ID are one request. A message with no id that a
-  header can hold is referred to in the reply's text.
+- A requester is their From address, which isn't authenticated. Case is ignored for A to Z. A reply
+  goes to Reply-To if that's one valid address.
+- A message with no id that a header can hold is referred to in the reply's text.
 - Automatic or damaged mail, and mail with no usable sender or no request lines in plain text, is
   listed at each run until it's marked as answered or deleted.
+- Content-Length isn't trusted, so the inbox has to quote body lines that look like separators.
 - A message is marked as answered by an A in its X-Status field, and is otherwise left as it was.
+  One that arrives with that mark is skipped too.
 - Changing the site file moves no booking. Both commands warn of those that it rules out.
 - Coordinates go to the millimetre, up to 10,000 km. Jibs go up to 1 km, and weights to a million
   tonnes.

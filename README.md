@@ -14,7 +14,8 @@ mbox file: a confirmation, or a refusal with the reason and the earliest slot th
 
 - `book SITE INBOX OUTBOX` answers the waiting requests, marks them as answered, and prints a line
   for each message. Mail that isn't a request is listed and left for you. If a run fails or is
-  interrupted, run it again **before you send the outbox**.
+  interrupted, run it again **before you send the outbox**. Fetch and send mail **between runs**,
+  since a message that's delivered during one can be lost.
 - `show SITE` lists the bookings from today on.
 - SITE is a folder with your `site.json`. The tool keeps its bookings there in `diary.json`, so
   don't delete that.
@@ -59,7 +60,7 @@ don't panic. Each item says where its proof stops.
 
 **Safety**
 - No two bookings have their jibs over the same spot in the same minute, and no crane has two at
-  once.
+  once. That's for each crane's mast and jib as they were when the lift was booked.
 - A lift is only booked or offered on a crane whose chart allows its weight and rigging at both
   ends. Both ends are within the jib, and neither is inside `min_radius`.
 - Its arc touches no edge of an exclusion area, and covers no point inside one.
@@ -94,12 +95,14 @@ don't panic. Each item says where its proof stops.
   Choosing between From and Reply-To, and the words themselves, are only tested.
 - A run handles every message that it found waiting, and never forgets that one was answered.
   Replies reach the outbox only after the diary is saved, and are kept in the diary until then. The
-  inbox is marked only after that. Only `book` changes a file.
+  inbox is marked only after that. Only `book` changes a file, and each of those steps is given the
+  file that was named for it.
 
-**Only tested:** reading mail, requests, the site file and the clock; the order of receipt; saving
-and reading the diary; adding a reply to the outbox once; marking the right messages, and keeping
-the rest of each mailbox; `show` and the warnings; and recovery from kills, power cuts, disk faults
-and two runs at once.
+**Only tested:** reading mail, requests, the site file and the clock, which includes finding the
+declared rigging and telling a quote from a request; the order of receipt; saving and reading the
+diary; adding a reply to the outbox once; marking the right messages, and keeping the rest of each
+mailbox; `show` and the warnings; and recovery from kills, power cuts, disk faults and two runs at
+once.
 
 **Checked on every run:** that the site file keeps its rules, such as that a chart allows no more
 weight further out, and that no bookings in the diary clash.
