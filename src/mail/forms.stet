@@ -125,7 +125,7 @@ fn own_lines(text: Str) -> List<Str> {
     if is_marked_as_quoted(line) { continue }
     if introduces_quote(lines[..i]) { break }
 
-    // It's folded.
+    // A long From line is folded before its address.
     if is_after_from and line.trim().starts_with("<") and has_address(line) { break }
     if labelled(line) is some((key, value)) {
       if key == "from" and has_address(value) { break }
