@@ -4,34 +4,12 @@
 - **Can mail be delivered during a run?** It's taken that it isn't. A mailbox is replaced whole, so
   mail that's added in the instant before that is lost, even if its program took the usual locks.
   Taking `INBOX.lock` would close the gap, but the tool would need leave to write any file.
-- **Can the outbox be sent after a run has died?** It's taken that the run is repeated first.
-  Otherwise, if it died just after writing the outbox, the same replies are written again, with the
-  same Message-IDs. The alternative is to risk never sending them.
-- **Is a slot offered when it's decided, or when the run ends?** When it's decided. So a later
-  request in the same run may take it, or free an earlier one, before the refusal is sent. Offers
-  could be worked out after the last request instead.
 - **Does an amendment keep the lines that it leaves out?** No. With no Rigging, Date or Duration it
   gets the defaults, even if the earlier version declared more. They could be carried over.
 - **Is a changed message with the same Message-ID a new request?** No. It's marked as answered with
   no reply, even if its weight differs. It could be left for the coordinator.
 - **What if the site file lengthens a jib or moves a mast?** The crane's bookings are warned of, but
   keep their old arcs, and new lifts are only kept clear of those. They could be worked out again.
-- **What makes two requests versions of one lift?** The spec doesn't say. They are if they come from
-  the same address, and either the later one replies to the earlier (or to its answer), or both name
-  the same load on the same day. So two lifts of "Rebar" on one day need different names. A request
-  that couldn't be read isn't a version, so a reply to it needs the References field to reach one.
-- **What if a request could be a version of two lifts?** It supersedes one, and the other keeps its
-  booking. That's the lift of the closest message that it replies to. If it replies to none, it's
-  the newest lift with its load and day.
-- **Does a refused amendment keep the earlier booking?** No, since the spec says that it supersedes
-  it, and the old booking may be for a weight that's now known to be wrong. The refusal says so.
-- **Does a slewing zone mean the whole circle?** It's taken to be the arc that a lift sweeps, out to
-  the tip of the jib and seen from above. Heights, counter-jibs, idle cranes and the slew from one
-  lift to the next aren't considered, and there's no margin of space or time between lifts.
-- **Is the long way round a slot that would work?** Only if the short way is over an exclusion area.
-  A lift waits, or is refused, even if slewing the long way would miss the other lifts.
-- **What's offered when the working day is full?** The earliest slot of the next day that has one.
-- **How is a lift cancelled?** The spec has no cancellations, so there's only amending.
 
 ## Rules that must always hold
 1. Two lifts whose jibs sweep the same space never run at the same time, and a crane does one lift
@@ -48,12 +26,28 @@
 ## Other rules
 - A lift's radius is that of its further end. Between two rows of a chart, the outer one applies.
 - The jib takes the shorter way round, and the longer only to avoid an exclusion area. Exactly half
-  a turn goes anticlockwise if it can.
+  a turn goes anticlockwise if it can. A lift waits, or is refused, even if slewing the long way
+  would miss the other lifts.
+- A slewing zone is the arc that a lift sweeps, out to the tip of the jib and seen from above.
+  Heights, counter-jibs, idle cranes and the slew from one lift to the next aren't considered, and
+  there's no margin of space or time between lifts.
 - Arcs that touch overlap, and those within a few millimetres may count as touching.
 - Slots start on any minute that hasn't begun, and one may start as another ends.
 - A lift goes to the crane that can start first, and in a tie to the first in the site file.
 - An offer may be earlier than the window, and isn't held. There's none if no crane can make the
   lift, or it's longer than the working day.
+- When the working day is full, the offer is the earliest slot of the next day that has one.
+- A slot is offered when it's decided. So a later request in the same run may take it, or free an
+  earlier one, before the refusal is sent.
+- Two requests are versions of one lift if they come from the same address, and either the later one
+  replies to the earlier (or to its answer), or both name the same load on the same day. So two
+  lifts of "Rebar" on one day need different names. A request that couldn't be read isn't a version,
+  so a reply to it needs the References field to reach one.
+- A request that could be a version of two lifts supersedes one, and the other keeps its booking.
+  That's the lift of the closest message that it replies to. If it replies to none, it's the newest
+  lift with its load and day.
+- A refused amendment still releases the earlier booking, and the refusal says so.
+- A lift can be amended, but not cancelled.
 - Every version of a request gets its own reply, even if a later one is already waiting.
 - A repeated or amended lift keeps its time if that still suits. A booking that has begun stays,
   and the new version is booked as well.
@@ -73,6 +67,8 @@
 - Content-Length isn't trusted, so the inbox has to quote body lines that look like separators.
 - A message is marked as answered by an A in its X-Status field, and is otherwise left as it was.
   One that arrives with that mark is skipped too.
+- A run that has died is repeated before the outbox is sent. Otherwise, if it died just after
+  writing the outbox, the same replies are written again, with the same Message-IDs.
 - Changing the site file moves no booking. Both commands warn of those that it rules out.
 - Coordinates go to the millimetre, up to 10,000 km. Jibs go up to 1 km, and weights to a million
   tonnes.
