@@ -6,7 +6,7 @@ import server/scenarios {
   CommandResult, check_all_or_nothing, check_concurrent, read_file, remove_file, run_command,
   write_file,
 }
-import ./samples { lift_lines, message, site_json }
+import ./samples { lift_lines, message, older_diary, reply, site_json }
 
 const book_command = "--now 2027-01-07T06:30 book site in out"
 
@@ -69,6 +69,64 @@ test "a later run knows the bookings, and the answers even if the marks are lost
         + "cat@trade.example: confirmed Bricks: TC1 on Thursday 2027-01-07, 09:30-10:00.\n"
     expect sent() == ["cat@trade.example <3@trade.example> Confirmed: Bricks"]
     expect contents("in").count("\nX-Status: A\n") == 3
+  })
+}
+
+// What a run prints, if it's all about Ann's messages.
+fn for_ann(summaries: [Str]) -> CommandResult {
+  CommandResult { stdout: summaries.map(summary => "ann@trade.example: {summary}\n").join("") }
+}
+
+const overloaded = "No crane can make this lift. TC1: 5100 kg with rigging is over its 4500 kg at"
+  + " 22.4 m. TC2: 53.9 m is out of reach."
+
+test "declared rigging counts in each later version, until it's declared again" with scenarios {
+  heavier = lift_lines("Rebar", weight: "4300 kg")
+  inbox = message("ann", "1", lift_lines("Rebar", weight: "3500 kg") + "\nRigging: 800 kg")
+    + reply("ann", "2", "1", heavier)
+    + message("ann", "3", heavier)
+    + message("ann", "4", lift_lines("Mesh", "13:00-14:00", "4300 kg"))
+    + reply("ann", "5", "3", heavier + "\nRigging: 0 kg")
+  with_site(inbox, () => {
+    expect run_command(book_command) == for_ann([
+      "confirmed Rebar: TC1 on Thursday 2027-01-07, 09:00-09:30.",
+      "refused Rebar: {overloaded} Released Rebar, TC1 on Thursday 2027-01-07, 09:00-09:30.",
+      "refused Rebar: {overloaded}",
+      "confirmed Mesh: TC1 on Thursday 2027-01-07, 13:00-13:30.",
+      "confirmed Rebar: TC1 on Thursday 2027-01-07, 09:00-09:30.",
+    ])
+  })
+}
+
+test "a reply keeps its lift's duration, and its day until that has passed" with scenarios {
+  inbox = message("ann", "1", lift_lines("Rebar") + "\nDate: 2027-01-08\nDuration: 90 min")
+    + reply("ann", "2", "1", lift_lines("Rebar", "13:00-15:00"))
+    + message("ann", "3", lift_lines("Rebar"))
+  with_site(inbox, () => {
+    expect run_command(book_command) == for_ann([
+      "confirmed Rebar: TC1 on Friday 2027-01-08, 09:00-10:30.",
+      "confirmed Rebar: TC1 on Friday 2027-01-08, 13:00-14:30."
+        + " Released Rebar, TC1 on Friday 2027-01-08, 09:00-10:30.",
+      "confirmed Rebar: TC1 on Thursday 2027-01-07, 09:00-09:30.",
+    ])
+
+    write_file("in", reply("ann", "4", "2", lift_lines("Rebar")))
+    expect run_command("--now 2027-01-11T06:30 book site in out")
+      == for_ann(["confirmed Rebar: TC1 on Monday 2027-01-11, 09:00-10:30."])
+  })
+}
+
+test "a lift in an older diary keeps what its booking records, if it has one" with scenarios {
+  inbox = reply("ann", "3", "1", lift_lines("Rebar", weight: "4300 kg"))
+    + reply("ann", "4", "3", lift_lines("Rebar"))
+    + reply("ann", "5", "2", lift_lines("Mesh", weight: "4300 kg"))
+  with_site(inbox, () => {
+    write_file("site/diary.json", older_diary)
+    expect run_command(book_command) == for_ann([
+      "refused Rebar: {overloaded} Released Rebar, TC1 on Friday 2027-01-08, 09:00-10:30.",
+      "confirmed Rebar: TC1 on Friday 2027-01-08, 09:00-10:30.",
+      "confirmed Mesh: TC1 on Friday 2027-01-08, 10:30-11:00.",
+    ])
   })
 }
 

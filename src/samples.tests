@@ -9,7 +9,26 @@ pub fn message(who: Str, id: Str, body: Str, headers: Str = "") -> Text {
     + "Subject: Lift {id}\nMessage-ID: <{id}@trade.example>\n{headers}\n{body}\n\n"
 }
 
-// A lift that only TC1 can make.
-pub fn lift_lines(load: Str, window: Str = "09:00-11:00") -> Text {
-  "Load: {load}\nWeight: 1.2 t\nPick-up: West gate\nSet-down: Core A\nWindow: {window}"
+pub fn reply(who: Str, id: Str, parent: Str, body: Str) -> Text {
+  message(who, id, body, "In-Reply-To: <{parent}@trade.example>\n")
 }
+
+// A lift that only TC1 can make. Its chart allows 4500 kg there.
+pub fn lift_lines(load: Str, window: Str = "09:00-11:00", weight: Str = "1.2 t") -> Text {
+  "Load: {load}\nWeight: {weight}\nPick-up: West gate\nSet-down: Core A\nWindow: {window}"
+}
+
+// A diary that records no rigging, duration or text of its messages. Ann's messages 1 and 2 each
+// asked for 90 minutes on Friday, with 800 kg of rigging. Rebar was booked, and Mesh was refused.
+pub const older_diary = `{"register":{"schedule":{"days":{"2027-01-08":[{`
+  + `"tag":{"number":1,"requester":"ann@trade.example","load":"Rebar"},`
+  + `"lift":{"load_kg":1200,"rigging_kg":800,"pick_up":{"x":10.000,"y":-20.000},`
+  + `"set_down":{"x":10.000,"y":15.000}},"span":"09:00-10:30",`
+  + `"route":{"crane":"TC1","arc":{"mast":{"x":0.000,"y":0.000},"jib":40.000,`
+  + `"from":{"x":10.000,"y":-20.000},"to":{"x":10.000,"y":15.000}}}}]}},"histories":[`
+  + `{"requester":"ann@trade.example","load_key":"rebar","date":"2027-01-08",`
+  + `"ids":["lift-5080cf6d15111edcd20fc71c675aac33@quay-street.example","1@trade.example"]},`
+  + `{"requester":"ann@trade.example","load_key":"mesh","date":"2027-01-08",`
+  + `"ids":["lift-96988c27ad9ac12f494f04d5ceeb44f0@quay-street.example","2@trade.example"]}]},`
+  + `"answered":["5080cf6d15111edcd20fc71c675aac33","96988c27ad9ac12f494f04d5ceeb44f0"],`
+  + `"unsent":[]}`
