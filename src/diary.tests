@@ -1,14 +1,15 @@
 import codec
+import extra/mime
 import lifting/times { Date }
 import mail/mailboxes
-import ./samples { lift_lines, message, site_json }
+import ./samples { lift_lines, message, reply, site_json }
 import ./site_file
 
 fn thursday() -> Date { Date.read("2027-01-07") else panic("that's a date") }
 
-fn Diary.receive(edit self, stored: Str) -> Handled {
+fn Diary.receive(edit self, stored: Str, today: Date = thursday()) -> Handled {
   (site, mailbox) = site_file.read(site_json())
-  desk = Desk { site, mailbox, now: Now { date: thursday(), minute: 0 }, moment: Moment.epoch() }
+  desk = Desk { site, mailbox, now: Now { date: today, minute: 0 }, moment: Moment.epoch() }
   @handle(desk, mailboxes.waiting(stored)[0])
 }
 
@@ -42,6 +43,55 @@ test "replying to a request or to its confirmation amends the lift, but only for
       + " Released Rebar, TC1 on Thursday 2027-01-07, 09:00-09:30."
   )
   expect diary.loads() == "Ply"
+}
+
+fn Diary.last_reply(self) -> Text {
+  mime.parse(@unsent[@unsent.size - 1].text, mime.Limits {}).0.text_lossy()
+}
+
+type Choice = Int where 0 <= it <= 2
+
+// Each of the three lines has one of three values, or is left out.
+data Version { rigging: Choice?, date: Choice?, duration: Choice?, is_heavy: Bool, waits: Choice }
+
+type Versions = List<Version> where it.size <= 8
+
+test "each version of a lift is judged, and answered, by the last values that were given" (
+  versions: Versions,
+) {
+  var diary = Diary.new(), today = thursday(), rigging_kg = 0, date = thursday(), minutes = 30
+  for i, version in versions {
+    today.number += version.waits
+    load_kg = if version.is_heavy { 4300 } else { 1200 }
+    var lines = lift_lines("Rebar", weight: "{load_kg} kg")
+    if version.rigging is some(choice) {
+      rigging_kg = [0, 200, 800][choice]
+      lines.add("\nRigging: {rigging_kg} kg")
+    }
+
+    if version.duration is some(choice) {
+      minutes = [20, 90, 180][choice]
+      lines.add("\nDuration: {minutes} min")
+    }
+
+    date.number = max(date.number, today.number)
+    if version.date is some(choice) {
+      date.number = today.number + [-1, 1, 4][choice]
+      lines.add("\nDate: {date}")
+    }
+
+    _ = diary.receive(reply("ann", "{i}", "{i - 1}", lines), today)
+    diary = json.decode_saved<Diary>(json.encode(diary))
+    is_open = date.number >= today.number and date.weekday() is not :saturday | :sunday
+    can_be_made = is_open and load_kg + rigging_kg <= 4500 and minutes <= 120
+    booked = diary.register.schedule.from_day(today)
+      .map(((day, booking)) => (day, booking.span.minutes(), Int(booking.lift.rigging_kg)))
+    expect if can_be_made { booked == [(date, minutes, rigging_kg)] } else { booked.is_empty() }
+
+    answer = diary.last_reply()
+    expect answer.contains("{date}") and answer.contains("Duration: {minutes} min")
+    expect answer.contains("Rigging: {rigging_kg} kg") == (rigging_kg > 0)
+  }
 }
 
 test "two replies to someone else's announcement are two lifts" {
