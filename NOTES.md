@@ -4,8 +4,6 @@
 - **Can mail be delivered during a run?** It's taken that it isn't. A mailbox is replaced whole, so
   mail that's added in the instant before that is lost, even if its program took the usual locks.
   Taking `INBOX.lock` would close the gap, but the tool would need leave to write any file.
-- **Does an amendment keep the lines that it leaves out?** No. With no Rigging, Date or Duration it
-  gets the defaults, even if the earlier version declared more. They could be carried over.
 - **Is a changed message with the same Message-ID a new request?** No. It's marked as answered with
   no reply, even if its weight differs. It could be left for the coordinator.
 - **What if the site file lengthens a jib or moves a mast?** The crane's bookings are warned of, but
@@ -22,6 +20,7 @@
 6. Requests are served in the order that they came in, and only my own later request can replace my
    booking.
 7. No mail is lost from either mailbox.
+8. Rigging that I declared for a lift counts against the chart until I declare otherwise.
 
 ## Other rules
 - A lift's radius is that of its further end. Between two rows of a chart, the outer one applies.
@@ -46,6 +45,8 @@
 - A request that could be a version of two lifts supersedes one, and the other keeps its booking.
   That's the lift of the closest message that it replies to. If it replies to none, it's the newest
   lift with its load and day.
+- A lift in an older diary hands on the rigging and duration of its latest booking, or the usual
+  ones if it has none. Its day was always recorded, so that's handed on even if it was refused.
 - A refused amendment still releases the earlier booking, and the refusal says so.
 - A lift can be amended, but not cancelled.
 - Every version of a request gets its own reply, even if a later one is already waiting.

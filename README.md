@@ -35,9 +35,13 @@ These lines can come in any order, among other text. The last three may be left 
     Duration: 45 min
     Rigging: 250 kg
 
-A point is a named place, or x, y in metres. The whole lift has to fit in the window. With no date,
-it's for the day of the run. To amend a lift, reply with all of its lines, or send them again with
-the same load and day.
+A point is a named place, or x, y in metres. The whole lift has to fit in the window. To amend a
+lift, reply with its lines, or send them again with the same load and day.
+
+An amendment that leaves out Rigging, Date or Duration keeps that of the version before it, even if
+that was refused, and its reply shows the values used. `Rigging: 0 kg` goes back to the site's
+allowance. With no Date, a request is for the day of the run if it replies to no lift, or if that
+lift's day has passed.
 
 ## The site file
 

@@ -45,7 +45,7 @@ pub fn Diary.handle(edit self, desk: Desk, letter: Letter) -> Handled {
   }
 
   // Only mail that can't be answered, or isn't a request, is left without a reply.
-  spec reading = forms.read(letter.text, desk.site, desk.now.date)
+  spec reading = forms.read(letter.text, desk.site)
   claim if result is :left(_) { letter.handling is :leave(_) or reading is :not_a_request }
 
   // The register is asked for this sender's lift as it was read, so its claims are about that.
@@ -57,7 +57,7 @@ pub fn Diary.handle(edit self, desk: Desk, letter: Letter) -> Handled {
       and request.requester == letter.from
       and reading is :complete(form)
       and request.load == form.load
-      and request.job == form.job
+      and request.wish == form.wish
   }
 
   // The reply is to this letter's requester, and tells them what was done about this letter.
@@ -66,9 +66,9 @@ pub fn Diary.handle(edit self, desk: Desk, letter: Letter) -> Handled {
       :not_a_request => false
       :faulty(problems) => identical(@register, old @register)
         and ends_with_reply(@unsent, letter, wording.problems_text(desk.site, problems))
-      :complete(form) => last Register.handle returned decision
-        and register.changes_as_told(old @register.schedule, @register.schedule, form.job, decision)
-        and ends_with_reply(@unsent, letter, wording.decision_text(desk.site, form, decision))
+      :complete(_) => last Register.handle returned decision
+        and register.changes_as_told(old @register.schedule, @register.schedule, decision)
+        and ends_with_reply(@unsent, letter, wording.decision_text(desk.site, decision))
     }
   }
 
@@ -78,16 +78,13 @@ pub fn Diary.handle(edit self, desk: Desk, letter: Letter) -> Handled {
     :leave(why) => return :left(why)
   }
 
-  (summary, body) = match forms.read(letter.text, desk.site, desk.now.date) {
+  (summary, body) = match forms.read(letter.text, desk.site) {
     :not_a_request => return :left(:no_request)
     :faulty(problems) =>
       (wording.problems_summary(problems), wording.problems_text(desk.site, problems))
     :complete(form) => {
       decision = @register.handle(desk.site, desk.now, request_of(desk, letter, form))
-      (
-        wording.decision_summary(desk.site, form, decision),
-        wording.decision_text(desk.site, form, decision),
-      )
+      (wording.decision_summary(desk.site, decision), wording.decision_text(desk.site, decision))
     }
   }
 
@@ -108,7 +105,7 @@ fn request_of(desk: Desk, letter: Letter, form: Form) -> Request {
   Request {
     requester: letter.from,
     load: form.load,
-    job: form.job,
+    wish: form.wish,
     own_ids,
     refers_to: letter.references.reversed(),
   }

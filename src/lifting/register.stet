@@ -5,20 +5,37 @@ part rules/register
 
 import json { Json }
 import ./days { Booking, Tag }
+import ./plane { Point }
+import ./routes { Lift }
 import ./schedules { Job, Outcome, Schedule, Slot }
-import ./sites { Site }
-import ./times { Date, Now }
+import ./sites { Kg, Minutes, Site }
+import ./times { Date, Now, Span }
+
+// A job as it was asked for, with none for each value that was left out.
+pub data Wish {
+  load_kg: Kg,
+  rigging_kg: Kg? = none,
+  pick_up: Point,
+  set_down: Point,
+  minutes: Minutes? = none,
+  date: Date? = none,
+  window: Span,
+}
 
 pub data Request {
   requester: Text,
   load: Text,
-  job: Job,
+  wish: Wish,
   own_ids: List<Text> = [],    // the ids by which a later request may refer to this one
   refers_to: List<Text> = [],  // the ids that this one refers to, the closest first
 }
 
-// The load and date of a lift's latest version, and the ids of all its versions.
-data History { requester: Text, load_key: Text, date: Date, ids: List<Text> }
+// What a version hands on to the next, besides its day.
+data Terms { rigging_kg: Kg, minutes: Minutes }
+
+// The load, date and terms of a lift's latest version, and the ids of all its versions. An older
+// diary has no terms.
+data History { requester: Text, load_key: Text, date: Date, ids: List<Text>, terms: Terms? }
 
 // A lift's number is its place in `histories`, counting from 1.
 pub type Register { pub readonly schedule: Schedule, histories: List<History> }
@@ -35,20 +52,22 @@ pub fn Register.new() -> Register {
 // the air.
 pub data Superseded { date: Date, released: List<Booking>, begun: List<Booking> }
 
-pub data Decision { tag: Tag, superseded: Superseded?, outcome: Outcome }
+// `job` is the wish, with what it left out filled in.
+pub data Decision { tag: Tag, job: Job, superseded: Superseded?, outcome: Outcome }
 
 pub fn Register.handle(edit self, site: Site, now: Now, request: Request) -> Decision {
   claim result.tag.requester == request.requester and result.tag.load == request.load
-  claim is_sound(@schedule, site, now, result.tag, request.job, result.outcome)
-  claim changes_as_told(old @schedule, @schedule, request.job, result)
+  claim is_filled_in(old @histories, site, now, request, result.tag.number - 1, result.job)
+  claim is_sound(@schedule, site, now, result.tag, result.job, result.outcome)
+  claim changes_as_told(old @schedule, @schedule, result)
 
   // It's a new lift just if it's no version of an earlier one, and later requests can find it.
-  claim is_right_lift(old @histories, request, result.tag.number - 1)
-  claim is_recorded(old @histories, @histories, request, result.tag.number - 1)
+  claim is_right_lift(old @histories, request, result.job.date, result.tag.number - 1)
+  claim is_recorded(old @histories, @histories, request, result.job, result.tag.number - 1)
 
   // A new lift gets the first slot of its window.
   claim if result.outcome is :booked(slot) and result.tag.number > old @histories.size {
-    schedules.is_first_in_window(old @schedule, site, now, request.job, slot)
+    schedules.is_first_in_window(old @schedule, site, now, result.job, slot)
   }
 
   // Nobody loses a booking to a request for another lift, or once the lift has begun.
@@ -56,19 +75,23 @@ pub fn Register.handle(edit self, site: Site, now: Now, request: Request) -> Dec
 
   // The earlier versions' bookings go, whatever day they're on, if the clock was never put back.
   claim if (old self).tracks_bookings(now) {
-    has_only_latest(@schedule, now, request.job, result) and every later: Now {
+    has_only_latest(@schedule, now, result) and every later: Now {
       if not now.is_after(later.date, later.minute) { @tracks_bookings(later) }
     }
   }
 
-  earlier = @find_earlier(request)
+  replied_to = @find_replied_to(request)
+  date = request.wish.date else @usual_date(now, replied_to)
+  earlier = replied_to else @find_named(request, date)
+  job = request.wish.job(date, @usual_terms(site, earlier))
   index = earlier else @histories.size
   tag = Tag { number: index + 1, requester: request.requester, load: request.load }
   var history = History {
     requester: request.requester,
     load_key: sites.name_key(request.load),
-    date: request.job.date,
+    date,
     ids: request.own_ids,
+    terms: Terms { rigging_kg: job.lift.rigging_kg, minutes: job.minutes },
   }
 
   var superseded: Superseded? = none
@@ -80,14 +103,41 @@ pub fn Register.handle(edit self, site: Site, now: Now, request: Request) -> Dec
     @histories[index] = history
   }
 
-  outcome = rebook(edit @schedule, site, now, tag, request.job, superseded)
-  Decision { tag, superseded, outcome }
+  outcome = rebook(edit @schedule, site, now, tag, job, superseded)
+  Decision { tag, job, superseded, outcome }
 }
 
-// The requester's lift that the request refers to, or else theirs with the same load and day.
-fn Register.find_earlier(self, request: Request) -> Size? {
-  claim if result is some(index) { index < @histories.size }
-  claim is_right_lift(@histories, request, result else @histories.size)
+fn Wish.job(self, date: Date, usual: Terms) -> Job {
+  rigging_kg = @rigging_kg else usual.rigging_kg
+  lift = Lift { load_kg: @load_kg, rigging_kg, pick_up: @pick_up, set_down: @set_down }
+  Job { lift, minutes: @minutes else usual.minutes, date, window: @window }
+}
+
+// The day of a request that gives none.
+fn Register.usual_date(self, now: Now, replied_to: Size?) -> Date {
+  index = replied_to else return now.date
+  Date { number: max(@histories[index].date.number, now.date.number) }
+}
+
+// The rigging and duration of a request that gives none.
+fn Register.usual_terms(self, site: Site, earlier: Size?) -> Terms {
+  if earlier is some(index) {
+    if @histories[index].terms is some(terms) { return terms }
+    if @schedule.last_booking_of(index + 1) is some(booking) {
+      return Terms { rigging_kg: booking.lift.rigging_kg, minutes: booking.span.minutes() }
+    }
+  }
+
+  Terms { rigging_kg: 0, minutes: site.lift_minutes }
+}
+
+// The requester's lift that has the closest message that the request refers to.
+fn Register.find_replied_to(self, request: Request) -> Size? {
+  claim if result is some(index) {
+    index < @histories.size and @histories[index].is_replied_to(request)
+  } else {
+    every lift in @histories { not lift.is_replied_to(request) }
+  }
 
   // A sender can list any number of ids, so only one that's known is looked for.
   known = @known_ids(request)
@@ -98,11 +148,20 @@ fn Register.find_earlier(self, request: Request) -> Size? {
     if found is not none { return found }
   }
 
+  none
+}
+
+// The requester's newest lift with the request's load on that day.
+fn Register.find_named(self, request: Request, date: Date) -> Size? {
+  claim if result is some(index) {
+    index < @histories.size and @histories[index].has_load_and_day(request, date)
+  } else {
+    every lift in @histories { not lift.has_load_and_day(request, date) }
+  }
+
   load_key = sites.name_key(request.load)
   @histories.find_last_where(lift => {
-    lift.date == request.job.date
-      and lift.load_key == load_key
-      and lift.requester == request.requester
+    lift.date == date and lift.load_key == load_key and lift.requester == request.requester
   })
 }
 

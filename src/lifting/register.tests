@@ -1,7 +1,5 @@
 import random
-import ./routes { Lift }
 import ./samples { at, date, hours, three_cranes }
-import ./times { Span }
 
 const thursday = "2027-01-07"
 const friday = "2027-01-08"
@@ -14,8 +12,15 @@ fn request(
   on: Str = thursday,
   load_kg: Int = 1000,
 ) -> Request {
-  lift = Lift { load_kg, pick_up: at(10, 0), set_down: at(0, 10) }
-  Request { requester, load, job: Job { lift, minutes: 30, date: date(on), window: hours(window) } }
+  wish = Wish {
+    load_kg,
+    pick_up: at(10, 0),
+    set_down: at(0, 10),
+    date: date(on),
+    window: hours(window),
+  }
+
+  Request { requester, load, wish }
 }
 
 fn Register.ask(edit self, asked: Request, minute: Int = 0) {
@@ -82,7 +87,7 @@ test "an amendment that has outgrown its old slot gets another in its window" {
   rebar = request("ann", "Rebar", "9:00-12:00")
   register.ask(rebar)
   register.ask(request("bob", "Ply", "9:00-12:00"))
-  register.ask(Request { ..rebar, job: Job { ..rebar.job, minutes: 31 } })
+  register.ask(Request { ..rebar, wish: Wish { ..rebar.wish, minutes: 31 } })
   expect register.listing() == "09:30-10:00 bob 2, 10:00-10:31 ann 1"
 }
 
@@ -104,53 +109,87 @@ test "a lift that has begun keeps its slot, and the new version can still be ame
   expect register.listing() == "09:00-09:30 ann 1, 11:00-11:30 ann 1"
 }
 
+test "a lift from an older diary hands on the terms of its latest booking, on whichever day" {
+  var register = Register.new()
+  rebar = Request { ..request("ann", "Rebar", "9:00-12:00"), own_ids: ["a1"], refers_to: ["a1"] }
+  register.ask(Request { ..rebar, wish: Wish { ..rebar.wish, rigging_kg: 200, minutes: 10 } })
+  register.ask(
+    Request { ..rebar, wish: Wish { ..rebar.wish, rigging_kg: 800, minutes: 20 } },
+    minute: 9 * 60 + 1,
+  )
+  register.ask(
+    Request { ..rebar, wish: Wish { ..rebar.wish, load_kg: 9000, date: date(friday) } },
+    minute: 10 * 60,
+  )
+  register.histories[0].terms = none
+  job = register.handle(three_cranes(), Now { date: date(thursday), minute: 10 * 60 }, rebar).job
+  expect job.lift.rigging_kg == 800 and job.minutes == 20
+}
+
 // The rules in NOTES.md for one crane, on plain lists. Times are minutes since 1970.
-type Model { versions: List<(Int, Request)> = [], held: List<Held> = [] }
+type Model { versions: List<Version> = [], held: List<Held> = [] }
+
+data Version { number: Int, asked: Request, date: Date, minutes: Int }
 
 data Held { number: Int, requester: Text, load: Text, start: Int, end: Int }
 
 fn minutes_since_1970(day: Date, minute: Int) -> Int { day.number * 1440 + minute }
 
-fn Model.number_for(self, asked: Request) -> Int {
-  theirs = @versions.filter(((_, version)) => version.requester == asked.requester)
-  for id in asked.refers_to {
-    if theirs.first_where(((_, version)) => version.own_ids.has(id)) is some((number, _)) {
-      return number
-    }
-  }
-
-  latest = Map.of_pairs(theirs)
-  same = latest.filter_map((number, version) => {
-    if version.load == asked.load and version.job.date == asked.job.date { number } else { none }
-  })
-
-  same.max() else ((@versions.map(((number, _)) => number).max() else 0) + 1)
+// The latest version of each of the requester's lifts.
+fn Model.lifts_of(self, requester: Str) -> List<Version> {
+  Map
+    .of(@versions, version => (version.number, version))
+    .values()
+    .filter(version => version.asked.requester == requester)
 }
 
-fn Model.ask(edit self, asked: Request, working: Span, now: Int) {
-  (number, job) = (@number_for(asked), asked.job)
-  @versions.push((number, asked))
+fn Model.replied_to(self, asked: Request) -> Version? {
+  theirs = @versions.filter(version => version.asked.requester == asked.requester)
+  for id in asked.refers_to {
+    parent = theirs.first_where(version => version.asked.own_ids.has(id)) else continue
+    return theirs.last_where(version => version.number == parent.number)
+  }
+
+  none
+}
+
+fn Model.version_for(self, asked: Request, today: Date) -> Version {
+  parent = @replied_to(asked)
+  day = asked.wish.date else parent?.date else today
+  same =
+    @lifts_of(asked.requester).filter(lift => lift.asked.load == asked.load and lift.date == day)
+  earlier: Version? = parent else same.max_by(lift => lift.number)
+  number = earlier?.number else ((@versions.map(version => version.number).max() else 0) + 1)
+  Version { number, asked, date: day, minutes: asked.wish.minutes else earlier?.minutes else 30 }
+}
+
+fn Model.ask(edit self, asked: Request, working: Span, clock: Now) {
+  version = @version_for(asked, clock.date)
+  @versions.push(version)
+  (number, window, now) =
+    (version.number, asked.wish.window, minutes_since_1970(clock.date, clock.minute))
   had = @held.filter(held => held.number == number and held.start >= now)
   @held.retain(held => not had.has(held))
 
-  (opens, closes) = (max(job.window.start, working.start), min(job.window.end, working.end))
+  (opens, closes) = (max(window.start, working.start), min(window.end, working.end))
   var starts = List<Int>()
-  for minute in opens..=closes - job.minutes {
-    start = minutes_since_1970(job.date, minute)
-    if start >= now and @held.all(held => held.end <= start or start + job.minutes <= held.start) {
+  for minute in opens..=closes - version.minutes {
+    start = minutes_since_1970(version.date, minute)
+    if start >= now
+        and @held.all(held => held.end <= start or start + version.minutes <= held.start) {
       starts.push(start)
     }
   }
 
   // The old slot is kept if the window still has all of it, and the lift still fits in it.
   suits = had.first_where(held => {
-    minutes_since_1970(job.date, job.window.start) <= held.start
-      and held.end <= minutes_since_1970(job.date, job.window.end)
-      and held.start + job.minutes <= held.end
+    minutes_since_1970(version.date, window.start) <= held.start
+      and held.end <= minutes_since_1970(version.date, window.end)
+      and held.start + version.minutes <= held.end
   })
 
   start = suits?.start else starts.first() else return
-  end = start + job.minutes
+  end = start + version.minutes
   @held.push(Held { number, requester: asked.requester, load: asked.load, start, end })
 }
 
@@ -174,10 +213,14 @@ test "amendments agree with a model, as time passes and the register is saved an
     usual = request(["ann", "bob"][rng.below(2)], ["a", "b", "c"][rng.below(3)], "7:00-9:00")
     asked = Request {
       ..usual,
-      job: Job {
-        ..usual.job,
-        minutes: 10 + 5 * rng.below(4),
-        date: Date { number: now.date.number + rng.below(2) },
+      wish: Wish {
+        ..usual.wish,
+        minutes: if rng.below(4) == 0 { none } else { 10 + 5 * rng.below(4) },
+        date: if rng.below(4) == 0 {
+          none
+        } else {
+          Date { number: now.date.number + rng.below(2) }
+        },
         window: Span { start: opens, end: opens + 10 + 10 * rng.below(12) },
       },
       own_ids: ["{step}"],
@@ -185,7 +228,7 @@ test "amendments agree with a model, as time passes and the register is saved an
     }
 
     decision = register.handle(site, now, asked)
-    model.ask(asked, site.hours, minutes_since_1970(now.date, now.minute))
+    model.ask(asked, site.hours, now)
     expect register.held() == model.held.sorted_by(held => held.start)
 
     released += decision.superseded?.released.size else 0

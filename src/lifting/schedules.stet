@@ -217,6 +217,18 @@ pub fn Schedule.from_day(self, first: Date) -> List<(Date, Booking)> {
   found.sorted_by(((date, booking)) => (date.number, booking.span.start))
 }
 
+// The lift's booking that starts last. It has several if it was amended after one had begun.
+internal fn Schedule.last_booking_of(self, number: Int) -> Booking? {
+  var found = List<(Date, Booking)>()
+  for date, day in @days {
+    for booking in day.bookings {
+      if booking.tag.number == number { found.push((date, booking)) }
+    }
+  }
+
+  found.max_by(((date, booking)) => (date.number, booking.span.start))?.1
+}
+
 // The bookings that haven't ended, and that a change to the site file has since ruled out.
 pub fn Schedule.outdated(self, site: Site, now: Now) -> List<(Date, Booking)> {
   @from_day(now.date).filter(((date, booking)) => {

@@ -3,7 +3,7 @@ pub module
 
 import unicode
 import lifting/plane { Coordinate, Metres, Point }
-import lifting/routes { Lift }
+import lifting/register { Wish }
 import lifting/schedules { Job }
 import lifting/sites { Kg, Minutes, Name, Site }
 import lifting/times { Date, Span, Weekday }
@@ -21,40 +21,31 @@ pub table Field | label: Str | hint: Str {
 
 pub type Problem = missing(Field) | repeated(Field) | unreadable(Field)
 
-pub data Form { load: Name, job: Job }
+pub data Form { load: Name, wish: Wish }
 
 pub type Reading = complete(Form) | faulty(List<Problem>) | not_a_request
 
-// A request with no date is for `today`.
-pub fn read(text: Str, site: Site, today: Date) -> Reading {
+pub fn read(text: Str, site: Site) -> Reading {
   var lines = Lines.new(text)
   if lines.values.is_empty() { return :not_a_request }
 
   load = lines.required(:load, value => Name.of(Text(value)))
   weight = lines.required(:weight, read_load_weight)
-  rigging = lines.optional(:rigging, 0, read_weight)
+  rigging_kg = lines.optional(:rigging, read_weight)
   pick_up = lines.required(:pick_up, value => read_point(value, site))
   set_down = lines.required(:set_down, value => read_point(value, site))
-  date = lines.optional(:date, today, value => Date.read(value))
+  date = lines.optional(:date, value => Date.read(value))
   window = lines.required(:window, value => Span.read(value.replace("–", "-").replace(" to ", "-")))
-  duration = lines.optional(:duration, site.lift_minutes, read_duration)
+  minutes = lines.optional(:duration, read_duration)
 
-  (
-    some(name),
-    some(load_kg),
-    some(rigging_kg),
-    some(from),
-    some(to),
-    some(day),
-    some(span),
-    some(minutes),
-  ) = (load, weight, rigging, pick_up, set_down, date, window, duration)
-    else return :faulty(lines.problems)
-  lift = Lift { load_kg, rigging_kg, pick_up: from, set_down: to }
-  :complete(Form { load: name, job: Job { lift, minutes, date: day, window: span } })
+  if not lines.problems.is_empty() { return :faulty(lines.problems) }
+  (some(name), some(load_kg), some(from), some(to), some(span)) =
+    (load, weight, pick_up, set_down, window) else panic("a missing value is a problem")
+  wish = Wish { load_kg, rigging_kg, pick_up: from, set_down: to, minutes, date, window: span }
+  :complete(Form { load: name, wish })
 }
 
-// `remarks` are the lines with no label of ours. Each method that returns none has noted why.
+// `remarks` are the lines with no label of ours. Each method notes why a value is unusable.
 type Lines {
   values: List<(Field, Text)> = [],
   remarks: List<Text> = [],
@@ -87,11 +78,10 @@ fn Lines.required<T: Owned>(edit self, field: Field, parse: fn(Str) -> T?) -> T?
   none
 }
 
-// The usual value mustn't stand in for one that was given in other words, which may be more.
-fn Lines.optional<T: Owned>(edit self, field: Field, take usual: T, parse: fn(Str) -> T?) -> T? {
+// A value mustn't count as left out if it was given in other words, since it may be more.
+fn Lines.optional<T: Owned>(edit self, field: Field, parse: fn(Str) -> T?) -> T? {
   if @values.any(((each, _)) => each == field) { return @required(field, parse) }
-  if not @remarks.any(remark => seems_to_give(remark, field)) { return usual }
-  @problems.push(:unreadable(field))
+  if @remarks.any(remark => seems_to_give(remark, field)) { @problems.push(:unreadable(field)) }
   none
 }
 
@@ -225,19 +215,19 @@ fn read_point(text: Str, site: Site) -> Point? {
 fn read_coordinate(text: Str) -> Coordinate? { Coordinate.of(try Metres.read(text.trim())) }
 
 // The lines that would ask for this lift.
-pub fn write(form: Form, site: Site) -> Text {
-  lift = form.job.lift
+pub fn write(load: Str, job: Job, site: Site) -> Text {
+  lift = job.lift
   var text = ""
   for field in Field.all {
     value = match field {
-      :load => Text(form.load)
+      :load => Text(load)
       :weight => "{lift.load_kg} kg"
       :rigging => if lift.rigging_kg == 0 { continue } else { "{lift.rigging_kg} kg" }
       :pick_up => point_text(lift.pick_up, site)
       :set_down => point_text(lift.set_down, site)
-      :date => "{form.job.date}"
-      :window => "{form.job.window}"
-      :duration => "{form.job.minutes} min"
+      :date => "{job.date}"
+      :window => "{job.window}"
+      :duration => "{job.minutes} min"
     }
 
     text.add("{field.label}: {value}\n")

@@ -1,18 +1,16 @@
 import ./samples { one_crane, rebar_lines, today }
 
-fn reading(text: Str) -> Reading { read(text, one_crane(), today()) }
+fn reading(text: Str) -> Reading { read(text, one_crane()) }
 
 fn rebar() -> Form {
-  lift = Lift {
+  wish = Wish {
     load_kg: 1200,
     pick_up: Point { x: 10.5, y: -20 },
     set_down: Point { x: 10, y: 15 },
+    window: Span { start: 540, end: 660 },
   }
 
-  Form {
-    load: "Rebar",
-    job: Job { lift, minutes: 30, date: today(), window: Span { start: 540, end: 660 } },
-  }
+  Form { load: "Rebar", wish }
 }
 
 expect reading(rebar_lines) == :complete(rebar())
@@ -26,7 +24,8 @@ test "a request can be written loosely, among other words" {
 test "a request can give its date, duration and rigging" {
   :complete(form) = reading(rebar_lines + "Date: 2027-02-01\nDuration: 2 h\nRigging: .3 t")
     else panic("it's complete")
-  expect ("{form.job.date}", form.job.minutes, form.job.lift.rigging_kg) == ("2027-02-01", 120, 300)
+  expect form.wish
+    == Wish { ..rebar().wish, date: Date.read("2027-02-01"), minutes: 120, rigging_kg: 300 }
 }
 
 test "quoted lines aren't read" {
@@ -56,7 +55,7 @@ test "a quoted request makes no difference to how a message is read" (
   earlier: Job,
 ) {
   own = each("Thanks!\n", "Window: 14:00-15:00\n", Text(rebar_lines))
-  lines = "Confirmed: Mesh\n\n" + write(Form { load: "Mesh", job: earlier }, one_crane())
+  lines = "Confirmed: Mesh\n\n" + write("Mesh", earlier, one_crane())
   marked = lines.lines().map(line => "> {line}\n").join("")
   gap = each("\n", "\n \n")
   expect reading("{own}\n{introduction.text}{gap}{each(lines, marked)}") == reading(own)
@@ -146,17 +145,18 @@ test "an optional value that's given is used or queried, and never replaced by t
   joint: Joint,
   remarks: List<Remark>,
 ) {
-  usual = rebar().job
-  (field, value, job) = each(
-    (Field.rigging, "800 kg", Job { ..usual, lift: Lift { ..usual.lift, rigging_kg: 800 } }),
-    (Field.date, "2027-01-08", Job { ..usual, date: Date { number: today().number + 1 } }),
-    (Field.duration, "90 min", Job { ..usual, minutes: 90 }),
+  usual = rebar().wish
+  (field, value, wish) = each(
+    (Field.rigging, "800 kg", Wish { ..usual, rigging_kg: 800 }),
+    (Field.rigging, "0 kg", Wish { ..usual, rigging_kg: 0 }),
+    (Field.date, "2027-01-08", Wish { ..usual, date: Date { number: today().number + 1 } }),
+    (Field.duration, "90 min", Wish { ..usual, minutes: 90 }),
   )
 
   text = rebar_lines + remarks.map(remark => "{remark.text}\n").join("")
   expect reading(text) == :complete(rebar())
 
-  meant = Reading.complete(Form { ..rebar(), job })
+  meant = Reading.complete(Form { ..rebar(), wish })
   loose = "{bullet.text}{phrase.before}{field.label}{phrase.after}{joint.text}{value}\n"
   expect reading(text + loose) == meant or reading(text + loose) == :faulty([:unreadable(field)])
 
@@ -165,8 +165,18 @@ test "an optional value that's given is used or queried, and never replaced by t
 }
 
 test "what's written asks for the same lift" (job: Job) {
-  form = Form { load: "Rebar: 12 mm", job }
-  expect reading(write(form, one_crane()))
+  wish = Wish {
+    load_kg: job.lift.load_kg,
+    rigging_kg: if job.lift.rigging_kg > 0 { job.lift.rigging_kg } else { none },
+    pick_up: job.lift.pick_up,
+    set_down: job.lift.set_down,
+    minutes: job.minutes,
+    date: job.date,
+    window: job.window,
+  }
+
+  form = Form { load: "Rebar: 12 mm", wish }
+  expect reading(write(form.load, job, one_crane()))
     == if job.lift.load_kg > 0 { :complete(form) } else { :faulty([:unreadable(:weight)]) }
 }
 

@@ -8,28 +8,28 @@ import lifting/routes { Lift, Obstacle, Route }
 import lifting/schedules { Job, Reason, Slot }
 import lifting/sites { Site }
 import lifting/times { Date }
-import ./forms { Field, Form, Problem }
+import ./forms { Field, Problem }
 
-pub fn decision_text(site: Site, form: Form, decision: Decision) -> Text {
+pub fn decision_text(site: Site, decision: Decision) -> Text {
   earlier = if decision.superseded is some(superseded) { superseded_text(superseded) } else { "" }
-  lift = form.job.lift
+  (load, job, lift) = (decision.tag.load, decision.job, decision.job.lift)
   match decision.outcome {
-    :booked(slot) => "Confirmed: {form.load}\n{slot_text(slot)}\n"
+    :booked(slot) => "Confirmed: {load}\n{slot_text(slot)}\n"
       + "{path_text(site, lift, slot.route)}\n"
       + "{lift.hook_kg(site)} kg with rigging, at a radius of {radius_text(lift, slot.route.arc.mast)}\n\n"
       + earlier
       + "To change this lift, reply with all of these lines, as they should be.\n"
       + "For another lift, send a new message with a different load.\n\n"
-      + forms.write(form, site)
-    :refused(reason, offer) => "Refused: {form.load}\n{reason_text(site, form.job, reason)}\n\n{earlier}{offer_text(site, form, offer)}"
+      + forms.write(load, job, site)
+    :refused(reason, offer) => "Refused: {load}\n{reason_text(site, job, reason)}\n\n{earlier}{offer_text(site, load, job, offer)}"
   }
 }
 
-pub fn decision_summary(site: Site, form: Form, decision: Decision) -> Text {
+pub fn decision_summary(site: Site, decision: Decision) -> Text {
+  (load, job) = (decision.tag.load, decision.job)
   var summary = match decision.outcome {
-    :booked(slot) => "confirmed {form.load}: {slot_text(slot)}."
-    :refused(reason, _) =>
-      "refused {form.load}: {reason_text(site, form.job, reason).replace("\n", " ")}"
+    :booked(slot) => "confirmed {load}: {slot_text(slot)}."
+    :refused(reason, _) => "refused {load}: {reason_text(site, job, reason).replace("\n", " ")}"
   }
 
   if decision.outcome is :refused(_, some(offer)) { summary.add(" Offered {slot_text(offer)}.") }
@@ -88,14 +88,14 @@ pub fn booking_text(date: Date, booking: Booking) -> Text {
   "{booking.tag.load}, {slot_text(Slot { date, span: booking.span, route: booking.route })}"
 }
 
-fn offer_text(site: Site, form: Form, offer: Slot?) -> Text {
-  slot = offer else return "No slot would work for this lift as it stands.\n"
-  "The earliest slot that would work is:\n{slot_text(slot)}\n\n"
+// Either way it shows the rigging, date and duration that were used, which may have been left out.
+fn offer_text(site: Site, load: Str, job: Job, offer: Slot?) -> Text {
+  slot = offer
+    else return "No slot would work for this lift as it stands.\n\n{forms.write(load, job, site)}"
+  asked = if slot.date == job.date { "" } else { "There's no slot on {date_text(job.date)}.\n" }
+  "{asked}The earliest slot that would work is:\n{slot_text(slot)}\n\n"
     + "It isn't held for you. To ask for it, reply with these lines.\n\n"
-    + forms.write(
-      Form { ..form, job: Job { ..form.job, date: slot.date, window: slot.span } },
-      site,
-    )
+    + forms.write(load, Job { ..job, date: slot.date, window: slot.span }, site)
 }
 
 fn reason_text(site: Site, job: Job, reason: Reason) -> Text {

@@ -4,9 +4,9 @@ import lifting/times { Now }
 import ./samples { one_crane, rebar_lines, today }
 
 fn answer(edit desk: Register, lines: Str, site: Site = one_crane(), minute: Int = 0) -> Text {
-  :complete(form) = forms.read(lines, site, today()) else panic("the test's request is complete")
-  request = Request { requester: "ann@steel.example", load: form.load, job: form.job }
-  decision_text(site, form, desk.handle(site, Now { date: today(), minute }, request))
+  :complete(form) = forms.read(lines, site) else panic("the test's request is complete")
+  request = Request { requester: "ann@steel.example", load: form.load, wish: form.wish }
+  decision_text(site, desk.handle(site, Now { date: today(), minute }, request))
 }
 
 test "a confirmation gives the crane, the time and the request as it was understood" {
@@ -56,6 +56,29 @@ test "a refusal gives the reason, what was cancelled, and lines that book the of
     .starts_with("Confirmed: Rebar\nTC1 on Thursday 2027-01-07, 07:00-10:00")
   expect answer(edit desk, rebar_lines, minute: 8 * 60)
     .contains("had already begun, so it stands:\nRebar, TC1")
+}
+
+test "a refusal that offers another day, or none, still shows the values that were used" {
+  var desk = Register.new()
+  _ = answer(edit desk, rebar_lines + "Rigging: 800 kg\nDuration: 45 min")
+  expect answer(edit desk, rebar_lines.replace("1.2 t", "2 t")).ends_with("""
+    No slot would work for this lift as it stands.
+
+    Load: Rebar
+    Weight: 2000 kg
+    Rigging: 800 kg
+    Pick-up: 10.5, -20
+    Set-down: Core A
+    Date: 2027-01-07
+    Window: 09:00-11:00
+    Duration: 45 min
+
+    """)
+  expect answer(edit desk, rebar_lines, minute: 18 * 60).contains("""
+    There's no slot on Thursday 2027-01-07.
+    The earliest slot that would work is:
+    TC1 on Friday 2027-01-08, 07:00-07:45
+    """)
 }
 
 test "each reason is put in words" {

@@ -41,17 +41,12 @@ spec fn is_replaceable(booking: Booking, date: Date, now: Now, tag: Tag) -> Bool
 
 // The schedule loses just the bookings that the decision says were released, and gains just the one
 // that it confirms.
-pub spec fn changes_as_told(
-  was: Schedule,
-  schedule: Schedule,
-  job: Job,
-  decision: Decision,
-) -> Bool {
+pub spec fn changes_as_told(was: Schedule, schedule: Schedule, decision: Decision) -> Bool {
   every date: Date {
     every booking: Booking {
       had = was.on(date).bookings.has(booking)
       released = is_released(booking, date, decision.superseded)
-      confirmed = is_confirmed(booking, date, decision.tag, job, decision.outcome)
+      confirmed = is_confirmed(booking, date, decision.tag, decision.job, decision.outcome)
       (had or not released)
         and schedule.on(date).bookings.has(booking) == (confirmed or (had and not released))
     }
@@ -67,11 +62,11 @@ spec fn keeps_others(was: Schedule, schedule: Schedule, now: Now, tag: Tag) -> B
 }
 
 // The lift has no booking still to come, unless it's the one that the decision confirms.
-spec fn has_only_latest(schedule: Schedule, now: Now, job: Job, decision: Decision) -> Bool {
+spec fn has_only_latest(schedule: Schedule, now: Now, decision: Decision) -> Bool {
   every date: Date {
     every booking in schedule.on(date).bookings {
       if is_replaceable(booking, date, now, decision.tag) {
-        is_confirmed(booking, date, decision.tag, job, decision.outcome)
+        is_confirmed(booking, date, decision.tag, decision.job, decision.outcome)
       }
     }
   }
@@ -94,30 +89,70 @@ spec fn History.is_replied_to(self, request: Request) -> Bool {
   @requester == request.requester and any id in request.refers_to { @ids.has(id) }
 }
 
-spec fn History.has_same_load_and_day(self, request: Request) -> Bool {
-  @requester == request.requester
-    and @load_key == sites.name_key(request.load)
-    and @date == request.job.date
+spec fn History.has_load_and_day(self, request: Request, date: Date) -> Bool {
+  @requester == request.requester and @load_key == sites.name_key(request.load) and @date == date
 }
 
 // Whether the request is a version of the lift at this index, or is rightly a new one at the end.
 // A reply counts for more than a load and a day.
-spec fn is_right_lift(histories: [History], request: Request, index: Int) -> Bool {
+spec fn is_right_lift(histories: [History], request: Request, date: Date, index: Int) -> Bool {
   if any lift in histories { lift.is_replied_to(request) } {
     histories.get(index) is some(lift) and lift.is_replied_to(request)
-  } else if any lift in histories { lift.has_same_load_and_day(request) } {
-    histories.get(index) is some(lift) and lift.has_same_load_and_day(request)
+  } else if any lift in histories { lift.has_load_and_day(request, date) } {
+    histories.get(index) is some(lift) and lift.has_load_and_day(request, date)
   } else {
     index == histories.size
   }
 }
 
-// The lift at this index takes the request's load and day, and adds its ids. No other changes.
-spec fn is_recorded(was: [History], histories: [History], request: Request, index: Int) -> Bool {
+// The job has all that the request gave. The rest is from the lift at this index, or is the usual
+// for a new one. This doesn't say what rigging and duration a lift from an older diary hands on.
+spec fn is_filled_in(
+  histories: [History],
+  site: Site,
+  now: Now,
+  request: Request,
+  index: Int,
+  job: Job,
+) -> Bool {
+  (wish, earlier) = (request.wish, histories.get(index))
+  kept: Terms? = if earlier is some(lift) {
+    lift.terms
+  } else {
+    Terms { rigging_kg: 0, minutes: site.lift_minutes }
+  }
+
+  kept_date = if earlier is some(lift)
+      and lift.is_replied_to(request)
+      and lift.date.number >= now.date.number {
+    lift.date
+  } else {
+    now.date
+  }
+
+  job.lift.load_kg == wish.load_kg
+    and job.lift.pick_up == wish.pick_up
+    and job.lift.set_down == wish.set_down
+    and job.window == wish.window
+    and job.date == (wish.date else kept_date)
+    and (if (wish.rigging_kg else kept?.rigging_kg) is some(kg) { job.lift.rigging_kg == kg })
+    and (if (wish.minutes else kept?.minutes) is some(minutes) { job.minutes == minutes })
+}
+
+// The lift at this index takes the request's load and the job's day and terms, whether or not it's
+// booked, and adds the request's ids. No other changes.
+spec fn is_recorded(
+  was: [History],
+  histories: [History],
+  request: Request,
+  job: Job,
+  index: Int,
+) -> Bool {
   earlier_ids = was.get(index)?.ids else []
   histories.size == max(was.size, index + 1)
     and histories.get(index) is some(lift)
-    and lift.has_same_load_and_day(request)
+    and lift.has_load_and_day(request, job.date)
+    and lift.terms == Terms { rigging_kg: job.lift.rigging_kg, minutes: job.minutes }
     and lift.ids == request.own_ids + earlier_ids
     and every i, other in was { i == index or histories.get(i) == other }
 }
