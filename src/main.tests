@@ -186,6 +186,38 @@ test "a booking that a new site file rules out is warned of until it has ended" 
   })
 }
 
+fn between(load: Str, pick_up: Str, set_down: Str, window: Str = "09:00-11:00") -> Text {
+  lift_lines(load, window).replace("West gate", pick_up).replace("Core A", set_down)
+}
+
+test "after a jib is lengthened, new lifts keep clear of its whole circle" with scenarios {
+  inbox = message("ann", "1", lift_lines("Rebar"))
+    + message("ann", "2", between("Mesh", "-10, 20", "Core A", "13:00-14:00"))
+  with_site(inbox, () => {
+    write_file("site/site.json", site_json().replace(`"jib": 40`, `"jib": 24`))
+    expect run_command(book_command) == for_ann([
+      "confirmed Rebar: TC1 on Thursday 2027-01-07, 09:00-09:30.",
+      "confirmed Mesh: TC1 on Thursday 2027-01-07, 13:00-13:30.",
+    ])
+
+    write_file("site/site.json", site_json())
+    write_file(
+      "in",
+      message("bob", "3", between("Blocks", "East gate", "Core B"))
+        + message("cy", "4", between("Pipes", "Stores", "East gate"))
+        + message("bob", "5", between("Lintels", "East gate", "Core B", "13:00-14:00")),
+    )
+    expect run_command("--now 2027-01-07T07:30 book site in out").stdout == """
+      bob@trade.example: confirmed Blocks: TC2 on Thursday 2027-01-07, 09:30-10:00.
+      cy@trade.example: confirmed Pipes: TC2 on Thursday 2027-01-07, 09:00-09:30.
+      bob@trade.example: confirmed Lintels: TC2 on Thursday 2027-01-07, 13:30-14:00.
+      WARNING: the site file no longer allows Rebar, TC1 on Thursday 2027-01-07, 09:00-09:30, for ann@trade.example.
+      WARNING: the site file no longer allows Mesh, TC1 on Thursday 2027-01-07, 13:00-13:30, for ann@trade.example.
+
+      """
+  })
+}
+
 test "a file that can't be read stops the run before anything changes" with scenarios {
   path = each("site/site.json", "site/diary.json", "in")
   with_site(two_requests(), () => {
