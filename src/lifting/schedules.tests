@@ -1,4 +1,5 @@
 import random
+import ./arcs { Arc }
 import ./plane { Metres, Point }
 import ./samples { any_tag, at, date, hours, three_cranes }
 
@@ -81,6 +82,20 @@ test "each other refusal has its reason" {
   expect schedule.days.is_empty()
 }
 
+// All that a booked lift's jib might be over: its arc, and both halves of its crane's circle if
+// that crane is no longer as it was.
+fn model_space(site: Site, booked: Route) -> List<Arc> {
+  var space: List<Arc> = [booked.arc]
+  for crane in site.cranes {
+    if crane.name.lower_ascii() != booked.crane.lower_ascii() { continue }
+    if (crane.mast, crane.jib) == (booked.arc.mast, booked.arc.jib) { continue }
+    (east, west) = (at(crane.mast.x + 1, crane.mast.y), at(crane.mast.x - 1, crane.mast.y))
+    space += arcs.ways_round(crane.mast, crane.jib, east, west)
+  }
+
+  space
+}
+
 // Tries every minute of every day in turn, against a plain list of what has been booked.
 fn model_earliest(
   taken: [Slot],
@@ -100,7 +115,9 @@ fn model_earliest(
         slot => slot.date == day and max(slot.span.start, start) < min(slot.span.end, end)
       )
       for route in choices {
-        if not at_once.any(slot => slot.route.arc.overlaps(route.arc)) {
+        if not at_once.any(
+          slot => model_space(site, slot.route).any(arc => arc.overlaps(route.arc))
+        ) {
           return Slot { date: day, span: Span { start, end }, route }
         }
       }
@@ -110,11 +127,27 @@ fn model_earliest(
   none
 }
 
+// There are few choices, so a crane often comes back to how it was.
+fn with_crane_changed(site: Site, edit rng: random.Rng) -> Site {
+  var cranes = site.cranes
+  which = rng.below(2)
+  edit crane = cranes[which]
+  match rng.below(3) {
+    0 => crane.jib = Metres(24 + 8 * rng.below(3))
+    1 => crane.mast.y = Metres(15 * rng.below(2))
+    else => crane.name = "{["TC", "tc"][rng.below(2)]}{which + 1}"
+  }
+
+  Site { ..site, cranes }
+}
+
 test "bookings and offers agree with a model that tries every minute" {
-  site = Site { ..three_cranes(), hours: hours("7:00-9:00"), closed: [:saturday] }
+  var site = Site { ..three_cranes(), hours: hours("7:00-9:00"), closed: [:saturday] }
+  cranes_change = each(false, true)
   var rng = random.new(each(0..10)), schedule = Schedule.new(), taken = List<Slot>()
   now = Now { date: date(thursday), minute: 400 + rng.below(60) }
   for _ in 0..60 {
+    if cranes_change and rng.below(4) == 0 { site = with_crane_changed(site, edit rng) }
     pick_up = at(Metres(rng.below(100) - 20), Metres(rng.below(40) - 20))
     set_down = at(pick_up.x + Metres(rng.below(21) - 10), Metres(rng.below(40) - 20))
     start = 400 + rng.below(120)
