@@ -6,8 +6,6 @@
   Taking `INBOX.lock` would close the gap, but the tool would need leave to write any file.
 - **Is a changed message with the same Message-ID a new request?** No. It's marked as answered with
   no reply, even if its weight differs. It could be left for the coordinator.
-- **What if the site file lengthens a jib or moves a mast?** The crane's bookings are warned of, but
-  keep their old arcs, and new lifts are only kept clear of those. They could be worked out again.
 
 ## Rules that must always hold
 1. Two lifts whose jibs sweep the same space never run at the same time, and a crane does one lift
@@ -21,6 +19,8 @@
    booking.
 7. No mail is lost from either mailbox.
 8. Rigging that I declared for a lift counts against the chart until I declare otherwise.
+9. No new booking or offer shares space and time with another lift, as the site file now describes
+   the cranes.
 
 ## Other rules
 - A lift's radius is that of its further end. Between two rows of a chart, the outer one applies.
@@ -71,5 +71,9 @@
 - A run that has died is repeated before the outbox is sent. Otherwise, if it died just after
   writing the outbox, the same replies are written again, with the same Message-IDs.
 - Changing the site file moves no booking. Both commands warn of those that it rules out.
+- While a booking's crane has a different mast or jib than it was booked with, new bookings and
+  offers keep clear of that crane's whole present circle, as well as the old arc, during that
+  booking. A crane is known by its name, ignoring case and spacing. If that's no longer in the site
+  file, only the old arc counts.
 - Coordinates go to the millimetre, up to 10,000 km. Jibs go up to 1 km, and weights to a million
   tonnes.

@@ -65,6 +65,9 @@ don't panic. Each item says where its proof stops.
 **Safety**
 - No two bookings have their jibs over the same spot in the same minute, and no crane has two at
   once. That's for each crane's mast and jib as they were when the lift was booked.
+- If the site file has since given a booking's crane another mast or jib, no lift is booked or
+  offered with its jib over any spot of that crane's present circle during that booking. Two
+  bookings that were both made before the change may still meet, and are only warned of.
 - A lift is only booked or offered on a crane whose chart allows its weight and rigging at both
   ends. Both ends are within the jib, and neither is inside `min_radius`.
 - Its arc touches no edge of an exclusion area, and covers no point inside one.

@@ -80,7 +80,7 @@ pub fn Arc.overlaps(self, other: Arc) -> Bool {
 
   if not @mast.to(other.mast).is_within(@jib + other.jib) {
     prove every spot: Spot { not (@covers(spot) and other.covers(spot)) } by {
-      circles_apart(self, other, spot)
+      circles_apart(self, other.mast, other.jib, spot)
     }
 
     return false
@@ -88,6 +88,52 @@ pub fn Arc.overlaps(self, other: Arc) -> Bool {
 
   theirs = other.wedges()
   not @wedges().all(a => theirs.all(b => convex.are_apart(:wedge(a), :wedge(b))))
+}
+
+// Whether the jib passes over or touches any part of another crane's whole circle.
+pub fn Arc.meets_circle(self, centre: Point, radius: Radius) -> Bool {
+  claim never panics
+  claim terminates
+  claim if not result {
+    every spot: Spot {
+      not (@covers(spot) and plane.is_in_circle(spot, centre, radius))
+    }
+  }
+
+  // Cranes whose circles are apart never hold each other up.
+  spec apart = @mast.to(centre)
+  spec reach = @jib.units + radius.units
+  claim if apart.x * apart.x + apart.y * apart.y > reach * reach { not result }
+
+  if not @mast.to(centre).is_within(@jib + radius) {
+    prove every spot: Spot {
+      not (@covers(spot) and plane.is_in_circle(spot, centre, radius))
+    } by {
+      circles_apart(self, centre, radius, spot)
+    }
+
+    return false
+  }
+
+  quarters = quarters_of(centre, radius)
+  not @wedges().all(a => quarters.all(b => convex.are_apart(:wedge(a), :wedge(b))))
+}
+
+fn quarters_of(centre: Point, radius: Radius) -> List<Wedge> {
+  claim every spot: Spot {
+    if plane.is_in_circle(spot, centre, radius) {
+      any wedge in result { Shape.wedge(wedge).holds(spot) }
+    }
+  }
+
+  (east, north) = (Vector { x: 1, y: 0 }, Vector { x: 0, y: 1 })
+  (west, south) = (east.opposite(), north.opposite())
+  [
+    Wedge { centre, radius, first: east, last: north },
+    Wedge { centre, radius, first: north, last: west },
+    Wedge { centre, radius, first: west, last: south },
+    Wedge { centre, radius, first: south, last: east },
+  ]
 }
 
 // Whether the jib passes over any part of a polygon, or touches its edge. An arc that meets no

@@ -245,6 +245,22 @@ test "arcs only count as overlapping when they're within a few millimetres" {
   expect tried > 300
 }
 
+test "a circle is only in the way when it's within a few millimetres of the arc" {
+  stretch = each(1, 50)
+  var rng = random.new(5), tried = 0
+  for _ in 0..1000 {
+    (short, other) = (random_arc(edit rng), random_arc(edit rng))
+    (arc, radius) = (Arc { ..short, jib: short.jib * stretch }, other.jib * stretch)
+    if not arc.meets_circle(other.mast, radius) { continue }
+    centre =
+      eastwards(other.mast, just_apart(mm => arc.meets_circle(eastwards(other.mast, mm), radius)))
+    expect 0.0 < sector(arc).distance_to((F64(centre.x), F64(centre.y))) - F64(radius) < tolerance
+    tried += 1
+  }
+
+  expect tried > 300
+}
+
 test "a lift that ends right by the mast doesn't make the jib seem longer" {
   still = short_way(at(0, 0), 1000, at(0.001, 0.001), at(0.001, 0.001))  // Its tip is at 707.107.
   expect still.sweeps_over(square(707.106, 700, 50))

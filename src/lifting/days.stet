@@ -4,6 +4,7 @@ pub module
 import json { Json }
 import ./plane { Spot }
 import ./routes { Lift, Route }
+import ./sites { Site }
 import ./times { Minute, Span }
 
 // Whose lift it is, and of what. `number` stays the same through every version of a request.
@@ -73,36 +74,45 @@ pub proof fn one_lift_at_a_time(day: Day, a: Booking, b: Booking) {
   claim a.span.end <= b.span.start or b.span.end <= a.span.start
 }
 
+// Once a crane has changed, a booking's arc no longer says where its jib will swing.
+fn is_in_way(site: Site, booked: Route, route: Route) -> Bool {
+  share_space(booked, route)
+    or (routes.changed_crane(site, booked) is some(crane)
+      and route.arc.meets_circle(crane.mast, crane.jib))
+}
+
 // Whether a lift could use this route for that long, from that minute.
-pub spec fn is_free(day: Day, route: Route, start: Int, minutes: Int) -> Bool {
+pub spec fn is_free(day: Day, site: Site, route: Route, start: Int, minutes: Int) -> Bool {
   every booking in day.bookings {
     booking.span.end <= start
       or start + minutes <= booking.span.start
-      or not share_space(booking.route, route)
+      or not is_in_way(site, booking.route, route)
   }
 }
 
 // The earliest free span of that length inside `window`.
-internal fn Day.earliest(self, route: Route, window: Span, minutes: Int) -> Span? {
+internal fn Day.earliest(self, site: Site, route: Route, window: Span, minutes: Int) -> Span? {
   require minutes >= 1
   claim if result is some(span) {
     window.includes(span)
       and span.minutes() == minutes
-      and is_free(self, route, span.start, minutes)
+      and is_free(self, site, route, span.start, minutes)
   }
 
   claim every start in window.start..window.end - minutes + 1 {
-    if is_free(self, route, start, minutes) { result is some(span) and span.start <= start }
+    if is_free(self, site, route, start, minutes) { result is some(span) and span.start <= start }
   }
 
   var start: Minute = window.start
   while minutes <= window.end - start {
     invariant window.start <= start
-    invariant every earlier in window.start..start { not is_free(self, route, earlier, minutes) }
+    invariant every earlier in window.start..start {
+      not is_free(self, site, route, earlier, minutes)
+    }
 
     span = Span { start, end: start + minutes }
     in_the_way = @bookings.first_where(
-      booking => booking.span.meets(span) and share_space(booking.route, route)
+      booking => booking.span.meets(span) and is_in_way(site, booking.route, route)
     ) else return span
     start = in_the_way.span.end
   }
@@ -111,7 +121,7 @@ internal fn Day.earliest(self, route: Route, window: Span, minutes: Int) -> Span
 }
 
 internal fn Day.add(edit self, take booking: Booking) {
-  proved require is_free(self, booking.route, booking.span.start, booking.span.minutes())
+  proved require every other in @bookings { not clash(other, booking) }
   claim @bookings == old @bookings + [old booking]
 
   @bookings.push(booking)

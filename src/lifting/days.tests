@@ -1,6 +1,6 @@
 import ./arcs { Arc }
 import ./plane { Metres }
-import ./samples { any_tag, at, hours }
+import ./samples { any_tag, at, hours, three_cranes }
 
 // A quarter turn of a 40 m jib. `facing` is 1 for east, and -1 for west.
 fn swing(crane: Str, mast_x: Metres, facing: Int) -> Route {
@@ -14,24 +14,24 @@ fn day_with(route: Route, spans: [Str]) -> Day {
 }
 
 test "a lift waits for one whose arc overlaps its own, and for no other" {
-  day = day_with(swing("TC1", 0, 1), ["9:00-9:30"])
-  expect day.earliest(swing("TC2", 60, -1), hours("9:00-12:00"), 30) == hours("9:30-10:00")
-  expect day.earliest(swing("TC2", 60, 1), hours("9:00-12:00"), 30) == hours("9:00-9:30")
+  (site, day) = (three_cranes(), day_with(swing("TC1", 0, 1), ["9:00-9:30"]))
+  expect day.earliest(site, swing("TC2", 60, -1), hours("9:00-12:00"), 30) == hours("9:30-10:00")
+  expect day.earliest(site, swing("TC2", 60, 1), hours("9:00-12:00"), 30) == hours("9:00-9:30")
 }
 
 test "a crane does one lift at a time, even if it has been moved" {
-  day = day_with(swing("TC1", 0, 1), ["9:00-9:30"])
+  (site, day) = (three_cranes(), day_with(swing("TC1", 0, 1), ["9:00-9:30"]))
   route = each(swing("TC1", 0, -1), swing("TC1", 500, 1))
-  expect day.earliest(route, hours("9:00-12:00"), 30) == hours("9:30-10:00")
+  expect day.earliest(site, route, hours("9:00-12:00"), 30) == hours("9:30-10:00")
 }
 
 test "a lift takes the first gap that's long enough, however the bookings are ordered" {
-  route = swing("TC1", 0, 1)
+  (site, route) = (three_cranes(), swing("TC1", 0, 1))
   day = day_with(route, ["11:00-12:00", "9:00-9:30", "9:59-10:30"])
-  expect day.earliest(route, hours("9:00-12:00"), 29) == hours("9:30-9:59")
-  expect day.earliest(route, hours("9:00-12:00"), 30) == hours("10:30-11:00")
-  expect day.earliest(route, hours("9:00-12:00"), 31) is none
-  expect day.earliest(route, hours("9:00-12:31"), 31) == hours("12:00-12:31")
+  expect day.earliest(site, route, hours("9:00-12:00"), 29) == hours("9:30-9:59")
+  expect day.earliest(site, route, hours("9:00-12:00"), 30) == hours("10:30-11:00")
+  expect day.earliest(site, route, hours("9:00-12:00"), 31) is none
+  expect day.earliest(site, route, hours("9:00-12:31"), 31) == hours("12:00-12:31")
 }
 
 test "a saved day can't be read if its bookings clash" {

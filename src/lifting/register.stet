@@ -59,6 +59,7 @@ pub fn Register.handle(edit self, site: Site, now: Now, request: Request) -> Dec
   claim result.tag.requester == request.requester and result.tag.load == request.load
   claim is_filled_in(old @histories, site, now, request, result.tag.number - 1, result.job)
   claim is_sound(@schedule, site, now, result.tag, result.job, result.outcome)
+  claim schedules.avoids_changed_cranes(@schedule, site, result.outcome)
   claim changes_as_told(old @schedule, @schedule, result)
 
   // It's a new lift just if it's no version of an earlier one, and later requests can find it.
@@ -218,6 +219,7 @@ fn rebook(
   superseded: Superseded?,
 ) -> Outcome {
   claim is_sound(schedule, site, now, tag, job, result)
+  claim schedules.avoids_changed_cranes(schedule, site, result)
   claim if superseded is none and result is :booked(slot) {
     schedules.is_first_in_window(old schedule, site, now, job, slot)
   }

@@ -194,6 +194,24 @@ pub fn Lift.radius_from(self, mast: Point) -> F64 {
   max(mast.to(@pick_up).length(), mast.to(@set_down).length()) / 1000.0
 }
 
+spec fn is_as_booked(crane: Crane, route: Route) -> Bool {
+  crane.mast == route.arc.mast and crane.jib == route.arc.jib
+}
+
+// The route's crane as the site file now has it, if that's with another mast or jib.
+pub fn changed_crane(site: Site, route: Route) -> Crane? {
+  claim if result is some(crane) {
+    site.cranes.has(crane) and crane.is_named(route.crane) and not is_as_booked(crane, route)
+  } else if any crane in site.cranes { crane.is_named(route.crane) } {
+    any crane in site.cranes { crane.is_named(route.crane) and is_as_booked(crane, route) }
+  } else {
+    true
+  }
+
+  crane = try site.crane(route.crane)
+  if crane.mast == route.arc.mast and crane.jib == route.arc.jib { none } else { crane }
+}
+
 // Whether a route that was booked under an older site file is still safe under this one.
 pub fn still_fits(site: Site, lift: Lift, route: Route) -> Bool {
   claim if result { is_clear(site, route.arc) }

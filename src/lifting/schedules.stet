@@ -5,6 +5,7 @@ part rules/schedules
 
 import json { Json }
 import ./days { Booking, Day, Tag }
+import ./plane { Spot }
 import ./routes { Lift, Obstacle, Route }
 import ./sites { Crane, Minutes, Site }
 import ./times { Date, Now, Span }
@@ -40,6 +41,7 @@ pub type Outcome = booked(Slot) | refused(Reason, offer: Slot?)
 pub fn Schedule.book(edit self, site: Site, now: Now, tag: Tag, job: Job) -> Outcome {
   claim result == (old self).decide(site, now, job)
   claim if result is :refused(_, _) { identical(self, old self) }
+  claim avoids_changed_cranes(self, site, result)
 
   // It adds just the booking that it reports, and leaves every other one alone.
   claim every date: Date {
@@ -172,7 +174,7 @@ fn Schedule.earliest_in(
   day = @on(date)
   var best: Slot? = none
   for route in choices {
-    span = day.earliest(route, usable, minutes) else continue
+    span = day.earliest(site, route, usable, minutes) else continue
     if best is some(slot) and slot.span.start <= span.start { continue }
     best = Slot { date, span, route }
   }

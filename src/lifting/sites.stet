@@ -57,6 +57,23 @@ pub fn name_key(name: Str) -> Text { unicode.name_key(unicode.words(name).join("
 
 fn are_distinct(keys: [Text]) -> Bool { Set.of(keys).size == keys.size }
 
+pub spec fn Crane.is_named(self, name: Str) -> Bool {
+  @name == name or name_key(@name) == name_key(name)
+}
+
+// The exact spelling is tried first, since it's much quicker and nearly always there.
+pub fn Site.crane(self, name: Str) -> read Crane? {
+  claim if result is some(crane) {
+    @cranes.has(crane) and crane.is_named(name)
+  } else {
+    every crane in @cranes { not crane.is_named(name) }
+  }
+
+  if @cranes.first_where(crane => crane.name == name) is some(crane) { return crane }
+  key = name_key(name)
+  @cranes.first_where(crane => name_key(crane.name) == key)
+}
+
 pub fn Site.place(self, name: Str) -> Point? {
   key = name_key(name)
   @places.first_where(place => name_key(place.name) == key)?.at

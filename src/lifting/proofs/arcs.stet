@@ -1,15 +1,15 @@
 part of arcs
 
 // If some spot is in both circles, their centres are no further apart than their radii add up to.
-proof fn circles_apart(a: Arc, b: Arc, spot: Spot) {
-  claim if plane.is_in_circle(spot, a.mast, a.jib) and plane.is_in_circle(spot, b.mast, b.jib) {
-    a.mast.to(b.mast).is_within(a.jib + b.jib)
+proof fn circles_apart(a: Arc, centre: Point, radius: Radius, spot: Spot) {
+  claim if plane.is_in_circle(spot, a.mast, a.jib) and plane.is_in_circle(spot, centre, radius) {
+    a.mast.to(centre).is_within(a.jib + radius)
   }
 
-  if plane.is_in_circle(spot, a.mast, a.jib) and plane.is_in_circle(spot, b.mast, b.jib) {
-    (p, q, d) = (offset(a.mast, spot), offset(b.mast, spot), a.mast.to(b.mast))
-    reach = a.jib.units + b.jib.units
-    triangle(p.x, p.y, -q.x, -q.y, a.jib.units * spot.scale, b.jib.units * spot.scale)
+  if plane.is_in_circle(spot, a.mast, a.jib) and plane.is_in_circle(spot, centre, radius) {
+    (p, q, d) = (offset(a.mast, spot), offset(centre, spot), a.mast.to(centre))
+    reach = a.jib.units + radius.units
+    triangle(p.x, p.y, -q.x, -q.y, a.jib.units * spot.scale, radius.units * spot.scale)
     prove p.x - q.x == d.x * spot.scale and p.y - q.y == d.y * spot.scale
     prove (d.x * d.x + d.y * d.y) * (spot.scale * spot.scale)
       <= reach * reach * (spot.scale * spot.scale)

@@ -20,7 +20,7 @@ spec fn can_start(
   start: Int,
 ) -> Bool {
   is_working_time(site, now, date, start, minutes)
-    and days.is_free(schedule.on(date), route, start, minutes)
+    and days.is_free(schedule.on(date), site, route, start, minutes)
 }
 
 // The slot would do for the lift, if no other lifts were booked.
@@ -32,7 +32,23 @@ pub spec fn is_workable(site: Site, now: Now, job: Job, slot: Slot) -> Bool {
 
 pub spec fn is_feasible(schedule: Schedule, site: Site, now: Now, job: Job, slot: Slot) -> Bool {
   is_workable(site, now, job, slot)
-    and days.is_free(schedule.on(slot.date), slot.route, slot.span.start, job.minutes)
+    and days.is_free(schedule.on(slot.date), site, slot.route, slot.span.start, job.minutes)
+}
+
+// The slot that's booked or offered keeps clear of each changed crane that has a lift meanwhile.
+pub spec fn avoids_changed_cranes(schedule: Schedule, site: Site, outcome: Outcome) -> Bool {
+  match outcome {
+    :booked(slot) | :refused(_, some(slot)) => every other in schedule.on(slot.date).bookings {
+      if other.span.meets(slot.span)
+          and other.route != slot.route
+          and routes.changed_crane(site, other.route) is some(crane) {
+        every spot: Spot {
+          not (slot.route.arc.covers(spot) and plane.is_in_circle(spot, crane.mast, crane.jib))
+        }
+      }
+    }
+    :refused(_, none) => true
+  }
 }
 
 pub spec fn is_in_window(job: Job, slot: Slot) -> Bool {
