@@ -32,8 +32,8 @@ fn with_site(inbox: Str, scene: fn()) {
 fn contents(path: Str) -> Text { read_file(path) else panic("{path} is there") }
 
 // For each reply in the outbox: who it's to, what it answers and its first line.
-fn sent() -> List<Text> {
-  mbox.parse(read_file("out") else "").map(reply => {
+fn sent(outbox: Str = "out") -> List<Text> {
+  mbox.parse(read_file(outbox) else "").map(reply => {
     (root, _) = mime.parse(reply.bytes, mime.Limits {})
     (to, parent) =
       (root.headers.get_text("to") else "", root.headers.get_text("in-reply-to") else "")
@@ -283,6 +283,33 @@ test "mail that arrives while a run is deciding is kept, and answered once" with
 
     expect run_command(book_command).exit_code == 0
     expect sent() == two_replies + ["cat@trade.example <3@trade.example> Confirmed: Bricks"]
+  })
+}
+
+// Mailboxes are only locked if they're in the site's folder.
+const locking_command = "--now 2027-01-07T06:30 book site site/in site/out"
+
+fn with_site_inbox(scene: fn()) {
+  with_site("", () => {
+    write_file("site/in", two_requests())
+    scene()
+  })
+}
+
+test "another program's lock is waited for, named and left alone" with scenarios {
+  (lock, holder) = (each("site/in.lock", "site/out.lock"), each("", "4321\n"))
+  with_site_inbox(() => {
+    write_file(lock, holder)
+    began = Clock.monotonic()
+    result = run_command(locking_command)
+    expect result.exit_code == 1 and result.stdout == "" and result.stderr.contains(lock)
+    expect 5s <= Clock.monotonic() - began < 5500ms
+    expect contents(lock) == holder and contents("site/in") == two_requests()
+    expect read_file("site/out") is none
+
+    remove_file(lock)
+    expect run_command(locking_command).exit_code == 0
+    expect sent("site/out") == two_replies
   })
 }
 
