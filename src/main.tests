@@ -4,7 +4,7 @@ import extra/mbox
 import extra/mime
 import server/scenarios {
   CommandResult, check_all_or_nothing, check_concurrent, read_file, remove_file, run_command,
-  write_file,
+  start_command, write_file,
 }
 import ./samples { lift_lines, message, older_diary, reply, site_json }
 
@@ -313,18 +313,91 @@ test "another program's lock is waited for, named and left alone" with scenarios
   })
 }
 
+// More than a run makes.
+const most_operations = 150
+
+test "whenever another program can take a mailbox's lock, it has the mailbox to itself"
+    with scenarios {
+  (mailbox, operation) = (each("site/in", "site/out"), each(1..=most_operations))
+
+  // Without its second half, the lift would be booked.
+  first_half = message("cat", "3", lift_lines("Bricks", weight: "4.3 t")).trim() + "\n"
+  second_half = "Rigging: 800 kg\n\n"
+  with_site_inbox(() => {
+    (exit_code, delivery) = sim.pause_at_file_operation(
+      operation,
+      1m,
+      () => {
+        process = start_command(locking_command)
+        scenarios.wait(4s)
+        if read_file("{mailbox}.lock") == "deliverer" {
+          expect contents(mailbox) == contents("as left")
+          write_file(mailbox, contents(mailbox) + second_half)
+          remove_file("{mailbox}.lock")
+        }
+
+        process.wait_for_exit(1m)
+      },
+      _ => {
+        if read_file("{mailbox}.lock") is not none { return false }
+        write_file("{mailbox}.lock", "deliverer")
+        write_file(mailbox, ((read_file(mailbox) else "").bytes) + first_half)
+        write_file("as left", contents(mailbox))
+        true
+      },
+    )
+
+    if operation == 1 { expect delivery == true }
+    if operation == most_operations { expect delivery is none }
+    expect exit_code == 0 and not has_locks()
+    if delivery != true { return }
+
+    expect contents(mailbox).contains("09:00-11:00\n{second_half}")
+    expect run_command(locking_command).exit_code == 0
+    if mailbox == "site/in" {
+      expect sent("site/out")
+        == two_replies + ["cat@trade.example <3@trade.example> Refused: Bricks"]
+    } else {
+      expect sent("site/out").filter(line => line.contains("@")) == two_replies
+    }
+  })
+}
+
+fn has_locks() -> Bool {
+  ["in", "out"].any(name => read_file("site/{name}.lock") is not none)
+}
+
+test "wherever a run is killed, the next one finishes its work and leaves no lock" with scenarios {
+  operation = each(1..=most_operations)
+  with_site_inbox(() => {
+    (_, killing) = sim.pause_at_file_operation(
+      operation,
+      1m,
+      () => run_command(locking_command),
+      caller => sim.kill(caller),
+    )
+
+    if operation == most_operations { expect killing is none }
+    expect run_command(locking_command).exit_code == 0
+    expect sent("site/out") == two_replies and not has_locks()
+  })
+}
+
 test "after kills, power cuts and disk faults, the next run answers each request once"
     with scenarios {
-  with_site(two_requests(), () => {
+  (inbox, outbox) = each(("in", "out"), ("site/in", "site/out"))
+  command = "--now 2027-01-07T06:30 book site {inbox} {outbox}"
+  with_site("", () => {
+    write_file(inbox, two_requests())
     simulate(() => {
-      _ = run_command(book_command)
-      _ = run_command(book_command)
+      _ = run_command(command)
+      _ = run_command(command)
     })
 
-    expect run_command(book_command).exit_code == 0
+    expect run_command(command).exit_code == 0
     scenarios.power_loss()
-    expect sent() == two_replies
-    expect contents("in").count("\nX-Status: A\n") == 2
+    expect sent(outbox) == two_replies and not has_locks()
+    expect contents(inbox).count("\nX-Status: A\n") == 2
     expect run_command("--now 2027-01-07T06:30 book site in2 out").stdout
       .ends_with("09:30-10:00.\n")
   })
