@@ -1,9 +1,6 @@
 # Notes
 
 ## Open questions about the spec
-- **Can mail be delivered during a run?** It's taken that it isn't. A mailbox is replaced whole, so
-  mail that's added in the instant before that is lost, even if its program took the usual locks.
-  Taking `INBOX.lock` would close the gap, but the tool would need leave to write any file.
 - **Is a changed message with the same Message-ID a new request?** No. It's marked as answered with
   no reply, even if its weight differs. It could be left for the coordinator.
 
@@ -21,6 +18,7 @@
 8. Rigging that I declared for a lift counts against the chart until I declare otherwise.
 9. No new booking or offer shares space and time with another lift, as the site file now describes
    the cranes.
+10. Mail delivered under lock to the site's folder is never lost or read half-written.
 
 ## Other rules
 - A lift's radius is that of its further end. Between two rows of a chart, the outer one applies.
@@ -68,6 +66,11 @@
 - Content-Length isn't trusted, so the inbox has to quote body lines that look like separators.
 - A message is marked as answered by an A in its X-Status field, and is otherwise left as it was.
   One that arrives with that mark is skipped too.
+- A mailbox's lock is held only while that mailbox is read or replaced, so a run with no replies
+  doesn't wait for the outbox. If a wait fails after the diary is saved, the next run finishes the
+  work, and lists those messages as answered already.
+- A lock is the tool's own just if it holds the tool's own line of text. A mailbox that's named by a
+  link is locked in the site's folder by the link's name and by its target's, wherever those are.
 - A run that has died is repeated before the outbox is sent. Otherwise, if it died just after
   writing the outbox, the same replies are written again, with the same Message-IDs.
 - Changing the site file moves no booking. Both commands warn of those that it rules out.

@@ -14,8 +14,13 @@ mbox file: a confirmation, or a refusal with the reason and the earliest slot th
 
 - `book SITE INBOX OUTBOX` answers the waiting requests, marks them as answered, and prints a line
   for each message. Mail that isn't a request is listed and left for you. If a run fails or is
-  interrupted, run it again **before you send the outbox**. Fetch and send mail **between runs**,
-  since a message that's delivered during one can be lost.
+  interrupted, run it again **before you send the outbox**.
+- A mailbox that's **directly in SITE** is locked while it's read or replaced, by a file with `.lock`
+  added to its name, so a program that takes the same lock may deliver mail during a run. The tool
+  waits up to five seconds for another program's lock, and then exits with 1 and leaves it there. A
+  lock that a killed run left is removed by the next run on that mailbox.
+- **A mailbox anywhere else isn't locked,** since the tool may not write beside it. Fetch and send
+  its mail **between runs**, or a message that's delivered during one can be lost.
 - `show SITE` lists the bookings from today on.
 - SITE is a folder with your `site.json`. The tool keeps its bookings there in `diary.json`, so
   don't delete that.
@@ -104,6 +109,11 @@ don't panic. Each item says where its proof stops.
   Replies reach the outbox only after the diary is saved, and are kept in the diary until then. The
   inbox is marked only after that. Only `book` changes a file, and each of those steps is given the
   file that was named for it.
+
+**Locks**
+- A mailbox is only read or replaced after the locks that were found for it are taken, and before
+  they're given up. A lock is only removed just after it was seen to be the tool's own. Finding a
+  mailbox's locks, telling whose a lock is, the wait, and leaving none behind are only tested.
 
 **Only tested:** reading mail, requests, the site file and the clock, which includes finding the
 declared rigging and telling a quote from a request; the order of receipt; saving and reading the

@@ -50,6 +50,7 @@ fn book(folder: Path, inbox: Path, outbox: Path, given_time: zone.LocalTime?) ->
   claim never uses files except [
     files.read,
     store.lock,
+    store.read_inbox,
     store.save_diary,
     store.add_to_outbox,
     store.mark_answered,
@@ -59,10 +60,10 @@ fn book(folder: Path, inbox: Path, outbox: Path, given_time: zone.LocalTime?) ->
 
   // Each step is given the file that's meant for it.
   claim before store.read_site(from) { from == folder }
-  claim before store.read_inbox(from) { from == inbox }
+  claim before store.read_inbox(site, from) { site == folder and from == inbox }
   claim before store.save_diary(to, _) { to == folder }
-  claim before store.add_to_outbox(to, _) { to == outbox }
-  claim before store.mark_answered(to, _) { to == inbox }
+  claim before store.add_to_outbox(site, to, _) { site == folder and to == outbox }
+  claim before store.mark_answered(site, to, _) { site == folder and to == inbox }
 
   // Messages are judged by the site file and the clock as they were read.
   claim before Diary.handle(_, desk, _) {
@@ -89,17 +90,17 @@ fn book(folder: Path, inbox: Path, outbox: Path, given_time: zone.LocalTime?) ->
   }
 
   claim before Diary.forget_sent(sent_from) {
-    last store.add_to_outbox(_, sent) returned _ and sent == sent_from.unsent
+    last store.add_to_outbox(_, _, sent) returned _ and sent == sent_from.unsent
   }
 
   // No reply goes out before the diary that holds it is saved.
-  claim before store.add_to_outbox(_, sent) {
+  claim before store.add_to_outbox(_, _, sent) {
     last store.save_diary(_, saved) returned _ and saved.unsent == sent
   }
 
   // No message is marked as answered before the replies are in the outbox, or unless it has one.
-  claim before store.mark_answered(_, _) { store.add_to_outbox returned _ }
-  claim before store.mark_answered(_, keys) {
+  claim before store.mark_answered(_, _, _) { store.add_to_outbox returned _ }
+  claim before store.mark_answered(_, _, keys) {
     last store.save_diary(_, saved) returned _ and every key in keys { saved.answered.has(key) }
   }
 
@@ -107,7 +108,7 @@ fn book(folder: Path, inbox: Path, outbox: Path, given_time: zone.LocalTime?) ->
   _lock = store.lock(folder)
   (site, mailbox) = store.read_site(folder)
   var diary = store.read_diary(folder), report = List<Text>(), answered = Set<Text>()
-  letters = store.read_inbox(inbox)
+  letters = store.read_inbox(folder, inbox)
   (now, moment) = read_clock(given_time)
   desk = Desk { site, mailbox, now, moment }
   for letter in letters {
@@ -118,13 +119,13 @@ fn book(folder: Path, inbox: Path, outbox: Path, given_time: zone.LocalTime?) ->
   }
 
   store.save_diary(folder, diary)
-  store.add_to_outbox(outbox, diary.unsent) catch e {
+  store.add_to_outbox(folder, outbox, diary.unsent) catch e {
     fail error.other("{e}. The replies are kept in the diary: run again before sending the outbox")
   }
 
   diary.forget_sent()
   store.save_diary(folder, diary)
-  store.mark_answered(inbox, answered)
+  store.mark_answered(folder, inbox, answered)
   report + warnings(diary.register.schedule, site, now)
 }
 

@@ -313,6 +313,24 @@ test "another program's lock is waited for, named and left alone" with scenarios
   })
 }
 
+test "a mailbox outside the site's folder, or further down in it, isn't locked" with scenarios {
+  inbox = each("in", "site/mail/in")
+  with_site_inbox(() => {
+    write_file(inbox, two_requests())
+    for lock in ["site/in.lock", "site/out.lock", "{inbox}.lock"] { write_file(lock, "") }
+    expect run_command("--now 2027-01-07T06:30 book site {inbox} out")
+      == CommandResult { stdout: two_answers }
+  })
+}
+
+test "a run that fails leaves no lock" with scenarios {
+  mailbox = each("site/in", "site/out")
+  with_site_inbox(() => {
+    if each(true, false) { write_file(mailbox, "damaged\n") } else { remove_file("site/in") }
+    expect run_command(locking_command).exit_code == 1 and not has_locks()
+  })
+}
+
 // More than a run makes.
 const most_operations = 150
 

@@ -1,9 +1,13 @@
 // Reads and changes the files: the site's folder, and the two mailboxes.
+part store/locks
+
 import error
+import file_details
 import io
 import json
 import smtp
-import system
+import system { FileName }
+import tasks
 import extra/mbox
 import lifting/sites { Site }
 import mail/letters { Letter }
@@ -38,38 +42,46 @@ pub fn save_diary(folder: Path, diary: Diary) {
   io.save(diary_path(folder), json.encode(diary))
 }
 
-pub fn read_inbox(path: Path) -> List<Letter> {
-  contents = io.read(path)
+pub fn read_inbox(folder: Path, path: Path) -> List<Letter> {
+  claim never uses files except [read_mailbox, lock_paths, try_lock, remove_if_ours]
+  claim before read_mailbox(from) { from == path and is_locked(folder, path) }
+
+  contents = with_locked(folder, path, () => read_mailbox(path))
   mailboxes.waiting(contents) catch e { fail invalid(path, "{e}") }
 }
 
+// It has a name so that a claim can tell it from the reading of a lock.
+fn read_mailbox(path: Path) -> List<u8> { io.read(path) }
+
 // A mailbox is replaced whole, so a crash can't leave half a message. If another program has
 // changed it meanwhile, `update` starts again from what's there.
-pub fn add_to_outbox(path: Path, unsent: [Reply]) {
-  claim never uses files except [io.update]
+pub fn add_to_outbox(folder: Path, path: Path, unsent: [Reply]) {
+  claim never uses files except [io.update, lock_paths, try_lock, remove_if_ours]
+  claim before io.update(path: updated) { updated == path and is_locked(folder, path) }
   claim if succeeds and not unsent.is_empty() {
     io.update(path: path) returned _
       and any replies.appended(_, added) returned _ { added == unsent }
   }
 
   if unsent.is_empty() { return }
-  io.update(path, contents => {
+  with_locked(folder, path, () => io.update(path, contents => {
     replies.appended(contents else [], unsent) catch e { fail invalid(path, "{e}") }
-  })
+  }))
 }
 
 // With no keys this still syncs the inbox, in case an earlier run was killed before it had.
-pub fn mark_answered(path: Path, keys: Set<Text>) {
-  claim never uses files except [io.update]
+pub fn mark_answered(folder: Path, path: Path, keys: Set<Text>) {
+  claim never uses files except [io.update, lock_paths, try_lock, remove_if_ours]
+  claim before io.update(path: updated) { updated == path and is_locked(folder, path) }
 
-  io.update(path, contents => {
+  with_locked(folder, path, () => io.update(path, contents => {
     mailboxes.with_answered(
       contents else fail io.error(path, :missing),
       keys,
     ) catch mbox.FormatError(e) {
       fail invalid(path, "{e}")
     }
-  })
+  }))
 }
 
 fn invalid(path: Path, why: Str) -> error.Error {
