@@ -130,6 +130,36 @@ test "a lift in an older diary keeps what its booking records, if it has one" wi
   })
 }
 
+const left_as_changed =
+  "\"Lift 1\" is left for you, as it has the id of an answered message but different text."
+
+test "a changed message with an answered one's id is left unmarked, run after run" with scenarios {
+  changed = message("ann", "1", lift_lines("Rebar", weight: "6000 kg"))
+  inbox = message("ann", "1", lift_lines("Rebar", weight: "1000 kg"))
+    + message("ann", "1", lift_lines("Rebar", weight: "  1000 kg"))
+    + changed
+  with_site(inbox, () => {
+    expect run_command(book_command) == for_ann([
+      "confirmed Rebar: TC1 on Thursday 2027-01-07, 09:00-09:30.",
+      "\"Lift 1\" has been answered already.",
+      left_as_changed,
+    ])
+
+    expect contents("in").ends_with(changed) and sent().size == 1
+    before = ["in", "out", "site/diary.json"].map(path => contents(path))
+    expect run_command(book_command) == for_ann([left_as_changed])
+    expect ["in", "out", "site/diary.json"].map(path => contents(path)) == before
+  })
+}
+
+test "a message that an older diary has as answered is marked, whatever it says" with scenarios {
+  with_site(message("ann", "1", lift_lines("Rebar", weight: "6 t")), () => {
+    write_file("site/diary.json", older_diary)
+    expect run_command(book_command) == for_ann(["\"Lift 1\" has been answered already."])
+    expect contents("in").contains("\nX-Status: A\n") and read_file("out") is none
+  })
+}
+
 test "other mail is listed safely, and isn't touched" with scenarios {
   other = message("dan", "4", "Thanks!").replace("Lift 4", "=?utf-8?q?Hi=1B[2J?=")
   with_site(other, () => {
