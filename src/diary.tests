@@ -27,6 +27,35 @@ test "a message that's delivered twice is answered once" {
   expect diary.unsent.size == 1
 }
 
+table Space | text: Str {
+  blank     | " "
+  tab       | "\t"
+  line      | "\r\n"
+  no_break  | "\u{a0}"
+  em        | "\u{2003}"
+}
+
+test "a second message with the same id counts as answered just if it says the same" (
+  spaces: List<(Size, Space)>,
+  change: (Size, Choice)?,
+) {
+  first = "Hello,\n{lift_lines("Rebar")}\n> An earlier message"
+  var chars = first.char_list().map(c => "{c}")
+  if change is some((place, choice)) {
+    chars.insert(place % (chars.size + 1), ["0", ".", "é"][choice])
+  }
+
+  for (place, space) in spaces { chars.insert(place % (chars.size + 1), space.text) }
+  var diary = Diary.new()
+  _ = diary.receive(message("ann", "1", first))
+  saved = json.encode(diary)
+  diary = json.decode_saved<Diary>(saved)
+  headers = "Content-Type: text/plain; charset=utf-8\nContent-Transfer-Encoding: base64\n"
+  handled = diary.receive(message("Ann", "1", codec.base64(chars.join("")), headers))
+  expect if change is none { handled == :already_answered } else { handled is :left(_) }
+  expect json.encode(diary) == saved
+}
+
 test "replying to a request or to its confirmation amends the lift, but only for its sender" {
   var diary = Diary.new()
   _ = diary.receive(message("ann", "1", lift_lines("Rebar")))

@@ -291,6 +291,7 @@ test "two runs at once act as if one came after the other" with scenarios {
 }
 
 test "mail that arrives while a run is deciding is kept, and answered once" with scenarios {
+  changed = message("ann", "1", lift_lines("Rebar", weight: "6 t"))
   with_site(two_requests(), () => {
     operation = each(1..=60)
     (_, arrival) = sim.pause_at_file_operation(
@@ -299,7 +300,7 @@ test "mail that arrives while a run is deciding is kept, and answered once" with
       () => run_command(book_command),
       _ => {
         if read_file("out") is not none { return false }
-        write_file("in", contents("in") + contents("in2"))
+        write_file("in", contents("in") + contents("in2") + changed)
         true
       },
     )
@@ -313,6 +314,7 @@ test "mail that arrives while a run is deciding is kept, and answered once" with
 
     expect run_command(book_command).exit_code == 0
     expect sent() == two_replies + ["cat@trade.example <3@trade.example> Confirmed: Bricks"]
+    expect contents("in").ends_with(changed)
   })
 }
 
