@@ -1,8 +1,7 @@
 # Notes
 
 ## Open questions about the spec
-- **Is a changed message with the same Message-ID a new request?** No. It's marked as answered with
-  no reply, even if its weight differs. It could be left for the coordinator.
+None.
 
 ## Rules that must always hold
 1. Two lifts whose jibs sweep the same space never run at the same time, and a crane does one lift
@@ -63,6 +62,9 @@
 - A message with no id that a header can hold is referred to in the reply's text.
 - Automatic or damaged mail, and mail with no usable sender or no request lines in plain text, is
   listed at each run until it's marked as answered or deleted.
+- A message with the sender and id of an answered one is listed in the same way, if its plain text
+  differs once all white space is taken out. Its subject and other parts aren't compared. A message
+  that was answered in an older diary has no text to compare, so any copy counts as answered.
 - Content-Length isn't trusted, so the inbox has to quote body lines that look like separators.
 - A message is marked as answered by an A in its X-Status field, and is otherwise left as it was.
   One that arrives with that mark is skipped too.

@@ -13,8 +13,9 @@ mbox file: a confirmation, or a refusal with the reason and the earliest slot th
     tmp/liftbook --now 2027-01-07T06:30 show tmp/site
 
 - `book SITE INBOX OUTBOX` answers the waiting requests, marks them as answered, and prints a line
-  for each message. Mail that isn't a request is listed and left for you. If a run fails or is
-  interrupted, run it again **before you send the outbox**.
+  for each message. Mail that isn't a request is listed and left for you, and so is a message with
+  the id of an answered one but different text. If a run fails or is interrupted, run it again
+  **before you send the outbox**.
 - A mailbox that's **directly in SITE** is locked while it's read or replaced, by a file with `.lock`
   added to its name, so a program that takes the same lock may deliver mail during a run. The tool
   waits up to five seconds for another program's lock, and then exits with 1 and leaves it there. A
@@ -100,8 +101,9 @@ don't panic. Each item says where its proof stops.
 - No other booking goes, even the same requester's, and none is added but the one that's confirmed.
 
 **Replies**
-- A message that the diary has as answered gets no second reply and changes nothing. Any other that
-  was read as a person's request gets one reply. Recognizing a second copy is only tested.
+- A message with the sender and id of an answered one gets no reply and changes nothing. If the diary
+  has another text for it, it's left for you, and isn't among those to be marked. Any other that was
+  read as a person's request gets one reply. Recognizing the same id or text is only tested.
 - That reply is worded from that request's own decision. It's composed for one recipient, the one
   that was read from the message, and with the message's Message-ID if a header can hold it.
   Choosing between From and Reply-To, and the words themselves, are only tested.

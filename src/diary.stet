@@ -5,7 +5,7 @@ import lifting/register { Register, Request }
 import lifting/sites { Site }
 import lifting/times { Now }
 import mail/forms { Form }
-import mail/letters { Letter, Unanswerable }
+import mail/letters { Keys, Letter, Unanswerable }
 import mail/replies { Reply }
 import mail/wording
 
@@ -13,14 +13,20 @@ import mail/wording
 // interrupted has made all three or none.
 pub type Diary {
   pub readonly register: Register,
-  pub readonly answered: Set<Text>,  // the keys of the messages that have a reply
-  pub readonly unsent: List<Reply>,  // replies that may not be in the outbox yet
+  pub readonly answered: Set<Text>,             // the keys of the messages that have a reply
+  pub readonly texts: Map<Text, Text> = Map(),  // their text keys, which an older diary lacks
+  pub readonly unsent: List<Reply>,             // replies that may not be in the outbox yet
 }
 
 pub Diary is Json { is_saved = true }
 
 pub fn Diary.new() -> Diary {
   Diary { register: Register.new(), answered: Set(), unsent: [] }
+}
+
+// Whether this very message has a reply, and not just one with its sender and id.
+pub fn Diary.has_answered(self, keys: Keys) -> Bool {
+  @answered.has(keys.key) and (@texts.get(keys.key) else keys.text_key) == keys.text_key
 }
 
 // What stays the same through one run. `now` is `moment` on the site's clock.
@@ -30,23 +36,29 @@ pub type Handled = replied(summary: Text) | already_answered | left(Unanswerable
 
 pub fn Diary.handle(edit self, desk: Desk, letter: Letter) -> Handled {
   // A message that has been answered gets no second reply, and changes no booking.
-  claim (result is :already_answered) == (old @answered).has(letter.key)
+  claim (result is :already_answered) == (old self).has_answered(letter.keys())
+  claim if (old @answered).has(letter.key) { result is :already_answered | :left(:changed) }
   claim if result is not :replied(_) { identical(self, old self) }
 
   // A message counts as answered just when one reply is added for it, and none is forgotten.
   claim if result is :replied(_) {
     @answered.has(letter.key)
+      and @texts.get(letter.key) == letter.text_key
       and @unsent.size == (old @unsent).size + 1
       and (old @unsent).is_prefix_of(@unsent)
   }
 
   claim every key: Text {
-    if key != letter.key { @answered.has(key) == (old @answered).has(key) }
+    if key != letter.key {
+      @answered.has(key) == (old @answered).has(key) and @texts.get(key) == (old @texts).get(key)
+    }
   }
 
-  // Only mail that can't be answered, or isn't a request, is left without a reply.
+  // Of new mail, only what can't be answered, or isn't a request, is left without a reply.
   spec reading = forms.read(letter.text, desk.site)
-  claim if result is :left(_) { letter.handling is :leave(_) or reading is :not_a_request }
+  claim if result is :left(_) and not (old @answered).has(letter.key) {
+    letter.handling is :leave(_) or reading is :not_a_request
+  }
 
   // The register is asked for this sender's lift as it was read, so its claims are about that.
   claim Register.handle.calls.size <= 1
@@ -72,7 +84,8 @@ pub fn Diary.handle(edit self, desk: Desk, letter: Letter) -> Handled {
     }
   }
 
-  if @answered.has(letter.key) { return :already_answered }
+  if @has_answered(letter.keys()) { return :already_answered }
+  if @answered.has(letter.key) { return :left(:changed) }
   requester = match letter.handling {
     :reply_to(mailbox) => mailbox
     :leave(why) => return :left(why)
@@ -90,6 +103,7 @@ pub fn Diary.handle(edit self, desk: Desk, letter: Letter) -> Handled {
 
   @unsent.push(replies.write(desk.mailbox, letter, requester, body, desk.moment))
   _ = @answered.add(letter.key)
+  @texts[letter.key] = letter.text_key
   :replied(summary)
 }
 

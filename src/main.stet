@@ -8,7 +8,7 @@ import zone
 import lifting/schedules { Schedule }
 import lifting/sites { Site }
 import lifting/times { Date, Now }
-import mail/letters { Letter }
+import mail/letters { Keys, Letter }
 import mail/wording
 import ./diary { Desk, Diary, Handled }
 import ./store
@@ -85,7 +85,9 @@ fn book(folder: Path, inbox: Path, outbox: Path, given_time: zone.LocalTime?) ->
   // No save forgets that a message was answered, or drops a reply before it's in the outbox.
   claim before store.save_diary(_, saved) {
     last store.read_diary returned was
-      and (every key in was.answered { saved.answered.has(key) })
+      and (every key in was.answered {
+        saved.answered.has(key) and saved.texts.get(key) == was.texts.get(key)
+      })
       and (was.unsent.is_prefix_of(saved.unsent) or store.add_to_outbox returned _)
   }
 
@@ -100,22 +102,22 @@ fn book(folder: Path, inbox: Path, outbox: Path, given_time: zone.LocalTime?) ->
 
   // No message is marked as answered before the replies are in the outbox, or unless it has one.
   claim before store.mark_answered(_, _, _) { store.add_to_outbox returned _ }
-  claim before store.mark_answered(_, _, keys) {
-    last store.save_diary(_, saved) returned _ and every key in keys { saved.answered.has(key) }
+  claim before store.mark_answered(_, _, marked) {
+    last store.save_diary(_, saved) returned _ and every keys in marked { saved.has_answered(keys) }
   }
 
   if io.is_same_file(inbox, outbox) { fail error.other("INBOX and OUTBOX are the same file") }
   _lock = store.lock(folder)
   (site, mailbox) = store.read_site(folder)
-  var diary = store.read_diary(folder), report = List<Text>(), answered = Set<Text>()
+  var diary = store.read_diary(folder), report = List<Text>(), answered = Set<Keys>()
   letters = store.read_inbox(folder, inbox)
   (now, moment) = read_clock(given_time)
   desk = Desk { site, mailbox, now, moment }
   for letter in letters {
-    invariant every key in answered { diary.answered.has(key) }
+    invariant every keys in answered { diary.has_answered(keys) }
 
     report.push(report_line(letter, diary.handle(desk, letter)))
-    if diary.answered.has(letter.key) { _ = answered.add(letter.key) }
+    if diary.has_answered(letter.keys()) { _ = answered.add(letter.keys()) }
   }
 
   store.save_diary(folder, diary)

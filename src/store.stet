@@ -10,7 +10,7 @@ import system { FileName }
 import tasks
 import extra/mbox
 import lifting/sites { Site }
-import mail/letters { Letter }
+import mail/letters { Keys, Letter }
 import mail/mailboxes
 import mail/replies { Reply }
 import ./diary { Diary }
@@ -70,7 +70,7 @@ pub fn add_to_outbox(folder: Path, path: Path, unsent: [Reply]) {
 }
 
 // With no keys this still syncs the inbox, in case an earlier run was killed before it had.
-pub fn mark_answered(folder: Path, path: Path, keys: Set<Text>) {
+pub fn mark_answered(folder: Path, path: Path, keys: Set<Keys>) {
   claim never uses files except [io.update, lock_paths, try_lock, remove_if_ours]
   claim before io.update(path: updated) { updated == path and is_locked(folder, path) }
 

@@ -4,12 +4,14 @@ pub module
 import codec
 import sha256
 import smtp
+import unicode
 import extra/mbox
 import extra/mime
 
 pub data Letter {
-  key: Text,   // the same for every copy of the message, whatever its flags
-  from: Text,  // the sender's address in lower case, or "" if there isn't just one
+  key: Text,       // the same for every copy of the message, whatever its flags
+  text_key: Text,  // the same for texts that differ only in white space
+  from: Text,      // the sender's address in lower case, or "" if there isn't just one
   subject: Text,
   date: Text?,
   message_id: Text?,
@@ -18,6 +20,11 @@ pub data Letter {
   handling: Handling,
 }
 
+// A sender may use one id for two texts, so it takes both keys to pick out a message.
+pub data Keys { key: Text, text_key: Text }
+
+pub fn Letter.keys(self) -> Keys { Keys { key: @key, text_key: @text_key } }
+
 pub type Handling = reply_to(smtp.Mailbox) | leave(Unanswerable)
 
 pub table Unanswerable | why: Str {
@@ -25,6 +32,7 @@ pub table Unanswerable | why: Str {
   automatic            | "it was sent automatically"
   damaged              | "it's damaged"
   no_request           | "it has no request lines in plain text"
+  changed              | "it has the id of an answered message but different text"
 }
 
 pub fn read(message: mbox.Message) -> Letter {
@@ -59,9 +67,11 @@ pub fn read(message: mbox.Message) -> Letter {
     :leave(:no_sender)
   }
 
-  key = codec.hex(sha256.sha256(identity)[..16])
-  Letter { key, from, subject, date, message_id, references, text, handling }
+  (key, text_key) = (digest(identity), digest(unicode.words(text).join("")))
+  Letter { key, text_key, from, subject, date, message_id, references, text, handling }
 }
+
+fn digest(text: Str) -> Text { codec.hex(sha256.sha256(text)[..16]) }
 
 // What's left could still read as a request, with no Rigging line. The other encodings keep the
 // bytes that they can't decode.

@@ -3,7 +3,7 @@ pub module
 
 import extra/mbox
 import extra/mime
-import ./letters { Letter }
+import ./letters { Keys, Letter }
 
 // A message, and where it is in the file.
 data Entry { start: Size, end: Size, message: mbox.Message }
@@ -61,11 +61,14 @@ pub fn waiting(file: [u8]) -> List<Letter> fails mbox.FormatError | mbox.TooLarg
 }
 
 // Marks the messages with these keys as answered, and keeps every byte that's there.
-pub fn with_answered(file: [u8], keys: Set<Text>) -> List<u8>
+pub fn with_answered(file: [u8], keys: Set<Keys>) -> List<u8>
     fails mbox.FormatError | mbox.TooLargeError {
   var marked = List<u8>(), copied: Size = 0
   for entry in entries(file) {
-    if not is_waiting(entry.message) or not keys.has(letters.read(entry.message).key) { continue }
+    if not is_waiting(entry.message) or not keys.has(letters.read(entry.message).keys()) {
+      continue
+    }
+
     start = entry.start + separator_size(file[entry.start..entry.end])
     (offset, mark) = answered_mark(file[start..entry.end])
     marked.extend(file[copied..start + offset])

@@ -2,7 +2,7 @@ import ./samples { stored }
 
 fn subjects(file: [u8]) -> Text { waiting(file).map(letter => letter.subject).join(", ") }
 
-fn keys(file: [u8]) -> Set<Text> { Set.of(waiting(file).map(letter => letter.key)) }
+fn keys(file: [u8]) -> Set<Keys> { Set.of(waiting(file).map(letter => letter.keys())) }
 
 expect waiting("").is_empty()
 expect waiting("Not a mailbox\n") fails mbox.FormatError {}
@@ -60,10 +60,12 @@ test "marking changes nothing but the flags of the chosen messages" {
   body = ">From the gate\n>>From the core\n"
   (before, after) = (stored("a", headers: "X-UID: 7\n"), stored("c", body: "From here\n"))
   file = before + stored("b", headers: "Status: RO\nX-Status: F\n", body: body) + after
-  marked = with_answered(file, keys(stored("b")))
+  chosen = keys(stored("b", body: body))
+  marked = with_answered(file, chosen)
   expect marked.utf8_lossy()
     == before + stored("b", headers: "Status: RO\nX-Status: AF\n", body: body) + after
-  expect with_answered(marked, keys(stored("b"))) == marked
+  expect with_answered(marked, chosen) == marked
+  expect with_answered(file, keys(stored("b", body: "Other words\n"))) == file.bytes
 }
 
 test "marking keeps what mail programs have noted in a message" {
@@ -97,7 +99,7 @@ test "whichever messages are marked, the rest still wait and none changes" (
   messages: List<(Ending, Bool)>,
   is_last_line_cut: Bool,
 ) {
-  var file = "", chosen = Set<Text>(), left = List<Text>()
+  var file = "", chosen = Set<Keys>(), left = List<Text>()
   for i, (ending, is_chosen) in messages {
     one = "From a@a.example Thu Jan  7 06:00:00 2027\nFrom: a@a.example\nSubject: {i}{ending.text}"
     file.add(one)
