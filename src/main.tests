@@ -130,6 +130,28 @@ test "a lift in an older diary keeps what its booking records, if it has one" wi
   })
 }
 
+test "a reply to one lift that names another is queried, but a new name renames it" with scenarios {
+  inbox = message("ann", "1", lift_lines("Rebar"))
+    + message("ann", "2", lift_lines("Mesh"))
+    + reply("ann", "3", "2", lift_lines("Rebar", "14:00-15:00"))
+    + reply("ann", "4", "2", lift_lines("Mesh sheets"))
+  with_site(inbox, () => {
+    expect run_command(book_command) == for_ann([
+      "confirmed Rebar: TC1 on Thursday 2027-01-07, 09:00-09:30.",
+      "confirmed Mesh: TC1 on Thursday 2027-01-07, 09:30-10:00.",
+      "unreadable: It replies to one lift but names another.",
+      "confirmed Mesh sheets: TC1 on Thursday 2027-01-07, 09:30-10:00."
+        + " Released Mesh, TC1 on Thursday 2027-01-07, 09:30-10:00.",
+    ])
+
+    expect sent()[2]
+      .starts_with("ann@trade.example <3@trade.example> Your request couldn't be read")
+    expect ["reply to the right message", "use another name"].all(
+      advice => contents("out").contains(advice)
+    )
+  })
+}
+
 const left_as_changed =
   "\"Lift 1\" is left for you, as it has the id of an answered message but different text."
 
