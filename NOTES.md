@@ -42,6 +42,8 @@ None.
 - A request that could be a version of two lifts supersedes one, and the other keeps its booking.
   That's the lift of the closest message that it replies to. If it replies to none, it's the newest
   lift with its load and day.
+- A reply that names another of its sender's lifts is queried even if that one was refused. Its day
+  is its Date, or else the one that it would keep from the lift that it replies to.
 - A lift in an older diary hands on the rigging and duration of its latest booking, or the usual
   ones if it has none. Its day was always recorded, so that's handed on even if it was refused.
 - A refused amendment still releases the earlier booking, and the refusal says so.

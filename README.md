@@ -49,6 +49,9 @@ that was refused, and its reply shows the values used. `Rigging: 0 kg` goes back
 allowance. With no Date, a request is for the day of the run if it replies to no lift, or if that
 lift's day has passed.
 
+A reply with a different load renames its lift. But if that's the load and day of another of the
+sender's lifts, nothing changes, and they're told to reply to the right message or use another name.
+
 ## The site file
 
 See [example/site.json](example/site.json). Lengths are in metres, with x east and y north.
@@ -96,6 +99,11 @@ don't panic. Each item says where its proof stops.
 - A request is a version of an earlier lift just if it's from the same address, and refers to that
   lift's messages or has its load and day. Collecting the ids that a message has and refers to, and
   choosing between two lifts that match in the same way, are only tested.
+- A request is judged by the values that it gave, and otherwise by those of the version that it
+  supersedes, or the usual ones for a new lift. What a lift from an older diary hands on, apart from
+  its day, is only tested.
+- A reply never renames a lift to the load and day of another of its sender's. It then changes no
+  booking and is answered as unreadable, and no request that was read is turned away otherwise.
 - The earlier versions' bookings go, unless they've begun. This takes it that the clock isn't put
   back, and that nobody edits `diary.json`.
 - No other booking goes, even the same requester's, and none is added but the one that's confirmed.

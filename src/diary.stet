@@ -1,10 +1,10 @@
 // All that the desk remembers between runs, and how it deals with one message.
 import json { Json }
 import smtp
-import lifting/register { Register, Request }
+import lifting/register { MixedUp, Register, Request }
 import lifting/sites { Site }
 import lifting/times { Now }
-import mail/forms { Form }
+import mail/forms { Form, Problem }
 import mail/letters { Keys, Letter, Unanswerable }
 import mail/replies { Reply }
 import mail/wording
@@ -78,6 +78,8 @@ pub fn Diary.handle(edit self, desk: Desk, letter: Letter) -> Handled {
       :not_a_request => false
       :faulty(problems) => identical(@register, old @register)
         and ends_with_reply(@unsent, letter, wording.problems_text(desk.site, problems))
+      :complete(_) if Register.handle failed _ => identical(@register, old @register)
+        and ends_with_reply(@unsent, letter, wording.problems_text(desk.site, [:mixed_up]))
       :complete(_) => last Register.handle returned decision
         and register.changes_as_told(old @register.schedule, @register.schedule, decision)
         and ends_with_reply(@unsent, letter, wording.decision_text(desk.site, decision))
@@ -93,11 +95,12 @@ pub fn Diary.handle(edit self, desk: Desk, letter: Letter) -> Handled {
 
   (summary, body) = match forms.read(letter.text, desk.site) {
     :not_a_request => return :left(:no_request)
-    :faulty(problems) =>
-      (wording.problems_summary(problems), wording.problems_text(desk.site, problems))
+    :faulty(problems) => query(desk.site, problems)
     :complete(form) => {
       decision = @register.handle(desk.site, desk.now, request_of(desk, letter, form))
       (wording.decision_summary(desk.site, decision), wording.decision_text(desk.site, decision))
+    } catch MixedUp(_) {
+      query(desk.site, [:mixed_up])
     }
   }
 
@@ -105,6 +108,11 @@ pub fn Diary.handle(edit self, desk: Desk, letter: Letter) -> Handled {
   _ = @answered.add(letter.key)
   @texts[letter.key] = letter.text_key
   :replied(summary)
+}
+
+// The summary and the body of the answer to a request that can't be read.
+fn query(site: Site, problems: [Problem]) -> (Text, Text) {
+  (wording.problems_summary(problems), wording.problems_text(site, problems))
 }
 
 spec fn ends_with_reply(unsent: [Reply], letter: Letter, body: Str) -> Bool {

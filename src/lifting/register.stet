@@ -55,27 +55,58 @@ pub data Superseded { date: Date, released: List<Booking>, begun: List<Booking> 
 // `job` is the wish, with what it left out filled in.
 pub data Decision { tag: Tag, job: Job, superseded: Superseded?, outcome: Outcome }
 
-pub fn Register.handle(edit self, site: Site, now: Now, request: Request) -> Decision {
-  claim result.tag.requester == request.requester and result.tag.load == request.load
-  claim is_filled_in(old @histories, site, now, request, result.tag.number - 1, result.job)
-  claim is_sound(@schedule, site, now, result.tag, result.job, result.outcome)
-  claim schedules.avoids_changed_cranes(@schedule, site, result.outcome)
-  claim changes_as_told(old @schedule, @schedule, result)
+// The request replies to one lift, but has the load and day of another.
+pub data MixedUp {}
+
+pub fn Register.handle(edit self, site: Site, now: Now, request: Request) -> Decision
+    fails MixedUp {
+  // A request is turned away, with nothing changed, just if it mixes up two lifts.
+  claim if fails {
+    identical(self, old self)
+      and any lift in @histories { is_mixed_up(@histories, now, request, lift) }
+  } else {
+    every i, lift in old @histories {
+      if i == result.tag.number - 1 { not is_mixed_up(old @histories, now, request, lift) }
+    }
+  }
+
+  claim if succeeds {
+    result.tag.requester == request.requester
+      and result.tag.load == request.load
+      and is_filled_in(old @histories, site, now, request, result.tag.number - 1, result.job)
+  }
+
+  claim if succeeds {
+    is_sound(@schedule, site, now, result.tag, result.job, result.outcome)
+  }
+
+  claim if succeeds {
+    schedules.avoids_changed_cranes(@schedule, site, result.outcome)
+  }
+
+  claim if succeeds { changes_as_told(old @schedule, @schedule, result) }
 
   // It's a new lift just if it's no version of an earlier one, and later requests can find it.
-  claim is_right_lift(old @histories, request, result.job.date, result.tag.number - 1)
-  claim is_recorded(old @histories, @histories, request, result.job, result.tag.number - 1)
+  claim if succeeds {
+    is_right_lift(old @histories, request, result.job.date, result.tag.number - 1)
+  }
+
+  claim if succeeds {
+    is_recorded(old @histories, @histories, request, result.job, result.tag.number - 1)
+  }
 
   // A new lift gets the first slot of its window.
-  claim if result.outcome is :booked(slot) and result.tag.number > old @histories.size {
+  claim if succeeds
+      and result.outcome is :booked(slot)
+      and result.tag.number > old @histories.size {
     schedules.is_first_in_window(old @schedule, site, now, result.job, slot)
   }
 
   // Nobody loses a booking to a request for another lift, or once the lift has begun.
-  claim keeps_others(old @schedule, @schedule, now, result.tag)
+  claim if succeeds { keeps_others(old @schedule, @schedule, now, result.tag) }
 
   // The earlier versions' bookings go, whatever day they're on, if the clock was never put back.
-  claim if (old self).tracks_bookings(now) {
+  claim if succeeds and (old self).tracks_bookings(now) {
     has_only_latest(@schedule, now, result) and every later: Now {
       if not now.is_after(later.date, later.minute) { @tracks_bookings(later) }
     }
@@ -83,13 +114,20 @@ pub fn Register.handle(edit self, site: Site, now: Now, request: Request) -> Dec
 
   replied_to = @find_replied_to(request)
   date = request.wish.date else @usual_date(now, replied_to)
+  load_key = sites.name_key(request.load)
+  if replied_to is some(at)
+      and @histories[at].load_key != load_key
+      and @find_named(request, date) is not none {
+    fail MixedUp {}
+  }
+
   earlier = replied_to else @find_named(request, date)
   job = request.wish.job(date, @usual_terms(site, earlier))
   index = earlier else @histories.size
   tag = Tag { number: index + 1, requester: request.requester, load: request.load }
   var history = History {
     requester: request.requester,
-    load_key: sites.name_key(request.load),
+    load_key,
     date,
     ids: request.own_ids,
     terms: Terms { rigging_kg: job.lift.rigging_kg, minutes: job.minutes },

@@ -153,18 +153,20 @@ fn Model.replied_to(self, asked: Request) -> Version? {
   none
 }
 
-fn Model.version_for(self, asked: Request, today: Date) -> Version {
+// None if it replies to one lift but names another.
+fn Model.version_for(self, asked: Request, today: Date) -> Version? {
   parent = @replied_to(asked)
   day = asked.wish.date else parent?.date else today
   same =
     @lifts_of(asked.requester).filter(lift => lift.asked.load == asked.load and lift.date == day)
+  if parent is some(lift) and lift.asked.load != asked.load and not same.is_empty() { return none }
   earlier: Version? = parent else same.max_by(lift => lift.number)
   number = earlier?.number else ((@versions.map(version => version.number).max() else 0) + 1)
   Version { number, asked, date: day, minutes: asked.wish.minutes else earlier?.minutes else 30 }
 }
 
 fn Model.ask(edit self, asked: Request, working: Span, clock: Now) {
-  version = @version_for(asked, clock.date)
+  version = @version_for(asked, clock.date) else return
   @versions.push(version)
   (number, window, now) =
     (version.number, asked.wish.window, minutes_since_1970(clock.date, clock.minute))
@@ -227,13 +229,14 @@ test "amendments agree with a model, as time passes and the register is saved an
       refers_to: List.filled_by(rng.below(3), _ => "{rng.below(50)}"),
     }
 
-    decision = register.handle(site, now, asked)
+    decision: Decision? = register.handle(site, now, asked) catch MixedUp(_) { none }
+    expect (decision is none) == (model.version_for(asked, now.date) is none)
     model.ask(asked, site.hours, now)
     expect register.held() == model.held.sorted_by(held => held.start)
 
-    released += decision.superseded?.released.size else 0
-    begun += decision.superseded?.begun.size else 0
-    if decision.outcome is :refused(_, _) { refused += 1 }
+    released += decision?.superseded?.released.size else 0
+    begun += decision?.superseded?.begun.size else 0
+    if decision?.outcome is some(:refused(_, _)) { refused += 1 }
     if step % 10 == 0 { register = json.decode<Register>(json.encode(register)) }
   }
 

@@ -19,7 +19,7 @@ pub table Field | label: Str | hint: Str {
   duration      | "Duration" | "whole minutes or hours, as in 45 min or 2 h"
 }
 
-pub type Problem = missing(Field) | repeated(Field) | unreadable(Field)
+pub type Problem = missing(Field) | repeated(Field) | unreadable(Field) | mixed_up
 
 pub data Form { load: Name, wish: Wish }
 

@@ -130,6 +130,11 @@ fn obstacle_text(site: Site, lift: Lift, mast: Point, obstacle: Obstacle) -> Tex
 pub fn problems_text(site: Site, problems: [Problem]) -> Text {
   var text = "Your request couldn't be read, so nothing was booked or changed.\n\n"
   for problem in problems { text.add("{problem_text(problem)}\n") }
+  if problems.has(:mixed_up) {
+    text.add("To change the lift that it names, reply to the right message, about that lift.\n")
+    text.add("To rename the lift that it replies to, use another name.\n")
+  }
+
   text.add("\nPlease send it again in full, one lift to a message.\n")
   text.add("Rigging, Date and Duration may be left out.\n\n")
   for field in Field.all { text.add("{field.label}: {field.hint}\n") }
@@ -149,5 +154,6 @@ fn problem_text(problem: Problem) -> Text {
     :missing(field) => "The {field.label} line is missing."
     :repeated(field) => "The {field.label} line is there more than once."
     :unreadable(field) => "The {field.label} line wasn't understood."
+    :mixed_up => "It replies to one lift but names another."
   }
 }

@@ -93,6 +93,24 @@ spec fn History.has_load_and_day(self, request: Request, date: Date) -> Bool {
   @requester == request.requester and @load_key == sites.name_key(request.load) and @date == date
 }
 
+// The day that the request is for, if it's a version of this lift.
+spec fn day_of(request: Request, now: Now, earlier: History?) -> Date {
+  if request.wish.date is some(date) { return date }
+  lift = earlier else return now.date
+  if lift.is_replied_to(request) and lift.date.number >= now.date.number {
+    lift.date
+  } else {
+    now.date
+  }
+}
+
+// The request replies to this lift, and would rename it to another of the requester's that day.
+spec fn is_mixed_up(histories: [History], now: Now, request: Request, lift: History) -> Bool {
+  lift.is_replied_to(request)
+    and lift.load_key != sites.name_key(request.load)
+    and any other in histories { other.has_load_and_day(request, day_of(request, now, lift)) }
+}
+
 // Whether the request is a version of the lift at this index, or is rightly a new one at the end.
 // A reply counts for more than a load and a day.
 spec fn is_right_lift(histories: [History], request: Request, date: Date, index: Int) -> Bool {
@@ -122,19 +140,11 @@ spec fn is_filled_in(
     Terms { rigging_kg: 0, minutes: site.lift_minutes }
   }
 
-  kept_date = if earlier is some(lift)
-      and lift.is_replied_to(request)
-      and lift.date.number >= now.date.number {
-    lift.date
-  } else {
-    now.date
-  }
-
   job.lift.load_kg == wish.load_kg
     and job.lift.pick_up == wish.pick_up
     and job.lift.set_down == wish.set_down
     and job.window == wish.window
-    and job.date == (wish.date else kept_date)
+    and job.date == day_of(request, now, earlier)
     and (if (wish.rigging_kg else kept?.rigging_kg) is some(kg) { job.lift.rigging_kg == kg })
     and (if (wish.minutes else kept?.minutes) is some(minutes) { job.minutes == minutes })
 }
