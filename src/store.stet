@@ -51,7 +51,11 @@ pub fn read_inbox(folder: Path, path: Path) -> List<Letter> {
 }
 
 // It has a name so that a claim can tell it from the reading of a lock.
-fn read_mailbox(path: Path) -> List<u8> { io.read(path) }
+fn read_mailbox(path: Path) -> List<u8> {
+  claim never uses files except [files.read]
+
+  io.read(path)
+}
 
 // A mailbox is replaced whole, so a crash can't leave half a message. If another program has
 // changed it meanwhile, `update` starts again from what's there.

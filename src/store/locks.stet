@@ -60,6 +60,10 @@ fn target_name(link: Path) -> FileName? {
 }
 
 fn take_locks(locks: [Path]) {
+  claim if succeeds {
+    every lock in locks { try_lock(lock) returned true }
+  }
+
   deadline = Clock.monotonic() + lock_wait
   for lock in locks {
     remove_if_ours(lock)
