@@ -1,7 +1,16 @@
 # Notes
 
 ## Open questions about the spec
-None.
+- **Does rigging count if it was declared in a request that couldn't be read?** No, since that isn't
+  a version, and its sender is told to send it again in full. If they then leave Rigging out, they
+  get the last version's. It could be remembered instead.
+- **What day has a reply with no Date, when it names another lift?** That of the lift that it
+  replies to. So "Rebar" in reply to tomorrow's Mesh renames Mesh, even if the sender has a Rebar
+  today. It could be queried if that load is booked on any day.
+- **Does a refused lift in an older diary keep its day?** Yes. It has no booking, but the diary
+  always recorded its day. The alternative is the day of the run.
+- **What if a crane is renamed as well as changed?** A crane is known by its name, ignoring case and
+  spacing. If a booking's crane is no longer in the site file, only its old arc is kept clear.
 
 ## Rules that must always hold
 1. Two lifts whose jibs sweep the same space never run at the same time, and a crane does one lift
@@ -42,10 +51,9 @@ None.
 - A request that could be a version of two lifts supersedes one, and the other keeps its booking.
   That's the lift of the closest message that it replies to. If it replies to none, it's the newest
   lift with its load and day.
-- A reply that names another of its sender's lifts is queried even if that one was refused. Its day
-  is its Date, or else the one that it would keep from the lift that it replies to.
+- A reply that names another of its sender's lifts is queried even if that one was refused.
 - A lift in an older diary hands on the rigging and duration of its latest booking, or the usual
-  ones if it has none. Its day was always recorded, so that's handed on even if it was refused.
+  ones if it has none.
 - A refused amendment still releases the earlier booking, and the refusal says so.
 - A lift can be amended, but not cancelled.
 - Every version of a request gets its own reply, even if a later one is already waiting.
@@ -80,7 +88,6 @@ None.
 - Changing the site file moves no booking. Both commands warn of those that it rules out.
 - While a booking's crane has a different mast or jib than it was booked with, new bookings and
   offers keep clear of that crane's whole present circle, as well as the old arc, during that
-  booking. A crane is known by its name, ignoring case and spacing. If that's no longer in the site
-  file, only the old arc counts.
+  booking.
 - Coordinates go to the millimetre, up to 10,000 km. Jibs go up to 1 km, and weights to a million
   tonnes.

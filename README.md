@@ -16,10 +16,10 @@ mbox file: a confirmation, or a refusal with the reason and the earliest slot th
   for each message. Mail that isn't a request is listed and left for you, and so is a message with
   the id of an answered one but different text. If a run fails or is interrupted, run it again
   **before you send the outbox**.
-- A mailbox that's **directly in SITE** is locked while it's read or replaced, by a file with `.lock`
-  added to its name, so a program that takes the same lock may deliver mail during a run. The tool
-  waits up to five seconds for another program's lock, and then exits with 1 and leaves it there. A
-  lock that a killed run left is removed by the next run on that mailbox.
+- A mailbox that's **directly in SITE** is locked while it's read or replaced, by a file with
+  `.lock` added to its name, so a program that takes the same lock may deliver mail during a run.
+  The tool waits up to five seconds for another program's lock, and then exits with 1 and leaves it
+  there. A lock that a killed run left is removed by the next run on that mailbox.
 - **A mailbox anywhere else isn't locked,** since the tool may not write beside it. Fetch and send
   its mail **between runs**, or a message that's delivered during one can be lost.
 - `show SITE` lists the bookings from today on.
@@ -76,7 +76,7 @@ don't panic. Each item says where its proof stops.
   once. That's for each crane's mast and jib as they were when the lift was booked.
 - If the site file has since given a booking's crane another mast or jib, no lift is booked or
   offered with its jib over any spot of that crane's present circle during that booking. Two
-  bookings that were both made before the change may still meet, and are only warned of.
+  bookings that were both made before the change may still meet.
 - A lift is only booked or offered on a crane whose chart allows its weight and rigging at both
   ends. Both ends are within the jib, and neither is inside `min_radius`.
 - Its arc touches no edge of an exclusion area, and covers no point inside one.
@@ -92,8 +92,9 @@ don't panic. Each item says where its proof stops.
 - The slot that's offered would work, and no earlier one would on any crane, from the start of the
   day that was asked for. If none is offered, there's none.
 - In these, a jib goes the long way round only to avoid an area, and "meet" and "free" are as the
-  tool judges them. It's proved to miss no contact, and to see none between cranes whose circles are
-  apart. That it sees none across any other gap of 5 mm or more is only tested.
+  tool judges them. A changed crane takes up its whole circle. It's proved to miss no contact, and
+  to see none between cranes whose circles are apart. That it sees none across any other gap of 5 mm
+  or more is only tested.
 
 **Amendments**
 - A request is a version of an earlier lift just if it's from the same address, and refers to that
@@ -103,15 +104,16 @@ don't panic. Each item says where its proof stops.
   supersedes, or the usual ones for a new lift. What a lift from an older diary hands on, apart from
   its day, is only tested.
 - A reply never renames a lift to the load and day of another of its sender's. It then changes no
-  booking and is answered as unreadable, and no request that was read is turned away otherwise.
+  booking and is answered as unreadable. No other request that was read gets that answer.
 - The earlier versions' bookings go, unless they've begun. This takes it that the clock isn't put
   back, and that nobody edits `diary.json`.
 - No other booking goes, even the same requester's, and none is added but the one that's confirmed.
 
 **Replies**
-- A message with the sender and id of an answered one gets no reply and changes nothing. If the diary
-  has another text for it, it's left for you, and isn't among those to be marked. Any other that was
-  read as a person's request gets one reply. Recognizing the same id or text is only tested.
+- A message with the sender and id of an answered one gets no reply and changes nothing. If the
+  diary has another text for it, it's left for you, and isn't among those to be marked. Any other
+  that was read as a person's request gets one reply. Recognizing the same id or text is only
+  tested.
 - That reply is worded from that request's own decision. It's composed for one recipient, the one
   that was read from the message, and with the message's Message-ID if a header can hold it.
   Choosing between From and Reply-To, and the words themselves, are only tested.
@@ -128,8 +130,8 @@ don't panic. Each item says where its proof stops.
 **Only tested:** reading mail, requests, the site file and the clock, which includes finding the
 declared rigging and telling a quote from a request; the order of receipt; saving and reading the
 diary; adding a reply to the outbox once; marking the right messages, and keeping the rest of each
-mailbox; `show` and the warnings; and recovery from kills, power cuts, disk faults and two runs at
-once.
+mailbox; `show` and the warnings; that a reply shows the values used; mail that's delivered during a
+run; and recovery from kills, power cuts, disk faults and two runs at once.
 
 **Checked on every run:** that the site file keeps its rules, such as that a chart allows no more
 weight further out, and that no bookings in the diary clash.
