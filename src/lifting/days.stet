@@ -76,6 +76,12 @@ pub proof fn one_lift_at_a_time(day: Day, a: Booking, b: Booking) {
 
 // Once a crane has changed, a booking's arc no longer says where its jib will swing.
 fn is_in_way(site: Site, booked: Route, route: Route) -> Bool {
+  // A change holds up no lift whose circle is apart from that crane's present one.
+  claim if result and not share_space(booked, route) {
+    routes.changed_crane(site, booked) is some(crane)
+      and route.arc.mast.to(crane.mast).is_within(route.arc.jib + crane.jib)
+  }
+
   share_space(booked, route)
     or (routes.changed_crane(site, booked) is some(crane)
       and route.arc.meets_circle(crane.mast, crane.jib))
