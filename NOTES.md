@@ -1,16 +1,16 @@
 # Notes
 
 ## Open questions about the spec
-- **Does rigging count if it was declared in a request that couldn't be read?** No, since that isn't
-  a version, and its sender is told to send it again in full. If they then leave Rigging out, they
-  get the last version's. It could be remembered instead.
-- **What day has a reply with no Date, when it names another lift?** That of the lift that it
-  replies to. So "Rebar" in reply to tomorrow's Mesh renames Mesh, even if the sender has a Rebar
-  today. It could be queried if that load is booked on any day.
-- **Does a refused lift in an older diary keep its day?** Yes. It has no booking, but the diary
-  always recorded its day. The alternative is the day of the run.
-- **What if a crane is renamed as well as changed?** A crane is known by its name, ignoring case and
-  spacing. If a booking's crane is no longer in the site file, only its old arc is kept clear.
+- **What if an Accept also mentions rigging in other words, as in "Rigging weight: 800 kg"?** It's
+  answered as asking for more than one thing, since booking it with the old rigging would break
+  rule 8. Such a remark about the date or duration is ignored. The ticket would accept both.
+- **Is a hold warned of if a new site file rules it out?** No, only bookings are. It goes on
+  blocking other lifts until it ends, and accepting it is judged by the new file.
+- **Does an acceptance keep the crane that was offered?** Only the time. It's judged like any other
+  request, so it goes to the first crane in the site file that's free then.
+- **Is a new message with a refused load and the offered day a version of that lift?** Only if
+  that's also the day that was asked for. Otherwise it's a new lift, and the sender's own hold is in
+  its way. It could count as a version.
 
 ## Rules that must always hold
 1. Two lifts whose jibs sweep the same space never run at the same time, and a crane does one lift
@@ -20,13 +20,18 @@
 4. The slot that I'm offered with a refusal works when it's offered, and no earlier one does.
 5. I get exactly one answer to each request, at my address and referring to my message, even if a
    run is interrupted or repeated.
-6. Requests are served in the order that they came in, and only my own later request can replace my
-   booking.
+6. Requests are served in the order that they came in, and only my own later message can replace or
+   cancel my booking.
 7. No mail is lost from either mailbox.
 8. Rigging that I declared for a lift counts against the chart until I declare otherwise.
 9. No new booking or offer shares space and time with another lift, as the site file now describes
    the cranes.
 10. Mail delivered under lock to the site's folder is never lost or read half-written.
+11. If I accept a held offer by its deadline, I get that time, unless the site file has changed or
+    the slot begins before the run.
+12. No hold shares space and time with a booking or another hold.
+13. Only I can accept, decline or cancel my lift, and an acceptance never books a time that the
+    refusal it answers didn't offer.
 
 ## Other rules
 - A lift's radius is that of its further end. Between two rows of a chart, the outer one applies.
@@ -39,11 +44,28 @@
 - Arcs that touch overlap, and those within a few millimetres may count as touching.
 - Slots start on any minute that hasn't begun, and one may start as another ends.
 - A lift goes to the crane that can start first, and in a tie to the first in the site file.
-- An offer may be earlier than the window, and isn't held. There's none if no crane can make the
-  lift, or it's longer than the working day.
+- An offer may be earlier than the window. There's none if no crane can make the lift, or it's
+  longer than the working day.
 - When the working day is full, the offer is the earliest slot of the next day that has one.
-- A slot is offered when it's decided. So a later request in the same run may take it, or free an
-  earlier one, before the refusal is sent.
+- A slot is offered when it's decided. So before the refusal is sent, a later message in the same
+  run may free an earlier one, or take it if it isn't held.
+- With `hold_minutes` above 0, each offer is held, and blocks other lifts as a booking would. Its
+  deadline is that long after the run's time, or its slot's start if that's sooner.
+- A deadline is counted on the site's clock, from the run's time rounded up to a minute, and a run
+  at exactly the deadline is in time. Changing `hold_minutes` moves no deadline.
+- A hold lapses at the start of the first run after its deadline, unless its slot hasn't begun and
+  an acceptance of it is waiting, however late that came. No mail is sent. Holds that start together
+  are reported in the order that they were made.
+- An offer is open, even once its hold has lapsed, until its lift is declined, is cancelled or has a
+  new version. Each of those ends the hold first. An older diary has no open offers.
+- Accept, Decline or Cancel, alone on an unquoted line, is about the sender's lift that the message
+  replies to. The same word twice counts once.
+- Accept is a new version with the offered day and time. For Accept and Decline, the closest of the
+  lift's messages that it refers to must be the refusal with the open offer, or what that answered.
+- Cancel closes any offer, and releases the lift's bookings that haven't begun. Its answer names
+  each that stands, on whichever day.
+- A one-word reply and its answer count among the lift's messages, even with nothing to cancel, but
+  not if it's answered as unreadable.
 - Two requests are versions of one lift if they come from the same address, and either the later one
   replies to the earlier (or to its answer), or both name the same load on the same day. So two
   lifts of "Rebar" on one day need different names. A request that couldn't be read isn't a version,
@@ -52,14 +74,17 @@
   That's the lift of the closest message that it replies to. If it replies to none, it's the newest
   lift with its load and day.
 - A reply that names another of its sender's lifts is queried even if that one was refused.
-- A lift in an older diary hands on the rigging and duration of its latest booking, or the usual
-  ones if it has none.
+- A reply with no Date is for its lift's day. If it renames the lift, it's also queried if its
+  sender has that load booked, and not yet begun, on any day. A hold doesn't count as booked.
+- A lift in an older diary hands on its day, and the rigging and duration of its latest booking, or
+  the usual ones if it has none. With no booking of its present load, it's named in lower case.
 - A refused amendment still releases the earlier booking, and the refusal says so.
-- A lift can be amended, but not cancelled.
+- A declined or cancelled lift can still be amended, and hands on its values as usual.
 - Every version of a request gets its own reply, even if a later one is already waiting.
 - A repeated or amended lift keeps its time if that still suits. A booking that has begun stays,
   and the new version is booked as well.
-- A request that can't be read is told why, and changes no booking.
+- A request that can't be read is told why, and changes no booking. Any Rigging in it isn't
+  remembered, and its answer says that it must be given again.
 - Quoted lines aren't read. They're those marked with >, all that's below a mail header's From line,
   and all below a line like "On 7 Jan 2027 at 06:30, X <x@y> wrote:" unless > marks follow it.
 - If Rigging, Date or Duration has no line of its own, but another line seems to give it, as in
@@ -70,8 +95,8 @@
 - A requester is their From address, which isn't authenticated. Case is ignored for A to Z. A reply
   goes to Reply-To if that's one valid address.
 - A message with no id that a header can hold is referred to in the reply's text.
-- Automatic or damaged mail, and mail with no usable sender or no request lines in plain text, is
-  listed at each run until it's marked as answered or deleted.
+- Automatic or damaged mail, and mail with no usable sender, or with no request lines or one-word
+  reply in plain text, is listed at each run until it's marked as answered or deleted.
 - A message with the sender and id of an answered one is listed in the same way, if its plain text
   differs once all white space is taken out. Its subject and other parts aren't compared. A message
   that was answered in an older diary has no text to compare, so any copy counts as answered.
@@ -88,6 +113,8 @@
 - Changing the site file moves no booking. Both commands warn of those that it rules out.
 - While a booking's crane has a different mast or jib than it was booked with, new bookings and
   offers keep clear of that crane's whole present circle, as well as the old arc, during that
-  booking.
+  booking. The same goes for a hold.
+- A crane is known by its name, ignoring case and spacing. If a booking's crane is no longer in the
+  site file, only its old arc is kept clear.
 - Coordinates go to the millimetre, up to 10,000 km. Jibs go up to 1 km, and weights to a million
   tonnes.
