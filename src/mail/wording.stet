@@ -136,7 +136,8 @@ pub fn problems_text(site: Site, problems: [Problem]) -> Text {
   }
 
   text.add("\nPlease send it again in full, one lift to a message.\n")
-  text.add("Rigging, Date and Duration may be left out.\n\n")
+  text.add("Rigging, Date and Duration may be left out.\n")
+  text.add("But any Rigging in that request must be given again, as it wasn't recorded.\n\n")
   for field in Field.all { text.add("{field.label}: {field.hint}\n") }
   if not site.places.is_empty() {
     text.add("\nThe named places are:\n{site.places.map(place => place.name).join("\n")}\n")

@@ -119,6 +119,7 @@ test "an unreadable request is told what's wrong, and how to write one" {
   expect text.contains(
     "The Window line is missing.\nThe Pick-up line wasn't understood.\nThe Load line is there more"
   )
+  expect text.contains("any Rigging in that request must be given again")
   expect text.contains("\nWeight: whole kilograms or tonnes")
     and text.ends_with("places are:\nCore A\n")
 }
