@@ -123,10 +123,12 @@ test "each version of a lift is judged, and answered, by the last values that we
   }
 }
 
-test "a reply changes nothing if it would rename its lift to another of the sender's that day" {
+test "a reply changes nothing if it would rename its lift to another of the sender's" {
   (who, other_date) = (each("ann", "bob"), each("2027-01-07", "2027-01-08"))
   (load, date) = (each("Mesh", "rebar", "Ply"), each("", "2027-01-07", "2027-01-08"))
-  other = lift_lines("Rebar", weight: each("1 t", "9 t")) + "\nDate: {other_date}"
+  is_booked = each(true, false)
+  other =
+    lift_lines("Rebar", weight: if is_booked { "1 t" } else { "9 t" }) + "\nDate: {other_date}"
   var diary = Diary.new()
   _ = diary.receive(message(who, "1", other))
   _ = diary.receive(message("ann", "2", lift_lines("Mesh") + "\nDate: 2027-01-08"))
@@ -135,7 +137,7 @@ test "a reply changes nothing if it would rename its lift to another of the send
   :replied(summary) = diary.receive(reply("ann", "3", "2", lines)) else panic("it's a request")
 
   day = if date == "" { "2027-01-08" } else { date }
-  if who == "ann" and load == "rebar" and day == other_date {
+  if who == "ann" and load == "rebar" and (day == other_date or (date == "" and is_booked)) {
     expect summary == "unreadable: It replies to one lift but names another."
     expect json.encode(diary.register) == before
   } else {

@@ -55,18 +55,17 @@ pub data Superseded { date: Date, released: List<Booking>, begun: List<Booking> 
 // `job` is the wish, with what it left out filled in.
 pub data Decision { tag: Tag, job: Job, superseded: Superseded?, outcome: Outcome }
 
-// The request replies to one lift, but has the load and day of another.
+// The request replies to one lift, but names another.
 pub data MixedUp {}
 
 pub fn Register.handle(edit self, site: Site, now: Now, request: Request) -> Decision
     fails MixedUp {
   // A request is turned away, with nothing changed, just if it mixes up two lifts.
   claim if fails {
-    identical(self, old self)
-      and any lift in @histories { is_mixed_up(@histories, now, request, lift) }
+    identical(self, old self) and any lift in @histories { @is_mixed_up(now, request, lift) }
   } else {
     every i, lift in old @histories {
-      if i == result.tag.number - 1 { not is_mixed_up(old @histories, now, request, lift) }
+      if i == result.tag.number - 1 { not (old self).is_mixed_up(now, request, lift) }
     }
   }
 
@@ -117,7 +116,8 @@ pub fn Register.handle(edit self, site: Site, now: Now, request: Request) -> Dec
   load_key = sites.name_key(request.load)
   if replied_to is some(at)
       and @histories[at].load_key != load_key
-      and @find_named(request, date) is not none {
+      and (@find_named(request, date) is not none
+        or (request.wish.date is none and @has_load_to_come(now, request))) {
     fail MixedUp {}
   }
 
@@ -202,6 +202,23 @@ fn Register.find_named(self, request: Request, date: Date) -> Size? {
   @histories.find_last_where(lift => {
     lift.date == date and lift.load_key == load_key and lift.requester == request.requester
   })
+}
+
+// Whether the requester has the request's load booked, and not yet begun, on any day.
+fn Register.has_load_to_come(self, now: Now, request: Request) -> Bool {
+  claim result == any i, lift in @histories { @is_load_to_come(now, request, lift, i + 1) }
+
+  load_key = sites.name_key(request.load)
+  for i, lift in @histories {
+    if lift.load_key != load_key or lift.requester != request.requester { continue }
+    for booking in @schedule.on(lift.date).bookings {
+      if booking.tag.number == i + 1 and not now.is_after(lift.date, booking.span.start) {
+        return true
+      }
+    }
+  }
+
+  false
 }
 
 // The ids that the request refers to, and that belong to one of its requester's lifts.

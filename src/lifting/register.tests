@@ -73,6 +73,18 @@ test "a reply amends the lift that it answers, and spares another with its new l
   expect register.listing(friday) == "09:00-09:30 ann 2, 09:30-10:00 ann 1"
 }
 
+test "a reply with no day may take the name of another day's lift once that has begun" {
+  var register = Register.new()
+  register.ask(request("ann", "Rebar", "9:00-12:00"))
+  register.ask(Request { ..request("ann", "Mesh", "9:00-12:00", on: friday), own_ids: ["a2"] })
+  rebar = request("ann", "Rebar", "13:00-14:00")
+  renaming = Request { ..rebar, wish: Wish { ..rebar.wish, date: none }, refers_to: ["a2"] }
+  expect register.ask(renaming, minute: 9 * 60) fails MixedUp {}
+
+  register.ask(renaming, minute: 9 * 60 + 1)
+  expect register.listing(friday) == "13:00-13:30 ann 2"
+}
+
 test "a repeat keeps its time, even when an earlier one has come free" {
   var register = Register.new()
   register.ask(request("bob", "Ply", "9:00-9:30"))
@@ -154,19 +166,25 @@ fn Model.replied_to(self, asked: Request) -> Version? {
 }
 
 // None if it replies to one lift but names another.
-fn Model.version_for(self, asked: Request, today: Date) -> Version? {
+fn Model.version_for(self, asked: Request, clock: Now) -> Version? {
   parent = @replied_to(asked)
-  day = asked.wish.date else parent?.date else today
+  day = asked.wish.date else parent?.date else clock.date
   same =
     @lifts_of(asked.requester).filter(lift => lift.asked.load == asked.load and lift.date == day)
-  if parent is some(lift) and lift.asked.load != asked.load and not same.is_empty() { return none }
+  is_to_come = @held.any(held => {
+    (held.requester, held.load) == (asked.requester, asked.load)
+      and held.start >= minutes_since_1970(clock.date, clock.minute)
+  })
+
+  names_another = not same.is_empty() or (asked.wish.date is none and is_to_come)
+  if parent is some(lift) and lift.asked.load != asked.load and names_another { return none }
   earlier: Version? = parent else same.max_by(lift => lift.number)
   number = earlier?.number else ((@versions.map(version => version.number).max() else 0) + 1)
   Version { number, asked, date: day, minutes: asked.wish.minutes else earlier?.minutes else 30 }
 }
 
 fn Model.ask(edit self, asked: Request, working: Span, clock: Now) {
-  version = @version_for(asked, clock.date) else return
+  version = @version_for(asked, clock) else return
   @versions.push(version)
   (number, window, now) =
     (version.number, asked.wish.window, minutes_since_1970(clock.date, clock.minute))
@@ -230,7 +248,7 @@ test "amendments agree with a model, as time passes and the register is saved an
     }
 
     decision: Decision? = register.handle(site, now, asked) catch MixedUp(_) { none }
-    expect (decision is none) == (model.version_for(asked, now.date) is none)
+    expect (decision is none) == (model.version_for(asked, now) is none)
     model.ask(asked, site.hours, now)
     expect register.held() == model.held.sorted_by(held => held.start)
 

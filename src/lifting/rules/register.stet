@@ -104,11 +104,28 @@ spec fn day_of(request: Request, now: Now, earlier: History?) -> Date {
   }
 }
 
-// The request replies to this lift, and would rename it to another of the requester's that day.
-spec fn is_mixed_up(histories: [History], now: Now, request: Request, lift: History) -> Bool {
+// The request replies to this lift, and would rename it to another of the requester's that day. If
+// it gives no day, one that's still to come counts too.
+spec fn Register.is_mixed_up(self, now: Now, request: Request, lift: History) -> Bool {
   lift.is_replied_to(request)
     and lift.load_key != sites.name_key(request.load)
-    and any other in histories { other.has_load_and_day(request, day_of(request, now, lift)) }
+    and any i, other in @histories {
+      other.has_load_and_day(request, day_of(request, now, lift))
+        or (request.wish.date is none and @is_load_to_come(now, request, other, i + 1))
+    }
+}
+
+// The lift with this number has the request's sender and load, and a booking that hasn't begun.
+spec fn Register.is_load_to_come(
+  self,
+  now: Now,
+  request: Request,
+  lift: History,
+  number: Int,
+) -> Bool {
+  lift.has_load_and_day(request, lift.date) and any booking in @schedule.on(lift.date).bookings {
+    booking.tag.number == number and not now.is_after(lift.date, booking.span.start)
+  }
 }
 
 // Whether the request is a version of the lift at this index, or is rightly a new one at the end.
