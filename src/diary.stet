@@ -1,10 +1,10 @@
 // All that the desk remembers between runs, and how it deals with one message.
 import json { Json }
 import smtp
-import lifting/register { MixedUp, Register, Request }
+import lifting/register { MixedUp, Register, Request, Response, Unmatched }
 import lifting/sites { Site }
 import lifting/times { Now }
-import mail/forms { Form, Problem }
+import mail/forms { Form, Problem, Word }
 import mail/letters { Keys, Letter, Unanswerable }
 import mail/replies { Reply }
 import mail/wording
@@ -83,6 +83,11 @@ pub fn Diary.handle(edit self, desk: Desk, letter: Letter) -> Handled {
       :complete(_) => last Register.handle returned decision
         and register.changes_as_told(old @register.schedule, @register.schedule, decision)
         and ends_with_reply(@unsent, letter, wording.decision_text(desk.site, decision))
+      :word(_) if respond failed _ => identical(@register, old @register) and any why: Unmatched {
+        ends_with_reply(@unsent, letter, wording.unmatched_text(why))
+      }
+      :word(:cancel) => last Register.cancel returned cancellation
+        and ends_with_reply(@unsent, letter, wording.cancellation_text(cancellation))
     }
   }
 
@@ -102,12 +107,30 @@ pub fn Diary.handle(edit self, desk: Desk, letter: Letter) -> Handled {
     } catch MixedUp(_) {
       query(desk.site, [:mixed_up])
     }
+    :word(word) => respond(
+      edit @register,
+      desk,
+      word,
+      response_of(desk, letter),
+    ) catch Unmatched(why) {
+      (wording.unmatched_summary(why), wording.unmatched_text(why))
+    }
   }
 
   @unsent.push(replies.write(desk.mailbox, letter, requester, body, desk.moment))
   _ = @answered.add(letter.key)
   @texts[letter.key] = letter.text_key
   :replied(summary)
+}
+
+// Returns the summary and the body of the answer.
+fn respond(edit lifts: Register, desk: Desk, word: Word, response: Response) -> (Text, Text) {
+  match word {
+    :cancel => {
+      cancellation = lifts.cancel(desk.now, response)
+      (wording.cancellation_summary(cancellation), wording.cancellation_text(cancellation))
+    }
+  }
 }
 
 // The summary and the body of the answer to a request that can't be read.
@@ -122,15 +145,14 @@ spec fn ends_with_reply(unsent: [Reply], letter: Letter, body: Str) -> Bool {
 }
 
 fn request_of(desk: Desk, letter: Letter, form: Form) -> Request {
+  Response { requester, own_ids, refers_to } = response_of(desk, letter)
+  Request { requester, load: form.load, wish: form.wish, own_ids, refers_to }
+}
+
+fn response_of(desk: Desk, letter: Letter) -> Response {
   var own_ids: List<Text> = [replies.reply_id(desk.mailbox, letter)]
   if letter.message_id is some(id) { own_ids.push(id) }
-  Request {
-    requester: letter.from,
-    load: form.load,
-    wish: form.wish,
-    own_ids,
-    refers_to: letter.references.reversed(),
-  }
+  Response { requester: letter.from, own_ids, refers_to: letter.references.reversed() }
 }
 
 pub fn Diary.forget_sent(edit self) {

@@ -2,14 +2,14 @@ import codec
 import extra/mime
 import lifting/times { Date }
 import mail/mailboxes
-import ./samples { lift_lines, message, reply, site_json }
+import ./samples { lift_lines, message, older_diary, reply, site_json }
 import ./site_file
 
 fn thursday() -> Date { Date.read("2027-01-07") else panic("that's a date") }
 
-fn Diary.receive(edit self, stored: Str, today: Date = thursday()) -> Handled {
+fn Diary.receive(edit self, stored: Str, today: Date = thursday(), minute: Int = 0) -> Handled {
   (site, mailbox) = site_file.read(site_json())
-  desk = Desk { site, mailbox, now: Now { date: today, minute: 0 }, moment: Moment.epoch() }
+  desk = Desk { site, mailbox, now: Now { date: today, minute }, moment: Moment.epoch() }
   @handle(desk, mailboxes.waiting(stored)[0])
 }
 
@@ -200,4 +200,57 @@ test "a bounce that holds one of the desk's replies isn't answered" {
   notice = "This address failed. Below is a copy of the message.\n\n{diary.unsent[0].text}"
   expect diary.receive(message("MAILER-DAEMON", "2", notice, "Return-Path: <>\n"))
     == :left(:automatic)
+}
+
+test "only its requester can cancel a lift, by replying to one of its messages" {
+  var diary = Diary.new()
+  _ = diary.receive(message("ann", "1", lift_lines("Rebar")))
+  before = json.encode(diary.register)
+  stray = each(reply("bob", "2", "1", "Cancel"), message("ann", "2", "Cancel"))
+  expect diary.receive(stray) == :replied("unreadable: It replies to none of your lifts.")
+  expect json.encode(diary.register) == before
+
+  cancel = message("ann", "3", "Cancel", "In-Reply-To: <{diary.unsent[0].message_id}>\n")
+  expect diary.receive(cancel)
+    == :replied("cancelled Rebar. Released Rebar, TC1 on Thursday 2027-01-07, 09:00-09:30.")
+  expect diary.loads() == "" and diary.last_reply().starts_with("Cancelled: Rebar\n")
+  expect diary.receive(cancel) == :already_answered
+}
+
+test "the answer to Cancel names a booking that has begun, even if the lift has moved to another day" {
+  var diary = Diary.new()
+  _ = diary.receive(message("ann", "1", lift_lines("Rebar")))
+  has_moved = each(false, true)
+  if has_moved {
+    _ = diary.receive(
+      reply("ann", "2", "1", lift_lines("Rebar") + "\nDate: 2027-01-08"),
+      minute: 541,
+    )
+  }
+
+  expect diary.receive(reply("ann", "3", "1", "Cancel"), minute: 542) == :replied(
+    if has_moved {
+      "cancelled Rebar. Released Rebar, TC1 on Friday 2027-01-08, 09:00-09:30."
+    } else {
+      "nothing to cancel for Rebar."
+    }
+  )
+
+  expect diary.last_reply()
+    .contains("so it stands:\nRebar, TC1 on Thursday 2027-01-07, 09:00-09:30")
+  expect diary.loads() == "Rebar"
+}
+
+test "a lift that's cancelled in an older diary keeps its name, and hands on its rigging" {
+  var diary = json.decode_saved<Diary>(older_diary)
+  expect diary.receive(reply("ann", "3", "1", "Cancel"))
+    == :replied("cancelled Rebar. Released Rebar, TC1 on Friday 2027-01-08, 09:00-10:30.")
+  diary = json.decode_saved<Diary>(json.encode(diary))
+  expect diary.receive(reply("ann", "4", "3", "Cancel")) == :replied("nothing to cancel for Rebar.")
+  expect diary.receive(reply("ann", "5", "2", "Cancel")) == :replied("nothing to cancel for mesh.")
+
+  _ = diary.receive(reply("ann", "6", "4", lift_lines("Rebar")))
+  expect ["Confirmed", "Rigging: 800 kg", "Date: 2027-01-08", "Duration: 90 min"].all(
+    line => diary.last_reply().contains(line)
+  )
 }

@@ -1,7 +1,7 @@
 // Follows each lift through the versions of its request, so that a new one supersedes the last.
 pub module
 
-part rules/register
+part responses, rules/register
 
 import json { Json }
 import ./days { Booking, Tag }
@@ -33,9 +33,16 @@ pub data Request {
 // What a version hands on to the next, besides its day.
 data Terms { rigging_kg: Kg, minutes: Minutes }
 
-// The load, date and terms of a lift's latest version, and the ids of all its versions. An older
-// diary has no terms.
-data History { requester: Text, load_key: Text, date: Date, ids: List<Text>, terms: Terms? }
+// The load, date and terms of a lift's latest version, and the ids of all its messages. An older
+// diary may have no terms, and only the key of the load.
+data History {
+  requester: Text,
+  load: Text?,
+  load_key: Text,
+  date: Date,
+  ids: List<Text>,
+  terms: Terms?,
+}
 
 // A lift's number is its place in `histories`, counting from 1.
 pub type Register { pub readonly schedule: Schedule, histories: List<History> }
@@ -111,7 +118,7 @@ pub fn Register.handle(edit self, site: Site, now: Now, request: Request) -> Dec
     }
   }
 
-  replied_to = @find_replied_to(request)
+  replied_to = @find_replied_to(request.requester, request.refers_to)
   date = request.wish.date else @usual_date(now, replied_to)
   load_key = sites.name_key(request.load)
   if replied_to is some(at)
@@ -127,6 +134,7 @@ pub fn Register.handle(edit self, site: Site, now: Now, request: Request) -> Dec
   tag = Tag { number: index + 1, requester: request.requester, load: request.load }
   var history = History {
     requester: request.requester,
+    load: request.load,
     load_key,
     date,
     ids: request.own_ids,
@@ -160,30 +168,30 @@ fn Register.usual_date(self, now: Now, replied_to: Size?) -> Date {
 
 // The rigging and duration of a request that gives none.
 fn Register.usual_terms(self, site: Site, earlier: Size?) -> Terms {
-  if earlier is some(index) {
-    if @histories[index].terms is some(terms) { return terms }
-    if @schedule.last_booking_of(index + 1) is some(booking) {
-      return Terms { rigging_kg: booking.lift.rigging_kg, minutes: booking.span.minutes() }
-    }
-  }
-
+  if earlier is some(index) and @recorded_terms(index) is some(terms) { return terms }
   Terms { rigging_kg: 0, minutes: site.lift_minutes }
 }
 
-// The requester's lift that has the closest message that the request refers to.
-fn Register.find_replied_to(self, request: Request) -> Size? {
+// An older diary only has a lift's terms in its bookings.
+fn Register.recorded_terms(self, index: Size) -> Terms? {
+  if @histories[index].terms is some(terms) { return terms }
+  (_, booking) = try @schedule.bookings_of(index + 1).last()
+  Terms { rigging_kg: booking.lift.rigging_kg, minutes: booking.span.minutes() }
+}
+
+// The requester's lift that has the closest of these messages.
+fn Register.find_replied_to(self, requester: Text, refers_to: [Text]) -> Size? {
   claim if result is some(index) {
-    index < @histories.size and @histories[index].is_replied_to(request)
+    index < @histories.size and @histories[index].has_message(requester, refers_to)
   } else {
-    every lift in @histories { not lift.is_replied_to(request) }
+    every lift in @histories { not lift.has_message(requester, refers_to) }
   }
 
   // A sender can list any number of ids, so only one that's known is looked for.
-  known = @known_ids(request)
-  for id in request.refers_to {
+  known = @known_ids(requester, refers_to)
+  for id in refers_to {
     if not known.has(id) { continue }
-    found =
-      @histories.find_last_where(lift => lift.requester == request.requester and lift.ids.has(id))
+    found = @histories.find_last_where(lift => lift.requester == requester and lift.ids.has(id))
     if found is not none { return found }
   }
 
@@ -221,19 +229,19 @@ fn Register.has_load_to_come(self, now: Now, request: Request) -> Bool {
   false
 }
 
-// The ids that the request refers to, and that belong to one of its requester's lifts.
-fn Register.known_ids(self, request: Request) -> Set<Text> {
+// Those of the ids that belong to one of the requester's lifts.
+fn Register.known_ids(self, requester: Text, refers_to: [Text]) -> Set<Text> {
   claim every lift in @histories {
     every id in lift.ids {
-      if lift.requester == request.requester and request.refers_to.has(id) { result.has(id) }
+      if lift.requester == requester and refers_to.has(id) { result.has(id) }
     }
   }
 
   var known = Set<Text>()
-  if request.refers_to.is_empty() { return known }
-  wanted = Set.of(request.refers_to)
+  if refers_to.is_empty() { return known }
+  wanted = Set.of(refers_to)
   for lift in @histories {
-    if lift.requester != request.requester { continue }
+    if lift.requester != requester { continue }
     for id in lift.ids {
       if wanted.has(id) { _ = known.add(id) }
     }

@@ -219,8 +219,8 @@ pub fn Schedule.from_day(self, first: Date) -> List<(Date, Booking)> {
   found.sorted_by(((date, booking)) => (date.number, booking.span.start))
 }
 
-// The lift's booking that starts last. It has several if it was amended after one had begun.
-internal fn Schedule.last_booking_of(self, number: Int) -> Booking? {
+// The lift's bookings, in order of time. It has several if it was amended after one had begun.
+internal fn Schedule.bookings_of(self, number: Int) -> List<(Date, Booking)> {
   var found = List<(Date, Booking)>()
   for date, day in @days {
     for booking in day.bookings {
@@ -228,7 +228,7 @@ internal fn Schedule.last_booking_of(self, number: Int) -> Booking? {
     }
   }
 
-  found.max_by(((date, booking)) => (date.number, booking.span.start))?.1
+  found.sorted_by(((date, booking)) => (date.number, booking.span.start))
 }
 
 // The bookings that haven't ended, and that a change to the site file has since ruled out.

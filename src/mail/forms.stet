@@ -1,4 +1,5 @@
-// The lines of a request, such as "Weight: 1.2 t", among whatever else its sender wrote.
+// The lines of a request, such as "Weight: 1.2 t", or a one-word reply, among whatever else its
+// sender wrote.
 pub module
 
 import unicode
@@ -19,14 +20,22 @@ pub table Field | label: Str | hint: Str {
   duration      | "Duration" | "whole minutes or hours, as in 45 min or 2 h"
 }
 
-pub type Problem = missing(Field) | repeated(Field) | unreadable(Field) | mixed_up
+pub type Problem = missing(Field) | repeated(Field) | unreadable(Field) | mixed_up | several_things
+
+pub type Word = cancel
 
 pub data Form { load: Name, wish: Wish }
 
-pub type Reading = complete(Form) | faulty(List<Problem>) | not_a_request
+pub type Reading = complete(Form) | word(Word) | faulty(List<Problem>) | not_a_request
 
 pub fn read(text: Str, site: Site) -> Reading {
   var lines = Lines.new(text)
+  words = lines.remarks.filter_map(read_word)
+  if words.first() is some(word) {
+    asks_for_more = words.any(other => other != word) or not lines.values.is_empty()
+    return if asks_for_more { :faulty([:several_things]) } else { :word(word) }
+  }
+
   if lines.values.is_empty() { return :not_a_request }
 
   load = lines.required(:load, value => Name.of(Text(value)))
@@ -43,6 +52,10 @@ pub fn read(text: Str, site: Site) -> Reading {
     (load, weight, pick_up, set_down, window) else panic("a missing value is a problem")
   wish = Wish { load_kg, rigging_kg, pick_up: from, set_down: to, minutes, date, window: span }
   :complete(Form { load: name, wish })
+}
+
+fn read_word(line: Text) -> Word? {
+  Word.from_name(unicode.trim(line).trim_suffix(".").lower_ascii())
 }
 
 // `remarks` are the lines with no label of ours. Each method notes why a value is unusable.

@@ -66,6 +66,23 @@ test "a quoted request makes no difference to how a message is read" (
   }
 }
 
+test "a word counts if it's alone on a line, in any case, with or without a full stop" {
+  word = each(Word.all)
+  line = each(Text(word.name), word.name.upper_ascii()) + each("", ".")
+  space = each("", " \t", "\u{a0}", "\u{2003}")
+  expect reading("Hello,\r\n\r\n{space}{line}{space}\r\n\r\nAnn\r\n") == :word(word)
+  expect reading("{line}\n{word.name}\n> Load: Rebar") == :word(word)
+  expect reading(each("{line}\n{rebar_lines}", "Window: soon\n{line}"))
+    == :faulty([:several_things])
+}
+
+test "a word that's quoted, or isn't alone, doesn't count" (introduction: Introduction) {
+  word = each(Word.all).name
+  other = each("> {word}", "{introduction.text}\n{word}", "Don't {word}", "{word}?", "{word}...")
+  expect reading(other) == :not_a_request
+  expect reading(rebar_lines + other) == :complete(rebar())
+}
+
 test "a weight that could be misread is refused" {
   weight = each(
     "1200",

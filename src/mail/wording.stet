@@ -3,7 +3,7 @@ pub module
 
 import lifting/days { Booking }
 import lifting/plane { Point }
-import lifting/register { Decision, Superseded }
+import lifting/register { Cancellation, Decision, Superseded, Unmatched }
 import lifting/routes { Lift, Obstacle, Route }
 import lifting/schedules { Job, Reason, Slot }
 import lifting/sites { Site }
@@ -18,6 +18,7 @@ pub fn decision_text(site: Site, decision: Decision) -> Text {
       + "{path_text(site, lift, slot.route)}\n"
       + "{lift.hook_kg(site)} kg with rigging, at a radius of {radius_text(lift, slot.route.arc.mast)}\n\n"
       + earlier
+      + "To cancel this lift before it begins, reply with just the word Cancel.\n"
       + "To change this lift, reply with all of these lines, as they should be.\n"
       + "For another lift, send a new message with a different load.\n\n"
       + forms.write(load, job, site)
@@ -33,13 +34,35 @@ pub fn decision_summary(site: Site, decision: Decision) -> Text {
   }
 
   if decision.outcome is :refused(_, some(offer)) { summary.add(" Offered {slot_text(offer)}.") }
-  if decision.superseded is some(earlier) {
-    for booking in earlier.released {
-      summary.add(" Released {booking_text(earlier.date, booking)}.")
-    }
+  if decision.superseded is some(earlier) { summary.add(released_summary(earlier)) }
+  summary
+}
+
+fn released_summary(superseded: Superseded) -> Text {
+  superseded.released.map(booking => " Released {booking_text(superseded.date, booking)}.").join("")
+}
+
+pub fn cancellation_text(cancellation: Cancellation) -> Text {
+  (load, earlier) = (cancellation.tag.load, cancellation.superseded)
+  var text = if cancellation.is_empty() {
+    "Nothing to cancel: {load}\n\n"
+  } else {
+    "Cancelled: {load}\n\n"
   }
 
-  summary
+  for booking in earlier.released {
+    text.add("This booking is released:\n{booking_text(earlier.date, booking)}\n\n")
+  }
+
+  for (date, booking) in cancellation.standing { text.add(begun_text(date, booking)) }
+  text + ask_again
+}
+
+const ask_again = "To ask for this lift again, reply with the lines of a request.\n"
+
+pub fn cancellation_summary(cancellation: Cancellation) -> Text {
+  if cancellation.is_empty() { return "nothing to cancel for {cancellation.tag.load}." }
+  "cancelled {cancellation.tag.load}.{released_summary(cancellation.superseded)}"
 }
 
 fn slot_text(slot: Slot) -> Text { "{slot.route.crane} on {date_text(slot.date)}, {slot.span}" }
@@ -75,13 +98,12 @@ fn superseded_text(superseded: Superseded) -> Text {
     )
   }
 
-  for booking in superseded.begun {
-    text.add(
-      "Your earlier booking had already begun, so it stands:\n{booking_text(superseded.date, booking)}\n\n"
-    )
-  }
-
+  for booking in superseded.begun { text.add(begun_text(superseded.date, booking)) }
   text
+}
+
+fn begun_text(date: Date, booking: Booking) -> Text {
+  "Your earlier booking had already begun, so it stands:\n{booking_text(date, booking)}\n\n"
 }
 
 pub fn booking_text(date: Date, booking: Booking) -> Text {
@@ -127,12 +149,19 @@ fn obstacle_text(site: Site, lift: Lift, mast: Point, obstacle: Obstacle) -> Tex
   }
 }
 
+const unreadable_opening = "Your request couldn't be read, so nothing was booked or changed.\n\n"
+
 pub fn problems_text(site: Site, problems: [Problem]) -> Text {
-  var text = "Your request couldn't be read, so nothing was booked or changed.\n\n"
+  var text = Text(unreadable_opening)
   for problem in problems { text.add("{problem_text(problem)}\n") }
   if problems.has(:mixed_up) {
     text.add("To change the lift that it names, reply to the right message, about that lift.\n")
     text.add("To rename the lift that it replies to, use another name.\n")
+  }
+
+  if problems.has(:several_things) {
+    text.add("A one-word reply can't go with another word, or with the lines of a request.\n")
+    text.add("Either reply with just the one word, or send a request as below.\n")
   }
 
   text.add("\nPlease send it again in full, one lift to a message.\n")
@@ -156,5 +185,22 @@ fn problem_text(problem: Problem) -> Text {
     :repeated(field) => "The {field.label} line is there more than once."
     :unreadable(field) => "The {field.label} line wasn't understood."
     :mixed_up => "It replies to one lift but names another."
+    :several_things => "It asks for more than one thing."
+  }
+}
+
+pub fn unmatched_text(why: Unmatched) -> Text {
+  advice = match why {
+    :no_lift => "Please reply to a message about the lift, from the address that asked for it.\n"
+  }
+
+  "{unreadable_opening}{unmatched_problem(why)}\n{advice}"
+}
+
+pub fn unmatched_summary(why: Unmatched) -> Text { "unreadable: {unmatched_problem(why)}" }
+
+fn unmatched_problem(why: Unmatched) -> Text {
+  match why {
+    :no_lift => "It replies to none of your lifts."
   }
 }

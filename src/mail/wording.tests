@@ -17,6 +17,7 @@ test "a confirmation gives the crane, the time and the request as it was underst
     10.5, -20 to Core A, slewing anticlockwise
     1350 kg with rigging, at a radius of 22.6 m
 
+    To cancel this lift before it begins, reply with just the word Cancel.
     To change this lift, reply with all of these lines, as they should be.
     For another lift, send a new message with a different load.
 

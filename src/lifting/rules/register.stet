@@ -85,8 +85,12 @@ spec fn Register.tracks_bookings(self, now: Now) -> Bool {
   }
 }
 
+spec fn History.has_message(self, requester: Text, ids: [Text]) -> Bool {
+  @requester == requester and any id in ids { @ids.has(id) }
+}
+
 spec fn History.is_replied_to(self, request: Request) -> Bool {
-  @requester == request.requester and any id in request.refers_to { @ids.has(id) }
+  @has_message(request.requester, request.refers_to)
 }
 
 spec fn History.has_load_and_day(self, request: Request, date: Date) -> Bool {
