@@ -83,9 +83,14 @@ pub fn Diary.handle(edit self, desk: Desk, letter: Letter) -> Handled {
       :complete(_) => last Register.handle returned decision
         and register.changes_as_told(old @register.schedule, @register.schedule, decision)
         and ends_with_reply(@unsent, letter, wording.decision_text(desk.site, decision))
-      :word(_) if respond failed _ => identical(@register, old @register) and any why: Unmatched {
-        ends_with_reply(@unsent, letter, wording.unmatched_text(why))
-      }
+      :word(_) if respond failed _ => identical(@register, old @register)
+        and any respond(_, _, _, _) failed why {
+          ends_with_reply(@unsent, letter, wording.unmatched_text(why))
+        }
+      :word(:accept) => last Register.accept returned decision
+        and ends_with_reply(@unsent, letter, wording.decision_text(desk.site, decision))
+      :word(:decline) => last Register.decline returned tag
+        and ends_with_reply(@unsent, letter, wording.declined_text(tag))
       :word(:cancel) => last Register.cancel returned cancellation
         and ends_with_reply(@unsent, letter, wording.cancellation_text(cancellation))
     }
@@ -126,6 +131,14 @@ pub fn Diary.handle(edit self, desk: Desk, letter: Letter) -> Handled {
 // Returns the summary and the body of the answer.
 fn respond(edit lifts: Register, desk: Desk, word: Word, response: Response) -> (Text, Text) {
   match word {
+    :accept => {
+      decision = lifts.accept(desk.site, desk.now, response)
+      (wording.decision_summary(desk.site, decision), wording.decision_text(desk.site, decision))
+    }
+    :decline => {
+      tag = lifts.decline(response)
+      (wording.declined_summary(tag), wording.declined_text(tag))
+    }
     :cancel => {
       cancellation = lifts.cancel(desk.now, response)
       (wording.cancellation_summary(cancellation), wording.cancellation_text(cancellation))

@@ -254,3 +254,68 @@ test "a lift that's cancelled in an older diary keeps its name, and hands on its
     line => diary.last_reply().contains(line)
   )
 }
+
+const no_offer = Handled.replied("unreadable: It replies to no open offer.")
+
+// Ann's message 1 is refused, and she's offered 07:00-07:45.
+fn with_offer() -> Diary {
+  var diary = Diary.new()
+  lines = lift_lines("Rebar", "05:00-06:00") + "\nRigging: 800 kg\nDuration: 45 min"
+  _ = diary.receive(message("ann", "1", lines))
+  json.decode_saved<Diary>(json.encode(diary))
+}
+
+test "Accept books the offered time with all else as before, and only once" {
+  var diary = with_offer()
+  parent = each("1@trade.example", diary.unsent[0].message_id[..])
+  expect diary.receive(message("ann", "2", "Accept", "In-Reply-To: <{parent}>\n"))
+    == :replied("confirmed Rebar: TC1 on Thursday 2027-01-07, 07:00-07:45.")
+  expect diary.last_reply().contains("Weight: 1200 kg\nRigging: 800 kg\n")
+
+  expect diary.receive(reply("ann", "3", each("1", "2"), each("Accept", "Decline"))) == no_offer
+  expect diary.last_reply().contains("is booked:\nRebar, TC1 on Thursday 2027-01-07, 07:00-07:45")
+}
+
+test "an acceptance of an old refusal doesn't book the offer of a newer one" {
+  var diary = with_offer()
+  expect diary.receive(reply("ann", "2", "1", "Accept"), minute: 421) == :replied(
+    "refused Rebar: It's too late for 07:00-07:45 on Thursday 2027-01-07."
+      + " Offered TC1 on Thursday 2027-01-07, 07:01-07:46."
+  )
+
+  before = json.encode(diary.register)
+  headers = "References: <2@trade.example> <1@trade.example> <other@trade.example>\n"
+  expect diary.receive(message("ann", "3", "Accept", headers), minute: 421) == no_offer
+  expect diary.last_reply().contains("on offer:\nRebar, TC1 on Thursday 2027-01-07, 07:01-07:46")
+  expect json.encode(diary.register) == before
+
+  // Message 3 changed nothing, so it isn't one of the lift's.
+  thread = "References: <1@trade.example> <2@trade.example> <3@trade.example>\n"
+  expect diary.receive(message("ann", "4", "Accept", thread), minute: 421)
+    == :replied("confirmed Rebar: TC1 on Thursday 2027-01-07, 07:01-07:46.")
+}
+
+test "Decline or Cancel closes an offer, and the lift can still be amended" {
+  var diary = with_offer()
+  (word, summary) = each(("Decline", "declined Rebar."), ("Cancel", "cancelled Rebar."))
+  expect diary.receive(reply("ann", "2", "1", word)) == :replied(summary)
+  expect diary.receive(reply("ann", "3", "1", "Accept")) == no_offer
+  expect diary.last_reply().contains("Rebar has no booking and no open offer.")
+
+  expect diary.receive(reply("ann", "4", "2", lift_lines("Mesh")))
+    == :replied("confirmed Mesh: TC1 on Thursday 2027-01-07, 09:00-09:45.")
+}
+
+test "nobody else can accept or decline an offer" {
+  var diary = with_offer()
+  before = json.encode(diary.register)
+  headers = "In-Reply-To: <1@trade.example>\nReply-To: ann@trade.example\n"
+  expect diary.receive(message("bob", "2", each("Accept", "Decline"), headers))
+    == :replied("unreadable: It replies to none of your lifts.")
+  expect json.encode(diary.register) == before
+}
+
+test "an older diary has no open offers" {
+  var diary = json.decode_saved<Diary>(older_diary)
+  expect diary.receive(reply("ann", "3", "2", each("Accept", "Decline"))) == no_offer
+}

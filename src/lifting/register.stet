@@ -33,6 +33,9 @@ pub data Request {
 // What a version hands on to the next, besides its day.
 data Terms { rigging_kg: Kg, minutes: Minutes }
 
+// `ids` are those of the refusal that made the offer, and of the message that it answered.
+data Offer { lift: Lift, slot: Slot, ids: List<Text> }
+
 // The load, date and terms of a lift's latest version, and the ids of all its messages. An older
 // diary may have no terms, and only the key of the load.
 data History {
@@ -42,6 +45,7 @@ data History {
   date: Date,
   ids: List<Text>,
   terms: Terms?,
+  offer: Offer?,  // the one that's open
 }
 
 // A lift's number is its place in `histories`, counting from 1.
@@ -130,27 +134,45 @@ pub fn Register.handle(edit self, site: Site, now: Now, request: Request) -> Dec
 
   earlier = replied_to else @find_named(request, date)
   job = request.wish.job(date, @usual_terms(site, earlier))
-  index = earlier else @histories.size
-  tag = Tag { number: index + 1, requester: request.requester, load: request.load }
+  number = (earlier else @histories.size) + 1
+  tag = Tag { number, requester: request.requester, load: request.load }
+  @add_version(site, now, tag, request.own_ids, job)
+}
+
+// Judges the job as the latest version of the tag's lift, which may be the next new one.
+fn Register.add_version(
+  edit self,
+  site: Site,
+  now: Now,
+  tag: Tag,
+  own_ids: [Text],
+  job: Job,
+) -> Decision {
+  require 1 <= tag.number <= @histories.size + 1
+
+  index = tag.number - 1
   var history = History {
-    requester: request.requester,
-    load: request.load,
-    load_key,
-    date,
-    ids: request.own_ids,
+    requester: tag.requester,
+    load: tag.load,
+    load_key: sites.name_key(tag.load),
+    date: job.date,
+    ids: own_ids,
     terms: Terms { rigging_kg: job.lift.rigging_kg, minutes: job.minutes },
+    offer: none,
   }
 
   var superseded: Superseded? = none
-  if earlier is none {
-    @histories.push(history)
-  } else {
+  if index < @histories.size {
     superseded = supersede(edit @schedule, now, tag, @histories[index].date)
     history.ids.extend(@histories[index].ids)
-    @histories[index] = history
   }
 
   outcome = rebook(edit @schedule, site, now, tag, job, superseded)
+  if outcome is :refused(_, some(slot)) {
+    history.offer = Offer { lift: job.lift, slot, ids: own_ids }
+  }
+
+  if index < @histories.size { @histories[index] = history } else { @histories.push(history) }
   Decision { tag, job, superseded, outcome }
 }
 

@@ -5,29 +5,68 @@ part of register
 pub data Response { requester: Text, own_ids: List<Text> = [], refers_to: List<Text> = [] }
 
 // Why a response changes nothing.
-pub type Unmatched = no_lift
+pub type Unmatched = no_lift | no_offer(Position)
+
+// All that a lift has now.
+pub data Position { load: Text, bookings: List<(Date, Booking)>, offer: Slot? }
+
+pub fn Register.accept(edit self, site: Site, now: Now, response: Response) -> Decision
+    fails Unmatched {
+  (index, offer) = @find_offer(response)
+  slot = offer.slot
+  job = Job { lift: offer.lift, minutes: slot.span.minutes(), date: slot.date, window: slot.span }
+  @add_version(site, now, @tag_of(index), response.own_ids, job)
+}
+
+pub fn Register.decline(edit self, response: Response) -> Tag fails Unmatched {
+  (index, _) = @find_offer(response)
+  @close_offer(index, response)
+  @tag_of(index)
+}
 
 // `standing` is the lift's bookings that are left, on any day.
-pub data Cancellation { tag: Tag, superseded: Superseded, standing: List<(Date, Booking)> }
+pub data Cancellation {
+  tag: Tag,
+  had_offer: Bool,
+  superseded: Superseded,
+  standing: List<(Date, Booking)>,
+}
 
 // Whether there was nothing to cancel.
-pub fn Cancellation.is_empty(self) -> Bool { @superseded.released.is_empty() }
+pub fn Cancellation.is_empty(self) -> Bool { not @had_offer and @superseded.released.is_empty() }
 
 pub fn Register.cancel(edit self, now: Now, response: Response) -> Cancellation fails Unmatched {
   index = @find_replied_to(response.requester, response.refers_to) else fail Unmatched.no_lift
-  tag = @tag_of(index)
+  (tag, had_offer) = (@tag_of(index), @histories[index].offer is not none)
 
   // In an older diary, only the bookings that are about to go have the lift's name and terms.
-  history = History {
-    ..@histories[index],
-    load: tag.load,
-    terms: @recorded_terms(index),
-    ids: response.own_ids + @histories[index].ids,
+  terms = @recorded_terms(index)
+  @histories[index].load = tag.load
+  @histories[index].terms = terms
+  @close_offer(index, response)
+  superseded = supersede(edit @schedule, now, tag, @histories[index].date)
+  Cancellation { tag, had_offer, superseded, standing: @schedule.bookings_of(tag.number) }
+}
+
+// The lift that the response replies to, and its open offer if that's what it replies to.
+fn Register.find_offer(self, response: Response) -> (Size, Offer) fails Unmatched {
+  index = @find_replied_to(response.requester, response.refers_to) else fail Unmatched.no_lift
+  lift = @histories[index]
+  ids = Set.of(lift.ids)
+  closest = response.refers_to.first_where(id => ids.has(id))
+  if lift.offer is some(offer) and closest is some(id) and offer.ids.has(id) {
+    return (index, offer)
   }
 
-  superseded = supersede(edit @schedule, now, tag, history.date)
-  @histories[index] = history
-  Cancellation { tag, superseded, standing: @schedule.bookings_of(tag.number) }
+  bookings = @schedule.bookings_of(index + 1)
+  fail Unmatched.no_offer(Position { load: @tag_of(index).load, bookings, offer: lift.offer?.slot })
+}
+
+// The response counts among the lift's messages from now on.
+fn Register.close_offer(edit self, index: Size, response: Response) {
+  edit lift = @histories[index]
+  lift.offer = none
+  lift.ids = response.own_ids + lift.ids
 }
 
 // An older diary only has a load's name as it was written if the lift was booked under it.

@@ -22,7 +22,7 @@ pub table Field | label: Str | hint: Str {
 
 pub type Problem = missing(Field) | repeated(Field) | unreadable(Field) | mixed_up | several_things
 
-pub type Word = cancel
+pub type Word = accept | decline | cancel
 
 pub data Form { load: Name, wish: Wish }
 
@@ -32,7 +32,10 @@ pub fn read(text: Str, site: Site) -> Reading {
   var lines = Lines.new(text)
   words = lines.remarks.filter_map(read_word)
   if words.first() is some(word) {
-    asks_for_more = words.any(other => other != word) or not lines.values.is_empty()
+    // An acceptance keeps the old rigging, so it mustn't be booked if it seems to declare more.
+    asks_for_more = words.any(other => other != word)
+      or not lines.values.is_empty()
+      or (word == :accept and lines.remarks.any(remark => seems_to_give(remark, :rigging)))
     return if asks_for_more { :faulty([:several_things]) } else { :word(word) }
   }
 

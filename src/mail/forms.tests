@@ -76,6 +76,18 @@ test "a word counts if it's alone on a line, in any case, with or without a full
     == :faulty([:several_things])
 }
 
+test "two different words ask for more than one thing" {
+  (first, second) = (each(Word.all), each(Word.all))
+  expect reading("{first.name}\n{second.name}")
+    == if first == second { :word(first) } else { :faulty([:several_things]) }
+}
+
+test "an acceptance can have remarks, unless one seems to declare rigging" (remark: Remark) {
+  expect reading("Accept\nThe date 8 January suits us.\n{remark.text}") == :word(:accept)
+  expect reading("Accept\n{remark.text}\n{each("Rigging weight: 800 kg", "Rigging 800 kg")}")
+    == :faulty([:several_things])
+}
+
 test "a word that's quoted, or isn't alone, doesn't count" (introduction: Introduction) {
   word = each(Word.all).name
   other = each("> {word}", "{introduction.text}\n{word}", "Don't {word}", "{word}?", "{word}...")

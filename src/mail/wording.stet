@@ -1,9 +1,9 @@
 // What a reply says, and the line that sums it up for the coordinator.
 pub module
 
-import lifting/days { Booking }
+import lifting/days { Booking, Tag }
 import lifting/plane { Point }
-import lifting/register { Cancellation, Decision, Superseded, Unmatched }
+import lifting/register { Cancellation, Decision, Position, Superseded, Unmatched }
 import lifting/routes { Lift, Obstacle, Route }
 import lifting/schedules { Job, Reason, Slot }
 import lifting/sites { Site }
@@ -42,6 +42,12 @@ fn released_summary(superseded: Superseded) -> Text {
   superseded.released.map(booking => " Released {booking_text(superseded.date, booking)}.").join("")
 }
 
+pub fn declined_text(tag: Tag) -> Text { "Declined: {tag.load}\n\n{offer_closed}{ask_again}" }
+
+pub fn declined_summary(tag: Tag) -> Text { "declined {tag.load}." }
+
+const offer_closed = "The offer is closed.\n\n"
+
 pub fn cancellation_text(cancellation: Cancellation) -> Text {
   (load, earlier) = (cancellation.tag.load, cancellation.superseded)
   var text = if cancellation.is_empty() {
@@ -50,6 +56,7 @@ pub fn cancellation_text(cancellation: Cancellation) -> Text {
     "Cancelled: {load}\n\n"
   }
 
+  if cancellation.had_offer { text.add(offer_closed) }
   for booking in earlier.released {
     text.add("This booking is released:\n{booking_text(earlier.date, booking)}\n\n")
   }
@@ -116,7 +123,10 @@ fn offer_text(site: Site, load: Str, job: Job, offer: Slot?) -> Text {
     else return "No slot would work for this lift as it stands.\n\n{forms.write(load, job, site)}"
   asked = if slot.date == job.date { "" } else { "There's no slot on {date_text(job.date)}.\n" }
   "{asked}The earliest slot that would work is:\n{slot_text(slot)}\n\n"
-    + "It isn't held for you. To ask for it, reply with these lines.\n\n"
+    + "It isn't held for you.\n"
+    + "To take it, reply with just the word Accept.\n"
+    + "To turn it down, reply with just the word Decline, or Cancel.\n"
+    + "To ask for something else, reply with these lines, as they should be.\n\n"
     + forms.write(load, Job { ..job, date: slot.date, window: slot.span }, site)
 }
 
@@ -192,9 +202,28 @@ fn problem_text(problem: Problem) -> Text {
 pub fn unmatched_text(why: Unmatched) -> Text {
   advice = match why {
     :no_lift => "Please reply to a message about the lift, from the address that asked for it.\n"
+    :no_offer(position) => position_text(position)
   }
 
   "{unreadable_opening}{unmatched_problem(why)}\n{advice}"
+}
+
+fn position_text(position: Position) -> Text {
+  if position.bookings.is_empty() and position.offer is none {
+    return "\n{position.load} has no booking and no open offer.\n{ask_again}"
+  }
+
+  var text = ""
+  for (date, booking) in position.bookings {
+    text.add("\nThis is booked:\n{booking_text(date, booking)}\n")
+  }
+
+  if position.offer is some(slot) {
+    text.add("\nThis is on offer:\n{position.load}, {slot_text(slot)}\n")
+    text.add("To accept or decline it, reply to the refusal that offered it.\n")
+  }
+
+  text
 }
 
 pub fn unmatched_summary(why: Unmatched) -> Text { "unreadable: {unmatched_problem(why)}" }
@@ -202,5 +231,6 @@ pub fn unmatched_summary(why: Unmatched) -> Text { "unreadable: {unmatched_probl
 fn unmatched_problem(why: Unmatched) -> Text {
   match why {
     :no_lift => "It replies to none of your lifts."
+    :no_offer(_) => "It replies to no open offer."
   }
 }

@@ -53,6 +53,7 @@ test "a refusal gives the reason, what was cancelled, and lines that book the of
     The earliest slot that would work is:
     TC1 on Thursday 2027-01-07, 07:00-10:00
     """)
+  expect ["just the word Accept", "just the word Decline"].all(words => refusal.contains(words))
   expect answer(edit desk, refusal)
     .starts_with("Confirmed: Rebar\nTC1 on Thursday 2027-01-07, 07:00-10:00")
   expect answer(edit desk, rebar_lines, minute: 8 * 60)
