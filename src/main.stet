@@ -21,7 +21,7 @@ data Options {
 
 type Command =
   | book(site: cli.File, inbox: cli.File, outbox: cli.File)  // answer the requests in INBOX
-  | show(site: cli.File)                                     // list the bookings from today on
+  | show(site: cli.File)  // list the bookings and holds from today on
 
 Options is cli.Cli { now as "--now TIME", command as "COMMAND" }
 
@@ -144,9 +144,11 @@ fn show(folder: Path, given_time: zone.LocalTime?) -> List<Text> {
   (site, _) = store.read_site(folder)
   (now, _) = read_clock(given_time)
   schedule = store.read_diary(folder).register.schedule
-  lines = schedule.from_day(now.date).map(((date, booking)) => {
+  lines = schedule.from_day(now.date).filter_map(((date, booking)) => {
+    if booking.held_until is some(deadline) and now.is_past(deadline) { return none }
+    held = if booking.held_until is some(deadline) { " {wording.held_text(deadline)}" } else { "" }
     "{date} {booking.span} {booking.route.crane} {booking.tag.load}, {booking.lift.load_kg} kg,"
-      + " for {booking.tag.requester}. {wording.path_text(site, booking.lift, booking.route)}."
+      + " for {booking.tag.requester}. {wording.path_text(site, booking.lift, booking.route)}.{held}"
   })
 
   lines + warnings(schedule, site, now)

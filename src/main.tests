@@ -6,7 +6,7 @@ import server/scenarios {
   CommandResult, check_all_or_nothing, check_concurrent, read_file, remove_file, run_command,
   start_command, write_file,
 }
-import ./samples { lift_lines, message, older_diary, reply, site_json }
+import ./samples { lift_lines, message, older_diary, reply, site_holding_for, site_json }
 
 const book_command = "--now 2027-01-07T06:30 book site in out"
 
@@ -267,6 +267,80 @@ test "after a jib is lengthened, new lifts keep clear of its whole circle" with 
       WARNING: the site file no longer allows Mesh, TC1 on Thursday 2027-01-07, 13:00-13:30, for ann@trade.example.
 
       """
+  })
+}
+
+fn with_holds(inbox: Str, scene: fn()) {
+  with_site(inbox, () => {
+    write_file("site/site.json", site_holding_for(60))
+    scene()
+  })
+}
+
+// What a run at that time on Thursday prints. Its lines are given without the senders' domain.
+fn book_at(time: Str) -> Text {
+  result = run_command("--now 2027-01-07T{time} book site in out")
+  expect result.exit_code == 0 and result.stderr == ""
+  result.stdout.replace("@trade.example", "")
+}
+
+fn show_at(time: Str) -> Text {
+  run_command("--now 2027-01-07T{time} show site").stdout.replace("@trade.example", "")
+}
+
+fn crowded_morning() -> Text {
+  message("ann", "1", lift_lines("Rebar", "07:00-08:00") + "\nDuration: 60 min")
+    + message("bob", "2", between("Blocks", "East gate", "Core B", "07:00-08:00"))
+    + message("cy", "3", lift_lines("Pipes", "07:00-08:00"))
+    + message("dee", "4", lift_lines("Glass", "08:00-10:00"))
+    + message("eve", "5", between("Ducts", "Stores", "East gate", "07:00-07:20"))
+    + message("fay", "6", lift_lines("Doors", "07:00-08:00"))
+}
+
+test "a held offer blocks other lifts, and is shown until its deadline has passed" with scenarios {
+  with_holds(crowded_morning(), () => {
+    full = "Other lifts leave no 30 min free in 07:00-08:00 on Thursday 2027-01-07."
+    expect book_at("06:30") == """
+      ann: confirmed Rebar: TC1 on Thursday 2027-01-07, 07:00-08:00.
+      bob: refused Blocks: {full} Offered TC2 on Thursday 2027-01-07, 08:00-08:30. Held until 2027-01-07 07:30.
+      cy: refused Pipes: {full} Offered TC1 on Thursday 2027-01-07, 08:30-09:00. Held until 2027-01-07 07:30.
+      dee: confirmed Glass: TC1 on Thursday 2027-01-07, 09:00-09:30.
+      eve: refused Ducts: The lift takes 30 min, which doesn't fit in 07:00-07:20. Offered TC2 on Thursday 2027-01-07, 07:00-07:30. Held until 2027-01-07 07:00.
+      fay: refused Doors: {full} Offered TC1 on Thursday 2027-01-07, 09:30-10:00. Held until 2027-01-07 07:30.
+
+      """
+    expect contents("out").contains("08:00-08:30\n\nHeld until 2027-01-07 07:30.\n")
+
+    path = "West gate to Core A, slewing anticlockwise."
+    expect show_at("07:30") == """
+      2027-01-07 07:00-08:00 TC1 Rebar, 1200 kg, for ann. {path}
+      2027-01-07 08:00-08:30 TC2 Blocks, 1200 kg, for bob. East gate to Core B, slewing clockwise. Held until 2027-01-07 07:30.
+      2027-01-07 08:30-09:00 TC1 Pipes, 1200 kg, for cy. {path} Held until 2027-01-07 07:30.
+      2027-01-07 09:00-09:30 TC1 Glass, 1200 kg, for dee. {path}
+      2027-01-07 09:30-10:00 TC1 Doors, 1200 kg, for fay. {path} Held until 2027-01-07 07:30.
+
+      """
+    expect show_at("07:30:01").lines()
+      == show_at("07:30").lines().filter(line => not line.contains("Held"))
+  })
+}
+
+test "a hold on a later day ends with its offer, and isn't reported as released" with scenarios {
+  (answer, summary) = each(
+    (Text("Accept"), "confirmed Rebar: TC1 on Monday 2027-01-11, 07:00-07:30."),
+    (Text("Decline"), "declined Rebar."),
+    (Text("Cancel"), "cancelled Rebar."),
+    (
+      lift_lines("Rebar") + "\nDate: 2027-01-11",
+      "confirmed Rebar: TC1 on Monday 2027-01-11, 09:00-09:30.",
+    ),
+  )
+
+  with_holds(message("ann", "1", lift_lines("Rebar") + "\nDate: 2027-01-09"), () => {
+    expect book_at("06:30").ends_with("2027-01-11, 07:00-07:30. Held until 2027-01-07 07:30.\n")
+    write_file("in", reply("ann", "2", "1", answer))
+    expect book_at("06:40") == "ann: {summary}\n"
+    expect not show_at("06:40").contains("Held")
   })
 }
 

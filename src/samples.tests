@@ -3,6 +3,10 @@ const example_site: [u8] = embed "../example/site.json"
 
 pub fn site_json() -> Text { example_site.utf8_lossy() }
 
+pub fn site_holding_for(minutes: Int) -> Text {
+  site_json().replace(`"cranes"`, "\"hold_minutes\": {minutes}, \"cranes\"")
+}
+
 // One message, as an mbox file holds it. Each of `headers` ends with a line break.
 pub fn message(who: Str, id: Str, body: Str, headers: Str = "") -> Text {
   "From {who}@trade.example Thu Jan  7 06:00:00 2027\nFrom: {who}@trade.example\n"

@@ -24,6 +24,9 @@ test "a mistake in the site file is refused, with the reason" {
     (`"exclusions"`, `"exclusion"`, "exclusion"),
     (`, {"x": -30, "y": 5}, {"x": -45, "y": 5}`, "", "at least three corners"),
     ("07:00-18:00", "18:00-07:00", "a start and a later end"),
+    (`"cranes"`, `"hold_minutes": 10081, "cranes"`, "hold_minutes"),
+    (`"cranes"`, `"hold_minutes": -1, "cranes"`, "hold_minutes"),
+    (`"cranes"`, `"hold_minutes": 1.5, "cranes"`, "hold_minutes"),
     (`"lift_minutes": 30`, `"lift_minutes": 661`, "longer than the working day"),
     (
       `"sunday"`,

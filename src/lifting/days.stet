@@ -1,16 +1,19 @@
-// One day's bookings, which never clash.
+// One day's bookings and holds, which never clash.
 pub module
 
 import json { Json }
 import ./plane { Spot }
 import ./routes { Lift, Route }
 import ./sites { Site }
-import ./times { Minute, Span }
+import ./times { Deadline, Minute, Span }
 
 // Whose lift it is, and of what. `number` stays the same through every version of a request.
 pub data Tag { number: Int, requester: Text, load: Text }
 
-pub data Booking { tag: Tag, lift: Lift, span: Span, route: Route }
+// A hold is kept as a booking with a deadline, so it's in other lifts' way just as one is.
+pub data Booking { tag: Tag, lift: Lift, span: Span, route: Route, held_until: Deadline? = none }
+
+pub fn Booking.is_hold(self) -> Bool { @held_until is not none }
 
 pub type Day { pub readonly bookings: List<Booking> = [] }
   claim every j in 0..@bookings.size {

@@ -9,7 +9,7 @@ import ./plane { Point }
 import ./routes { Lift }
 import ./schedules { Job, Outcome, Schedule, Slot }
 import ./sites { Kg, Minutes, Site }
-import ./times { Date, Now, Span }
+import ./times { Date, Deadline, Now, Span }
 
 // A job as it was asked for, with none for each value that was left out.
 pub data Wish {
@@ -63,8 +63,14 @@ pub fn Register.new() -> Register {
 // the air.
 pub data Superseded { date: Date, released: List<Booking>, begun: List<Booking> }
 
-// `job` is the wish, with what it left out filled in.
-pub data Decision { tag: Tag, job: Job, superseded: Superseded?, outcome: Outcome }
+// `job` is the wish, with what it left out filled in. `held_until` is there if an offer is held.
+pub data Decision {
+  tag: Tag,
+  job: Job,
+  superseded: Superseded?,
+  outcome: Outcome,
+  held_until: Deadline?,
+}
 
 // The request replies to one lift, but names another.
 pub data MixedUp {}
@@ -163,17 +169,20 @@ fn Register.add_version(
 
   var superseded: Superseded? = none
   if index < @histories.size {
+    end_hold(edit @schedule, tag.number, @histories[index].offer)
     superseded = supersede(edit @schedule, now, tag, @histories[index].date)
     history.ids.extend(@histories[index].ids)
   }
 
   outcome = rebook(edit @schedule, site, now, tag, job, superseded)
+  var held_until: Deadline? = none
   if outcome is :refused(_, some(slot)) {
     history.offer = Offer { lift: job.lift, slot, ids: own_ids }
+    held_until = @schedule.hold(site, now, tag, job.lift, slot)
   }
 
   if index < @histories.size { @histories[index] = history } else { @histories.push(history) }
-  Decision { tag, job, superseded, outcome }
+  Decision { tag, job, superseded, outcome, held_until }
 }
 
 fn Wish.job(self, date: Date, usual: Terms) -> Job {
@@ -242,7 +251,9 @@ fn Register.has_load_to_come(self, now: Now, request: Request) -> Bool {
   for i, lift in @histories {
     if lift.load_key != load_key or lift.requester != request.requester { continue }
     for booking in @schedule.on(lift.date).bookings {
-      if booking.tag.number == i + 1 and not now.is_after(lift.date, booking.span.start) {
+      if booking.tag.number == i + 1
+          and not booking.is_hold()
+          and not now.is_after(lift.date, booking.span.start) {
         return true
       }
     }
@@ -270,6 +281,12 @@ fn Register.known_ids(self, requester: Text, refers_to: [Text]) -> Set<Text> {
   }
 
   known
+}
+
+// A hold is on the day that was offered, which may not be the lift's.
+fn end_hold(edit schedule: Schedule, number: Int, offer: Offer?) {
+  date = offer?.slot.date else return
+  schedule.release(date, schedule.holds_of(number, date))
 }
 
 fn supersede(edit schedule: Schedule, now: Now, tag: Tag, date: Date) -> Superseded {

@@ -8,7 +8,12 @@ pub data Response { requester: Text, own_ids: List<Text> = [], refers_to: List<T
 pub type Unmatched = no_lift | no_offer(Position)
 
 // All that a lift has now.
-pub data Position { load: Text, bookings: List<(Date, Booking)>, offer: Slot? }
+pub data Position {
+  load: Text,
+  bookings: List<(Date, Booking)>,
+  offer: Slot?,
+  held_until: Deadline?,
+}
 
 pub fn Register.accept(edit self, site: Site, now: Now, response: Response) -> Decision
     fails Unmatched {
@@ -58,13 +63,20 @@ fn Register.find_offer(self, response: Response) -> (Size, Offer) fails Unmatche
     return (index, offer)
   }
 
+  fail Unmatched.no_offer(@position_of(index))
+}
+
+fn Register.position_of(self, index: Size) -> Position {
+  offer = @histories[index].offer?.slot
+  holds = if offer is some(slot) { @schedule.holds_of(index + 1, slot.date) } else { [] }
   bookings = @schedule.bookings_of(index + 1)
-  fail Unmatched.no_offer(Position { load: @tag_of(index).load, bookings, offer: lift.offer?.slot })
+  Position { load: @tag_of(index).load, bookings, offer, held_until: holds.first()?.held_until }
 }
 
 // The response counts among the lift's messages from now on.
 fn Register.close_offer(edit self, index: Size, response: Response) {
   edit lift = @histories[index]
+  end_hold(edit @schedule, index + 1, lift.offer)
   lift.offer = none
   lift.ids = response.own_ids + lift.ids
 }

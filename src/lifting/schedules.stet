@@ -8,7 +8,7 @@ import ./days { Booking, Day, Tag }
 import ./plane { Spot }
 import ./routes { Lift, Obstacle, Route }
 import ./sites { Crane, Minutes, Site }
-import ./times { Date, Now, Span }
+import ./times { Date, Deadline, Now, Span }
 
 pub type Schedule { pub readonly days: Map<Date, Day> = Map() }
 
@@ -62,6 +62,47 @@ pub fn Schedule.book(edit self, site: Site, now: Now, tag: Tag, job: Job) -> Out
   }
 
   outcome
+}
+
+// Holds a slot that has just been offered, if the site holds offers, and returns its deadline.
+internal fn Schedule.hold(
+  edit self,
+  site: Site,
+  now: Now,
+  tag: Tag,
+  lift: Lift,
+  slot: Slot,
+) -> Deadline? {
+  proved require days.is_free(
+    @on(slot.date),
+    site,
+    slot.route,
+    slot.span.start,
+    slot.span.minutes(),
+  )
+
+  if site.hold_minutes == 0 { return none }
+  held_until = deadline(site, now, slot)
+  var day = @on(slot.date)
+  day.add(Booking { tag, lift, span: slot.span, route: slot.route, held_until })
+  @days[slot.date] = day
+  held_until
+}
+
+fn deadline(site: Site, now: Now, slot: Slot) -> Deadline {
+  wait = now.minute + site.hold_minutes
+  (number, minute) = (now.date.number + wait / 1440, wait % 1440)
+  if number < slot.date.number or (number == slot.date.number and minute < slot.span.start) {
+    Deadline { date: Date { number }, minute }
+  } else {
+    Deadline { date: slot.date, minute: slot.span.start }
+  }
+}
+
+// The lift's holds on that day, of which there's at most one.
+internal fn Schedule.holds_of(self, number: Int, date: Date) -> List<Booking> {
+  day = @days.get(date) else return []
+  day.bookings.filter(booking => booking.tag.number == number and booking.is_hold())
 }
 
 internal fn Schedule.release(edit self, date: Date, unwanted: [Booking]) {
@@ -209,7 +250,7 @@ fn reason(site: Site, now: Now, job: Job, choices: [Route]) -> Reason {
   if now.is_after(job.date, latest_start) { :too_late } else { :busy }
 }
 
-// The bookings from this day on, in order of time.
+// The bookings and holds from this day on, in order of time.
 pub fn Schedule.from_day(self, first: Date) -> List<(Date, Booking)> {
   var found = List<(Date, Booking)>()
   for date, day in @days {
@@ -224,7 +265,7 @@ internal fn Schedule.bookings_of(self, number: Int) -> List<(Date, Booking)> {
   var found = List<(Date, Booking)>()
   for date, day in @days {
     for booking in day.bookings {
-      if booking.tag.number == number { found.push((date, booking)) }
+      if booking.tag.number == number and not booking.is_hold() { found.push((date, booking)) }
     }
   }
 
@@ -234,7 +275,7 @@ internal fn Schedule.bookings_of(self, number: Int) -> List<(Date, Booking)> {
 // The bookings that haven't ended, and that a change to the site file has since ruled out.
 pub fn Schedule.outdated(self, site: Site, now: Now) -> List<(Date, Booking)> {
   @from_day(now.date).filter(((date, booking)) => {
-    if now.is_after(date, booking.span.end - 1) { return false }
+    if booking.is_hold() or now.is_after(date, booking.span.end - 1) { return false }
     site.closed.has(date.weekday())
       or not site.hours.includes(booking.span)
       or not routes.still_fits(site, booking.lift, booking.route)

@@ -173,3 +173,20 @@ test "bookings and offers agree with a model that tries every minute" {
 
   expect taken.size >= 10
 }
+
+test "a deadline is that long after the run, or the slot's start if that's sooner" {
+  (day, minute, hold_minutes, offered, expected) = each(
+    (thursday, 390, 60, thursday, "2027-01-07 07:30"),
+    (thursday, 390, 151, thursday, "2027-01-07 09:00"),
+    (thursday, 540, 1, thursday, "2027-01-07 09:00"),
+    (thursday, 1380, 60, "2027-01-08", "2027-01-08 00:00"),
+    (thursday, 1440, 1, "2027-01-08", "2027-01-08 00:01"),
+    (thursday, 600, 10_080, "2027-02-01", "2027-01-14 10:00"),
+    ("9999-12-31", 0, 10_080, "9999-12-31", "9999-12-31 09:00"),
+  )
+
+  site = Site { ..three_cranes(), hold_minutes }
+  route = routes.routes(site, job_at(at(10, 0), "9:00-9:30").lift)[0]
+  slot = Slot { date: date(offered), span: hours("9:00-9:30"), route }
+  expect "{deadline(site, Now { date: date(day), minute }, slot)}" == expected
+}

@@ -15,6 +15,8 @@ pub type Name = Text
 
 pub type Minutes = Int where it >= 1
 
+pub type HoldMinutes = Int where 0 <= it <= 10_080
+
 // The crane may lift `kg` at any radius up to `radius`.
 pub data ChartRow { radius: Radius, kg: Kg }
 
@@ -40,6 +42,7 @@ pub data Site {
   closed: List<Weekday> = [],
   lift_minutes: Minutes,  // how long a lift takes, unless its request says
   rigging_kg: Kg,         // the least that's allowed for rigging
+  hold_minutes: HoldMinutes = 0,
   cranes: List<Crane>,
   exclusions: List<Exclusion> = [],
   places: List<Place> = [],

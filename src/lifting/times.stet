@@ -1,6 +1,7 @@
 // Times as the clock on the site shows them, to the minute.
 pub module
 
+import json { Json }
 import time
 
 // Minutes since midnight. 1440 is the midnight that ends the day.
@@ -69,3 +70,13 @@ pub fn Now.is_after(self, date: Date, minute: Int) -> Bool {
 
   date.number < @date.number or (date == @date and minute < @minute)
 }
+
+pub data Deadline { date: Date, minute: Minute }
+
+pub Deadline is Json
+
+pub Deadline is Shown {
+  fn text(self) -> Text { "{@date} {clock_text(@minute)}" }
+}
+
+pub fn Now.is_past(self, deadline: Deadline) -> Bool { @is_after(deadline.date, deadline.minute) }

@@ -7,7 +7,7 @@ import lifting/register { Cancellation, Decision, Position, Superseded, Unmatche
 import lifting/routes { Lift, Obstacle, Route }
 import lifting/schedules { Job, Reason, Slot }
 import lifting/sites { Site }
-import lifting/times { Date }
+import lifting/times { Date, Deadline }
 import ./forms { Field, Problem }
 
 pub fn decision_text(site: Site, decision: Decision) -> Text {
@@ -22,7 +22,7 @@ pub fn decision_text(site: Site, decision: Decision) -> Text {
       + "To change this lift, reply with all of these lines, as they should be.\n"
       + "For another lift, send a new message with a different load.\n\n"
       + forms.write(load, job, site)
-    :refused(reason, offer) => "Refused: {load}\n{reason_text(site, job, reason)}\n\n{earlier}{offer_text(site, load, job, offer)}"
+    :refused(reason, offer) => "Refused: {load}\n{reason_text(site, job, reason)}\n\n{earlier}{offer_text(site, load, job, offer, decision.held_until)}"
   }
 }
 
@@ -34,9 +34,12 @@ pub fn decision_summary(site: Site, decision: Decision) -> Text {
   }
 
   if decision.outcome is :refused(_, some(offer)) { summary.add(" Offered {slot_text(offer)}.") }
+  if decision.held_until is some(deadline) { summary.add(" {held_text(deadline)}") }
   if decision.superseded is some(earlier) { summary.add(released_summary(earlier)) }
   summary
 }
+
+pub fn held_text(deadline: Deadline) -> Text { "Held until {deadline}." }
 
 fn released_summary(superseded: Superseded) -> Text {
   superseded.released.map(booking => " Released {booking_text(superseded.date, booking)}.").join("")
@@ -118,12 +121,13 @@ pub fn booking_text(date: Date, booking: Booking) -> Text {
 }
 
 // Either way it shows the rigging, date and duration that were used, which may have been left out.
-fn offer_text(site: Site, load: Str, job: Job, offer: Slot?) -> Text {
+fn offer_text(site: Site, load: Str, job: Job, offer: Slot?, held_until: Deadline?) -> Text {
   slot = offer
     else return "No slot would work for this lift as it stands.\n\n{forms.write(load, job, site)}"
   asked = if slot.date == job.date { "" } else { "There's no slot on {date_text(job.date)}.\n" }
+  held = if held_until is some(deadline) { held_text(deadline) } else { "It isn't held for you." }
   "{asked}The earliest slot that would work is:\n{slot_text(slot)}\n\n"
-    + "It isn't held for you.\n"
+    + "{held}\n"
     + "To take it, reply with just the word Accept.\n"
     + "To turn it down, reply with just the word Decline, or Cancel.\n"
     + "To ask for something else, reply with these lines, as they should be.\n\n"
@@ -220,6 +224,7 @@ fn position_text(position: Position) -> Text {
 
   if position.offer is some(slot) {
     text.add("\nThis is on offer:\n{position.load}, {slot_text(slot)}\n")
+    if position.held_until is some(deadline) { text.add("{held_text(deadline)}\n") }
     text.add("To accept or decline it, reply to the refusal that offered it.\n")
   }
 

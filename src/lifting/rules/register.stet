@@ -128,7 +128,9 @@ spec fn Register.is_load_to_come(
   number: Int,
 ) -> Bool {
   lift.has_load_and_day(request, lift.date) and any booking in @schedule.on(lift.date).bookings {
-    booking.tag.number == number and not now.is_after(lift.date, booking.span.start)
+    booking.tag.number == number
+      and not booking.is_hold()
+      and not now.is_after(lift.date, booking.span.start)
   }
 }
 
