@@ -1,9 +1,10 @@
 // All that the desk remembers between runs, and how it deals with one message.
 import json { Json }
 import smtp
+import lifting/days { Booking }
 import lifting/register { MixedUp, Register, Request, Response, Unmatched }
 import lifting/sites { Site }
-import lifting/times { Now }
+import lifting/times { Date, Now }
 import mail/forms { Form, Problem, Word }
 import mail/letters { Keys, Letter, Unanswerable }
 import mail/replies { Reply }
@@ -31,6 +32,28 @@ pub fn Diary.has_answered(self, keys: Keys) -> Bool {
 
 // What stays the same through one run. `now` is `moment` on the site's clock.
 pub data Desk { site: Site, mailbox: smtp.Mailbox, now: Now, moment: Moment }
+
+// Lets holds lapse as of `began`, before the waiting letters are handled. Returns those that did.
+pub fn Diary.lapse(edit self, desk: Desk, began: Now, waiting: [Letter]) -> List<(Date, Booking)> {
+  if @register.schedule.overdue(began).is_empty() { return [] }
+  @register.lapse(began, @acceptances(desk, waiting))
+}
+
+// The letters that `handle` will take as saying Accept, if it's given them all in turn.
+fn Diary.acceptances(self, desk: Desk, waiting: [Letter]) -> List<Response> {
+  var found = List<Response>(), keys = Set<Text>()
+  for letter in waiting {
+    if @answered.has(letter.key) or keys.has(letter.key) or letter.handling is :leave(_) {
+      continue
+    }
+
+    reading = forms.read(letter.text, desk.site)
+    if reading is not :not_a_request { _ = keys.add(letter.key) }
+    if reading is :word(:accept) { found.push(response_of(desk, letter)) }
+  }
+
+  found
+}
 
 pub type Handled = replied(summary: Text) | already_answered | left(Unanswerable)
 

@@ -44,8 +44,9 @@ fn run(options: Options) {
   for line in report { Console.print(printf.replace_control_chars(line)) }
 }
 
-// Returns a line for each message that was waiting. Wherever it's interrupted, the next run
-// finishes the work: the diary is saved first, and the mailboxes are then brought up to it.
+// Returns a line for each hold that lapsed, and each message that was waiting. Wherever it's
+// interrupted, the next run finishes the work: the diary is saved first, and the mailboxes are then
+// brought up to it.
 fn book(folder: Path, inbox: Path, outbox: Path, given_time: zone.LocalTime?) -> List<Text> {
   claim never uses files except [
     files.read,
@@ -109,10 +110,17 @@ fn book(folder: Path, inbox: Path, outbox: Path, given_time: zone.LocalTime?) ->
   if io.is_same_file(inbox, outbox) { fail error.other("INBOX and OUTBOX are the same file") }
   _lock = store.lock(folder)
   (site, mailbox) = store.read_site(folder)
-  var diary = store.read_diary(folder), report = List<Text>(), answered = Set<Keys>()
+  var diary = store.read_diary(folder), answered = Set<Keys>()
+
+  // Holds lapse as of a time before the inbox is read, so no acceptance that's in time is missed.
+  (began, _) = read_clock(given_time)
   letters = store.read_inbox(folder, inbox)
   (now, moment) = read_clock(given_time)
   desk = Desk { site, mailbox, now, moment }
+  var report = diary.lapse(desk, began, letters).map(((date, hold)) => {
+    "LAPSED: {wording.booking_text(date, hold)}, for {hold.tag.requester}."
+  })
+
   for letter in letters {
     invariant every keys in answered { diary.has_answered(keys) }
 
@@ -145,7 +153,7 @@ fn show(folder: Path, given_time: zone.LocalTime?) -> List<Text> {
   (now, _) = read_clock(given_time)
   schedule = store.read_diary(folder).register.schedule
   lines = schedule.from_day(now.date).filter_map(((date, booking)) => {
-    if booking.held_until is some(deadline) and now.is_past(deadline) { return none }
+    if booking.is_overdue(now) { return none }
     held = if booking.held_until is some(deadline) { " {wording.held_text(deadline)}" } else { "" }
     "{date} {booking.span} {booking.route.crane} {booking.tag.load}, {booking.lift.load_kg} kg,"
       + " for {booking.tag.requester}. {wording.path_text(site, booking.lift, booking.route)}.{held}"

@@ -325,6 +325,119 @@ test "a held offer blocks other lifts, and is shown until its deadline has passe
   })
 }
 
+test "holds lapse unless they're accepted, and their offers stay open" with scenarios {
+  with_holds(crowded_morning(), () => {
+    _ = book_at("06:30")
+    write_file(
+      "in",
+      message("gus", "7", lift_lines("Tiles", "08:00-09:00"))
+        + reply("bob", "8", "2", "Accept")
+        + reply("eve", "9", "5", "Accept"),
+    )
+    expect book_at("07:45") == """
+      LAPSED: Ducts, TC2 on Thursday 2027-01-07, 07:00-07:30, for eve.
+      LAPSED: Pipes, TC1 on Thursday 2027-01-07, 08:30-09:00, for cy.
+      LAPSED: Doors, TC1 on Thursday 2027-01-07, 09:30-10:00, for fay.
+      gus: confirmed Tiles: TC1 on Thursday 2027-01-07, 08:30-09:00.
+      bob: confirmed Blocks: TC2 on Thursday 2027-01-07, 08:00-08:30.
+      eve: refused Ducts: It's too late for 07:00-07:30 on Thursday 2027-01-07. Offered TC2 on Thursday 2027-01-07, 08:30-09:00. Held until 2027-01-07 08:30.
+
+      """
+    expect sent().size == 9
+
+    write_file(
+      "in",
+      reply("fay", "10", "6", "Accept")
+        + reply("cy", "11", "3", "Accept")
+        + reply("eve", "12", "5", "Accept")
+        + reply("eve", "13", "9", "Decline")
+        + reply("bob", "14", "2", "Cancel")
+        + reply("dee", "15", "4", "Cancel")
+        + reply("cy", "16", "11", lift_lines("Pipes", "09:00-10:30"))
+        + message("gus", "17", lift_lines("Felt"))
+        + message("gus", "18", between("Battens", "Stores", "East gate", "08:00-10:00")),
+    )
+    expect book_at("08:10") == """
+      fay: confirmed Doors: TC1 on Thursday 2027-01-07, 09:30-10:00.
+      cy: refused Pipes: Other lifts leave no 30 min free in 08:30-09:00 on Thursday 2027-01-07. Offered TC1 on Thursday 2027-01-07, 10:00-10:30. Held until 2027-01-07 09:10.
+      eve: unreadable: It replies to no open offer.
+      eve: declined Ducts.
+      bob: nothing to cancel for Blocks.
+      dee: cancelled Glass. Released Glass, TC1 on Thursday 2027-01-07, 09:00-09:30.
+      cy: confirmed Pipes: TC1 on Thursday 2027-01-07, 09:00-09:30.
+      gus: confirmed Felt: TC1 on Thursday 2027-01-07, 10:00-10:30.
+      gus: confirmed Battens: TC2 on Thursday 2027-01-07, 08:30-09:00.
+
+      """
+    expect contents("out").contains("10:00-10:30\n\nHeld until 2027-01-07 09:10.\n")
+    expect contents("in").count("\nX-Status: A\n") == 9
+  })
+}
+
+// Ann's message 1 is refused, and she's offered 07:00-07:30 on Friday.
+fn early_on_friday() -> Text {
+  message("ann", "1", lift_lines("Rebar", "05:00-06:00") + "\nDate: 2027-01-08")
+}
+
+const lapsed_rebar = "LAPSED: Rebar, TC1 on Friday 2027-01-08, 07:00-07:30, for ann.\n"
+
+test "a hold lapses once, in the first run after its deadline, even days later" with scenarios {
+  with_holds(early_on_friday(), () => {
+    _ = book_at("06:30")
+    expect book_at("07:30") == ""
+    later = "--now {each("2027-01-07T07:30:01", "2027-02-01T06:00")} book site in out"
+    expect run_command(later).stdout.replace("@trade.example", "") == lapsed_rebar
+    expect run_command(later) == CommandResult {} and sent().size == 1
+  })
+}
+
+test "only a message that will be taken as its acceptance keeps a hold" with scenarios {
+  (inbox, is_kept) = each(
+    (reply("ann", "2", "1", "Accept"), true),
+    (reply("ann", "2", "1", "Thanks") + reply("ann", "2", "1", "Accept"), true),
+    (reply("ann", "2", "1", "Load: Ply") + reply("ann", "2", "1", "Accept"), false),
+    (reply("ann", "1", "1", "Accept"), false),
+    (reply("bob", "2", "1", "Accept"), false),
+    (message("ann", "2", "Accept"), false),
+    (reply("ann", "2", "1", "Accept\nDecline"), false),
+    (reply("ann", "2", "1", "Decline"), false),
+    (message("ann", "2", "Accept", "In-Reply-To: <1@trade.example>\nReturn-Path: <>\n"), false),
+  )
+
+  with_holds(early_on_friday(), () => {
+    _ = book_at("06:30")
+    write_file("in", inbox)
+    expect book_at("08:00").starts_with(lapsed_rebar) == not is_kept
+    expect show_at("06:30").contains("Rebar") == is_kept
+  })
+}
+
+test "a hold doesn't lapse if it's accepted during a run that passes its deadline" with scenarios {
+  request = message("ann", "1", lift_lines("Rebar", "05:00-06:00") + "\nDate: 2999-01-08")
+  with_site(request, () => {
+    write_file("site/site.json", site_holding_for(1))
+
+    // A run at half past a minute sets a deadline that's 90 seconds away.
+    scenarios.wait(90s - Duration.from_ms(Clock.now().ms() % 60_000))
+    _ = run_command("book site in out")
+    scenarios.wait(89s)
+    operation = each(1..=most_operations)
+    (result, delivery) = sim.pause_at_file_operation(
+      operation,
+      1m,
+      () => run_command("book site in out"),
+      _ => {
+        write_file("in", contents("in") + reply("ann", "2", "1", "Accept"))
+        scenarios.wait(2s)
+      },
+    )
+
+    if operation == 1 { expect delivery is not none }
+    if operation == most_operations { expect delivery is none }
+    expect result.exit_code == 0 and not result.stdout.contains("LAPSED")
+  })
+}
+
 test "a hold on a later day ends with its offer, and isn't reported as released" with scenarios {
   (answer, summary) = each(
     (Text("Accept"), "confirmed Rebar: TC1 on Monday 2027-01-11, 07:00-07:30."),

@@ -5,7 +5,7 @@ import json { Json }
 import ./plane { Spot }
 import ./routes { Lift, Route }
 import ./sites { Site }
-import ./times { Deadline, Minute, Span }
+import ./times { Deadline, Minute, Now, Span }
 
 // Whose lift it is, and of what. `number` stays the same through every version of a request.
 pub data Tag { number: Int, requester: Text, load: Text }
@@ -14,6 +14,10 @@ pub data Tag { number: Int, requester: Text, load: Text }
 pub data Booking { tag: Tag, lift: Lift, span: Span, route: Route, held_until: Deadline? = none }
 
 pub fn Booking.is_hold(self) -> Bool { @held_until is not none }
+
+pub fn Booking.is_overdue(self, now: Now) -> Bool {
+  @held_until is some(deadline) and now.is_after(deadline.date, deadline.minute)
+}
 
 pub type Day { pub readonly bookings: List<Booking> = [] }
   claim every j in 0..@bookings.size {

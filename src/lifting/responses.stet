@@ -1,4 +1,4 @@
-// Acts on a one-word reply to one of its sender's lifts.
+// Acts on a one-word reply to one of its sender's lifts, and lets a hold lapse if it gets none.
 part of register
 
 // The ids are as in a Request.
@@ -53,17 +53,39 @@ pub fn Register.cancel(edit self, now: Now, response: Response) -> Cancellation 
   Cancellation { tag, had_offer, superseded, standing: @schedule.bookings_of(tag.number) }
 }
 
+// Ends each hold whose deadline has passed, unless one of the acceptances can still take it up.
+// Returns those that it ended, in order of time. Their offers stay open.
+pub fn Register.lapse(edit self, now: Now, acceptances: [Response]) -> List<(Date, Booking)> {
+  accepted = Set.of(acceptances.filter_map(acceptance => @accepted_number(acceptance)))
+  lapsed = @schedule.overdue(now).filter(((date, hold)) => {
+    now.is_after(date, hold.span.start) or not accepted.has(hold.tag.number)
+  })
+
+  for (date, hold) in lapsed { @schedule.release(date, [hold]) }
+  lapsed
+}
+
+// The number of the lift whose open offer this would accept.
+fn Register.accepted_number(self, acceptance: Response) -> Int? {
+  index = try @find_replied_to(acceptance.requester, acceptance.refers_to)
+  _ = try @histories[index].offer_replied_to(acceptance)
+  index + 1
+}
+
 // The lift that the response replies to, and its open offer if that's what it replies to.
 fn Register.find_offer(self, response: Response) -> (Size, Offer) fails Unmatched {
   index = @find_replied_to(response.requester, response.refers_to) else fail Unmatched.no_lift
-  lift = @histories[index]
-  ids = Set.of(lift.ids)
-  closest = response.refers_to.first_where(id => ids.has(id))
-  if lift.offer is some(offer) and closest is some(id) and offer.ids.has(id) {
-    return (index, offer)
-  }
+  offer =
+    @histories[index].offer_replied_to(response) else fail Unmatched.no_offer(@position_of(index))
+  (index, offer)
+}
 
-  fail Unmatched.no_offer(@position_of(index))
+// The open offer, if it has the closest of the lift's messages that the response refers to.
+fn History.offer_replied_to(self, response: Response) -> Offer? {
+  offer = try @offer
+  ids = Set.of(@ids)
+  closest = try response.refers_to.first_where(id => ids.has(id))
+  if offer.ids.has(closest) { offer } else { none }
 }
 
 fn Register.position_of(self, index: Size) -> Position {

@@ -250,26 +250,31 @@ fn reason(site: Site, now: Now, job: Job, choices: [Route]) -> Reason {
   if now.is_after(job.date, latest_start) { :too_late } else { :busy }
 }
 
-// The bookings and holds from this day on, in order of time.
-pub fn Schedule.from_day(self, first: Date) -> List<(Date, Booking)> {
+// The bookings and holds that are wanted, in order of time.
+fn Schedule.select(self, is_wanted: fn(Date, Booking) -> Bool) -> List<(Date, Booking)> {
   var found = List<(Date, Booking)>()
   for date, day in @days {
-    if date.number >= first.number { found.extend(day.bookings.map(booking => (date, booking))) }
+    for booking in day.bookings {
+      if is_wanted(date, booking) { found.push((date, booking)) }
+    }
   }
 
   found.sorted_by(((date, booking)) => (date.number, booking.span.start))
 }
 
-// The lift's bookings, in order of time. It has several if it was amended after one had begun.
-internal fn Schedule.bookings_of(self, number: Int) -> List<(Date, Booking)> {
-  var found = List<(Date, Booking)>()
-  for date, day in @days {
-    for booking in day.bookings {
-      if booking.tag.number == number and not booking.is_hold() { found.push((date, booking)) }
-    }
-  }
+// The bookings and holds from this day on.
+pub fn Schedule.from_day(self, first: Date) -> List<(Date, Booking)> {
+  @select((date, _) => date.number >= first.number)
+}
 
-  found.sorted_by(((date, booking)) => (date.number, booking.span.start))
+// The lift's bookings. It has several if it was amended after one had begun.
+internal fn Schedule.bookings_of(self, number: Int) -> List<(Date, Booking)> {
+  @select((_, booking) => booking.tag.number == number and not booking.is_hold())
+}
+
+// The holds whose deadlines have passed.
+pub fn Schedule.overdue(self, now: Now) -> List<(Date, Booking)> {
+  @select((_, booking) => booking.is_overdue(now))
 }
 
 // The bookings that haven't ended, and that a change to the site file has since ruled out.

@@ -78,5 +78,3 @@ pub Deadline is Json
 pub Deadline is Shown {
   fn text(self) -> Text { "{@date} {clock_text(@minute)}" }
 }
-
-pub fn Now.is_past(self, deadline: Deadline) -> Bool { @is_after(deadline.date, deadline.minute) }
