@@ -438,6 +438,90 @@ test "a hold doesn't lapse if it's accepted during a run that passes its deadlin
   })
 }
 
+test "with no holds, an acceptance gets its time only if that's still free" with scenarios {
+  saturday = "\nDate: 2027-01-09"
+  inbox = message(
+    "ann",
+    "1",
+    lift_lines("Rebar", weight: "3500 kg") + "{saturday}\nDuration: 45 min\nRigging: 800 kg",
+  )
+    + message("bob", "2", between("Blocks", "East gate", "Core B") + saturday)
+    + reply("ann", "3", "1", "Hello,\n\naccept.\n\nAnn")
+    + reply("ann", "4", "1", "Accept")
+    + reply("bob", "5", "2", "Accept")
+    + reply("ann", "6", "3", "CANCEL")
+    + reply("ann", "7", "6", lift_lines("Rebar", weight: "4300 kg"))
+  with_site(inbox, () => {
+    if each(false, true) { write_file("site/site.json", site_holding_for(0)) }
+    expect book_at("06:30") == """
+      ann: refused Rebar: The site is closed on Saturday 2027-01-09. Offered TC1 on Monday 2027-01-11, 07:00-07:45.
+      bob: refused Blocks: The site is closed on Saturday 2027-01-09. Offered TC2 on Monday 2027-01-11, 07:00-07:30.
+      ann: confirmed Rebar: TC1 on Monday 2027-01-11, 07:00-07:45.
+      ann: unreadable: It replies to no open offer.
+      bob: refused Blocks: Other lifts leave no 30 min free in 07:00-07:30 on Monday 2027-01-11. Offered TC2 on Monday 2027-01-11, 07:45-08:15.
+      ann: cancelled Rebar. Released Rebar, TC1 on Monday 2027-01-11, 07:00-07:45.
+      ann: refused Rebar: {overloaded}
+
+      """
+  })
+}
+
+test "stray words leave a hold alone, and a new site file can overrule one" with scenarios {
+  friday = "\nDate: 2027-01-08"
+  inbox = early_on_friday()
+    + reply("bob", "2", "1", "Cancel")
+    + reply("ann", "3", "1", "Accept\nCancel")
+    + reply("ann", "4", "1", "Cancel\n\n" + lift_lines("Rebar"))
+    + reply("ann", "5", "1", "I can't accept yet.\n\n> Accept")
+    + message("ann", "6", "Accept")
+    + message("bob", "7", between("Blocks", "East gate", "Core B", "07:00-09:00") + friday)
+    + reply("ann", "8", "1", "Cancel")
+    + message("dee", "9", lift_lines("Glass", "05:00-06:00", "4000 kg") + friday)
+  with_holds(inbox, () => {
+    too_early = "Too little of 05:00-06:00 is in working hours, 07:00-18:00."
+      + " Offered TC1 on Friday 2027-01-08, 07:00-07:30. Held until 2027-01-07 07:30."
+    expect book_at("06:30") == """
+      ann: refused Rebar: {too_early}
+      bob: unreadable: It replies to none of your lifts.
+      ann: unreadable: It asks for more than one thing.
+      ann: unreadable: It asks for more than one thing.
+      ann: "Lift 5" is left for you, as it has no request lines in plain text.
+      ann: unreadable: It replies to none of your lifts.
+      bob: confirmed Blocks: TC2 on Friday 2027-01-08, 07:30-08:00.
+      ann: cancelled Rebar.
+      dee: refused Glass: {too_early}
+
+      """
+
+    write_file("site/site.json", site_holding_for(60).replace(`"kg": 4500`, `"kg": 4000`))
+    expect not show_at("07:00").contains("WARNING")
+
+    blocks = between("Blocks", "East gate", "Core B", "13:00-14:00")
+    write_file(
+      "in",
+      reply("dee", "10", "9", "Accept")
+        + message("bob", "11", between("Lintels", "East gate", "Core B"))
+        + reply("bob", "12", "11", blocks)
+        + reply("bob", "13", "11", blocks + "\nDate: 2027-01-07"),
+    )
+    expect book_at("07:00") == """
+      dee: refused Glass: No crane can make this lift. TC1: 4150 kg with rigging is over its 4000 kg at 22.4 m. TC2: 53.9 m is out of reach.
+      bob: confirmed Lintels: TC2 on Thursday 2027-01-07, 09:00-09:30.
+      bob: unreadable: It replies to one lift but names another.
+      bob: confirmed Blocks: TC2 on Thursday 2027-01-07, 13:00-13:30. Released Lintels, TC2 on Thursday 2027-01-07, 09:00-09:30.
+
+      """
+  })
+}
+
+test "a site file with too long a hold is refused" with scenarios {
+  with_site("", () => {
+    write_file("site/site.json", site_holding_for(10_081))
+    result = run_command("show site")
+    expect result.exit_code == 1 and result.stdout == "" and result.stderr.contains("hold_minutes")
+  })
+}
+
 test "a hold on a later day ends with its offer, and isn't reported as released" with scenarios {
   (answer, summary) = each(
     (Text("Accept"), "confirmed Rebar: TC1 on Monday 2027-01-11, 07:00-07:30."),
@@ -659,5 +743,23 @@ test "after kills, power cuts and disk faults, the next run answers each request
     expect contents(inbox).count("\nX-Status: A\n") == 2
     expect run_command("--now 2027-01-07T06:30 book site in2 out").stdout
       .ends_with("09:30-10:00.\n")
+  })
+}
+
+test "after kills, power cuts and disk faults, a hold that was accepted is booked once"
+    with scenarios {
+  rival = message("bob", "2", lift_lines("Ply", "07:00-09:00") + "\nDate: 2027-01-08")
+  command = "--now 2027-01-07T08:00 book site in out"
+  with_holds(early_on_friday(), () => {
+    _ = book_at("06:30")
+    write_file("in", rival + reply("ann", "3", "1", "Accept"))
+    simulate(() => { _ = run_command(command) })
+
+    expect run_command(command).exit_code == 0
+    expect sent()[1..] == [
+      "bob@trade.example <2@trade.example> Confirmed: Ply",
+      "ann@trade.example <3@trade.example> Confirmed: Rebar",
+    ]
+    expect show_at("08:00").starts_with("2027-01-08 07:00-07:30 TC1 Rebar")
   })
 }
