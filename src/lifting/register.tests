@@ -139,11 +139,21 @@ test "a lift from an older diary hands on the terms of its latest booking, on wh
 }
 
 // The rules in NOTES.md for one crane, on plain lists. Times are minutes since 1970.
-type Model { versions: List<Version> = [], held: List<Held> = [] }
+type Model {
+  versions: List<Version> = [],
+  held: List<Held> = [],
+  messages: List<Message> = [],
+  offers: List<OpenOffer> = [],
+}
+
+data Message { id: Text, number: Int, requester: Text }
+
+data OpenOffer { number: Int, request_id: Text, start: Int }
 
 data Version { number: Int, asked: Request, date: Date, minutes: Int }
 
-data Held { number: Int, requester: Text, load: Text, start: Int, end: Int }
+// A booking, or with a deadline a hold.
+data Held { number: Int, requester: Text, load: Text, start: Int, end: Int, deadline: Int? = none }
 
 fn minutes_since_1970(day: Date, minute: Int) -> Int { day.number * 1440 + minute }
 
@@ -155,14 +165,17 @@ fn Model.lifts_of(self, requester: Str) -> List<Version> {
     .filter(version => version.asked.requester == requester)
 }
 
-fn Model.replied_to(self, asked: Request) -> Version? {
-  theirs = @versions.filter(version => version.asked.requester == asked.requester)
-  for id in asked.refers_to {
-    parent = theirs.first_where(version => version.asked.own_ids.has(id)) else continue
-    return theirs.last_where(version => version.number == parent.number)
-  }
+fn Model.closest(self, requester: Str, refers_to: [Text]) -> Message? {
+  theirs = @messages.filter(message => message.requester == requester)
+  refers_to.flat_map(id => theirs.filter(message => message.id == id)).first()
+}
 
-  none
+fn Model.latest(self, number: Int) -> Version {
+  @versions.last_where(version => version.number == number) else panic("a lift has a version")
+}
+
+fn Model.replied_to(self, asked: Request) -> Version? {
+  @latest((try @closest(asked.requester, asked.refers_to)).number)
 }
 
 // None if it replies to one lift but names another.
@@ -173,6 +186,7 @@ fn Model.version_for(self, asked: Request, clock: Now) -> Version? {
     @lifts_of(asked.requester).filter(lift => lift.asked.load == asked.load and lift.date == day)
   is_to_come = @held.any(held => {
     (held.requester, held.load) == (asked.requester, asked.load)
+      and held.deadline is none
       and held.start >= minutes_since_1970(clock.date, clock.minute)
   })
 
@@ -183,23 +197,52 @@ fn Model.version_for(self, asked: Request, clock: Now) -> Version? {
   Version { number, asked, date: day, minutes: asked.wish.minutes else earlier?.minutes else 30 }
 }
 
-fn Model.ask(edit self, asked: Request, working: Span, clock: Now) {
+fn Model.close_offer(edit self, message: Message) {
+  @messages.push(message)
+  @offers.retain(offer => offer.number != message.number)
+  @held.retain(held => held.number != message.number or held.deadline is none)
+}
+
+fn Model.free_starts(
+  self,
+  day: Date,
+  window: Span,
+  minutes: Int,
+  site: Site,
+  now: Int,
+) -> List<Int> {
+  (opens, closes) = (max(window.start, site.hours.start), min(window.end, site.hours.end))
+  var starts = List<Int>()
+  for minute in opens..=closes - minutes {
+    start = minutes_since_1970(day, minute)
+    if start >= now and @held.all(held => held.end <= start or start + minutes <= held.start) {
+      starts.push(start)
+    }
+  }
+
+  starts
+}
+
+fn Model.offer(edit self, version: Version, site: Site, now: Int) {
+  (number, asked, minutes) = (version.number, version.asked, version.minutes)
+  for day in version.date.number..version.date.number + 100 {
+    start = @free_starts(Date { number: day }, site.hours, minutes, site, now).first() else continue
+    @offers.push(OpenOffer { number, request_id: asked.own_ids[0], start })
+    if site.hold_minutes == 0 { return }
+    (end, deadline) = (start + minutes, min(now + site.hold_minutes, start))
+    @held.push(Held { number, requester: asked.requester, load: asked.load, start, end, deadline })
+    return
+  }
+}
+
+fn Model.ask(edit self, asked: Request, site: Site, clock: Now) {
   version = @version_for(asked, clock) else return
+  @close_offer(Message { id: asked.own_ids[0], number: version.number, requester: asked.requester })
   @versions.push(version)
   (number, window, now) =
     (version.number, asked.wish.window, minutes_since_1970(clock.date, clock.minute))
   had = @held.filter(held => held.number == number and held.start >= now)
   @held.retain(held => not had.has(held))
-
-  (opens, closes) = (max(window.start, working.start), min(window.end, working.end))
-  var starts = List<Int>()
-  for minute in opens..=closes - version.minutes {
-    start = minutes_since_1970(version.date, minute)
-    if start >= now
-        and @held.all(held => held.end <= start or start + version.minutes <= held.start) {
-      starts.push(start)
-    }
-  }
 
   // The old slot is kept if the window still has all of it, and the lift still fits in it.
   suits = had.first_where(held => {
@@ -208,9 +251,57 @@ fn Model.ask(edit self, asked: Request, working: Span, clock: Now) {
       and held.start + version.minutes <= held.end
   })
 
-  start = suits?.start else starts.first() else return
+  starts = @free_starts(version.date, window, version.minutes, site, now)
+  start = suits?.start else starts.first() else return @offer(version, site, now)
   end = start + version.minutes
   @held.push(Held { number, requester: asked.requester, load: asked.load, start, end })
+}
+
+type Word = accept | decline | cancel
+
+fn Model.open_offer(self, response: Response) -> OpenOffer? {
+  parent = try @closest(response.requester, response.refers_to)
+  @offers.first_where(offer => offer.request_id == parent.id)
+}
+
+// Returns false if it's answered as unreadable.
+fn Model.respond(edit self, word: Word, response: Response, site: Site, clock: Now) -> Bool {
+  parent = @closest(response.requester, response.refers_to) else return false
+  message = Message { ..parent, id: response.own_ids[0] }
+  if word == :cancel {
+    now = minutes_since_1970(clock.date, clock.minute)
+    @close_offer(message)
+    @held.retain(held => held.number != parent.number or held.start < now)
+    return true
+  }
+
+  offer = @open_offer(response) else return false
+  if word == :decline {
+    @close_offer(message)
+    return true
+  }
+
+  (was, start) = (@latest(parent.number), offer.start % 1440)
+  window = Span { start, end: start + was.minutes }
+  wish = Wish { ..was.asked.wish, date: Date { number: offer.start / 1440 }, window }
+  @ask(
+    Request { ..was.asked, wish, own_ids: response.own_ids, refers_to: [parent.id] },
+    site,
+    clock,
+  )
+  true
+}
+
+// Returns how many holds lapsed.
+fn Model.lapse(edit self, acceptances: [Response], clock: Now) -> Int {
+  (now, count) = (minutes_since_1970(clock.date, clock.minute), @held.size)
+  accepted = acceptances.filter_map(acceptance => @open_offer(acceptance)?.number)
+  @held.retain(held => {
+    deadline = held.deadline else return true
+    now <= deadline or (now <= held.start and accepted.has(held.number))
+  })
+
+  count - @held.size
 }
 
 fn Register.held(self) -> List<Held> {
@@ -220,7 +311,24 @@ fn Register.held(self) -> List<Held> {
     load: booking.tag.load,
     start: minutes_since_1970(day, booking.span.start),
     end: minutes_since_1970(day, booking.span.end),
+    deadline: booking.held_until.map(until => minutes_since_1970(until.date, until.minute)),
   })
+}
+
+fn random_request(edit rng: random.Rng, now: Now, step: Int) -> Request {
+  opens = 410 + 10 * rng.below(10)
+  usual = request(["ann", "bob"][rng.below(2)], ["a", "b", "c"][rng.below(3)], "7:00-9:00")
+  Request {
+    ..usual,
+    wish: Wish {
+      ..usual.wish,
+      minutes: if rng.below(4) == 0 { none } else { 10 + 5 * rng.below(4) },
+      date: if rng.below(4) == 0 { none } else { Date { number: now.date.number + rng.below(2) } },
+      window: Span { start: opens, end: opens + 10 + 10 * rng.below(12) },
+    },
+    own_ids: ["{step}"],
+    refers_to: List.filled_by(rng.below(3), _ => "{rng.below(50)}"),
+  }
 }
 
 test "amendments agree with a model, as time passes and the register is saved and read" {
@@ -229,27 +337,10 @@ test "amendments agree with a model, as time passes and the register is saved an
   var now = Now { date: date(thursday), minute: 400 }, released = 0, begun = 0, refused = 0
   for step in 0..50 {
     now.minute += rng.below(5)
-    opens = 410 + 10 * rng.below(10)
-    usual = request(["ann", "bob"][rng.below(2)], ["a", "b", "c"][rng.below(3)], "7:00-9:00")
-    asked = Request {
-      ..usual,
-      wish: Wish {
-        ..usual.wish,
-        minutes: if rng.below(4) == 0 { none } else { 10 + 5 * rng.below(4) },
-        date: if rng.below(4) == 0 {
-          none
-        } else {
-          Date { number: now.date.number + rng.below(2) }
-        },
-        window: Span { start: opens, end: opens + 10 + 10 * rng.below(12) },
-      },
-      own_ids: ["{step}"],
-      refers_to: List.filled_by(rng.below(3), _ => "{rng.below(50)}"),
-    }
-
+    asked = random_request(edit rng, now, step)
     decision: Decision? = register.handle(site, now, asked) catch MixedUp(_) { none }
     expect (decision is none) == (model.version_for(asked, now) is none)
-    model.ask(asked, site.hours, now)
+    model.ask(asked, site, now)
     expect register.held() == model.held.sorted_by(held => held.start)
 
     released += decision?.superseded?.released.size else 0
@@ -259,4 +350,65 @@ test "amendments agree with a model, as time passes and the register is saved an
   }
 
   expect released > 0 and begun > 0 and refused > 0
+}
+
+fn Register.respond(edit self, word: Word, response: Response, site: Site, now: Now) -> Bool {
+  match word {
+    :accept => _ = @accept(site, now, response)
+    :decline => _ = @decline(response)
+    :cancel => _ = @cancel(now, response)
+  } catch Unmatched(_) {
+    return false
+  }
+
+  true
+}
+
+test "holds and one-word replies agree with a model, over many runs" {
+  site = Site { ..three_cranes(), hours: hours("7:00-9:00"), hold_minutes: each(0, 3, 12) }
+  var rng = random.new(each(0..8)), register = Register.new(), model = Model {}
+  var now = Now { date: date(thursday), minute: 400 }, lapsed = 0, acted = Set<Word>()
+  for run in 0..30 {
+    now.minute += rng.below(10)
+
+    // Each run has three requests, and then three words in reply to recent messages.
+    requests = List.filled_by(3, i => random_request(edit rng, now, 6 * run + i))
+    words = List.filled_by(3, i => {
+      var response = Response {
+        requester: ["ann", "bob"][rng.below(2)],
+        own_ids: ["{6 * run + 3 + i}"],
+        refers_to: List.filled_by(1 + rng.below(3), _ => "{6 * run + 3 - rng.below(18)}"),
+      }
+
+      // Chance alone seldom finds an open offer.
+      if rng.below(2) == 0 and rng.choice(model.offers.last_items(4)) is some(offer) {
+        response.requester = model.latest(offer.number).asked.requester
+        response.refers_to.insert(rng.below(2), offer.request_id)
+      }
+
+      (Word.all[[0, 0, 1, 2][rng.below(4)]], response)
+    })
+
+    acceptances = words.filter(((word, _)) => word == :accept).map(((_, response)) => response)
+    count = register.lapse(now, acceptances).size
+    expect count == model.lapse(acceptances, now)
+    lapsed += count
+
+    for asked in requests {
+      _ = register.handle(site, now, asked) catch MixedUp(_) {}
+      model.ask(asked, site, now)
+      expect register.held() == model.held.sorted_by(held => held.start)
+    }
+
+    for (word, response) in words {
+      has_acted = register.respond(word, response, site, now)
+      expect has_acted == model.respond(word, response, site, now)
+      expect register.held() == model.held.sorted_by(held => held.start)
+      if has_acted { _ = acted.add(word) }
+    }
+
+    register = json.decode<Register>(json.encode(register))
+  }
+
+  expect acted.size == 3 and (lapsed > 0) == (site.hold_minutes > 0)
 }
