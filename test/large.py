@@ -8,7 +8,6 @@ DAYS = REQUESTS // 200 + 1
 CHART = [(15, 8000), (25, 4500), (40, 2500)]
 MASTS = {f"TC{i + 1}": (50 * (i % 4), 50 * (i // 4)) for i in range(12)}
 SCHOOL = [(-45, -5), (-30, -5), (-30, 5), (-45, 5)]
-NOW = ["--now", "2027-01-07T06:30"]
 rng = random.Random(1)
 
 
@@ -16,34 +15,48 @@ def xy(point):
     return {"x": point[0], "y": point[1]}
 
 
-def run(*arguments):
+def run(*arguments, now="2027-01-07T06:30"):
     began = time.time()
-    output = subprocess.check_output([os.environ["PROGRAM"], *NOW, *arguments], text=True)
+    output = subprocess.check_output([os.environ["PROGRAM"], "--now", now, *arguments], text=True)
     print(f"{arguments[0]}: {time.time() - began:.1f} s")
     return output
 
 
-os.mkdir("site")
-with open("site/site.json", "w") as file:
+def write_site(**more):
     chart = [{"radius": radius, "kg": kg} for radius, kg in CHART]
-    json.dump({
-        "name": "Large", "email": "lifts@site.example", "hours": "07:00-18:00",
-        "lift_minutes": 30, "rigging_kg": 150,
-        "cranes": [{"name": n, "mast": xy(m), "jib": 40, "chart": chart} for n, m in MASTS.items()],
-        "exclusions": [{"name": "School", "corners": [xy(corner) for corner in SCHOOL]}],
-    }, file)
+    cranes = [{"name": n, "mast": xy(m), "jib": 40, "chart": chart} for n, m in MASTS.items()]
+    with open("site/site.json", "w") as file:
+        json.dump({
+            "name": "Large", "email": "lifts@site.example", "hours": "07:00-18:00",
+            "lift_minutes": 30, "rigging_kg": 150, "cranes": cranes,
+            "exclusions": [{"name": "School", "corners": [xy(corner) for corner in SCHOOL]}], **more,
+        }, file)
 
-with open("inbox", "w") as file:
-    for i in range(REQUESTS):
-        x, y, hour = rng.randint(-25, 170), rng.randint(-20, 120), rng.randint(7, 16)
-        date = datetime.date(2027, 1, 7) + datetime.timedelta(rng.randrange(DAYS))
-        file.write(
-            f"From t{i % 20}@trade.example Thu Jan  7 06:00:00 2027\n"
-            f"From: t{i % 20}@trade.example\nMessage-ID: <{i}@trade.example>\n\n"
-            f"Load: L{rng.randrange(50)}\nWeight: {rng.randint(100, 5000)} kg\nPick-up: {x}, {y}\n"
-            f"Set-down: {x + rng.randint(-15, 15)}, {y + rng.randint(-15, 15)}\n"
-            f"Date: {date}\nWindow: {hour}:00-{hour + 2}:00\n\n")
 
+def message(i, body, word=""):
+    """Request i, or with a word, its sender's reply to it."""
+    parent = f"In-Reply-To: <{i}@trade.example>\n" if word else ""
+    return (f"From t{i % 20}@trade.example Thu Jan  7 06:00:00 2027\n"
+            f"From: t{i % 20}@trade.example\nMessage-ID: <{word}{i}@trade.example>\n{parent}\n{body}\n\n")
+
+
+def request(i, load):
+    x, y, hour = rng.randint(-25, 170), rng.randint(-20, 120), rng.randint(7, 16)
+    date = datetime.date(2027, 1, 7) + datetime.timedelta(rng.randrange(DAYS))
+    return message(i, (
+        f"Load: {load()}\nWeight: {rng.randint(100, 5000)} kg\nPick-up: {x}, {y}\n"
+        f"Set-down: {x + rng.randint(-15, 15)}, {y + rng.randint(-15, 15)}\n"
+        f"Date: {date}\nWindow: {hour}:00-{hour + 2}:00"))
+
+
+def write_inbox(messages):
+    with open("inbox", "w") as file:
+        file.writelines(messages)
+
+
+os.mkdir("site")
+write_site()
+write_inbox(request(i, lambda: f"L{rng.randrange(50)}") for i in range(REQUESTS))
 report = run("book", "site", "inbox", "outbox")
 assert all(word in report for word in ["confirmed", "Offered", "Released", "School"])
 assert run("book", "site", "inbox", "outbox") == ""
@@ -53,19 +66,23 @@ assert [(m["To"], m["In-Reply-To"], m.defects) for m in mailbox.mbox("outbox")] 
 
 Lift = collections.namedtuple("Lift", "start end mast bearing sweep")
 LINE = re.compile(r"(\S+) (\S+)-(\S+) (\S+) (\S+), (\d+) kg, for (\S+)\. (.+) to (.+), (\D+)\.")
-days, latest_versions = collections.defaultdict(list), set()
-for line in run("show", "site").splitlines():
-    date, start, end, crane, load, kg, who, *ends, slew = LINE.fullmatch(line).groups()
-    assert (date, load, who) not in latest_versions, line
-    latest_versions.add((date, load, who))
-    mast, ends = MASTS[crane], [tuple(map(float, text.split(","))) for text in ends]
-    radius = max(math.dist(mast, point) for point in ends)
-    assert int(kg) + 150 <= next(most for out, most in CHART if radius <= out + 1e-9), line
-    first, last = (math.atan2(y - mast[1], x - mast[0]) for x, y in ends)
-    if slew == "slewing clockwise":
-        first, last = last, first
-    sweep = 0 if slew == "without slewing" else (last - first) % math.tau
-    days[date].append(Lift(start, end, mast, first, sweep))
+
+
+def lifts_by_day(shown):
+    days, latest_versions = collections.defaultdict(list), set()
+    for line in shown.splitlines():
+        date, start, end, crane, load, kg, who, *ends, slew = LINE.fullmatch(line.split(" Held until")[0]).groups()
+        assert (date, load, who) not in latest_versions, line
+        latest_versions.add((date, load, who))
+        mast, ends = MASTS[crane], [tuple(map(float, text.split(","))) for text in ends]
+        radius = max(math.dist(mast, point) for point in ends)
+        assert int(kg) + 150 <= next(most for out, most in CHART if radius <= out + 1e-9), line
+        first, last = (math.atan2(y - mast[1], x - mast[0]) for x, y in ends)
+        if slew == "slewing clockwise":
+            first, last = last, first
+        sweep = 0 if slew == "without slewing" else (last - first) % math.tau
+        days[date].append(Lift(start, end, mast, first, sweep))
+    return days
 
 
 def outline(lift):
@@ -81,13 +98,41 @@ def covers(lift, point):
     return math.dist(lift.mast, point) <= 40 and (angle - lift.bearing) % math.tau <= lift.sweep
 
 
-neighbours = 0
-for lifts in days.values():
-    for lift in lifts:
-        assert not any(-45 <= x <= -30 and -5 <= y <= 5 for x, y in outline(lift)), lift
-    for a, b in itertools.permutations(lifts, 2):
-        if a.start < b.end and b.start < a.end and math.dist(a.mast, b.mast) <= 80:
-            neighbours += 1
-            assert a.mast != b.mast and not any(covers(a, point) for point in outline(b)), (a, b)
+def check_clear(shown):
+    neighbours = 0
+    for lifts in lifts_by_day(shown).values():
+        for lift in lifts:
+            assert not any(-45 <= x <= -30 and -5 <= y <= 5 for x, y in outline(lift)), lift
+        for a, b in itertools.permutations(lifts, 2):
+            if a.start < b.end and b.start < a.end and math.dist(a.mast, b.mast) <= 80:
+                neighbours += 1
+                assert a.mast != b.mast and not any(covers(a, point) for point in outline(b)), (a, b)
 
-assert neighbours > REQUESTS / 10, neighbours
+    assert neighbours > REQUESTS / 10, neighbours
+
+
+check_clear(run("show", "site"))
+
+# More lifts are asked for, with holds. Once the deadlines have passed, their requesters' words wait
+# behind yet more requests.
+write_site(hold_minutes=10)
+numbers = range(REQUESTS, REQUESTS * 3 // 2)
+write_inbox(request(i, lambda: f"H{i}") for i in numbers)
+report = run("book", "site", "inbox", "outbox").splitlines()
+held = {i: line.split(" Offered ")[1].split(" on ")[1].split(" Held")[0]
+        for i, line in zip(numbers, report, strict=True) if "Held until 2027-01-07 06:40." in line}
+assert len(held) > REQUESTS / 30, len(held)
+shown = run("show", "site")
+assert shown.count("Held until") == len(held)
+check_clear(shown)
+
+words = {i: rng.choice(["Accept", "Accept", "Decline", "Cancel"]) for i in numbers}
+rivals = [request(i, lambda: f"R{i}") for i in range(numbers.stop, numbers.stop + REQUESTS // 4)]
+write_inbox(rivals + [message(i, word, word) for i, word in words.items()])
+report = run("book", "site", "inbox", "outbox", now="2027-01-07T06:50").splitlines()
+accepted = [i for i in held if words[i] == "Accept"]
+assert sum(line.startswith("LAPSED") for line in report) == len(held) - len(accepted)
+answers = dict(zip(numbers, report[-len(numbers):]))
+for i in accepted:
+    assert f"confirmed H{i}: " in answers[i] and answers[i].endswith(held[i]), answers[i]
+check_clear(run("show", "site", now="2027-01-07T06:50"))
