@@ -10,6 +10,10 @@ import ./times { Deadline, Minute, Now, Span }
 // Whose lift it is, and of what. `number` stays the same through every version of a request.
 pub data Tag { number: Int, requester: Text, load: Text }
 
+pub fn Tag.is_lift_of(self, other: Tag) -> Bool {
+  @number == other.number and @requester == other.requester
+}
+
 // A hold is kept as a booking with a deadline, so it's in other lifts' way just as one is.
 pub data Booking { tag: Tag, lift: Lift, span: Span, route: Route, held_until: Deadline? = none }
 

@@ -92,9 +92,7 @@ pub fn Register.handle(edit self, site: Site, now: Now, request: Request) -> Dec
       and is_filled_in(old @histories, site, now, request, result.tag.number - 1, result.job)
   }
 
-  claim if succeeds {
-    is_sound(@schedule, site, now, result.tag, result.job, result.outcome)
-  }
+  claim if succeeds { is_sound_before_hold(@schedule, site, now, result) }
 
   claim if succeeds {
     schedules.avoids_changed_cranes(@schedule, site, result.outcome)
@@ -108,7 +106,7 @@ pub fn Register.handle(edit self, site: Site, now: Now, request: Request) -> Dec
   }
 
   claim if succeeds {
-    is_recorded(old @histories, @histories, request, result.job, result.tag.number - 1)
+    is_recorded(old @histories, @histories, request.own_ids, result)
   }
 
   // A new lift gets the first slot of its window.
@@ -123,9 +121,7 @@ pub fn Register.handle(edit self, site: Site, now: Now, request: Request) -> Dec
 
   // The earlier versions' bookings go, whatever day they're on, if the clock was never put back.
   claim if succeeds and (old self).tracks_bookings(now) {
-    has_only_latest(@schedule, now, result) and every later: Now {
-      if not now.is_after(later.date, later.minute) { @tracks_bookings(later) }
-    }
+    has_only_latest(@schedule, now, result) and @tracks_bookings_from(now)
   }
 
   replied_to = @find_replied_to(request.requester, request.refers_to)
@@ -154,7 +150,21 @@ fn Register.add_version(
   own_ids: [Text],
   job: Job,
 ) -> Decision {
-  require 1 <= tag.number <= @histories.size + 1
+  proved require 1 <= tag.number <= @histories.size + 1
+  proved require if @histories.get(tag.number - 1) is some(lift) { lift.requester == tag.requester }
+  claim result.tag == tag and result.job == job
+  claim is_sound_before_hold(@schedule, site, now, result)
+  claim schedules.avoids_changed_cranes(@schedule, site, result.outcome)
+  claim changes_as_told(old @schedule, @schedule, result)
+  claim is_recorded(old @histories, @histories, own_ids, result)
+  claim keeps_others(old @schedule, @schedule, now, tag)
+  claim if result.outcome is :booked(slot) and tag.number > old @histories.size {
+    schedules.is_first_in_window(old @schedule, site, now, job, slot)
+  }
+
+  claim if (old self).tracks_bookings(now) {
+    has_only_latest(@schedule, now, result) and @tracks_bookings_from(now)
+  }
 
   index = tag.number - 1
   var history = History {
@@ -167,22 +177,48 @@ fn Register.add_version(
     offer: none,
   }
 
+  spec was = self
   var superseded: Superseded? = none
   if index < @histories.size {
-    end_hold(edit @schedule, tag.number, @histories[index].offer)
+    end_hold(edit @schedule, tag, @histories[index].offer)
     superseded = supersede(edit @schedule, now, tag, @histories[index].date)
     history.ids.extend(@histories[index].ids)
   }
 
+  prove if was.tracks_bookings(now) { has_nothing_to_come(@schedule, now, tag) }
   outcome = rebook(edit @schedule, site, now, tag, job, superseded)
-  var held_until: Deadline? = none
   if outcome is :refused(_, some(slot)) {
     history.offer = Offer { lift: job.lift, slot, ids: own_ids }
-    held_until = @schedule.hold(site, now, tag, job.lift, slot)
   }
 
   if index < @histories.size { @histories[index] = history } else { @histories.push(history) }
-  Decision { tag, job, superseded, outcome, held_until }
+  var decision = Decision { tag, job, superseded, outcome, held_until: none }
+  hold_offer(edit @schedule, site, now, edit decision)
+  prove if was.tracks_bookings(now) { has_only_latest(@schedule, now, decision) }
+  prove changes_as_told(was.schedule, @schedule, decision)
+  prove is_recorded(was.histories, @histories, own_ids, decision)
+  prove if was.tracks_bookings(now) { @tracks_bookings_from(now) } by {
+    version_is_tracked(was, self, now, own_ids, decision)
+  }
+
+  decision
+}
+
+fn hold_offer(edit schedule: Schedule, site: Site, now: Now, edit decision: Decision) {
+  proved require decision.held_until is none
+  proved require is_sound(schedule, site, now, decision.tag, decision.job, decision.outcome)
+  proved require schedules.avoids_changed_cranes(schedule, site, decision.outcome)
+  claim decision == Decision { ..old decision, held_until: decision.held_until }
+  claim adds_hold(old schedule, schedule, decision)
+  claim is_sound_before_hold(schedule, site, now, decision)
+  claim schedules.avoids_changed_cranes(schedule, site, decision.outcome)
+
+  spec judged = schedule
+  if decision.outcome is :refused(_, some(slot)) {
+    decision.held_until = schedule.hold(site, now, decision.tag, decision.job.lift, slot)
+  }
+
+  prove adds_hold(judged, schedule, decision)
 }
 
 fn Wish.job(self, date: Date, usual: Terms) -> Job {
@@ -284,9 +320,17 @@ fn Register.known_ids(self, requester: Text, refers_to: [Text]) -> Set<Text> {
 }
 
 // A hold is on the day that was offered, which may not be the lift's.
-fn end_hold(edit schedule: Schedule, number: Int, offer: Offer?) {
+fn end_hold(edit schedule: Schedule, tag: Tag, offer: Offer?) {
+  claim every day: Date {
+    every booking: Booking {
+      schedule.on(day).bookings.has(booking)
+        == ((old schedule).on(day).bookings.has(booking)
+          and not (is_own_hold(booking, tag) and offer?.slot.date == day))
+    }
+  }
+
   date = offer?.slot.date else return
-  schedule.release(date, schedule.holds_of(number, date))
+  schedule.release(date, schedule.holds_of(tag, date))
 }
 
 fn supersede(edit schedule: Schedule, now: Now, tag: Tag, date: Date) -> Superseded {
@@ -303,8 +347,7 @@ fn supersede(edit schedule: Schedule, now: Now, tag: Tag, date: Date) -> Superse
     }
   }
 
-  theirs = schedule.on(date).bookings
-    .filter(booking => booking.tag.number == tag.number and booking.tag.requester == tag.requester)
+  theirs = schedule.on(date).bookings.filter(booking => booking.tag.is_lift_of(tag))
   begun = theirs.filter(booking => now.is_after(date, booking.span.start))
   released = theirs.filter(booking => not now.is_after(date, booking.span.start))
   schedule.release(date, released)

@@ -25,8 +25,9 @@ pub fn Register.accept(edit self, site: Site, now: Now, response: Response) -> D
 
 pub fn Register.decline(edit self, response: Response) -> Tag fails Unmatched {
   (index, _) = @find_offer(response)
-  @close_offer(index, response)
-  @tag_of(index)
+  tag = @tag_of(index)
+  @close_offer(tag, response)
+  tag
 }
 
 // `standing` is the lift's bookings that are left, on any day.
@@ -48,7 +49,7 @@ pub fn Register.cancel(edit self, now: Now, response: Response) -> Cancellation 
   terms = @recorded_terms(index)
   @histories[index].load = tag.load
   @histories[index].terms = terms
-  @close_offer(index, response)
+  @close_offer(tag, response)
   superseded = supersede(edit @schedule, now, tag, @histories[index].date)
   Cancellation { tag, had_offer, superseded, standing: @schedule.bookings_of(tag.number) }
 }
@@ -89,16 +90,16 @@ fn History.offer_replied_to(self, response: Response) -> Offer? {
 }
 
 fn Register.position_of(self, index: Size) -> Position {
-  offer = @histories[index].offer?.slot
-  holds = if offer is some(slot) { @schedule.holds_of(index + 1, slot.date) } else { [] }
-  bookings = @schedule.bookings_of(index + 1)
-  Position { load: @tag_of(index).load, bookings, offer, held_until: holds.first()?.held_until }
+  (tag, offer) = (@tag_of(index), @histories[index].offer?.slot)
+  holds = if offer is some(slot) { @schedule.holds_of(tag, slot.date) } else { [] }
+  bookings = @schedule.bookings_of(tag.number)
+  Position { load: tag.load, bookings, offer, held_until: holds.first()?.held_until }
 }
 
 // The response counts among the lift's messages from now on.
-fn Register.close_offer(edit self, index: Size, response: Response) {
-  edit lift = @histories[index]
-  end_hold(edit @schedule, index + 1, lift.offer)
+fn Register.close_offer(edit self, tag: Tag, response: Response) {
+  edit lift = @histories[tag.number - 1]
+  end_hold(edit @schedule, tag, lift.offer)
   lift.offer = none
   lift.ids = response.own_ids + lift.ids
 }

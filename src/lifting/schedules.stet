@@ -80,6 +80,16 @@ internal fn Schedule.hold(
     slot.span.start,
     slot.span.minutes(),
   )
+  claim is_deadline(site, now, slot, result)
+  claim every date: Date {
+    if result is not none and date == slot.date {
+      @on(date).bookings
+        == (old self).on(date).bookings
+          + [Booking { tag, lift, span: slot.span, route: slot.route, held_until: result }]
+    } else {
+      @on(date) == (old self).on(date)
+    }
+  }
 
   if site.hold_minutes == 0 { return none }
   held_until = deadline(site, now, slot)
@@ -100,9 +110,14 @@ fn deadline(site: Site, now: Now, slot: Slot) -> Deadline {
 }
 
 // The lift's holds on that day, of which there's at most one.
-internal fn Schedule.holds_of(self, number: Int, date: Date) -> List<Booking> {
+internal fn Schedule.holds_of(self, tag: Tag, date: Date) -> List<Booking> {
+  claim every booking: Booking {
+    result.has(booking)
+      == (@on(date).bookings.has(booking) and booking.is_hold() and booking.tag.is_lift_of(tag))
+  }
+
   day = @days.get(date) else return []
-  day.bookings.filter(booking => booking.tag.number == number and booking.is_hold())
+  day.bookings.filter(booking => booking.is_hold() and booking.tag.is_lift_of(tag))
 }
 
 internal fn Schedule.release(edit self, date: Date, unwanted: [Booking]) {
@@ -252,6 +267,16 @@ fn reason(site: Site, now: Now, job: Job, choices: [Route]) -> Reason {
 
 // The bookings and holds that are wanted, in order of time.
 fn Schedule.select(self, is_wanted: fn(Date, Booking) -> Bool) -> List<(Date, Booking)> {
+  claim every entry in result {
+    @on(entry.0).bookings.has(entry.1) and is_wanted(entry.0, entry.1)
+  }
+
+  claim every date, day in @days {
+    every booking in day.bookings {
+      if is_wanted(date, booking) { result.has((date, booking)) }
+    }
+  }
+
   var found = List<(Date, Booking)>()
   for date, day in @days {
     for booking in day.bookings {
@@ -274,6 +299,12 @@ internal fn Schedule.bookings_of(self, number: Int) -> List<(Date, Booking)> {
 
 // The holds whose deadlines have passed.
 pub fn Schedule.overdue(self, now: Now) -> List<(Date, Booking)> {
+  claim every date: Date {
+    every booking: Booking {
+      result.has((date, booking)) == (@on(date).bookings.has(booking) and booking.is_overdue(now))
+    }
+  }
+
   @select((_, booking) => booking.is_overdue(now))
 }
 

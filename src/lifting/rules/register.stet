@@ -20,6 +20,43 @@ spec fn is_sound(
   }
 }
 
+// The decision is sound, leaving aside the hold that it makes itself, which has the right deadline.
+spec fn is_sound_before_hold(schedule: Schedule, site: Site, now: Now, decision: Decision) -> Bool {
+  is_held_rightly = match decision.outcome {
+    :refused(_, some(slot)) => schedules.is_deadline(site, now, slot, decision.held_until)
+    else => decision.held_until is none
+  }
+
+  is_held_rightly and any judged: Schedule {
+    adds_hold(judged, schedule, decision)
+      and is_sound(judged, site, now, decision.tag, decision.job, decision.outcome)
+  }
+}
+
+// The schedule gains the decision's hold, if it has one, and nothing else changes.
+spec fn adds_hold(was: Schedule, schedule: Schedule, decision: Decision) -> Bool {
+  every date: Date {
+    every booking: Booking {
+      (had, held) = (was.on(date).bookings.has(booking), is_held(booking, date, decision))
+      not (had and held) and schedule.on(date).bookings.has(booking) == (had or held)
+    }
+  }
+}
+
+spec fn is_held(booking: Booking, date: Date, decision: Decision) -> Bool {
+  decision.held_until is not none
+    and decision.outcome is :refused(_, some(slot))
+    and date == slot.date
+    and booking
+      == Booking { ..booking_of(decision.tag, decision.job, slot), held_until: decision.held_until }
+}
+
+spec fn is_own_hold(booking: Booking, tag: Tag) -> Bool {
+  booking.held_until is not none
+    and booking.tag.number == tag.number
+    and booking.tag.requester == tag.requester
+}
+
 spec fn booking_of(tag: Tag, job: Job, slot: Slot) -> Booking {
   Booking { tag, lift: job.lift, span: slot.span, route: slot.route }
 }
@@ -40,15 +77,20 @@ spec fn is_replaceable(booking: Booking, date: Date, now: Now, tag: Tag) -> Bool
 }
 
 // The schedule loses just the bookings that the decision says were released, and gains just the one
-// that it confirms.
+// that it confirms or holds. The lift's own earlier hold may go without a word.
 pub spec fn changes_as_told(was: Schedule, schedule: Schedule, decision: Decision) -> Bool {
   every date: Date {
     every booking: Booking {
       had = was.on(date).bookings.has(booking)
       released = is_released(booking, date, decision.superseded)
       confirmed = is_confirmed(booking, date, decision.tag, decision.job, decision.outcome)
+      due = confirmed or is_held(booking, date, decision) or (had and not released)
       (had or not released)
-        and schedule.on(date).bookings.has(booking) == (confirmed or (had and not released))
+        and if schedule.on(date).bookings.has(booking) {
+          due
+        } else {
+          not due or (is_own_hold(booking, decision.tag) and not is_held(booking, date, decision))
+        }
     }
   }
 }
@@ -56,33 +98,80 @@ pub spec fn changes_as_told(was: Schedule, schedule: Schedule, decision: Decisio
 spec fn keeps_others(was: Schedule, schedule: Schedule, now: Now, tag: Tag) -> Bool {
   every date: Date {
     every booking in was.on(date).bookings {
-      is_replaceable(booking, date, now, tag) or schedule.on(date).bookings.has(booking)
+      is_replaceable(booking, date, now, tag)
+        or is_own_hold(booking, tag)
+        or schedule.on(date).bookings.has(booking)
     }
   }
 }
 
-// The lift has no booking still to come, unless it's the one that the decision confirms.
+// The lift has no hold, and no booking still to come, unless it's the one that the decision makes.
 spec fn has_only_latest(schedule: Schedule, now: Now, decision: Decision) -> Bool {
   every date: Date {
     every booking in schedule.on(date).bookings {
-      if is_replaceable(booking, date, now, decision.tag) {
+      if is_replaceable(booking, date, now, decision.tag) or is_own_hold(booking, decision.tag) {
         is_confirmed(booking, date, decision.tag, decision.job, decision.outcome)
+          or is_held(booking, date, decision)
       }
     }
   }
 }
 
-// Each booking that hasn't begun is on the day where its lift's history says to look. It can't be a
-// claim on Register, since putting the clock back can make it false.
+// The lift has no hold, and no booking that hasn't begun.
+spec fn has_nothing_to_come(schedule: Schedule, now: Now, tag: Tag) -> Bool {
+  every date: Date {
+    every booking in schedule.on(date).bookings {
+      not is_replaceable(booking, date, now, tag) and not is_own_hold(booking, tag)
+    }
+  }
+}
+
+// Each hold is of its lift's open offer, and each booking that hasn't begun is on the day where its
+// lift's history says to look. It can't be a claim on Register, since putting the clock back can
+// make it false.
 spec fn Register.tracks_bookings(self, now: Now) -> Bool {
   every date: Date {
     every booking in @schedule.on(date).bookings {
-      now.is_after(date, booking.span.start)
-        or (@histories.get(booking.tag.number - 1) is some(lift)
-          and lift.requester == booking.tag.requester
-          and lift.date == date)
+      (booking.held_until is none and now.is_after(date, booking.span.start))
+        or (@histories.get(booking.tag.number - 1) is some(lift) and lift.tracks(booking, date))
     }
   }
+}
+
+spec fn History.tracks(self, booking: Booking, date: Date) -> Bool {
+  @requester == booking.tag.requester
+    and if booking.held_until is none {
+      @date == date
+    } else {
+      @offer?.slot == Slot { date, span: booking.span, route: booking.route }
+    }
+}
+
+spec fn Register.tracks_bookings_from(self, now: Now) -> Bool {
+  every later: Now {
+    if not now.is_after(later.date, later.minute) { @tracks_bookings(later) }
+  }
+}
+
+proof fn version_is_tracked(
+  was: Register,
+  register: Register,
+  now: Now,
+  own_ids: [Text],
+  decision: Decision,
+) {
+  require was.tracks_bookings(now)
+  require has_only_latest(register.schedule, now, decision)
+  require changes_as_told(was.schedule, register.schedule, decision)
+  require is_recorded(was.histories, register.histories, own_ids, decision)
+  require if decision.outcome is :booked(slot) { slot.date == decision.job.date }
+  require if was.histories.get(decision.tag.number - 1) is some(lift) {
+    lift.requester == decision.tag.requester
+  }
+
+  claim register.tracks_bookings_from(now)
+
+  prove register.tracks_bookings(now)
 }
 
 spec fn History.has_message(self, requester: Text, ids: [Text]) -> Bool {
@@ -172,20 +261,32 @@ spec fn is_filled_in(
     and (if (wish.minutes else kept?.minutes) is some(minutes) { job.minutes == minutes })
 }
 
-// The lift at this index takes the request's load and the job's day and terms, whether or not it's
-// booked, and adds the request's ids. No other changes.
+// The decision's lift takes its load and the job's day and terms, whether or not it's booked, and
+// adds the message's ids. Its open offer is the decision's, if any. No other lift changes.
 spec fn is_recorded(
   was: [History],
   histories: [History],
-  request: Request,
-  job: Job,
-  index: Int,
+  own_ids: [Text],
+  decision: Decision,
 ) -> Bool {
+  (tag, job, index) = (decision.tag, decision.job, decision.tag.number - 1)
   earlier_ids = was.get(index)?.ids else []
   histories.size == max(was.size, index + 1)
     and histories.get(index) is some(lift)
-    and lift.has_load_and_day(request, job.date)
+    and lift.requester == tag.requester
+    and lift.load == tag.load
+    and lift.load_key == sites.name_key(tag.load)
+    and lift.date == job.date
     and lift.terms == Terms { rigging_kg: job.lift.rigging_kg, minutes: job.minutes }
-    and lift.ids == request.own_ids + earlier_ids
+    and lift.ids == own_ids + earlier_ids
+    and is_offer_of(lift.offer, own_ids, decision)
     and every i, other in was { i == index or histories.get(i) == other }
+}
+
+spec fn is_offer_of(open: Offer?, own_ids: [Text], decision: Decision) -> Bool {
+  :refused(_, some(slot)) = decision.outcome else return open is none
+  open is some(offer)
+    and offer.slot == slot
+    and offer.lift == decision.job.lift
+    and offer.ids == own_ids
 }

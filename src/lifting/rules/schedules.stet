@@ -121,3 +121,14 @@ pub spec fn is_true_reason(site: Site, now: Now, job: Job, why: Reason) -> Bool 
       and any route: Route { routes.is_allowed_route(site, job.lift, route) }
   }
 }
+
+// An offer is held just if the site says so, for that long or until its slot starts.
+pub spec fn is_deadline(site: Site, now: Now, slot: Slot, held_until: Deadline?) -> Bool {
+  deadline = held_until else return site.hold_minutes == 0
+  site.hold_minutes > 0
+    and deadline.minute < 1440
+    and deadline.date.number * 1440 + deadline.minute == min(
+      now.date.number * 1440 + now.minute + site.hold_minutes,
+      slot.date.number * 1440 + slot.span.start,
+    )
+}
