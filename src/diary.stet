@@ -35,6 +35,9 @@ pub data Desk { site: Site, mailbox: smtp.Mailbox, now: Now, moment: Moment }
 
 // Lets holds lapse as of `began`, before the waiting letters are handled. Returns those that did.
 pub fn Diary.lapse(edit self, desk: Desk, began: Now, waiting: [Letter]) -> List<(Date, Booking)> {
+  // No mail is sent, and nothing is forgotten.
+  claim identical(self, Diary { ..old self, register: @register })
+
   if @register.schedule.overdue(began).is_empty() { return [] }
   @register.lapse(began, @acceptances(desk, waiting))
 }
@@ -95,6 +98,16 @@ pub fn Diary.handle(edit self, desk: Desk, letter: Letter) -> Handled {
       and request.wish == form.wish
   }
 
+  // A word is acted on at most once, as this letter's sender's, and only if the letter says it.
+  claim respond.calls.size <= 1
+  claim before respond(lifts, at, word, response) {
+    identical(lifts, old @register)
+      and identical(at, desk)
+      and reading == :word(word)
+      and response.requester == letter.from
+      and response.refers_to == letter.references.reversed()
+  }
+
   // The reply is to this letter's requester, and tells them what was done about this letter.
   claim if result is :replied(_) {
     match reading {
@@ -111,6 +124,7 @@ pub fn Diary.handle(edit self, desk: Desk, letter: Letter) -> Handled {
           ends_with_reply(@unsent, letter, wording.unmatched_text(why))
         }
       :word(:accept) => last Register.accept returned decision
+        and register.changes_as_told(old @register.schedule, @register.schedule, decision)
         and ends_with_reply(@unsent, letter, wording.decision_text(desk.site, decision))
       :word(:decline) => last Register.decline returned tag
         and ends_with_reply(@unsent, letter, wording.declined_text(tag))

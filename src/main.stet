@@ -74,6 +74,14 @@ fn book(folder: Path, inbox: Path, outbox: Path, given_time: zone.LocalTime?) ->
       and desk.now == clock.0
   }
 
+  // Holds lapse once, in view of all the waiting mail, and before any of it is handled.
+  claim Diary.lapse.calls.size <= 1
+  claim before Diary.lapse(_, _, _, letters) {
+    last store.read_inbox returned waiting and letters == waiting
+  }
+
+  claim before Diary.handle(_, _, _) { Diary.lapse returned _ }
+
   // Each waiting message is handled once, in order, before anything is saved.
   claim before Diary.handle(_, _, letter) {
     last store.read_inbox returned waiting and waiting.get(Diary.handle.calls.size) == letter

@@ -1,7 +1,7 @@
 // Follows each lift through the versions of its request, so that a new one supersedes the last.
 pub module
 
-part responses, rules/register
+part responses, rules/register, rules/responses
 
 import json { Json }
 import ./days { Booking, Tag }

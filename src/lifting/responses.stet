@@ -17,6 +17,47 @@ pub data Position {
 
 pub fn Register.accept(edit self, site: Site, now: Now, response: Response) -> Decision
     fails Unmatched {
+  claim if fails why {
+    identical(self, old self) and is_unmatched(@histories, response, why)
+  }
+
+  // Only its requester can accept an offer, and the lift is then judged for just that time.
+  claim if succeeds {
+    result.tag.requester == response.requester
+      and (old @histories).get(result.tag.number - 1) is some(lift)
+      and replies_to_offer(lift, response)
+      and lift.offer is some(offer)
+      and is_as_offered(result.job, offer)
+      and if result.outcome is :booked(slot) {
+        slot.date == offer.slot.date and slot.span == offer.slot.span
+      } else {
+        true
+      }
+  }
+
+  // It's the lift whose hold `lapse` would have kept for this response.
+  claim if succeeds {
+    (old self).accepted_number(response) == result.tag.number
+  } else {
+    @accepted_number(response) is none
+  }
+
+  // It's a version like any other.
+  claim if succeeds { is_sound_before_hold(@schedule, site, now, result) }
+  claim if succeeds {
+    schedules.avoids_changed_cranes(@schedule, site, result.outcome)
+  }
+
+  claim if succeeds { changes_as_told(old @schedule, @schedule, result) }
+  claim if succeeds {
+    is_recorded(old @histories, @histories, response.own_ids, result)
+  }
+
+  claim if succeeds { keeps_others(old @schedule, @schedule, now, result.tag) }
+  claim if succeeds and (old self).tracks_bookings(now) {
+    has_only_latest(@schedule, now, result) and @tracks_bookings_from(now)
+  }
+
   (index, offer) = @find_offer(response)
   slot = offer.slot
   job = Job { lift: offer.lift, minutes: slot.span.minutes(), date: slot.date, window: slot.span }
@@ -24,6 +65,22 @@ pub fn Register.accept(edit self, site: Site, now: Now, response: Response) -> D
 }
 
 pub fn Register.decline(edit self, response: Response) -> Tag fails Unmatched {
+  claim if fails why {
+    identical(self, old self) and is_unmatched(@histories, response, why)
+  }
+
+  claim if succeeds {
+    (old @histories).get(result.number - 1) is some(lift) and replies_to_offer(lift, response)
+  }
+
+  claim if succeeds { is_closed(old @histories, @histories, response, result) }
+  claim if succeeds { only_releases(old @schedule, @schedule, result, none) }
+  claim every now: Now {
+    if succeeds and (old self).tracks_bookings(now) {
+      has_no_hold(@schedule, result) and @tracks_bookings(now)
+    }
+  }
+
   (index, _) = @find_offer(response)
   tag = @tag_of(index)
   @close_offer(tag, response)
@@ -42,6 +99,21 @@ pub data Cancellation {
 pub fn Cancellation.is_empty(self) -> Bool { not @had_offer and @superseded.released.is_empty() }
 
 pub fn Register.cancel(edit self, now: Now, response: Response) -> Cancellation fails Unmatched {
+  claim if fails {
+    identical(self, old self) and is_unmatched(@histories, response, :no_lift)
+  }
+
+  claim if succeeds { is_closed(old @histories, @histories, response, result.tag) }
+  claim if succeeds {
+    only_releases(old @schedule, @schedule, result.tag, result.superseded)
+  }
+
+  // Nobody loses another lift's booking, or one that has begun.
+  claim if succeeds { keeps_others(old @schedule, @schedule, now, result.tag) }
+  claim if succeeds and (old self).tracks_bookings(now) {
+    has_nothing_to_come(@schedule, now, result.tag) and @tracks_bookings_from(now)
+  }
+
   index = @find_replied_to(response.requester, response.refers_to) else fail Unmatched.no_lift
   (tag, had_offer) = (@tag_of(index), @histories[index].offer is not none)
 
@@ -57,13 +129,48 @@ pub fn Register.cancel(edit self, now: Now, response: Response) -> Cancellation 
 // Ends each hold whose deadline has passed, unless one of the acceptances can still take it up.
 // Returns those that it ended, in order of time. Their offers stay open.
 pub fn Register.lapse(edit self, now: Now, acceptances: [Response]) -> List<(Date, Booking)> {
+  claim @histories == old @histories
+  claim every date: Date {
+    every booking: Booking {
+      had = (old @schedule).on(date).bookings.has(booking)
+      lapses = (old self).should_lapse(now, acceptances, date, booking)
+      result.has((date, booking)) == (had and lapses)
+        and @schedule.on(date).bookings.has(booking) == (had and not lapses)
+    }
+  }
+
+  claim every later: Now {
+    if (old self).tracks_bookings(later) { @tracks_bookings(later) }
+  }
+
   accepted = Set.of(acceptances.filter_map(acceptance => @accepted_number(acceptance)))
   lapsed = @schedule.overdue(now).filter(((date, hold)) => {
     now.is_after(date, hold.span.start) or not accepted.has(hold.tag.number)
   })
 
-  for (date, hold) in lapsed { @schedule.release(date, [hold]) }
+  release_each(edit @schedule, lapsed)
   lapsed
+}
+
+fn release_each(edit schedule: Schedule, holds: [(Date, Booking)]) {
+  claim every date: Date {
+    every booking: Booking {
+      schedule.on(date).bookings.has(booking)
+        == ((old schedule).on(date).bookings.has(booking) and not holds.has((date, booking)))
+    }
+  }
+
+  for done, (day, hold) in holds {
+    invariant every date: Date {
+      every booking: Booking {
+        schedule.on(date).bookings.has(booking)
+          == ((old schedule).on(date).bookings.has(booking)
+            and not holds[..done].has((date, booking)))
+      }
+    }
+
+    schedule.release(day, [hold])
+  }
 }
 
 // The number of the lift whose open offer this would accept.
@@ -83,6 +190,11 @@ fn Register.find_offer(self, response: Response) -> (Size, Offer) fails Unmatche
 
 // The open offer, if it has the closest of the lift's messages that the response refers to.
 fn History.offer_replied_to(self, response: Response) -> Offer? {
+  claim if result is not none { result == @offer }
+  claim if @requester == response.requester {
+    (result is not none) == replies_to_offer(self, response)
+  }
+
   offer = try @offer
   ids = Set.of(@ids)
   closest = try response.refers_to.first_where(id => ids.has(id))

@@ -1,0 +1,91 @@
+// What the claims mean by replying to an offer, and by closing one.
+part of register
+
+// The closest of the lift's messages that the response refers to is the refusal with its open
+// offer, or the message that this answered.
+spec fn replies_to_offer(lift: History, response: Response) -> Bool {
+  lift.requester == response.requester
+    and lift.offer is some(offer)
+    and any closest, id in response.refers_to {
+      lift.ids.has(id)
+        and offer.ids.has(id)
+        and every closer in 0..closest { not lift.ids.has(response.refers_to[closer]) }
+    }
+}
+
+// What a response is told of its failure is true of the lifts.
+spec fn is_unmatched(histories: [History], response: Response, why: Unmatched) -> Bool {
+  match why {
+    :no_lift => every lift in histories {
+      not lift.has_message(response.requester, response.refers_to)
+    }
+    :no_offer(_) => any lift in histories {
+      lift.has_message(response.requester, response.refers_to)
+        and not replies_to_offer(lift, response)
+    }
+  }
+}
+
+// The job is the offer's lift, at just the offered time.
+spec fn is_as_offered(job: Job, offer: Offer) -> Bool {
+  job.lift == offer.lift
+    and job.date == offer.slot.date
+    and job.window == offer.slot.span
+    and job.minutes == offer.slot.span.end - offer.slot.span.start
+}
+
+// The tag's lift is the sender's, and is replied to. It loses its offer, adds the response's ids,
+// and hands on what it did. No other lift changes.
+spec fn is_closed(was: [History], histories: [History], response: Response, tag: Tag) -> Bool {
+  index = tag.number - 1
+  histories.size == was.size
+    and tag.requester == response.requester
+    and was.get(index) is some(had)
+    and had.has_message(response.requester, response.refers_to)
+    and histories.get(index) is some(lift)
+    and lift.offer is none
+    and lift.ids == response.own_ids + had.ids
+    and (lift.requester, lift.load_key, lift.date) == (had.requester, had.load_key, had.date)
+    and (had.terms is none or lift.terms == had.terms)
+    and every i, other in was { i == index or histories.get(i) == other }
+}
+
+// The schedule gains nothing. It loses the bookings that were released, and at most the lift's hold
+// besides.
+spec fn only_releases(
+  was: Schedule,
+  schedule: Schedule,
+  tag: Tag,
+  superseded: Superseded?,
+) -> Bool {
+  every date: Date {
+    every booking: Booking {
+      (had, released) = (was.on(date).bookings.has(booking), is_released(booking, date, superseded))
+      if schedule.on(date).bookings.has(booking) {
+        had and not released
+      } else {
+        had == released or (had and is_own_hold(booking, tag))
+      }
+    }
+  }
+}
+
+spec fn has_no_hold(schedule: Schedule, tag: Tag) -> Bool {
+  every date: Date {
+    every booking in schedule.on(date).bookings { not is_own_hold(booking, tag) }
+  }
+}
+
+// The hold's deadline has passed, and either its slot has begun or nothing here accepts it.
+spec fn Register.should_lapse(
+  self,
+  now: Now,
+  acceptances: [Response],
+  date: Date,
+  hold: Booking,
+) -> Bool {
+  deadline = hold.held_until else return false
+  is_accepted = any acceptance in acceptances { @accepted_number(acceptance) == hold.tag.number }
+  now.is_after(deadline.date, deadline.minute)
+    and (now.is_after(date, hold.span.start) or not is_accepted)
+}
