@@ -239,6 +239,9 @@ test "arcs only count as overlapping when they're within a few millimetres" {
     if not a.overlaps(b) { continue }
     shift = just_apart(mm => a.overlaps(b.moved(mm)))
     expect 0.0 < sector(a).gap_to(sector(b.moved(shift))) < tolerance
+
+    // A hold would be lost if the answer depended on which arc came first.
+    expect b.moved(shift - 1).overlaps(a) and not b.moved(shift).overlaps(a)
     tried += 1
   }
 

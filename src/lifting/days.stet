@@ -107,6 +107,25 @@ pub spec fn is_free(day: Day, site: Site, route: Route, start: Int, minutes: Int
   }
 }
 
+// The other lift's crane is as it was booked, and it makes no difference which of the two arcs is
+// compared with which. That's so for all arcs, but floats are involved, so it's only tested.
+pub spec fn is_plain_neighbour(site: Site, other: Route, route: Route) -> Bool {
+  routes.changed_crane(site, other) is none
+    and other.arc.overlaps(route.arc) == route.arc.overlaps(other.arc)
+}
+
+// A slot that was taken is free once it's given up, as nothing could be booked in its way.
+pub proof fn free_once_given_up(was: Day, day: Day, site: Site, taken: Booking) {
+  require was.bookings.has(taken)
+  require every other in day.bookings {
+    was.bookings.has(other)
+      and other != taken
+      and is_plain_neighbour(site, other.route, taken.route)
+  }
+
+  claim is_free(day, site, taken.route, taken.span.start, taken.span.end - taken.span.start)
+}
+
 // The earliest free span of that length inside `window`.
 internal fn Day.earliest(self, site: Site, route: Route, window: Span, minutes: Int) -> Span? {
   require minutes >= 1

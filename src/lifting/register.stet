@@ -166,6 +166,10 @@ fn Register.add_version(
     has_only_latest(@schedule, now, result) and @tracks_bookings_from(now)
   }
 
+  claim if (old self).tracks_bookings(now) and had_good_hold(old @schedule, site, now, tag, job) {
+    result.outcome is :booked(_)
+  }
+
   index = tag.number - 1
   var history = History {
     requester: tag.requester,
@@ -187,6 +191,14 @@ fn Register.add_version(
 
   prove if was.tracks_bookings(now) { has_nothing_to_come(@schedule, now, tag) }
   outcome = rebook(edit @schedule, site, now, tag, job, superseded)
+  prove if was.tracks_bookings(now) and had_good_hold(was.schedule, site, now, tag, job) {
+    outcome is :booked(_)
+  } by {
+    if outcome is :refused(_, _) {
+      good_hold_leaves_room(was.schedule, @schedule, site, now, tag, job)
+    }
+  }
+
   if outcome is :refused(_, some(slot)) {
     history.offer = Offer { lift: job.lift, slot, ids: own_ids }
   }

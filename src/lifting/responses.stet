@@ -35,6 +35,13 @@ pub fn Register.accept(edit self, site: Site, now: Now, response: Response) -> D
       }
   }
 
+  // Whoever accepts a hold that's still good gets its time.
+  claim if succeeds
+      and (old self).tracks_bookings(now)
+      and had_good_hold(old @schedule, site, now, result.tag, result.job) {
+    result.outcome is :booked(_)
+  }
+
   // It's the lift whose hold `lapse` would have kept for this response.
   claim if succeeds {
     (old self).accepted_number(response) == result.tag.number

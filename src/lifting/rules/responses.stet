@@ -34,6 +34,57 @@ spec fn is_as_offered(job: Job, offer: Offer) -> Bool {
     and job.minutes == offer.slot.span.end - offer.slot.span.start
 }
 
+// It's the lift's hold of just the job's window, the site file allows it, and it hasn't begun.
+spec fn is_good_hold(
+  was: Schedule,
+  site: Site,
+  now: Now,
+  tag: Tag,
+  job: Job,
+  hold: Booking,
+) -> Bool {
+  slot = Slot { date: job.date, span: hold.span, route: hold.route }
+  was.on(job.date).bookings.has(hold)
+    and is_own_hold(hold, tag)
+    and hold.span == job.window
+    and schedules.is_workable(site, now, job, slot)
+    and every other in was.on(job.date).bookings {
+      days.is_plain_neighbour(site, other.route, hold.route)
+    }
+}
+
+spec fn had_good_hold(was: Schedule, site: Site, now: Now, tag: Tag, job: Job) -> Bool {
+  any hold in was.on(job.date).bookings { is_good_hold(was, site, now, tag, job, hold) }
+}
+
+// Once a good hold has ended, there's room in its window.
+proof fn good_hold_leaves_room(
+  was: Schedule,
+  schedule: Schedule,
+  site: Site,
+  now: Now,
+  tag: Tag,
+  job: Job,
+) {
+  require had_good_hold(was, site, now, tag, job)
+  require every other in schedule.on(job.date).bookings {
+    was.on(job.date).bookings.has(other) and not is_own_hold(other, tag)
+  }
+
+  claim not schedules.is_window_full(schedule, site, now, job)
+
+  prove every hold in was.on(job.date).bookings {
+    if is_good_hold(was, site, now, tag, job, hold) {
+      slot = Slot { date: job.date, span: hold.span, route: hold.route }
+      schedules.is_feasible(schedule, site, now, job, slot) and schedules.is_in_window(job, slot)
+    }
+  } by {
+    if is_good_hold(was, site, now, tag, job, hold) {
+      days.free_once_given_up(was.on(job.date), schedule.on(job.date), site, hold)
+    }
+  }
+}
+
 // The tag's lift is the sender's, and is replied to. It loses its offer, adds the response's ids,
 // and hands on what it did. No other lift changes.
 spec fn is_closed(was: [History], histories: [History], response: Response, tag: Tag) -> Bool {
