@@ -4,6 +4,9 @@
 - **What if an Accept also mentions rigging in other words, as in "Rigging weight: 800 kg"?** It's
   answered as asking for more than one thing, since booking it with the old rigging would break
   rule 8. Such a remark about the date or duration is ignored. The ticket would accept both.
+- **Does a word count if a mail program wrapped it onto its own line,** as in "please don't" and
+  then "cancel."? Yes, as the ticket has it, and the answer says what was done. It could need a
+  blank line or a greeting above it.
 - **Is a hold warned of if a new site file rules it out?** No, only bookings are. It goes on
   blocking other lifts until it ends, and accepting it is judged by the new file.
 - **Does an acceptance keep the crane that was offered?** Only the time. It's judged like any other
