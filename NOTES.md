@@ -1,19 +1,16 @@
 # Notes
 
 ## Open questions about the spec
-- **What if an Accept also mentions rigging in other words, as in "Rigging weight: 800 kg"?** It's
-  answered as asking for more than one thing, since booking it with the old rigging would break
-  rule 8. Such a remark about the date or duration is ignored. The ticket would accept both.
-- **Does a word count if a mail program wrapped it onto its own line,** as in "please don't" and
-  then "cancel."? Yes, as the ticket has it, and the answer says what was done. It could need a
-  blank line or a greeting above it.
-- **Is a hold warned of if a new site file rules it out?** No, only bookings are. It goes on
-  blocking other lifts until it ends, and accepting it is judged by the new file.
-- **Does an acceptance keep the crane that was offered?** Only the time. It's judged like any other
-  request, so it goes to the first crane in the site file that's free then.
-- **Is a new message with a refused load and the offered day a version of that lift?** Only if
-  that's also the day that was asked for. Otherwise it's a new lift, and the sender's own hold is in
-  its way. It could count as a version.
+- **Does accepting an offer need notice?** Not while it's held, even if the acceptance came late or
+  the notice has been raised. The slot isn't new then, and refusing it would break rule 11. It does
+  if the offer was never held or its hold has lapsed. So with notice and no `hold_minutes`, an offer
+  that only just gives the notice is too soon by the next run, and its requester has to ask for a
+  later window. Any open offer could be let off instead.
+- **Is a lift's own time a new slot if it's amended?** Not if it starts at the same minute and runs
+  no longer, even with another load or on another crane, whose crew then gets less notice. It could
+  have to stay on its crane.
+- **May an offer "on whichever day" be before the day that was asked for?** No, as before. The
+  notice only pushes it later.
 
 ## Rules that must always hold
 1. Two lifts whose jibs sweep the same space never run at the same time, and a crane does one lift
@@ -35,6 +32,8 @@
 12. No hold shares space and time with a booking or another hold.
 13. Only I can accept, decline or cancel my lift, and an acceptance never books a time that the
     refusal it answers didn't offer.
+14. I'm never given a new slot with less notice than the site asks for.
+15. The slot that I'm offered works with that notice, and no earlier one does.
 
 ## Other rules
 - A lift's radius is that of its further end. Between two rows of a chart, the outer one applies.
@@ -46,6 +45,16 @@
   there's no margin of space or time between lifts.
 - Arcs that touch overlap, and those within a few millimetres may count as touching.
 - Slots start on any minute that hasn't begun, and one may start as another ends.
+- A new slot, booked or offered, starts at least `notice_minutes` after the run's time, rounded up
+  to a minute. That's counted on the site's clock, straight through nights and closed days.
+- A version needs no notice to keep the start of its lift's booking, if it runs no longer. Nor does
+  it to keep the start of its hold, if its window is just the held time, as with Accept or the
+  refusal's own lines. An offer always needs notice.
+- A refusal says "too soon" in place of "Other lifts leave no" just if the notice would leave no
+  room in the window even with no other lifts. A time that the lift may keep counts as room. The
+  other reasons come first.
+- Setting or raising the notice moves no booking or hold, and causes no warning. Decline and Cancel
+  need no notice.
 - A lift goes to the crane that can start first, and in a tie to the first in the site file.
 - An offer may be earlier than the window. There's none if no crane can make the lift, or it's
   longer than the working day.
@@ -62,7 +71,11 @@
 - An offer is open, even once its hold has lapsed, until its lift is declined, is cancelled or has a
   new version. Each of those ends the hold first. An older diary has no open offers.
 - Accept, Decline or Cancel, alone on an unquoted line, is about the sender's lift that the message
-  replies to. The same word twice counts once.
+  replies to. The same word twice counts once. It counts even if a mail program wrapped it there.
+- An Accept that mentions rigging in other words, as in "Rigging weight: 800 kg", is answered as
+  asking for more than one thing. Such a remark about the date or duration is ignored.
+- An acceptance keeps the offered time, and goes to the first crane in the site file that's free
+  then.
 - Accept is a new version with the offered day and time. For Accept and Decline, the closest of the
   lift's messages that it refers to must be the refusal with the open offer, or what that answered.
 - Cancel closes any offer, and releases the lift's bookings that haven't begun. Its answer names
@@ -73,6 +86,8 @@
   replies to the earlier (or to its answer), or both name the same load on the same day. So two
   lifts of "Rebar" on one day need different names. A request that couldn't be read isn't a version,
   so a reply to it needs the References field to reach one.
+- A new message with a refused load and the offered day is a new lift, unless that's also the day
+  that was asked for. So the sender's own hold is in its way.
 - A request that could be a version of two lifts supersedes one, and the other keeps its booking.
   That's the lift of the closest message that it replies to. If it replies to none, it's the newest
   lift with its load and day.
@@ -113,7 +128,8 @@
   link is locked in the site's folder by the link's name and by its target's, wherever those are.
 - A run that has died is repeated before the outbox is sent. Otherwise, if it died just after
   writing the outbox, the same replies are written again, with the same Message-IDs.
-- Changing the site file moves no booking. Both commands warn of those that it rules out.
+- Changing the site file moves no booking. Both commands warn of those that it rules out. A hold
+  isn't warned of. It blocks other lifts until it ends, and accepting it is judged by the new file.
 - While a booking's crane has a different mast or jib than it was booked with, new bookings and
   offers keep clear of that crane's whole present circle, as well as the old arc, during that
   booking. The same goes for a hold.

@@ -57,7 +57,8 @@ The same goes if it has no Date, and they have that load booked, and not yet beg
 ## Offers and one-word replies
 
 A reply may have one of these words on a line of its own, in any case, with or without a full stop.
-It can't have another of them, or any request lines.
+It can't have another of them, or any request lines. **The word counts even if a mail program
+wrapped it onto its own line,** so "please don't" followed by "cancel." cancels the lift.
 
 | Word | In reply to | What it does |
 |-|-|-|
