@@ -7,6 +7,10 @@ pub fn site_holding_for(minutes: Int) -> Text {
   site_json().replace(`"cranes"`, "\"hold_minutes\": {minutes}, \"cranes\"")
 }
 
+pub fn site_with_notice(minutes: Int, hold_minutes: Int = 0) -> Text {
+  site_holding_for(hold_minutes).replace(`"cranes"`, "\"notice_minutes\": {minutes}, \"cranes\"")
+}
+
 // One message, as an mbox file holds it. Each of `headers` ends with a line break.
 pub fn message(who: Str, id: Str, body: Str, headers: Str = "") -> Text {
   "From {who}@trade.example Thu Jan  7 06:00:00 2027\nFrom: {who}@trade.example\n"

@@ -27,6 +27,10 @@ test "a mistake in the site file is refused, with the reason" {
     (`"cranes"`, `"hold_minutes": 10081, "cranes"`, "hold_minutes"),
     (`"cranes"`, `"hold_minutes": -1, "cranes"`, "hold_minutes"),
     (`"cranes"`, `"hold_minutes": 1.5, "cranes"`, "hold_minutes"),
+    (`"cranes"`, `"notice_minutes": 10081, "cranes"`, "notice_minutes"),
+    (`"cranes"`, `"notice_minutes": -1, "cranes"`, "notice_minutes"),
+    (`"cranes"`, `"notice_minutes": 1.5, "cranes"`, "notice_minutes"),
+    (`"cranes"`, `"notice_minutes": "45", "cranes"`, "notice_minutes"),
     (`"lift_minutes": 30`, `"lift_minutes": 661`, "longer than the working day"),
     (
       `"sunday"`,

@@ -34,6 +34,7 @@ pub type Reason =
   | closed
   | outside_hours
   | too_late
+  | too_soon
   | busy
 
 pub type Outcome = booked(Slot) | refused(Reason, offer: Slot?)
@@ -137,14 +138,15 @@ fn Schedule.decide(self, site: Site, now: Now, job: Job) -> Outcome {
   claim if result is :refused(_, offer) { is_earliest_offer(self, site, now, job, offer) }
 
   choices = routes.routes(site, job.lift)
-  if @earliest_in(site, now, choices, job.minutes, job.date, job.window) is some(slot) {
+  if @earliest_new(site, now, choices, job.minutes, job.date, job.window) is some(slot) {
     return :booked(slot)
   }
 
   :refused(reason(site, now, job, choices), offer: @earliest_offer(site, now, choices, job))
 }
 
-// No route can start before the offer, on the job's day or later. With no offer, none ever can.
+// No route can start with notice before the offer, on the job's day or later. With no offer, none
+// ever can.
 spec fn is_earliest(
   schedule: Schedule,
   site: Site,
@@ -157,6 +159,7 @@ spec fn is_earliest(
     every route in choices {
       every start in 0..1440 {
         if date.number >= job.date.number
+            and gives_notice(site, now, date, start)
             and can_start(schedule, site, now, route, job.minutes, date, start) {
           offer is some(slot)
             and (slot.date.number < date.number or (slot.date == date and slot.span.start <= start))
@@ -173,6 +176,7 @@ fn Schedule.earliest_offer(self, site: Site, now: Now, choices: [Route], job: Jo
     choices.has(slot.route)
       and slot.date.number >= job.date.number
       and slot.span.minutes() == job.minutes
+      and gives_notice(site, now, slot.date, slot.span.start)
       and can_start(self, site, now, slot.route, job.minutes, slot.date, slot.span.start)
   }
 
@@ -180,24 +184,44 @@ fn Schedule.earliest_offer(self, site: Site, now: Now, choices: [Route], job: Jo
 
   if choices.is_empty() or job.minutes > site.hours.minutes() { return none }
 
-  // This ends by the first open day that has no bookings.
+  // This ends by the first open day after the notice that has no bookings.
   for number in max(job.date.number, now.date.number)..times.last_day + 1 {
     invariant every date: Date {
       every route in choices {
         every start in 0..1440 {
-          if job.date.number <= date.number < number {
+          if job.date.number <= date.number < number and gives_notice(site, now, date, start) {
             not can_start(self, site, now, route, job.minutes, date, start)
           }
         }
       }
     }
 
-    if @earliest_in(site, now, choices, job.minutes, Date { number }, whole_day) is some(slot) {
+    if @earliest_new(site, now, choices, job.minutes, Date { number }, whole_day) is some(slot) {
       return slot
     }
   }
 
   none
+}
+
+// The earliest slot in the window that gives the site's notice.
+fn Schedule.earliest_new(
+  self,
+  site: Site,
+  now: Now,
+  choices: [Route],
+  minutes: Minutes,
+  date: Date,
+  window: Span,
+) -> Slot? {
+  start = max(window.start, notice_end(site, now, date))
+  if start >= window.end { return none }
+  @earliest_in(site, now, choices, minutes, date, Span { start, end: window.end })
+}
+
+// The first start that gives the notice, in minutes since that day began. It may be on another day.
+fn notice_end(site: Site, now: Now, date: Date) -> Int {
+  (now.date.number - date.number) * 1440 + now.minute + site.notice_minutes
 }
 
 // If several routes can start at the same minute, the first of them is taken.
@@ -262,7 +286,8 @@ fn reason(site: Site, now: Now, job: Job, choices: [Route]) -> Reason {
   if site.closed.has(job.date.weekday()) { return :closed }
   latest_start = min(job.window.end, site.hours.end) - job.minutes
   if latest_start < max(job.window.start, site.hours.start) { return :outside_hours }
-  if now.is_after(job.date, latest_start) { :too_late } else { :busy }
+  if now.is_after(job.date, latest_start) { return :too_late }
+  if latest_start < notice_end(site, now, job.date) { :too_soon } else { :busy }
 }
 
 // The bookings and holds that are wanted, in order of time.

@@ -61,6 +61,21 @@ test "nothing is booked or offered in the past" {
   expect schedule.ask(job_at(at(10, 0), "9:00-9:31"), now: now) == "TC1 2027-01-07 09:01-09:31"
 }
 
+test "notice runs past midnight, and there's no offer if it runs past the last day" {
+  site = Site { ..three_cranes(), hours: hours("0:00-24:00"), notice_minutes: 45 }
+  (day, minute, expected) = each(
+    (thursday, 1365, "TC1 2027-01-07 23:30-24:00"),
+    (thursday, 1366, "too_soon, try TC1 2027-01-08 00:00-00:30"),
+    (thursday, 1410, "too_soon, try TC1 2027-01-08 00:15-00:45"),
+    (thursday, 1440, "too_late, try TC1 2027-01-08 00:45-01:15"),
+    ("9999-12-31", 1366, "too_soon"),
+  )
+
+  var schedule = Schedule.new()
+  job = Job { ..job_at(at(10, 0), "23:00-24:00"), date: date(day) }
+  expect schedule.ask(job, site, Now { date: date(day), minute }) == expected
+}
+
 test "each other refusal has its reason" {
   var schedule = Schedule.new()
   offer = "try TC1 2027-01-07 07:00-07:30"

@@ -17,6 +17,8 @@ pub type Minutes = Int where it >= 1
 
 pub type HoldMinutes = Int where 0 <= it <= 10_080
 
+pub type NoticeMinutes = Int where 0 <= it <= 10_080
+
 // The crane may lift `kg` at any radius up to `radius`.
 pub data ChartRow { radius: Radius, kg: Kg }
 
@@ -43,6 +45,7 @@ pub data Site {
   lift_minutes: Minutes,  // how long a lift takes, unless its request says
   rigging_kg: Kg,         // the least that's allowed for rigging
   hold_minutes: HoldMinutes = 0,
+  notice_minutes: NoticeMinutes = 0,
   cranes: List<Crane>,
   exclusions: List<Exclusion> = [],
   places: List<Place> = [],

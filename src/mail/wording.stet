@@ -150,6 +150,8 @@ fn reason_text(site: Site, job: Job, reason: Reason) -> Text {
     :closed => "The site is closed on {date_text(job.date)}."
     :outside_hours => "Too little of {job.window} is in working hours, {site.hours}."
     :too_late => "It's too late for {job.window} on {date_text(job.date)}."
+    :too_soon => "It's too soon for {job.window} on {date_text(job.date)},"
+      + " as lifts need {site.notice_minutes} min of notice."
     :busy => "Other lifts leave no {job.minutes} min free in {job.window} on {date_text(job.date)}."
   }
 }

@@ -9,6 +9,11 @@ pub spec fn is_working_time(site: Site, now: Now, date: Date, start: Int, minute
     and (date.number > now.date.number or (date == now.date and start >= now.minute))
 }
 
+// Whether a lift that starts then has all the notice that the site asks for.
+pub spec fn gives_notice(site: Site, now: Now, date: Date, start: Int) -> Bool {
+  date.number * 1440 + start >= now.date.number * 1440 + now.minute + site.notice_minutes
+}
+
 // Whether a lift that takes this long could be made on this route, starting then.
 spec fn can_start(
   schedule: Schedule,
@@ -23,7 +28,7 @@ spec fn can_start(
     and days.is_free(schedule.on(date), site, route, start, minutes)
 }
 
-// The slot would do for the lift, if no other lifts were booked.
+// The slot would do for the lift, if no other lifts were booked and it needed no notice.
 pub spec fn is_workable(site: Site, now: Now, job: Job, slot: Slot) -> Bool {
   routes.is_allowed_route(site, job.lift, slot.route)
     and slot.span.end == slot.span.start + job.minutes
@@ -32,6 +37,7 @@ pub spec fn is_workable(site: Site, now: Now, job: Job, slot: Slot) -> Bool {
 
 pub spec fn is_feasible(schedule: Schedule, site: Site, now: Now, job: Job, slot: Slot) -> Bool {
   is_workable(site, now, job, slot)
+    and gives_notice(site, now, slot.date, slot.span.start)
     and days.is_free(schedule.on(slot.date), site, slot.route, slot.span.start, job.minutes)
 }
 
@@ -115,10 +121,12 @@ pub spec fn is_true_reason(site: Site, now: Now, job: Job, why: Reason) -> Bool 
     :outside_hours => last < first
     :too_late => job.date.number < now.date.number or (job.date == now.date and last < now.minute)
 
-    // Nothing but other lifts is in the way.
-    :busy => first <= last
+    // Nothing but the notice or other lifts is in the way. It's too soon just if the notice alone
+    // leaves no room.
+    :too_soon | :busy => first <= last
       and is_working_time(site, now, job.date, last, job.minutes)
-      and any route: Route { routes.is_allowed_route(site, job.lift, route) }
+      and (any route: Route { routes.is_allowed_route(site, job.lift, route) })
+      and (why is :busy) == gives_notice(site, now, job.date, last)
   }
 }
 
