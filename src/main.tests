@@ -643,6 +643,84 @@ test "raising the notice from none to a week moves no booking, and warns of none
   })
 }
 
+fn too_soon(window: Str, offer: Str) -> Text {
+  "ann: refused Rebar: It's too soon for {window} on Thursday 2027-01-07, as lifts need 45 min"
+    + " of notice. Offered TC1 on Thursday 2027-01-07, {offer}."
+}
+
+// At 06:30, with 45 minutes of notice, Ann is offered 07:15-07:45.
+fn at_opening() -> Text { message("ann", "1", lift_lines("Rebar", "07:00-07:30")) }
+
+test "a held offer can be taken up within the notice, even if that's been raised" with scenarios {
+  answer = each(Text("Accept"), lift_lines("Rebar", "07:15-07:45"))
+  (time, notice) = each(("06:31", 45), ("07:00", 45), ("07:00", 10_080))
+  with_notice(45, 30, at_opening(), () => {
+    expect book_at("06:30")
+      == too_soon("07:00-07:30", "07:15-07:45") + " Held until 2027-01-07 07:00.\n"
+    write_file("site/site.json", site_with_notice(notice, 30))
+    write_file("in", reply("ann", "2", "1", answer))
+    expect book_at(time) == "ann: confirmed Rebar: TC1 on Thursday 2027-01-07, 07:15-07:45.\n"
+  })
+}
+
+test "an acceptance that's waiting after its deadline needs no notice" with scenarios {
+  with_notice(45, 30, at_opening(), () => {
+    _ = book_at("06:30")
+    write_file("in", reply("ann", "2", "1", "Accept"))
+    expect book_at("07:15") == "ann: confirmed Rebar: TC1 on Thursday 2027-01-07, 07:15-07:45.\n"
+  })
+}
+
+test "an offer that was never held, or whose hold has lapsed, needs the notice" with scenarios {
+  with_notice(45, each(0, 10), at_opening(), () => {
+    _ = book_at("06:30")
+    _ = book_at("06:41")
+    write_file("in", reply("ann", "2", "1", "Accept"))
+    expect book_at("06:45").starts_with(too_soon("07:15-07:45", "07:30-08:00"))
+  })
+}
+
+test "a version that asks for more than its held time needs the notice" with scenarios {
+  with_notice(45, 30, at_opening(), () => {
+    _ = book_at("06:30")
+    write_file("in", reply("ann", "2", "1", lift_lines("Rebar", "07:00-09:00")))
+    expect book_at("06:45") == "ann: confirmed Rebar: TC1 on Thursday 2027-01-07, 07:30-08:00.\n"
+  })
+}
+
+test "within the notice, a version keeps its booking's start but gets no other time"
+    with scenarios {
+  confirmed = "ann: confirmed Rebar: TC1 on Thursday 2027-01-07,"
+  (lines, answer) = each(
+    (lift_lines("Rebar"), "{confirmed} 09:00-09:30."),
+    (lift_lines("Rebar", "08:50-09:30", "2 t"), "{confirmed} 09:00-09:30."),
+    (lift_lines("Rebar", "09:00-09:20") + "\nDuration: 20 min", "{confirmed} 09:00-09:20."),
+    (lift_lines("Rebar") + "\nDuration: 31 min", "{confirmed} 09:35-10:06."),
+    (lift_lines("Rebar", "09:01-11:00"), "{confirmed} 09:35-10:05."),
+    (lift_lines("Rebar", "09:01-09:31"), too_soon("09:01-09:31", "09:35-10:05")),
+  )
+
+  with_notice(45, 0, message("ann", "1", lift_lines("Rebar")), () => {
+    _ = book_at("06:30")
+    write_file("in", reply("ann", "2", "1", lines))
+    expect book_at("08:50") == "{answer} Released Rebar, TC1 on Thursday 2027-01-07, 09:00-09:30.\n"
+  })
+}
+
+test "a lift that's kept from its own time by another isn't told that it's too soon"
+    with scenarios {
+  inbox = message("ann", "1", between("Rebar", "Stores", "75, 10", "09:00-09:30"))
+    + message("bob", "2", lift_lines("Ply", "09:00-09:30"))
+  with_notice(45, 0, inbox, () => {
+    _ = book_at("06:30")
+    write_file("in", reply("ann", "3", "1", lift_lines("Rebar", "09:00-09:30")))
+    expect book_at("08:50")
+      == "ann: refused Rebar: Other lifts leave no 30 min free in 09:00-09:30 on Thursday"
+        + " 2027-01-07. Offered TC1 on Thursday 2027-01-07, 09:35-10:05."
+        + " Released Rebar, TC2 on Thursday 2027-01-07, 09:00-09:30.\n"
+  })
+}
+
 test "a minute that has begun doesn't count as notice" with scenarios {
   with_notice(45, 0, message("ann", "1", lift_lines("Rebar")), () => {
     expect book_at("09:00:01").ends_with("09:46-10:16.\n")

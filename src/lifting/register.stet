@@ -148,29 +148,31 @@ fn Register.add_version(
   now: Now,
   tag: Tag,
   own_ids: [Text],
-  job: Job,
+  asked: Job,
 ) -> Decision {
   proved require 1 <= tag.number <= @histories.size + 1
   proved require if @histories.get(tag.number - 1) is some(lift) { lift.requester == tag.requester }
-  claim result.tag == tag and result.job == job
+  claim result.tag == tag and result.job == Job { ..asked, own_start: result.job.own_start }
   claim is_sound_before_hold(@schedule, site, now, result)
   claim schedules.avoids_changed_cranes(@schedule, site, result.outcome)
   claim changes_as_told(old @schedule, @schedule, result)
   claim is_recorded(old @histories, @histories, own_ids, result)
   claim keeps_others(old @schedule, @schedule, now, tag)
   claim if result.outcome is :booked(slot) and tag.number > old @histories.size {
-    schedules.is_first_in_window(old @schedule, site, now, job, slot)
+    schedules.is_first_in_window(old @schedule, site, now, result.job, slot)
   }
 
   claim if (old self).tracks_bookings(now) {
     has_only_latest(@schedule, now, result) and @tracks_bookings_from(now)
   }
 
-  claim if (old self).tracks_bookings(now) and had_good_hold(old @schedule, site, now, tag, job) {
+  claim if (old self).tracks_bookings(now) and had_good_hold(old @schedule, site, now, tag, asked) {
     result.outcome is :booked(_)
   }
 
   index = tag.number - 1
+  own_start = if index < @histories.size { @schedule.own_start(now, tag, asked) } else { none }
+  job = Job { ..asked, own_start }
   var history = History {
     requester: tag.requester,
     load: tag.load,

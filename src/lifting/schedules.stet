@@ -8,7 +8,7 @@ import ./days { Booking, Day, Tag }
 import ./plane { Spot }
 import ./routes { Lift, Obstacle, Route }
 import ./sites { Crane, Minutes, Site }
-import ./times { Date, Deadline, Now, Span }
+import ./times { Date, Deadline, Minute, Now, Span }
 
 pub type Schedule { pub readonly days: Map<Date, Day> = Map() }
 
@@ -22,8 +22,9 @@ pub fn Schedule.on(self, date: Date) -> Day {
   @days.get(date) else Day.new()
 }
 
-// The whole lift has to fit inside `window`.
-pub data Job { lift: Lift, minutes: Minutes, date: Date, window: Span }
+// The whole lift has to fit inside `window`. `own_start` is a start on that day which the lift has
+// already, so it isn't new and needs no notice.
+pub data Job { lift: Lift, minutes: Minutes, date: Date, window: Span, own_start: Minute? = none }
 
 pub data Slot { date: Date, span: Span, route: Route }
 
@@ -121,6 +122,19 @@ internal fn Schedule.holds_of(self, tag: Tag, date: Date) -> List<Booking> {
   day.bookings.filter(booking => booking.is_hold() and booking.tag.is_lift_of(tag))
 }
 
+// The start that a new version of the lift may keep without notice. It's that of its hold, if the
+// job asks for just that time, or of its booking to come, if the job takes no longer.
+internal fn Schedule.own_start(self, now: Now, tag: Tag, job: Job) -> Minute? {
+  if @holds_of(tag, job.date).any(hold => hold.span == job.window) { return job.window.start }
+  day = try @days.get(job.date)
+  day.bookings.first_where(booking => {
+    booking.tag.is_lift_of(tag)
+      and not booking.is_hold()
+      and not now.is_after(job.date, booking.span.start)
+      and job.minutes <= booking.span.minutes()
+  })?.span.start
+}
+
 internal fn Schedule.release(edit self, date: Date, unwanted: [Booking]) {
   claim @on(date).bookings
     == (old self).on(date).bookings.filter(booking => not unwanted.has(booking))
@@ -138,11 +152,28 @@ fn Schedule.decide(self, site: Site, now: Now, job: Job) -> Outcome {
   claim if result is :refused(_, offer) { is_earliest_offer(self, site, now, job, offer) }
 
   choices = routes.routes(site, job.lift)
+  if own_time_within_notice(site, now, job) is some(span)
+      and @earliest_in(site, now, choices, job.minutes, job.date, span) is some(slot) {
+    return :booked(slot)
+  }
+
   if @earliest_new(site, now, choices, job.minutes, job.date, job.window) is some(slot) {
     return :booked(slot)
   }
 
   :refused(reason(site, now, job, choices), offer: @earliest_offer(site, now, choices, job))
+}
+
+// The time from the lift's own start, if that suits the job but would be too soon for a new slot.
+fn own_time_within_notice(site: Site, now: Now, job: Job) -> Span? {
+  start = try job.own_start
+  usable = try usable_part(site, now, job.date, job.window)
+  if start < usable.start or job.minutes > usable.end - start { return none }
+  if start < notice_end(site, now, job.date) {
+    Span { start, end: start + job.minutes }
+  } else {
+    none
+  }
 }
 
 // No route can start with notice before the offer, on the job's day or later. With no offer, none
@@ -287,6 +318,7 @@ fn reason(site: Site, now: Now, job: Job, choices: [Route]) -> Reason {
   latest_start = min(job.window.end, site.hours.end) - job.minutes
   if latest_start < max(job.window.start, site.hours.start) { return :outside_hours }
   if now.is_after(job.date, latest_start) { return :too_late }
+  if own_time_within_notice(site, now, job) is not none { return :busy }
   if latest_start < notice_end(site, now, job.date) { :too_soon } else { :busy }
 }
 

@@ -67,6 +67,7 @@ proof fn good_hold_leaves_room(
   job: Job,
 ) {
   require had_good_hold(was, site, now, tag, job)
+  require job.own_start == job.window.start
   require every other in schedule.on(job.date).bookings {
     was.on(job.date).bookings.has(other) and not is_own_hold(other, tag)
   }

@@ -37,7 +37,8 @@ pub spec fn is_workable(site: Site, now: Now, job: Job, slot: Slot) -> Bool {
 
 pub spec fn is_feasible(schedule: Schedule, site: Site, now: Now, job: Job, slot: Slot) -> Bool {
   is_workable(site, now, job, slot)
-    and gives_notice(site, now, slot.date, slot.span.start)
+    and (gives_notice(site, now, slot.date, slot.span.start)
+      or (slot.date == job.date and job.own_start == slot.span.start))
     and days.is_free(schedule.on(slot.date), site, slot.route, slot.span.start, job.minutes)
 }
 
@@ -82,8 +83,8 @@ pub spec fn is_window_full(schedule: Schedule, site: Site, now: Now, job: Job) -
   }
 }
 
-// The offer is feasible, and nothing earlier is, from the start of the day that was asked for.
-// With no offer, nothing from then on is.
+// The offer is feasible and gives the notice, and nothing earlier does both, from the start of the
+// day that was asked for. With no offer, nothing from then on does.
 pub spec fn is_earliest_offer(
   schedule: Schedule,
   site: Site,
@@ -100,7 +101,9 @@ pub spec fn is_earliest_offer(
 }
 
 spec fn could_offer(schedule: Schedule, site: Site, now: Now, job: Job, slot: Slot) -> Bool {
-  is_feasible(schedule, site, now, job, slot) and slot.date.number >= job.date.number
+  is_feasible(schedule, site, now, job, slot)
+    and gives_notice(site, now, slot.date, slot.span.start)
+    and slot.date.number >= job.date.number
 }
 
 spec fn starts_before(a: Slot, b: Slot) -> Bool {
@@ -111,6 +114,9 @@ pub spec fn is_true_reason(site: Site, now: Now, job: Job, why: Reason) -> Bool 
   // The first and last starts that keep the lift in both its window and the working hours.
   first = max(job.window.start, site.hours.start)
   last = min(job.window.end, site.hours.end) - job.minutes
+  can_keep_start = job.own_start is some(start)
+    and first <= start <= last
+    and is_working_time(site, now, job.date, start, job.minutes)
   match why {
     :no_crane(obstacles) => (every crane in site.cranes {
       any blamed in obstacles { blamed.0 == crane }
@@ -126,7 +132,7 @@ pub spec fn is_true_reason(site: Site, now: Now, job: Job, why: Reason) -> Bool 
     :too_soon | :busy => first <= last
       and is_working_time(site, now, job.date, last, job.minutes)
       and (any route: Route { routes.is_allowed_route(site, job.lift, route) })
-      and (why is :busy) == gives_notice(site, now, job.date, last)
+      and (why is :busy) == (gives_notice(site, now, job.date, last) or can_keep_start)
   }
 }
 
