@@ -226,7 +226,9 @@ fn Model.free_starts(
 fn Model.offer(edit self, version: Version, site: Site, now: Int) {
   (number, asked, minutes) = (version.number, version.asked, version.minutes)
   for day in version.date.number..version.date.number + 100 {
-    start = @free_starts(Date { number: day }, site.hours, minutes, site, now).first() else continue
+    start = @free_starts(Date { number: day }, site.hours, minutes, site, now)
+        .first_where(free => free - now >= site.notice_minutes)
+      else continue
     @offers.push(OpenOffer { number, request_id: asked.own_ids[0], start })
     if site.hold_minutes == 0 { return }
     (end, deadline) = (start + minutes, min(now + site.hold_minutes, start))
@@ -237,6 +239,7 @@ fn Model.offer(edit self, version: Version, site: Site, now: Int) {
 
 fn Model.ask(edit self, asked: Request, site: Site, clock: Now) {
   version = @version_for(asked, clock) else return
+  own = @held.filter(held => held.number == version.number)
   @close_offer(Message { id: asked.own_ids[0], number: version.number, requester: asked.requester })
   @versions.push(version)
   (number, window, now) =
@@ -251,7 +254,16 @@ fn Model.ask(edit self, asked: Request, site: Site, clock: Now) {
       and held.start + version.minutes <= held.end
   })
 
-  starts = @free_starts(version.date, window, version.minutes, site, now)
+  // A slot isn't new if it starts the lift's own time and ends within it. A hold only counts if
+  // it's just what was asked for.
+  (opens, closes) =
+    (minutes_since_1970(version.date, window.start), minutes_since_1970(version.date, window.end))
+  kept = own.filter(held => held.deadline is none or (held.start, held.end) == (opens, closes))
+  starts = @free_starts(version.date, window, version.minutes, site, now).filter(free => {
+    free - now >= site.notice_minutes
+      or kept.any(held => held.start == free and free + version.minutes <= held.end)
+  })
+
   start = suits?.start else starts.first() else return @offer(version, site, now)
   end = start + version.minutes
   @held.push(Held { number, requester: asked.requester, load: asked.load, start, end })
@@ -332,7 +344,7 @@ fn random_request(edit rng: random.Rng, now: Now, step: Int) -> Request {
 }
 
 test "amendments agree with a model, as time passes and the register is saved and read" {
-  site = Site { ..three_cranes(), hours: hours("7:00-9:00") }
+  site = Site { ..three_cranes(), hours: hours("7:00-9:00"), notice_minutes: each(0, 15) }
   var rng = random.new(each(0..12)), register = Register.new(), model = Model {}
   var now = Now { date: date(thursday), minute: 400 }, released = 0, begun = 0, refused = 0
   for step in 0..50 {
@@ -365,11 +377,13 @@ fn Register.respond(edit self, word: Word, response: Response, site: Site, now: 
 }
 
 test "holds and one-word replies agree with a model, over many runs" {
-  site = Site { ..three_cranes(), hours: hours("7:00-9:00"), hold_minutes: each(0, 3, 12) }
+  var site = Site { ..three_cranes(), hours: hours("7:00-9:00"), hold_minutes: each(0, 3, 12) }
+  notice_changes = each(false, true)
   var rng = random.new(each(0..8)), register = Register.new(), model = Model {}
   var now = Now { date: date(thursday), minute: 400 }, lapsed = 0, acted = Set<Word>()
   for run in 0..30 {
     now.minute += rng.below(10)
+    if notice_changes { site.notice_minutes = [10, 40, 1440][run / 5 % 3] }
 
     // Each run has three requests, and then three words in reply to recent messages.
     requests = List.filled_by(3, i => random_request(edit rng, now, 6 * run + i))

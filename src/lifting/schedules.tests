@@ -124,7 +124,8 @@ fn model_earliest(
   for number in job.date.number..job.date.number + day_count {
     for start in site.hours.start..=site.hours.end - job.minutes {
       (day, end) = (Date { number }, start + job.minutes)
-      if number * 1440 + start < now.date.number * 1440 + now.minute { continue }
+      wait = (number - now.date.number) * 1440 + start - now.minute
+      if wait < site.notice_minutes { continue }
       if start < window.start or end > window.end or site.closed.has(day.weekday()) { continue }
       at_once = taken.filter(
         slot => slot.date == day and max(slot.span.start, start) < min(slot.span.end, end)
@@ -158,9 +159,13 @@ fn with_crane_changed(site: Site, edit rng: random.Rng) -> Site {
 
 test "bookings and offers agree with a model that tries every minute" {
   var site = Site { ..three_cranes(), hours: hours("7:00-9:00"), closed: [:saturday] }
+  site.notice_minutes = each(0, 25, 1470, 10_080)
   cranes_change = each(false, true)
   var rng = random.new(each(0..10)), schedule = Schedule.new(), taken = List<Slot>()
-  now = Now { date: date(thursday), minute: 400 + rng.below(60) }
+
+  // However long the notice is, it ends at about the time that the site opens on Thursday.
+  clock = date(thursday).number * 1440 + 400 + rng.below(60) - site.notice_minutes
+  now = Now { date: Date { number: clock / 1440 }, minute: clock % 1440 }
   for _ in 0..60 {
     if cranes_change and rng.below(4) == 0 { site = with_crane_changed(site, edit rng) }
     pick_up = at(Metres(rng.below(100) - 20), Metres(rng.below(40) - 20))
@@ -169,7 +174,7 @@ test "bookings and offers agree with a model that tries every minute" {
     job = Job {
       lift: Lift { load_kg: rng.below(3000), pick_up, set_down },
       minutes: 1 + rng.below(40),
-      date: Date { number: now.date.number - 1 + rng.below(4) },
+      date: Date { number: date(thursday).number - 1 + rng.below(4) },
       window: Span { start, end: start + 1 + rng.below(120) },
     }
 
@@ -179,8 +184,19 @@ test "bookings and offers agree with a model that tries every minute" {
         expect slot == in_window
         taken.push(slot)
       }
-      :refused(_, offer) => {
+      :refused(why, offer) => {
         expect in_window is none
+        fits_alone = model_earliest([], site, now, job, 1, job.window) is not none
+        fits_at_once = model_earliest(
+          [],
+          Site { ..site, notice_minutes: 0 },
+          now,
+          job,
+          1,
+          job.window,
+        ) is not none
+        expect (why == :busy) == fits_alone
+        expect (why == :too_soon) == (fits_at_once and not fits_alone)
         expect offer == model_earliest(taken, site, now, job, 10, site.hours)
       }
     }
