@@ -93,6 +93,7 @@ pub fn Register.handle(edit self, site: Site, now: Now, request: Request) -> Dec
   }
 
   claim if succeeds { is_sound_before_hold(@schedule, site, now, result) }
+  claim if succeeds { is_never_sudden(old @schedule, site, now, result) }
 
   claim if succeeds {
     schedules.avoids_changed_cranes(@schedule, site, result.outcome)
@@ -154,6 +155,7 @@ fn Register.add_version(
   proved require if @histories.get(tag.number - 1) is some(lift) { lift.requester == tag.requester }
   claim result.tag == tag and result.job == Job { ..asked, own_start: result.job.own_start }
   claim is_sound_before_hold(@schedule, site, now, result)
+  claim is_never_sudden(old @schedule, site, now, result)
   claim schedules.avoids_changed_cranes(@schedule, site, result.outcome)
   claim changes_as_told(old @schedule, @schedule, result)
   claim is_recorded(old @histories, @histories, own_ids, result)

@@ -51,6 +51,7 @@ pub fn Register.accept(edit self, site: Site, now: Now, response: Response) -> D
 
   // It's a version like any other.
   claim if succeeds { is_sound_before_hold(@schedule, site, now, result) }
+  claim if succeeds { is_never_sudden(old @schedule, site, now, result) }
   claim if succeeds {
     schedules.avoids_changed_cranes(@schedule, site, result.outcome)
   }

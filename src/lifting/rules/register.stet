@@ -13,6 +13,7 @@ spec fn is_sound(
   match outcome {
     :booked(slot) => schedules.is_workable(site, now, job, slot)
       and schedules.is_in_window(job, slot)
+      and schedules.has_due_notice(site, now, job, slot)
       and schedule.on(slot.date).bookings.has(booking_of(tag, job, slot))
     :refused(why, offer) => schedules.is_window_full(schedule, site, now, job)
       and schedules.is_true_reason(site, now, job, why)
@@ -31,6 +32,26 @@ spec fn is_sound_before_hold(schedule: Schedule, site: Site, now: Now, decision:
     adds_hold(judged, schedule, decision)
       and is_sound(judged, site, now, decision.tag, decision.job, decision.outcome)
   }
+}
+
+// Nobody is offered a slot with less notice than the site asks for. Nor is one booked, unless it
+// starts, and doesn't outlast, a booking or hold that this very lift had.
+spec fn is_never_sudden(was: Schedule, site: Site, now: Now, decision: Decision) -> Bool {
+  match decision.outcome {
+    :booked(slot) => minutes_until(now, slot) >= site.notice_minutes
+      or any had in was.on(slot.date).bookings {
+        had.tag.number == decision.tag.number
+          and had.tag.requester == decision.tag.requester
+          and had.span.start == slot.span.start
+          and had.span.end >= slot.span.end
+      }
+    :refused(_, some(slot)) => minutes_until(now, slot) >= site.notice_minutes
+    :refused(_, none) => true
+  }
+}
+
+spec fn minutes_until(now: Now, slot: Slot) -> Int {
+  (slot.date.number - now.date.number) * 1440 + slot.span.start - now.minute
 }
 
 // The schedule gains the decision's hold, if it has one, and nothing else changes.

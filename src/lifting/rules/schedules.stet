@@ -35,10 +35,15 @@ pub spec fn is_workable(site: Site, now: Now, job: Job, slot: Slot) -> Bool {
     and is_working_time(site, now, slot.date, slot.span.start, job.minutes)
 }
 
+// The slot gives the notice, or isn't new.
+pub spec fn has_due_notice(site: Site, now: Now, job: Job, slot: Slot) -> Bool {
+  gives_notice(site, now, slot.date, slot.span.start)
+    or (slot.date == job.date and job.own_start == slot.span.start)
+}
+
 pub spec fn is_feasible(schedule: Schedule, site: Site, now: Now, job: Job, slot: Slot) -> Bool {
   is_workable(site, now, job, slot)
-    and (gives_notice(site, now, slot.date, slot.span.start)
-      or (slot.date == job.date and job.own_start == slot.span.start))
+    and has_due_notice(site, now, job, slot)
     and days.is_free(schedule.on(slot.date), site, slot.route, slot.span.start, job.minutes)
 }
 
