@@ -136,3 +136,26 @@ answers = dict(zip(numbers, report[-len(numbers):]))
 for i in accepted:
     assert f"confirmed H{i}: " in answers[i] and answers[i].endswith(held[i]), answers[i]
 check_clear(run("show", "site", now="2027-01-07T06:50"))
+
+# The site now needs notice, so no slot is given before 09:20.
+write_site(hold_minutes=10, notice_minutes=150)
+numbers = range(REQUESTS * 2, REQUESTS * 5 // 2)
+before = run("show", "site", now="2027-01-07T06:50")
+write_inbox(request(i, lambda: f"N{i}") for i in numbers)
+report = run("book", "site", "inbox", "outbox", now="2027-01-07T06:50")
+assert "as lifts need 150 min of notice" in report and "WARNING" not in report
+given = re.findall(r"TC\d+ on \w+ (\S+, \d\d:\d\d)-\d\d:\d\d\.", report)
+assert len(given) > REQUESTS / 10 and min(given) >= "2027-01-07, 09:20", min(given)
+shown = run("show", "site", now="2027-01-07T06:50")
+assert set(before.splitlines()) <= set(shown.splitlines())
+
+# The holds can be accepted although the notice has been raised to a week.
+write_site(hold_minutes=10, notice_minutes=10080)
+held = {i: line.split(" Offered ")[1].split(" on ")[1].split(" Held")[0]
+        for i, line in zip(numbers, report.splitlines(), strict=True) if "Held until" in line}
+assert len(held) > REQUESTS / 30, len(held)
+write_inbox(message(i, "Accept", "Accept") for i in held)
+report = run("book", "site", "inbox", "outbox", now="2027-01-07T07:00").splitlines()
+for (i, slot), line in zip(held.items(), report, strict=True):
+    assert f"confirmed N{i}: " in line and line.endswith(slot), line
+check_clear(run("show", "site", now="2027-01-07T07:00"))
