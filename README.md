@@ -70,8 +70,22 @@ If the site file gives `hold_minutes`, each offer is held for that long, or unti
 and blocks other lifts as a booking would. The hold lapses in the first run after that, unless its
 slot hasn't begun and an acceptance is waiting. No mail is sent about that.
 
-An offer stays open until its lift is declined, cancelled or amended. So a late acceptance is
-confirmed if the time is still free, and is otherwise refused with a new offer.
+An offer stays open until its lift is declined, cancelled or amended. So an acceptance with no hold
+is confirmed if the time is still free and gives the site's notice, and is otherwise refused with a
+new offer.
+
+## Notice
+
+If the site file gives `notice_minutes`, no new slot is booked or offered that starts sooner than
+that after the run. It's counted on the site's clock, straight through nights and closed days. If
+that alone leaves a lift no room in its window, the refusal says that it's too soon.
+
+A lift's own time isn't new. So an offer that's still held can be accepted without notice, and a
+repeated or amended lift can keep its booking's start if it runs no longer, though perhaps on
+another crane. Setting or raising the notice moves no booking, and Cancel needs none.
+
+**Set `hold_minutes` too.** An offer may give only just enough notice, and unless it's held, it's
+then too soon by the time that it's accepted.
 
 ## The site file
 
@@ -84,6 +98,7 @@ See [example/site.json](example/site.json). Lengths are in metres, with x east a
 | `lift_minutes` | How long a lift takes, unless its request says |
 | `rigging_kg` | Added to each load, unless its request declares more |
 | `hold_minutes` | Optional. How long an offer is held, from 0 to 10080. With 0 or none, nothing is held |
+| `notice_minutes` | Optional. How long after the run a new slot may start at the soonest, from 0 to 10080. With 0 or none, no notice is needed |
 | `cranes` | Each has a `name`, `mast`, `jib` length, optional `min_radius` and `chart`. Each row of a chart gives the most `kg` out to its `radius` |
 | `exclusions` | Optional polygons that no jib may pass over |
 | `places` | Optional names for points |
@@ -107,14 +122,19 @@ don't panic. Each item says where its proof stops.
 **Confirmations and refusals**
 - A confirmed slot is in the window, as long as the lift, in working hours and not in the past. The
   diary then has it for that requester and that lift.
+- Every offer gives the site's notice. So does every confirmed slot, unless that lift had a booking
+  or hold with the same start that ran at least as long. Which of those a version may keep is only
+  tested, apart from accepting a hold.
 - A new lift gets the first slot in its window. That an amended one keeps its time if it can, or
   else gets the first slot, and which crane wins a tie, are only tested.
 - A lift, new or amended, is only refused if no crane has a slot in its window. The reason is true,
   as is each crane's being too close, out of reach or overloaded. A crane only counts as excluded if
-  both ways round meet an area. Which areas are named is only tested.
+  both ways round meet an area. Which areas are named is only tested. "Too soon" is given in place
+  of "Other lifts" just if the notice alone leaves no room, counting a start that was found to keep.
 - The slot that's offered would work, and no earlier one would on any crane, from the start of the
   day that was asked for. If none is offered, there's none. Other lifts' holds count as taken.
-- In these, a jib goes the long way round only to avoid an area, and "meet" and "free" are as the
+- In these, a slot only counts if it gives the notice, or for a booking, has a start that the lift
+  may keep. A jib goes the long way round only to avoid an area, and "meet" and "free" are as the
   tool judges them. A changed crane takes up its whole circle. It's proved to miss no contact, and
   to see none between cranes whose circles are apart. That it sees none across any other gap of 5 mm
   or more is only tested.
@@ -146,9 +166,9 @@ don't panic. Each item says where its proof stops.
   releases no booking, and Cancel none that has begun. The lift keeps its day, rigging and duration,
   which for an older diary's rigging and duration is only tested.
 - After Decline the lift has no hold, and after Cancel no booking to come either. Accepting a hold
-  books its time, if it hasn't begun, the site file still allows it, and no crane with a lift that
-  day has changed. These take the clock and the diary as above. The last also takes it that two arcs
-  are judged alike whichever comes first, which is only tested.
+  books its time whatever the notice, if it hasn't begun, the site file still allows it, and no
+  crane with a lift that day has changed. These take the clock and the diary as above. The last also
+  takes it that two arcs are judged alike whichever comes first, which is only tested.
 - When holds are looked at, just those lapse whose deadline has passed, and that have begun or have
   no acceptance among those that were found. That's before any message is handled, and sends no
   mail. Finding the acceptances in the waiting mail, and looking whenever one is overdue, are only
