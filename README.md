@@ -105,92 +105,89 @@ See [example/site.json](example/site.json). Lengths are in metres, with x east a
 
 ## What's proved, and what's only tested
 
-The proofs are about the site file, the clock and each message as they were read, and about runs that
-don't panic. Each item says where its proof stops.
+The proofs start from the site file, the clock and each message **as the tool read them,** and cover
+runs that don't panic. Reading is only tested, so a lift can be overloaded if its Rigging line was
+missed. A sender is just a From address, which anyone can forge.
 
-**Safety**
+**Safety.** Here a hold counts as a booking.
 - No two bookings have their jibs over the same spot in the same minute, and no crane has two at
-  once. That's for each crane's mast and jib as they were when the lift was booked. Here and in the
-  next item, a hold counts as a booking.
-- If the site file has since given a booking's crane another mast or jib, no lift is booked or
-  offered with its jib over any spot of that crane's present circle during that booking. Two
-  bookings that were both made before the change may still meet.
+  once. That's for each mast and jib as they were when the lift was booked.
+- If a booking's crane has since been given another mast or jib, under the same name, new bookings
+  and offers keep out of its whole present circle during that booking. Two bookings that were both
+  made before the change may still meet.
 - A lift is only booked or offered on a crane whose chart allows its weight and rigging at both
   ends. Both ends are within the jib, and neither is inside `min_radius`.
-- Its arc touches no edge of an exclusion area, and covers no point inside one.
+- Its jib doesn't pass over or touch an exclusion area.
 
 **Confirmations and refusals**
 - A confirmed slot is in the window, as long as the lift, in working hours and not in the past. The
   diary then has it for that requester and that lift.
-- Every offer gives the site's notice. So does every confirmed slot, unless that lift had a booking
-  or hold with the same start that ran at least as long. Which of those a version may keep is only
-  tested, apart from accepting a hold.
-- A new lift gets the first slot in its window. That an amended one keeps its time if it can, or
-  else gets the first slot, and which crane wins a tie, are only tested.
-- A lift, new or amended, is only refused if no crane has a slot in its window. The reason is true,
-  as is each crane's being too close, out of reach or overloaded. A crane only counts as excluded if
-  both ways round meet an area. Which areas are named is only tested. "Too soon" is given in place
-  of "Other lifts" just if the notice alone leaves no room, counting a start that was found to keep.
-- The slot that's offered would work, and no earlier one would on any crane, from the start of the
-  day that was asked for. If none is offered, there's none. Other lifts' holds count as taken.
-- In these, a slot only counts if it gives the notice, or for a booking, has a start that the lift
-  may keep. A jib goes the long way round only to avoid an area, and "meet" and "free" are as the
-  tool judges them. A changed crane takes up its whole circle. It's proved to miss no contact, and
-  to see none between cranes whose circles are apart. That it sees none across any other gap of 5 mm
-  or more is only tested.
+- Every offer gives the site's notice. So does every confirmed slot, unless that lift already had a
+  booking or hold with the same start that ran at least as long.
+- A new lift gets the first free slot in its window that gives the notice.
+- A lift, new or amended, is only refused if no crane has such a slot, and the reason that's given
+  is true. It's "too soon" and not "Other lifts" just if the notice alone leaves no room. A time
+  that the lift may keep counts as room.
+- An offered slot works when it's offered. No earlier one that gives the notice would, on any crane,
+  from the start of the day that was asked for. If none is offered, there's none. Other lifts' holds
+  count as taken.
+
+These count a jib as going the long way round only to avoid an exclusion area. They also rely on the
+tool's own check of what's in a jib's way. That's proved to miss no contact, and to see none between
+cranes whose circles are apart. It's only tested that any other gap of 5 mm or more counts as clear.
+
+Also only tested: finding the time that an amended lift may keep, and giving it that or else the
+first slot; which crane wins a tie; and which exclusion areas a refusal names.
 
 **Amendments**
-- A request is a version of an earlier lift just if it's from the same address, and refers to that
-  lift's messages or has its load and day. Collecting the ids that a message has and refers to, and
-  choosing between two lifts that match in the same way, are only tested.
-- A request is judged by the values that it gave, and otherwise by those of the version that it
-  supersedes, or the usual ones for a new lift. What a lift from an older diary hands on, apart from
-  its day, is only tested.
-- A reply never renames a lift to the load and day of another of its sender's. Nor, with no Date, to
-  that of one whose latest day has its booking still to come. It then changes no booking and is
-  answered as unreadable. No other request that was read gets that answer.
-- The earlier versions' hold goes, and so do their bookings, unless they've begun. This takes it
-  that the clock isn't put back, and that nobody edits `diary.json`.
-- No other booking or hold goes, even the same requester's, and none is added but the one that's
-  confirmed or held.
+- A request amends an earlier lift just if it has the same sender, and either replies to one of that
+  lift's messages or has its load and day.
+- It's judged by the values that it gives. The rest come from the version before it, or are the
+  usual ones for a new lift.
+- A reply can't rename a lift to the load and day of another of its sender's lifts. With no Date, it
+  also can't rename it to a load that they have booked and not yet begun. Just those replies are
+  answered as naming another lift, and they change no booking.
+- An amendment releases the lift's hold, and its bookings that haven't begun.
+- No request takes anything from another lift, or adds a booking or hold that its reply doesn't give.
 
 **Holds and one-word replies**
-- An offer is held just if `hold_minutes` is above 0, for that long or until its slot starts. The
-  lift's open offer is the one that its latest refusal made.
-- A word only acts on a lift of its sender's that it refers to. Accept and Decline only act if the
-  closest of that lift's messages that they refer to goes with its open offer. Otherwise nothing
-  changes. Choosing between two lifts that it refers to, and the load's name, are only tested.
-- An acceptance is for the offer's weight, rigging and ends, and never books another day or time.
-  What's said above of safety, confirmations and refusals holds for it too.
-- Decline and Cancel close the offer, add no booking, and take nothing from another lift. Decline
-  releases no booking, and Cancel none that has begun. The lift keeps its day, rigging and duration,
-  which for an older diary's rigging and duration is only tested.
-- After Decline the lift has no hold, and after Cancel no booking to come either. Accepting a hold
-  books its time whatever the notice, if it hasn't begun, the site file still allows it, and no
-  crane with a lift that day has changed. These take the clock and the diary as above. The last also
-  takes it that two arcs are judged alike whichever comes first, which is only tested.
-- When holds are looked at, just those lapse whose deadline has passed, and that have begun or have
-  no acceptance among those that were found. That's before any message is handled, and sends no
-  mail. Finding the acceptances in the waiting mail, and looking whenever one is overdue, are only
-  tested.
+- An offer is held just if `hold_minutes` is above 0, for that long or until its slot starts.
+- A word only acts on a lift of its sender's that it replies to. Accept and Decline also have to
+  reply to the refusal with the open offer, or to the message that it answered. Otherwise nothing
+  changes.
+- Accept asks for the offer's weight, rigging and ends, and never books another day or time. The
+  rules above on safety, confirmations and refusals hold for it too.
+- Accepting a hold books its time whatever the notice, if it hasn't begun, the site file still
+  allows it, and no crane with a lift that day has changed. This assumes that two arcs are judged
+  alike whichever comes first, which is only tested.
+- Decline closes the offer and ends its hold, and releases no booking. Cancel does the same, but
+  releases the lift's bookings that haven't begun. Neither adds a booking, takes anything from
+  another lift, or forgets the lift's day, rigging or duration.
+- A hold only lapses after its deadline, and not if an acceptance was found waiting and its slot
+  hasn't begun. Holds lapse before any message is handled, and no mail is sent about it.
+
+The rules on amendments and words assume that the clock isn't put back, and that nobody edits
+`diary.json`. These parts of them are only tested:
+- Finding which messages a reply refers to, and choosing between two lifts that match equally well.
+- That each word leads to its own action and no other, with the run's site file and time.
+- That every overdue hold is looked at, by the run's time, and that waiting acceptances are found.
+- The load's name in the answer to a word, and the rigging and duration of an older diary's lifts.
 
 **Replies**
-- A message with the sender and id of an answered one gets no reply and changes nothing. If the
-  diary has another text for it, it's left for you, and isn't among those to be marked. Any other
-  that was read as a person's request or one-word reply gets one reply. Recognizing the same id or
-  text is only tested.
-- That reply is worded from that request's own decision. It's composed for one recipient, the one
-  that was read from the message, and with the message's Message-ID if a header can hold it.
-  Choosing between From and Reply-To, and the words themselves, are only tested.
-- A run handles every message that it found waiting, and never forgets that one was answered.
-  Replies reach the outbox only after the diary is saved, and are kept in the diary until then. The
-  inbox is marked only after that. Only `book` changes a file, and each of those steps is given the
-  file that was named for it.
+- A run handles every message that it found waiting. Each that's read as a person's request or
+  one-word reply gets one reply, and no run forgets that it has.
+- A later message with the same sender and id gets no reply and changes nothing. If its text
+  differs, it's left for you. Recognizing the same id or text is only tested.
+- A reply is worded from that message's own decision. It has one recipient, and refers to the
+  message's Message-ID if a header can hold it. Choosing between From and Reply-To, and the words
+  themselves, are only tested.
+- The diary is saved before replies go to the outbox, and keeps them until they have. Only then is
+  the inbox marked. Only `book` changes a file, and it never mixes up the files that you named.
 
 **Locks**
-- A mailbox is only read or replaced after the locks that were found for it are taken, and before
-  they're given up. A lock is only removed just after it was seen to be the tool's own. Finding a
-  mailbox's locks, telling whose a lock is, the wait, and leaving none behind are only tested.
+- A mailbox is only read or replaced while the tool holds the locks that it found for it. A lock is
+  only removed just after it was seen to be the tool's own. Finding a mailbox's locks, telling whose
+  a lock is, the wait, and leaving none behind are only tested.
 
 **Only tested:** reading mail, requests, words, the site file and the clock, which includes finding
 the declared rigging and telling a quote from a request; the order of receipt; saving and reading
