@@ -736,6 +736,55 @@ test "a site file with too much notice is refused" with scenarios {
   })
 }
 
+fn chiller(more: Str = "") -> Text { "{lift_lines("Chiller", weight: "4000 kg")}\n{more}" }
+
+const six_tonnes = "No crane can make this lift. TC1: 6000 kg with rigging is over its 4500 kg at"
+  + " 22.4 m. TC2: 53.9 m is out of reach."
+
+const rigging_queried = "unreadable: The Rigging line wasn't understood."
+
+test "a remark below the Window line doesn't hide the lines after it" with scenarios {
+  beam = "The spreader beam is 2000 kg, according to bob@hire.example:\nRigging: 2000 kg"
+  plan = "From our 2027 lift plan, agreed with jo@plant.example:\nDate: 2027-01-08\nDuration: 2 h"
+  inbox = message("cat", "1", chiller(beam)) + message("bob", "2", "{lift_lines("Blocks")}\n{plan}")
+  with_site(inbox, () => {
+    expect book_at("06:30") == """
+      cat: refused Chiller: {six_tonnes}
+      bob: confirmed Blocks: TC1 on Friday 2027-01-08, 09:00-11:00.
+
+      """
+  })
+}
+
+test "a Rigging line that's taken for a quote is queried if it gives more than is counted"
+    with scenarios {
+  first = lift_lines("Rebar", "10:00-11:00", "3000 kg") + "\nRigging: 800 kg"
+  quote = "\n\nFrom: Ann <ann@trade.example>\nSent: 07 January 2027 06:04\n\n{first}"
+  inbox = message("dee", "1", chiller("From: dee@trade.example\nRigging: 2000 kg"))
+    + message("eve", "2", chiller("From: eve@trade.example\nRigging: 150 kg"))
+    + message("ann", "3", first)
+    + reply("ann", "4", "3", lift_lines("Rebar", "13:00-14:00", "3000 kg") + quote)
+    + reply(
+      "ann",
+      "5",
+      "3",
+      lift_lines("Rebar", "13:00-14:00", "4300 kg") + "\nRigging: 0 kg{quote}",
+    )
+  with_site(inbox, () => {
+    rebar = "Rebar: TC1 on Thursday 2027-01-07,"
+    released = "Released Rebar, TC1 on Thursday 2027-01-07,"
+    expect book_at("06:30") == """
+      dee: {rigging_queried}
+      eve: confirmed Chiller: TC1 on Thursday 2027-01-07, 09:00-09:30.
+      ann: confirmed {rebar} 10:00-10:30.
+      ann: confirmed {rebar} 13:00-13:30. {released} 10:00-10:30.
+      ann: confirmed {rebar} 13:00-13:30. {released} 13:00-13:30.
+
+      """
+    expect contents("out").contains("\n> Rigging: 2000 kg\n")
+  })
+}
+
 test "a file that can't be read stops the run before anything changes" with scenarios {
   path = each("site/site.json", "site/diary.json", "in")
   with_site(two_requests(), () => {
