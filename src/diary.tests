@@ -169,6 +169,70 @@ test "a load that's too heavy with its rigging isn't booked, however that's labe
   expect diary.loads() == ""
 }
 
+// What may stand among a request's lines, and the rigging that it gives without >.
+table Passage  | text: Str                   | rigging_kg: Int? {
+  remark       | "The lorry comes at 08:30." | none
+  source       | "The beam is 2000 kg, according to bob@hire.example:" | none
+  introduction | "On 7 Jan 2027 at 06:30, Ann <ann@trade.example> wrote:" | none
+  header       | "From: ann@trade.example"   | none
+  named_header | "From: Ann\nSent: Monday"   | none
+  answer       | "Confirmed: the lorry"      | none
+  marked       | "> Rigging: 3000 kg"        | none
+  light        | "Rigging: 100 kg"           | 100
+  medium       | "* RIGGING : 0.8 t"         | 800
+  heavy        | "Rigging: 2000 kg"          | 2000
+  no_unit      | "Rigging: 2000"             | 2000
+  in_words     | "Rigging: two tonnes"       | 2000
+}
+
+// The rigging that each of Thursday's bookings counts against the chart.
+fn Diary.counted_rigging(self) -> List<Int> {
+  @register.schedule.on(thursday()).bookings.map(booking => max(Int(booking.lift.rigging_kg), 150))
+}
+
+test "no request is booked with less rigging than its first Rigging line without > gives" (
+  passages: List<Passage>,
+) {
+  var diary = Diary.new()
+  if each(false, true) {
+    _ = diary.receive(message("ann", "1", lift_lines("Rebar") + "\nRigging: 800 kg"))
+  }
+
+  text = "{lift_lines("Rebar")}\n{passages.map(passage => passage.text).join("\n")}"
+  _ = diary.receive(each(message("ann", "2", text), reply("ann", "2", "1", text)))
+  if not diary.last_reply().starts_with("Confirmed") { return }
+  declared = passages.filter_map(passage => passage.rigging_kg).first() else 0
+  expect diary.counted_rigging() is [counted] and counted >= declared
+}
+
+test "a skipped Rigging line is queried just if it gives more than would be counted" {
+  (earlier_kg, skipped_kg) = (each(0, 100, 800), each(150, 151, 800, 801))
+  own = each("", "Rigging: 0 kg\n")
+  var diary = Diary.new()
+  _ = diary.receive(message("ann", "1", lift_lines("Rebar") + "\nRigging: {earlier_kg} kg"))
+  before = json.encode(diary.register)
+  line = "Rigging: {skipped_kg} kg"
+  quote = "From: ann@trade.example\nRigging: 1 kg\n{line}\nRigging: 2 kg\n> Rigging: 900 kg"
+  handled = diary.receive(message("ann", "2", "{lift_lines("Rebar")}\n{own}{quote}"))
+  if own == "" and skipped_kg > max(earlier_kg, 150) {
+    expect handled == :replied("unreadable: The Rigging line wasn't understood.")
+    expect diary.last_reply().contains("\n> {line}\n") and json.encode(diary.register) == before
+  } else {
+    expect diary.last_reply().starts_with("Confirmed")
+    expect diary.counted_rigging() == [if own == "" { max(earlier_kg, 150) } else { 150 }]
+  }
+}
+
+test "a skipped Rigging line that gives no weight isn't queried, nor is our own advice on it" {
+  var diary = Diary.new()
+  _ = diary.receive(message("ann", "1", "Load: Rebar"))
+  quote = each(diary.last_reply(), Text("Rigging: none"), Text("Rigging:"))
+  _ = diary.receive(
+    reply("ann", "2", "1", "{lift_lines("Rebar")}\nFrom: lifts@quay-street.example\n{quote}")
+  )
+  expect diary.loads() == "Rebar"
+}
+
 test "thanks for an old confirmation, quoted without >, don't bring its time back" {
   var diary = Diary.new()
   _ = diary.receive(message("ann", "1", lift_lines("Rebar")))

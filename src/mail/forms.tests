@@ -66,6 +66,18 @@ test "a quoted request makes no difference to how a message is read" (
   }
 }
 
+test "a request's own lines never help a remark to pass for the start of a quote" {
+  lines = (rebar_lines + "Date: 2027-02-01\nDuration: 2 h\nRigging: 2000 kg")
+    .replace("Rebar", "Rebar for bob@steel.example")
+    .lines()
+
+  // It has any two of the three things that an introduction has.
+  remark = each("2000, says al@a.example:", "At 08:30, says al@a.example:", "2000 at 08:30:")
+  at = each(0..=lines.size)
+  expect reading("{lines[..at].join("\n")}\n{remark}\n{lines[at..].join("\n")}")
+    == reading(lines.join("\n"))
+}
+
 test "a word counts if it's alone on a line, in any case, with or without a full stop" {
   word = each(Word.all)
   line = each(Text(word.name), word.name.upper_ascii()) + each("", ".")
