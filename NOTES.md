@@ -34,6 +34,7 @@
     refusal it answers didn't offer.
 14. I'm never given a new slot with less notice than the site asks for.
 15. The slot that I'm offered works with that notice, and no earlier one does.
+16. No request is booked with less rigging than its first Rigging line without > gives.
 
 ## Other rules
 - A lift's radius is that of its further end. Between two rows of a chart, the outer one applies.
@@ -105,6 +106,12 @@
   remembered, and its answer says that it must be given again.
 - Quoted lines aren't read. They're those marked with >, all that's below a mail header's From line,
   and all below a line like "On 7 Jan 2027 at 06:30, X <x@y> wrote:" unless > marks follow it.
+  That line may be wrapped over two, but neither can be a line of a request.
+- A request with no Rigging line of its own can't be read if a quoted one without > gives more than
+  would be counted, which is the site's allowance or what its lift hands on. Nor can it if that line
+  has a figure or a unit but isn't a readable weight, unless it's our own advice. Only the last of
+  these is reported along with other problems.
+- The reply quotes the line that's queried, with >. Of several, that's the first, or the heaviest.
 - If Rigging, Date or Duration has no line of its own, but another line seems to give it, as in
   "Rigging weight: 800 kg", the request can't be read. That's a line with the name among its first
   three words and a figure after it.

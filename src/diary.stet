@@ -2,7 +2,7 @@
 import json { Json }
 import smtp
 import lifting/days { Booking }
-import lifting/register { MixedUp, Register, Request, Response, Unmatched }
+import lifting/register { Doubt, Register, Request, Response, Unmatched }
 import lifting/sites { Site }
 import lifting/times { Date, Now }
 import mail/forms { Form, Problem, Word }
@@ -96,6 +96,7 @@ pub fn Diary.handle(edit self, desk: Desk, letter: Letter) -> Handled {
       and reading is :complete(form)
       and request.load == form.load
       and request.wish == form.wish
+      and request.skipped_rigging_kg == (form.skipped?.kg else 0)
   }
 
   // A word is acted on at most once, as this letter's sender's, and only if the letter says it.
@@ -114,8 +115,12 @@ pub fn Diary.handle(edit self, desk: Desk, letter: Letter) -> Handled {
       :not_a_request => false
       :faulty(problems) => identical(@register, old @register)
         and ends_with_reply(@unsent, letter, wording.problems_text(desk.site, problems))
-      :complete(_) if Register.handle failed _ => identical(@register, old @register)
-        and ends_with_reply(@unsent, letter, wording.problems_text(desk.site, [:mixed_up]))
+      :complete(form) if Register.handle failed _ => identical(@register, old @register)
+        and any Register.handle(_, _, _, _) failed doubt {
+          ends_with_reply(@unsent, letter, wording.problems_text(desk.site, [
+            problem_of(form, doubt),
+          ]))
+        }
       :complete(_) => last Register.handle returned decision
         and register.changes_as_told(old @register.schedule, @register.schedule, decision)
         and ends_with_reply(@unsent, letter, wording.decision_text(desk.site, decision))
@@ -146,8 +151,8 @@ pub fn Diary.handle(edit self, desk: Desk, letter: Letter) -> Handled {
     :complete(form) => {
       decision = @register.handle(desk.site, desk.now, request_of(desk, letter, form))
       (wording.decision_summary(desk.site, decision), wording.decision_text(desk.site, decision))
-    } catch MixedUp(_) {
-      query(desk.site, [:mixed_up])
+    } catch Doubt(doubt) {
+      query(desk.site, [problem_of(form, doubt)])
     }
     :word(word) => respond(
       edit @register,
@@ -188,6 +193,13 @@ fn query(site: Site, problems: [Problem]) -> (Text, Text) {
   (wording.problems_summary(problems), wording.problems_text(site, problems))
 }
 
+fn problem_of(form: Form, doubt: Doubt) -> Problem {
+  match doubt {
+    :mixed_up => :mixed_up
+    :skipped_rigging => :queried(:rigging, form.skipped?.text else panic("a line gave the rigging"))
+  }
+}
+
 spec fn ends_with_reply(unsent: [Reply], letter: Letter, body: Str) -> Bool {
   letter.handling is :reply_to(requester)
     and unsent.last() is some(reply)
@@ -196,7 +208,8 @@ spec fn ends_with_reply(unsent: [Reply], letter: Letter, body: Str) -> Bool {
 
 fn request_of(desk: Desk, letter: Letter, form: Form) -> Request {
   Response { requester, own_ids, refers_to } = response_of(desk, letter)
-  Request { requester, load: form.load, wish: form.wish, own_ids, refers_to }
+  skipped_rigging_kg = form.skipped?.kg else 0
+  Request { requester, load: form.load, wish: form.wish, skipped_rigging_kg, own_ids, refers_to }
 }
 
 fn response_of(desk: Desk, letter: Letter) -> Response {

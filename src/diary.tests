@@ -223,6 +223,14 @@ test "a skipped Rigging line is queried just if it gives more than would be coun
   }
 }
 
+test "a line that's queried is quoted in the reply, whatever it holds" (rest: Text) {
+  var diary = Diary.new()
+  body = codec.base64("{lift_lines("Rebar")}\nRigging of 2 t, {rest.replace("\n", "\r")}")
+  headers = "Content-Type: text/plain; charset=utf-8\nContent-Transfer-Encoding: base64\n"
+  _ = diary.receive(message("ann", "1", body, headers))
+  expect diary.last_reply().contains("The Rigging line wasn't understood.\n> Rigging of 2 t,")
+}
+
 test "a skipped Rigging line that gives no weight isn't queried, nor is our own advice on it" {
   var diary = Diary.new()
   _ = diary.receive(message("ann", "1", "Load: Rebar"))

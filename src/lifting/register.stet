@@ -26,6 +26,7 @@ pub data Request {
   requester: Text,
   load: Text,
   wish: Wish,
+  skipped_rigging_kg: Kg = 0,  // the most that it gives in what may or may not be a quote
   own_ids: List<Text> = [],    // the ids by which a later request may refer to this one
   refers_to: List<Text> = [],  // the ids that this one refers to, the closest first
 }
@@ -72,15 +73,23 @@ pub data Decision {
   held_until: Deadline?,
 }
 
-// The request replies to one lift, but names another.
-pub data MixedUp {}
+// Why a request is turned away.
+pub type Doubt =
+  | mixed_up         // it replies to one lift, but names another
+  | skipped_rigging  // it may have declared more rigging than would be counted
 
-pub fn Register.handle(edit self, site: Site, now: Now, request: Request) -> Decision
-    fails MixedUp {
-  // A request is turned away, with nothing changed, just if it mixes up two lifts.
-  claim if fails {
-    identical(self, old self) and any lift in @histories { @is_mixed_up(now, request, lift) }
-  } else {
+pub fn Register.handle(edit self, site: Site, now: Now, request: Request) -> Decision fails Doubt {
+  // A request is turned away, with nothing changed, just if it mixes up two lifts or its rigging
+  // is in doubt.
+  claim if fails doubt {
+    identical(self, old self) and match doubt {
+      :mixed_up => any lift in @histories { @is_mixed_up(now, request, lift) }
+      :skipped_rigging =>
+        request.wish.rigging_kg is none and request.skipped_rigging_kg > site.rigging_kg
+    }
+  }
+
+  claim if succeeds {
     every i, lift in old @histories {
       if i == result.tag.number - 1 { not (old self).is_mixed_up(now, request, lift) }
     }
@@ -90,6 +99,11 @@ pub fn Register.handle(edit self, site: Site, now: Now, request: Request) -> Dec
     result.tag.requester == request.requester
       and result.tag.load == request.load
       and is_filled_in(old @histories, site, now, request, result.tag.number - 1, result.job)
+  }
+
+  // Unless it gives its own figure, no rigging that it may have declared goes uncounted.
+  claim if succeeds and request.wish.rigging_kg is none {
+    max(result.job.lift.rigging_kg, site.rigging_kg) >= request.skipped_rigging_kg
   }
 
   claim if succeeds { is_sound_before_hold(@schedule, site, now, result) }
@@ -132,11 +146,16 @@ pub fn Register.handle(edit self, site: Site, now: Now, request: Request) -> Dec
       and @histories[at].load_key != load_key
       and (@find_named(request, date) is not none
         or (request.wish.date is none and @has_load_to_come(now, request))) {
-    fail MixedUp {}
+    fail Doubt.mixed_up
   }
 
   earlier = replied_to else @find_named(request, date)
   job = request.wish.job(date, @usual_terms(site, earlier))
+  if request.wish.rigging_kg is none
+      and job.lift.load_kg + request.skipped_rigging_kg > job.lift.hook_kg(site) {
+    fail Doubt.skipped_rigging
+  }
+
   number = (earlier else @histories.size) + 1
   tag = Tag { number, requester: request.requester, load: request.load }
   @add_version(site, now, tag, request.own_ids, job)

@@ -79,7 +79,7 @@ test "a reply with no day may take the name of another day's lift once that has 
   register.ask(Request { ..request("ann", "Mesh", "9:00-12:00", on: friday), own_ids: ["a2"] })
   rebar = request("ann", "Rebar", "13:00-14:00")
   renaming = Request { ..rebar, wish: Wish { ..rebar.wish, date: none }, refers_to: ["a2"] }
-  expect register.ask(renaming, minute: 9 * 60) fails MixedUp {}
+  expect register.ask(renaming, minute: 9 * 60) fails Doubt.mixed_up
 
   register.ask(renaming, minute: 9 * 60 + 1)
   expect register.listing(friday) == "13:00-13:30 ann 2"
@@ -350,7 +350,7 @@ test "amendments agree with a model, as time passes and the register is saved an
   for step in 0..50 {
     now.minute += rng.below(5)
     asked = random_request(edit rng, now, step)
-    decision: Decision? = register.handle(site, now, asked) catch MixedUp(_) { none }
+    decision: Decision? = register.handle(site, now, asked) catch :mixed_up { none }
     expect (decision is none) == (model.version_for(asked, now) is none)
     model.ask(asked, site, now)
     expect register.held() == model.held.sorted_by(held => held.start)
@@ -409,7 +409,7 @@ test "holds and one-word replies agree with a model, over many runs" {
     lapsed += count
 
     for asked in requests {
-      _ = register.handle(site, now, asked) catch MixedUp(_) {}
+      _ = register.handle(site, now, asked) catch :mixed_up {}
       model.ask(asked, site, now)
       expect register.held() == model.held.sorted_by(held => held.start)
     }

@@ -20,11 +20,20 @@ pub table Field | label: Str | hint: Str {
   duration      | "Duration" | "whole minutes or hours, as in 45 min or 2 h"
 }
 
-pub type Problem = missing(Field) | repeated(Field) | unreadable(Field) | mixed_up | several_things
+pub type Problem =
+  | missing(Field)
+  | repeated(Field)
+  | unreadable(Field)
+  | queried(Field, line: Text)  // it has no line of its own, but this one seems to give it
+  | mixed_up
+  | several_things
 
 pub type Word = accept | decline | cancel
 
-pub data Form { load: Name, wish: Wish }
+// `skipped` is the heaviest Rigging line without > that was taken for part of a quote.
+pub data Form { load: Name, wish: Wish, skipped: RiggingLine? = none }
+
+pub data RiggingLine { text: Text, kg: Kg }
 
 pub type Reading = complete(Form) | word(Word) | faulty(List<Problem>) | not_a_request
 
@@ -54,7 +63,7 @@ pub fn read(text: Str, site: Site) -> Reading {
   (some(name), some(load_kg), some(from), some(to), some(span)) =
     (load, weight, pick_up, set_down, window) else panic("a missing value is a problem")
   wish = Wish { load_kg, rigging_kg, pick_up: from, set_down: to, minutes, date, window: span }
-  :complete(Form { load: name, wish })
+  :complete(Form { load: name, wish, skipped: lines.heaviest_skipped() })
 }
 
 fn read_word(line: Text) -> Word? {
@@ -65,21 +74,35 @@ fn read_word(line: Text) -> Word? {
 type Lines {
   values: List<(Field, Text)> = [],
   remarks: List<Text> = [],
+  skipped_rigging: List<(Text, Text)> = [],  // each line, and its value
   problems: List<Problem> = [],
 }
 
 fn Lines.new(text: Str) -> Lines {
   var lines = Lines {}
-  for line in own_lines(text.replace("\u{a0}", " ")) {
-    if labelled(line) is some((key, value))
-        and Field.all.first_where(field => label_key(field.label) == key) is some(field) {
-      lines.values.push((field, value.words().list().join(" ")))
+  spaced = text.replace("\u{a0}", " ")
+  all = spaced.lines().filter(line => not line.is_blank())
+  end = quote_start(all)
+  for i, line in all {
+    if is_marked_as_quoted(line) { continue }
+    given = request_line(line)
+    if i >= end {
+      if given is some((:rigging, value)) { lines.skipped_rigging.push((line, value)) }
+    } else if given is some(field_and_value) {
+      lines.values.push(field_and_value)
     } else {
       lines.remarks.push(line)
     }
   }
 
   lines
+}
+
+// The field and value of a line that has a label of ours.
+fn request_line(line: Str) -> (Field, Text)? {
+  (key, value) = try labelled(line)
+  field = try Field.all.first_where(field => label_key(field.label) == key)
+  (field, value.words().list().join(" "))
 }
 
 fn Lines.required<T: Owned>(edit self, field: Field, parse: fn(Str) -> T?) -> T? {
@@ -97,8 +120,27 @@ fn Lines.required<T: Owned>(edit self, field: Field, parse: fn(Str) -> T?) -> T?
 // A value mustn't count as left out if it was given in other words, since it may be more.
 fn Lines.optional<T: Owned>(edit self, field: Field, parse: fn(Str) -> T?) -> T? {
   if @values.any(((each, _)) => each == field) { return @required(field, parse) }
-  if @remarks.any(remark => seems_to_give(remark, field)) { @problems.push(:unreadable(field)) }
+  if @line_to_query(field) is some(line) { @problems.push(:queried(field, line)) }
   none
+}
+
+fn Lines.line_to_query(self, field: Field) -> Text? {
+  if @remarks.first_where(remark => seems_to_give(remark, field)) is some(line) { return line }
+  if field != :rigging { return none }
+  @skipped_rigging.first_where(((_, value)) => is_unclear_weight(value))?.0
+}
+
+// It may be any weight. The advice in our answer to an unreadable request is none.
+fn is_unclear_weight(value: Str) -> Bool {
+  read_weight(value) is none
+    and not Field.rigging.hint.starts_with(value)
+    and (has_digit(value) or plain_words(value.lower_ascii()).any(word => weight_words.has(word)))
+}
+
+fn Lines.heaviest_skipped(self) -> RiggingLine? {
+  @skipped_rigging
+    .filter_map(((text, value)) => RiggingLine { text, kg: try read_weight(value) })
+    .max_by(line => line.kg)
 }
 
 const weight_words: List<Text> = [
@@ -122,37 +164,36 @@ fn plain_words(text: Str) -> List<Str> {
   unicode.split_where(text, c => not unicode.is_letter(c)).filter(word => not word.is_empty())
 }
 
-// The lines that aren't quoted. Some mail programs quote without >, below the earlier message's
-// header or a line that names its sender, so reading stops there.
-fn own_lines(text: Str) -> List<Str> {
-  lines = text.lines().filter(line => not line.is_blank())
-  var own = List<Str>(), is_after_from = false
+// Some mail programs quote without >, below the earlier message's header or a line that names its
+// sender. Returns where such a quote begins, or the number of lines if there's none.
+fn quote_start(lines: [Str]) -> Size {
+  var is_after_from = false
   for i, line in lines {
     if is_marked_as_quoted(line) { continue }
-    if introduces_quote(lines[..i]) { break }
+    if introduces_quote(lines[..i]) { return i }
 
     // A long From line is folded before its address.
-    if is_after_from and line.trim().starts_with("<") and has_address(line) { break }
+    if is_after_from and line.trim().starts_with("<") and has_address(line) { return i }
     if labelled(line) is some((key, value)) {
-      if key == "from" and has_address(value) { break }
-      if key == "sent" and is_after_from and could_be_date(value) { break }
+      if key == "from" and has_address(value) { return i }
+      if key == "sent" and is_after_from and could_be_date(value) { return i }
       if key == "from" { is_after_from = true }
     }
-
-    own.push(line)
   }
 
-  own
+  lines.size
 }
 
 // Whether they end as "On 7 Jan 2027 at 06:30, Ann <ann@steel.example> wrote:" does, in any
 // language. That may be wrapped over two lines.
 fn introduces_quote(lines: [Str]) -> Bool {
   last = lines.last() else return false
-  if is_marked_as_quoted(last) or not last.trim().ends_with(":") { return false }
-  ending = lines.last_items(2).filter(line => not is_marked_as_quoted(line)).join(" ")
+  if not last.trim().ends_with(":") or not is_remark(last) { return false }
+  ending = lines.last_items(2).filter(is_remark).join(" ")
   has_address(ending) and ending.words().any(is_year) and ending.words().any(is_clock_time)
 }
+
+fn is_remark(line: Str) -> Bool { not is_marked_as_quoted(line) and request_line(line) is none }
 
 fn is_year(word: Str) -> Bool {
   word.trim_chars(ascii_set(",.")).parse_digits(10) is some(2000..=2999)

@@ -50,7 +50,7 @@ table Introduction | text: Str {
   named_header     | "From: Lifts\nSent: 07 January 2027 06:30\nTo: Ann"
 }
 
-test "a quoted request makes no difference to how a message is read" (
+test "a quoted request makes no difference to a reading, except that its rigging is noted" (
   introduction: Introduction,
   earlier: Job,
 ) {
@@ -58,7 +58,15 @@ test "a quoted request makes no difference to how a message is read" (
   lines = "Confirmed: Mesh\n\n" + write("Mesh", earlier, one_crane())
   marked = lines.lines().map(line => "> {line}\n").join("")
   gap = each("\n", "\n \n")
-  expect reading("{own}\n{introduction.text}{gap}{each(lines, marked)}") == reading(own)
+  expect reading("{own}\n{introduction.text}{gap}{marked}") == reading(own)
+
+  kg = earlier.lift.rigging_kg
+  expect reading("{own}\n{introduction.text}{gap}{lines}")
+    == if own == rebar_lines and kg > 0 {
+      :complete(Form { ..rebar(), skipped: RiggingLine { text: "Rigging: {kg} kg", kg } })
+    } else {
+      reading(own)
+    }
 
   // Where the marks show the end of the quote, the answer can come below it.
   if introduction is not :header | :folded_header | :named_header {
@@ -67,9 +75,10 @@ test "a quoted request makes no difference to how a message is read" (
 }
 
 test "a request's own lines never help a remark to pass for the start of a quote" {
-  lines = (rebar_lines + "Date: 2027-02-01\nDuration: 2 h\nRigging: 2000 kg")
-    .replace("Rebar", "Rebar for bob@steel.example")
-    .lines()
+  lines = (rebar_lines + "Date: 2027-02-01\nDuration: 2 h\nRigging: 2000 kg").replace(
+    "Rebar",
+    "Rebar for bob@steel.example",
+  ).lines()
 
   // It has any two of the three things that an introduction has.
   remark = each("2000, says al@a.example:", "At 08:30, says al@a.example:", "2000 at 08:30:")
@@ -199,7 +208,8 @@ test "an optional value that's given is used or queried, and never replaced by t
 
   meant = Reading.complete(Form { ..rebar(), wish })
   loose = "{bullet.text}{phrase.before}{field.label}{phrase.after}{joint.text}{value}\n"
-  expect reading(text + loose) == meant or reading(text + loose) == :faulty([:unreadable(field)])
+  expect reading(text + loose) == meant
+    or reading(text + loose) == :faulty([:queried(field, loose.trim_suffix("\n"))])
 
   // So a requester who is queried can always put it right.
   expect reading("{text}{field.label}: {value}\n") == meant

@@ -1,6 +1,7 @@
 // What a reply says, and the line that sums it up for the coordinator.
 pub module
 
+import printf
 import lifting/days { Booking, Tag }
 import lifting/plane { Point }
 import lifting/register { Cancellation, Decision, Position, Superseded, Unmatched }
@@ -169,7 +170,11 @@ const unreadable_opening = "Your request couldn't be read, so nothing was booked
 
 pub fn problems_text(site: Site, problems: [Problem]) -> Text {
   var text = Text(unreadable_opening)
-  for problem in problems { text.add("{problem_text(problem)}\n") }
+  for problem in problems {
+    text.add("{problem_text(problem)}\n")
+    if problem is :queried(_, line) { text.add(quoted(line)) }
+  }
+
   if problems.has(:mixed_up) {
     text.add("To change the lift that it names, reply to the right message, about that lift.\n")
     text.add("To rename the lift that it replies to, use another name.\n")
@@ -191,6 +196,11 @@ pub fn problems_text(site: Site, problems: [Problem]) -> Text {
   text
 }
 
+// It's marked with >, so it isn't queried again if it comes back in a reply.
+fn quoted(line: Str) -> Text {
+  "> {printf.replace_control_chars(line.words().list().join(" "))}\n"
+}
+
 pub fn problems_summary(problems: [Problem]) -> Text {
   "unreadable: {problems.map(problem_text).join(" ")}"
 }
@@ -199,7 +209,7 @@ fn problem_text(problem: Problem) -> Text {
   match problem {
     :missing(field) => "The {field.label} line is missing."
     :repeated(field) => "The {field.label} line is there more than once."
-    :unreadable(field) => "The {field.label} line wasn't understood."
+    :unreadable(field) | :queried(field, _) => "The {field.label} line wasn't understood."
     :mixed_up => "It replies to one lift but names another."
     :several_things => "It asks for more than one thing."
   }
