@@ -785,6 +785,29 @@ test "a Rigging line that's taken for a quote is queried if it gives more than i
   })
 }
 
+test "rigging in other words is queried, unless there's a Rigging line" with scenarios {
+  confirmed = "confirmed Chiller: TC1 on Thursday 2027-01-07, 09:00-09:30."
+  (request, answer) = each(
+    (chiller("Rigging weight: 2000"), rigging_queried),
+    (chiller().replace("Chiller", "Chiller, rigging 2000 kg"), rigging_queried),
+    (chiller("Rigging is 2 MT"), rigging_queried),
+    (chiller("Plus about 2000 kg of rigging"), rigging_queried),
+    (chiller("Please allow for the rigging, which is 2 t."), rigging_queried),
+    (chiller("Rigging: 300 kg\nThat 300 kg of rigging is a spreader beam."), confirmed),
+    (chiller("Our rigging crew arrives at 08:30\nAcme Rigging Ltd, 12 Quay Street"), confirmed),
+  )
+
+  with_site(message("cat", "1", request), () => { expect book_at("06:30") == "cat: {answer}\n" })
+}
+
+test "an acceptance that gives rigging with no unit isn't booked" with scenarios {
+  accept = reply("ann", "2", "1", "Accept\nRigging weight: 2000")
+  with_site(early_on_friday() + accept, () => {
+    expect book_at("06:30").ends_with("\nann: unreadable: It asks for more than one thing.\n")
+    expect contents("out").contains("\n> Rigging weight: 2000\n")
+  })
+}
+
 test "a file that can't be read stops the run before anything changes" with scenarios {
   path = each("site/site.json", "site/diary.json", "in")
   with_site(two_requests(), () => {
