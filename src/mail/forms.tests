@@ -215,6 +215,71 @@ test "an optional value that's given is used or queried, and never replaced by t
   expect reading("{text}{field.label}: {value}\n") == meant
 }
 
+table Unit | text: Str {
+  kg       | " kg"
+  joined   | "KG"
+  kilogram | "-kilogram"
+  long     | " kilogrammes"
+  tonnes   | "\u{a0}tonnes"
+  short    | "t"
+  metric   | " metric tons"
+  mt       | " MT"
+  pounds   | " pounds"
+}
+
+// Words that can stand before, between or after a mention of rigging and its figure.
+table Filler | text: Str {
+  space      | " "
+  comma      | ", "
+  of         | " of "
+  bracket    | " ("
+  long       | " and please allow for the big spreader beam, "
+}
+
+// The line is queried and named in a request or an acceptance, and a Rigging line puts that right.
+fn expect_queried(line: Str) {
+  expect reading("{rebar_lines}{line}") == :faulty([:queried(:rigging, line)])
+  expect reading("Accept\n{line}") is :faulty([_])
+  expect reading("{rebar_lines}{line}\nRigging: 2 t") is :complete(_)
+  expect reading("{rebar_lines}> {line}") == :complete(rebar())
+  expect reading("{rebar_lines}From: ann@steel.example\n{line}") == :complete(rebar())
+}
+
+test "a line with the word rigging and a weight is queried, in either order" (
+  unit: Unit,
+  before: Filler,
+  between: Filler,
+  after: Filler,
+) {
+  (word, weight) = (each("rigging", "RIGGING"), each("2", "2,000", "0.5") + unit.text)
+  (first, second) = each((Text(word), weight), (weight, Text(word)))
+  line = "Chiller{before.text}{first}{between.text}{second}{after.text}".replace("\u{a0}", " ")
+  expect_queried(line)
+  expect reading(rebar_lines.replace("Rebar", line))
+    == :faulty([:queried(:rigging, "Load: {line}")])
+}
+
+test "a line that begins with the word rigging and has a figure is queried" (
+  bullet: Bullet,
+  filler: Filler,
+) {
+  expect_queried("{bullet.text}Rigging{filler.text}is {each("2000", "2 cwt", "at 08:30")}")
+}
+
+test "a line that only comes near to giving rigging isn't queried" {
+  line = each(
+    "Rigging by others",
+    "12 Rigging Lane, gate 2",
+    "Outrigging pads of 200 kg",
+    "Please send the rigging crew of 4 to meet us",
+    "We can't say yet what the rigging is in kg, till 10",
+    "Date palms for plot 3",
+  )
+
+  expect reading(rebar_lines.replace("Rebar", line)) == :complete(Form { ..rebar(), load: line })
+  if not line.starts_with("Date") { expect reading(rebar_lines + line) == :complete(rebar()) }
+}
+
 test "what's written asks for the same lift" (job: Job) {
   wish = Wish {
     load_kg: job.lift.load_kg,
