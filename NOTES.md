@@ -111,10 +111,11 @@
   would be counted, which is the site's allowance or what its lift hands on. Nor can it if that line
   has a figure or a unit but isn't a readable weight, unless it's our own advice. Only the last of
   these is reported along with other problems.
-- The reply quotes the line that's queried, with >. Of several, that's the first, or the heaviest.
+- The reply quotes the line that's queried, with >. If several are, it quotes one.
 - If Rigging, Date or Duration has no line of its own, but another line seems to give it, as in
-  "Rigging weight: 800 kg", the request can't be read. That's a line with the name among its first
-  three words and a figure after it.
+  "Rigging weight: 800 kg", the request can't be read. That's a line with no label of ours that has
+  the name among its first three words and a figure after it. For Rigging, the figure needs a unit
+  after the name, or no other word. README.md gives the further lines that are queried for Rigging.
 - A weight needs its unit, and kilograms are whole.
 - The order of receipt is the time on each message's mbox separator line, and then the file's order.
 - A requester is their From address, which isn't authenticated. Case is ignored for A to Z. A reply

@@ -26,7 +26,7 @@ pub type Problem =
   | unreadable(Field)
   | queried(Field, line: Text)  // it has no line of its own, but this one seems to give it
   | mixed_up
-  | several_things
+  | several_things(line: Text?)  // with the line, if it's one that seems to give rigging
 
 pub type Word = accept | decline | cancel
 
@@ -42,10 +42,10 @@ pub fn read(text: Str, site: Site) -> Reading {
   words = lines.remarks.filter_map(read_word)
   if words.first() is some(word) {
     // An acceptance keeps the old rigging, so it mustn't be booked if it seems to declare more.
-    asks_for_more = words.any(other => other != word)
-      or not lines.values.is_empty()
-      or (word == :accept and lines.remarks.any(remark => seems_to_give(remark, :rigging)))
-    return if asks_for_more { :faulty([:several_things]) } else { :word(word) }
+    line = if word == :accept { lines.own_line_giving(:rigging) } else { none }
+    asks_for_more =
+      words.any(other => other != word) or not lines.values.is_empty() or line is not none
+    return if asks_for_more { :faulty([:several_things(line)]) } else { :word(word) }
   }
 
   if lines.values.is_empty() { return :not_a_request }
@@ -70,8 +70,10 @@ fn read_word(line: Text) -> Word? {
   Word.from_name(unicode.trim(line).trim_suffix(".").lower_ascii())
 }
 
-// `remarks` are the lines with no label of ours. Each method notes why a value is unusable.
+// `own` are the lines that aren't quoted, and `remarks` are those of them with no label of ours.
+// `required` and `optional` note why a value is unusable.
 type Lines {
+  own: List<Text> = [],
   values: List<(Field, Text)> = [],
   remarks: List<Text> = [],
   skipped_rigging: List<(Text, Text)> = [],  // each line, and its value
@@ -88,7 +90,11 @@ fn Lines.new(text: Str) -> Lines {
     given = request_line(line)
     if i >= end {
       if given is some((:rigging, value)) { lines.skipped_rigging.push((line, value)) }
-    } else if given is some(field_and_value) {
+      continue
+    }
+
+    lines.own.push(line)
+    if given is some(field_and_value) {
       lines.values.push(field_and_value)
     } else {
       lines.remarks.push(line)
@@ -125,9 +131,14 @@ fn Lines.optional<T: Owned>(edit self, field: Field, parse: fn(Str) -> T?) -> T?
 }
 
 fn Lines.line_to_query(self, field: Field) -> Text? {
-  if @remarks.first_where(remark => seems_to_give(remark, field)) is some(line) { return line }
+  if @own_line_giving(field) is some(line) { return line }
   if field != :rigging { return none }
   @skipped_rigging.first_where(((_, value)) => is_unclear_weight(value))?.0
+}
+
+fn Lines.own_line_giving(self, field: Field) -> Text? {
+  if @remarks.first_where(remark => seems_to_give(remark, field)) is some(line) { return line }
+  if field == :rigging { @own.first_where(line => weighs_rigging(line)) } else { none }
 }
 
 // It may be any weight. The advice in our answer to an unreadable request is none.
@@ -148,6 +159,11 @@ const weight_words: List<Text> = [
   "lbs",
 ]
 
+// These only count straight after a figure, since some are also in addresses.
+const rarer_units: List<Text> = [
+  "kilogram", "kilogramme", "kilogrammes", "metric", "mt", "pound", "pounds", "cwt",
+]
+
 // The field is named in the first three words, and a figure follows. Rigging is also a trade, so
 // its figure has to look like a weight.
 fn seems_to_give(remark: Str, field: Field) -> Bool {
@@ -157,6 +173,26 @@ fn seems_to_give(remark: Str, field: Field) -> Bool {
   if not has_digit(rest) { return false }
   later = plain_words(rest)
   field != :rigging or later.is_empty() or later.any(word => weight_words.has(word))
+}
+
+// It has the word rigging and a weight, or begins with that word and goes on to a figure.
+fn weighs_rigging(text: Str) -> Bool {
+  line = text.lower_ascii()
+  (before, some(rest)) = line.cut_text("rigging") else return false
+  words = plain_words(line)
+  if not words.has("rigging") { return false }
+
+  // A bullet such as "6." may come first, but not a house number.
+  is_first = words[0] == "rigging" and not has_digit(before.trim().last_bytes(1))
+  (is_first and has_digit(rest)) or has_weight(line)
+}
+
+// Whether a unit comes straight after a figure.
+fn has_weight(line: Str) -> Bool {
+  unicode.split_where(line, c => c.is_digit())[1..].any(rest => {
+    next = unicode.split_where(unicode.trim(rest.trim_prefix("-")), c => not unicode.is_letter(c))
+    weight_words.has(next[0]) or rarer_units.has(next[0])
+  })
 }
 
 // The runs of letters.

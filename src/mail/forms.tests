@@ -94,19 +94,19 @@ test "a word counts if it's alone on a line, in any case, with or without a full
   expect reading("Hello,\r\n\r\n{space}{line}{space}\r\n\r\nAnn\r\n") == :word(word)
   expect reading("{line}\n{word.name}\n> Load: Rebar") == :word(word)
   expect reading(each("{line}\n{rebar_lines}", "Window: soon\n{line}"))
-    == :faulty([:several_things])
+    == :faulty([:several_things(none)])
 }
 
 test "two different words ask for more than one thing" {
   (first, second) = (each(Word.all), each(Word.all))
   expect reading("{first.name}\n{second.name}")
-    == if first == second { :word(first) } else { :faulty([:several_things]) }
+    == if first == second { :word(first) } else { :faulty([:several_things(none)]) }
 }
 
 test "an acceptance can have remarks, unless one seems to declare rigging" (remark: Remark) {
   expect reading("Accept\nThe date 8 January suits us.\n{remark.text}") == :word(:accept)
-  expect reading("Accept\n{remark.text}\n{each("Rigging weight: 800 kg", "Rigging 800 kg")}")
-    == :faulty([:several_things])
+  line = each("Rigging weight: 800 kg", "Rigging 800 kg")
+  expect reading("Accept\n{remark.text}\n{line}") == :faulty([:several_things(line)])
 }
 
 test "a word that's quoted, or isn't alone, doesn't count" (introduction: Introduction) {
@@ -186,7 +186,7 @@ table Remark | text: Str {
   firm       | "Acme Rigging Ltd, 12 Quay Street"
   flexible   | "The date is flexible."
   quoted     | "> Rigging: 800 kg"
-  confirmed  | "1350 kg with rigging, at a radius of 22.4 m"
+  confirmed  | "> 1350 kg with rigging, at a radius of 22.4 m"
 }
 
 test "an optional value that's given is used or queried, and never replaced by the default" (
@@ -239,7 +239,7 @@ table Filler | text: Str {
 // The line is queried and named in a request or an acceptance, and a Rigging line puts that right.
 fn expect_queried(line: Str) {
   expect reading("{rebar_lines}{line}") == :faulty([:queried(:rigging, line)])
-  expect reading("Accept\n{line}") is :faulty([_])
+  expect reading("Accept\n{line}") == :faulty([:several_things(line)])
   expect reading("{rebar_lines}{line}\nRigging: 2 t") is :complete(_)
   expect reading("{rebar_lines}> {line}") == :complete(rebar())
   expect reading("{rebar_lines}From: ann@steel.example\n{line}") == :complete(rebar())
@@ -270,6 +270,7 @@ test "a line that only comes near to giving rigging isn't queried" {
   line = each(
     "Rigging by others",
     "12 Rigging Lane, gate 2",
+    "Acme Rigging, Pound Lane, unit 3",
     "Outrigging pads of 200 kg",
     "Please send the rigging crew of 4 to meet us",
     "We can't say yet what the rigging is in kg, till 10",

@@ -172,7 +172,7 @@ pub fn problems_text(site: Site, problems: [Problem]) -> Text {
   var text = Text(unreadable_opening)
   for problem in problems {
     text.add("{problem_text(problem)}\n")
-    if problem is :queried(_, line) { text.add(quoted(line)) }
+    if problem is :queried(_, line) | :several_things(some(line)) { text.add(quoted(line)) }
   }
 
   if problems.has(:mixed_up) {
@@ -180,7 +180,7 @@ pub fn problems_text(site: Site, problems: [Problem]) -> Text {
     text.add("To rename the lift that it replies to, use another name.\n")
   }
 
-  if problems.has(:several_things) {
+  if problems is [:several_things(_)] {
     text.add("A one-word reply can't go with another word, or with the lines of a request.\n")
     text.add("Either reply with just the one word, or send a request as below.\n")
   }
@@ -211,7 +211,7 @@ fn problem_text(problem: Problem) -> Text {
     :repeated(field) => "The {field.label} line is there more than once."
     :unreadable(field) | :queried(field, _) => "The {field.label} line wasn't understood."
     :mixed_up => "It replies to one lift but names another."
-    :several_things => "It asks for more than one thing."
+    :several_things(_) => "It asks for more than one thing."
   }
 }
 
