@@ -808,6 +808,47 @@ test "an acceptance that gives rigging with no unit isn't booked" with scenarios
   })
 }
 
+// The text of that reply in the outbox.
+fn answer_text(index: Size) -> Text {
+  mime.parse(mbox.parse(contents("out"))[index].bytes, mime.Limits {}).0.text_lossy()
+}
+
+test "our answer isn't read as a request, whatever it's quoted under" with scenarios {
+  inbox = message("ann", "1", lift_lines("Rebar"))
+    + reply("ann", "2", "1", lift_lines("Rebar", "14:00-15:00"))
+    + message("bob", "3", lift_lines("Blocks", "14:00-14:30"))
+    + message("dee", "4", lift_lines("Glass") + "\nConfirmed: the lorry is here\nDate: 2027-01-08")
+  desk = "Quay Street lifts <lifts@quay-street.example>"
+  header = each(
+    "Von: {desk}\nGesendet: Donnerstag, 7. Januar 2027 06:30\nBetreff: Re: lift\n",
+    "On 07/01/2027 06:30, {desk} wrote:",
+    Text("On 7 Jan 2027 at 06:30, Quay Street lifts wrote:"),
+  )
+
+  with_site(inbox, () => {
+    expect book_at("06:30").ends_with("confirmed Glass: TC1 on Friday 2027-01-08, 09:00-09:30.\n")
+    (confirmation, refusal) = ("\n\n{header}\n{answer_text(0)}", "\n\n{header}\n{answer_text(2)}")
+    write_file(
+      "in",
+      reply("ann", "5", "1", "Thanks!{confirmation}")
+        + reply("bob", "6", "3", "No thanks, that's too early for us.{refusal}")
+        + reply("ann", "7", "1", lift_lines("Rebar", "15:00-16:00") + confirmation)
+        + reply("ann", "8", "1", "Cancel{confirmation}")
+        + reply("bob", "9", "3", "Accept{refusal}"),
+    )
+
+    released = "Released Rebar, TC1 on Thursday 2027-01-07,"
+    expect book_at("06:45") == """
+      ann: "Lift 5" is left for you, as it has no request lines in plain text.
+      bob: "Lift 6" is left for you, as it has no request lines in plain text.
+      ann: confirmed Rebar: TC1 on Thursday 2027-01-07, 15:00-15:30. {released} 14:00-14:30.
+      ann: cancelled Rebar. {released} 15:00-15:30.
+      bob: confirmed Blocks: TC1 on Thursday 2027-01-07, 07:00-07:30.
+
+      """
+  })
+}
+
 test "a file that can't be read stops the run before anything changes" with scenarios {
   path = each("site/site.json", "site/diary.json", "in")
   with_site(two_requests(), () => {
