@@ -251,6 +251,48 @@ test "thanks for an old confirmation, quoted without >, don't bring its time bac
   expect diary.receive(message("ann", "3", thanks)) == :left(:no_request)
 }
 
+// Between them, these get every kind of answer.
+table Step  | text: Str {
+  request   | "Load: Rebar\nWeight: 1 t\nPick-up: West gate\nSet-down: Core A\nWindow: 07:00-18:00"
+  too_early | "Load: Rebar\nWeight: 1 t\nPick-up: West gate\nSet-down: Core A\nWindow: 05:00-06:00"
+  too_heavy | "Load: Rebar\nWeight: 9 t\nPick-up: West gate\nSet-down: Core A\nWindow: 07:00-18:00"
+  faulty    | "Load: Rebar"
+  accept    | "Accept"
+  decline   | "Decline"
+  cancel    | "Cancel"
+}
+
+test "a reply is handled alike with or without any answer of ours below it" {
+  var diary = Diary.new()
+  for i in 0..2 {
+    _ = diary.receive(reply("ann", "{i}", "{i - 1}", each(Step.all).text), minute: 421 * i)
+  }
+
+  own = each("No thanks", "Cancel", Step.request.text)
+  (header, indent) = each(("", ""), ("Von: lifts@quay-street.example\nBetreff: Re: Lift\n", " \t"))
+  quote = header + diary.last_reply().lines().map(line => "{indent}{line}\n").join("")
+  var plain = copy diary
+  expect diary.receive(reply("ann", "2", "1", "{own}\n\n{quote}"), minute: 422)
+    == plain.receive(reply("ann", "2", "1", own), minute: 422)
+  expect json.encode(diary.register) == json.encode(plain.register)
+}
+
+test "a line only begins a quote if it's in a reply, and reads as an answer's first" {
+  (headers, line, is_quote) = each(
+    ("In-Reply-To: <0@other.example>\n", "Confirmed: the lorry", true),
+    ("References: <0@other.example>\n", "Cancelled:\u{a0}Ply", true),
+    ("", "Confirmed: Rebar", false),
+    ("In-Reply-To: <0@other.example>\n", "> Confirmed: Rebar", false),
+    ("In-Reply-To: <0@other.example>\n", "Confirmed with the driver: 8 o'clock", false),
+    ("In-Reply-To: <0@other.example>\n", "Confirmed:", false),
+    ("In-Reply-To: <0@other.example>\n", "As you Confirmed: Rebar", false),
+  )
+
+  var diary = Diary.new()
+  _ = diary.receive(message("ann", "1", "{line}\n{lift_lines("Rebar")}", headers))
+  expect diary.loads() == if is_quote { "" } else { "Rebar" }
+}
+
 test "a request whose Rigging line was lost to damage isn't booked without it" {
   var diary = Diary.new()
   encoded = codec.base64(lift_lines("Rebar").replace("1.2 t", "4.3 t") + "\nRigging: 800 kg\n")
