@@ -107,6 +107,9 @@
 - Quoted lines aren't read. They're those marked with >, all that's below a mail header's From line,
   and all below a line like "On 7 Jan 2027 at 06:30, X <x@y> wrote:" unless > marks follow it.
   That line may be wrapped over two, but neither can be a line of a request.
+- A message replies to another if its In-Reply-To or References has an id, known to us or not. There
+  a quote also begins at the first line of any of our answers. Its case has to match, and its spacing
+  needn't. Any load will do.
 - A request with no Rigging line of its own can't be read if a quoted one without > gives more than
   would be counted, which is the site's allowance or what its lift hands on. Nor can it if that line
   has a figure or a unit but isn't a readable weight, unless it's our own advice. Only the last of

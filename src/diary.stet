@@ -50,7 +50,7 @@ fn Diary.acceptances(self, desk: Desk, waiting: [Letter]) -> List<Response> {
       continue
     }
 
-    reading = forms.read(letter.text, desk.site)
+    reading = forms.read(letter.text, desk.site, letter.is_reply())
     if reading is not :not_a_request { _ = keys.add(letter.key) }
     if reading is :word(:accept) { found.push(response_of(desk, letter)) }
   }
@@ -81,7 +81,7 @@ pub fn Diary.handle(edit self, desk: Desk, letter: Letter) -> Handled {
   }
 
   // Of new mail, only what can't be answered, or isn't a request, is left without a reply.
-  spec reading = forms.read(letter.text, desk.site)
+  spec reading = forms.read(letter.text, desk.site, letter.is_reply())
   claim if result is :left(_) and not (old @answered).has(letter.key) {
     letter.handling is :leave(_) or reading is :not_a_request
   }
@@ -145,7 +145,7 @@ pub fn Diary.handle(edit self, desk: Desk, letter: Letter) -> Handled {
     :leave(why) => return :left(why)
   }
 
-  (summary, body) = match forms.read(letter.text, desk.site) {
+  (summary, body) = match forms.read(letter.text, desk.site, letter.is_reply()) {
     :not_a_request => return :left(:no_request)
     :faulty(problems) => query(desk.site, problems)
     :complete(form) => {

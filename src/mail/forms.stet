@@ -8,6 +8,7 @@ import lifting/register { Wish }
 import lifting/schedules { Job }
 import lifting/sites { Kg, Minutes, Name, Site }
 import lifting/times { Date, Span, Weekday }
+import ./openings
 
 pub table Field | label: Str | hint: Str {
   load          | "Load"     | "a short name for the load"
@@ -37,8 +38,8 @@ pub data RiggingLine { text: Text, kg: Kg }
 
 pub type Reading = complete(Form) | word(Word) | faulty(List<Problem>) | not_a_request
 
-pub fn read(text: Str, site: Site) -> Reading {
-  var lines = Lines.new(text)
+pub fn read(text: Str, site: Site, is_reply: Bool) -> Reading {
+  var lines = Lines.new(text, is_reply)
   words = lines.remarks.filter_map(read_word)
   if words.first() is some(word) {
     // An acceptance keeps the old rigging, so it mustn't be booked if it seems to declare more.
@@ -80,11 +81,11 @@ type Lines {
   problems: List<Problem> = [],
 }
 
-fn Lines.new(text: Str) -> Lines {
+fn Lines.new(text: Str, is_reply: Bool) -> Lines {
   var lines = Lines {}
   spaced = text.replace("\u{a0}", " ")
   all = spaced.lines().filter(line => not line.is_blank())
-  end = quote_start(all)
+  end = quote_start(all, is_reply)
   for i, line in all {
     if is_marked_as_quoted(line) { continue }
     given = request_line(line)
@@ -201,12 +202,13 @@ fn plain_words(text: Str) -> List<Str> {
 }
 
 // Some mail programs quote without >, below the earlier message's header or a line that names its
-// sender. Returns where such a quote begins, or the number of lines if there's none.
-fn quote_start(lines: [Str]) -> Size {
+// sender. Those take many forms, so our own answer is also known by its first line. Returns where
+// such a quote begins, or the number of lines if there's none.
+fn quote_start(lines: [Str], is_reply: Bool) -> Size {
   var is_after_from = false
   for i, line in lines {
     if is_marked_as_quoted(line) { continue }
-    if introduces_quote(lines[..i]) { return i }
+    if introduces_quote(lines[..i]) or (is_reply and openings.is_opening(line)) { return i }
 
     // A long From line is folded before its address.
     if is_after_from and line.trim().starts_with("<") and has_address(line) { return i }

@@ -1,6 +1,6 @@
 import ./samples { one_crane, rebar_lines, today }
 
-fn reading(text: Str) -> Reading { read(text, one_crane()) }
+fn reading(text: Str) -> Reading { read(text, one_crane(), is_reply: false) }
 
 fn rebar() -> Form {
   wish = Wish {

@@ -25,6 +25,8 @@ pub data Keys { key: Text, text_key: Text }
 
 pub fn Letter.keys(self) -> Keys { Keys { key: @key, text_key: @text_key } }
 
+pub fn Letter.is_reply(self) -> Bool { not @references.is_empty() }
+
 pub type Handling = reply_to(smtp.Mailbox) | leave(Unanswerable)
 
 pub table Unanswerable | why: Str {

@@ -10,12 +10,14 @@ import lifting/schedules { Job, Reason, Slot }
 import lifting/sites { Site }
 import lifting/times { Date, Deadline }
 import ./forms { Field, Problem }
+import ./openings
 
 pub fn decision_text(site: Site, decision: Decision) -> Text {
   earlier = if decision.superseded is some(superseded) { superseded_text(superseded) } else { "" }
   (load, job, lift) = (decision.tag.load, decision.job, decision.job.lift)
   match decision.outcome {
-    :booked(slot) => "Confirmed: {load}\n{slot_text(slot)}\n"
+    :booked(slot) => openings.about(load, :confirmed)
+      + "{slot_text(slot)}\n"
       + "{path_text(site, lift, slot.route)}\n"
       + "{lift.hook_kg(site)} kg with rigging, at a radius of {radius_text(lift, slot.route.arc.mast)}\n\n"
       + earlier
@@ -23,7 +25,9 @@ pub fn decision_text(site: Site, decision: Decision) -> Text {
       + "To change this lift, reply with all of these lines, as they should be.\n"
       + "For another lift, send a new message with a different load.\n\n"
       + forms.write(load, job, site)
-    :refused(reason, offer) => "Refused: {load}\n{reason_text(site, job, reason)}\n\n{earlier}{offer_text(site, load, job, offer, decision.held_until)}"
+    :refused(reason, offer) => openings.about(load, :refused)
+      + "{reason_text(site, job, reason)}\n\n{earlier}"
+      + offer_text(site, load, job, offer, decision.held_until)
   }
 }
 
@@ -46,7 +50,9 @@ fn released_summary(superseded: Superseded) -> Text {
   superseded.released.map(booking => " Released {booking_text(superseded.date, booking)}.").join("")
 }
 
-pub fn declined_text(tag: Tag) -> Text { "Declined: {tag.load}\n\n{offer_closed}{ask_again}" }
+pub fn declined_text(tag: Tag) -> Text {
+  "{openings.about(tag.load, :declined)}\n{offer_closed}{ask_again}"
+}
 
 pub fn declined_summary(tag: Tag) -> Text { "declined {tag.load}." }
 
@@ -54,12 +60,9 @@ const offer_closed = "The offer is closed.\n\n"
 
 pub fn cancellation_text(cancellation: Cancellation) -> Text {
   (load, earlier) = (cancellation.tag.load, cancellation.superseded)
-  var text = if cancellation.is_empty() {
-    "Nothing to cancel: {load}\n\n"
-  } else {
-    "Cancelled: {load}\n\n"
-  }
-
+  var text =
+    openings.about(load, if cancellation.is_empty() { :nothing_to_cancel } else { :cancelled })
+  text.add("\n")
   if cancellation.had_offer { text.add(offer_closed) }
   for booking in earlier.released {
     text.add("This booking is released:\n{booking_text(earlier.date, booking)}\n\n")
@@ -166,10 +169,8 @@ fn obstacle_text(site: Site, lift: Lift, mast: Point, obstacle: Obstacle) -> Tex
   }
 }
 
-const unreadable_opening = "Your request couldn't be read, so nothing was booked or changed.\n\n"
-
 pub fn problems_text(site: Site, problems: [Problem]) -> Text {
-  var text = Text(unreadable_opening)
+  var text = "{openings.unreadable}\n\n"
   for problem in problems {
     text.add("{problem_text(problem)}\n")
     if problem is :queried(_, line) | :several_things(some(line)) { text.add(quoted(line)) }
@@ -221,7 +222,7 @@ pub fn unmatched_text(why: Unmatched) -> Text {
     :no_offer(position) => position_text(position)
   }
 
-  "{unreadable_opening}{unmatched_problem(why)}\n{advice}"
+  "{openings.unreadable}\n\n{unmatched_problem(why)}\n{advice}"
 }
 
 fn position_text(position: Position) -> Text {

@@ -4,7 +4,8 @@ import lifting/times { Now }
 import ./samples { one_crane, rebar_lines, today }
 
 fn answer(edit desk: Register, lines: Str, site: Site = one_crane(), minute: Int = 0) -> Text {
-  :complete(form) = forms.read(lines, site) else panic("the test's request is complete")
+  :complete(form) =
+    forms.read(lines, site, is_reply: false) else panic("the test's request is complete")
   request = Request { requester: "ann@steel.example", load: form.load, wish: form.wish }
   decision_text(site, desk.handle(site, Now { date: today(), minute }, request))
 }
