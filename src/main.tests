@@ -849,6 +849,32 @@ test "our answer isn't read as a request, whatever it's quoted under" with scena
   })
 }
 
+test "lines that are wrapped in format=flowed mail are read whole" with scenarios {
+  flowed = "Content-Type: text/plain; format=flowed\n"
+  stairs = "Precast stair flight for Core A, from the Bison lorry at the gate, "
+  remark = "Rigging weight, with the spreader beam and the four chain slings, is \n2000 kg"
+  inbox = message("cat", "1", lift_lines("{stairs}\nnumber 1", "09:00-10:00"), flowed)
+    + message("cat", "2", lift_lines("{stairs}\nnumber 2", "13:00-14:00"), flowed)
+    + message("dee", "3", chiller(remark), flowed)
+    + message(
+      "eve",
+      "4",
+      lift_lines("Duct \nwork", "10:00-11:00"),
+      flowed.replace("\n", "; delsp=yes\n"),
+    )
+    + message("bob", "5", lift_lines("Blocks ", "11:00-12:00"))
+  with_site(inbox, () => {
+    expect book_at("06:30") == """
+      cat: confirmed {stairs}number 1: TC1 on Thursday 2027-01-07, 09:00-09:30.
+      cat: confirmed {stairs}number 2: TC1 on Thursday 2027-01-07, 13:00-13:30.
+      dee: {rigging_queried}
+      eve: confirmed Ductwork: TC1 on Thursday 2027-01-07, 10:00-10:30.
+      bob: confirmed Blocks: TC1 on Thursday 2027-01-07, 11:00-11:30.
+
+      """
+  })
+}
+
 test "a file that can't be read stops the run before anything changes" with scenarios {
   path = each("site/site.json", "site/diary.json", "in")
   with_site(two_requests(), () => {
