@@ -223,6 +223,17 @@ test "a skipped Rigging line is queried just if it gives more than would be coun
   }
 }
 
+test "a Rigging line isn't lost if a stray space joins it to the line above" {
+  headers = "Content-Type: text/plain; format=flowed; delsp={each("yes", "no")}\n"
+  lines = lift_lines("Rebar").lines()
+  at = each(1..=lines.size)
+  text =
+    "{lines[..at].join("\n")}{each("", "\nThanks")} \nRigging: 800 kg\n{lines[at..].join("\n")}"
+  var diary = Diary.new()
+  expect diary.receive(message("ann", "1", text, headers)) is :replied(_)
+  expect diary.counted_rigging().all(kg => kg == 800)
+}
+
 test "a line that's queried is quoted in the reply, whatever it holds" (rest: Text) {
   var diary = Diary.new()
   body = codec.base64("{lift_lines("Rebar")}\nRigging of 2 t, {rest.replace("\n", "\r")}")

@@ -64,6 +64,73 @@ test "the text is decoded from the plain parts alone" {
   expect found.message_id == "3@a" and found.references == ["1@a", "2@a"]
 }
 
+table Piece | text: Str {
+  word      | "Load:"
+  from      | "From"
+  mark      | ">"
+  dashes    | "--x"
+  accented  | "é"
+  empty     | ""
+}
+
+// What a sender sees as one line. Its mail program may wrap it after any of its pieces.
+data Paragraph { is_quoted: Bool, pieces: List<(Piece, Bool)> }
+
+fn Paragraph.marks(self) -> Str {
+  if @is_quoted { ">>" } else { "" }
+}
+
+fn Paragraph.as_seen(self) -> Text {
+  "{@marks()}{@pieces.map(((piece, _)) => "{piece.text} ").join("")}end"
+}
+
+// As RFC 3676 tells a mail program to write it.
+fn Paragraph.as_sent(self, deletes_space: Bool) -> Text {
+  wrap = if deletes_space { " \n" } else { "\n" }
+  text = @pieces.map(((piece, wraps)) => "{piece.text} {if wraps { wrap } else { "" }}").join("")
+  "{text}end".lines()
+    .map(line => {
+      needs_stuffing = [" ", ">", "From "].any(start => line.starts_with(start))
+      "{@marks()}{if needs_stuffing { " " } else { "" }}{line}\r\n"
+    })
+    .join("")
+}
+
+test "format=flowed text is read as its sender saw it, wherever it was wrapped" (
+  paragraphs: List<Paragraph>,
+) {
+  (parameters, deletes_space) = each(
+    ("format=flowed", false),
+    ("delsp=no; format=flowed", false),
+    ("FORMAT=\"Flowed\"; DelSp=Yes", true),
+  )
+
+  body = codec.base64(paragraphs.map(paragraph => paragraph.as_sent(deletes_space)).join(""))
+  head = "From: ann@a.example\nContent-Transfer-Encoding: base64\nContent-Type: text/plain; charset=utf-8"
+  found = letter("{head}; {parameters}\n\n{body}")
+  expect found.text.lines().join("|") == paragraphs.map(paragraph => paragraph.as_seen()).join("|")
+
+  // A diary knows its answered messages by their keys, so those mustn't depend on the joining.
+  expect found.keys() == letter("{head}\n\n{body}").keys()
+}
+
+test "a line isn't joined to a quote, a signature or another part, or in other formats" {
+  (parameters, body, lines) = each(
+    ("format=flowed", "> a \nb\n", "a|b"),
+    ("format=flowed", "a \n> b \n>> c\n", "a|b|c"),
+    ("format=flowed", "a \n-- \nb\n", "a|--|b"),
+    ("format=flowed; delsp=yes", "> -- \n> b\n", "--|b"),
+    ("format=flowed", "a \n\nb", "a|b"),
+    ("format=flowed", "a \n--x\n\nb", "a|b"),
+    ("format=fixed; delsp=yes", "a \nb\n", "a|b"),
+  )
+
+  head = "From: ann@a.example\nContent-Type: multipart/mixed; boundary=x\n\n--x\n"
+  text = letter("{head}Content-Type: text/plain; {parameters}\n\n{body}\n--x--\n").text
+  expect text.lines().map(line => line.trim_chars(ascii_set("> "))).join("|").replace("||", "|")
+    == lines
+}
+
 type Damage = lost | garbled | cut_short
 
 test "text in Base64 is read whole, or the message is left" (
