@@ -72,7 +72,8 @@
 - An offer is open, even once its hold has lapsed, until its lift is declined, is cancelled or has a
   new version. Each of those ends the hold first. An older diary has no open offers.
 - Accept, Decline or Cancel, alone on an unquoted line, is about the sender's lift that the message
-  replies to. The same word twice counts once. It counts even if a mail program wrapped it there.
+  replies to. The same word twice counts once. It counts even if a mail program wrapped it there,
+  unless the mail is format=flowed.
 - An Accept that mentions rigging in other words, as in "Rigging weight: 800 kg", is answered as
   asking for more than one thing. Such a remark about the date or duration is ignored.
 - An acceptance keeps the offered time, and goes to the first crane in the site file that's free
@@ -104,6 +105,8 @@
   and the new version is booked as well.
 - A request that can't be read is told why, and changes no booking. Any Rigging in it isn't
   remembered, and its answer says that it must be given again.
+- A format=flowed part is read with its wrapped lines joined, as RFC 3676 says, and every rule about
+  a line is about the joined one. Messages are compared as they were sent.
 - Quoted lines aren't read. They're those marked with >, all that's below a mail header's From line,
   and all below a line like "On 7 Jan 2027 at 06:30, X <x@y> wrote:" unless > marks follow it.
   That line may be wrapped over two, but neither can be a line of a request.

@@ -178,7 +178,8 @@ fn seems_to_give(remark: Str, field: Field) -> Bool {
 
 // It has the word rigging and a weight, or begins with that word and goes on to a figure.
 fn weighs_rigging(text: Str) -> Bool {
-  line = text.lower_ascii()
+  // In format=flowed mail, a stray space can join a Rigging line to the last word above it.
+  line = text.replace("Rigging:", " Rigging:").lower_ascii()
   (before, some(rest)) = line.cut_text("rigging") else return false
   words = plain_words(line)
   if not words.has("rigging") { return false }

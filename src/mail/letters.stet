@@ -7,6 +7,7 @@ import smtp
 import unicode
 import extra/mbox
 import extra/mime
+import ./flowed
 
 pub data Letter {
   key: Text,       // the same for every copy of the message, whatever its flags
@@ -47,13 +48,16 @@ pub fn read(message: mbox.Message) -> Letter {
   message_id = ids(headers, "message-id").first()
   plain_parts =
     root.body_parts("text/plain").filter(part => part.headers.content_type() == "text/plain")
-  text = plain_parts.map(part => part.text_lossy()).join("\n")
+  text = plain_parts.map(part => text_as_seen(part)).join("\n")
+
+  // Diaries have the keys of the text as it was sent, with no lines joined.
+  sent = plain_parts.map(part => part.text_lossy()).join("\n")
 
   // The sender is part of the key, so that nobody can use up someone else's id.
   identity = if message_id is some(id) {
     "{from}\n{id}"
   } else {
-    "{from}\n\n{message.received_at else Moment.epoch()}\n{date else ""}\n{subject}\n{text.trim()}"
+    "{from}\n\n{message.received_at else Moment.epoch()}\n{date else ""}\n{subject}\n{sent.trim()}"
   }
 
   parents = ids(headers, "in-reply-to")
@@ -69,8 +73,18 @@ pub fn read(message: mbox.Message) -> Letter {
     :leave(:no_sender)
   }
 
-  (key, text_key) = (digest(identity), digest(unicode.words(text).join("")))
+  (key, text_key) = (digest(identity), digest(unicode.words(sent).join("")))
   Letter { key, text_key, from, subject, date, message_id, references, text, handling }
+}
+
+fn text_as_seen(part: mime.Part) -> Text {
+  text = part.text_lossy()
+  if not has_parameter(part, "format", "flowed") { return text }
+  flowed.unwrap(text, deletes_space: has_parameter(part, "delsp", "yes"))
+}
+
+fn has_parameter(part: mime.Part, name: Str, value: Str) -> Bool {
+  part.headers.param_lossy("content-type", name)?.lower_ascii() == value
 }
 
 fn digest(text: Str) -> Text { codec.hex(sha256.sha256(text)[..16]) }
