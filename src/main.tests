@@ -671,12 +671,39 @@ test "an acceptance that's waiting after its deadline needs no notice" with scen
   })
 }
 
-test "an offer that was never held, or whose hold has lapsed, needs the notice" with scenarios {
+test "an offer that was never held, or whose hold has lapsed, needs no notice" with scenarios {
   with_notice(45, each(0, 10), at_opening(), () => {
     _ = book_at("06:30")
     _ = book_at("06:41")
-    write_file("in", reply("ann", "2", "1", "Accept"))
-    expect book_at("06:45").starts_with(too_soon("07:15-07:45", "07:30-08:00"))
+    write_file(
+      "in",
+      reply("ann", "2", "1", each(Text("Accept"), lift_lines("Rebar", "07:15-07:45"))),
+    )
+    expect book_at(each("06:45", "07:15"))
+      == "ann: confirmed Rebar: TC1 on Thursday 2027-01-07, 07:15-07:45.\n"
+  })
+}
+
+test "an offer that's been closed needs the notice again" with scenarios {
+  with_notice(
+    45,
+    each(0, 30),
+    at_opening() + reply("ann", "2", "1", each("Decline", "Cancel")),
+    () => {
+      _ = book_at("06:30")
+      write_file("in", reply("ann", "3", "1", lift_lines("Rebar", "07:15-07:45")))
+      expect book_at("06:45").starts_with(too_soon("07:15-07:45", "07:30-08:00"))
+    },
+  )
+}
+
+test "within the notice, a lift that moves to another crane doesn't keep its start" with scenarios {
+  with_notice(45, 0, message("ann", "1", lift_lines("Rebar")), () => {
+    _ = book_at("06:30")
+    write_file("in", reply("ann", "2", "1", between("Skip", "East gate", "Core B")))
+    expect book_at("08:59")
+      == "ann: confirmed Skip: TC2 on Thursday 2027-01-07, 09:44-10:14."
+        + " Released Rebar, TC1 on Thursday 2027-01-07, 09:00-09:30.\n"
   })
 }
 
