@@ -107,7 +107,10 @@ pub fn Register.handle(edit self, site: Site, now: Now, request: Request) -> Dec
   }
 
   claim if succeeds { is_sound_before_hold(@schedule, site, now, result) }
-  claim if succeeds { is_never_sudden(old @schedule, site, now, result) }
+  claim if succeeds { is_never_sudden(old self, site, now, result) }
+  claim if succeeds and had_free_offer(old self, site, now, result.tag, result.job) {
+    result.outcome is :booked(_)
+  }
 
   claim if succeeds {
     schedules.avoids_changed_cranes(@schedule, site, result.outcome)
@@ -174,7 +177,7 @@ fn Register.add_version(
   proved require if @histories.get(tag.number - 1) is some(lift) { lift.requester == tag.requester }
   claim result.tag == tag and result.job == Job { ..asked, own_start: result.job.own_start }
   claim is_sound_before_hold(@schedule, site, now, result)
-  claim is_never_sudden(old @schedule, site, now, result)
+  claim is_never_sudden(old self, site, now, result)
   claim schedules.avoids_changed_cranes(@schedule, site, result.outcome)
   claim changes_as_told(old @schedule, @schedule, result)
   claim is_recorded(old @histories, @histories, own_ids, result)
@@ -190,6 +193,8 @@ fn Register.add_version(
   claim if (old self).tracks_bookings(now) and had_good_hold(old @schedule, site, now, tag, asked) {
     result.outcome is :booked(_)
   }
+
+  claim if had_free_offer(old self, site, now, tag, asked) { result.outcome is :booked(_) }
 
   index = tag.number - 1
   own_start = if index < @histories.size { @schedule.own_start(now, tag, asked) } else { none }

@@ -42,6 +42,11 @@ pub fn Register.accept(edit self, site: Site, now: Now, response: Response) -> D
     result.outcome is :booked(_)
   }
 
+  // So does whoever accepts an offer that isn't held, if that's still free.
+  claim if succeeds and had_free_offer(old self, site, now, result.tag, result.job) {
+    result.outcome is :booked(_)
+  }
+
   // It's the lift whose hold `lapse` would have kept for this response.
   claim if succeeds {
     (old self).accepted_number(response) == result.tag.number
@@ -51,7 +56,7 @@ pub fn Register.accept(edit self, site: Site, now: Now, response: Response) -> D
 
   // It's a version like any other.
   claim if succeeds { is_sound_before_hold(@schedule, site, now, result) }
-  claim if succeeds { is_never_sudden(old @schedule, site, now, result) }
+  claim if succeeds { is_never_sudden(old self, site, now, result) }
   claim if succeeds {
     schedules.avoids_changed_cranes(@schedule, site, result.outcome)
   }

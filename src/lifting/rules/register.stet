@@ -34,20 +34,41 @@ spec fn is_sound_before_hold(schedule: Schedule, site: Site, now: Now, decision:
   }
 }
 
-// Nobody is offered a slot with less notice than the site asks for. Nor is one booked, unless it
-// starts, and doesn't outlast, a booking or hold that this very lift had.
-spec fn is_never_sudden(was: Schedule, site: Site, now: Now, decision: Decision) -> Bool {
+// Nobody is offered a slot with less notice than the site asks for. Nor is one booked, unless this
+// very lift had it already, as a booking or as its open offer.
+spec fn is_never_sudden(was: Register, site: Site, now: Now, decision: Decision) -> Bool {
   match decision.outcome {
     :booked(slot) => minutes_until(now, slot) >= site.notice_minutes
-      or any had in was.on(slot.date).bookings {
+      or (was.offer_of(decision.tag) is some(offer) and is_start_of(slot, offer))
+      or any had in was.schedule.on(slot.date).bookings {
         had.tag.number == decision.tag.number
           and had.tag.requester == decision.tag.requester
-          and had.span.start == slot.span.start
-          and had.span.end >= slot.span.end
+          and is_start_of(slot, Slot { date: slot.date, span: had.span, route: had.route })
       }
     :refused(_, some(slot)) => minutes_until(now, slot) >= site.notice_minutes
     :refused(_, none) => true
   }
+}
+
+spec fn Register.offer_of(self, tag: Tag) -> Slot? { @histories.get(tag.number - 1)?.offer?.slot }
+
+// The slot starts with the other one, on the same crane, and doesn't outlast it.
+spec fn is_start_of(slot: Slot, other: Slot) -> Bool {
+  slot.date == other.date
+    and slot.span.start == other.span.start
+    and slot.span.end <= other.span.end
+    and (slot.route.crane == other.route.crane
+      or sites.name_key(slot.route.crane) == sites.name_key(other.route.crane))
+}
+
+// The job asks for just the time of its lift's open offer, which is free, hasn't begun and is still
+// allowed by the site file. Notice doesn't come into it.
+spec fn had_free_offer(was: Register, site: Site, now: Now, tag: Tag, job: Job) -> Bool {
+  was.offer_of(tag) is some(slot)
+    and slot.date == job.date
+    and slot.span == job.window
+    and schedules.is_workable(site, now, job, slot)
+    and days.is_free(was.schedule.on(slot.date), site, slot.route, slot.span.start, job.minutes)
 }
 
 spec fn minutes_until(now: Now, slot: Slot) -> Int {
