@@ -1,16 +1,7 @@
 # Notes
 
 ## Open questions about the spec
-- **Does accepting an offer need notice?** Not while it's held, even if the acceptance came late or
-  the notice has been raised. The slot isn't new then, and refusing it would break rule 11. It does
-  if the offer was never held or its hold has lapsed. So with notice and no `hold_minutes`, an offer
-  that only just gives the notice is too soon by the next run, and its requester has to ask for a
-  later window. Any open offer could be let off instead.
-- **Is a lift's own time a new slot if it's amended?** Not if it starts at the same minute and runs
-  no longer, even with another load or on another crane, whose crew then gets less notice. It could
-  have to stay on its crane.
-- **May an offer "on whichever day" be before the day that was asked for?** No, as before. The
-  notice only pushes it later.
+None.
 
 ## Rules that must always hold
 1. Two lifts whose jibs sweep the same space never run at the same time, and a crane does one lift
@@ -35,6 +26,8 @@
 14. I'm never given a new slot with less notice than the site asks for.
 15. The slot that I'm offered works with that notice, and no earlier one does.
 16. No request is booked with less rigging than its first Rigging line without > gives.
+17. No crane gets a lift inside the notice, unless that lift already had or was offered that start on
+    that crane.
 
 ## Other rules
 - A lift's radius is that of its further end. Between two rows of a chart, the outer one applies.
@@ -49,16 +42,16 @@
 - A new slot, booked or offered, starts at least `notice_minutes` after the run's time, rounded up
   to a minute. That's counted on the site's clock, straight through nights and closed days.
 - A version needs no notice to keep the start of its lift's booking, if it runs no longer. Nor does
-  it to keep the start of its hold, if its window is just the held time, as with Accept or the
-  refusal's own lines. An offer always needs notice.
+  it to take its open offer, held or not, if its day and window are just the offered time, as with
+  Accept or the refusal's own lines. Either has to stay on its crane. An offer always gives notice.
 - A refusal says "too soon" in place of "Other lifts leave no" just if the notice would leave no
-  room in the window even with no other lifts. A time that the lift may keep counts as room. The
-  other reasons come first.
+  room in the window even with no other lifts. A time that the lift may keep counts as room, if its
+  crane can make the lift. The other reasons come first.
 - Setting or raising the notice moves no booking or hold, and causes no warning. Decline and Cancel
   need no notice.
 - A lift goes to the crane that can start first, and in a tie to the first in the site file.
-- An offer may be earlier than the window. There's none if no crane can make the lift, or it's
-  longer than the working day.
+- An offer may be earlier than the window, but not than the day that was asked for. There's none if
+  no crane can make the lift, or it's longer than the working day.
 - When the working day is full, the offer is the earliest slot of the next day that has one.
 - A slot is offered when it's decided. So before the refusal is sent, a later message in the same
   run may free an earlier one, or take it if it isn't held.
@@ -77,7 +70,7 @@
 - An Accept that mentions rigging in other words, as in "Rigging weight: 800 kg", is answered as
   asking for more than one thing. Such a remark about the date or duration is ignored.
 - An acceptance keeps the offered time, and goes to the first crane in the site file that's free
-  then.
+  then. Inside the notice, it can only go to the crane that was offered.
 - Accept is a new version with the offered day and time. For Accept and Decline, the closest of the
   lift's messages that it refers to must be the refusal with the open offer, or what that answered.
 - Cancel closes any offer, and releases the lift's bookings that haven't begun. Its answer names

@@ -738,13 +738,55 @@ test "a lift that's kept from its own time by another isn't told that it's too s
     with scenarios {
   inbox = message("ann", "1", between("Rebar", "Stores", "75, 10", "09:00-09:30"))
     + message("bob", "2", lift_lines("Ply", "09:00-09:30"))
+  (lines, refusal) = each(
+    (
+      between("Rebar", "East gate", "Core B", "09:00-09:30"),
+      "ann: refused Rebar: Other lifts leave no 30 min free in 09:00-09:30 on Thursday"
+        + " 2027-01-07. Offered TC2 on Thursday 2027-01-07, 09:35-10:05.",
+    ),
+
+    // Only TC1 can make this one, so the time is no longer its own.
+    (lift_lines("Rebar", "09:00-09:30"), too_soon("09:00-09:30", "09:35-10:05")),
+  )
+
   with_notice(45, 0, inbox, () => {
     _ = book_at("06:30")
-    write_file("in", reply("ann", "3", "1", lift_lines("Rebar", "09:00-09:30")))
+    write_file("in", reply("ann", "3", "1", lines))
     expect book_at("08:50")
-      == "ann: refused Rebar: Other lifts leave no 30 min free in 09:00-09:30 on Thursday"
-        + " 2027-01-07. Offered TC1 on Thursday 2027-01-07, 09:35-10:05."
-        + " Released Rebar, TC2 on Thursday 2027-01-07, 09:00-09:30.\n"
+      == "{refusal} Released Rebar, TC2 on Thursday 2027-01-07, 09:00-09:30.\n"
+  })
+}
+
+test "within the notice, a lift stays on its crane, even if the first has come free"
+    with scenarios {
+  (window, answer) = each(
+    ("07:15-07:45", between("Rebar", "30, -5", "30, 5", "07:15-07:45")),
+    ("07:00-07:30", between("Rebar", "30, -5", "30, 5", "07:15-07:45")),
+    ("07:00-07:30", Text("Accept")),
+  )
+
+  // TC1 is busy, so Ann is booked or offered TC2.
+  inbox = message("bob", "1", between("Ply", "-5, 20", "-10, 20", "07:15-07:45"))
+    + message("ann", "2", between("Rebar", "30, -5", "30, 5", window))
+  (hold_minutes, name) = (each(0, 30), each("TC2", "tc2"))
+  with_notice(45, hold_minutes, inbox, () => {
+    expect book_at("06:30").contains("TC2 on Thursday 2027-01-07, 07:15-07:45.")
+    write_file("site/site.json", site_with_notice(45, hold_minutes).replace("TC2", name))
+    write_file("in", reply("bob", "3", "1", "Cancel") + reply("ann", "4", "2", answer))
+    expect book_at("06:50").contains("confirmed Rebar: {name} on Thursday 2027-01-07, 07:15-07:45.")
+  })
+}
+
+test "an offer that another lift has taken isn't moved to another crane within the notice"
+    with scenarios {
+  inbox = message("ann", "1", between("Rebar", "30, -5", "30, 5", "07:00-07:30"))
+    + message("bob", "2", between("Ply", "-5, 20", "-10, 20", "07:15-07:45"))
+  with_notice(45, 0, inbox, () => {
+    expect book_at("06:30").starts_with(too_soon("07:00-07:30", "07:15-07:45"))
+    write_file("in", reply("ann", "3", "1", "Accept"))
+    expect book_at("06:35")
+      == "ann: refused Rebar: Other lifts leave no 30 min free in 07:15-07:45 on Thursday"
+        + " 2027-01-07. Offered TC2 on Thursday 2027-01-07, 07:20-07:50.\n"
   })
 }
 

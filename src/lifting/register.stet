@@ -197,7 +197,12 @@ fn Register.add_version(
   claim if had_free_offer(old self, site, now, tag, asked) { result.outcome is :booked(_) }
 
   index = tag.number - 1
-  own_start = if index < @histories.size { @schedule.own_start(now, tag, asked) } else { none }
+  own_start = if index < @histories.size {
+    @schedule.own_start(now, tag, asked, @histories[index].offer?.slot)
+  } else {
+    none
+  }
+
   job = Job { ..asked, own_start }
   var history = History {
     requester: tag.requester,
@@ -224,6 +229,13 @@ fn Register.add_version(
   } by {
     if outcome is :refused(_, _) {
       good_hold_leaves_room(was.schedule, @schedule, site, now, tag, job)
+    }
+  }
+
+  prove if had_free_offer(was, site, now, tag, asked) { outcome is :booked(_) } by {
+    if outcome is :refused(_, _) and was.offer_of(tag) is some(slot) {
+      prove schedules.is_feasible(@schedule, site, now, job, slot)
+      prove schedules.is_in_window(job, slot)
     }
   }
 

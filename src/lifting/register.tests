@@ -239,7 +239,10 @@ fn Model.offer(edit self, version: Version, site: Site, now: Int) {
 
 fn Model.ask(edit self, asked: Request, site: Site, clock: Now) {
   version = @version_for(asked, clock) else return
-  own = @held.filter(held => held.number == version.number)
+  offered = @offers
+    .first_where(offer => offer.number == version.number)
+    .map(offer => { (offer.start, offer.start + @latest(offer.number).minutes) })
+
   @close_offer(Message { id: asked.own_ids[0], number: version.number, requester: asked.requester })
   @versions.push(version)
   (number, window, now) =
@@ -254,14 +257,14 @@ fn Model.ask(edit self, asked: Request, site: Site, clock: Now) {
       and held.start + version.minutes <= held.end
   })
 
-  // A slot isn't new if it starts the lift's own time and ends within it. A hold only counts if
+  // A slot isn't new if it starts the lift's own time and ends within it. An offer only counts if
   // it's just what was asked for.
   (opens, closes) =
     (minutes_since_1970(version.date, window.start), minutes_since_1970(version.date, window.end))
-  kept = own.filter(held => held.deadline is none or (held.start, held.end) == (opens, closes))
   starts = @free_starts(version.date, window, version.minutes, site, now).filter(free => {
     free - now >= site.notice_minutes
-      or kept.any(held => held.start == free and free + version.minutes <= held.end)
+      or (offered == (opens, closes) and free == opens)
+      or had.any(held => held.start == free and free + version.minutes <= held.end)
   })
 
   start = suits?.start else starts.first() else return @offer(version, site, now)

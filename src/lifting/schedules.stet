@@ -7,7 +7,7 @@ import json { Json }
 import ./days { Booking, Day, Tag }
 import ./plane { Spot }
 import ./routes { Lift, Obstacle, Route }
-import ./sites { Crane, Minutes, Site }
+import ./sites { Crane, Minutes, Name, Site }
 import ./times { Date, Deadline, Minute, Now, Span }
 
 pub type Schedule { pub readonly days: Map<Date, Day> = Map() }
@@ -24,7 +24,14 @@ pub fn Schedule.on(self, date: Date) -> Day {
 
 // The whole lift has to fit inside `window`. `own_start` is a start on that day which the lift has
 // already, so it isn't new and needs no notice.
-pub data Job { lift: Lift, minutes: Minutes, date: Date, window: Span, own_start: Minute? = none }
+pub data Job { lift: Lift, minutes: Minutes, date: Date, window: Span, own_start: Start? = none }
+
+// Only that crane's crew has been told of it.
+pub data Start { minute: Minute, crane: Name }
+
+fn Start.is_on(self, route: Route) -> Bool {
+  @crane == route.crane or sites.name_key(@crane) == sites.name_key(route.crane)
+}
 
 pub data Slot { date: Date, span: Span, route: Route }
 
@@ -122,17 +129,22 @@ internal fn Schedule.holds_of(self, tag: Tag, date: Date) -> List<Booking> {
   day.bookings.filter(booking => booking.is_hold() and booking.tag.is_lift_of(tag))
 }
 
-// The start that a new version of the lift may keep without notice. It's that of its hold, if the
-// job asks for just that time, or of its booking to come, if the job takes no longer.
-internal fn Schedule.own_start(self, now: Now, tag: Tag, job: Job) -> Minute? {
-  if @holds_of(tag, job.date).any(hold => hold.span == job.window) { return job.window.start }
+// The start that a new version of the lift may keep without notice. It's that of its open offer, if
+// the job asks for just that time, or of its booking to come, if the job takes no longer.
+internal fn Schedule.own_start(self, now: Now, tag: Tag, job: Job, offer: Slot?) -> Start? {
+  if offer is some(slot) and slot.date == job.date and slot.span == job.window {
+    return Start { minute: slot.span.start, crane: slot.route.crane }
+  }
+
   day = try @days.get(job.date)
-  day.bookings.first_where(booking => {
+  had = try day.bookings.first_where(booking => {
     booking.tag.is_lift_of(tag)
       and not booking.is_hold()
       and not now.is_after(job.date, booking.span.start)
       and job.minutes <= booking.span.minutes()
-  })?.span.start
+  })
+
+  Start { minute: had.span.start, crane: had.route.crane }
 }
 
 internal fn Schedule.release(edit self, date: Date, unwanted: [Booking]) {
@@ -153,7 +165,8 @@ fn Schedule.decide(self, site: Site, now: Now, job: Job) -> Outcome {
 
   choices = routes.routes(site, job.lift)
   if own_time_within_notice(site, now, job) is some(span)
-      and @earliest_in(site, now, choices, job.minutes, job.date, span) is some(slot) {
+      and @earliest_in(site, now, on_own_crane(job, choices), job.minutes, job.date, span)
+        is some(slot) {
     return :booked(slot)
   }
 
@@ -166,7 +179,7 @@ fn Schedule.decide(self, site: Site, now: Now, job: Job) -> Outcome {
 
 // The time from the lift's own start, if that suits the job but would be too soon for a new slot.
 fn own_time_within_notice(site: Site, now: Now, job: Job) -> Span? {
-  start = try job.own_start
+  start = (try job.own_start).minute
   usable = try usable_part(site, now, job.date, job.window)
   if start < usable.start or job.minutes > usable.end - start { return none }
   if start < notice_end(site, now, job.date) {
@@ -174,6 +187,10 @@ fn own_time_within_notice(site: Site, now: Now, job: Job) -> Span? {
   } else {
     none
   }
+}
+
+fn on_own_crane(job: Job, choices: [Route]) -> List<Route> {
+  choices.filter(route => job.own_start is some(start) and start.is_on(route))
 }
 
 // No route can start with notice before the offer, on the job's day or later. With no offer, none
@@ -318,7 +335,11 @@ fn reason(site: Site, now: Now, job: Job, choices: [Route]) -> Reason {
   latest_start = min(job.window.end, site.hours.end) - job.minutes
   if latest_start < max(job.window.start, site.hours.start) { return :outside_hours }
   if now.is_after(job.date, latest_start) { return :too_late }
-  if own_time_within_notice(site, now, job) is not none { return :busy }
+  if own_time_within_notice(site, now, job) is not none
+      and not on_own_crane(job, choices).is_empty() {
+    return :busy
+  }
+
   if latest_start < notice_end(site, now, job.date) { :too_soon } else { :busy }
 }
 

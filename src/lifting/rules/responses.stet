@@ -67,7 +67,12 @@ proof fn good_hold_leaves_room(
   job: Job,
 ) {
   require had_good_hold(was, site, now, tag, job)
-  require job.own_start == job.window.start
+  require every hold in was.on(job.date).bookings {
+    if is_own_hold(hold, tag) {
+      job.own_start is some(own) and own.minute == hold.span.start and own.crane == hold.route.crane
+    }
+  }
+
   require every other in schedule.on(job.date).bookings {
     was.on(job.date).bookings.has(other) and not is_own_hold(other, tag)
   }

@@ -35,10 +35,13 @@ pub spec fn is_workable(site: Site, now: Now, job: Job, slot: Slot) -> Bool {
     and is_working_time(site, now, slot.date, slot.span.start, job.minutes)
 }
 
-// The slot gives the notice, or isn't new.
+// The slot gives the notice, or isn't new to its crane.
 pub spec fn has_due_notice(site: Site, now: Now, job: Job, slot: Slot) -> Bool {
   gives_notice(site, now, slot.date, slot.span.start)
-    or (slot.date == job.date and job.own_start == slot.span.start)
+    or (job.own_start is some(own)
+      and slot.date == job.date
+      and slot.span.start == own.minute
+      and own.is_on(slot.route))
 }
 
 pub spec fn is_feasible(schedule: Schedule, site: Site, now: Now, job: Job, slot: Slot) -> Bool {
@@ -119,9 +122,13 @@ pub spec fn is_true_reason(site: Site, now: Now, job: Job, why: Reason) -> Bool 
   // The first and last starts that keep the lift in both its window and the working hours.
   first = max(job.window.start, site.hours.start)
   last = min(job.window.end, site.hours.end) - job.minutes
-  can_keep_start = job.own_start is some(start)
-    and first <= start <= last
-    and is_working_time(site, now, job.date, start, job.minutes)
+  can_keep_start = job.own_start is some(own)
+    and first <= own.minute <= last
+    and is_working_time(site, now, job.date, own.minute, job.minutes)
+    and any route: Route {
+      routes.is_allowed_route(site, job.lift, route) and own.is_on(route)
+    }
+
   match why {
     :no_crane(obstacles) => (every crane in site.cranes {
       any blamed in obstacles { blamed.0 == crane }
