@@ -944,6 +944,34 @@ test "lines that are wrapped in format=flowed mail are read whole" with scenario
   })
 }
 
+test "a repeat books nothing once its lift has begun, and counts among its messages"
+    with scenarios {
+  begun = "TC1 on Thursday 2027-01-07, 09:00-09:30"
+  time = each("09:01", "09:10", "10:00")
+  with_site(message("ann", "1", lift_lines("Rebar")), () => {
+    _ = book_at("06:30")
+    write_file("in", message("ann", "2", lift_lines("Rebar")))
+    expect book_at(time) == "ann: nothing more to book for Rebar: {begun} has begun.\n"
+    expect [begun, "another name or a later window"].all(words => answer_text(1).contains(words))
+    expect show_at(time).lines().size == 1
+
+    answer_id = mime.Headers.parse(mbox.parse(contents("out"))[1].bytes).get_text("message-id")
+    parent = "In-Reply-To: {each(Text("<2@trade.example>"), answer_id else "")}\n"
+    write_file(
+      "in",
+      message("ann", "3", "Cancel", parent)
+        + message("ann", "4", lift_lines("Rebar", "11:00-12:00"), parent)
+        + message("ann", "5", lift_lines("Rebar", weight: "1201 kg"), parent),
+    )
+    expect book_at("10:00") == """
+      ann: nothing to cancel for Rebar.
+      ann: confirmed Rebar: TC1 on Thursday 2027-01-07, 11:00-11:30.
+      ann: confirmed Rebar: TC1 on Thursday 2027-01-07, 10:00-10:30. Released Rebar, TC1 on Thursday 2027-01-07, 11:00-11:30.
+
+      """
+  })
+}
+
 test "a file that can't be read stops the run before anything changes" with scenarios {
   path = each("site/site.json", "site/diary.json", "in")
   with_site(two_requests(), () => {
