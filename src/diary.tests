@@ -1,5 +1,6 @@
 import codec
 import extra/mime
+import lifting/days { Booking }
 import lifting/times { Date }
 import mail/mailboxes
 import ./samples { lift_lines, message, older_diary, reply, site_json }
@@ -121,6 +122,123 @@ test "each version of a lift is judged, and answered, by the last values that we
     expect answer.contains("{date}") and answer.contains("Duration: {minutes} min")
     expect answer.contains("Rigging: {rigging_kg} kg") == (rigging_kg > 0)
   }
+}
+
+// A request, with what it may leave out or change, and the earlier one that it may reply to.
+data Asking { change: Change, parent: Choice?, waits: Choice }
+
+table Change | from: Str     | to: Str {
+  nothing    | "Rebar"       | "Rebar"
+  load       | "Rebar"       | "Mesh"
+  weight     | "1.2 t"       | "2 t"
+  too_heavy  | "1.2 t"       | "9 t"
+  end        | "Core A"      | "10, 16"
+  window     | "09:00-11:00" | "10:00-12:00"
+  rigging    | "Weight"      | "Rigging: 800 kg\nWeight"
+  duration   | "Weight"      | "Duration: 45 min\nWeight"
+  too_long   | "Weight"      | "Duration: 3 h\nWeight"
+  day        | "01-07"       | "01-08"
+}
+
+fn Asking.message(self, id: Str) -> Text {
+  lines = "{lift_lines("Rebar")}\nDate: 2027-01-07".replace(@change.from, @change.to)
+  if @parent is some(parent) {
+    reply("ann", id, "{parent}", lines)
+  } else {
+    message("ann", id, lines)
+  }
+}
+
+fn Diary.bookings(self) -> List<(Date, Booking)> { @register.schedule.from_day(thursday()) }
+
+type Askings = List<Asking> where it.size <= 6
+
+test "repeating the request that got a booking never gives a second, whatever came between" (
+  askings: Askings,
+) {
+  var diary = Diary.new(), minute = 8 * 60 + 50, got = List<(Asking, (Date, Booking))>()
+  for i, drawn in askings {
+    asking = Asking {
+      ..drawn,
+      parent: if drawn.parent is some(parent) and parent < i { parent } else { none },
+    }
+
+    before = diary.bookings()
+    _ = diary.receive(asking.message("{i}"), minute: minute)
+    got += diary.bookings().filter(entry => not before.has(entry)).map(entry => (asking, entry))
+    minute += 15 * asking.waits
+  }
+
+  diary = json.decode_saved<Diary>(json.encode(diary))
+  for (asking, (date, booking)) in got {
+    if not diary.bookings().has((date, booking)) { continue }
+    var repeated = copy diary
+    _ = repeated.receive(asking.message("again"), minute: minute)
+    expect repeated.bookings().size <= diary.bookings().size
+    if date == thursday() and booking.span.start < minute {
+      expect repeated.bookings() == diary.bookings()
+    }
+  }
+}
+
+test "once a booking has begun, a version is a repeat just if it has the same values" {
+  (from, to, is_repeat) = each(
+    ("Rebar", "REBAR", true),
+    ("1.2 t", "1200 kg", true),
+    ("Core A", "10, 15", true),
+    ("11:00", "09:45", true),
+    ("Load", "Rigging: 0.8 t\nDuration: 45 min\nDate: 2027-01-07\nLoad", true),
+    ("Rebar", "Mesh", false),
+    ("1.2 t", "1201 kg", false),
+    ("West gate", "10, -19", false),
+    ("Core A", "10, 16", false),
+    ("09:00", "09:01", false),
+    ("11:00", "09:44", false),
+    ("Load", "Rigging: 799 kg\nLoad", false),
+    ("Load", "Duration: 44 min\nLoad", false),
+    ("Load", "Date: 2027-01-08\nLoad", false),
+  )
+
+  var diary = Diary.new()
+  _ = diary.receive(
+    message("ann", "1", lift_lines("Rebar") + "\nRigging: 800 kg\nDuration: 45 min")
+  )
+  text = lift_lines("Rebar").replace(from, to)
+  handled =
+    diary.receive(each(message("ann", "2", text), reply("ann", "2", "1", text)), minute: 550)
+  expect is_repeat
+    == (handled == :replied(
+      "nothing more to book for Rebar: TC1 on Thursday 2027-01-07, 09:00-09:45 has begun."
+    ))
+}
+
+test "a repeat leaves its lift's later booking or offer, and what that hands on" {
+  var diary = Diary.new()
+  _ = diary.receive(message("ann", "1", lift_lines("Rebar")))
+  is_offer = each(false, true)
+  later = lift_lines("Rebar", if is_offer { "05:00-06:00" } else { "13:00-14:00" })
+  _ = diary.receive(reply("ann", "2", "1", "{later}\nDuration: 45 min"), minute: 550)
+  before = diary.bookings()
+  _ = diary.receive(message("ann", "3", lift_lines("Rebar")), minute: 550)
+  expect diary.last_reply().starts_with("Nothing more to book: Rebar\n")
+  expect diary.bookings() == before
+
+  // This isn't the request that got the first booking, so it's for 45 minutes.
+  next = if is_offer {
+    reply("ann", "4", "2", "Accept")
+  } else {
+    message("ann", "4", lift_lines("Rebar", "09:00-12:00"))
+  }
+
+  _ = diary.receive(next, minute: 550)
+  expect diary.bookings().map(((_, booking)) => "{booking.span}") == ["09:00-09:30", "09:30-10:15"]
+}
+
+test "a repeat of a booking in an older diary books nothing" {
+  var diary = json.decode_saved<Diary>(older_diary)
+  friday = Date { number: thursday().number + 1 }
+  expect diary.receive(message("ann", "3", lift_lines("Rebar")), friday, minute: 550)
+    == :replied("nothing more to book for Rebar: TC1 on Friday 2027-01-08, 09:00-10:30 has begun.")
 }
 
 test "a reply changes nothing if it would rename its lift to another of the sender's" {
