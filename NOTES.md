@@ -1,7 +1,15 @@
 # Notes
 
 ## Open questions about the spec
-None.
+- **Is a request a repeat if its lift has been amended since?** Yes, if it's the very request that
+  got the booking. The lift may by then have another load or day, or hand on another rigging or
+  duration, so comparing values alone would book it again and break rule 18. It could be a new
+  version instead.
+- **Should a skipped Rigging line stop an Accept?** It doesn't, as the rule is for requests. So an
+  Accept is booked with its offer's rigging, even if more is given in what's taken for a quote. It
+  could be queried, but then quoting an older, heavier version would lose a hold.
+- **Is a skipped Rigging line queried if it can't be read,** as with "Rigging: 2000"? Yes, since it
+  may give more than would be counted, and rule 16 comes first. It could be ignored.
 
 ## Rules that must always hold
 1. Two lifts whose jibs sweep the same space never run at the same time, and a crane does one lift
@@ -28,6 +36,7 @@ None.
 16. No request is booked with less rigging than its first Rigging line without > gives.
 17. No crane gets a lift inside the notice, unless that lift already had or was offered that start on
     that crane.
+18. Repeating the request that got my booking, for the same day, never gives me a second one.
 
 ## Other rules
 - A lift's radius is that of its further end. Between two rows of a chart, the outer one applies.
@@ -84,8 +93,8 @@ None.
 - A new message with a refused load and the offered day is a new lift, unless that's also the day
   that was asked for. So the sender's own hold is in its way.
 - A request that could be a version of two lifts supersedes one, and the other keeps its booking.
-  That's the lift of the closest message that it replies to. If it replies to none, it's the newest
-  lift with its load and day.
+  That's the lift of the closest message that it replies to. If it replies to none, it's the lift
+  with a booking that the same request got for that day, or else the newest with its load and day.
 - A reply that names another of its sender's lifts is queried even if that one was refused.
 - A reply with no Date is for its lift's day. If it renames the lift, it's also queried if its
   sender has that load booked, and not yet begun, on any day. A hold doesn't count as booked.
@@ -95,7 +104,12 @@ None.
 - A declined or cancelled lift can still be amended, and hands on its values as usual.
 - Every version of a request gets its own reply, even if a later one is already waiting.
 - A repeated or amended lift keeps its time if that still suits. A booking that has begun stays,
-  and the new version is booked as well.
+  and a new version that isn't a repeat of it is booked as well.
+- A repeat of a booking that has begun isn't a version, so it leaves its lift's later booking, offer
+  and values alone. It and its answer count among the lift's messages. Its values are compared once
+  they're filled in, and its rigging as declared. Of several such bookings, the first made is named.
+- The very request that got a booking, with the same window and the same lines left out, is a repeat
+  of it whatever the lift has been amended to since. An older diary's bookings don't record that.
 - A request that can't be read is told why, and changes no booking. Any Rigging in it isn't
   remembered, and its answer says that it must be given again.
 - A format=flowed part is read with its wrapped lines joined, as RFC 3676 says, and every rule about

@@ -121,9 +121,15 @@ pub fn Diary.handle(edit self, desk: Desk, letter: Letter) -> Handled {
             problem_of(form, doubt),
           ]))
         }
-      :complete(_) => last Register.handle returned decision
-        and register.changes_as_told(old @register.schedule, @register.schedule, decision)
-        and ends_with_reply(@unsent, letter, wording.decision_text(desk.site, decision))
+      :complete(_) => last Register.handle returned answer and match answer {
+        :decided(decision) => ends_with_reply(
+          @unsent,
+          letter,
+          wording.decision_text(desk.site, decision),
+        ) and register.changes_as_told(old @register.schedule, @register.schedule, decision)
+        :repeated(date, booking) => identical(@register.schedule, old @register.schedule)
+          and ends_with_reply(@unsent, letter, wording.repeat_text(date, booking))
+      }
       :word(_) if respond failed _ => identical(@register, old @register)
         and any respond(_, _, _, _) failed why {
           ends_with_reply(@unsent, letter, wording.unmatched_text(why))
@@ -148,9 +154,11 @@ pub fn Diary.handle(edit self, desk: Desk, letter: Letter) -> Handled {
   (summary, body) = match forms.read(letter.text, desk.site, letter.is_reply()) {
     :not_a_request => return :left(:no_request)
     :faulty(problems) => query(desk.site, problems)
-    :complete(form) => {
-      decision = @register.handle(desk.site, desk.now, request_of(desk, letter, form))
-      (wording.decision_summary(desk.site, decision), wording.decision_text(desk.site, decision))
+    :complete(form) => match @register.handle(desk.site, desk.now, request_of(desk, letter, form)) {
+      :decided(decision) =>
+        (wording.decision_summary(desk.site, decision), wording.decision_text(desk.site, decision))
+      :repeated(date, booking) =>
+        (wording.repeat_summary(date, booking), wording.repeat_text(date, booking))
     } catch Doubt(doubt) {
       query(desk.site, [problem_of(form, doubt)])
     }

@@ -4,11 +4,15 @@ pub module
 import json { Json }
 import ./plane { Spot }
 import ./routes { Lift, Route }
-import ./sites { Site }
+import ./sites { Kg, Minutes, Site }
 import ./times { Deadline, Minute, Now, Span }
 
 // Whose lift it is, and of what. `number` stays the same through every version of a request.
-pub data Tag { number: Int, requester: Text, load: Text }
+pub data Tag { number: Int, requester: Text, load: Text, asked: Asked? = none }
+
+// What a booking's request said that the booking doesn't show, so that a repeat of it can be known.
+// An acceptance has none, and nor has an older diary.
+pub data Asked { window: Span, rigging_kg: Kg?, minutes: Minutes? }
 
 pub fn Tag.is_lift_of(self, other: Tag) -> Bool {
   @number == other.number and @requester == other.requester

@@ -1,10 +1,10 @@
 // Follows each lift through the versions of its request, so that a new one supersedes the last.
 pub module
 
-part responses, rules/register, rules/responses
+part repeats, responses, rules/register, rules/repeats, rules/responses
 
 import json { Json }
-import ./days { Booking, Tag }
+import ./days { Asked, Booking, Tag }
 import ./plane { Point }
 import ./routes { Lift }
 import ./schedules { Job, Outcome, Schedule, Slot }
@@ -73,14 +73,17 @@ pub data Decision {
   held_until: Deadline?,
 }
 
+// A request that only repeats one whose booking has begun isn't a new version.
+pub type Answer = decided(Decision) | repeated(Date, Booking)
+
 // Why a request is turned away.
 pub type Doubt =
   | mixed_up         // it replies to one lift, but names another
   | skipped_rigging  // it may have declared more rigging than would be counted
 
-pub fn Register.handle(edit self, site: Site, now: Now, request: Request) -> Decision fails Doubt {
+pub fn Register.handle(edit self, site: Site, now: Now, request: Request) -> Answer fails Doubt {
   // A request is turned away, with nothing changed, just if it mixes up two lifts or its rigging
-  // is in doubt.
+  // is in doubt. That a lift hands on enough to settle the doubt is only tested.
   claim if fails doubt {
     identical(self, old self) and match doubt {
       :mixed_up => any lift in @histories { @is_mixed_up(now, request, lift) }
@@ -89,57 +92,93 @@ pub fn Register.handle(edit self, site: Site, now: Now, request: Request) -> Dec
     }
   }
 
-  claim if succeeds {
+  claim if succeeds and result is :decided(decision) {
     every i, lift in old @histories {
-      if i == result.tag.number - 1 { not (old self).is_mixed_up(now, request, lift) }
+      if i == decision.tag.number - 1 { not (old self).is_mixed_up(now, request, lift) }
     }
   }
 
-  claim if succeeds {
-    result.tag.requester == request.requester
-      and result.tag.load == request.load
-      and is_filled_in(old @histories, site, now, request, result.tag.number - 1, result.job)
+  claim if succeeds and result is :decided(decision) {
+    decision.tag.requester == request.requester
+      and decision.tag.load == request.load
+      and is_filled_in(old @histories, site, now, request, decision.tag.number - 1, decision.job)
   }
 
   // Unless it gives its own figure, no rigging that it may have declared goes uncounted.
-  claim if succeeds and request.wish.rigging_kg is none {
-    max(result.job.lift.rigging_kg, site.rigging_kg) >= request.skipped_rigging_kg
+  claim if succeeds and result is :decided(decision) and request.wish.rigging_kg is none {
+    max(decision.job.lift.rigging_kg, site.rigging_kg) >= request.skipped_rigging_kg
   }
 
-  claim if succeeds { is_sound_before_hold(@schedule, site, now, result) }
-  claim if succeeds { is_never_sudden(old self, site, now, result) }
-  claim if succeeds and had_free_offer(old self, site, now, result.tag, result.job) {
-    result.outcome is :booked(_)
+  claim if succeeds and result is :decided(decision) {
+    is_sound_before_hold(@schedule, site, now, decision)
   }
 
-  claim if succeeds {
-    schedules.avoids_changed_cranes(@schedule, site, result.outcome)
+  claim if succeeds and result is :decided(decision) {
+    is_never_sudden(old self, site, now, decision)
   }
 
-  claim if succeeds { changes_as_told(old @schedule, @schedule, result) }
+  claim if succeeds
+      and result is :decided(decision)
+      and had_free_offer(old self, site, now, decision.tag, decision.job) {
+    decision.outcome is :booked(_)
+  }
+
+  claim if succeeds and result is :decided(decision) {
+    schedules.avoids_changed_cranes(@schedule, site, decision.outcome)
+  }
+
+  claim if succeeds and result is :decided(decision) {
+    changes_as_told(old @schedule, @schedule, decision)
+  }
 
   // It's a new lift just if it's no version of an earlier one, and later requests can find it.
-  claim if succeeds {
-    is_right_lift(old @histories, request, result.job.date, result.tag.number - 1)
+  claim if succeeds and result is :decided(decision) {
+    is_right_lift(old self, request, decision.job.date, decision.tag.number - 1)
   }
 
-  claim if succeeds {
-    is_recorded(old @histories, @histories, request.own_ids, result)
+  claim if succeeds and result is :decided(decision) {
+    is_recorded(old @histories, @histories, request.own_ids, decision)
   }
 
   // A new lift gets the first slot of its window.
   claim if succeeds
-      and result.outcome is :booked(slot)
-      and result.tag.number > old @histories.size {
-    schedules.is_first_in_window(old @schedule, site, now, result.job, slot)
+      and result is :decided(decision)
+      and decision.outcome is :booked(slot)
+      and decision.tag.number > old @histories.size {
+    schedules.is_first_in_window(old @schedule, site, now, decision.job, slot)
   }
 
   // Nobody loses a booking to a request for another lift, or once the lift has begun.
-  claim if succeeds { keeps_others(old @schedule, @schedule, now, result.tag) }
+  claim if succeeds and result is :decided(decision) {
+    keeps_others(old @schedule, @schedule, now, decision.tag)
+  }
 
   // The earlier versions' bookings go, whatever day they're on, if the clock was never put back.
-  claim if succeeds and (old self).tracks_bookings(now) {
-    has_only_latest(@schedule, now, result) and @tracks_bookings_from(now)
+  claim if succeeds and result is :decided(decision) and (old self).tracks_bookings(now) {
+    has_only_latest(@schedule, now, decision) and @tracks_bookings_from(now)
+  }
+
+  // It's a repeat just if its lift has such a booking, and then only the lift's messages change.
+  claim if succeeds {
+    match result {
+      :repeated(date, booking) => is_repeat(old self, site, now, request, date, booking)
+        and only_adds_ids(old self, self, booking.tag.number - 1, request.own_ids)
+      :decided(decision) => decision.tag.number > old @histories.size
+        or every booking in (old @schedule).on(decision.job.date).bookings {
+          not is_already_made(booking, now, decision.tag, decision.job)
+        }
+    }
+  }
+
+  claim if succeeds and result is :repeated(_, _) and (old self).tracks_bookings(now) {
+    @tracks_bookings_from(now)
+  }
+
+  // A booking remembers the request that got it, and that request never adds a second.
+  claim if succeeds and result is :decided(decision) {
+    (if decision.outcome is :booked(slot) {
+      was_got_by(booking_of(decision.tag, decision.job, slot), request)
+    }) and replaces_what_it_got(old self, now, request, decision)
   }
 
   replied_to = @find_replied_to(request.requester, request.refers_to)
@@ -152,7 +191,7 @@ pub fn Register.handle(edit self, site: Site, now: Now, request: Request) -> Dec
     fail Doubt.mixed_up
   }
 
-  earlier = replied_to else @find_named(request, date)
+  earlier = replied_to else @find_booked_by(request, date) else @find_named(request, date)
   job = request.wish.job(date, @usual_terms(site, earlier))
   if request.wish.rigging_kg is none
       and job.lift.load_kg + request.skipped_rigging_kg > job.lift.hook_kg(site) {
@@ -160,8 +199,19 @@ pub fn Register.handle(edit self, site: Site, now: Now, request: Request) -> Dec
   }
 
   number = (earlier else @histories.size) + 1
-  tag = Tag { number, requester: request.requester, load: request.load }
-  @add_version(site, now, tag, request.own_ids, job)
+  tag = Tag {
+    number,
+    requester: request.requester,
+    load: request.load,
+    asked: request.wish.asked(),
+  }
+
+  if earlier is some(index) and find_repeated(@schedule, now, request, tag, job) is some(booking) {
+    @histories[index].ids.extend(request.own_ids)
+    return :repeated(date, booking)
+  }
+
+  :decided(@add_version(site, now, tag, request.own_ids, job))
 }
 
 // Judges the job as the latest version of the tag's lift, which may be the next new one.

@@ -117,6 +117,11 @@ test "a lift that has begun keeps its slot, and the new version can still be ame
   expect register.listing() == "09:00-09:30 ann 1"
 
   register.ask(request("ann", "Rebar", "9:00-12:00"), minute: 9 * 60 + 1)
+  expect register.listing() == "09:00-09:30 ann 1"
+
+  register.ask(request("ann", "Rebar", "9:01-12:00"), minute: 9 * 60 + 1)
+  expect register.listing() == "09:00-09:30 ann 1, 09:30-10:00 ann 1"
+
   register.ask(request("ann", "Rebar", "11:00-12:00"), minute: 9 * 60 + 2)
   expect register.listing() == "09:00-09:30 ann 1, 11:00-11:30 ann 1"
 }
@@ -134,8 +139,13 @@ test "a lift from an older diary hands on the terms of its latest booking, on wh
     minute: 10 * 60,
   )
   register.histories[0].terms = none
-  job = register.handle(three_cranes(), Now { date: date(thursday), minute: 10 * 60 }, rebar).job
-  expect job.lift.rigging_kg == 800 and job.minutes == 20
+  later = Request { ..rebar, wish: Wish { ..rebar.wish, window: hours("10:00-12:00") } }
+  :decided(decision) = register.handle(
+    three_cranes(),
+    Now { date: date(thursday), minute: 10 * 60 },
+    later,
+  ) else panic("it's no repeat")
+  expect decision.job.lift.rigging_kg == 800 and decision.job.minutes == 20
 }
 
 // The rules in NOTES.md for one crane, on plain lists. Times are minutes since 1970.
@@ -144,6 +154,7 @@ type Model {
   held: List<Held> = [],
   messages: List<Message> = [],
   offers: List<OpenOffer> = [],
+  sources: List<(Held, Request)> = [],  // the request that got each booking that stands
 }
 
 data Message { id: Text, number: Int, requester: Text }
@@ -178,6 +189,28 @@ fn Model.replied_to(self, asked: Request) -> Version? {
   @latest((try @closest(asked.requester, asked.refers_to)).number)
 }
 
+fn Model.got_by(self, asked: Request, day: Date) -> List<Held> {
+  @sources.filter_map(((held, source)) => {
+    is_same = (source.requester, source.load) == (asked.requester, asked.load)
+      and Wish { ..source.wish, date: none } == Wish { ..asked.wish, date: none }
+    if is_same and @held.has(held) and held.start / 1440 == day.number { held } else { none }
+  })
+}
+
+fn Model.is_repeat(self, version: Version, now: Int) -> Bool {
+  (asked, day) = (version.asked, version.date)
+  @held.any(held => {
+    is_alike = held.load == asked.load
+      and held.end - held.start == version.minutes
+      and minutes_since_1970(day, asked.wish.window.start) <= held.start
+      and held.end <= minutes_since_1970(day, asked.wish.window.end)
+    held.number == version.number
+      and held.deadline is none
+      and held.start < now
+      and (is_alike or @got_by(asked, day).has(held))
+  })
+}
+
 // None if it replies to one lift but names another.
 fn Model.version_for(self, asked: Request, clock: Now) -> Version? {
   parent = @replied_to(asked)
@@ -192,7 +225,8 @@ fn Model.version_for(self, asked: Request, clock: Now) -> Version? {
 
   names_another = not same.is_empty() or (asked.wish.date is none and is_to_come)
   if parent is some(lift) and lift.asked.load != asked.load and names_another { return none }
-  earlier: Version? = parent else same.max_by(lift => lift.number)
+  again = @got_by(asked, day).first().map(held => @latest(held.number))
+  earlier: Version? = parent else again else same.max_by(lift => lift.number)
   number = earlier?.number else ((@versions.map(version => version.number).max() else 0) + 1)
   Version { number, asked, date: day, minutes: asked.wish.minutes else earlier?.minutes else 30 }
 }
@@ -239,6 +273,25 @@ fn Model.offer(edit self, version: Version, site: Site, now: Int) {
 
 fn Model.ask(edit self, asked: Request, site: Site, clock: Now) {
   version = @version_for(asked, clock) else return
+  if @is_repeat(version, minutes_since_1970(clock.date, clock.minute)) {
+    @messages.push(Message {
+      id: asked.own_ids[0],
+      number: version.number,
+      requester: asked.requester,
+    })
+  } else {
+    @add(version, site, clock)
+    booked = @held.filter(
+      held => held.number == version.number
+        and held.deadline is none
+        and held.start >= minutes_since_1970(clock.date, clock.minute)
+    )
+    @sources += booked.map(held => (held, asked))
+  }
+}
+
+fn Model.add(edit self, version: Version, site: Site, clock: Now) {
+  asked = version.asked
   offered = @offers
     .first_where(offer => offer.number == version.number)
     .map(offer => { (offer.start, offer.start + @latest(offer.number).minutes) })
@@ -249,6 +302,7 @@ fn Model.ask(edit self, asked: Request, site: Site, clock: Now) {
     (version.number, asked.wish.window, minutes_since_1970(clock.date, clock.minute))
   had = @held.filter(held => held.number == number and held.start >= now)
   @held.retain(held => not had.has(held))
+  @sources.retain(((held, _)) => @held.has(held))
 
   // The old slot is kept if the window still has all of it, and the lift still fits in it.
   suits = had.first_where(held => {
@@ -299,11 +353,8 @@ fn Model.respond(edit self, word: Word, response: Response, site: Site, clock: N
   (was, start) = (@latest(parent.number), offer.start % 1440)
   window = Span { start, end: start + was.minutes }
   wish = Wish { ..was.asked.wish, date: Date { number: offer.start / 1440 }, window }
-  @ask(
-    Request { ..was.asked, wish, own_ids: response.own_ids, refers_to: [parent.id] },
-    site,
-    clock,
-  )
+  asked = Request { ..was.asked, wish, own_ids: response.own_ids }
+  @add(Version { ..was, asked, date: Date { number: offer.start / 1440 } }, site, clock)
   true
 }
 
@@ -350,21 +401,31 @@ test "amendments agree with a model, as time passes and the register is saved an
   site = Site { ..three_cranes(), hours: hours("7:00-9:00"), notice_minutes: each(0, 15) }
   var rng = random.new(each(0..12)), register = Register.new(), model = Model {}
   var now = Now { date: date(thursday), minute: 400 }, released = 0, begun = 0, refused = 0
-  for step in 0..50 {
+  var repeated = 0
+  for step in 0..70 {
     now.minute += rng.below(5)
-    asked = random_request(edit rng, now, step)
-    decision: Decision? = register.handle(site, now, asked) catch :mixed_up { none }
-    expect (decision is none) == (model.version_for(asked, now) is none)
+    var asked = random_request(edit rng, now, step)
+
+    // Chance alone seldom repeats a request, whether as it was or with another duration.
+    if step >= 50 and rng.choice(model.sources) is some((_, source)) {
+      asked = Request { ..source, own_ids: asked.own_ids }
+      if step % 3 == 0 { asked.wish.minutes = 5 }
+    }
+
+    answer: Answer? = register.handle(site, now, asked) catch :mixed_up { none }
+    expect (answer is none) == (model.version_for(asked, now) is none)
+    decision: Decision? = if answer is some(:decided(made)) { made } else { none }
     model.ask(asked, site, now)
     expect register.held() == model.held.sorted_by(held => held.start)
 
     released += decision?.superseded?.released.size else 0
     begun += decision?.superseded?.begun.size else 0
     if decision?.outcome is some(:refused(_, _)) { refused += 1 }
+    if answer is some(:repeated(_, _)) { repeated += 1 }
     if step % 10 == 0 { register = json.decode<Register>(json.encode(register)) }
   }
 
-  expect released > 0 and begun > 0 and refused > 0
+  expect released > 0 and begun > 0 and refused > 0 and repeated > 0
 }
 
 fn Register.respond(edit self, word: Word, response: Response, site: Site, now: Now) -> Bool {

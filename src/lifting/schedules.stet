@@ -118,6 +118,13 @@ fn deadline(site: Site, now: Now, slot: Slot) -> Deadline {
   }
 }
 
+// The first of that day's bookings that's wanted. A hold doesn't count.
+internal fn Schedule.find_booking(self, date: Date, is_wanted: fn(Booking) -> Bool) -> Booking? {
+  (try @days.get(date)).bookings.first_where(
+    booking => not booking.is_hold() and is_wanted(booking)
+  )
+}
+
 // The lift's holds on that day, of which there's at most one.
 internal fn Schedule.holds_of(self, tag: Tag, date: Date) -> List<Booking> {
   claim every booking: Booking {

@@ -8,6 +8,7 @@ pub table Heading   | label: Str {
   declined          | "Declined"
   cancelled         | "Cancelled"
   nothing_to_cancel | "Nothing to cancel"
+  nothing_more      | "Nothing more to book"
 }
 
 pub fn about(load: Str, heading: Heading) -> Text { "{heading.label}: {load}\n" }

@@ -50,6 +50,16 @@ fn released_summary(superseded: Superseded) -> Text {
   superseded.released.map(booking => " Released {booking_text(superseded.date, booking)}.").join("")
 }
 
+pub fn repeat_text(date: Date, booking: Booking) -> Text {
+  "{openings.about(booking.tag.load, :nothing_more)}\n{begun_text(date, booking)}"
+    + "A further lift needs another name or a later window.\n"
+}
+
+pub fn repeat_summary(date: Date, booking: Booking) -> Text {
+  slot = Slot { date, span: booking.span, route: booking.route }
+  "nothing more to book for {booking.tag.load}: {slot_text(slot)} has begun."
+}
+
 pub fn declined_text(tag: Tag) -> Text {
   "{openings.about(tag.load, :declined)}\n{offer_closed}{ask_again}"
 }

@@ -7,7 +7,9 @@ fn answer(edit desk: Register, lines: Str, site: Site = one_crane(), minute: Int
   :complete(form) =
     forms.read(lines, site, is_reply: false) else panic("the test's request is complete")
   request = Request { requester: "ann@steel.example", load: form.load, wish: form.wish }
-  decision_text(site, desk.handle(site, Now { date: today(), minute }, request))
+  :decided(decision) =
+    desk.handle(site, Now { date: today(), minute }, request) else panic("it's no repeat")
+  decision_text(site, decision)
 }
 
 test "a confirmation gives the crane, the time and the request as it was understood" {

@@ -266,10 +266,15 @@ spec fn Register.is_load_to_come(
 }
 
 // Whether the request is a version of the lift at this index, or is rightly a new one at the end.
-// A reply counts for more than a load and a day.
-spec fn is_right_lift(histories: [History], request: Request, date: Date, index: Int) -> Bool {
+// A reply counts for most, then a booking that the same request got, and then a load and a day.
+spec fn is_right_lift(was: Register, request: Request, date: Date, index: Int) -> Bool {
+  (histories, bookings) = (was.histories, was.schedule.on(date).bookings)
   if any lift in histories { lift.is_replied_to(request) } {
     histories.get(index) is some(lift) and lift.is_replied_to(request)
+  } else if any booking in bookings { was_got_by(booking, request) } {
+    any booking in bookings {
+      was_got_by(booking, request) and booking.tag.number == index + 1
+    }
   } else if any lift in histories { lift.has_load_and_day(request, date) } {
     histories.get(index) is some(lift) and lift.has_load_and_day(request, date)
   } else {
