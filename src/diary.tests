@@ -399,7 +399,10 @@ test "a reply is handled alike with or without any answer of ours below it" {
 
   own = each("No thanks", "Cancel", Step.request.text)
   (header, indent) = each(("", ""), ("Von: lifts@quay-street.example\nBetreff: Re: Lift\n", " \t"))
-  quote = header + diary.last_reply().lines().map(line => "{indent}{line}\n").join("")
+
+  // Not every answer has a request's lines, but the thread goes on below it.
+  thread = "{diary.last_reply()}\n{Step.too_early.text}"
+  quote = header + thread.lines().map(line => "{indent}{line}\n").join("")
   var plain = copy diary
   expect diary.receive(reply("ann", "2", "1", "{own}\n\n{quote}"), minute: 422)
     == plain.receive(reply("ann", "2", "1", own), minute: 422)

@@ -159,3 +159,33 @@ report = run("book", "site", "inbox", "outbox", now="2027-01-07T07:00").splitlin
 for (i, slot), line in zip(held.items(), report, strict=True):
     assert f"confirmed N{i}: " in line and line.endswith(slot), line
 check_clear(run("show", "site", now="2027-01-07T07:00"))
+
+# With no holds, an offer can still be taken inside the notice, but only on its own crane.
+write_site(notice_minutes=45)
+numbers = range(REQUESTS * 3, REQUESTS * 7 // 2)
+write_inbox(request(i, lambda: f"U{i}") for i in numbers)
+report = dict(zip(numbers, run("book", "site", "inbox", "outbox", now="2027-01-07T07:00").splitlines()))
+offered = {i: line.split(" Offered ")[1] for i, line in report.items() if " Offered " in line}
+write_site(notice_minutes=10080)
+write_inbox(message(i, "Accept", "Accept") for i in offered)
+answers = run("book", "site", "inbox", "outbox", now="2027-01-07T07:05").splitlines()
+answers = [line for line in answers if not line.startswith("LAPSED")]
+taken = [(i, line) for i, line in zip(offered, answers, strict=True) if ": confirmed " in line]
+assert taken and not any("too soon" in line for line in answers)
+for i, line in taken:
+    assert line.endswith(offered[i]) or offered[i].split(" on ")[1].split()[1] >= "2027-01-14", line
+
+# Lifts are booked on empty days. Once they've begun, repeating their requests changes nothing.
+write_site()
+numbers = range(REQUESTS * 4, REQUESTS * 9 // 2)
+asked = {i: request(i, lambda: f"U{i}").replace("Date: 2027", "Date: 2029") for i in numbers}
+write_inbox(asked.values())
+report = dict(zip(numbers, run("book", "site", "inbox", "outbox", now="2027-01-07T07:05").splitlines()))
+booked = {i: line.split(": ")[2][:-1] for i, line in report.items() if ": confirmed " in line}
+assert len(booked) > REQUESTS / 30, len(booked)
+before = run("show", "site", now="2027-01-07T07:05")
+write_inbox(asked[i].replace("Message-ID: <", "Message-ID: <again") for i in booked)
+answers = run("book", "site", "inbox", "outbox", now="2037-01-07T07:05").splitlines()
+assert answers == [f"t{i % 20}@trade.example: nothing more to book for U{i}: {slot} has begun."
+                   for i, slot in booked.items()]
+assert run("show", "site", now="2027-01-07T07:05") == before

@@ -52,6 +52,10 @@ odd = {
     "remarks": message(body=many("The rigging date {}:\n")),
     "quoted lines": message(body=many("> {}\n")),
     "one line": message(body=many("rigging {} ") + ":\nend\n"),
+    "figures": message(body="Please see to the rigging " + many("{}-") + "\n"),
+    "skipped rigging": message(body="From: a@b.example\n" + many("Rigging: 1 kg\nRef: {}\n")),
+    "reply": message("In-Reply-To: <0@trade.example>\n", many("Confirmed {}: a\n")),
+    "wrapped lines": message("Content-Type: text/plain; format=flowed\n", many("rigging {} \n")),
 }
 
 times = {name: round(cpu_seconds(text), 2) for name, text in odd.items()}
