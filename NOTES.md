@@ -34,8 +34,8 @@
 14. I'm never given a new slot with less notice than the site asks for.
 15. The slot that I'm offered works with that notice, and no earlier one does.
 16. No request is booked with less rigging than its first Rigging line without > gives.
-17. No crane gets a lift inside the notice, unless that lift already had or was offered that start on
-    that crane.
+17. No crane gets a lift inside the notice, unless that lift already had or was offered that start
+    on that crane.
 18. Repeating the request that got my booking, for the same day, never gives me a second one.
 
 ## Other rules
@@ -118,12 +118,12 @@
   and all below a line like "On 7 Jan 2027 at 06:30, X <x@y> wrote:" unless > marks follow it.
   That line may be wrapped over two, but neither can be a line of a request.
 - A message replies to another if its In-Reply-To or References has an id, known to us or not. There
-  a quote also begins at the first line of any of our answers. Its case has to match, and its spacing
-  needn't. Any load will do.
+  a quote also begins at the first line of any of our answers. Its case has to match, and its
+  spacing needn't. Any load will do.
 - A request with no Rigging line of its own can't be read if a quoted one without > gives more than
   would be counted, which is the site's allowance or what its lift hands on. Nor can it if that line
-  has a figure or a unit but isn't a readable weight, unless it's our own advice. Only the last of
-  these is reported along with other problems.
+  has a figure or a unit but isn't a readable weight, unless it's our own advice. A readable one is
+  only queried once the request has no other problem.
 - The reply quotes the line that's queried, with >. If several are, it quotes one.
 - If Rigging, Date or Duration has no line of its own, but another line seems to give it, as in
   "Rigging weight: 800 kg", the request can't be read. That's a line with no label of ours that has

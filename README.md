@@ -54,11 +54,59 @@ A reply with a different load renames its lift. But if that's the load and day o
 sender's lifts, nothing changes, and they're told to reply to the right message or use another name.
 The same goes if it has no Date, and they have that load booked, and not yet begun, on any day.
 
+A request changes nothing if a booking of its lift has begun, or is over, that lies in its window
+and has the same load, weight, rigging, ends, day and duration. The report says that there's nothing
+more to book. A further lift needs another name or a later window.
+
+## Rigging that's queried
+
+A request with no Rigging line of its own can't be read if one of these seems to give it. The reply
+quotes that line, and adding a Rigging line puts it right.
+
+- Any unquoted line, even the Load line, with the word rigging and a weight with its unit, in either
+  order, as in `Plus 2000 kg of rigging`.
+- One that begins with that word and has a figure, as in `Rigging is 2000`.
+- One with that word among its first three, and after it a figure with a unit or no other words.
+- A Rigging line without > that was taken for part of a quote, if it gives more than would be
+  counted, or a weight that can't be read.
+
+An Accept with one of the first three is answered as asking for more than one thing.
+
+**Limits.** Rigging is missed, and **a crane can be overloaded,** if it's given:
+- without the word, as in `Spreader beam: 2 t`, or with it misspelled;
+- in words, as in `two tonnes of rigging`, or with no known unit, as in `Plus 2000 of rigging`;
+- with the word and the weight on different lines, unless format=flowed joins them;
+- in other words beside a Rigging line, as with `Extra rigging: 1900 kg` after `Rigging: 100 kg`;
+- on a line marked with >, or in other words in what's taken for a quote;
+- on a Rigging line in a quote below an Accept, or below the request's own Rigging line.
+
+A harmless line can be queried too, such as `Rigging crew arrives at 08:30`, a rigging firm's
+signature, or our own `1350 kg with rigging` if it's pasted into a new message.
+
+## Quotes and wrapped lines
+
+Quoted lines aren't read. They're those marked with >, and **all that follows** any of these:
+- A mail header's `From:` line.
+- A line that ends in a colon and has an address, a year and a time, like `On 7 Jan 2027 at 06:30,
+  Ann <ann@steel.example> wrote:`, unless > marks come next.
+- In a message that replies to another, the first line of any of our answers, such as
+  `Confirmed: Rebar`.
+
+**Limits.** The last rule needs an In-Reply-To or References field, and that line as we wrote it, on
+a line of its own. If it was cut, changed or given another mark than >, **the quote is read as the
+sender's own words** unless another rule finds it. So is a quote of their own earlier request, and
+any header above our answer. And a remark that looks like one of these, such as `Confirmed: the
+lorry is here at 8` in a reply, hides all below it. A Date or Duration there is then dropped without
+a word.
+
+In format=flowed mail, wrapped lines are joined before any of this. In other mail they aren't.
+
 ## Offers and one-word replies
 
 A reply may have one of these words on a line of its own, in any case, with or without a full stop.
 It can't have another of them, or any request lines. **The word counts even if a mail program
-wrapped it onto its own line,** so "please don't" followed by "cancel." cancels the lift.
+wrapped it onto its own line,** unless the mail is format=flowed. So "please don't" followed by
+"cancel." cancels the lift.
 
 | Word | In reply to | What it does |
 |-|-|-|
@@ -71,8 +119,7 @@ and blocks other lifts as a booking would. The hold lapses in the first run afte
 slot hasn't begun and an acceptance is waiting. No mail is sent about that.
 
 An offer stays open until its lift is declined, cancelled or amended. So an acceptance with no hold
-is confirmed if the time is still free and gives the site's notice, and is otherwise refused with a
-new offer.
+is confirmed if the time is still free and hasn't begun, and is otherwise refused with a new offer.
 
 ## Notice
 
@@ -80,12 +127,10 @@ If the site file gives `notice_minutes`, no new slot is booked or offered that s
 that after the run. It's counted on the site's clock, straight through nights and closed days. If
 that alone leaves a lift no room in its window, the refusal says that it's too soon.
 
-A lift's own time isn't new. So an offer that's still held can be accepted without notice, and a
-repeated or amended lift can keep its booking's start if it runs no longer, though perhaps on
-another crane. Setting or raising the notice moves no booking, and Cancel needs none.
-
-**Set `hold_minutes` too.** An offer may give only just enough notice, and unless it's held, it's
-then too soon by the time that it's accepted.
+A lift's own time isn't new, **on that same crane.** So any open offer, held or not, can be taken
+without notice, by Accept or its own lines. And a repeated or amended lift can keep its booking's
+start if it runs no longer. On another crane, either needs the notice. Setting or raising the notice
+moves no booking, and Cancel needs none.
 
 ## The site file
 
@@ -123,7 +168,9 @@ missed. A sender is just a From address, which anyone can forge.
 - A confirmed slot is in the window, as long as the lift, in working hours and not in the past. The
   diary then has it for that requester and that lift.
 - Every offer gives the site's notice. So does every confirmed slot, unless that lift already had a
-  booking or hold with the same start that ran at least as long.
+  booking or an open offer with the same start, on the same crane, that ran at least as long.
+- Asking for just the time of the lift's open offer is confirmed whatever the notice, if that slot
+  is free, hasn't begun and is still allowed by the site file. A held one is covered below.
 - A new lift gets the first free slot in its window that gives the notice.
 - A lift, new or amended, is only refused if no crane has such a slot, and the reason that's given
   is true. It's "too soon" and not "Other lifts" just if the notice alone leaves no room. A time
@@ -141,14 +188,27 @@ first slot; which crane wins a tie; and which exclusion areas a refusal names.
 
 **Amendments**
 - A request amends an earlier lift just if it has the same sender, and either replies to one of that
-  lift's messages or has its load and day.
+  lift's messages, has its load and day, or is the same as the request that got its booking. That's
+  unless it's queried, or is a repeat as below.
 - It's judged by the values that it gives. The rest come from the version before it, or are the
   usual ones for a new lift.
 - A reply can't rename a lift to the load and day of another of its sender's lifts. With no Date, it
   also can't rename it to a load that they have booked and not yet begun. Just those replies are
   answered as naming another lift, and they change no booking.
 - An amendment releases the lift's hold, and its bookings that haven't begun.
-- No request takes anything from another lift, or adds a booking or hold that its reply doesn't give.
+- No request takes anything from another lift, or adds a booking or hold that its reply doesn't
+  give.
+
+**Repeats and skipped rigging**
+- A request is answered with nothing more to book just if its lift has a booking that has begun, and
+  that either lies in its window with the same values or was got by the same request. Nothing then
+  changes, except that it and its answer count among the lift's messages.
+- Repeating the request that got a booking, for the same day, either changes no booking or takes the
+  place of one that it got. That leaves out a copy that replies to another lift, and bookings from
+  an older diary, which are only matched by their values.
+- A request with no Rigging line is never booked, or offered a slot, with less rigging than was
+  found on a skipped one. Finding those lines is only tested, and so is that a request isn't queried
+  if its lift hands on enough.
 
 **Holds and one-word replies**
 - An offer is held just if `hold_minutes` is above 0, for that long or until its slot starts.
@@ -166,8 +226,8 @@ first slot; which crane wins a tie; and which exclusion areas a refusal names.
 - A hold only lapses after its deadline, and not if an acceptance was found waiting and its slot
   hasn't begun. Holds lapse before any message is handled, and no mail is sent about it.
 
-The rules on amendments and words assume that the clock isn't put back, and that nobody edits
-`diary.json`. These parts of them are only tested:
+The rules on amendments, repeats and words assume that the clock isn't put back, and that nobody
+edits `diary.json`. These parts of them are only tested:
 - Finding which messages a reply refers to, and choosing between two lifts that match equally well.
 - That each word leads to its own action and no other, with the run's site file and time.
 - That every overdue hold is looked at, by the run's time, and that waiting acceptances are found.
@@ -190,11 +250,11 @@ The rules on amendments and words assume that the clock isn't put back, and that
   a lock is, the wait, and leaving none behind are only tested.
 
 **Only tested:** reading mail, requests, words, the site file and the clock, which includes finding
-the declared rigging and telling a quote from a request; the order of receipt; saving and reading
-the diary; adding a reply to the outbox once; marking the right messages, and keeping the rest of
-each mailbox; `show` and the warnings; the report; that a reply shows the values used, and what its
-lift has now; mail that's delivered during a run; and recovery from kills, power cuts, disk faults
-and two runs at once.
+the declared rigging, joining wrapped lines and telling a quote from a request; the order of
+receipt; saving and reading the diary; adding a reply to the outbox once; marking the right
+messages, and keeping the rest of each mailbox; `show` and the warnings; the report; that a reply
+shows the values used, and what its lift has now; mail that's delivered during a run; and recovery
+from kills, power cuts, disk faults and two runs at once.
 
 **Checked on every run:** that the site file keeps its rules, such as that a chart allows no more
 weight further out, and that no bookings in the diary clash.
