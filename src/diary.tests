@@ -90,8 +90,11 @@ test "each version of a lift is judged, and answered, by the last values that we
   versions: Versions,
 ) {
   var diary = Diary.new(), today = thursday(), rigging_kg = 0, date = thursday(), minutes = 30
+  var made = List<(Date, Int, Version, Int, Int)>()
   for i, version in versions {
     today.number += version.waits
+    handed_on = (rigging_kg, date, minutes)
+    before = diary.bookings()
     load_kg = if version.is_heavy { 4300 } else { 1200 }
     var lines = lift_lines("Rebar", weight: "{load_kg} kg")
     if version.rigging is some(choice) {
@@ -112,11 +115,28 @@ test "each version of a lift is judged, and answered, by the last values that we
 
     _ = diary.receive(reply("ann", "{i}", "{i - 1}", lines), today)
     diary = json.decode_saved<Diary>(json.encode(diary))
+
+    // A request for a day that has passed may repeat a booking, and then it's no version.
+    is_repeat = date.number < today.number and made.any(((day, kg, source, rigging, length)) => {
+      (day, kg) == (date, load_kg)
+        and ((rigging, length) == (rigging_kg, minutes)
+          or (source.rigging, source.duration) == (version.rigging, version.duration))
+    })
+
+    expect diary.last_reply().starts_with("Nothing more to book") == is_repeat
+    if is_repeat {
+      expect diary.bookings() == before
+      (rigging_kg, date, minutes) = handed_on
+      continue
+    }
+
     is_open = date.number >= today.number and date.weekday() is not :saturday | :sunday
     can_be_made = is_open and load_kg + rigging_kg <= 4500 and minutes <= 120
     booked = diary.register.schedule.from_day(today)
       .map(((day, booking)) => (day, booking.span.minutes(), Int(booking.lift.rigging_kg)))
     expect if can_be_made { booked == [(date, minutes, rigging_kg)] } else { booked.is_empty() }
+    made.retain(booking => booking.0.number < today.number)
+    if can_be_made { made.push((date, load_kg, version, rigging_kg, minutes)) }
 
     answer = diary.last_reply()
     expect answer.contains("{date}") and answer.contains("Duration: {minutes} min")
@@ -232,6 +252,16 @@ test "a repeat leaves its lift's later booking or offer, and what that hands on"
 
   _ = diary.receive(next, minute: 550)
   expect diary.bookings().map(((_, booking)) => "{booking.span}") == ["09:00-09:30", "09:30-10:15"]
+}
+
+test "a repeat for a day that has passed isn't offered another slot" {
+  var diary = Diary.new()
+  lines = lift_lines("Rebar") + "\nDate: 2027-01-07"
+  _ = diary.receive(message("ann", "1", lines))
+  expect diary.receive(reply("ann", "2", "1", lines), Date { number: thursday().number + 1 })
+    == :replied(
+      "nothing more to book for Rebar: TC1 on Thursday 2027-01-07, 09:00-09:30 has begun."
+    )
 }
 
 test "a repeat of a booking in an older diary books nothing" {
