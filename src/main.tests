@@ -1194,3 +1194,168 @@ test "after kills, power cuts and disk faults, a hold that was accepted is booke
     expect show_at("08:00").starts_with("2027-01-08 07:00-07:30 TC1 Rebar")
   })
 }
+
+test "a lift goes round an exclusion area, or is told what stops each crane" with scenarios {
+  inbox = message("ann", "1", between("Trusses", "-10, 20", "-10, -20"))
+    + message("bob", "2", between("Blocks", "East gate", "Core B"))
+    + message("cy", "3", between("Pipes", "-20, 0", "Core A"))
+    + message("di", "4", between("Glass", "2, 0", "Core A"))
+    + message("eve", "5", between("Ducts", "70, 0", "80, 0").replace("1.2 t", "4850 kg"))
+    + message("fay", "6", lift_lines("Doors") + "\nDuration: 12 h")
+  with_site(inbox, () => {
+    expect book_at("06:30") == """
+      ann: confirmed Trusses: TC1 on Thursday 2027-01-07, 09:00-09:30.
+      bob: confirmed Blocks: TC2 on Thursday 2027-01-07, 09:30-10:00.
+      cy: refused Pipes: No crane can make this lift. TC1: either way round, the jib would pass over School yard. TC2: 80.0 m is out of reach.
+      di: refused Glass: No crane can make this lift. TC1: it's too close to the mast. TC2: 58.0 m is out of reach.
+      eve: confirmed Ducts: TC2 on Thursday 2027-01-07, 09:00-09:30.
+      fay: refused Doors: 720 min is longer than the working day, 07:00-18:00.
+
+      """
+    expect show_at("06:30") == """
+      2027-01-07 09:00-09:30 TC1 Trusses, 1200 kg, for ann. -10, 20 to -10, -20, slewing clockwise.
+      2027-01-07 09:00-09:30 TC2 Ducts, 4850 kg, for eve. 70, 0 to 80, 0, without slewing.
+      2027-01-07 09:30-10:00 TC2 Blocks, 1200 kg, for bob. East gate to Core B, slewing clockwise.
+
+      """
+  })
+}
+
+test "mail is taken in order of receipt, and what can't be used is answered or listed"
+    with scenarios {
+  lines = lift_lines("Ducts")
+  faulty = "Load: Pipes\nLoad: Valves\nWeight: 1 t\nPick-up: Core Z\nSet-down: Core A\nDate: 7/1/27"
+  inbox = message("ann", "1", lift_lines("Rebar")).replace("06:00:00", "06:01:00")
+    + message("bob", "2", lift_lines("Blocks"))
+    + message("cy", "3", faulty)
+    + message("cy", "4", lift_lines("Pipes") + "\nDuration needed 90 min")
+    + message("di", "5", lines, "Auto-Submitted: auto-replied\n")
+    + message("di", "6", lines).replace("From: di@trade.example\n", "")
+    + message("eve", "7", "<p>{lines}</p>", "Content-Type: text/html\n")
+    + message("eve", "8", lines, "Content-Type: multipart/mixed; boundary=b\n")
+    + message("fay", "9", lines, "X-Status: D\n")
+  with_site(inbox, () => {
+    expect book_at("06:30") == """
+      bob: confirmed Blocks: TC1 on Thursday 2027-01-07, 09:00-09:30.
+      cy: unreadable: The Load line is there more than once. The Pick-up line wasn't understood. The Date line wasn't understood. The Window line is missing.
+      cy: unreadable: The Duration line wasn't understood.
+      di: "Lift 5" is left for you, as it was sent automatically.
+      unknown sender: "Lift 6" is left for you, as it has no usable sender.
+      eve: "Lift 7" is left for you, as it has no request lines in plain text.
+      eve: "Lift 8" is left for you, as it's damaged.
+      ann: confirmed Rebar: TC1 on Thursday 2027-01-07, 09:30-10:00.
+
+      """
+  })
+}
+
+test "a window with only part of the old slot keeps its start just within the notice"
+    with scenarios {
+  pipes = between("Pipes", "Stores", "East gate", "09:00-09:55") + "\nDuration: 20 min"
+  inbox = message("bob", "1", lift_lines("Blocks", "09:00-09:30"))
+    + message("ann", "2", lift_lines("Rebar"))
+    + reply("bob", "3", "1", "Cancel")
+    + reply("ann", "4", "2", lift_lines("Rebar", weight: "1500 kg"))
+    + message("cy", "5", between("Pipes", "Stores", "East gate", "09:30-10:00"))
+    + message("cy", "6", pipes)
+  with_notice(45, 0, inbox, () => {
+    expect book_at("06:30") == """
+      bob: confirmed Blocks: TC1 on Thursday 2027-01-07, 09:00-09:30.
+      ann: confirmed Rebar: TC1 on Thursday 2027-01-07, 09:30-10:00.
+      bob: cancelled Blocks. Released Blocks, TC1 on Thursday 2027-01-07, 09:00-09:30.
+      ann: confirmed Rebar: TC1 on Thursday 2027-01-07, 09:30-10:00. Released Rebar, TC1 on Thursday 2027-01-07, 09:30-10:00.
+      cy: confirmed Pipes: TC2 on Thursday 2027-01-07, 09:30-10:00.
+      cy: confirmed Pipes: TC2 on Thursday 2027-01-07, 09:00-09:20. Released Pipes, TC2 on Thursday 2027-01-07, 09:30-10:00.
+
+      """
+
+    valves = between("Valves", "Stores", "East gate", "13:00-14:00") + "\nDuration: 45 min"
+    write_file(
+      "in",
+      reply("ann", "7", "2", lift_lines("Rebar", "09:00-09:55") + "\nDuration: 20 min")
+        + reply("cy", "8", "6", valves)
+        + message("cy", "9", pipes),
+    )
+    expect book_at("09:10") == """
+      ann: confirmed Rebar: TC1 on Thursday 2027-01-07, 09:30-09:50. Released Rebar, TC1 on Thursday 2027-01-07, 09:30-10:00.
+      cy: confirmed Valves: TC2 on Thursday 2027-01-07, 13:00-13:45.
+      cy: nothing more to book for Pipes: TC2 on Thursday 2027-01-07, 09:00-09:20 has begun.
+
+      """
+  })
+}
+
+test "a doubtful line is only queried if it may give a weight" with scenarios {
+  confirmed = "confirmed Chiller: TC1 on Thursday 2027-01-07, 09:00-09:30."
+  (more, answer) = each(
+    ("From: cat@trade.example\nRigging: 2000", rigging_queried),
+    ("From: cat@trade.example\nRigging: none", confirmed),
+    ("Extra rigging 800", rigging_queried),
+    ("Please add 12 cwt for the rigging", rigging_queried),
+    ("12 Rigging Lane, gate 2", confirmed),
+  )
+
+  with_site(message("cat", "1", chiller(more)), () => {
+    expect book_at("06:30") == "cat: {answer}\n"
+  })
+}
+
+test "a skipped Rigging line doesn't stop an acceptance" with scenarios {
+  inbox = message("cy", "1", lift_lines("Pipes", "05:00-06:00") + "\nRigging: 300 kg")
+    + reply("cy", "2", "1", "Accept\n\nFrom: cy@trade.example\nRigging: 800 kg")
+  with_site(inbox, () => {
+    expect book_at("06:30")
+      .ends_with("\ncy: confirmed Pipes: TC1 on Thursday 2027-01-07, 07:00-07:30.\n")
+    expect answer_text(1).contains("\nRigging: 300 kg\n")
+  })
+}
+
+test "an older diary's lifts can be cancelled, and then amended" with scenarios {
+  inbox = reply("ann", "3", "2", "Accept")
+    + reply("ann", "4", "2", "Cancel")
+    + reply("ann", "5", "1", "Cancel")
+    + reply("ann", "6", "5", lift_lines("Rebar", weight: "4300 kg"))
+    + reply("ann", "7", "6", lift_lines("Rebar"))
+  with_site(inbox, () => {
+    write_file("site/diary.json", older_diary)
+    expect book_at("06:30") == """
+      ann: unreadable: It replies to no open offer.
+      ann: nothing to cancel for mesh.
+      ann: cancelled Rebar. Released Rebar, TC1 on Friday 2027-01-08, 09:00-10:30.
+      ann: refused Rebar: {overloaded}
+      ann: confirmed Rebar: TC1 on Friday 2027-01-08, 09:00-10:30.
+
+      """
+  })
+}
+
+// What the next test's two runs save. The first has a booking and a held offer.
+const diary_at_0630: [u8] = embed "tests/golden/diary-at-0630.json"
+const diary_at_0910: [u8] = embed "tests/golden/diary-at-0910.json"
+
+test "a diary is written and read in the same form as before, byte for byte" with scenarios {
+  rebar = message("ann", "1", lift_lines("Rebar"))
+  blocks = lift_lines("Blocks", "05:00-06:00") + "\nDate: 2027-01-08\nDuration: 45 min"
+  with_notice(0, 240, rebar + message("bob", "2", blocks), () => {
+    _ = book_at("06:30")
+    expect contents("site/diary.json").bytes == diary_at_0630
+
+    write_file(
+      "in",
+      rebar
+        + reply("ann", "3", "1", lift_lines("Rebar", "13:00-14:00") + "\nRigging: 800 kg")
+        + message("ann", "4", lift_lines("Rebar"))
+        + message("cy", "5", lift_lines("Pipes", "07:00-09:00") + "\nDate: 2027-01-08")
+        + reply("bob", "6", "2", "Accept"),
+    )
+    expect book_at("09:10") == """
+      ann: "Lift 1" has been answered already.
+      ann: confirmed Rebar: TC1 on Thursday 2027-01-07, 13:00-13:30.
+      ann: nothing more to book for Rebar: TC1 on Thursday 2027-01-07, 09:00-09:30 has begun.
+      cy: confirmed Pipes: TC1 on Friday 2027-01-08, 07:45-08:15.
+      bob: confirmed Blocks: TC1 on Friday 2027-01-08, 07:00-07:45.
+
+      """
+    expect contents("site/diary.json").bytes == diary_at_0910
+  })
+}
