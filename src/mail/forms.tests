@@ -1,4 +1,8 @@
+import lifting/plane { Point }
+import lifting/schedules { Job }
+import lifting/times { Span }
 import ./samples { one_crane, rebar_lines, today }
+import ./wording { request_lines }
 
 fn reading(text: Str) -> Reading { read(text, one_crane(), is_reply: false) }
 
@@ -55,7 +59,7 @@ test "a quoted request makes no difference to a reading, except that its rigging
   earlier: Job,
 ) {
   own = each("Thanks!\n", "Window: 14:00-15:00\n", Text(rebar_lines))
-  lines = "Confirmed: Mesh\n\n" + write("Mesh", earlier, one_crane())
+  lines = "Confirmed: Mesh\n\n" + request_lines("Mesh", earlier, one_crane())
   marked = lines.lines().map(line => "> {line}\n").join("")
   gap = each("\n", "\n \n")
   expect reading("{own}\n{introduction.text}{gap}{marked}") == reading(own)
@@ -293,7 +297,7 @@ test "what's written asks for the same lift" (job: Job) {
   }
 
   form = Form { load: "Rebar: 12 mm", wish }
-  expect reading(write(form.load, job, one_crane()))
+  expect reading(request_lines(form.load, job, one_crane()))
     == if job.lift.load_kg > 0 { :complete(form) } else { :faulty([:unreadable(:weight)]) }
 }
 

@@ -9,7 +9,8 @@ import lifting/routes { Lift, Obstacle, Route }
 import lifting/schedules { Job, Reason, Slot }
 import lifting/sites { Site }
 import lifting/times { Date, Deadline }
-import ./forms { Field, Problem }
+import ./fields { Field }
+import ./forms { Problem }
 import ./openings
 
 pub fn decision_text(site: Site, decision: Decision) -> Text {
@@ -24,7 +25,7 @@ pub fn decision_text(site: Site, decision: Decision) -> Text {
       + "To cancel this lift before it begins, reply with just the word Cancel.\n"
       + "To change this lift, reply with all of these lines, as they should be.\n"
       + "For another lift, send a new message with a different load.\n\n"
-      + forms.write(load, job, site)
+      + request_lines(load, job, site)
     :refused(reason, offer) => openings.about(load, :refused)
       + "{reason_text(site, job, reason)}\n\n{earlier}"
       + offer_text(site, load, job, offer, decision.held_until)
@@ -106,7 +107,7 @@ pub fn path_text(site: Site, lift: Lift, route: Route) -> Text {
     "slewing clockwise"
   }
 
-  "{forms.point_text(lift.pick_up, site)} to {forms.point_text(lift.set_down, site)}, {slew}"
+  "{point_text(lift.pick_up, site)} to {point_text(lift.set_down, site)}, {slew}"
 }
 
 // Rounded up, so that a lift just past a row of the chart doesn't seem to be on it.
@@ -137,7 +138,7 @@ pub fn booking_text(date: Date, booking: Booking) -> Text {
 // Either way it shows the rigging, date and duration that were used, which may have been left out.
 fn offer_text(site: Site, load: Str, job: Job, offer: Slot?, held_until: Deadline?) -> Text {
   slot = offer
-    else return "No slot would work for this lift as it stands.\n\n{forms.write(load, job, site)}"
+    else return "No slot would work for this lift as it stands.\n\n{request_lines(load, job, site)}"
   asked = if slot.date == job.date { "" } else { "There's no slot on {date_text(job.date)}.\n" }
   held = if held_until is some(deadline) { held_text(deadline) } else { "It isn't held for you." }
   "{asked}The earliest slot that would work is:\n{slot_text(slot)}\n\n"
@@ -145,7 +146,34 @@ fn offer_text(site: Site, load: Str, job: Job, offer: Slot?, held_until: Deadlin
     + "To take it, reply with just the word Accept.\n"
     + "To turn it down, reply with just the word Decline, or Cancel.\n"
     + "To ask for something else, reply with these lines, as they should be.\n\n"
-    + forms.write(load, Job { ..job, date: slot.date, window: slot.span }, site)
+    + request_lines(load, Job { ..job, date: slot.date, window: slot.span }, site)
+}
+
+// The lines that would ask for this lift.
+internal fn request_lines(load: Str, job: Job, site: Site) -> Text {
+  lift = job.lift
+  var text = ""
+  for field in Field.all {
+    value = match field {
+      :load => Text(load)
+      :weight => "{lift.load_kg} kg"
+      :rigging => if lift.rigging_kg == 0 { continue } else { "{lift.rigging_kg} kg" }
+      :pick_up => point_text(lift.pick_up, site)
+      :set_down => point_text(lift.set_down, site)
+      :date => "{job.date}"
+      :window => "{job.window}"
+      :duration => "{job.minutes} min"
+    }
+
+    text.add("{field.label}: {value}\n")
+  }
+
+  text
+}
+
+fn point_text(point: Point, site: Site) -> Text {
+  if site.places.first_where(place => place.at == point) is some(place) { return place.name }
+  "{point.x.text().without_trailing_zeros()}, {point.y.text().without_trailing_zeros()}"
 }
 
 fn reason_text(site: Site, job: Job, reason: Reason) -> Text {
