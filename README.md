@@ -63,12 +63,14 @@ more to book. A further lift needs another name or a later window.
 A request with no Rigging line of its own can't be read if one of these seems to give it. The reply
 quotes that line, and adding a Rigging line puts it right.
 
-- Any unquoted line, even the Load line, with the word rigging and a weight with its unit, in either
-  order, as in `Plus 2000 kg of rigging`.
-- One that begins with that word and has a figure, as in `Rigging is 2000`.
-- One with that word among its first three, and after it a figure with a unit or no other words.
-- A Rigging line without > that was taken for part of a quote, if it gives more than would be
-  counted, or a weight that can't be read.
+1. An unquoted line with no label of ours that has the word rigging among its first three, and after
+   it a figure with a unit or with no other words, as in `Extra rigging 800`.
+2. An unquoted line that begins with that word and has a figure, as in `Rigging is 2000`.
+3. An unquoted line, even the Load line, that has that word and a weight with its unit, in either
+   order, as in `Plus 2000 kg of rigging`.
+4. A Rigging line without > that was taken for part of a quote, if it has a figure or a unit but
+   can't be read, as in `Rigging: 2000`. The advice in our own answers doesn't count.
+5. A Rigging line like that which can be read, if it gives more than would be counted.
 
 An Accept with one of the first three is answered as asking for more than one thing.
 

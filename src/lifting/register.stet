@@ -22,6 +22,8 @@ pub data Wish {
   window: Span,
 }
 
+pub data RiggingLine { text: Text, kg: Kg }
+
 pub data Request {
   requester: Text,
   load: Text,
