@@ -96,7 +96,6 @@ pub fn Diary.handle(edit self, desk: Desk, letter: Letter) -> Handled {
       and reading is :complete(form)
       and request.load == form.load
       and request.wish == form.wish
-      and request.skipped_rigging_kg == (form.skipped?.kg else 0)
   }
 
   // A word is acted on at most once, as this letter's sender's, and only if the letter says it.
@@ -115,11 +114,9 @@ pub fn Diary.handle(edit self, desk: Desk, letter: Letter) -> Handled {
       :not_a_request => false
       :faulty(problems) => identical(@register, old @register)
         and ends_with_reply(@unsent, letter, wording.problems_text(desk.site, problems))
-      :complete(form) if Register.handle failed _ => identical(@register, old @register)
+      :complete(_) if Register.handle failed _ => identical(@register, old @register)
         and any Register.handle(_, _, _, _) failed doubt {
-          ends_with_reply(@unsent, letter, wording.problems_text(desk.site, [
-            problem_of(form, doubt),
-          ]))
+          ends_with_reply(@unsent, letter, wording.problems_text(desk.site, [problem_of(doubt)]))
         }
       :complete(_) => last Register.handle returned answer and match answer {
         :decided(decision) => ends_with_reply(
@@ -160,7 +157,7 @@ pub fn Diary.handle(edit self, desk: Desk, letter: Letter) -> Handled {
       :repeated(date, booking) =>
         (wording.repeat_summary(date, booking), wording.repeat_text(date, booking))
     } catch Doubt(doubt) {
-      query(desk.site, [problem_of(form, doubt)])
+      query(desk.site, [problem_of(doubt)])
     }
     :word(word) => respond(
       edit @register,
@@ -201,10 +198,10 @@ fn query(site: Site, problems: [Problem]) -> (Text, Text) {
   (wording.problems_summary(problems), wording.problems_text(site, problems))
 }
 
-fn problem_of(form: Form, doubt: Doubt) -> Problem {
+fn problem_of(doubt: Doubt) -> Problem {
   match doubt {
     :mixed_up => :mixed_up
-    :skipped_rigging => :queried(:rigging, form.skipped?.text else panic("a line gave the rigging"))
+    :skipped_rigging(line) => :queried(:rigging, line.text)
   }
 }
 
@@ -216,8 +213,7 @@ spec fn ends_with_reply(unsent: [Reply], letter: Letter, body: Str) -> Bool {
 
 fn request_of(desk: Desk, letter: Letter, form: Form) -> Request {
   Response { requester, own_ids, refers_to } = response_of(desk, letter)
-  skipped_rigging_kg = form.skipped?.kg else 0
-  Request { requester, load: form.load, wish: form.wish, skipped_rigging_kg, own_ids, refers_to }
+  Request { requester, load: form.load, wish: form.wish, own_ids, refers_to }
 }
 
 fn response_of(desk: Desk, letter: Letter) -> Response {

@@ -15,6 +15,7 @@ import ./times { Date, Deadline, Now, Span }
 pub data Wish {
   load_kg: Kg,
   rigging_kg: Kg? = none,
+  skipped_rigging: RiggingLine? = none,  // the heaviest, in what may or may not be a quote
   pick_up: Point,
   set_down: Point,
   minutes: Minutes? = none,
@@ -28,7 +29,6 @@ pub data Request {
   requester: Text,
   load: Text,
   wish: Wish,
-  skipped_rigging_kg: Kg = 0,  // the most that it gives in what may or may not be a quote
   own_ids: List<Text> = [],    // the ids by which a later request may refer to this one
   refers_to: List<Text> = [],  // the ids that this one refers to, the closest first
 }
@@ -80,8 +80,8 @@ pub type Answer = decided(Decision) | repeated(Date, Booking)
 
 // Why a request is turned away.
 pub type Doubt =
-  | mixed_up         // it replies to one lift, but names another
-  | skipped_rigging  // it may have declared more rigging than would be counted
+  | mixed_up                      // it replies to one lift, but names another
+  | skipped_rigging(RiggingLine)  // this line gives more rigging than would be counted
 
 pub fn Register.handle(edit self, site: Site, now: Now, request: Request) -> Answer fails Doubt {
   // A request is turned away, with nothing changed, just if it mixes up two lifts or its rigging
@@ -89,8 +89,9 @@ pub fn Register.handle(edit self, site: Site, now: Now, request: Request) -> Ans
   claim if fails doubt {
     identical(self, old self) and match doubt {
       :mixed_up => any lift in @histories { @is_mixed_up(now, request, lift) }
-      :skipped_rigging =>
-        request.wish.rigging_kg is none and request.skipped_rigging_kg > site.rigging_kg
+      :skipped_rigging(line) => request.wish.rigging_kg is none
+        and request.wish.skipped_rigging == line
+        and line.kg > site.rigging_kg
     }
   }
 
@@ -108,7 +109,7 @@ pub fn Register.handle(edit self, site: Site, now: Now, request: Request) -> Ans
 
   // Unless it gives its own figure, no rigging that it may have declared goes uncounted.
   claim if succeeds and result is :decided(decision) and request.wish.rigging_kg is none {
-    max(decision.job.lift.rigging_kg, site.rigging_kg) >= request.skipped_rigging_kg
+    max(decision.job.lift.rigging_kg, site.rigging_kg) >= (request.wish.skipped_rigging?.kg else 0)
   }
 
   claim if succeeds and result is :decided(decision) {
@@ -196,8 +197,9 @@ pub fn Register.handle(edit self, site: Site, now: Now, request: Request) -> Ans
   earlier = replied_to else @find_booked_by(request, date) else @find_named(request, date)
   job = request.wish.job(date, @usual_terms(site, earlier))
   if request.wish.rigging_kg is none
-      and job.lift.load_kg + request.skipped_rigging_kg > job.lift.hook_kg(site) {
-    fail Doubt.skipped_rigging
+      and request.wish.skipped_rigging is some(line)
+      and job.lift.load_kg + line.kg > job.lift.hook_kg(site) {
+    fail Doubt.skipped_rigging(line)
   }
 
   number = (earlier else @histories.size) + 1

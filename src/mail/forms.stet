@@ -3,7 +3,7 @@
 pub module
 
 import unicode
-import lifting/register { RiggingLine, Wish }
+import lifting/register { Wish }
 import lifting/sites { Name, Site }
 import lifting/times { Date }
 import ./fields { Field }
@@ -21,8 +21,7 @@ pub type Problem =
 
 pub type Word = accept | decline | cancel
 
-// `skipped` is the heaviest Rigging line without > that was taken for part of a quote.
-pub data Form { load: Name, wish: Wish, skipped: RiggingLine? = none }
+pub data Form { load: Name, wish: Wish }
 
 pub type Reading = complete(Form) | word(Word) | faulty(List<Problem>) | not_a_request
 
@@ -52,8 +51,18 @@ pub fn read(text: Str, site: Site, is_reply: Bool) -> Reading {
   if not reader.problems.is_empty() { return :faulty(reader.problems) }
   (some(name), some(load_kg), some(from), some(to), some(span)) =
     (load, weight, pick_up, set_down, window) else panic("a missing value is a problem")
-  wish = Wish { load_kg, rigging_kg, pick_up: from, set_down: to, minutes, date, window: span }
-  :complete(Form { load: name, wish, skipped: mentions.heaviest_skipped_rigging(lines) })
+  wish = Wish {
+    load_kg,
+    rigging_kg,
+    skipped_rigging: mentions.heaviest_skipped_rigging(lines),
+    pick_up: from,
+    set_down: to,
+    minutes,
+    date,
+    window: span,
+  }
+
+  :complete(Form { load: name, wish })
 }
 
 fn read_word(line: Text) -> Word? {

@@ -1,4 +1,5 @@
 import lifting/plane { Point }
+import lifting/register { RiggingLine }
 import lifting/schedules { Job }
 import lifting/times { Span }
 import ./samples { one_crane, rebar_lines, today }
@@ -67,7 +68,8 @@ test "a quoted request makes no difference to a reading, except that its rigging
   kg = earlier.lift.rigging_kg
   expect reading("{own}\n{introduction.text}{gap}{lines}")
     == if own == rebar_lines and kg > 0 {
-      :complete(Form { ..rebar(), skipped: RiggingLine { text: "Rigging: {kg} kg", kg } })
+      skipped_rigging = RiggingLine { text: "Rigging: {kg} kg", kg }
+      :complete(Form { ..rebar(), wish: Wish { ..rebar().wish, skipped_rigging } })
     } else {
       reading(own)
     }
