@@ -2,7 +2,7 @@
 import json { Json }
 import smtp
 import lifting/days { Booking }
-import lifting/register { Doubt, Register, Request, Response, Unmatched }
+import lifting/register { Doubt, Envelope, Register, Request, Unmatched }
 import lifting/sites { Site }
 import lifting/times { Date, Now }
 import mail/forms { Form, Problem, Word }
@@ -43,8 +43,8 @@ pub fn Diary.lapse(edit self, desk: Desk, began: Now, waiting: [Letter]) -> List
 }
 
 // The letters that `handle` will take as saying Accept, if it's given them all in turn.
-fn Diary.acceptances(self, desk: Desk, waiting: [Letter]) -> List<Response> {
-  var found = List<Response>(), keys = Set<Text>()
+fn Diary.acceptances(self, desk: Desk, waiting: [Letter]) -> List<Envelope> {
+  var found = List<Envelope>(), keys = Set<Text>()
   for letter in waiting {
     if @answered.has(letter.key) or keys.has(letter.key) or letter.handling is :leave(_) {
       continue
@@ -52,7 +52,7 @@ fn Diary.acceptances(self, desk: Desk, waiting: [Letter]) -> List<Response> {
 
     reading = forms.read(letter.text, desk.site, letter.is_reply())
     if reading is not :not_a_request { _ = keys.add(letter.key) }
-    if reading is :word(:accept) { found.push(response_of(desk, letter)) }
+    if reading is :word(:accept) { found.push(envelope_of(desk, letter)) }
   }
 
   found
@@ -92,7 +92,7 @@ pub fn Diary.handle(edit self, desk: Desk, letter: Letter) -> Handled {
     identical(lifts, old @register)
       and site == desk.site
       and now == desk.now
-      and request.requester == letter.from
+      and request.envelope.requester == letter.from
       and reading is :complete(form)
       and request.load == form.load
       and request.wish == form.wish
@@ -163,7 +163,7 @@ pub fn Diary.handle(edit self, desk: Desk, letter: Letter) -> Handled {
       edit @register,
       desk,
       word,
-      response_of(desk, letter),
+      envelope_of(desk, letter),
     ) catch Unmatched(why) {
       (wording.unmatched_summary(why), wording.unmatched_text(why))
     }
@@ -176,7 +176,7 @@ pub fn Diary.handle(edit self, desk: Desk, letter: Letter) -> Handled {
 }
 
 // Returns the summary and the body of the answer.
-fn respond(edit lifts: Register, desk: Desk, word: Word, response: Response) -> (Text, Text) {
+fn respond(edit lifts: Register, desk: Desk, word: Word, response: Envelope) -> (Text, Text) {
   match word {
     :accept => {
       decision = lifts.accept(desk.site, desk.now, response)
@@ -212,14 +212,13 @@ spec fn ends_with_reply(unsent: [Reply], letter: Letter, body: Str) -> Bool {
 }
 
 fn request_of(desk: Desk, letter: Letter, form: Form) -> Request {
-  Response { requester, own_ids, refers_to } = response_of(desk, letter)
-  Request { requester, load: form.load, wish: form.wish, own_ids, refers_to }
+  Request { envelope: envelope_of(desk, letter), load: form.load, wish: form.wish }
 }
 
-fn response_of(desk: Desk, letter: Letter) -> Response {
+fn envelope_of(desk: Desk, letter: Letter) -> Envelope {
   var own_ids: List<Text> = [replies.reply_id(desk.mailbox, letter)]
   if letter.message_id is some(id) { own_ids.push(id) }
-  Response { requester: letter.from, own_ids, refers_to: letter.references.reversed() }
+  Envelope { requester: letter.from, own_ids, refers_to: letter.references.reversed() }
 }
 
 pub fn Diary.forget_sent(edit self) {

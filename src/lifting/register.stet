@@ -25,13 +25,14 @@ pub data Wish {
 
 pub data RiggingLine { text: Text, kg: Kg }
 
-pub data Request {
+// Who sent a request or a one-word reply, and where it stands in their thread.
+pub data Envelope {
   requester: Text,
-  load: Text,
-  wish: Wish,
-  own_ids: List<Text> = [],    // the ids by which a later request may refer to this one
+  own_ids: List<Text> = [],    // the ids by which a later message may refer to this one
   refers_to: List<Text> = [],  // the ids that this one refers to, the closest first
 }
+
+pub data Request { envelope: Envelope, load: Text, wish: Wish }
 
 // What a version hands on to the next, besides its day.
 data Terms { rigging_kg: Kg, minutes: Minutes }
@@ -102,7 +103,7 @@ pub fn Register.handle(edit self, site: Site, now: Now, request: Request) -> Ans
   }
 
   claim if succeeds and result is :decided(decision) {
-    decision.tag.requester == request.requester
+    decision.tag.requester == request.envelope.requester
       and decision.tag.load == request.load
       and is_filled_in(old @histories, site, now, request, decision.tag.number - 1, decision.job)
   }
@@ -140,7 +141,7 @@ pub fn Register.handle(edit self, site: Site, now: Now, request: Request) -> Ans
   }
 
   claim if succeeds and result is :decided(decision) {
-    is_recorded(old @histories, @histories, request.own_ids, decision)
+    is_recorded(old @histories, @histories, request.envelope.own_ids, decision)
   }
 
   // A new lift gets the first slot of its window.
@@ -165,7 +166,7 @@ pub fn Register.handle(edit self, site: Site, now: Now, request: Request) -> Ans
   claim if succeeds {
     match result {
       :repeated(date, booking) => is_repeat(old self, site, now, request, date, booking)
-        and only_adds_ids(old self, self, booking.tag.number - 1, request.own_ids)
+        and only_adds_ids(old self, self, booking.tag.number - 1, request.envelope.own_ids)
       :decided(decision) => decision.tag.number > old @histories.size
         or every booking in (old @schedule).on(decision.job.date).bookings {
           not is_already_made(booking, now, decision.tag, decision.job)
@@ -184,7 +185,7 @@ pub fn Register.handle(edit self, site: Site, now: Now, request: Request) -> Ans
     }) and replaces_what_it_got(old self, now, request, decision)
   }
 
-  replied_to = @find_replied_to(request.requester, request.refers_to)
+  replied_to = @find_replied_to(request.envelope)
   date = request.wish.date else @usual_date(now, replied_to)
   load_key = sites.name_key(request.load)
   if replied_to is some(at)
@@ -205,17 +206,17 @@ pub fn Register.handle(edit self, site: Site, now: Now, request: Request) -> Ans
   number = (earlier else @histories.size) + 1
   tag = Tag {
     number,
-    requester: request.requester,
+    requester: request.envelope.requester,
     load: request.load,
     asked: request.wish.asked(),
   }
 
   if earlier is some(index) and find_repeated(@schedule, now, request, tag, job) is some(booking) {
-    @histories[index].ids.extend(request.own_ids)
+    @histories[index].ids.extend(request.envelope.own_ids)
     return :repeated(date, booking)
   }
 
-  :decided(@add_version(site, now, tag, request.own_ids, job))
+  :decided(@add_version(site, now, tag, request.envelope.own_ids, job))
 }
 
 // Judges the job as the latest version of the tag's lift, which may be the next new one.
@@ -353,16 +354,17 @@ fn Register.recorded_terms(self, index: Size) -> Terms? {
 }
 
 // The requester's lift that has the closest of these messages.
-fn Register.find_replied_to(self, requester: Text, refers_to: [Text]) -> Size? {
+fn Register.find_replied_to(self, envelope: Envelope) -> Size? {
   claim if result is some(index) {
-    index < @histories.size and @histories[index].has_message(requester, refers_to)
+    index < @histories.size and @histories[index].is_replied_to(envelope)
   } else {
-    every lift in @histories { not lift.has_message(requester, refers_to) }
+    every lift in @histories { not lift.is_replied_to(envelope) }
   }
 
   // A sender can list any number of ids, so only one that's known is looked for.
-  known = @known_ids(requester, refers_to)
-  for id in refers_to {
+  requester = envelope.requester
+  known = @known_ids(requester, envelope.refers_to)
+  for id in envelope.refers_to {
     if not known.has(id) { continue }
     found = @histories.find_last_where(lift => lift.requester == requester and lift.ids.has(id))
     if found is not none { return found }
@@ -381,7 +383,7 @@ fn Register.find_named(self, request: Request, date: Date) -> Size? {
 
   load_key = sites.name_key(request.load)
   @histories.find_last_where(lift => {
-    lift.date == date and lift.load_key == load_key and lift.requester == request.requester
+    lift.date == date and lift.load_key == load_key and lift.requester == request.envelope.requester
   })
 }
 
@@ -391,7 +393,7 @@ fn Register.has_load_to_come(self, now: Now, request: Request) -> Bool {
 
   load_key = sites.name_key(request.load)
   for i, lift in @histories {
-    if lift.load_key != load_key or lift.requester != request.requester { continue }
+    if lift.load_key != load_key or lift.requester != request.envelope.requester { continue }
     for booking in @schedule.on(lift.date).bookings {
       if booking.tag.number == i + 1
           and not booking.is_hold()

@@ -20,7 +20,11 @@ fn request(
     window: hours(window),
   }
 
-  Request { requester, load, wish }
+  Request { envelope: Envelope { requester }, load, wish }
+}
+
+fn Request.with_ids(self, own_ids: [Text] = [], refers_to: [Text] = []) -> Request {
+  Request { ..self, envelope: Envelope { ..@envelope, own_ids, refers_to } }
 }
 
 fn Register.ask(edit self, asked: Request, minute: Int = 0) {
@@ -41,34 +45,29 @@ test "the same load on the same day supersedes, and may overlap its own old slot
 
 test "another load, day or requester is another lift" {
   var register = Register.new()
-  register.ask(Request { ..request("ann", "Rebar", "9:00-12:00"), own_ids: ["a1"] })
+  register.ask(request("ann", "Rebar", "9:00-12:00").with_ids(own_ids: ["a1"]))
   register.ask(request("ann", "Mesh", "9:00-12:00"))
   register.ask(request("ann", "Rebar", "9:00-12:00", on: friday))
-  register.ask(Request { ..request("bob", "Rebar", "9:00-12:00"), refers_to: ["a1"] })
+  register.ask(request("bob", "Rebar", "9:00-12:00").with_ids(refers_to: ["a1"]))
   expect register.listing() == "09:00-09:30 ann 1, 09:30-10:00 ann 2, 10:00-10:30 bob 4"
   expect register.listing(friday) == "09:00-09:30 ann 3"
 }
 
 test "a reference to any earlier version can change the load and the day" {
   var register = Register.new()
-  register.ask(Request { ..request("ann", "Rebar", "9:00-12:00"), own_ids: ["a1"] })
-  register.ask(Request {
-    ..request("ann", "Mesh", "9:00-12:00", on: friday),
-    own_ids: ["a2"],
-    refers_to: ["other", "a1"],
-  })
-
+  register.ask(request("ann", "Rebar", "9:00-12:00").with_ids(own_ids: ["a1"]))
+  register.ask(request("ann", "Mesh", "9:00-12:00", on: friday).with_ids(["a2"], ["other", "a1"]))
   expect (register.listing(), register.listing(friday)) == ("", "09:00-09:30 ann 1")
 
-  register.ask(Request { ..request("ann", "Ply", "13:00-14:00"), refers_to: [each("a1", "a2")] })
+  register.ask(request("ann", "Ply", "13:00-14:00").with_ids(refers_to: [each("a1", "a2")]))
   expect (register.listing(), register.listing(friday)) == ("13:00-13:30 ann 1", "")
 }
 
 test "a reply amends the lift that it answers, and spares another with its new load and day" {
   var register = Register.new()
-  register.ask(Request { ..request("ann", "Rebar", "9:00-12:00"), own_ids: ["a1"] })
+  register.ask(request("ann", "Rebar", "9:00-12:00").with_ids(own_ids: ["a1"]))
   register.ask(request("ann", "Rebar", "9:00-12:00", on: friday))
-  register.ask(Request { ..request("ann", "Rebar", "9:00-12:00", on: friday), refers_to: ["a1"] })
+  register.ask(request("ann", "Rebar", "9:00-12:00", on: friday).with_ids(refers_to: ["a1"]))
   expect register.listing() == ""
   expect register.listing(friday) == "09:00-09:30 ann 2, 09:30-10:00 ann 1"
 }
@@ -76,9 +75,10 @@ test "a reply amends the lift that it answers, and spares another with its new l
 test "a reply with no day may take the name of another day's lift once that has begun" {
   var register = Register.new()
   register.ask(request("ann", "Rebar", "9:00-12:00"))
-  register.ask(Request { ..request("ann", "Mesh", "9:00-12:00", on: friday), own_ids: ["a2"] })
+  register.ask(request("ann", "Mesh", "9:00-12:00", on: friday).with_ids(own_ids: ["a2"]))
   rebar = request("ann", "Rebar", "13:00-14:00")
-  renaming = Request { ..rebar, wish: Wish { ..rebar.wish, date: none }, refers_to: ["a2"] }
+  renaming =
+    Request { ..rebar, wish: Wish { ..rebar.wish, date: none } }.with_ids(refers_to: ["a2"])
   expect register.ask(renaming, minute: 9 * 60) fails Doubt.mixed_up
 
   register.ask(renaming, minute: 9 * 60 + 1)
@@ -128,7 +128,7 @@ test "a lift that has begun keeps its slot, and the new version can still be ame
 
 test "a lift from an older diary hands on the terms of its latest booking, on whichever day" {
   var register = Register.new()
-  rebar = Request { ..request("ann", "Rebar", "9:00-12:00"), own_ids: ["a1"], refers_to: ["a1"] }
+  rebar = request("ann", "Rebar", "9:00-12:00").with_ids(own_ids: ["a1"], refers_to: ["a1"])
   register.ask(Request { ..rebar, wish: Wish { ..rebar.wish, rigging_kg: 200, minutes: 10 } })
   register.ask(
     Request { ..rebar, wish: Wish { ..rebar.wish, rigging_kg: 800, minutes: 20 } },
@@ -173,7 +173,7 @@ fn Model.lifts_of(self, requester: Str) -> List<Version> {
   Map
     .of(@versions, version => (version.number, version))
     .values()
-    .filter(version => version.asked.requester == requester)
+    .filter(version => version.asked.envelope.requester == requester)
 }
 
 fn Model.closest(self, requester: Str, refers_to: [Text]) -> Message? {
@@ -186,12 +186,12 @@ fn Model.latest(self, number: Int) -> Version {
 }
 
 fn Model.replied_to(self, asked: Request) -> Version? {
-  @latest((try @closest(asked.requester, asked.refers_to)).number)
+  @latest((try @closest(asked.envelope.requester, asked.envelope.refers_to)).number)
 }
 
 fn Model.got_by(self, asked: Request, day: Date) -> List<Held> {
   @sources.filter_map(((held, source)) => {
-    is_same = (source.requester, source.load) == (asked.requester, asked.load)
+    is_same = (source.envelope.requester, source.load) == (asked.envelope.requester, asked.load)
       and Wish { ..source.wish, date: none } == Wish { ..asked.wish, date: none }
     if is_same and @held.has(held) and held.start / 1440 == day.number { held } else { none }
   })
@@ -215,10 +215,10 @@ fn Model.is_repeat(self, version: Version, now: Int) -> Bool {
 fn Model.version_for(self, asked: Request, clock: Now) -> Version? {
   parent = @replied_to(asked)
   day = asked.wish.date else parent?.date else clock.date
-  same =
-    @lifts_of(asked.requester).filter(lift => lift.asked.load == asked.load and lift.date == day)
+  same = @lifts_of(asked.envelope.requester)
+    .filter(lift => lift.asked.load == asked.load and lift.date == day)
   is_to_come = @held.any(held => {
-    (held.requester, held.load) == (asked.requester, asked.load)
+    (held.requester, held.load) == (asked.envelope.requester, asked.load)
       and held.deadline is none
       and held.start >= minutes_since_1970(clock.date, clock.minute)
   })
@@ -263,10 +263,18 @@ fn Model.offer(edit self, version: Version, site: Site, now: Int) {
     start = @free_starts(Date { number: day }, site.hours, minutes, site, now)
         .first_where(free => free - now >= site.notice_minutes)
       else continue
-    @offers.push(OpenOffer { number, request_id: asked.own_ids[0], start })
+    @offers.push(OpenOffer { number, request_id: asked.envelope.own_ids[0], start })
     if site.hold_minutes == 0 { return }
     (end, deadline) = (start + minutes, min(now + site.hold_minutes, start))
-    @held.push(Held { number, requester: asked.requester, load: asked.load, start, end, deadline })
+    @held.push(Held {
+      number,
+      requester: asked.envelope.requester,
+      load: asked.load,
+      start,
+      end,
+      deadline,
+    })
+
     return
   }
 }
@@ -275,9 +283,9 @@ fn Model.ask(edit self, asked: Request, site: Site, clock: Now) {
   version = @version_for(asked, clock) else return
   if @is_repeat(version, minutes_since_1970(clock.date, clock.minute)) {
     @messages.push(Message {
-      id: asked.own_ids[0],
+      id: asked.envelope.own_ids[0],
       number: version.number,
-      requester: asked.requester,
+      requester: asked.envelope.requester,
     })
   } else {
     @add(version, site, clock)
@@ -296,7 +304,12 @@ fn Model.add(edit self, version: Version, site: Site, clock: Now) {
     .first_where(offer => offer.number == version.number)
     .map(offer => { (offer.start, offer.start + @latest(offer.number).minutes) })
 
-  @close_offer(Message { id: asked.own_ids[0], number: version.number, requester: asked.requester })
+  @close_offer(Message {
+    id: asked.envelope.own_ids[0],
+    number: version.number,
+    requester: asked.envelope.requester,
+  })
+
   @versions.push(version)
   (number, window, now) =
     (version.number, asked.wish.window, minutes_since_1970(clock.date, clock.minute))
@@ -323,18 +336,18 @@ fn Model.add(edit self, version: Version, site: Site, clock: Now) {
 
   start = suits?.start else starts.first() else return @offer(version, site, now)
   end = start + version.minutes
-  @held.push(Held { number, requester: asked.requester, load: asked.load, start, end })
+  @held.push(Held { number, requester: asked.envelope.requester, load: asked.load, start, end })
 }
 
 type Word = accept | decline | cancel
 
-fn Model.open_offer(self, response: Response) -> OpenOffer? {
+fn Model.open_offer(self, response: Envelope) -> OpenOffer? {
   parent = try @closest(response.requester, response.refers_to)
   @offers.first_where(offer => offer.request_id == parent.id)
 }
 
 // Returns false if it's answered as unreadable.
-fn Model.respond(edit self, word: Word, response: Response, site: Site, clock: Now) -> Bool {
+fn Model.respond(edit self, word: Word, response: Envelope, site: Site, clock: Now) -> Bool {
   parent = @closest(response.requester, response.refers_to) else return false
   message = Message { ..parent, id: response.own_ids[0] }
   if word == :cancel {
@@ -353,13 +366,13 @@ fn Model.respond(edit self, word: Word, response: Response, site: Site, clock: N
   (was, start) = (@latest(parent.number), offer.start % 1440)
   window = Span { start, end: start + was.minutes }
   wish = Wish { ..was.asked.wish, date: Date { number: offer.start / 1440 }, window }
-  asked = Request { ..was.asked, wish, own_ids: response.own_ids }
+  asked = Request { ..was.asked, wish }.with_ids(response.own_ids)
   @add(Version { ..was, asked, date: Date { number: offer.start / 1440 } }, site, clock)
   true
 }
 
 // Returns how many holds lapsed.
-fn Model.lapse(edit self, acceptances: [Response], clock: Now) -> Int {
+fn Model.lapse(edit self, acceptances: [Envelope], clock: Now) -> Int {
   (now, count) = (minutes_since_1970(clock.date, clock.minute), @held.size)
   accepted = acceptances.filter_map(acceptance => @open_offer(acceptance)?.number)
   @held.retain(held => {
@@ -392,9 +405,7 @@ fn random_request(edit rng: random.Rng, now: Now, step: Int) -> Request {
       date: if rng.below(4) == 0 { none } else { Date { number: now.date.number + rng.below(2) } },
       window: Span { start: opens, end: opens + 10 + 10 * rng.below(12) },
     },
-    own_ids: ["{step}"],
-    refers_to: List.filled_by(rng.below(3), _ => "{rng.below(50)}"),
-  }
+  }.with_ids(["{step}"], List.filled_by(rng.below(3), _ => "{rng.below(50)}"))
 }
 
 test "amendments agree with a model, as time passes and the register is saved and read" {
@@ -408,7 +419,7 @@ test "amendments agree with a model, as time passes and the register is saved an
 
     // Chance alone seldom repeats a request, whether as it was or with another duration.
     if step >= 50 and rng.choice(model.sources) is some((_, source)) {
-      asked = Request { ..source, own_ids: asked.own_ids }
+      asked = source.with_ids(asked.envelope.own_ids, source.envelope.refers_to)
       if step % 3 == 0 { asked.wish.minutes = 5 }
     }
 
@@ -428,7 +439,7 @@ test "amendments agree with a model, as time passes and the register is saved an
   expect released > 0 and begun > 0 and refused > 0 and repeated > 0
 }
 
-fn Register.respond(edit self, word: Word, response: Response, site: Site, now: Now) -> Bool {
+fn Register.respond(edit self, word: Word, response: Envelope, site: Site, now: Now) -> Bool {
   match word {
     :accept => _ = @accept(site, now, response)
     :decline => _ = @decline(response)
@@ -452,7 +463,7 @@ test "holds and one-word replies agree with a model, over many runs" {
     // Each run has three requests, and then three words in reply to recent messages.
     requests = List.filled_by(3, i => random_request(edit rng, now, 6 * run + i))
     words = List.filled_by(3, i => {
-      var response = Response {
+      var response = Envelope {
         requester: ["ann", "bob"][rng.below(2)],
         own_ids: ["{6 * run + 3 + i}"],
         refers_to: List.filled_by(1 + rng.below(3), _ => "{6 * run + 3 - rng.below(18)}"),
@@ -460,7 +471,7 @@ test "holds and one-word replies agree with a model, over many runs" {
 
       // Chance alone seldom finds an open offer.
       if rng.below(2) == 0 and rng.choice(model.offers.last_items(4)) is some(offer) {
-        response.requester = model.latest(offer.number).asked.requester
+        response.requester = model.latest(offer.number).asked.envelope.requester
         response.refers_to.insert(rng.below(2), offer.request_id)
       }
 

@@ -8,7 +8,7 @@ fn Wish.asked(self) -> Asked {
 // Whether the request is the same as the one that got this booking, given that it's for that day.
 fn Request.is_source_of(self, booking: Booking) -> Bool {
   (lift, wish) = (booking.lift, @wish)
-  booking.tag.requester == @requester
+  booking.tag.requester == @envelope.requester
     and booking.tag.asked == wish.asked()
     and (lift.load_kg, lift.pick_up, lift.set_down) == (wish.load_kg, wish.pick_up, wish.set_down)
     and sites.name_key(booking.tag.load) == sites.name_key(@load)
@@ -18,7 +18,7 @@ fn Request.is_source_of(self, booking: Booking) -> Bool {
 fn Register.find_booked_by(self, request: Request, date: Date) -> Size? {
   booking = try @schedule.find_booking(date, booking => request.is_source_of(booking))
   index = booking.tag.number - 1
-  if @histories[index].requester != request.requester {
+  if @histories[index].requester != request.envelope.requester {
     panic("a booking's lift is its requester's")
   }
 

@@ -1,9 +1,6 @@
 // Acts on a one-word reply to one of its sender's lifts, and lets a hold lapse if it gets none.
 part of register
 
-// The ids are as in a Request.
-pub data Response { requester: Text, own_ids: List<Text> = [], refers_to: List<Text> = [] }
-
 // Why a response changes nothing.
 pub type Unmatched = no_lift | no_offer(Position)
 
@@ -15,7 +12,7 @@ pub data Position {
   held_until: Deadline?,
 }
 
-pub fn Register.accept(edit self, site: Site, now: Now, response: Response) -> Decision
+pub fn Register.accept(edit self, site: Site, now: Now, response: Envelope) -> Decision
     fails Unmatched {
   claim if fails why {
     identical(self, old self) and is_unmatched(@histories, response, why)
@@ -77,7 +74,7 @@ pub fn Register.accept(edit self, site: Site, now: Now, response: Response) -> D
   @add_version(site, now, @tag_of(index), response.own_ids, job)
 }
 
-pub fn Register.decline(edit self, response: Response) -> Tag fails Unmatched {
+pub fn Register.decline(edit self, response: Envelope) -> Tag fails Unmatched {
   claim if fails why {
     identical(self, old self) and is_unmatched(@histories, response, why)
   }
@@ -111,7 +108,7 @@ pub data Cancellation {
 // Whether there was nothing to cancel.
 pub fn Cancellation.is_empty(self) -> Bool { not @had_offer and @superseded.released.is_empty() }
 
-pub fn Register.cancel(edit self, now: Now, response: Response) -> Cancellation fails Unmatched {
+pub fn Register.cancel(edit self, now: Now, response: Envelope) -> Cancellation fails Unmatched {
   claim if fails {
     identical(self, old self) and is_unmatched(@histories, response, :no_lift)
   }
@@ -127,7 +124,7 @@ pub fn Register.cancel(edit self, now: Now, response: Response) -> Cancellation 
     has_nothing_to_come(@schedule, now, result.tag) and @tracks_bookings_from(now)
   }
 
-  index = @find_replied_to(response.requester, response.refers_to) else fail Unmatched.no_lift
+  index = @find_replied_to(response) else fail Unmatched.no_lift
   (tag, had_offer) = (@tag_of(index), @histories[index].offer is not none)
 
   // In an older diary, only the bookings that are about to go have the lift's name and terms.
@@ -141,7 +138,7 @@ pub fn Register.cancel(edit self, now: Now, response: Response) -> Cancellation 
 
 // Ends each hold whose deadline has passed, unless one of the acceptances can still take it up.
 // Returns those that it ended, in order of time. Their offers stay open.
-pub fn Register.lapse(edit self, now: Now, acceptances: [Response]) -> List<(Date, Booking)> {
+pub fn Register.lapse(edit self, now: Now, acceptances: [Envelope]) -> List<(Date, Booking)> {
   claim @histories == old @histories
   claim every date: Date {
     every booking: Booking {
@@ -187,22 +184,22 @@ fn release_each(edit schedule: Schedule, holds: [(Date, Booking)]) {
 }
 
 // The number of the lift whose open offer this would accept.
-fn Register.accepted_number(self, acceptance: Response) -> Int? {
-  index = try @find_replied_to(acceptance.requester, acceptance.refers_to)
+fn Register.accepted_number(self, acceptance: Envelope) -> Int? {
+  index = try @find_replied_to(acceptance)
   _ = try @histories[index].offer_replied_to(acceptance)
   index + 1
 }
 
 // The lift that the response replies to, and its open offer if that's what it replies to.
-fn Register.find_offer(self, response: Response) -> (Size, Offer) fails Unmatched {
-  index = @find_replied_to(response.requester, response.refers_to) else fail Unmatched.no_lift
+fn Register.find_offer(self, response: Envelope) -> (Size, Offer) fails Unmatched {
+  index = @find_replied_to(response) else fail Unmatched.no_lift
   offer =
     @histories[index].offer_replied_to(response) else fail Unmatched.no_offer(@position_of(index))
   (index, offer)
 }
 
 // The open offer, if it has the closest of the lift's messages that the response refers to.
-fn History.offer_replied_to(self, response: Response) -> Offer? {
+fn History.offer_replied_to(self, response: Envelope) -> Offer? {
   claim if result is not none { result == @offer }
   claim if @requester == response.requester {
     (result is not none) == replies_to_offer(self, response)
@@ -222,7 +219,7 @@ fn Register.position_of(self, index: Size) -> Position {
 }
 
 // The response counts among the lift's messages from now on.
-fn Register.close_offer(edit self, tag: Tag, response: Response) {
+fn Register.close_offer(edit self, tag: Tag, response: Envelope) {
   edit lift = @histories[tag.number - 1]
   end_hold(edit @schedule, tag, lift.offer)
   lift.offer = none

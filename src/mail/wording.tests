@@ -1,4 +1,4 @@
-import lifting/register { Register, Request }
+import lifting/register { Envelope, Register, Request }
 import lifting/sites { Exclusion }
 import lifting/times { Now }
 import ./samples { one_crane, rebar_lines, today }
@@ -6,7 +6,8 @@ import ./samples { one_crane, rebar_lines, today }
 fn answer(edit desk: Register, lines: Str, site: Site = one_crane(), minute: Int = 0) -> Text {
   :complete(form) =
     forms.read(lines, site, is_reply: false) else panic("the test's request is complete")
-  request = Request { requester: "ann@steel.example", load: form.load, wish: form.wish }
+  envelope = Envelope { requester: "ann@steel.example" }
+  request = Request { envelope, load: form.load, wish: form.wish }
   :decided(decision) =
     desk.handle(site, Now { date: today(), minute }, request) else panic("it's no repeat")
   decision_text(site, decision)

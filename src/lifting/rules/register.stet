@@ -216,23 +216,21 @@ proof fn version_is_tracked(
   prove register.tracks_bookings(now)
 }
 
-spec fn History.has_message(self, requester: Text, ids: [Text]) -> Bool {
-  @requester == requester and any id in ids { @ids.has(id) }
-}
-
-spec fn History.is_replied_to(self, request: Request) -> Bool {
-  @has_message(request.requester, request.refers_to)
+spec fn History.is_replied_to(self, envelope: Envelope) -> Bool {
+  @requester == envelope.requester and any id in envelope.refers_to { @ids.has(id) }
 }
 
 spec fn History.has_load_and_day(self, request: Request, date: Date) -> Bool {
-  @requester == request.requester and @load_key == sites.name_key(request.load) and @date == date
+  @requester == request.envelope.requester
+    and @load_key == sites.name_key(request.load)
+    and @date == date
 }
 
 // The day that the request is for, if it's a version of this lift.
 spec fn day_of(request: Request, now: Now, earlier: History?) -> Date {
   if request.wish.date is some(date) { return date }
   lift = earlier else return now.date
-  if lift.is_replied_to(request) and lift.date.number >= now.date.number {
+  if lift.is_replied_to(request.envelope) and lift.date.number >= now.date.number {
     lift.date
   } else {
     now.date
@@ -242,7 +240,7 @@ spec fn day_of(request: Request, now: Now, earlier: History?) -> Date {
 // The request replies to this lift, and would rename it to another of the requester's that day. If
 // it gives no day, one that's still to come counts too.
 spec fn Register.is_mixed_up(self, now: Now, request: Request, lift: History) -> Bool {
-  lift.is_replied_to(request)
+  lift.is_replied_to(request.envelope)
     and lift.load_key != sites.name_key(request.load)
     and any i, other in @histories {
       other.has_load_and_day(request, day_of(request, now, lift))
@@ -269,8 +267,8 @@ spec fn Register.is_load_to_come(
 // A reply counts for most, then a booking that the same request got, and then a load and a day.
 spec fn is_right_lift(was: Register, request: Request, date: Date, index: Int) -> Bool {
   (histories, bookings) = (was.histories, was.schedule.on(date).bookings)
-  if any lift in histories { lift.is_replied_to(request) } {
-    histories.get(index) is some(lift) and lift.is_replied_to(request)
+  if any lift in histories { lift.is_replied_to(request.envelope) } {
+    histories.get(index) is some(lift) and lift.is_replied_to(request.envelope)
   } else if any booking in bookings { was_got_by(booking, request) } {
     any booking in bookings {
       was_got_by(booking, request) and booking.tag.number == index + 1

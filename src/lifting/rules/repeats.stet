@@ -5,7 +5,7 @@ part of register
 spec fn was_got_by(booking: Booking, request: Request) -> Bool {
   wish = request.wish
   booking.held_until is none
-    and booking.tag.requester == request.requester
+    and booking.tag.requester == request.envelope.requester
     and sites.name_key(booking.tag.load) == sites.name_key(request.load)
     and booking.lift.load_kg == wish.load_kg
     and booking.lift.pick_up == wish.pick_up
@@ -48,7 +48,12 @@ spec fn is_repeat(
     window: request.wish.window,
   }
 
-  tag = Tag { number: booking.tag.number, requester: request.requester, load: request.load }
+  tag = Tag {
+    number: booking.tag.number,
+    requester: request.envelope.requester,
+    load: request.load,
+  }
+
   was.schedule.on(date).bookings.has(booking)
     and now.is_after(date, booking.span.start)
     and is_right_lift(was, request, date, index)
@@ -80,7 +85,7 @@ spec fn replaces_what_it_got(
   decision: Decision,
 ) -> Bool {
   (date, tag) = (decision.job.date, decision.tag)
-  is_reply = any lift in was.histories { lift.is_replied_to(request) }
+  is_reply = any lift in was.histories { lift.is_replied_to(request.envelope) }
   every booking in was.schedule.on(date).bookings {
     if was_got_by(booking, request) and (booking.tag.number == tag.number or not is_reply) {
       any had in was.schedule.on(date).bookings {

@@ -3,7 +3,7 @@ part of register
 
 // The closest of the lift's messages that the response refers to is the refusal with its open
 // offer, or the message that this answered.
-spec fn replies_to_offer(lift: History, response: Response) -> Bool {
+spec fn replies_to_offer(lift: History, response: Envelope) -> Bool {
   lift.requester == response.requester
     and lift.offer is some(offer)
     and any closest, id in response.refers_to {
@@ -14,14 +14,11 @@ spec fn replies_to_offer(lift: History, response: Response) -> Bool {
 }
 
 // What a response is told of its failure is true of the lifts.
-spec fn is_unmatched(histories: [History], response: Response, why: Unmatched) -> Bool {
+spec fn is_unmatched(histories: [History], response: Envelope, why: Unmatched) -> Bool {
   match why {
-    :no_lift => every lift in histories {
-      not lift.has_message(response.requester, response.refers_to)
-    }
+    :no_lift => every lift in histories { not lift.is_replied_to(response) }
     :no_offer(_) => any lift in histories {
-      lift.has_message(response.requester, response.refers_to)
-        and not replies_to_offer(lift, response)
+      lift.is_replied_to(response) and not replies_to_offer(lift, response)
     }
   }
 }
@@ -93,12 +90,12 @@ proof fn good_hold_leaves_room(
 
 // The tag's lift is the sender's, and is replied to. It loses its offer, adds the response's ids,
 // and hands on what it did. No other lift changes.
-spec fn is_closed(was: [History], histories: [History], response: Response, tag: Tag) -> Bool {
+spec fn is_closed(was: [History], histories: [History], response: Envelope, tag: Tag) -> Bool {
   index = tag.number - 1
   histories.size == was.size
     and tag.requester == response.requester
     and was.get(index) is some(had)
-    and had.has_message(response.requester, response.refers_to)
+    and had.is_replied_to(response)
     and histories.get(index) is some(lift)
     and lift.offer is none
     and lift.ids == response.own_ids + had.ids
@@ -137,7 +134,7 @@ spec fn has_no_hold(schedule: Schedule, tag: Tag) -> Bool {
 spec fn Register.should_lapse(
   self,
   now: Now,
-  acceptances: [Response],
+  acceptances: [Envelope],
   date: Date,
   hold: Booking,
 ) -> Bool {
