@@ -1,7 +1,7 @@
 // Follows each lift through the versions of its request, so that a new one supersedes the last.
 pub module
 
-part repeats, responses, rules/register, rules/repeats, rules/responses
+part histories, repeats, responses, rules/register, rules/repeats, rules/responses
 
 import json { Json }
 import ./days { Asked, Booking, Tag }
@@ -52,7 +52,7 @@ data History {
   offer: Offer?,  // the one that's open
 }
 
-// A lift's number is its place in `histories`, counting from 1.
+// `histories` has one for each lift, in order of their numbers.
 pub type Register { pub readonly schedule: Schedule, histories: List<History> }
 
 pub Register is Json
@@ -97,15 +97,15 @@ pub fn Register.handle(edit self, site: Site, now: Now, request: Request) -> Ans
   }
 
   claim if succeeds and result is :decided(decision) {
-    every i, lift in old @histories {
-      if i == decision.tag.number - 1 { not (old self).is_mixed_up(now, request, lift) }
+    if numbered(old @histories, decision.tag.number) is some(lift) {
+      not (old self).is_mixed_up(now, request, lift)
     }
   }
 
   claim if succeeds and result is :decided(decision) {
     decision.tag.requester == request.envelope.requester
       and decision.tag.load == request.load
-      and is_filled_in(old @histories, site, now, request, decision.tag.number - 1, decision.job)
+      and is_filled_in(old @histories, site, now, request, decision.tag.number, decision.job)
   }
 
   // Unless it gives its own figure, no rigging that it may have declared goes uncounted.
@@ -137,7 +137,7 @@ pub fn Register.handle(edit self, site: Site, now: Now, request: Request) -> Ans
 
   // It's a new lift just if it's no version of an earlier one, and later requests can find it.
   claim if succeeds and result is :decided(decision) {
-    is_right_lift(old self, request, decision.job.date, decision.tag.number - 1)
+    is_right_lift(old self, request, decision.job.date, decision.tag.number)
   }
 
   claim if succeeds and result is :decided(decision) {
@@ -166,7 +166,7 @@ pub fn Register.handle(edit self, site: Site, now: Now, request: Request) -> Ans
   claim if succeeds {
     match result {
       :repeated(date, booking) => is_repeat(old self, site, now, request, date, booking)
-        and only_adds_ids(old self, self, booking.tag.number - 1, request.envelope.own_ids)
+        and only_adds_ids(old self, self, booking.tag.number, request.envelope.own_ids)
       :decided(decision) => decision.tag.number > old @histories.size
         or every booking in (old @schedule).on(decision.job.date).bookings {
           not is_already_made(booking, now, decision.tag, decision.job)
@@ -188,8 +188,8 @@ pub fn Register.handle(edit self, site: Site, now: Now, request: Request) -> Ans
   replied_to = @find_replied_to(request.envelope)
   date = request.wish.date else @usual_date(now, replied_to)
   load_key = sites.name_key(request.load)
-  if replied_to is some(at)
-      and @histories[at].load_key != load_key
+  if replied_to is some(number)
+      and @history(number).load_key != load_key
       and (@find_named(request, date) is not none
         or (request.wish.date is none and @has_load_to_come(now, request))) {
     fail Doubt.mixed_up
@@ -203,16 +203,15 @@ pub fn Register.handle(edit self, site: Site, now: Now, request: Request) -> Ans
     fail Doubt.skipped_rigging(line)
   }
 
-  number = (earlier else @histories.size) + 1
   tag = Tag {
-    number,
+    number: earlier else @next_number(),
     requester: request.envelope.requester,
     load: request.load,
     asked: request.wish.asked(),
   }
 
-  if earlier is some(index) and find_repeated(@schedule, now, request, tag, job) is some(booking) {
-    @histories[index].ids.extend(request.envelope.own_ids)
+  if earlier is some(number) and find_repeated(@schedule, now, request, tag, job) is some(booking) {
+    @history(number).ids.extend(request.envelope.own_ids)
     return :repeated(date, booking)
   }
 
@@ -229,7 +228,10 @@ fn Register.add_version(
   asked: Job,
 ) -> Decision {
   proved require 1 <= tag.number <= @histories.size + 1
-  proved require if @histories.get(tag.number - 1) is some(lift) { lift.requester == tag.requester }
+  proved require if numbered(@histories, tag.number) is some(lift) {
+    lift.requester == tag.requester
+  }
+
   claim result.tag == tag and result.job == Job { ..asked, own_start: result.job.own_start }
   claim is_sound_before_hold(@schedule, site, now, result)
   claim is_never_sudden(old self, site, now, result)
@@ -251,9 +253,9 @@ fn Register.add_version(
 
   claim if had_free_offer(old self, site, now, tag, asked) { result.outcome is :booked(_) }
 
-  index = tag.number - 1
-  own_start = if index < @histories.size {
-    @schedule.own_start(now, tag, asked, @histories[index].offer?.slot)
+  is_amendment = tag.number < @next_number()
+  own_start = if is_amendment {
+    @schedule.own_start(now, tag, asked, @history(tag.number).offer?.slot)
   } else {
     none
   }
@@ -271,10 +273,10 @@ fn Register.add_version(
 
   spec was = self
   var superseded: Superseded? = none
-  if index < @histories.size {
-    end_hold(edit @schedule, tag, @histories[index].offer)
-    superseded = supersede(edit @schedule, now, tag, @histories[index].date)
-    history.ids.extend(@histories[index].ids)
+  if is_amendment {
+    end_hold(edit @schedule, tag, @history(tag.number).offer)
+    superseded = supersede(edit @schedule, now, tag, @history(tag.number).date)
+    history.ids.extend(@history(tag.number).ids)
   }
 
   prove if was.tracks_bookings(now) { has_nothing_to_come(@schedule, now, tag) }
@@ -298,7 +300,7 @@ fn Register.add_version(
     history.offer = Offer { lift: job.lift, slot, ids: own_ids }
   }
 
-  if index < @histories.size { @histories[index] = history } else { @histories.push(history) }
+  @record(tag.number, history)
   var decision = Decision { tag, job, superseded, outcome, held_until: none }
   hold_offer(edit @schedule, site, now, edit decision)
   prove if was.tracks_bookings(now) { has_only_latest(@schedule, now, decision) }
@@ -335,96 +337,22 @@ fn Wish.job(self, date: Date, usual: Terms) -> Job {
 }
 
 // The day of a request that gives none.
-fn Register.usual_date(self, now: Now, replied_to: Size?) -> Date {
-  index = replied_to else return now.date
-  Date { number: max(@histories[index].date.number, now.date.number) }
+fn Register.usual_date(self, now: Now, replied_to: Int?) -> Date {
+  number = replied_to else return now.date
+  Date { number: max(@history(number).date.number, now.date.number) }
 }
 
 // The rigging and duration of a request that gives none.
-fn Register.usual_terms(self, site: Site, earlier: Size?) -> Terms {
-  if earlier is some(index) and @recorded_terms(index) is some(terms) { return terms }
+fn Register.usual_terms(self, site: Site, earlier: Int?) -> Terms {
+  if earlier is some(number) and @recorded_terms(number) is some(terms) { return terms }
   Terms { rigging_kg: 0, minutes: site.lift_minutes }
 }
 
 // An older diary only has a lift's terms in its bookings.
-fn Register.recorded_terms(self, index: Size) -> Terms? {
-  if @histories[index].terms is some(terms) { return terms }
-  (_, booking) = try @schedule.bookings_of(index + 1).last()
+fn Register.recorded_terms(self, number: Int) -> Terms? {
+  if @history(number).terms is some(terms) { return terms }
+  (_, booking) = try @schedule.bookings_of(number).last()
   Terms { rigging_kg: booking.lift.rigging_kg, minutes: booking.span.minutes() }
-}
-
-// The requester's lift that has the closest of these messages.
-fn Register.find_replied_to(self, envelope: Envelope) -> Size? {
-  claim if result is some(index) {
-    index < @histories.size and @histories[index].is_replied_to(envelope)
-  } else {
-    every lift in @histories { not lift.is_replied_to(envelope) }
-  }
-
-  // A sender can list any number of ids, so only one that's known is looked for.
-  requester = envelope.requester
-  known = @known_ids(requester, envelope.refers_to)
-  for id in envelope.refers_to {
-    if not known.has(id) { continue }
-    found = @histories.find_last_where(lift => lift.requester == requester and lift.ids.has(id))
-    if found is not none { return found }
-  }
-
-  none
-}
-
-// The requester's newest lift with the request's load on that day.
-fn Register.find_named(self, request: Request, date: Date) -> Size? {
-  claim if result is some(index) {
-    index < @histories.size and @histories[index].has_load_and_day(request, date)
-  } else {
-    every lift in @histories { not lift.has_load_and_day(request, date) }
-  }
-
-  load_key = sites.name_key(request.load)
-  @histories.find_last_where(lift => {
-    lift.date == date and lift.load_key == load_key and lift.requester == request.envelope.requester
-  })
-}
-
-// Whether the requester has the request's load booked, and not yet begun, on any day.
-fn Register.has_load_to_come(self, now: Now, request: Request) -> Bool {
-  claim result == any i, lift in @histories { @is_load_to_come(now, request, lift, i + 1) }
-
-  load_key = sites.name_key(request.load)
-  for i, lift in @histories {
-    if lift.load_key != load_key or lift.requester != request.envelope.requester { continue }
-    for booking in @schedule.on(lift.date).bookings {
-      if booking.tag.number == i + 1
-          and not booking.is_hold()
-          and not now.is_after(lift.date, booking.span.start) {
-        return true
-      }
-    }
-  }
-
-  false
-}
-
-// Those of the ids that belong to one of the requester's lifts.
-fn Register.known_ids(self, requester: Text, refers_to: [Text]) -> Set<Text> {
-  claim every lift in @histories {
-    every id in lift.ids {
-      if lift.requester == requester and refers_to.has(id) { result.has(id) }
-    }
-  }
-
-  var known = Set<Text>()
-  if refers_to.is_empty() { return known }
-  wanted = Set.of(refers_to)
-  for lift in @histories {
-    if lift.requester != requester { continue }
-    for id in lift.ids {
-      if wanted.has(id) { _ = known.add(id) }
-    }
-  }
-
-  known
 }
 
 // A hold is on the day that was offered, which may not be the lift's.

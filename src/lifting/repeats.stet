@@ -15,14 +15,14 @@ fn Request.is_source_of(self, booking: Booking) -> Bool {
 }
 
 // The lift with a booking that the same request got. It may since have taken another load or day.
-fn Register.find_booked_by(self, request: Request, date: Date) -> Size? {
+fn Register.find_booked_by(self, request: Request, date: Date) -> Int? {
   booking = try @schedule.find_booking(date, booking => request.is_source_of(booking))
-  index = booking.tag.number - 1
-  if @histories[index].requester != request.envelope.requester {
+  number = booking.tag.number
+  if @history(number).requester != request.envelope.requester {
     panic("a booking's lift is its requester's")
   }
 
-  index
+  number
 }
 
 // The lift's booking that has begun, and is what the job asks for. So is one that the same request

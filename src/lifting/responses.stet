@@ -21,7 +21,7 @@ pub fn Register.accept(edit self, site: Site, now: Now, response: Envelope) -> D
   // Only its requester can accept an offer, and the lift is then judged for just that time.
   claim if succeeds {
     result.tag.requester == response.requester
-      and (old @histories).get(result.tag.number - 1) is some(lift)
+      and numbered(old @histories, result.tag.number) is some(lift)
       and replies_to_offer(lift, response)
       and lift.offer is some(offer)
       and is_as_offered(result.job, offer)
@@ -68,10 +68,10 @@ pub fn Register.accept(edit self, site: Site, now: Now, response: Envelope) -> D
     has_only_latest(@schedule, now, result) and @tracks_bookings_from(now)
   }
 
-  (index, offer) = @find_offer(response)
+  (number, offer) = @find_offer(response)
   slot = offer.slot
   job = Job { lift: offer.lift, minutes: slot.span.minutes(), date: slot.date, window: slot.span }
-  @add_version(site, now, @tag_of(index), response.own_ids, job)
+  @add_version(site, now, @tag_of(number), response.own_ids, job)
 }
 
 pub fn Register.decline(edit self, response: Envelope) -> Tag fails Unmatched {
@@ -80,7 +80,7 @@ pub fn Register.decline(edit self, response: Envelope) -> Tag fails Unmatched {
   }
 
   claim if succeeds {
-    (old @histories).get(result.number - 1) is some(lift) and replies_to_offer(lift, response)
+    numbered(old @histories, result.number) is some(lift) and replies_to_offer(lift, response)
   }
 
   claim if succeeds { is_closed(old @histories, @histories, response, result) }
@@ -91,8 +91,8 @@ pub fn Register.decline(edit self, response: Envelope) -> Tag fails Unmatched {
     }
   }
 
-  (index, _) = @find_offer(response)
-  tag = @tag_of(index)
+  (number, _) = @find_offer(response)
+  tag = @tag_of(number)
   @close_offer(tag, response)
   tag
 }
@@ -124,15 +124,15 @@ pub fn Register.cancel(edit self, now: Now, response: Envelope) -> Cancellation 
     has_nothing_to_come(@schedule, now, result.tag) and @tracks_bookings_from(now)
   }
 
-  index = @find_replied_to(response) else fail Unmatched.no_lift
-  (tag, had_offer) = (@tag_of(index), @histories[index].offer is not none)
+  number = @find_replied_to(response) else fail Unmatched.no_lift
+  (tag, had_offer) = (@tag_of(number), @history(number).offer is not none)
 
   // In an older diary, only the bookings that are about to go have the lift's name and terms.
-  terms = @recorded_terms(index)
-  @histories[index].load = tag.load
-  @histories[index].terms = terms
+  terms = @recorded_terms(number)
+  @history(number).load = tag.load
+  @history(number).terms = terms
   @close_offer(tag, response)
-  superseded = supersede(edit @schedule, now, tag, @histories[index].date)
+  superseded = supersede(edit @schedule, now, tag, @history(number).date)
   Cancellation { tag, had_offer, superseded, standing: @schedule.bookings_of(tag.number) }
 }
 
@@ -185,17 +185,17 @@ fn release_each(edit schedule: Schedule, holds: [(Date, Booking)]) {
 
 // The number of the lift whose open offer this would accept.
 fn Register.accepted_number(self, acceptance: Envelope) -> Int? {
-  index = try @find_replied_to(acceptance)
-  _ = try @histories[index].offer_replied_to(acceptance)
-  index + 1
+  number = try @find_replied_to(acceptance)
+  _ = try @history(number).offer_replied_to(acceptance)
+  number
 }
 
 // The lift that the response replies to, and its open offer if that's what it replies to.
-fn Register.find_offer(self, response: Envelope) -> (Size, Offer) fails Unmatched {
-  index = @find_replied_to(response) else fail Unmatched.no_lift
+fn Register.find_offer(self, response: Envelope) -> (Int, Offer) fails Unmatched {
+  number = @find_replied_to(response) else fail Unmatched.no_lift
   offer =
-    @histories[index].offer_replied_to(response) else fail Unmatched.no_offer(@position_of(index))
-  (index, offer)
+    @history(number).offer_replied_to(response) else fail Unmatched.no_offer(@position_of(number))
+  (number, offer)
 }
 
 // The open offer, if it has the closest of the lift's messages that the response refers to.
@@ -211,8 +211,8 @@ fn History.offer_replied_to(self, response: Envelope) -> Offer? {
   if offer.ids.has(closest) { offer } else { none }
 }
 
-fn Register.position_of(self, index: Size) -> Position {
-  (tag, offer) = (@tag_of(index), @histories[index].offer?.slot)
+fn Register.position_of(self, number: Int) -> Position {
+  (tag, offer) = (@tag_of(number), @history(number).offer?.slot)
   holds = if offer is some(slot) { @schedule.holds_of(tag, slot.date) } else { [] }
   bookings = @schedule.bookings_of(tag.number)
   Position { load: tag.load, bookings, offer, held_until: holds.first()?.held_until }
@@ -220,19 +220,19 @@ fn Register.position_of(self, index: Size) -> Position {
 
 // The response counts among the lift's messages from now on.
 fn Register.close_offer(edit self, tag: Tag, response: Envelope) {
-  edit lift = @histories[tag.number - 1]
+  edit lift = @history(tag.number)
   end_hold(edit @schedule, tag, lift.offer)
   lift.offer = none
   lift.ids = response.own_ids + lift.ids
 }
 
 // An older diary only has a load's name as it was written if the lift was booked under it.
-fn Register.tag_of(self, index: Size) -> Tag {
-  lift = @histories[index]
+fn Register.tag_of(self, number: Int) -> Tag {
+  lift = @history(number)
   load = lift.load
-    else @schedule.bookings_of(index + 1)
+    else @schedule.bookings_of(number)
       .map(((_, booking)) => booking.tag.load)
       .last_where(name => sites.name_key(name) == lift.load_key)
     else lift.load_key
-  Tag { number: index + 1, requester: lift.requester, load }
+  Tag { number, requester: lift.requester, load }
 }

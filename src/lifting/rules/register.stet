@@ -1,6 +1,14 @@
 // What the claims mean by a sound decision, and by superseding a lift.
 part of register
 
+// The lift with this number, if there is one.
+spec fn numbered(histories: [History], number: Int) -> History? { histories.get(number - 1) }
+
+// No lift changes, apart from the one with this number.
+spec fn changes_only(was: [History], histories: [History], number: Int) -> Bool {
+  every i, other in was { i == number - 1 or histories.get(i) == other }
+}
+
 // What a requester is told is true of their job, and of the schedule as it then stands.
 spec fn is_sound(
   schedule: Schedule,
@@ -50,7 +58,7 @@ spec fn is_never_sudden(was: Register, site: Site, now: Now, decision: Decision)
   }
 }
 
-spec fn Register.offer_of(self, tag: Tag) -> Slot? { @histories.get(tag.number - 1)?.offer?.slot }
+spec fn Register.offer_of(self, tag: Tag) -> Slot? { numbered(@histories, tag.number)?.offer?.slot }
 
 // The slot starts with the other one, on the same crane, and doesn't outlast it.
 spec fn is_start_of(slot: Slot, other: Slot) -> Bool {
@@ -175,7 +183,7 @@ spec fn Register.tracks_bookings(self, now: Now) -> Bool {
   every date: Date {
     every booking in @schedule.on(date).bookings {
       (booking.held_until is none and now.is_after(date, booking.span.start))
-        or (@histories.get(booking.tag.number - 1) is some(lift) and lift.tracks(booking, date))
+        or (numbered(@histories, booking.tag.number) is some(lift) and lift.tracks(booking, date))
     }
   }
 }
@@ -207,7 +215,7 @@ proof fn version_is_tracked(
   require changes_as_told(was.schedule, register.schedule, decision)
   require is_recorded(was.histories, register.histories, own_ids, decision)
   require if decision.outcome is :booked(slot) { slot.date == decision.job.date }
-  require if was.histories.get(decision.tag.number - 1) is some(lift) {
+  require if numbered(was.histories, decision.tag.number) is some(lift) {
     lift.requester == decision.tag.requester
   }
 
@@ -242,20 +250,14 @@ spec fn day_of(request: Request, now: Now, earlier: History?) -> Date {
 spec fn Register.is_mixed_up(self, now: Now, request: Request, lift: History) -> Bool {
   lift.is_replied_to(request.envelope)
     and lift.load_key != sites.name_key(request.load)
-    and any i, other in @histories {
-      other.has_load_and_day(request, day_of(request, now, lift))
-        or (request.wish.date is none and @is_load_to_come(now, request, other, i + 1))
-    }
+    and ((any other in @histories { other.has_load_and_day(request, day_of(request, now, lift)) })
+      or (request.wish.date is none
+        and any number in 1..@histories.size + 1 { @is_load_to_come(now, request, number) }))
 }
 
 // The lift with this number has the request's sender and load, and a booking that hasn't begun.
-spec fn Register.is_load_to_come(
-  self,
-  now: Now,
-  request: Request,
-  lift: History,
-  number: Int,
-) -> Bool {
+spec fn Register.is_load_to_come(self, now: Now, request: Request, number: Int) -> Bool {
+  lift = numbered(@histories, number) else return false
   lift.has_load_and_day(request, lift.date) and any booking in @schedule.on(lift.date).bookings {
     booking.tag.number == number
       and not booking.is_hold()
@@ -263,34 +265,34 @@ spec fn Register.is_load_to_come(
   }
 }
 
-// Whether the request is a version of the lift at this index, or is rightly a new one at the end.
+// Whether the request is a version of the lift with this number, or is rightly a new one.
 // A reply counts for most, then a booking that the same request got, and then a load and a day.
-spec fn is_right_lift(was: Register, request: Request, date: Date, index: Int) -> Bool {
+spec fn is_right_lift(was: Register, request: Request, date: Date, number: Int) -> Bool {
   (histories, bookings) = (was.histories, was.schedule.on(date).bookings)
   if any lift in histories { lift.is_replied_to(request.envelope) } {
-    histories.get(index) is some(lift) and lift.is_replied_to(request.envelope)
+    numbered(histories, number) is some(lift) and lift.is_replied_to(request.envelope)
   } else if any booking in bookings { was_got_by(booking, request) } {
     any booking in bookings {
-      was_got_by(booking, request) and booking.tag.number == index + 1
+      was_got_by(booking, request) and booking.tag.number == number
     }
   } else if any lift in histories { lift.has_load_and_day(request, date) } {
-    histories.get(index) is some(lift) and lift.has_load_and_day(request, date)
+    numbered(histories, number) is some(lift) and lift.has_load_and_day(request, date)
   } else {
-    index == histories.size
+    number == histories.size + 1
   }
 }
 
-// The job has all that the request gave. The rest is from the lift at this index, or is the usual
-// for a new one. This doesn't say what rigging and duration a lift from an older diary hands on.
+// The job has all that the request gave. The rest is from the lift with this number, or is the
+// usual for a new one. This doesn't say what rigging and duration an older diary's lift hands on.
 spec fn is_filled_in(
   histories: [History],
   site: Site,
   now: Now,
   request: Request,
-  index: Int,
+  number: Int,
   job: Job,
 ) -> Bool {
-  (wish, earlier) = (request.wish, histories.get(index))
+  (wish, earlier) = (request.wish, numbered(histories, number))
   kept: Terms? = if earlier is some(lift) {
     lift.terms
   } else {
@@ -314,10 +316,10 @@ spec fn is_recorded(
   own_ids: [Text],
   decision: Decision,
 ) -> Bool {
-  (tag, job, index) = (decision.tag, decision.job, decision.tag.number - 1)
-  earlier_ids = was.get(index)?.ids else []
-  histories.size == max(was.size, index + 1)
-    and histories.get(index) is some(lift)
+  (tag, job, number) = (decision.tag, decision.job, decision.tag.number)
+  earlier_ids = numbered(was, number)?.ids else []
+  histories.size == max(was.size, number)
+    and numbered(histories, number) is some(lift)
     and lift.requester == tag.requester
     and lift.load == tag.load
     and lift.load_key == sites.name_key(tag.load)
@@ -325,7 +327,7 @@ spec fn is_recorded(
     and lift.terms == Terms { rigging_kg: job.lift.rigging_kg, minutes: job.minutes }
     and lift.ids == own_ids + earlier_ids
     and is_offer_of(lift.offer, own_ids, decision)
-    and every i, other in was { i == index or histories.get(i) == other }
+    and changes_only(was, histories, number)
 }
 
 spec fn is_offer_of(open: Offer?, own_ids: [Text], decision: Decision) -> Bool {

@@ -40,7 +40,7 @@ spec fn is_repeat(
   date: Date,
   booking: Booking,
 ) -> Bool {
-  index = booking.tag.number - 1
+  number = booking.tag.number
   job = Job {
     lift: booking.lift,
     minutes: booking.span.minutes(),
@@ -48,32 +48,28 @@ spec fn is_repeat(
     window: request.wish.window,
   }
 
-  tag = Tag {
-    number: booking.tag.number,
-    requester: request.envelope.requester,
-    load: request.load,
-  }
+  tag = Tag { number, requester: request.envelope.requester, load: request.load }
 
   was.schedule.on(date).bookings.has(booking)
     and now.is_after(date, booking.span.start)
-    and is_right_lift(was, request, date, index)
-    and was.histories.get(index) is some(lift)
+    and is_right_lift(was, request, date, number)
+    and numbered(was.histories, number) is some(lift)
     and not was.is_mixed_up(now, request, lift)
     and date == day_of(request, now, lift)
     and (was_got_by(booking, request)
-      or (is_filled_in(was.histories, site, now, request, index, job)
+      or (is_filled_in(was.histories, site, now, request, number, job)
         and is_already_made(booking, now, tag, job)))
 }
 
-// The lift at this index gains these ids, and nothing else changes.
-spec fn only_adds_ids(was: Register, register: Register, index: Int, own_ids: [Text]) -> Bool {
+// The lift with this number gains these ids, and nothing else changes.
+spec fn only_adds_ids(was: Register, register: Register, number: Int, own_ids: [Text]) -> Bool {
   identical(register.schedule, was.schedule)
     and register.histories.size == was.histories.size
-    and was.histories.get(index) is some(had)
-    and register.histories.get(index) is some(lift)
+    and numbered(was.histories, number) is some(had)
+    and numbered(register.histories, number) is some(lift)
     and lift.ids == had.ids + own_ids
     and lift == History { ..had, ids: lift.ids }
-    and every i, other in was.histories { i == index or register.histories.get(i) == other }
+    and changes_only(was.histories, register.histories, number)
 }
 
 // If the same request has got a booking that day, this version takes the place of such a booking,

@@ -91,17 +91,16 @@ proof fn good_hold_leaves_room(
 // The tag's lift is the sender's, and is replied to. It loses its offer, adds the response's ids,
 // and hands on what it did. No other lift changes.
 spec fn is_closed(was: [History], histories: [History], response: Envelope, tag: Tag) -> Bool {
-  index = tag.number - 1
   histories.size == was.size
     and tag.requester == response.requester
-    and was.get(index) is some(had)
+    and numbered(was, tag.number) is some(had)
     and had.is_replied_to(response)
-    and histories.get(index) is some(lift)
+    and numbered(histories, tag.number) is some(lift)
     and lift.offer is none
     and lift.ids == response.own_ids + had.ids
     and (lift.requester, lift.load_key, lift.date) == (had.requester, had.load_key, had.date)
     and (had.terms is none or lift.terms == had.terms)
-    and every i, other in was { i == index or histories.get(i) == other }
+    and changes_only(was, histories, tag.number)
 }
 
 // The schedule gains nothing. It loses the bookings that were released, and at most the lift's hold
