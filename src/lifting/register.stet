@@ -1,7 +1,7 @@
 // Follows each lift through the versions of its request, so that a new one supersedes the last.
 pub module
 
-part histories, repeats, responses, rules/register, rules/repeats, rules/responses
+part histories, repeats, responses, rules/register, rules/repeats, rules/requests, rules/responses
 
 import json { Json }
 import ./days { Asked, Booking, Tag }
@@ -84,138 +84,61 @@ pub type Doubt =
   | mixed_up                      // it replies to one lift, but names another
   | skipped_rigging(RiggingLine)  // this line gives more rigging than would be counted
 
+// The terms of these claims are defined in rules/requests.stet, and in the files beside it.
 pub fn Register.handle(edit self, site: Site, now: Now, request: Request) -> Answer fails Doubt {
-  // A request is turned away, with nothing changed, just if it mixes up two lifts or its rigging
-  // is in doubt. That a lift hands on enough to settle the doubt is only tested.
   claim if fails doubt {
-    identical(self, old self) and match doubt {
-      :mixed_up => any lift in @histories { @is_mixed_up(now, request, lift) }
-      :skipped_rigging(line) => request.wish.rigging_kg is none
-        and request.wish.skipped_rigging == line
-        and line.kg > site.rigging_kg
-    }
+    identical(self, old self) and @is_true_doubt(site, now, request, doubt)
+  }
+
+  claim if succeeds and result is :repeated(date, booking) {
+    is_repeat(old self, site, now, request, date, booking)
+      and only_notes_repeat(old self, self, now, booking.tag.number, request.envelope.own_ids)
   }
 
   claim if succeeds and result is :decided(decision) {
-    if numbered(old @histories, decision.tag.number) is some(lift) {
-      not (old self).is_mixed_up(now, request, lift)
-    }
+    is_version_asked_for(old self, site, now, request, decision)
+      and is_sound_version(old self, self, site, now, request.envelope.own_ids, decision)
   }
 
-  claim if succeeds and result is :decided(decision) {
-    decision.tag.requester == request.envelope.requester
-      and decision.tag.load == request.load
-      and is_filled_in(old @histories, site, now, request, decision.tag.number, decision.job)
-  }
-
-  // Unless it gives its own figure, no rigging that it may have declared goes uncounted.
-  claim if succeeds and result is :decided(decision) and request.wish.rigging_kg is none {
-    max(decision.job.lift.rigging_kg, site.rigging_kg) >= (request.wish.skipped_rigging?.kg else 0)
-  }
-
-  claim if succeeds and result is :decided(decision) {
-    is_sound_before_hold(@schedule, site, now, decision)
-  }
-
-  claim if succeeds and result is :decided(decision) {
-    is_never_sudden(old self, site, now, decision)
-  }
-
-  claim if succeeds
-      and result is :decided(decision)
-      and had_free_offer(old self, site, now, decision.tag, decision.job) {
-    decision.outcome is :booked(_)
-  }
-
-  claim if succeeds and result is :decided(decision) {
-    schedules.avoids_changed_cranes(@schedule, site, decision.outcome)
-  }
-
-  claim if succeeds and result is :decided(decision) {
-    changes_as_told(old @schedule, @schedule, decision)
-  }
-
-  // It's a new lift just if it's no version of an earlier one, and later requests can find it.
-  claim if succeeds and result is :decided(decision) {
-    is_right_lift(old self, request, decision.job.date, decision.tag.number)
-  }
-
-  claim if succeeds and result is :decided(decision) {
-    is_recorded(old @histories, @histories, request.envelope.own_ids, decision)
-  }
-
-  // A new lift gets the first slot of its window.
-  claim if succeeds
-      and result is :decided(decision)
-      and decision.outcome is :booked(slot)
-      and decision.tag.number > old @histories.size {
-    schedules.is_first_in_window(old @schedule, site, now, decision.job, slot)
-  }
-
-  // Nobody loses a booking to a request for another lift, or once the lift has begun.
-  claim if succeeds and result is :decided(decision) {
-    keeps_others(old @schedule, @schedule, now, decision.tag)
-  }
-
-  // The earlier versions' bookings go, whatever day they're on, if the clock was never put back.
-  claim if succeeds and result is :decided(decision) and (old self).tracks_bookings(now) {
-    has_only_latest(@schedule, now, decision) and @tracks_bookings_from(now)
-  }
-
-  // It's a repeat just if its lift has such a booking, and then only the lift's messages change.
-  claim if succeeds {
-    match result {
-      :repeated(date, booking) => is_repeat(old self, site, now, request, date, booking)
-        and only_adds_ids(old self, self, booking.tag.number, request.envelope.own_ids)
-      :decided(decision) => decision.tag.number > old @histories.size
-        or every booking in (old @schedule).on(decision.job.date).bookings {
-          not is_already_made(booking, now, decision.tag, decision.job)
-        }
-    }
-  }
-
-  claim if succeeds and result is :repeated(_, _) and (old self).tracks_bookings(now) {
-    @tracks_bookings_from(now)
-  }
-
-  // A booking remembers the request that got it, and that request never adds a second.
-  claim if succeeds and result is :decided(decision) {
-    (if decision.outcome is :booked(slot) {
-      was_got_by(booking_of(decision.tag, decision.job, slot), request)
-    }) and replaces_what_it_got(old self, now, request, decision)
-  }
-
-  replied_to = @find_replied_to(request.envelope)
-  date = request.wish.date else @usual_date(now, replied_to)
-  load_key = sites.name_key(request.load)
-  if replied_to is some(number)
-      and @history(number).load_key != load_key
-      and (@find_named(request, date) is not none
-        or (request.wish.date is none and @has_load_to_come(now, request))) {
-    fail Doubt.mixed_up
-  }
-
-  earlier = replied_to else @find_booked_by(request, date) else @find_named(request, date)
+  (earlier, date) = @find_lift(now, request)
   job = request.wish.job(date, @usual_terms(site, earlier))
-  if request.wish.rigging_kg is none
-      and request.wish.skipped_rigging is some(line)
-      and job.lift.load_kg + line.kg > job.lift.hook_kg(site) {
-    fail Doubt.skipped_rigging(line)
-  }
-
-  tag = Tag {
-    number: earlier else @next_number(),
-    requester: request.envelope.requester,
-    load: request.load,
-    asked: request.wish.asked(),
-  }
-
-  if earlier is some(number) and find_repeated(@schedule, now, request, tag, job) is some(booking) {
-    @history(number).ids.extend(request.envelope.own_ids)
+  if uncounted_rigging(site, request.wish, job) is some(line) { fail Doubt.skipped_rigging(line) }
+  tag = request.tag(earlier else @next_number())
+  if earlier is not none and find_repeated(@schedule, now, request, tag, job) is some(booking) {
+    @note_repeat(tag, request.envelope)
     return :repeated(date, booking)
   }
 
   :decided(@add_version(site, now, tag, request.envelope.own_ids, job))
+}
+
+// The number of the lift that the request is a version of, unless it's a new one, and its day.
+fn Register.find_lift(self, now: Now, request: Request) -> (Int?, Date) fails Doubt {
+  replied_to = @find_replied_to(request.envelope)
+  date = request.wish.date else @usual_date(now, replied_to)
+  if replied_to is some(number) and @names_another_lift(now, request, number, date) {
+    fail Doubt.mixed_up
+  }
+
+  (replied_to else @find_booked_by(request, date) else @find_named(request, date), date)
+}
+
+// Whether the request would rename the lift with this number to another of its sender's.
+fn Register.names_another_lift(self, now: Now, request: Request, number: Int, date: Date) -> Bool {
+  @history(number).load_key != sites.name_key(request.load)
+    and (@find_named(request, date) is not none
+      or (request.wish.date is none and @has_load_to_come(now, request)))
+}
+
+// The skipped Rigging line, if the wish has none of its own and the job would count less.
+fn uncounted_rigging(site: Site, wish: Wish, job: Job) -> RiggingLine? {
+  if wish.rigging_kg is not none { return none }
+  line = try wish.skipped_rigging
+  if job.lift.load_kg + line.kg > job.lift.hook_kg(site) { line } else { none }
+}
+
+fn Request.tag(self, number: Int) -> Tag {
+  Tag { number, requester: @envelope.requester, load: @load, asked: @wish.asked() }
 }
 
 // Judges the job as the latest version of the tag's lift, which may be the next new one.
@@ -233,25 +156,7 @@ fn Register.add_version(
   }
 
   claim result.tag == tag and result.job == Job { ..asked, own_start: result.job.own_start }
-  claim is_sound_before_hold(@schedule, site, now, result)
-  claim is_never_sudden(old self, site, now, result)
-  claim schedules.avoids_changed_cranes(@schedule, site, result.outcome)
-  claim changes_as_told(old @schedule, @schedule, result)
-  claim is_recorded(old @histories, @histories, own_ids, result)
-  claim keeps_others(old @schedule, @schedule, now, tag)
-  claim if result.outcome is :booked(slot) and tag.number > old @histories.size {
-    schedules.is_first_in_window(old @schedule, site, now, result.job, slot)
-  }
-
-  claim if (old self).tracks_bookings(now) {
-    has_only_latest(@schedule, now, result) and @tracks_bookings_from(now)
-  }
-
-  claim if (old self).tracks_bookings(now) and had_good_hold(old @schedule, site, now, tag, asked) {
-    result.outcome is :booked(_)
-  }
-
-  claim if had_free_offer(old self, site, now, tag, asked) { result.outcome is :booked(_) }
+  claim is_sound_version(old self, self, site, now, own_ids, result)
 
   is_amendment = tag.number < @next_number()
   own_start = if is_amendment {

@@ -38,3 +38,9 @@ fn find_repeated(schedule: Schedule, now: Now, request: Request, tag: Tag, job: 
           and sites.name_key(booking.tag.load) == sites.name_key(tag.load)))
   })
 }
+
+// A repeat isn't a version, but it and its answer count among the lift's messages. Its ids go last
+// and other messages' go first. No rule reads that order, but it's how diaries have been written.
+fn Register.note_repeat(edit self, tag: Tag, envelope: Envelope) {
+  @history(tag.number).ids.extend(envelope.own_ids)
+}

@@ -32,18 +32,6 @@ pub fn Register.accept(edit self, site: Site, now: Now, response: Envelope) -> D
       }
   }
 
-  // Whoever accepts a hold that's still good gets its time.
-  claim if succeeds
-      and (old self).tracks_bookings(now)
-      and had_good_hold(old @schedule, site, now, result.tag, result.job) {
-    result.outcome is :booked(_)
-  }
-
-  // So does whoever accepts an offer that isn't held, if that's still free.
-  claim if succeeds and had_free_offer(old self, site, now, result.tag, result.job) {
-    result.outcome is :booked(_)
-  }
-
   // It's the lift whose hold `lapse` would have kept for this response.
   claim if succeeds {
     (old self).accepted_number(response) == result.tag.number
@@ -51,21 +39,9 @@ pub fn Register.accept(edit self, site: Site, now: Now, response: Envelope) -> D
     @accepted_number(response) is none
   }
 
-  // It's a version like any other.
-  claim if succeeds { is_sound_before_hold(@schedule, site, now, result) }
-  claim if succeeds { is_never_sudden(old self, site, now, result) }
+  // It's a version like any other, so it gets its time if that's held or still free.
   claim if succeeds {
-    schedules.avoids_changed_cranes(@schedule, site, result.outcome)
-  }
-
-  claim if succeeds { changes_as_told(old @schedule, @schedule, result) }
-  claim if succeeds {
-    is_recorded(old @histories, @histories, response.own_ids, result)
-  }
-
-  claim if succeeds { keeps_others(old @schedule, @schedule, now, result.tag) }
-  claim if succeeds and (old self).tracks_bookings(now) {
-    has_only_latest(@schedule, now, result) and @tracks_bookings_from(now)
+    is_sound_version(old self, self, site, now, response.own_ids, result)
   }
 
   (number, offer) = @find_offer(response)

@@ -9,6 +9,38 @@ spec fn changes_only(was: [History], histories: [History], number: Int) -> Bool 
   every i, other in was { i == number - 1 or histories.get(i) == other }
 }
 
+// All that's promised of a new version of a lift, whether a request or an acceptance made it.
+spec fn is_sound_version(
+  was: Register,
+  register: Register,
+  site: Site,
+  now: Now,
+  own_ids: [Text],
+  decision: Decision,
+) -> Bool {
+  (tag, job, outcome, schedule) = (decision.tag, decision.job, decision.outcome, register.schedule)
+  is_sound_before_hold(schedule, site, now, decision)
+    and is_never_sudden(was, site, now, decision)
+    and schedules.avoids_changed_cranes(schedule, site, outcome)
+    and changes_as_told(was.schedule, schedule, decision)
+    and is_recorded(was.histories, register.histories, own_ids, decision)
+    // Nobody loses a booking to a version of another lift, or once the lift has begun.
+    and keeps_others(was.schedule, schedule, now, tag)
+    // A new lift gets the first slot of its window.
+    and (if outcome is :booked(slot) and tag.number > was.histories.size {
+      schedules.is_first_in_window(was.schedule, site, now, job, slot)
+    })
+    // Whoever asks for just their open offer gets it, if it's still free.
+    and (if had_free_offer(was, site, now, tag, job) { outcome is :booked(_) })
+    // If the clock was never put back, so does whoever asks for a hold that's still good. And the
+    // earlier versions' bookings go, whatever day they're on.
+    and (if was.tracks_bookings(now) {
+      (if had_good_hold(was.schedule, site, now, tag, job) { outcome is :booked(_) })
+        and has_only_latest(schedule, now, decision)
+        and register.tracks_bookings_from(now)
+    })
+}
+
 // What a requester is told is true of their job, and of the schedule as it then stands.
 spec fn is_sound(
   schedule: Schedule,
@@ -226,86 +258,6 @@ proof fn version_is_tracked(
 
 spec fn History.is_replied_to(self, envelope: Envelope) -> Bool {
   @requester == envelope.requester and any id in envelope.refers_to { @ids.has(id) }
-}
-
-spec fn History.has_load_and_day(self, request: Request, date: Date) -> Bool {
-  @requester == request.envelope.requester
-    and @load_key == sites.name_key(request.load)
-    and @date == date
-}
-
-// The day that the request is for, if it's a version of this lift.
-spec fn day_of(request: Request, now: Now, earlier: History?) -> Date {
-  if request.wish.date is some(date) { return date }
-  lift = earlier else return now.date
-  if lift.is_replied_to(request.envelope) and lift.date.number >= now.date.number {
-    lift.date
-  } else {
-    now.date
-  }
-}
-
-// The request replies to this lift, and would rename it to another of the requester's that day. If
-// it gives no day, one that's still to come counts too.
-spec fn Register.is_mixed_up(self, now: Now, request: Request, lift: History) -> Bool {
-  lift.is_replied_to(request.envelope)
-    and lift.load_key != sites.name_key(request.load)
-    and ((any other in @histories { other.has_load_and_day(request, day_of(request, now, lift)) })
-      or (request.wish.date is none
-        and any number in 1..@histories.size + 1 { @is_load_to_come(now, request, number) }))
-}
-
-// The lift with this number has the request's sender and load, and a booking that hasn't begun.
-spec fn Register.is_load_to_come(self, now: Now, request: Request, number: Int) -> Bool {
-  lift = numbered(@histories, number) else return false
-  lift.has_load_and_day(request, lift.date) and any booking in @schedule.on(lift.date).bookings {
-    booking.tag.number == number
-      and not booking.is_hold()
-      and not now.is_after(lift.date, booking.span.start)
-  }
-}
-
-// Whether the request is a version of the lift with this number, or is rightly a new one.
-// A reply counts for most, then a booking that the same request got, and then a load and a day.
-spec fn is_right_lift(was: Register, request: Request, date: Date, number: Int) -> Bool {
-  (histories, bookings) = (was.histories, was.schedule.on(date).bookings)
-  if any lift in histories { lift.is_replied_to(request.envelope) } {
-    numbered(histories, number) is some(lift) and lift.is_replied_to(request.envelope)
-  } else if any booking in bookings { was_got_by(booking, request) } {
-    any booking in bookings {
-      was_got_by(booking, request) and booking.tag.number == number
-    }
-  } else if any lift in histories { lift.has_load_and_day(request, date) } {
-    numbered(histories, number) is some(lift) and lift.has_load_and_day(request, date)
-  } else {
-    number == histories.size + 1
-  }
-}
-
-// The job has all that the request gave. The rest is from the lift with this number, or is the
-// usual for a new one. This doesn't say what rigging and duration an older diary's lift hands on.
-spec fn is_filled_in(
-  histories: [History],
-  site: Site,
-  now: Now,
-  request: Request,
-  number: Int,
-  job: Job,
-) -> Bool {
-  (wish, earlier) = (request.wish, numbered(histories, number))
-  kept: Terms? = if earlier is some(lift) {
-    lift.terms
-  } else {
-    Terms { rigging_kg: 0, minutes: site.lift_minutes }
-  }
-
-  job.lift.load_kg == wish.load_kg
-    and job.lift.pick_up == wish.pick_up
-    and job.lift.set_down == wish.set_down
-    and job.window == wish.window
-    and job.date == day_of(request, now, earlier)
-    and (if (wish.rigging_kg else kept?.rigging_kg) is some(kg) { job.lift.rigging_kg == kg })
-    and (if (wish.minutes else kept?.minutes) is some(minutes) { job.minutes == minutes })
 }
 
 // The decision's lift takes its load and the job's day and terms, whether or not it's booked, and

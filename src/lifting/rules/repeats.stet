@@ -62,7 +62,13 @@ spec fn is_repeat(
 }
 
 // The lift with this number gains these ids, and nothing else changes.
-spec fn only_adds_ids(was: Register, register: Register, number: Int, own_ids: [Text]) -> Bool {
+spec fn only_notes_repeat(
+  was: Register,
+  register: Register,
+  now: Now,
+  number: Int,
+  own_ids: [Text],
+) -> Bool {
   identical(register.schedule, was.schedule)
     and register.histories.size == was.histories.size
     and numbered(was.histories, number) is some(had)
@@ -70,6 +76,7 @@ spec fn only_adds_ids(was: Register, register: Register, number: Int, own_ids: [
     and lift.ids == had.ids + own_ids
     and lift == History { ..had, ids: lift.ids }
     and changes_only(was.histories, register.histories, number)
+    and (if was.tracks_bookings(now) { register.tracks_bookings_from(now) })
 }
 
 // If the same request has got a booking that day, this version takes the place of such a booking,
