@@ -160,8 +160,12 @@ internal fn Day.earliest(self, site: Site, route: Route, window: Span, minutes: 
   none
 }
 
+pub spec fn Day.has_room_for(self, booking: Booking) -> Bool {
+  every other in @bookings { not clash(other, booking) }
+}
+
 internal fn Day.add(edit self, take booking: Booking) {
-  proved require every other in @bookings { not clash(other, booking) }
+  proved require @has_room_for(booking)
   claim @bookings == old @bookings + [old booking]
 
   @bookings.push(booking)

@@ -7,7 +7,7 @@ import json { Json }
 import ./days { Asked, Booking, Tag }
 import ./plane { Point }
 import ./routes { Lift }
-import ./schedules { Job, Outcome, Schedule, Slot }
+import ./schedules { Job, Outcome, Schedule, Slot, booking_of, is_confirmed, is_sound }
 import ./sites { Kg, Minutes, Site }
 import ./times { Date, Deadline, Now, Span }
 
@@ -66,6 +66,11 @@ pub fn Register.new() -> Register {
 // What became of the lift's earlier bookings. One that has begun stays, since the load may be in
 // the air.
 pub data Superseded { date: Date, released: List<Booking>, begun: List<Booking> }
+
+// The time that was released, if it was on that day.
+fn Superseded.slot_on(self, date: Date) -> Span? {
+  if @date == date { @released.first()?.span } else { none }
+}
 
 // `job` is the wish, with what it left out filled in. `held_until` is there if an offer is held.
 pub data Decision {
@@ -185,7 +190,7 @@ fn Register.add_version(
   }
 
   prove if was.tracks_bookings(now) { has_nothing_to_come(@schedule, now, tag) }
-  outcome = rebook(edit @schedule, site, now, tag, job, superseded)
+  outcome = @schedule.rebook(site, now, tag, job, superseded?.slot_on(job.date))
   prove if was.tracks_bookings(now) and had_good_hold(was.schedule, site, now, tag, job) {
     outcome is :booked(_)
   } by {
@@ -293,38 +298,4 @@ fn supersede(edit schedule: Schedule, now: Now, tag: Tag, date: Date) -> Superse
   released = theirs.filter(booking => not now.is_after(date, booking.span.start))
   schedule.release(date, released)
   Superseded { date, released, begun }
-}
-
-// A lift keeps the time that it had if that still suits, so that a repeat doesn't move it.
-fn rebook(
-  edit schedule: Schedule,
-  site: Site,
-  now: Now,
-  tag: Tag,
-  job: Job,
-  superseded: Superseded?,
-) -> Outcome {
-  claim is_sound(schedule, site, now, tag, job, result)
-  claim schedules.avoids_changed_cranes(schedule, site, result)
-  claim if superseded is none and result is :booked(slot) {
-    schedules.is_first_in_window(old schedule, site, now, job, slot)
-  }
-
-  claim every date: Date {
-    every booking: Booking {
-      schedule.on(date).bookings.has(booking)
-        == ((old schedule).on(date).bookings.has(booking)
-          or is_confirmed(booking, date, tag, job, result))
-    }
-  }
-
-  if superseded is some(earlier)
-      and earlier.date == job.date
-      and earlier.released.first() is some(had)
-      and job.window.includes(had.span) {
-    outcome = schedule.book(site, now, tag, Job { ..job, window: had.span })
-    if outcome is :booked(_) { return outcome }
-  }
-
-  schedule.book(site, now, tag, job)
 }

@@ -1,7 +1,7 @@
 // Books a lift into the earliest slot of its window, or says why not and what would work.
 pub module
 
-part rules/schedules
+part own_times, rules/schedules
 
 import json { Json }
 import ./days { Booking, Day, Tag }
@@ -23,15 +23,8 @@ pub fn Schedule.on(self, date: Date) -> Day {
 }
 
 // The whole lift has to fit inside `window`. `own_start` is a start on that day which the lift has
-// already, so it isn't new and needs no notice.
+// already, so it isn't new and needs no notice. See own_times.stet.
 pub data Job { lift: Lift, minutes: Minutes, date: Date, window: Span, own_start: Start? = none }
-
-// Only that crane's crew has been told of it.
-pub data Start { minute: Minute, crane: Name }
-
-fn Start.is_on(self, route: Route) -> Bool {
-  @crane == route.crane or sites.name_key(@crane) == sites.name_key(route.crane)
-}
 
 pub data Slot { date: Date, span: Span, route: Route }
 
@@ -65,9 +58,7 @@ pub fn Schedule.book(edit self, site: Site, now: Now, tag: Tag, job: Job) -> Out
 
   outcome = @decide(site, now, job)
   if outcome is :booked(slot) {
-    var day = @on(slot.date)
-    day.add(Booking { tag, lift: job.lift, span: slot.span, route: slot.route })
-    @days[slot.date] = day
+    @add(slot.date, Booking { tag, lift: job.lift, span: slot.span, route: slot.route })
   }
 
   outcome
@@ -102,10 +93,16 @@ internal fn Schedule.hold(
 
   if site.hold_minutes == 0 { return none }
   held_until = deadline(site, now, slot)
-  var day = @on(slot.date)
-  day.add(Booking { tag, lift, span: slot.span, route: slot.route, held_until })
-  @days[slot.date] = day
+  @add(slot.date, Booking { tag, lift, span: slot.span, route: slot.route, held_until })
   held_until
+}
+
+fn Schedule.add(edit self, date: Date, take booking: Booking) {
+  proved require @on(date).has_room_for(booking)
+
+  var day = @on(date)
+  day.add(booking)
+  @days[date] = day
 }
 
 fn deadline(site: Site, now: Now, slot: Slot) -> Deadline {
@@ -136,24 +133,6 @@ internal fn Schedule.holds_of(self, tag: Tag, date: Date) -> List<Booking> {
   day.bookings.filter(booking => booking.is_hold() and booking.tag.is_lift_of(tag))
 }
 
-// The start that a new version of the lift may keep without notice. It's that of its open offer, if
-// the job asks for just that time, or of its booking to come, if the job takes no longer.
-internal fn Schedule.own_start(self, now: Now, tag: Tag, job: Job, offer: Slot?) -> Start? {
-  if offer is some(slot) and slot.date == job.date and slot.span == job.window {
-    return Start { minute: slot.span.start, crane: slot.route.crane }
-  }
-
-  day = try @days.get(job.date)
-  had = try day.bookings.first_where(booking => {
-    booking.tag.is_lift_of(tag)
-      and not booking.is_hold()
-      and not now.is_after(job.date, booking.span.start)
-      and job.minutes <= booking.span.minutes()
-  })
-
-  Start { minute: had.span.start, crane: had.route.crane }
-}
-
 internal fn Schedule.release(edit self, date: Date, unwanted: [Booking]) {
   claim @on(date).bookings
     == (old self).on(date).bookings.filter(booking => not unwanted.has(booking))
@@ -171,9 +150,8 @@ fn Schedule.decide(self, site: Site, now: Now, job: Job) -> Outcome {
   claim if result is :refused(_, offer) { is_earliest_offer(self, site, now, job, offer) }
 
   choices = routes.routes(site, job.lift)
-  if own_time_within_notice(site, now, job) is some(span)
-      and @earliest_in(site, now, on_own_crane(job, choices), job.minutes, job.date, span)
-        is some(slot) {
+  if exemption(site, now, job, choices) is some(own)
+      and @earliest_in(site, now, own.routes, job.minutes, job.date, own.span) is some(slot) {
     return :booked(slot)
   }
 
@@ -182,22 +160,6 @@ fn Schedule.decide(self, site: Site, now: Now, job: Job) -> Outcome {
   }
 
   :refused(reason(site, now, job, choices), offer: @earliest_offer(site, now, choices, job))
-}
-
-// The time from the lift's own start, if that suits the job but would be too soon for a new slot.
-fn own_time_within_notice(site: Site, now: Now, job: Job) -> Span? {
-  start = (try job.own_start).minute
-  usable = try usable_part(site, now, job.date, job.window)
-  if start < usable.start or job.minutes > usable.end - start { return none }
-  if start < notice_end(site, now, job.date) {
-    Span { start, end: start + job.minutes }
-  } else {
-    none
-  }
-}
-
-fn on_own_crane(job: Job, choices: [Route]) -> List<Route> {
-  choices.filter(route => job.own_start is some(start) and start.is_on(route))
 }
 
 // No route can start with notice before the offer, on the job's day or later. With no offer, none
@@ -342,12 +304,10 @@ fn reason(site: Site, now: Now, job: Job, choices: [Route]) -> Reason {
   latest_start = min(job.window.end, site.hours.end) - job.minutes
   if latest_start < max(job.window.start, site.hours.start) { return :outside_hours }
   if now.is_after(job.date, latest_start) { return :too_late }
-  if own_time_within_notice(site, now, job) is not none
-      and not on_own_crane(job, choices).is_empty() {
-    return :busy
-  }
 
-  if latest_start < notice_end(site, now, job.date) { :too_soon } else { :busy }
+  // If the notice leaves room, or the lift's own time needs none, only other lifts can be to blame.
+  leaves_room = latest_start >= notice_end(site, now, job.date)
+  if leaves_room or exemption(site, now, job, choices) is not none { :busy } else { :too_soon }
 }
 
 // The bookings and holds that are wanted, in order of time.

@@ -41,26 +41,6 @@ spec fn is_sound_version(
     })
 }
 
-// What a requester is told is true of their job, and of the schedule as it then stands.
-spec fn is_sound(
-  schedule: Schedule,
-  site: Site,
-  now: Now,
-  tag: Tag,
-  job: Job,
-  outcome: Outcome,
-) -> Bool {
-  match outcome {
-    :booked(slot) => schedules.is_workable(site, now, job, slot)
-      and schedules.is_in_window(job, slot)
-      and schedules.has_due_notice(site, now, job, slot)
-      and schedule.on(slot.date).bookings.has(booking_of(tag, job, slot))
-    :refused(why, offer) => schedules.is_window_full(schedule, site, now, job)
-      and schedules.is_true_reason(site, now, job, why)
-      and schedules.is_earliest_offer(schedule, site, now, job, offer)
-  }
-}
-
 // The decision is sound, leaving aside the hold that it makes itself, which has the right deadline.
 spec fn is_sound_before_hold(schedule: Schedule, site: Site, now: Now, decision: Decision) -> Bool {
   is_held_rightly = match decision.outcome {
@@ -137,14 +117,6 @@ spec fn is_own_hold(booking: Booking, tag: Tag) -> Bool {
   booking.held_until is not none
     and booking.tag.number == tag.number
     and booking.tag.requester == tag.requester
-}
-
-spec fn booking_of(tag: Tag, job: Job, slot: Slot) -> Booking {
-  Booking { tag, lift: job.lift, span: slot.span, route: slot.route }
-}
-
-spec fn is_confirmed(booking: Booking, date: Date, tag: Tag, job: Job, outcome: Outcome) -> Bool {
-  outcome is :booked(slot) and date == slot.date and booking == booking_of(tag, job, slot)
 }
 
 spec fn is_released(booking: Booking, date: Date, superseded: Superseded?) -> Bool {

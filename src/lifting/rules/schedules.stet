@@ -158,3 +158,37 @@ pub spec fn is_deadline(site: Site, now: Now, slot: Slot, held_until: Deadline?)
       slot.date.number * 1440 + slot.span.start,
     )
 }
+
+// What a requester is told is true of their job, and of the schedule as it then stands.
+pub spec fn is_sound(
+  schedule: Schedule,
+  site: Site,
+  now: Now,
+  tag: Tag,
+  job: Job,
+  outcome: Outcome,
+) -> Bool {
+  match outcome {
+    :booked(slot) => is_workable(site, now, job, slot)
+      and is_in_window(job, slot)
+      and has_due_notice(site, now, job, slot)
+      and schedule.on(slot.date).bookings.has(booking_of(tag, job, slot))
+    :refused(why, offer) => is_window_full(schedule, site, now, job)
+      and is_true_reason(site, now, job, why)
+      and is_earliest_offer(schedule, site, now, job, offer)
+  }
+}
+
+pub spec fn booking_of(tag: Tag, job: Job, slot: Slot) -> Booking {
+  Booking { tag, lift: job.lift, span: slot.span, route: slot.route }
+}
+
+pub spec fn is_confirmed(
+  booking: Booking,
+  date: Date,
+  tag: Tag,
+  job: Job,
+  outcome: Outcome,
+) -> Bool {
+  outcome is :booked(slot) and date == slot.date and booking == booking_of(tag, job, slot)
+}
