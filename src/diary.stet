@@ -8,7 +8,7 @@ import lifting/times { Date, Now }
 import mail/forms { Form, Problem, Word }
 import mail/letters { Keys, Letter, Unanswerable }
 import mail/replies { Reply }
-import mail/wording
+import mail/wording { Wording }
 
 // A booking, its reply and the note that it's been answered are saved together, so a run that's
 // interrupted has made all three or none.
@@ -113,31 +113,31 @@ pub fn Diary.handle(edit self, desk: Desk, letter: Letter) -> Handled {
     match reading {
       :not_a_request => false
       :faulty(problems) => identical(@register, old @register)
-        and ends_with_reply(@unsent, letter, wording.problems_text(desk.site, problems))
+        and ends_with_reply(@unsent, letter, wording.of_problems(desk.site, problems))
       :complete(_) if Register.handle failed _ => identical(@register, old @register)
         and any Register.handle(_, _, _, _) failed doubt {
-          ends_with_reply(@unsent, letter, wording.problems_text(desk.site, [problem_of(doubt)]))
+          ends_with_reply(@unsent, letter, wording.of_problems(desk.site, [problem_of(doubt)]))
         }
-      :complete(_) => last Register.handle returned answer and match answer {
-        :decided(decision) => ends_with_reply(
-          @unsent,
-          letter,
-          wording.decision_text(desk.site, decision),
-        ) and register.changes_as_told(old @register.schedule, @register.schedule, decision)
+      :complete(_) => last Register.handle returned handled and match handled {
+        :decided(decision) => register.changes_as_told(
+          old @register.schedule,
+          @register.schedule,
+          decision,
+        ) and ends_with_reply(@unsent, letter, wording.of_decision(desk.site, decision))
         :repeated(date, booking) => identical(@register.schedule, old @register.schedule)
-          and ends_with_reply(@unsent, letter, wording.repeat_text(date, booking))
+          and ends_with_reply(@unsent, letter, wording.of_repeat(date, booking))
       }
       :word(_) if respond failed _ => identical(@register, old @register)
         and any respond(_, _, _, _) failed why {
-          ends_with_reply(@unsent, letter, wording.unmatched_text(why))
+          ends_with_reply(@unsent, letter, wording.of_unmatched(why))
         }
       :word(:accept) => last Register.accept returned decision
         and register.changes_as_told(old @register.schedule, @register.schedule, decision)
-        and ends_with_reply(@unsent, letter, wording.decision_text(desk.site, decision))
+        and ends_with_reply(@unsent, letter, wording.of_decision(desk.site, decision))
       :word(:decline) => last Register.decline returned tag
-        and ends_with_reply(@unsent, letter, wording.declined_text(tag))
+        and ends_with_reply(@unsent, letter, wording.of_decline(tag))
       :word(:cancel) => last Register.cancel returned cancellation
-        and ends_with_reply(@unsent, letter, wording.cancellation_text(cancellation))
+        and ends_with_reply(@unsent, letter, wording.of_cancellation(cancellation))
     }
   }
 
@@ -148,16 +148,14 @@ pub fn Diary.handle(edit self, desk: Desk, letter: Letter) -> Handled {
     :leave(why) => return :left(why)
   }
 
-  (summary, body) = match forms.read(letter.text, desk.site, letter.is_reply()) {
+  answer = match forms.read(letter.text, desk.site, letter.is_reply()) {
     :not_a_request => return :left(:no_request)
-    :faulty(problems) => query(desk.site, problems)
+    :faulty(problems) => wording.of_problems(desk.site, problems)
     :complete(form) => match @register.handle(desk.site, desk.now, request_of(desk, letter, form)) {
-      :decided(decision) =>
-        (wording.decision_summary(desk.site, decision), wording.decision_text(desk.site, decision))
-      :repeated(date, booking) =>
-        (wording.repeat_summary(date, booking), wording.repeat_text(date, booking))
+      :decided(decision) => wording.of_decision(desk.site, decision)
+      :repeated(date, booking) => wording.of_repeat(date, booking)
     } catch Doubt(doubt) {
-      query(desk.site, [problem_of(doubt)])
+      wording.of_problems(desk.site, [problem_of(doubt)])
     }
     :word(word) => respond(
       edit @register,
@@ -165,37 +163,22 @@ pub fn Diary.handle(edit self, desk: Desk, letter: Letter) -> Handled {
       word,
       envelope_of(desk, letter),
     ) catch Unmatched(why) {
-      (wording.unmatched_summary(why), wording.unmatched_text(why))
+      wording.of_unmatched(why)
     }
   }
 
-  @unsent.push(replies.write(desk.mailbox, letter, requester, body, desk.moment))
+  @unsent.push(replies.write(desk.mailbox, letter, requester, answer.body, desk.moment))
   _ = @answered.add(letter.key)
   @texts[letter.key] = letter.text_key
-  :replied(summary)
+  :replied(answer.summary)
 }
 
-// Returns the summary and the body of the answer.
-fn respond(edit lifts: Register, desk: Desk, word: Word, response: Envelope) -> (Text, Text) {
+fn respond(edit lifts: Register, desk: Desk, word: Word, response: Envelope) -> Wording {
   match word {
-    :accept => {
-      decision = lifts.accept(desk.site, desk.now, response)
-      (wording.decision_summary(desk.site, decision), wording.decision_text(desk.site, decision))
-    }
-    :decline => {
-      tag = lifts.decline(response)
-      (wording.declined_summary(tag), wording.declined_text(tag))
-    }
-    :cancel => {
-      cancellation = lifts.cancel(desk.now, response)
-      (wording.cancellation_summary(cancellation), wording.cancellation_text(cancellation))
-    }
+    :accept => wording.of_decision(desk.site, lifts.accept(desk.site, desk.now, response))
+    :decline => wording.of_decline(lifts.decline(response))
+    :cancel => wording.of_cancellation(lifts.cancel(desk.now, response))
   }
-}
-
-// The summary and the body of the answer to a request that can't be read.
-fn query(site: Site, problems: [Problem]) -> (Text, Text) {
-  (wording.problems_summary(problems), wording.problems_text(site, problems))
 }
 
 fn problem_of(doubt: Doubt) -> Problem {
@@ -205,10 +188,10 @@ fn problem_of(doubt: Doubt) -> Problem {
   }
 }
 
-spec fn ends_with_reply(unsent: [Reply], letter: Letter, body: Str) -> Bool {
+spec fn ends_with_reply(unsent: [Reply], letter: Letter, answer: Wording) -> Bool {
   letter.handling is :reply_to(requester)
     and unsent.last() is some(reply)
-    and replies.answers(reply, letter, requester, body)
+    and replies.answers(reply, letter, requester, answer.body)
 }
 
 fn request_of(desk: Desk, letter: Letter, form: Form) -> Request {

@@ -105,8 +105,10 @@ fn fits_header(id: Str) -> Bool {
   id.size <= 898 and id.bytes.all(byte => byte is '!'..='~') and not id.contains("=?")
 }
 
-// The sender's words can't start a header of their own.
-fn one_line(text: Str) -> Text { printf.replace_control_chars(text.words().list().join(" ")) }
+// The sender's words can't start a header, or a line, of their own.
+internal fn one_line(text: Str) -> Text {
+  printf.replace_control_chars(text.words().list().join(" "))
+}
 
 // Adds each reply that the outbox doesn't have yet, after all that it has.
 pub fn appended(outbox: [u8], replies: [Reply]) -> List<u8> fails mbox.FormatError {

@@ -1,7 +1,6 @@
 // What a reply says, and the line that sums it up for the coordinator.
 pub module
 
-import printf
 import lifting/days { Booking, Tag }
 import lifting/plane { Point }
 import lifting/register { Cancellation, Decision, Position, Superseded, Unmatched }
@@ -12,8 +11,16 @@ import lifting/times { Date, Deadline }
 import ./fields { Field }
 import ./forms { Problem }
 import ./openings
+import ./replies
 
-pub fn decision_text(site: Site, decision: Decision) -> Text {
+// `summary` is the line in the coordinator's report, and `body` is what the requester reads.
+pub data Wording { summary: Text, body: Text }
+
+pub fn of_decision(site: Site, decision: Decision) -> Wording {
+  Wording { summary: decision_summary(site, decision), body: decision_text(site, decision) }
+}
+
+fn decision_text(site: Site, decision: Decision) -> Text {
   earlier = if decision.superseded is some(superseded) { superseded_text(superseded) } else { "" }
   (load, job, lift) = (decision.tag.load, decision.job, decision.job.lift)
   match decision.outcome {
@@ -32,7 +39,7 @@ pub fn decision_text(site: Site, decision: Decision) -> Text {
   }
 }
 
-pub fn decision_summary(site: Site, decision: Decision) -> Text {
+fn decision_summary(site: Site, decision: Decision) -> Text {
   (load, job) = (decision.tag.load, decision.job)
   var summary = match decision.outcome {
     :booked(slot) => "confirmed {load}: {slot_text(slot)}."
@@ -51,48 +58,47 @@ fn released_summary(superseded: Superseded) -> Text {
   superseded.released.map(booking => " Released {booking_text(superseded.date, booking)}.").join("")
 }
 
-pub fn repeat_text(date: Date, booking: Booking) -> Text {
-  "{openings.about(booking.tag.load, :nothing_more)}\n{begun_text(date, booking)}"
-    + "A further lift needs another name or a later window.\n"
+pub fn of_repeat(date: Date, booking: Booking) -> Wording {
+  load = booking.tag.load
+  Wording {
+    summary: "nothing more to book for {load}: {booked_slot_text(date, booking)} has begun.",
+    body: "{openings.about(load, :nothing_more)}\n{begun_text(date, booking)}"
+      + "A further lift needs another name or a later window.\n",
+  }
 }
 
-pub fn repeat_summary(date: Date, booking: Booking) -> Text {
-  slot = Slot { date, span: booking.span, route: booking.route }
-  "nothing more to book for {booking.tag.load}: {slot_text(slot)} has begun."
+pub fn of_decline(tag: Tag) -> Wording {
+  Wording {
+    summary: "declined {tag.load}.",
+    body: "{openings.about(tag.load, :declined)}\n{offer_closed}{ask_again}",
+  }
 }
-
-pub fn declined_text(tag: Tag) -> Text {
-  "{openings.about(tag.load, :declined)}\n{offer_closed}{ask_again}"
-}
-
-pub fn declined_summary(tag: Tag) -> Text { "declined {tag.load}." }
 
 const offer_closed = "The offer is closed.\n\n"
 
-pub fn cancellation_text(cancellation: Cancellation) -> Text {
+pub fn of_cancellation(cancellation: Cancellation) -> Wording {
   (load, earlier) = (cancellation.tag.load, cancellation.superseded)
-  var text =
-    openings.about(load, if cancellation.is_empty() { :nothing_to_cancel } else { :cancelled })
-  text.add("\n")
+  (heading, summary) = if cancellation.is_empty() {
+    (openings.Heading.nothing_to_cancel, "nothing to cancel for {load}.")
+  } else {
+    (openings.Heading.cancelled, "cancelled {load}.{released_summary(earlier)}")
+  }
+
+  var text = "{openings.about(load, heading)}\n"
   if cancellation.had_offer { text.add(offer_closed) }
   for booking in earlier.released {
     text.add("This booking is released:\n{booking_text(earlier.date, booking)}\n\n")
   }
 
   for (date, booking) in cancellation.standing { text.add(begun_text(date, booking)) }
-  text + ask_again
+  Wording { summary, body: text + ask_again }
 }
 
 const ask_again = "To ask for this lift again, reply with the lines of a request.\n"
 
-pub fn cancellation_summary(cancellation: Cancellation) -> Text {
-  if cancellation.is_empty() { return "nothing to cancel for {cancellation.tag.load}." }
-  "cancelled {cancellation.tag.load}.{released_summary(cancellation.superseded)}"
-}
-
 fn slot_text(slot: Slot) -> Text { "{slot.route.crane} on {date_text(slot.date)}, {slot.span}" }
 
-pub fn date_text(date: Date) -> Text {
+fn date_text(date: Date) -> Text {
   name = date.weekday().name
   "{name[..1].upper_ascii()}{name[1..]} {date}"
 }
@@ -132,7 +138,11 @@ fn begun_text(date: Date, booking: Booking) -> Text {
 }
 
 pub fn booking_text(date: Date, booking: Booking) -> Text {
-  "{booking.tag.load}, {slot_text(Slot { date, span: booking.span, route: booking.route })}"
+  "{booking.tag.load}, {booked_slot_text(date, booking)}"
+}
+
+fn booked_slot_text(date: Date, booking: Booking) -> Text {
+  slot_text(Slot { date, span: booking.span, route: booking.route })
 }
 
 // Either way it shows the rigging, date and duration that were used, which may have been left out.
@@ -207,7 +217,14 @@ fn obstacle_text(site: Site, lift: Lift, mast: Point, obstacle: Obstacle) -> Tex
   }
 }
 
-pub fn problems_text(site: Site, problems: [Problem]) -> Text {
+pub fn of_problems(site: Site, problems: [Problem]) -> Wording {
+  Wording {
+    summary: "unreadable: {problems.map(problem_text).join(" ")}",
+    body: problems_text(site, problems),
+  }
+}
+
+fn problems_text(site: Site, problems: [Problem]) -> Text {
   var text = "{openings.unreadable}\n\n"
   for problem in problems {
     text.add("{problem_text(problem)}\n")
@@ -236,13 +253,7 @@ pub fn problems_text(site: Site, problems: [Problem]) -> Text {
 }
 
 // It's marked with >, so it isn't queried again if it comes back in a reply.
-fn quoted(line: Str) -> Text {
-  "> {printf.replace_control_chars(line.words().list().join(" "))}\n"
-}
-
-pub fn problems_summary(problems: [Problem]) -> Text {
-  "unreadable: {problems.map(problem_text).join(" ")}"
-}
+fn quoted(line: Str) -> Text { "> {replies.one_line(line)}\n" }
 
 fn problem_text(problem: Problem) -> Text {
   match problem {
@@ -254,14 +265,17 @@ fn problem_text(problem: Problem) -> Text {
   }
 }
 
-pub fn unmatched_text(why: Unmatched) -> Text {
-  advice = match why {
-    :no_lift => "Please reply to a message about the lift, from the address that asked for it.\n"
-    :no_offer(position) => position_text(position)
+pub fn of_unmatched(why: Unmatched) -> Wording {
+  (problem, advice) = match why {
+    :no_lift => ("It replies to none of your lifts.", Text(reply_to_the_lift))
+    :no_offer(position) => ("It replies to no open offer.", position_text(position))
   }
 
-  "{openings.unreadable}\n\n{unmatched_problem(why)}\n{advice}"
+  Wording { summary: "unreadable: {problem}", body: "{openings.unreadable}\n\n{problem}\n{advice}" }
 }
+
+const reply_to_the_lift =
+  "Please reply to a message about the lift, from the address that asked for it.\n"
 
 fn position_text(position: Position) -> Text {
   if position.bookings.is_empty() and position.offer is none {
@@ -280,13 +294,4 @@ fn position_text(position: Position) -> Text {
   }
 
   text
-}
-
-pub fn unmatched_summary(why: Unmatched) -> Text { "unreadable: {unmatched_problem(why)}" }
-
-fn unmatched_problem(why: Unmatched) -> Text {
-  match why {
-    :no_lift => "It replies to none of your lifts."
-    :no_offer(_) => "It replies to no open offer."
-  }
 }
