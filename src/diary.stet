@@ -5,7 +5,7 @@ import lifting/days { Booking }
 import lifting/register { Doubt, Envelope, Register, Request, Unmatched }
 import lifting/sites { Site }
 import lifting/times { Date, Now }
-import mail/forms { Form, Problem, Word }
+import mail/forms { Form, Problem, Reading, Word }
 import mail/letters { Keys, Letter, Unanswerable }
 import mail/replies { Reply }
 import mail/wording { Wording }
@@ -46,12 +46,10 @@ pub fn Diary.lapse(edit self, desk: Desk, began: Now, waiting: [Letter]) -> List
 fn Diary.acceptances(self, desk: Desk, waiting: [Letter]) -> List<Envelope> {
   var found = List<Envelope>(), keys = Set<Text>()
   for letter in waiting {
-    if @answered.has(letter.key) or keys.has(letter.key) or letter.handling is :leave(_) {
-      continue
-    }
-
-    reading = forms.read(letter.text, desk.site, letter.is_reply())
-    if reading is not :not_a_request { _ = keys.add(letter.key) }
+    // By its turn, an earlier letter with the same key will have been answered.
+    if keys.has(letter.key) { continue }
+    :answer(_, reading) = @screen(desk.site, letter) else continue
+    _ = keys.add(letter.key)
     if reading is :word(:accept) { found.push(envelope_of(desk, letter)) }
   }
 
@@ -59,6 +57,22 @@ fn Diary.acceptances(self, desk: Desk, waiting: [Letter]) -> List<Envelope> {
 }
 
 pub type Handled = replied(summary: Text) | already_answered | left(Unanswerable)
+
+// Whether a letter gets a reply, and if so where that goes and what the letter says.
+type Screening = answer(smtp.Mailbox, Reading) | pass_over(Handled)
+
+fn Diary.screen(self, site: Site, letter: Letter) -> Screening {
+  if @has_answered(letter.keys()) { return :pass_over(:already_answered) }
+  if @answered.has(letter.key) { return :pass_over(:left(:changed)) }
+  requester = match letter.handling {
+    :reply_to(mailbox) => mailbox
+    :leave(why) => return :pass_over(:left(why))
+  }
+
+  reading =
+    forms.read(letter.text, site, letter.is_reply()) else return :pass_over(:left(:no_request))
+  :answer(requester, reading)
+}
 
 pub fn Diary.handle(edit self, desk: Desk, letter: Letter) -> Handled {
   // A message that has been answered gets no second reply, and changes no booking.
@@ -83,7 +97,7 @@ pub fn Diary.handle(edit self, desk: Desk, letter: Letter) -> Handled {
   // Of new mail, only what can't be answered, or isn't a request, is left without a reply.
   spec reading = forms.read(letter.text, desk.site, letter.is_reply())
   claim if result is :left(_) and not (old @answered).has(letter.key) {
-    letter.handling is :leave(_) or reading is :not_a_request
+    letter.handling is :leave(_) or reading is none
   }
 
   // The register is asked for this sender's lift as it was read, so its claims are about that.
@@ -93,7 +107,7 @@ pub fn Diary.handle(edit self, desk: Desk, letter: Letter) -> Handled {
       and site == desk.site
       and now == desk.now
       and request.envelope.requester == letter.from
-      and reading is :complete(form)
+      and reading is some(:complete(form))
       and request.load == form.load
       and request.wish == form.wish
   }
@@ -110,8 +124,7 @@ pub fn Diary.handle(edit self, desk: Desk, letter: Letter) -> Handled {
 
   // The reply is to this letter's requester, and tells them what was done about this letter.
   claim if result is :replied(_) {
-    match reading {
-      :not_a_request => false
+    reading is some(content) and match content {
       :faulty(problems) => identical(@register, old @register)
         and ends_with_reply(@unsent, letter, wording.of_problems(desk.site, problems))
       :complete(_) if Register.handle failed _ => identical(@register, old @register)
@@ -141,15 +154,12 @@ pub fn Diary.handle(edit self, desk: Desk, letter: Letter) -> Handled {
     }
   }
 
-  if @has_answered(letter.keys()) { return :already_answered }
-  if @answered.has(letter.key) { return :left(:changed) }
-  requester = match letter.handling {
-    :reply_to(mailbox) => mailbox
-    :leave(why) => return :left(why)
+  (requester, said) = match @screen(desk.site, letter) {
+    :answer(to, what) => (to, what)
+    :pass_over(handled) => return handled
   }
 
-  answer = match forms.read(letter.text, desk.site, letter.is_reply()) {
-    :not_a_request => return :left(:no_request)
+  answer = match said {
     :faulty(problems) => wording.of_problems(desk.site, problems)
     :complete(form) => match @register.handle(desk.site, desk.now, request_of(desk, letter, form)) {
       :decided(decision) => wording.of_decision(desk.site, decision)
@@ -157,13 +167,11 @@ pub fn Diary.handle(edit self, desk: Desk, letter: Letter) -> Handled {
     } catch Doubt(doubt) {
       wording.of_problems(desk.site, [problem_of(doubt)])
     }
-    :word(word) => respond(
-      edit @register,
-      desk,
-      word,
-      envelope_of(desk, letter),
-    ) catch Unmatched(why) {
-      wording.of_unmatched(why)
+    :word(word) => {
+      response = envelope_of(desk, letter)
+      respond(edit @register, desk, word, response) catch Unmatched(why) {
+        wording.of_unmatched(why)
+      }
     }
   }
 

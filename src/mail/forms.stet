@@ -23,9 +23,10 @@ pub type Word = accept | decline | cancel
 
 pub data Form { load: Name, wish: Wish }
 
-pub type Reading = complete(Form) | word(Word) | faulty(List<Problem>) | not_a_request
+pub type Reading = complete(Form) | word(Word) | faulty(List<Problem>)
 
-pub fn read(text: Str, site: Site, is_reply: Bool) -> Reading {
+// Returns none if it's neither a request nor a one-word reply.
+pub fn read(text: Str, site: Site, is_reply: Bool) -> Reading? {
   lines = Lines.new(text, is_reply)
   words = lines.remarks.filter_map(read_word)
   if words.first() is some(word) {
@@ -36,7 +37,7 @@ pub fn read(text: Str, site: Site, is_reply: Bool) -> Reading {
     return if asks_for_more { :faulty([:several_things(line)]) } else { :word(word) }
   }
 
-  if lines.values.is_empty() { return :not_a_request }
+  if lines.values.is_empty() { return none }
 
   var reader = Reader { given: lines.values }
   load = reader.required(:load, value => Name.of(Text(value)))

@@ -5,7 +5,7 @@ import lifting/times { Span }
 import ./samples { one_crane, rebar_lines, today }
 import ./wording { request_lines }
 
-fn reading(text: Str) -> Reading { read(text, one_crane(), is_reply: false) }
+fn reading(text: Str) -> Reading? { read(text, one_crane(), is_reply: false) }
 
 fn rebar() -> Form {
   wish = Wish {
@@ -27,7 +27,7 @@ test "a request can be written loosely, among other words" {
 }
 
 test "a request can give its date, duration and rigging" {
-  :complete(form) = reading(rebar_lines + "Date: 2027-02-01\nDuration: 2 h\nRigging: .3 t")
+  some(:complete(form)) = reading(rebar_lines + "Date: 2027-02-01\nDuration: 2 h\nRigging: .3 t")
     else panic("it's complete")
   expect form.wish
     == Wish { ..rebar().wish, date: Date.read("2027-02-01"), minutes: 120, rigging_kg: 300 }
@@ -40,7 +40,7 @@ test "quoted lines aren't read" {
     "From: Lifts\nSent: Monday\nWeight: 9 t",
   )
   expect reading(rebar_lines + quoted) == :complete(rebar())
-  expect reading("Thanks!\n{quoted}") == :not_a_request
+  expect reading("Thanks!\n{quoted}") is none
 }
 
 // How mail programs introduce the message that's being answered.
@@ -118,7 +118,7 @@ test "an acceptance can have remarks, unless one seems to declare rigging" (rema
 test "a word that's quoted, or isn't alone, doesn't count" (introduction: Introduction) {
   word = each(Word.all).name
   other = each("> {word}", "{introduction.text}\n{word}", "Don't {word}", "{word}?", "{word}...")
-  expect reading(other) == :not_a_request
+  expect reading(other) is none
   expect reading(rebar_lines + other) == :complete(rebar())
 }
 
@@ -246,7 +246,7 @@ table Filler | text: Str {
 fn expect_queried(line: Str) {
   expect reading("{rebar_lines}{line}") == :faulty([:queried(:rigging, line)])
   expect reading("Accept\n{line}") == :faulty([:several_things(line)])
-  expect reading("{rebar_lines}{line}\nRigging: 2 t") is :complete(_)
+  expect reading("{rebar_lines}{line}\nRigging: 2 t") is some(:complete(_))
   expect reading("{rebar_lines}> {line}") == :complete(rebar())
   expect reading("{rebar_lines}From: ann@steel.example\n{line}") == :complete(rebar())
 }
@@ -304,5 +304,5 @@ test "what's written asks for the same lift" (job: Job) {
 }
 
 test "any value gets an answer" (field: Field, value: Text) {
-  expect reading("{field.label}: {value}") is not :not_a_request
+  expect reading("{field.label}: {value}") is not none
 }

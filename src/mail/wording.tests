@@ -4,7 +4,7 @@ import lifting/times { Now }
 import ./samples { one_crane, rebar_lines, today }
 
 fn answer(edit desk: Register, lines: Str, site: Site = one_crane(), minute: Int = 0) -> Text {
-  :complete(form) =
+  some(:complete(form)) =
     forms.read(lines, site, is_reply: false) else panic("the test's request is complete")
   envelope = Envelope { requester: "ann@steel.example" }
   request = Request { envelope, load: form.load, wish: form.wish }
