@@ -6,29 +6,54 @@ import server/scenarios {
   CommandResult, check_all_or_nothing, check_concurrent, read_file, remove_file, run_command,
   start_command, write_file,
 }
-import ./samples {
-  lift_lines, message, older_diary, reply, site_holding_for, site_json, site_with_notice,
-}
-
-const book_command = "--now 2027-01-07T06:30 book site in out"
+import ./samples { lift_lines, message, older_diary, reply, site_json }
 
 fn two_requests() -> Text {
   message("ann", "1", lift_lines("Rebar", "09:00-09:30"))
     + message("bob", "2", lift_lines("Ply", "09:00-09:30"))
 }
 
-const two_answers = "ann@trade.example: confirmed Rebar: TC1 on Thursday 2027-01-07, 09:00-09:30.\n"
-  + "bob@trade.example: refused Ply: Other lifts leave no 30 min free in 09:00-09:30 on Thursday"
+const two_answers = "ann: confirmed Rebar: TC1 on Thursday 2027-01-07, 09:00-09:30.\n"
+  + "bob: refused Ply: Other lifts leave no 30 min free in 09:00-09:30 on Thursday"
   + " 2027-01-07. Offered TC1 on Thursday 2027-01-07, 07:00-07:30.\n"
 
-fn with_site(inbox: Str, scene: fn()) {
-  (site, other) = (site_json(), message("cat", "3", lift_lines("Bricks")))
+// Runs the scene on a machine that has the example site in site/, the inbox in `in`, and another
+// with Cat's request in `in2`.
+fn with_site(inbox: Str, hold_minutes: Int? = none, notice_minutes: Int? = none, scene: fn()) {
+  (site, other) =
+    (site_json(hold_minutes, notice_minutes), message("cat", "3", lift_lines("Bricks")))
   scenarios.run(
     main,
     autostart: false,
     files: [("site/site.json", site), ("in", inbox), ("in2", other)],
     scene,
   )
+}
+
+const thursday = "2027-01-07"
+
+// For a run that may fail or be interrupted. Any other goes through `book_at`.
+fn book_command(time: Str, day: Str = thursday, inbox: Str = "in", outbox: Str = "out") -> Text {
+  "--now {day}T{time} book site {inbox} {outbox}"
+}
+
+fn book_at(time: Str, day: Str = thursday, inbox: Str = "in", outbox: Str = "out") -> Text {
+  report_of(book_command(time, day, inbox, outbox))
+}
+
+fn show_at(time: Str, day: Str = thursday) -> Text { report_of("--now {day}T{time} show site") }
+
+// What a command prints, without the senders' domain. It has to succeed.
+fn report_of(command: Str) -> Text {
+  result = run_command(command)
+  expect result.exit_code == 0 and result.stderr == ""
+  result.stdout.replace("@trade.example", "")
+}
+
+// Why a lift from West gate to Core A is refused, if it's that heavy with its rigging.
+fn overloaded(kg: Int, chart_kg: Int = 4500) -> Text {
+  "No crane can make this lift. TC1: {kg} kg with rigging is over its {chart_kg} kg at 22.4 m."
+    + " TC2: 53.9 m is out of reach."
 }
 
 fn contents(path: Str) -> Text { read_file(path) else panic("{path} is there") }
@@ -50,37 +75,31 @@ const two_replies: List<Text> = [
 
 test "requests are answered and marked, and the next run skips them" with scenarios {
   with_site(two_requests(), () => {
-    expect run_command(book_command) == CommandResult { stdout: two_answers }
+    expect book_at("06:30") == two_answers
     expect sent() == two_replies
     expect contents("in").count("\nX-Status: A\n") == 2
 
     remove_file("out")
-    expect run_command(book_command) == CommandResult {}
+    expect book_at("06:30") == ""
     expect read_file("out") is none
   })
 }
 
 test "a later run knows the bookings, and the answers even if the marks are lost" with scenarios {
   with_site(two_requests(), () => {
-    _ = run_command(book_command)
+    _ = book_at("06:30")
     remove_file("out")
     write_file("in", two_requests() + message("cat", "3", lift_lines("Bricks")))
-    expect run_command(book_command).stdout
-      == "ann@trade.example: \"Lift 1\" has been answered already.\n"
-        + "bob@trade.example: \"Lift 2\" has been answered already.\n"
-        + "cat@trade.example: confirmed Bricks: TC1 on Thursday 2027-01-07, 09:30-10:00.\n"
+    expect book_at("06:30") == """
+      ann: "Lift 1" has been answered already.
+      bob: "Lift 2" has been answered already.
+      cat: confirmed Bricks: TC1 on Thursday 2027-01-07, 09:30-10:00.
+
+      """
     expect sent() == ["cat@trade.example <3@trade.example> Confirmed: Bricks"]
     expect contents("in").count("\nX-Status: A\n") == 3
   })
 }
-
-// What a run prints, if it's all about Ann's messages.
-fn for_ann(summaries: [Str]) -> CommandResult {
-  CommandResult { stdout: summaries.map(summary => "ann@trade.example: {summary}\n").join("") }
-}
-
-const overloaded = "No crane can make this lift. TC1: 5100 kg with rigging is over its 4500 kg at"
-  + " 22.4 m. TC2: 53.9 m is out of reach."
 
 test "declared rigging counts in each later version, until it's declared again" with scenarios {
   heavier = lift_lines("Rebar", weight: "4300 kg")
@@ -90,13 +109,14 @@ test "declared rigging counts in each later version, until it's declared again" 
     + message("ann", "4", lift_lines("Mesh", "13:00-14:00", "4300 kg"))
     + reply("ann", "5", "3", heavier + "\nRigging: 0 kg")
   with_site(inbox, () => {
-    expect run_command(book_command) == for_ann([
-      "confirmed Rebar: TC1 on Thursday 2027-01-07, 09:00-09:30.",
-      "refused Rebar: {overloaded} Released Rebar, TC1 on Thursday 2027-01-07, 09:00-09:30.",
-      "refused Rebar: {overloaded}",
-      "confirmed Mesh: TC1 on Thursday 2027-01-07, 13:00-13:30.",
-      "confirmed Rebar: TC1 on Thursday 2027-01-07, 09:00-09:30.",
-    ])
+    expect book_at("06:30") == """
+      ann: confirmed Rebar: TC1 on Thursday 2027-01-07, 09:00-09:30.
+      ann: refused Rebar: {overloaded(5100)} Released Rebar, TC1 on Thursday 2027-01-07, 09:00-09:30.
+      ann: refused Rebar: {overloaded(5100)}
+      ann: confirmed Mesh: TC1 on Thursday 2027-01-07, 13:00-13:30.
+      ann: confirmed Rebar: TC1 on Thursday 2027-01-07, 09:00-09:30.
+
+      """
   })
 }
 
@@ -105,16 +125,16 @@ test "a reply keeps its lift's duration, and its day until that has passed" with
     + reply("ann", "2", "1", lift_lines("Rebar", "13:00-15:00"))
     + message("ann", "3", lift_lines("Rebar"))
   with_site(inbox, () => {
-    expect run_command(book_command) == for_ann([
-      "confirmed Rebar: TC1 on Friday 2027-01-08, 09:00-10:30.",
-      "confirmed Rebar: TC1 on Friday 2027-01-08, 13:00-14:30."
-        + " Released Rebar, TC1 on Friday 2027-01-08, 09:00-10:30.",
-      "confirmed Rebar: TC1 on Thursday 2027-01-07, 09:00-09:30.",
-    ])
+    expect book_at("06:30") == """
+      ann: confirmed Rebar: TC1 on Friday 2027-01-08, 09:00-10:30.
+      ann: confirmed Rebar: TC1 on Friday 2027-01-08, 13:00-14:30. Released Rebar, TC1 on Friday 2027-01-08, 09:00-10:30.
+      ann: confirmed Rebar: TC1 on Thursday 2027-01-07, 09:00-09:30.
+
+      """
 
     write_file("in", reply("ann", "4", "2", lift_lines("Rebar")))
-    expect run_command("--now 2027-01-11T06:30 book site in out")
-      == for_ann(["confirmed Rebar: TC1 on Monday 2027-01-11, 09:00-10:30."])
+    expect book_at("06:30", "2027-01-11")
+      == "ann: confirmed Rebar: TC1 on Monday 2027-01-11, 09:00-10:30.\n"
   })
 }
 
@@ -124,11 +144,12 @@ test "a lift in an older diary keeps what its booking records, if it has one" wi
     + reply("ann", "5", "2", lift_lines("Mesh", weight: "4300 kg"))
   with_site(inbox, () => {
     write_file("site/diary.json", older_diary)
-    expect run_command(book_command) == for_ann([
-      "refused Rebar: {overloaded} Released Rebar, TC1 on Friday 2027-01-08, 09:00-10:30.",
-      "confirmed Rebar: TC1 on Friday 2027-01-08, 09:00-10:30.",
-      "confirmed Mesh: TC1 on Friday 2027-01-08, 10:30-11:00.",
-    ])
+    expect book_at("06:30") == """
+      ann: refused Rebar: {overloaded(5100)} Released Rebar, TC1 on Friday 2027-01-08, 09:00-10:30.
+      ann: confirmed Rebar: TC1 on Friday 2027-01-08, 09:00-10:30.
+      ann: confirmed Mesh: TC1 on Friday 2027-01-08, 10:30-11:00.
+
+      """
   })
 }
 
@@ -138,13 +159,13 @@ test "a reply to one lift that names another is queried, but a new name renames 
     + reply("ann", "3", "2", lift_lines("Rebar", "14:00-15:00"))
     + reply("ann", "4", "2", lift_lines("Mesh sheets"))
   with_site(inbox, () => {
-    expect run_command(book_command) == for_ann([
-      "confirmed Rebar: TC1 on Thursday 2027-01-07, 09:00-09:30.",
-      "confirmed Mesh: TC1 on Thursday 2027-01-07, 09:30-10:00.",
-      "unreadable: It replies to one lift but names another.",
-      "confirmed Mesh sheets: TC1 on Thursday 2027-01-07, 09:30-10:00."
-        + " Released Mesh, TC1 on Thursday 2027-01-07, 09:30-10:00.",
-    ])
+    expect book_at("06:30") == """
+      ann: confirmed Rebar: TC1 on Thursday 2027-01-07, 09:00-09:30.
+      ann: confirmed Mesh: TC1 on Thursday 2027-01-07, 09:30-10:00.
+      ann: unreadable: It replies to one lift but names another.
+      ann: confirmed Mesh sheets: TC1 on Thursday 2027-01-07, 09:30-10:00. Released Mesh, TC1 on Thursday 2027-01-07, 09:30-10:00.
+
+      """
 
     expect sent()[2]
       .starts_with("ann@trade.example <3@trade.example> Your request couldn't be read")
@@ -163,15 +184,16 @@ test "a changed message with an answered one's id is left unmarked, run after ru
     + message("ann", "1", lift_lines("Rebar", weight: "  1000 kg"))
     + changed
   with_site(inbox, () => {
-    expect run_command(book_command) == for_ann([
-      "confirmed Rebar: TC1 on Thursday 2027-01-07, 09:00-09:30.",
-      "\"Lift 1\" has been answered already.",
-      left_as_changed,
-    ])
+    expect book_at("06:30") == """
+      ann: confirmed Rebar: TC1 on Thursday 2027-01-07, 09:00-09:30.
+      ann: "Lift 1" has been answered already.
+      ann: {left_as_changed}
+
+      """
 
     expect contents("in").ends_with(changed) and sent().size == 1
     before = ["in", "out", "site/diary.json"].map(path => contents(path))
-    expect run_command(book_command) == for_ann([left_as_changed])
+    expect book_at("06:30") == "ann: {left_as_changed}\n"
     expect ["in", "out", "site/diary.json"].map(path => contents(path)) == before
   })
 }
@@ -179,7 +201,7 @@ test "a changed message with an answered one's id is left unmarked, run after ru
 test "a message that an older diary has as answered is marked, whatever it says" with scenarios {
   with_site(message("ann", "1", lift_lines("Rebar", weight: "6 t")), () => {
     write_file("site/diary.json", older_diary)
-    expect run_command(book_command) == for_ann(["\"Lift 1\" has been answered already."])
+    expect book_at("06:30") == "ann: \"Lift 1\" has been answered already.\n"
     expect contents("in").contains("\nX-Status: A\n") and read_file("out") is none
   })
 }
@@ -187,16 +209,15 @@ test "a message that an older diary has as answered is marked, whatever it says"
 test "other mail is listed safely, and isn't touched" with scenarios {
   other = message("dan", "4", "Thanks!").replace("Lift 4", "=?utf-8?q?Hi=1B[2J?=")
   with_site(other, () => {
-    expect run_command(book_command).stdout
-      == "dan@trade.example: \"Hi\u{fffd}[2J\" is left for you, as it has no request lines in plain text.\n"
+    expect book_at("06:30")
+      == "dan: \"Hi\u{fffd}[2J\" is left for you, as it has no request lines in plain text.\n"
     expect contents("in") == other and read_file("out") is none
   })
 }
 
 test "a minute that has begun on the site's clock can't be booked" with scenarios {
-  with_site("", () => {
-    expect run_command("--now 2027-01-07T09:00:01 book site in2 out").stdout
-      .ends_with("09:01-09:31.\n")
+  with_site(message("cat", "3", lift_lines("Bricks")), () => {
+    expect book_at("09:00:01").ends_with("09:01-09:31.\n")
   })
 }
 
@@ -206,13 +227,13 @@ test "show lists the bookings in order of time, from today on" with scenarios {
     + message("cat", "3", lift_lines("Bricks"))
   with_site(inbox, () => {
     expect run_command("show site") == CommandResult {}
-    _ = run_command(book_command)
+    _ = book_at("06:30")
     path = "West gate to Core A, slewing anticlockwise.\n"
-    friday = "2027-01-08 09:00-09:30 TC1 Rebar, 1200 kg, for ann@trade.example. {path}"
-    expect run_command("--now 2027-01-07T23:00 show site").stdout
-      == "2027-01-07 09:00-09:30 TC1 Bricks, 1200 kg, for cat@trade.example. {path}"
-        + "2027-01-07 14:00-14:30 TC1 Ply, 1200 kg, for bob@trade.example. {path}{friday}"
-    expect run_command("--now 2027-01-08T00:00 show site").stdout == friday
+    friday = "2027-01-08 09:00-09:30 TC1 Rebar, 1200 kg, for ann. {path}"
+    expect show_at("23:00")
+      == "2027-01-07 09:00-09:30 TC1 Bricks, 1200 kg, for cat. {path}"
+        + "2027-01-07 14:00-14:30 TC1 Ply, 1200 kg, for bob. {path}{friday}"
+    expect show_at("00:00", "2027-01-08") == friday
   })
 }
 
@@ -228,15 +249,15 @@ test "a booking that a new site file rules out is warned of until it has ended" 
   )
 
   with_site(two_requests(), () => {
-    _ = run_command(book_command)
+    _ = book_at("06:30")
     write_file(
       "site/site.json",
       site_json().replace(`"kg": 2500`, `"kg": 1000`).replace(was, is_now),
     )
-    warning = "WARNING: the site file no longer allows Rebar, TC1 on Thursday 2027-01-07, 09:00-09:30, for ann@trade.example.\n"
-    expect run_command(book_command) == CommandResult { stdout: warning }
-    expect run_command("--now 2027-01-07T09:29 show site").stdout.ends_with(warning)
-    expect not run_command("--now 2027-01-07T09:30 show site").stdout.contains("WARNING")
+    warning = "WARNING: the site file no longer allows Rebar, TC1 on Thursday 2027-01-07, 09:00-09:30, for ann.\n"
+    expect book_at("06:30") == warning
+    expect show_at("09:29").ends_with(warning)
+    expect not show_at("09:30").contains("WARNING")
   })
 }
 
@@ -249,10 +270,11 @@ test "after a jib is lengthened, new lifts keep clear of its whole circle" with 
     + message("ann", "2", between("Mesh", "-10, 20", "Core A", "13:00-14:00"))
   with_site(inbox, () => {
     write_file("site/site.json", site_json().replace(`"jib": 40`, `"jib": 24`))
-    expect run_command(book_command) == for_ann([
-      "confirmed Rebar: TC1 on Thursday 2027-01-07, 09:00-09:30.",
-      "confirmed Mesh: TC1 on Thursday 2027-01-07, 13:00-13:30.",
-    ])
+    expect book_at("06:30") == """
+      ann: confirmed Rebar: TC1 on Thursday 2027-01-07, 09:00-09:30.
+      ann: confirmed Mesh: TC1 on Thursday 2027-01-07, 13:00-13:30.
+
+      """
 
     write_file("site/site.json", site_json())
     write_file(
@@ -261,33 +283,15 @@ test "after a jib is lengthened, new lifts keep clear of its whole circle" with 
         + message("cy", "4", between("Pipes", "Stores", "East gate"))
         + message("bob", "5", between("Lintels", "East gate", "Core B", "13:00-14:00")),
     )
-    expect run_command("--now 2027-01-07T07:30 book site in out").stdout == """
-      bob@trade.example: confirmed Blocks: TC2 on Thursday 2027-01-07, 09:30-10:00.
-      cy@trade.example: confirmed Pipes: TC2 on Thursday 2027-01-07, 09:00-09:30.
-      bob@trade.example: confirmed Lintels: TC2 on Thursday 2027-01-07, 13:30-14:00.
-      WARNING: the site file no longer allows Rebar, TC1 on Thursday 2027-01-07, 09:00-09:30, for ann@trade.example.
-      WARNING: the site file no longer allows Mesh, TC1 on Thursday 2027-01-07, 13:00-13:30, for ann@trade.example.
+    expect book_at("07:30") == """
+      bob: confirmed Blocks: TC2 on Thursday 2027-01-07, 09:30-10:00.
+      cy: confirmed Pipes: TC2 on Thursday 2027-01-07, 09:00-09:30.
+      bob: confirmed Lintels: TC2 on Thursday 2027-01-07, 13:30-14:00.
+      WARNING: the site file no longer allows Rebar, TC1 on Thursday 2027-01-07, 09:00-09:30, for ann.
+      WARNING: the site file no longer allows Mesh, TC1 on Thursday 2027-01-07, 13:00-13:30, for ann.
 
       """
   })
-}
-
-fn with_holds(inbox: Str, scene: fn()) {
-  with_site(inbox, () => {
-    write_file("site/site.json", site_holding_for(60))
-    scene()
-  })
-}
-
-// What a run at that time on Thursday prints. Its lines are given without the senders' domain.
-fn book_at(time: Str) -> Text {
-  result = run_command("--now 2027-01-07T{time} book site in out")
-  expect result.exit_code == 0 and result.stderr == ""
-  result.stdout.replace("@trade.example", "")
-}
-
-fn show_at(time: Str) -> Text {
-  run_command("--now 2027-01-07T{time} show site").stdout.replace("@trade.example", "")
 }
 
 fn crowded_morning() -> Text {
@@ -300,7 +304,7 @@ fn crowded_morning() -> Text {
 }
 
 test "a held offer blocks other lifts, and is shown until its deadline has passed" with scenarios {
-  with_holds(crowded_morning(), () => {
+  with_site(crowded_morning(), hold_minutes: 60, () => {
     full = "Other lifts leave no 30 min free in 07:00-08:00 on Thursday 2027-01-07."
     expect book_at("06:30") == """
       ann: confirmed Rebar: TC1 on Thursday 2027-01-07, 07:00-08:00.
@@ -328,7 +332,7 @@ test "a held offer blocks other lifts, and is shown until its deadline has passe
 }
 
 test "holds lapse unless they're accepted, and their offers stay open" with scenarios {
-  with_holds(crowded_morning(), () => {
+  with_site(crowded_morning(), hold_minutes: 60, () => {
     _ = book_at("06:30")
     write_file(
       "in",
@@ -384,12 +388,12 @@ fn early_on_friday() -> Text {
 const lapsed_rebar = "LAPSED: Rebar, TC1 on Friday 2027-01-08, 07:00-07:30, for ann.\n"
 
 test "a hold lapses once, in the first run after its deadline, even days later" with scenarios {
-  with_holds(early_on_friday(), () => {
+  with_site(early_on_friday(), hold_minutes: 60, () => {
     _ = book_at("06:30")
     expect book_at("07:30") == ""
-    later = "--now {each("2027-01-07T07:30:01", "2027-02-01T06:00")} book site in out"
-    expect run_command(later).stdout.replace("@trade.example", "") == lapsed_rebar
-    expect run_command(later) == CommandResult {} and sent().size == 1
+    (time, day) = each(("07:30:01", "2027-01-07"), ("06:00", "2027-02-01"))
+    expect book_at(time, day) == lapsed_rebar
+    expect book_at(time, day) == "" and sent().size == 1
   })
 }
 
@@ -406,7 +410,7 @@ test "only a message that will be taken as its acceptance keeps a hold" with sce
     (message("ann", "2", "Accept", "In-Reply-To: <1@trade.example>\nReturn-Path: <>\n"), false),
   )
 
-  with_holds(early_on_friday(), () => {
+  with_site(early_on_friday(), hold_minutes: 60, () => {
     _ = book_at("06:30")
     write_file("in", inbox)
     expect book_at("08:00").starts_with(lapsed_rebar) == not is_kept
@@ -416,9 +420,7 @@ test "only a message that will be taken as its acceptance keeps a hold" with sce
 
 test "a hold doesn't lapse if it's accepted during a run that passes its deadline" with scenarios {
   request = message("ann", "1", lift_lines("Rebar", "05:00-06:00") + "\nDate: 2999-01-08")
-  with_site(request, () => {
-    write_file("site/site.json", site_holding_for(1))
-
+  with_site(request, hold_minutes: 1, () => {
     // A run at half past a minute sets a deadline that's 90 seconds away.
     scenarios.wait(90s - Duration.from_ms(Clock.now().ms() % 60_000))
     _ = run_command("book site in out")
@@ -453,8 +455,8 @@ test "with no holds, an acceptance gets its time only if that's still free" with
     + reply("bob", "5", "2", "Accept")
     + reply("ann", "6", "3", "CANCEL")
     + reply("ann", "7", "6", lift_lines("Rebar", weight: "4300 kg"))
-  with_site(inbox, () => {
-    if each(false, true) { write_file("site/site.json", site_holding_for(0)) }
+  hold_minutes: Int? = if each(false, true) { 0 } else { none }
+  with_site(inbox, hold_minutes, () => {
     expect book_at("06:30") == """
       ann: refused Rebar: The site is closed on Saturday 2027-01-09. Offered TC1 on Monday 2027-01-11, 07:00-07:45.
       bob: refused Blocks: The site is closed on Saturday 2027-01-09. Offered TC2 on Monday 2027-01-11, 07:00-07:30.
@@ -462,7 +464,7 @@ test "with no holds, an acceptance gets its time only if that's still free" with
       ann: unreadable: It replies to no open offer.
       bob: refused Blocks: Other lifts leave no 30 min free in 07:00-07:30 on Monday 2027-01-11. Offered TC2 on Monday 2027-01-11, 07:45-08:15.
       ann: cancelled Rebar. Released Rebar, TC1 on Monday 2027-01-11, 07:00-07:45.
-      ann: refused Rebar: {overloaded}
+      ann: refused Rebar: {overloaded(5100)}
 
       """
   })
@@ -479,7 +481,7 @@ test "stray words leave a hold alone, and a new site file can overrule one" with
     + message("bob", "7", between("Blocks", "East gate", "Core B", "07:00-09:00") + friday)
     + reply("ann", "8", "1", "Cancel")
     + message("dee", "9", lift_lines("Glass", "05:00-06:00", "4000 kg") + friday)
-  with_holds(inbox, () => {
+  with_site(inbox, hold_minutes: 60, () => {
     too_early = "Too little of 05:00-06:00 is in working hours, 07:00-18:00."
       + " Offered TC1 on Friday 2027-01-08, 07:00-07:30. Held until 2027-01-07 07:30."
     expect book_at("06:30") == """
@@ -495,7 +497,7 @@ test "stray words leave a hold alone, and a new site file can overrule one" with
 
       """
 
-    write_file("site/site.json", site_holding_for(60).replace(`"kg": 4500`, `"kg": 4000`))
+    write_file("site/site.json", site_json(hold_minutes: 60).replace(`"kg": 4500`, `"kg": 4000`))
     expect not show_at("07:00").contains("WARNING")
 
     blocks = between("Blocks", "East gate", "Core B", "13:00-14:00")
@@ -507,7 +509,7 @@ test "stray words leave a hold alone, and a new site file can overrule one" with
         + reply("bob", "13", "11", blocks + "\nDate: 2027-01-07"),
     )
     expect book_at("07:00") == """
-      dee: refused Glass: No crane can make this lift. TC1: 4150 kg with rigging is over its 4000 kg at 22.4 m. TC2: 53.9 m is out of reach.
+      dee: refused Glass: {overloaded(4150, 4000)}
       bob: confirmed Lintels: TC2 on Thursday 2027-01-07, 09:00-09:30.
       bob: unreadable: It replies to one lift but names another.
       bob: confirmed Blocks: TC2 on Thursday 2027-01-07, 13:00-13:30. Released Lintels, TC2 on Thursday 2027-01-07, 09:00-09:30.
@@ -517,8 +519,7 @@ test "stray words leave a hold alone, and a new site file can overrule one" with
 }
 
 test "a site file with too long a hold is refused" with scenarios {
-  with_site("", () => {
-    write_file("site/site.json", site_holding_for(10_081))
+  with_site("", hold_minutes: 10_081, () => {
     result = run_command("show site")
     expect result.exit_code == 1 and result.stdout == "" and result.stderr.contains("hold_minutes")
   })
@@ -535,19 +536,16 @@ test "a hold on a later day ends with its offer, and isn't reported as released"
     ),
   )
 
-  with_holds(message("ann", "1", lift_lines("Rebar") + "\nDate: 2027-01-09"), () => {
-    expect book_at("06:30").ends_with("2027-01-11, 07:00-07:30. Held until 2027-01-07 07:30.\n")
-    write_file("in", reply("ann", "2", "1", answer))
-    expect book_at("06:40") == "ann: {summary}\n"
-    expect not show_at("06:40").contains("Held")
-  })
-}
-
-fn with_notice(minutes: Int, hold_minutes: Int, inbox: Str, scene: fn()) {
-  with_site(inbox, () => {
-    write_file("site/site.json", site_with_notice(minutes, hold_minutes))
-    scene()
-  })
+  with_site(
+    message("ann", "1", lift_lines("Rebar") + "\nDate: 2027-01-09"),
+    hold_minutes: 60,
+    () => {
+      expect book_at("06:30").ends_with("2027-01-11, 07:00-07:30. Held until 2027-01-07 07:30.\n")
+      write_file("in", reply("ann", "2", "1", answer))
+      expect book_at("06:40") == "ann: {summary}\n"
+      expect not show_at("06:40").contains("Held")
+    },
+  )
 }
 
 test "bookings and offers give the site's notice, and Cancel needs none" with scenarios {
@@ -556,7 +554,7 @@ test "bookings and offers give the site's notice, and Cancel needs none" with sc
     + message("ed", "3", between("Tiles", "Stores", "East gate", "07:14-07:44"))
     + message("cy", "4", between("Pipes", "Stores", "East gate", "07:15-07:45"))
     + message("di", "5", lift_lines("Glass", "07:00-07:45"))
-  with_notice(45, 0, inbox, () => {
+  with_site(inbox, notice_minutes: 45, () => {
     expect book_at("06:30") == """
       ann: confirmed Rebar: TC1 on Thursday 2027-01-07, 07:15-07:45.
       bob: refused Blocks: It's too soon for 07:00-07:40 on Thursday 2027-01-07, as lifts need 45 min of notice. Offered TC2 on Thursday 2027-01-07, 07:45-08:15.
@@ -585,7 +583,7 @@ test "other reasons come before too soon, and held offers give the notice" with 
   inbox = message("ann", "1", lift_lines("Rebar", "08:00-09:00"))
     + message("bob", "2", between("Blocks", "East gate", "Core B", "10:10-10:30"))
     + message("cy", "3", lift_lines("Pipes", "10:00-10:37"))
-  with_notice(45, 30, inbox, () => {
+  with_site(inbox, hold_minutes: 30, notice_minutes: 45, () => {
     expect book_at("10:07") == """
       ann: refused Rebar: It's too late for 08:00-09:00 on Thursday 2027-01-07. Offered TC1 on Thursday 2027-01-07, 10:52-11:22. Held until 2027-01-07 10:37.
       bob: refused Blocks: The lift takes 30 min, which doesn't fit in 10:10-10:30. Offered TC2 on Thursday 2027-01-07, 11:22-11:52. Held until 2027-01-07 10:37.
@@ -603,11 +601,11 @@ test "notice is counted straight through nights and closed days" with scenarios 
       "3",
       between("Pipes", "Stores", "East gate", "09:00-10:00") + "\nDate: 2027-01-09",
     )
-  with_notice(3780, 0, inbox, () => {
-    expect run_command("--now 2027-01-08T17:00 book site in out").stdout == """
-      ann@trade.example: confirmed Rebar: TC1 on Monday 2027-01-11, 08:00-08:30.
-      bob@trade.example: refused Blocks: It's too soon for 17:00-18:00 on Friday 2027-01-08, as lifts need 3780 min of notice. Offered TC2 on Monday 2027-01-11, 08:30-09:00.
-      cy@trade.example: refused Pipes: The site is closed on Saturday 2027-01-09. Offered TC2 on Monday 2027-01-11, 08:00-08:30.
+  with_site(inbox, notice_minutes: 3780, () => {
+    expect book_at("17:00", "2027-01-08") == """
+      ann: confirmed Rebar: TC1 on Monday 2027-01-11, 08:00-08:30.
+      bob: refused Blocks: It's too soon for 17:00-18:00 on Friday 2027-01-08, as lifts need 3780 min of notice. Offered TC2 on Monday 2027-01-11, 08:30-09:00.
+      cy: refused Pipes: The site is closed on Saturday 2027-01-09. Offered TC2 on Monday 2027-01-11, 08:00-08:30.
 
       """
   })
@@ -616,14 +614,14 @@ test "notice is counted straight through nights and closed days" with scenarios 
 test "raising the notice from none to a week moves no booking, and warns of none" with scenarios {
   inbox = message("ann", "1", lift_lines("Rebar", "10:00-11:00"))
     + message("bob", "2", between("Blocks", "East gate", "Core B", "10:00-12:00"))
-  with_notice(0, 0, inbox, () => {
+  with_site(inbox, notice_minutes: 0, () => {
     expect book_at("10:07") == """
       ann: confirmed Rebar: TC1 on Thursday 2027-01-07, 10:07-10:37.
       bob: confirmed Blocks: TC2 on Thursday 2027-01-07, 10:37-11:07.
 
       """
 
-    write_file("site/site.json", site_with_notice(10_080))
+    write_file("site/site.json", site_json(notice_minutes: 10_080))
     write_file(
       "in",
       message("cy", "3", lift_lines("Pipes", "07:00-12:00") + "\nDate: 2027-01-14")
@@ -654,17 +652,17 @@ fn at_opening() -> Text { message("ann", "1", lift_lines("Rebar", "07:00-07:30")
 test "a held offer can be taken up within the notice, even if that's been raised" with scenarios {
   answer = each(Text("Accept"), lift_lines("Rebar", "07:15-07:45"))
   (time, notice) = each(("06:31", 45), ("07:00", 45), ("07:00", 10_080))
-  with_notice(45, 30, at_opening(), () => {
+  with_site(at_opening(), hold_minutes: 30, notice_minutes: 45, () => {
     expect book_at("06:30")
       == too_soon("07:00-07:30", "07:15-07:45") + " Held until 2027-01-07 07:00.\n"
-    write_file("site/site.json", site_with_notice(notice, 30))
+    write_file("site/site.json", site_json(hold_minutes: 30, notice_minutes: notice))
     write_file("in", reply("ann", "2", "1", answer))
     expect book_at(time) == "ann: confirmed Rebar: TC1 on Thursday 2027-01-07, 07:15-07:45.\n"
   })
 }
 
 test "an acceptance that's waiting after its deadline needs no notice" with scenarios {
-  with_notice(45, 30, at_opening(), () => {
+  with_site(at_opening(), hold_minutes: 30, notice_minutes: 45, () => {
     _ = book_at("06:30")
     write_file("in", reply("ann", "2", "1", "Accept"))
     expect book_at("07:15") == "ann: confirmed Rebar: TC1 on Thursday 2027-01-07, 07:15-07:45.\n"
@@ -672,7 +670,7 @@ test "an acceptance that's waiting after its deadline needs no notice" with scen
 }
 
 test "an offer that was never held, or whose hold has lapsed, needs no notice" with scenarios {
-  with_notice(45, each(0, 10), at_opening(), () => {
+  with_site(at_opening(), hold_minutes: each(0, 10), notice_minutes: 45, () => {
     _ = book_at("06:30")
     _ = book_at("06:41")
     write_file(
@@ -685,20 +683,16 @@ test "an offer that was never held, or whose hold has lapsed, needs no notice" w
 }
 
 test "an offer that's been closed needs the notice again" with scenarios {
-  with_notice(
-    45,
-    each(0, 30),
-    at_opening() + reply("ann", "2", "1", each("Decline", "Cancel")),
-    () => {
-      _ = book_at("06:30")
-      write_file("in", reply("ann", "3", "1", lift_lines("Rebar", "07:15-07:45")))
-      expect book_at("06:45").starts_with(too_soon("07:15-07:45", "07:30-08:00"))
-    },
-  )
+  inbox = at_opening() + reply("ann", "2", "1", each("Decline", "Cancel"))
+  with_site(inbox, hold_minutes: each(0, 30), notice_minutes: 45, () => {
+    _ = book_at("06:30")
+    write_file("in", reply("ann", "3", "1", lift_lines("Rebar", "07:15-07:45")))
+    expect book_at("06:45").starts_with(too_soon("07:15-07:45", "07:30-08:00"))
+  })
 }
 
 test "within the notice, a lift that moves to another crane doesn't keep its start" with scenarios {
-  with_notice(45, 0, message("ann", "1", lift_lines("Rebar")), () => {
+  with_site(message("ann", "1", lift_lines("Rebar")), notice_minutes: 45, () => {
     _ = book_at("06:30")
     write_file("in", reply("ann", "2", "1", between("Skip", "East gate", "Core B")))
     expect book_at("08:59")
@@ -708,7 +702,7 @@ test "within the notice, a lift that moves to another crane doesn't keep its sta
 }
 
 test "a version that asks for more than its held time needs the notice" with scenarios {
-  with_notice(45, 30, at_opening(), () => {
+  with_site(at_opening(), hold_minutes: 30, notice_minutes: 45, () => {
     _ = book_at("06:30")
     write_file("in", reply("ann", "2", "1", lift_lines("Rebar", "07:00-09:00")))
     expect book_at("06:45") == "ann: confirmed Rebar: TC1 on Thursday 2027-01-07, 07:30-08:00.\n"
@@ -727,7 +721,7 @@ test "within the notice, a version keeps its booking's start but gets no other t
     (lift_lines("Rebar", "09:01-09:31"), too_soon("09:01-09:31", "09:35-10:05")),
   )
 
-  with_notice(45, 0, message("ann", "1", lift_lines("Rebar")), () => {
+  with_site(message("ann", "1", lift_lines("Rebar")), notice_minutes: 45, () => {
     _ = book_at("06:30")
     write_file("in", reply("ann", "2", "1", lines))
     expect book_at("08:50") == "{answer} Released Rebar, TC1 on Thursday 2027-01-07, 09:00-09:30.\n"
@@ -749,7 +743,7 @@ test "a lift that's kept from its own time by another isn't told that it's too s
     (lift_lines("Rebar", "09:00-09:30"), too_soon("09:00-09:30", "09:35-10:05")),
   )
 
-  with_notice(45, 0, inbox, () => {
+  with_site(inbox, notice_minutes: 45, () => {
     _ = book_at("06:30")
     write_file("in", reply("ann", "3", "1", lines))
     expect book_at("08:50")
@@ -769,9 +763,9 @@ test "within the notice, a lift stays on its crane, even if the first has come f
   inbox = message("bob", "1", between("Ply", "-5, 20", "-10, 20", "07:15-07:45"))
     + message("ann", "2", between("Rebar", "30, -5", "30, 5", window))
   (hold_minutes, name) = (each(0, 30), each("TC2", "tc2"))
-  with_notice(45, hold_minutes, inbox, () => {
+  with_site(inbox, hold_minutes: hold_minutes, notice_minutes: 45, () => {
     expect book_at("06:30").contains("TC2 on Thursday 2027-01-07, 07:15-07:45.")
-    write_file("site/site.json", site_with_notice(45, hold_minutes).replace("TC2", name))
+    write_file("site/site.json", site_json(hold_minutes, notice_minutes: 45).replace("TC2", name))
     write_file("in", reply("bob", "3", "1", "Cancel") + reply("ann", "4", "2", answer))
     expect book_at("06:50").contains("confirmed Rebar: {name} on Thursday 2027-01-07, 07:15-07:45.")
   })
@@ -781,7 +775,7 @@ test "an offer that another lift has taken isn't moved to another crane within t
     with scenarios {
   inbox = message("ann", "1", between("Rebar", "30, -5", "30, 5", "07:00-07:30"))
     + message("bob", "2", between("Ply", "-5, 20", "-10, 20", "07:15-07:45"))
-  with_notice(45, 0, inbox, () => {
+  with_site(inbox, notice_minutes: 45, () => {
     expect book_at("06:30").starts_with(too_soon("07:00-07:30", "07:15-07:45"))
     write_file("in", reply("ann", "3", "1", "Accept"))
     expect book_at("06:35")
@@ -791,14 +785,14 @@ test "an offer that another lift has taken isn't moved to another crane within t
 }
 
 test "a minute that has begun doesn't count as notice" with scenarios {
-  with_notice(45, 0, message("ann", "1", lift_lines("Rebar")), () => {
+  with_site(message("ann", "1", lift_lines("Rebar")), notice_minutes: 45, () => {
     expect book_at("09:00:01").ends_with("09:46-10:16.\n")
   })
 }
 
 test "a site file with too much notice is refused" with scenarios {
-  with_notice(10_081, 0, two_requests(), () => {
-    result = run_command(book_command)
+  with_site(two_requests(), notice_minutes: 10_081, () => {
+    result = run_command(book_command("06:30"))
     expect result.exit_code == 1
       and result.stdout == ""
       and result.stderr.contains("notice_minutes")
@@ -806,9 +800,6 @@ test "a site file with too much notice is refused" with scenarios {
 }
 
 fn chiller(more: Str = "") -> Text { "{lift_lines("Chiller", weight: "4000 kg")}\n{more}" }
-
-const six_tonnes = "No crane can make this lift. TC1: 6000 kg with rigging is over its 4500 kg at"
-  + " 22.4 m. TC2: 53.9 m is out of reach."
 
 const rigging_queried = "unreadable: The Rigging line wasn't understood."
 
@@ -818,7 +809,7 @@ test "a remark below the Window line doesn't hide the lines after it" with scena
   inbox = message("cat", "1", chiller(beam)) + message("bob", "2", "{lift_lines("Blocks")}\n{plan}")
   with_site(inbox, () => {
     expect book_at("06:30") == """
-      cat: refused Chiller: {six_tonnes}
+      cat: refused Chiller: {overloaded(6000)}
       bob: confirmed Blocks: TC1 on Friday 2027-01-08, 09:00-11:00.
 
       """
@@ -976,7 +967,7 @@ test "a file that can't be read stops the run before anything changes" with scen
   path = each("site/site.json", "site/diary.json", "in")
   with_site(two_requests(), () => {
     write_file(path, "damaged\n")
-    result = run_command(book_command)
+    result = run_command(book_command("06:30"))
     expect result.exit_code == 1 and result.stderr.contains(path)
     expect contents(path) == "damaged\n" and read_file("out") is none
     expect not contents("in").contains("X-Status")
@@ -986,12 +977,12 @@ test "a file that can't be read stops the run before anything changes" with scen
 test "replies wait in the diary until the outbox can take them" with scenarios {
   with_site(two_requests(), () => {
     write_file("out", "not a mailbox\n")
-    result = run_command(book_command)
+    result = run_command(book_command("06:30"))
     expect result.exit_code == 1 and result.stderr.contains("kept in the diary")
     expect contents("out") == "not a mailbox\n" and contents("in") == two_requests()
 
     remove_file("out")
-    expect run_command(book_command).exit_code == 0
+    _ = book_at("06:30")
     expect sent() == two_replies
   })
 }
@@ -1007,11 +998,11 @@ test "mistakes on the command line" with scenarios {
 
 test "two runs at once act as if one came after the other" with scenarios {
   other = each(
-    book_command,
-    "--now 2027-01-07T06:30 book site in2 out",
-    "--now 2027-01-07T06:30 show site",
+    book_command("06:30"),
+    book_command("06:30", inbox: "in2"),
+    Text("--now 2027-01-07T06:30 show site"),
   )
-  with_site(two_requests(), () => check_concurrent(book_command, other))
+  with_site(two_requests(), () => check_concurrent(book_command("06:30"), other))
 }
 
 test "mail that arrives while a run is deciding is kept, and answered once" with scenarios {
@@ -1021,7 +1012,7 @@ test "mail that arrives while a run is deciding is kept, and answered once" with
     (_, arrival) = sim.pause_at_file_operation(
       operation,
       1m,
-      () => run_command(book_command),
+      () => run_command(book_command("06:30")),
       _ => {
         if read_file("out") is not none { return false }
         write_file("in", contents("in") + contents("in2") + changed)
@@ -1036,54 +1027,49 @@ test "mail that arrives while a run is deciding is kept, and answered once" with
     if operation == 60 { expect not has_arrived }
     if not has_arrived { return }
 
-    expect run_command(book_command).exit_code == 0
+    _ = book_at("06:30")
     expect sent() == two_replies + ["cat@trade.example <3@trade.example> Confirmed: Bricks"]
     expect contents("in").ends_with(changed)
   })
 }
 
 // Mailboxes are only locked if they're in the site's folder.
-const locking_command = "--now 2027-01-07T06:30 book site site/in site/out"
-
-fn with_site_inbox(scene: fn()) {
-  with_site("", () => {
-    write_file("site/in", two_requests())
-    scene()
-  })
-}
+fn locking_command() -> Text { book_command("06:30", inbox: "site/in", outbox: "site/out") }
 
 test "another program's lock is waited for, named and left alone" with scenarios {
   (lock, holder) = (each("site/in.lock", "site/out.lock"), each("", "4321\n"))
-  with_site_inbox(() => {
+  with_site("", () => {
+    write_file("site/in", two_requests())
     write_file(lock, holder)
     began = Clock.monotonic()
-    result = run_command(locking_command)
+    result = run_command(locking_command())
     expect result.exit_code == 1 and result.stdout == "" and result.stderr.contains(lock)
     expect 5s <= Clock.monotonic() - began < 5500ms
     expect contents(lock) == holder and contents("site/in") == two_requests()
     expect read_file("site/out") is none
 
     remove_file(lock)
-    expect run_command(locking_command).exit_code == 0
+    _ = book_at("06:30", inbox: "site/in", outbox: "site/out")
     expect sent("site/out") == two_replies
   })
 }
 
 test "a mailbox outside the site's folder, or further down in it, isn't locked" with scenarios {
   inbox = each("in", "site/mail/in")
-  with_site_inbox(() => {
+  with_site("", () => {
+    write_file("site/in", two_requests())
     write_file(inbox, two_requests())
     for lock in ["site/in.lock", "site/out.lock", "{inbox}.lock"] { write_file(lock, "") }
-    expect run_command("--now 2027-01-07T06:30 book site {inbox} out")
-      == CommandResult { stdout: two_answers }
+    expect book_at("06:30", inbox: inbox) == two_answers
   })
 }
 
 test "a run that fails leaves no lock" with scenarios {
   mailbox = each("site/in", "site/out")
-  with_site_inbox(() => {
+  with_site("", () => {
+    write_file("site/in", two_requests())
     if each(true, false) { write_file(mailbox, "damaged\n") } else { remove_file("site/in") }
-    expect run_command(locking_command).exit_code == 1 and not has_locks()
+    expect run_command(locking_command()).exit_code == 1 and not has_locks()
   })
 }
 
@@ -1097,12 +1083,13 @@ test "whenever another program can take a mailbox's lock, it has the mailbox to 
   // Without its second half, the lift would be booked.
   first_half = message("cat", "3", lift_lines("Bricks", weight: "4.3 t")).trim() + "\n"
   second_half = "Rigging: 800 kg\n\n"
-  with_site_inbox(() => {
+  with_site("", () => {
+    write_file("site/in", two_requests())
     (exit_code, delivery) = sim.pause_at_file_operation(
       operation,
       1m,
       () => {
-        process = start_command(locking_command)
+        process = start_command(locking_command())
         scenarios.wait(4s)
         if read_file("{mailbox}.lock") == "deliverer" {
           expect contents(mailbox) == contents("as left")
@@ -1127,7 +1114,7 @@ test "whenever another program can take a mailbox's lock, it has the mailbox to 
     if delivery != true { return }
 
     expect contents(mailbox).contains("09:00-11:00\n{second_half}")
-    expect run_command(locking_command).exit_code == 0
+    _ = book_at("06:30", inbox: "site/in", outbox: "site/out")
     if mailbox == "site/in" {
       expect sent("site/out")
         == two_replies + ["cat@trade.example <3@trade.example> Refused: Bricks"]
@@ -1143,16 +1130,17 @@ fn has_locks() -> Bool {
 
 test "wherever a run is killed, the next one finishes its work and leaves no lock" with scenarios {
   operation = each(1..=most_operations)
-  with_site_inbox(() => {
+  with_site("", () => {
+    write_file("site/in", two_requests())
     (_, killing) = sim.pause_at_file_operation(
       operation,
       1m,
-      () => run_command(locking_command),
+      () => run_command(locking_command()),
       caller => sim.kill(caller),
     )
 
     if operation == most_operations { expect killing is none }
-    expect run_command(locking_command).exit_code == 0
+    _ = book_at("06:30", inbox: "site/in", outbox: "site/out")
     expect sent("site/out") == two_replies and not has_locks()
   })
 }
@@ -1160,7 +1148,7 @@ test "wherever a run is killed, the next one finishes its work and leaves no loc
 test "after kills, power cuts and disk faults, the next run answers each request once"
     with scenarios {
   (inbox, outbox) = each(("in", "out"), ("site/in", "site/out"))
-  command = "--now 2027-01-07T06:30 book site {inbox} {outbox}"
+  command = book_command("06:30", inbox: inbox, outbox: outbox)
   with_site("", () => {
     write_file(inbox, two_requests())
     simulate(() => {
@@ -1168,25 +1156,24 @@ test "after kills, power cuts and disk faults, the next run answers each request
       _ = run_command(command)
     })
 
-    expect run_command(command).exit_code == 0
+    _ = book_at("06:30", inbox: inbox, outbox: outbox)
     scenarios.power_loss()
     expect sent(outbox) == two_replies and not has_locks()
     expect contents(inbox).count("\nX-Status: A\n") == 2
-    expect run_command("--now 2027-01-07T06:30 book site in2 out").stdout
-      .ends_with("09:30-10:00.\n")
+    expect book_at("06:30", inbox: "in2").ends_with("09:30-10:00.\n")
   })
 }
 
 test "after kills, power cuts and disk faults, a hold that was accepted is booked once"
     with scenarios {
   rival = message("bob", "2", lift_lines("Ply", "07:00-09:00") + "\nDate: 2027-01-08")
-  command = "--now 2027-01-07T08:00 book site in out"
-  with_holds(early_on_friday(), () => {
+  command = book_command("08:00")
+  with_site(early_on_friday(), hold_minutes: 60, () => {
     _ = book_at("06:30")
     write_file("in", rival + reply("ann", "3", "1", "Accept"))
     simulate(() => { _ = run_command(command) })
 
-    expect run_command(command).exit_code == 0
+    _ = book_at("08:00")
     expect sent()[1..] == [
       "bob@trade.example <2@trade.example> Confirmed: Ply",
       "ann@trade.example <3@trade.example> Confirmed: Rebar",
@@ -1258,7 +1245,7 @@ test "a window with only part of the old slot keeps its start just within the no
     + reply("ann", "4", "2", lift_lines("Rebar", weight: "1500 kg"))
     + message("cy", "5", between("Pipes", "Stores", "East gate", "09:30-10:00"))
     + message("cy", "6", pipes)
-  with_notice(45, 0, inbox, () => {
+  with_site(inbox, notice_minutes: 45, () => {
     expect book_at("06:30") == """
       bob: confirmed Blocks: TC1 on Thursday 2027-01-07, 09:00-09:30.
       ann: confirmed Rebar: TC1 on Thursday 2027-01-07, 09:30-10:00.
@@ -1322,7 +1309,7 @@ test "an older diary's lifts can be cancelled, and then amended" with scenarios 
       ann: unreadable: It replies to no open offer.
       ann: nothing to cancel for mesh.
       ann: cancelled Rebar. Released Rebar, TC1 on Friday 2027-01-08, 09:00-10:30.
-      ann: refused Rebar: {overloaded}
+      ann: refused Rebar: {overloaded(5100)}
       ann: confirmed Rebar: TC1 on Friday 2027-01-08, 09:00-10:30.
 
       """
@@ -1336,7 +1323,7 @@ const diary_at_0910: [u8] = embed "tests/golden/diary-at-0910.json"
 test "a diary is written and read in the same form as before, byte for byte" with scenarios {
   rebar = message("ann", "1", lift_lines("Rebar"))
   blocks = lift_lines("Blocks", "05:00-06:00") + "\nDate: 2027-01-08\nDuration: 45 min"
-  with_notice(0, 240, rebar + message("bob", "2", blocks), () => {
+  with_site(rebar + message("bob", "2", blocks), hold_minutes: 240, () => {
     _ = book_at("06:30")
     expect contents("site/diary.json").bytes == diary_at_0630
 
@@ -1357,5 +1344,29 @@ test "a diary is written and read in the same form as before, byte for byte" wit
 
       """
     expect contents("site/diary.json").bytes == diary_at_0910
+  })
+}
+
+test "each kind of line in a report gives the requester's whole address" with scenarios {
+  rebar = message("ann", "1", lift_lines("Rebar"))
+  with_site(rebar + message("bob", "2", lift_lines("Ply", "05:00-06:00")), hold_minutes: 10, () => {
+    _ = book_at("06:30")
+    write_file("site/site.json", site_json().replace("07:00-", "09:01-"))
+    write_file("in", rebar + message("cat", "3", "Thanks!") + reply("bob", "4", "2", "Decline"))
+    warning = "WARNING: the site file no longer allows Rebar, TC1 on Thursday 2027-01-07,"
+      + " 09:00-09:30, for ann@trade.example."
+    expect run_command(book_command("06:45")).stdout == """
+      LAPSED: Ply, TC1 on Thursday 2027-01-07, 07:00-07:30, for bob@trade.example.
+      ann@trade.example: "Lift 1" has been answered already.
+      cat@trade.example: "Lift 3" is left for you, as it has no request lines in plain text.
+      bob@trade.example: declined Ply.
+      {warning}
+
+      """
+    expect run_command("--now 2027-01-07T06:45 show site").stdout == """
+      2027-01-07 09:00-09:30 TC1 Rebar, 1200 kg, for ann@trade.example. West gate to Core A, slewing anticlockwise.
+      {warning}
+
+      """
   })
 }

@@ -1,14 +1,12 @@
 // Values that the tests share.
 const example_site: [u8] = embed "../example/site.json"
 
-pub fn site_json() -> Text { example_site.utf8_lossy() }
-
-pub fn site_holding_for(minutes: Int) -> Text {
-  site_json().replace(`"cranes"`, "\"hold_minutes\": {minutes}, \"cranes\"")
-}
-
-pub fn site_with_notice(minutes: Int, hold_minutes: Int = 0) -> Text {
-  site_holding_for(hold_minutes).replace(`"cranes"`, "\"notice_minutes\": {minutes}, \"cranes\"")
+// The example site, with whichever of the optional fields are given.
+pub fn site_json(hold_minutes: Int? = none, notice_minutes: Int? = none) -> Text {
+  var fields = ""
+  if hold_minutes is some(minutes) { fields.add("\"hold_minutes\": {minutes}, ") }
+  if notice_minutes is some(minutes) { fields.add("\"notice_minutes\": {minutes}, ") }
+  example_site.utf8_lossy().replace(`"cranes"`, "{fields}\"cranes\"")
 }
 
 // One message, as an mbox file holds it. Each of `headers` ends with a line break.
