@@ -6,25 +6,42 @@ import mail/mailboxes
 import ./samples { lift_lines, message, older_diary, reply, site_json }
 import ./site_file
 
-fn thursday() -> Date { Date.read("2027-01-07") else panic("that's a date") }
+pub fn thursday() -> Date { Date.read("2027-01-07") else panic("that's a date") }
 
-fn Diary.receive(edit self, stored: Str, today: Date = thursday(), minute: Int = 0) -> Handled {
+pub fn receive(
+  edit diary: Diary,
+  stored: Str,
+  today: Date = thursday(),
+  minute: Int = 0,
+) -> Handled {
   (site, mailbox) = site_file.read(site_json())
   desk = Desk { site, mailbox, now: Now { date: today, minute }, moment: Moment.epoch() }
-  @handle(desk, mailboxes.waiting(stored)[0])
+  diary.handle(desk, mailboxes.waiting(stored)[0])
 }
 
-fn Diary.loads(self) -> Text {
-  @register.schedule.on(thursday()).bookings.map(booking => booking.tag.load).join(", ")
+// What's booked on Thursday.
+pub fn loads(diary: Diary) -> Text {
+  diary.register.schedule.on(thursday()).bookings.map(booking => booking.tag.load).join(", ")
 }
+
+pub fn bookings(diary: Diary) -> List<(Date, Booking)> {
+  diary.register.schedule.from_day(thursday())
+}
+
+pub fn last_reply(diary: Diary) -> Text {
+  mime.parse(diary.unsent[diary.unsent.size - 1].text, mime.Limits {}).0.text_lossy()
+}
+
+// Picks one of three values, in a generated test.
+pub type Choice = Int where 0 <= it <= 2
 
 test "a message that's delivered twice is answered once" {
   var diary = Diary.new()
   request = message("ann", "1", lift_lines("Rebar"))
-  expect diary.receive(request)
+  expect receive(edit diary, request)
     == :replied("confirmed Rebar: TC1 on Thursday 2027-01-07, 09:00-09:30.")
   diary = json.decode_saved<Diary>(json.encode(diary))
-  expect diary.receive(request) == :already_answered
+  expect receive(edit diary, request) == :already_answered
   expect diary.unsent.size == 1
 }
 
@@ -48,38 +65,34 @@ test "a second message with the same id counts as answered just if it says the s
 
   for (place, space) in spaces { chars.insert(place % (chars.size + 1), space.text) }
   var diary = Diary.new()
-  _ = diary.receive(message("ann", "1", first))
+  _ = receive(edit diary, message("ann", "1", first))
   saved = json.encode(diary)
   diary = json.decode_saved<Diary>(saved)
   headers = "Content-Type: text/plain; charset=utf-8\nContent-Transfer-Encoding: base64\n"
-  handled = diary.receive(message("Ann", "1", codec.base64(chars.join("")), headers))
+  handled = receive(edit diary, message("Ann", "1", codec.base64(chars.join("")), headers))
   expect if change is none { handled == :already_answered } else { handled is :left(_) }
   expect json.encode(diary) == saved
 }
 
 test "replying to a request or to its confirmation amends the lift, but only for its sender" {
   var diary = Diary.new()
-  _ = diary.receive(message("ann", "1", lift_lines("Rebar")))
+  _ = receive(edit diary, message("ann", "1", lift_lines("Rebar")))
   parent = each("1@trade.example", diary.unsent[0].message_id[..])
   headers = "{each("In-Reply-To", "References")}: <{parent}>\n"
-  _ = diary.receive(
-    message("bob", "2", lift_lines("Ply"), headers + "Reply-To: ann@trade.example\n")
+  _ = receive(
+    edit diary,
+    message("bob", "2", lift_lines("Ply"), headers + "Reply-To: ann@trade.example\n"),
   )
-  expect diary.loads() == "Rebar, Ply"
+  expect loads(diary) == "Rebar, Ply"
 
-  expect diary.receive(message("ANN", "3", lift_lines("Mesh", "09:30-10:00"), headers)) == :replied(
-    "refused Mesh: Other lifts leave no 30 min free in 09:30-10:00 on Thursday 2027-01-07."
-      + " Offered TC1 on Thursday 2027-01-07, 07:00-07:30."
-      + " Released Rebar, TC1 on Thursday 2027-01-07, 09:00-09:30."
-  )
-  expect diary.loads() == "Ply"
+  expect receive(edit diary, message("ANN", "3", lift_lines("Mesh", "09:30-10:00"), headers))
+    == :replied(
+      "refused Mesh: Other lifts leave no 30 min free in 09:30-10:00 on Thursday 2027-01-07."
+        + " Offered TC1 on Thursday 2027-01-07, 07:00-07:30."
+        + " Released Rebar, TC1 on Thursday 2027-01-07, 09:00-09:30."
+    )
+  expect loads(diary) == "Ply"
 }
-
-fn Diary.last_reply(self) -> Text {
-  mime.parse(@unsent[@unsent.size - 1].text, mime.Limits {}).0.text_lossy()
-}
-
-type Choice = Int where 0 <= it <= 2
 
 // Each of the three lines has one of three values, or is left out.
 data Version { rigging: Choice?, date: Choice?, duration: Choice?, is_heavy: Bool, waits: Choice }
@@ -94,7 +107,7 @@ test "each version of a lift is judged, and answered, by the last values that we
   for i, version in versions {
     today.number += version.waits
     handed_on = (rigging_kg, date, minutes)
-    before = diary.bookings()
+    before = bookings(diary)
     load_kg = if version.is_heavy { 4300 } else { 1200 }
     var lines = lift_lines("Rebar", weight: "{load_kg} kg")
     if version.rigging is some(choice) {
@@ -113,7 +126,7 @@ test "each version of a lift is judged, and answered, by the last values that we
       lines.add("\nDate: {date}")
     }
 
-    _ = diary.receive(reply("ann", "{i}", "{i - 1}", lines), today)
+    _ = receive(edit diary, reply("ann", "{i}", "{i - 1}", lines), today)
     diary = json.decode_saved<Diary>(json.encode(diary))
 
     // A request for a day that has passed may repeat a booking, and then it's no version.
@@ -123,9 +136,9 @@ test "each version of a lift is judged, and answered, by the last values that we
           or (source.rigging, source.duration) == (version.rigging, version.duration))
     })
 
-    expect diary.last_reply().starts_with("Nothing more to book") == is_repeat
+    expect last_reply(diary).starts_with("Nothing more to book") == is_repeat
     if is_repeat {
-      expect diary.bookings() == before
+      expect bookings(diary) == before
       (rigging_kg, date, minutes) = handed_on
       continue
     }
@@ -138,7 +151,7 @@ test "each version of a lift is judged, and answered, by the last values that we
     made.retain(booking => booking.0.number < today.number)
     if can_be_made { made.push((date, load_kg, version, rigging_kg, minutes)) }
 
-    answer = diary.last_reply()
+    answer = last_reply(diary)
     expect answer.contains("{date}") and answer.contains("Duration: {minutes} min")
     expect answer.contains("Rigging: {rigging_kg} kg") == (rigging_kg > 0)
   }
@@ -169,8 +182,6 @@ fn Asking.message(self, id: Str) -> Text {
   }
 }
 
-fn Diary.bookings(self) -> List<(Date, Booking)> { @register.schedule.from_day(thursday()) }
-
 type Askings = List<Asking> where it.size <= 6
 
 test "repeating the request that got a booking never gives a second, whatever came between" (
@@ -183,20 +194,20 @@ test "repeating the request that got a booking never gives a second, whatever ca
       parent: if drawn.parent is some(parent) and parent < i { parent } else { none },
     }
 
-    before = diary.bookings()
-    _ = diary.receive(asking.message("{i}"), minute: minute)
-    got += diary.bookings().filter(entry => not before.has(entry)).map(entry => (asking, entry))
+    before = bookings(diary)
+    _ = receive(edit diary, asking.message("{i}"), minute: minute)
+    got += bookings(diary).filter(entry => not before.has(entry)).map(entry => (asking, entry))
     minute += 15 * asking.waits
   }
 
   diary = json.decode_saved<Diary>(json.encode(diary))
   for (asking, (date, booking)) in got {
-    if not diary.bookings().has((date, booking)) { continue }
+    if not bookings(diary).has((date, booking)) { continue }
     var repeated = copy diary
-    _ = repeated.receive(asking.message("again"), minute: minute)
-    expect repeated.bookings().size <= diary.bookings().size
+    _ = receive(edit repeated, asking.message("again"), minute: minute)
+    expect bookings(repeated).size <= bookings(diary).size
     if date == thursday() and booking.span.start < minute {
-      expect repeated.bookings() == diary.bookings()
+      expect bookings(repeated) == bookings(diary)
     }
   }
 }
@@ -220,12 +231,13 @@ test "once a booking has begun, a version is a repeat just if it has the same va
   )
 
   var diary = Diary.new()
-  _ = diary.receive(
-    message("ann", "1", lift_lines("Rebar") + "\nRigging: 800 kg\nDuration: 45 min")
+  _ = receive(
+    edit diary,
+    message("ann", "1", lift_lines("Rebar") + "\nRigging: 800 kg\nDuration: 45 min"),
   )
   text = lift_lines("Rebar").replace(from, to)
   handled =
-    diary.receive(each(message("ann", "2", text), reply("ann", "2", "1", text)), minute: 550)
+    receive(edit diary, each(message("ann", "2", text), reply("ann", "2", "1", text)), minute: 550)
   expect is_repeat
     == (handled == :replied(
       "nothing more to book for Rebar: TC1 on Thursday 2027-01-07, 09:00-09:45 has begun."
@@ -234,14 +246,14 @@ test "once a booking has begun, a version is a repeat just if it has the same va
 
 test "a repeat leaves its lift's later booking or offer, and what that hands on" {
   var diary = Diary.new()
-  _ = diary.receive(message("ann", "1", lift_lines("Rebar")))
+  _ = receive(edit diary, message("ann", "1", lift_lines("Rebar")))
   is_offer = each(false, true)
   later = lift_lines("Rebar", if is_offer { "05:00-06:00" } else { "13:00-14:00" })
-  _ = diary.receive(reply("ann", "2", "1", "{later}\nDuration: 45 min"), minute: 550)
-  before = diary.bookings()
-  _ = diary.receive(message("ann", "3", lift_lines("Rebar")), minute: 550)
-  expect diary.last_reply().starts_with("Nothing more to book: Rebar\n")
-  expect diary.bookings() == before
+  _ = receive(edit diary, reply("ann", "2", "1", "{later}\nDuration: 45 min"), minute: 550)
+  before = bookings(diary)
+  _ = receive(edit diary, message("ann", "3", lift_lines("Rebar")), minute: 550)
+  expect last_reply(diary).starts_with("Nothing more to book: Rebar\n")
+  expect bookings(diary) == before
 
   // This isn't the request that got the first booking, so it's for 45 minutes.
   next = if is_offer {
@@ -250,15 +262,15 @@ test "a repeat leaves its lift's later booking or offer, and what that hands on"
     message("ann", "4", lift_lines("Rebar", "09:00-12:00"))
   }
 
-  _ = diary.receive(next, minute: 550)
-  expect diary.bookings().map(((_, booking)) => "{booking.span}") == ["09:00-09:30", "09:30-10:15"]
+  _ = receive(edit diary, next, minute: 550)
+  expect bookings(diary).map(((_, booking)) => "{booking.span}") == ["09:00-09:30", "09:30-10:15"]
 }
 
 test "a repeat for a day that has passed isn't offered another slot" {
   var diary = Diary.new()
   lines = lift_lines("Rebar") + "\nDate: 2027-01-07"
-  _ = diary.receive(message("ann", "1", lines))
-  expect diary.receive(reply("ann", "2", "1", lines), Date { number: thursday().number + 1 })
+  _ = receive(edit diary, message("ann", "1", lines))
+  expect receive(edit diary, reply("ann", "2", "1", lines), Date { number: thursday().number + 1 })
     == :replied(
       "nothing more to book for Rebar: TC1 on Thursday 2027-01-07, 09:00-09:30 has begun."
     )
@@ -267,7 +279,7 @@ test "a repeat for a day that has passed isn't offered another slot" {
 test "a repeat of a booking in an older diary books nothing" {
   var diary = json.decode_saved<Diary>(older_diary)
   friday = Date { number: thursday().number + 1 }
-  expect diary.receive(message("ann", "3", lift_lines("Rebar")), friday, minute: 550)
+  expect receive(edit diary, message("ann", "3", lift_lines("Rebar")), friday, minute: 550)
     == :replied("nothing more to book for Rebar: TC1 on Friday 2027-01-08, 09:00-10:30 has begun.")
 }
 
@@ -278,11 +290,12 @@ test "a reply changes nothing if it would rename its lift to another of the send
   other =
     lift_lines("Rebar", weight: if is_booked { "1 t" } else { "9 t" }) + "\nDate: {other_date}"
   var diary = Diary.new()
-  _ = diary.receive(message(who, "1", other))
-  _ = diary.receive(message("ann", "2", lift_lines("Mesh") + "\nDate: 2027-01-08"))
+  _ = receive(edit diary, message(who, "1", other))
+  _ = receive(edit diary, message("ann", "2", lift_lines("Mesh") + "\nDate: 2027-01-08"))
   before = json.encode(diary.register)
   lines = lift_lines(load, "14:00-15:00") + if date == "" { "" } else { "\nDate: {date}" }
-  :replied(summary) = diary.receive(reply("ann", "3", "2", lines)) else panic("it's a request")
+  :replied(summary) =
+    receive(edit diary, reply("ann", "3", "2", lines)) else panic("it's a request")
 
   day = if date == "" { "2027-01-08" } else { date }
   if who == "ann" and load == "rebar" and (day == other_date or (date == "" and is_booked)) {
@@ -296,25 +309,25 @@ test "a reply changes nothing if it would rename its lift to another of the send
 test "two replies to someone else's announcement are two lifts" {
   var diary = Diary.new()
   headers = "In-Reply-To: <notice@quay-street.example>\n"
-  _ = diary.receive(message("ann", "1", lift_lines("Rebar"), headers))
-  _ = diary.receive(message("ann", "2", lift_lines("Mesh"), headers))
-  expect diary.loads() == "Rebar, Mesh"
+  _ = receive(edit diary, message("ann", "1", lift_lines("Rebar"), headers))
+  _ = receive(edit diary, message("ann", "2", lift_lines("Mesh"), headers))
+  expect loads(diary) == "Rebar, Mesh"
 }
 
 test "an amendment that can't be read is answered, and the booking stands" {
   var diary = Diary.new()
-  _ = diary.receive(message("ann", "1", lift_lines("Rebar")))
-  expect diary.receive(message("ann", "2", lift_lines("Rebar", "after lunch")))
+  _ = receive(edit diary, message("ann", "1", lift_lines("Rebar")))
+  expect receive(edit diary, message("ann", "2", lift_lines("Rebar", "after lunch")))
     == :replied("unreadable: The Window line wasn't understood.")
-  expect diary.loads() == "Rebar" and diary.unsent.size == 2
+  expect loads(diary) == "Rebar" and diary.unsent.size == 2
 }
 
 test "a load that's too heavy with its rigging isn't booked, however that's labelled" {
   var diary = Diary.new()
   rigging = each("Rigging weight: 800 kg", "Rigging 800 kg", "Sent: by lorry\nRigging: 800 kg")
   lines = lift_lines("Rebar").replace("1.2 t", "4.3 t")
-  expect diary.receive(message("ann", "1", "{lines}\n{rigging}")) is :replied(_)
-  expect diary.loads() == ""
+  expect receive(edit diary, message("ann", "1", "{lines}\n{rigging}")) is :replied(_)
+  expect loads(diary) == ""
 }
 
 // What may stand among a request's lines, and the rigging that it gives without >.
@@ -334,8 +347,9 @@ table Passage  | text: Str                   | rigging_kg: Int? {
 }
 
 // The rigging that each of Thursday's bookings counts against the chart.
-fn Diary.counted_rigging(self) -> List<Int> {
-  @register.schedule.on(thursday()).bookings.map(booking => max(Int(booking.lift.rigging_kg), 150))
+fn counted_rigging(diary: Diary) -> List<Int> {
+  diary.register.schedule.on(thursday()).bookings
+    .map(booking => max(Int(booking.lift.rigging_kg), 150))
 }
 
 test "no request is booked with less rigging than its first Rigging line without > gives" (
@@ -343,31 +357,31 @@ test "no request is booked with less rigging than its first Rigging line without
 ) {
   var diary = Diary.new()
   if each(false, true) {
-    _ = diary.receive(message("ann", "1", lift_lines("Rebar") + "\nRigging: 800 kg"))
+    _ = receive(edit diary, message("ann", "1", lift_lines("Rebar") + "\nRigging: 800 kg"))
   }
 
   text = "{lift_lines("Rebar")}\n{passages.map(passage => passage.text).join("\n")}"
-  _ = diary.receive(each(message("ann", "2", text), reply("ann", "2", "1", text)))
-  if not diary.last_reply().starts_with("Confirmed") { return }
+  _ = receive(edit diary, each(message("ann", "2", text), reply("ann", "2", "1", text)))
+  if not last_reply(diary).starts_with("Confirmed") { return }
   declared = passages.filter_map(passage => passage.rigging_kg).first() else 0
-  expect diary.counted_rigging() is [counted] and counted >= declared
+  expect counted_rigging(diary) is [counted] and counted >= declared
 }
 
 test "a skipped Rigging line is queried just if it gives more than would be counted" {
   (earlier_kg, skipped_kg) = (each(0, 100, 800), each(150, 151, 800, 801))
   own = each("", "Rigging: 0 kg\n")
   var diary = Diary.new()
-  _ = diary.receive(message("ann", "1", lift_lines("Rebar") + "\nRigging: {earlier_kg} kg"))
+  _ = receive(edit diary, message("ann", "1", lift_lines("Rebar") + "\nRigging: {earlier_kg} kg"))
   before = json.encode(diary.register)
   line = "Rigging: {skipped_kg} kg"
   quote = "From: ann@trade.example\nRigging: 1 kg\n{line}\nRigging: 2 kg\n> Rigging: 900 kg"
-  handled = diary.receive(message("ann", "2", "{lift_lines("Rebar")}\n{own}{quote}"))
+  handled = receive(edit diary, message("ann", "2", "{lift_lines("Rebar")}\n{own}{quote}"))
   if own == "" and skipped_kg > max(earlier_kg, 150) {
     expect handled == :replied("unreadable: The Rigging line wasn't understood.")
-    expect diary.last_reply().contains("\n> {line}\n") and json.encode(diary.register) == before
+    expect last_reply(diary).contains("\n> {line}\n") and json.encode(diary.register) == before
   } else {
-    expect diary.last_reply().starts_with("Confirmed")
-    expect diary.counted_rigging() == [if own == "" { max(earlier_kg, 150) } else { 150 }]
+    expect last_reply(diary).starts_with("Confirmed")
+    expect counted_rigging(diary) == [if own == "" { max(earlier_kg, 150) } else { 150 }]
   }
 }
 
@@ -378,36 +392,37 @@ test "a Rigging line isn't lost if a stray space joins it to the line above" {
   text =
     "{lines[..at].join("\n")}{each("", "\nThanks")} \nRigging: 800 kg\n{lines[at..].join("\n")}"
   var diary = Diary.new()
-  expect diary.receive(message("ann", "1", text, headers)) is :replied(_)
-  expect diary.counted_rigging().all(kg => kg == 800)
+  expect receive(edit diary, message("ann", "1", text, headers)) is :replied(_)
+  expect counted_rigging(diary).all(kg => kg == 800)
 }
 
 test "a line that's queried is quoted in the reply, whatever it holds" (rest: Text) {
   var diary = Diary.new()
   body = codec.base64("{lift_lines("Rebar")}\nRigging of 2 t, {rest.replace("\n", "\r")}")
   headers = "Content-Type: text/plain; charset=utf-8\nContent-Transfer-Encoding: base64\n"
-  _ = diary.receive(message("ann", "1", body, headers))
-  expect diary.last_reply().contains("The Rigging line wasn't understood.\n> Rigging of 2 t,")
+  _ = receive(edit diary, message("ann", "1", body, headers))
+  expect last_reply(diary).contains("The Rigging line wasn't understood.\n> Rigging of 2 t,")
 }
 
 test "a skipped Rigging line that gives no weight isn't queried, nor is our own advice on it" {
   var diary = Diary.new()
-  _ = diary.receive(message("ann", "1", "Load: Rebar"))
-  quote = each(diary.last_reply(), Text("Rigging: none"), Text("Rigging:"))
-  _ = diary.receive(
-    reply("ann", "2", "1", "{lift_lines("Rebar")}\nFrom: lifts@quay-street.example\n{quote}")
+  _ = receive(edit diary, message("ann", "1", "Load: Rebar"))
+  quote = each(last_reply(diary), Text("Rigging: none"), Text("Rigging:"))
+  _ = receive(
+    edit diary,
+    reply("ann", "2", "1", "{lift_lines("Rebar")}\nFrom: lifts@quay-street.example\n{quote}"),
   )
-  expect diary.loads() == "Rebar"
+  expect loads(diary) == "Rebar"
 }
 
 test "thanks for an old confirmation, quoted without >, don't bring its time back" {
   var diary = Diary.new()
-  _ = diary.receive(message("ann", "1", lift_lines("Rebar")))
-  _ = diary.receive(message("ann", "2", lift_lines("Rebar", "14:00-15:00")))
+  _ = receive(edit diary, message("ann", "1", lift_lines("Rebar")))
+  _ = receive(edit diary, message("ann", "2", lift_lines("Rebar", "14:00-15:00")))
   (_, some(confirmation)) = diary.unsent[0].text.cut_text("\n\n") else panic("it has a body")
   thanks = " Thanks!\n    On Thursday, 7 January 2027 at 06:30:00 GMT, Quay Street lifts"
     + " <lifts@quay-street.example> wrote:  \n \n {confirmation}"
-  expect diary.receive(message("ann", "3", thanks)) == :left(:no_request)
+  expect receive(edit diary, message("ann", "3", thanks)) == :left(:no_request)
 }
 
 // Between them, these get every kind of answer.
@@ -424,18 +439,18 @@ table Step  | text: Str {
 test "a reply is handled alike with or without any answer of ours below it" {
   var diary = Diary.new()
   for i in 0..2 {
-    _ = diary.receive(reply("ann", "{i}", "{i - 1}", each(Step.all).text), minute: 421 * i)
+    _ = receive(edit diary, reply("ann", "{i}", "{i - 1}", each(Step.all).text), minute: 421 * i)
   }
 
   own = each("No thanks", "Cancel", Step.request.text)
   (header, indent) = each(("", ""), ("Von: lifts@quay-street.example\nBetreff: Re: Lift\n", " \t"))
 
   // Not every answer has a request's lines, but the thread goes on below it.
-  thread = "{diary.last_reply()}\n{Step.too_early.text}"
+  thread = "{last_reply(diary)}\n{Step.too_early.text}"
   quote = header + thread.lines().map(line => "{indent}{line}\n").join("")
   var plain = copy diary
-  expect diary.receive(reply("ann", "2", "1", "{own}\n\n{quote}"), minute: 422)
-    == plain.receive(reply("ann", "2", "1", own), minute: 422)
+  expect receive(edit diary, reply("ann", "2", "1", "{own}\n\n{quote}"), minute: 422)
+    == receive(edit plain, reply("ann", "2", "1", own), minute: 422)
   expect json.encode(diary.register) == json.encode(plain.register)
 }
 
@@ -451,60 +466,63 @@ test "a line only begins a quote if it's in a reply, and reads as an answer's fi
   )
 
   var diary = Diary.new()
-  _ = diary.receive(message("ann", "1", "{line}\n{lift_lines("Rebar")}", headers))
-  expect diary.loads() == if is_quote { "" } else { "Rebar" }
+  _ = receive(edit diary, message("ann", "1", "{line}\n{lift_lines("Rebar")}", headers))
+  expect loads(diary) == if is_quote { "" } else { "Rebar" }
 }
 
 test "a request whose Rigging line was lost to damage isn't booked without it" {
   var diary = Diary.new()
   encoded = codec.base64(lift_lines("Rebar").replace("1.2 t", "4.3 t") + "\nRigging: 800 kg\n")
   request = message("ann", "1", encoded[..encoded.size - 19], "Content-Transfer-Encoding: base64\n")
-  expect diary.receive(request) == :left(:damaged)
+  expect receive(edit diary, request) == :left(:damaged)
 }
 
 test "mail that isn't a person's request is left for the coordinator" {
   var diary = Diary.new()
-  expect diary.receive(message("ann", "1", "Thanks!")) == :left(:no_request)
-  expect diary.receive(message("ann", "2", lift_lines("Rebar"), "Auto-Submitted: auto-replied\n"))
-    == :left(:automatic)
-  expect diary.unsent.is_empty() and diary.answered.is_empty() and diary.loads() == ""
+  expect receive(edit diary, message("ann", "1", "Thanks!")) == :left(:no_request)
+  expect receive(
+    edit diary,
+    message("ann", "2", lift_lines("Rebar"), "Auto-Submitted: auto-replied\n"),
+  ) == :left(:automatic)
+  expect diary.unsent.is_empty() and diary.answered.is_empty() and loads(diary) == ""
 }
 
 test "a bounce that holds one of the desk's replies isn't answered" {
   var diary = Diary.new()
-  _ = diary.receive(message("ann", "1", lift_lines("Rebar")))
+  _ = receive(edit diary, message("ann", "1", lift_lines("Rebar")))
   notice = "This address failed. Below is a copy of the message.\n\n{diary.unsent[0].text}"
-  expect diary.receive(message("MAILER-DAEMON", "2", notice, "Return-Path: <>\n"))
+  expect receive(edit diary, message("MAILER-DAEMON", "2", notice, "Return-Path: <>\n"))
     == :left(:automatic)
 }
 
 test "only its requester can cancel a lift, by replying to one of its messages" {
   var diary = Diary.new()
-  _ = diary.receive(message("ann", "1", lift_lines("Rebar")))
+  _ = receive(edit diary, message("ann", "1", lift_lines("Rebar")))
   before = json.encode(diary.register)
   stray = each(reply("bob", "2", "1", "Cancel"), message("ann", "2", "Cancel"))
-  expect diary.receive(stray) == :replied("unreadable: It replies to none of your lifts.")
+  expect receive(edit diary, stray) == :replied("unreadable: It replies to none of your lifts.")
   expect json.encode(diary.register) == before
 
   cancel = message("ann", "3", "Cancel", "In-Reply-To: <{diary.unsent[0].message_id}>\n")
-  expect diary.receive(cancel)
+  expect receive(edit diary, cancel)
     == :replied("cancelled Rebar. Released Rebar, TC1 on Thursday 2027-01-07, 09:00-09:30.")
-  expect diary.loads() == "" and diary.last_reply().starts_with("Cancelled: Rebar\n")
-  expect diary.receive(cancel) == :already_answered
+  expect loads(diary) == "" and last_reply(diary).starts_with("Cancelled: Rebar\n")
+  expect receive(edit diary, cancel) == :already_answered
 }
 
 test "the answer to Cancel names a booking that has begun, even if the lift has moved to another day" {
   var diary = Diary.new()
-  _ = diary.receive(message("ann", "1", lift_lines("Rebar")))
+  _ = receive(edit diary, message("ann", "1", lift_lines("Rebar")))
   has_moved = each(false, true)
   if has_moved {
-    _ = diary.receive(
+    _ = receive(
+      edit diary,
       reply("ann", "2", "1", lift_lines("Rebar") + "\nDate: 2027-01-08"),
       minute: 541,
     )
   }
 
-  expect diary.receive(reply("ann", "3", "1", "Cancel"), minute: 542) == :replied(
+  expect receive(edit diary, reply("ann", "3", "1", "Cancel"), minute: 542) == :replied(
     if has_moved {
       "cancelled Rebar. Released Rebar, TC1 on Friday 2027-01-08, 09:00-09:30."
     } else {
@@ -512,22 +530,23 @@ test "the answer to Cancel names a booking that has begun, even if the lift has 
     }
   )
 
-  expect diary.last_reply()
-    .contains("so it stands:\nRebar, TC1 on Thursday 2027-01-07, 09:00-09:30")
-  expect diary.loads() == "Rebar"
+  expect last_reply(diary).contains("so it stands:\nRebar, TC1 on Thursday 2027-01-07, 09:00-09:30")
+  expect loads(diary) == "Rebar"
 }
 
 test "a lift that's cancelled in an older diary keeps its name, and hands on its rigging" {
   var diary = json.decode_saved<Diary>(older_diary)
-  expect diary.receive(reply("ann", "3", "1", "Cancel"))
+  expect receive(edit diary, reply("ann", "3", "1", "Cancel"))
     == :replied("cancelled Rebar. Released Rebar, TC1 on Friday 2027-01-08, 09:00-10:30.")
   diary = json.decode_saved<Diary>(json.encode(diary))
-  expect diary.receive(reply("ann", "4", "3", "Cancel")) == :replied("nothing to cancel for Rebar.")
-  expect diary.receive(reply("ann", "5", "2", "Cancel")) == :replied("nothing to cancel for mesh.")
+  expect receive(edit diary, reply("ann", "4", "3", "Cancel"))
+    == :replied("nothing to cancel for Rebar.")
+  expect receive(edit diary, reply("ann", "5", "2", "Cancel"))
+    == :replied("nothing to cancel for mesh.")
 
-  _ = diary.receive(reply("ann", "6", "4", lift_lines("Rebar")))
+  _ = receive(edit diary, reply("ann", "6", "4", lift_lines("Rebar")))
   expect ["Confirmed", "Rigging: 800 kg", "Date: 2027-01-08", "Duration: 90 min"].all(
-    line => diary.last_reply().contains(line)
+    line => last_reply(diary).contains(line)
   )
 }
 
@@ -537,48 +556,49 @@ const no_offer = Handled.replied("unreadable: It replies to no open offer.")
 fn with_offer() -> Diary {
   var diary = Diary.new()
   lines = lift_lines("Rebar", "05:00-06:00") + "\nRigging: 800 kg\nDuration: 45 min"
-  _ = diary.receive(message("ann", "1", lines))
+  _ = receive(edit diary, message("ann", "1", lines))
   json.decode_saved<Diary>(json.encode(diary))
 }
 
 test "Accept books the offered time with all else as before, and only once" {
   var diary = with_offer()
   parent = each("1@trade.example", diary.unsent[0].message_id[..])
-  expect diary.receive(message("ann", "2", "Accept", "In-Reply-To: <{parent}>\n"))
+  expect receive(edit diary, message("ann", "2", "Accept", "In-Reply-To: <{parent}>\n"))
     == :replied("confirmed Rebar: TC1 on Thursday 2027-01-07, 07:00-07:45.")
-  expect diary.last_reply().contains("Weight: 1200 kg\nRigging: 800 kg\n")
+  expect last_reply(diary).contains("Weight: 1200 kg\nRigging: 800 kg\n")
 
-  expect diary.receive(reply("ann", "3", each("1", "2"), each("Accept", "Decline"))) == no_offer
-  expect diary.last_reply().contains("is booked:\nRebar, TC1 on Thursday 2027-01-07, 07:00-07:45")
+  expect receive(edit diary, reply("ann", "3", each("1", "2"), each("Accept", "Decline")))
+    == no_offer
+  expect last_reply(diary).contains("is booked:\nRebar, TC1 on Thursday 2027-01-07, 07:00-07:45")
 }
 
 test "an acceptance of an old refusal doesn't book the offer of a newer one" {
   var diary = with_offer()
-  expect diary.receive(reply("ann", "2", "1", "Accept"), minute: 421) == :replied(
+  expect receive(edit diary, reply("ann", "2", "1", "Accept"), minute: 421) == :replied(
     "refused Rebar: It's too late for 07:00-07:45 on Thursday 2027-01-07."
       + " Offered TC1 on Thursday 2027-01-07, 07:01-07:46."
   )
 
   before = json.encode(diary.register)
   headers = "References: <2@trade.example> <1@trade.example> <other@trade.example>\n"
-  expect diary.receive(message("ann", "3", "Accept", headers), minute: 421) == no_offer
-  expect diary.last_reply().contains("on offer:\nRebar, TC1 on Thursday 2027-01-07, 07:01-07:46")
+  expect receive(edit diary, message("ann", "3", "Accept", headers), minute: 421) == no_offer
+  expect last_reply(diary).contains("on offer:\nRebar, TC1 on Thursday 2027-01-07, 07:01-07:46")
   expect json.encode(diary.register) == before
 
   // Message 3 changed nothing, so it isn't one of the lift's.
   thread = "References: <1@trade.example> <2@trade.example> <3@trade.example>\n"
-  expect diary.receive(message("ann", "4", "Accept", thread), minute: 421)
+  expect receive(edit diary, message("ann", "4", "Accept", thread), minute: 421)
     == :replied("confirmed Rebar: TC1 on Thursday 2027-01-07, 07:01-07:46.")
 }
 
 test "Decline or Cancel closes an offer, and the lift can still be amended" {
   var diary = with_offer()
   (word, summary) = each(("Decline", "declined Rebar."), ("Cancel", "cancelled Rebar."))
-  expect diary.receive(reply("ann", "2", "1", word)) == :replied(summary)
-  expect diary.receive(reply("ann", "3", "1", "Accept")) == no_offer
-  expect diary.last_reply().contains("Rebar has no booking and no open offer.")
+  expect receive(edit diary, reply("ann", "2", "1", word)) == :replied(summary)
+  expect receive(edit diary, reply("ann", "3", "1", "Accept")) == no_offer
+  expect last_reply(diary).contains("Rebar has no booking and no open offer.")
 
-  expect diary.receive(reply("ann", "4", "2", lift_lines("Mesh")))
+  expect receive(edit diary, reply("ann", "4", "2", lift_lines("Mesh")))
     == :replied("confirmed Mesh: TC1 on Thursday 2027-01-07, 09:00-09:45.")
 }
 
@@ -586,12 +606,12 @@ test "nobody else can accept or decline an offer" {
   var diary = with_offer()
   before = json.encode(diary.register)
   headers = "In-Reply-To: <1@trade.example>\nReply-To: ann@trade.example\n"
-  expect diary.receive(message("bob", "2", each("Accept", "Decline"), headers))
+  expect receive(edit diary, message("bob", "2", each("Accept", "Decline"), headers))
     == :replied("unreadable: It replies to none of your lifts.")
   expect json.encode(diary.register) == before
 }
 
 test "an older diary has no open offers" {
   var diary = json.decode_saved<Diary>(older_diary)
-  expect diary.receive(reply("ann", "3", "2", each("Accept", "Decline"))) == no_offer
+  expect receive(edit diary, reply("ann", "3", "2", each("Accept", "Decline"))) == no_offer
 }

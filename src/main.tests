@@ -3,23 +3,16 @@ import sim
 import extra/mbox
 import extra/mime
 import server/scenarios {
-  CommandResult, check_all_or_nothing, check_concurrent, read_file, remove_file, run_command,
-  start_command, write_file,
+  CommandResult, check_concurrent, read_file, remove_file, run_command, start_command, write_file,
 }
-import ./samples { lift_lines, message, older_diary, reply, site_json }
-
-fn two_requests() -> Text {
-  message("ann", "1", lift_lines("Rebar", "09:00-09:30"))
-    + message("bob", "2", lift_lines("Ply", "09:00-09:30"))
+import ./samples {
+  between, chiller, early_on_friday, lift_lines, message, older_diary, overloaded, reply,
+  rigging_queried, site_json, two_answers, two_replies, two_requests,
 }
-
-const two_answers = "ann: confirmed Rebar: TC1 on Thursday 2027-01-07, 09:00-09:30.\n"
-  + "bob: refused Ply: Other lifts leave no 30 min free in 09:00-09:30 on Thursday"
-  + " 2027-01-07. Offered TC1 on Thursday 2027-01-07, 07:00-07:30.\n"
 
 // Runs the scene on a machine that has the example site in site/, the inbox in `in`, and another
 // with Cat's request in `in2`.
-fn with_site(inbox: Str, hold_minutes: Int? = none, notice_minutes: Int? = none, scene: fn()) {
+pub fn with_site(inbox: Str, hold_minutes: Int? = none, notice_minutes: Int? = none, scene: fn()) {
   (site, other) =
     (site_json(hold_minutes, notice_minutes), message("cat", "3", lift_lines("Bricks")))
   scenarios.run(
@@ -30,18 +23,23 @@ fn with_site(inbox: Str, hold_minutes: Int? = none, notice_minutes: Int? = none,
   )
 }
 
-const thursday = "2027-01-07"
-
 // For a run that may fail or be interrupted. Any other goes through `book_at`.
-fn book_command(time: Str, day: Str = thursday, inbox: Str = "in", outbox: Str = "out") -> Text {
+pub fn book_command(
+  time: Str,
+  day: Str = "2027-01-07",
+  inbox: Str = "in",
+  outbox: Str = "out",
+) -> Text {
   "--now {day}T{time} book site {inbox} {outbox}"
 }
 
-fn book_at(time: Str, day: Str = thursday, inbox: Str = "in", outbox: Str = "out") -> Text {
+pub fn book_at(time: Str, day: Str = "2027-01-07", inbox: Str = "in", outbox: Str = "out") -> Text {
   report_of(book_command(time, day, inbox, outbox))
 }
 
-fn show_at(time: Str, day: Str = thursday) -> Text { report_of("--now {day}T{time} show site") }
+pub fn show_at(time: Str, day: Str = "2027-01-07") -> Text {
+  report_of("--now {day}T{time} show site")
+}
 
 // What a command prints, without the senders' domain. It has to succeed.
 fn report_of(command: Str) -> Text {
@@ -50,16 +48,13 @@ fn report_of(command: Str) -> Text {
   result.stdout.replace("@trade.example", "")
 }
 
-// Why a lift from West gate to Core A is refused, if it's that heavy with its rigging.
-fn overloaded(kg: Int, chart_kg: Int = 4500) -> Text {
-  "No crane can make this lift. TC1: {kg} kg with rigging is over its {chart_kg} kg at 22.4 m."
-    + " TC2: 53.9 m is out of reach."
-}
+// More file operations than a run makes.
+pub const most_operations = 150
 
-fn contents(path: Str) -> Text { read_file(path) else panic("{path} is there") }
+pub fn contents(path: Str) -> Text { read_file(path) else panic("{path} is there") }
 
 // For each reply in the outbox: who it's to, what it answers and its first line.
-fn sent(outbox: Str = "out") -> List<Text> {
+pub fn sent(outbox: Str = "out") -> List<Text> {
   mbox.parse(read_file(outbox) else "").map(reply => {
     (root, _) = mime.parse(reply.bytes, mime.Limits {})
     (to, parent) =
@@ -68,10 +63,10 @@ fn sent(outbox: Str = "out") -> List<Text> {
   })
 }
 
-const two_replies: List<Text> = [
-  "ann@trade.example <1@trade.example> Confirmed: Rebar",
-  "bob@trade.example <2@trade.example> Refused: Ply",
-]
+// The text of that reply in the outbox.
+pub fn answer_text(index: Size) -> Text {
+  mime.parse(mbox.parse(contents("out"))[index].bytes, mime.Limits {}).0.text_lossy()
+}
 
 test "requests are answered and marked, and the next run skips them" with scenarios {
   with_site(two_requests(), () => {
@@ -261,10 +256,6 @@ test "a booking that a new site file rules out is warned of until it has ended" 
   })
 }
 
-fn between(load: Str, pick_up: Str, set_down: Str, window: Str = "09:00-11:00") -> Text {
-  lift_lines(load, window).replace("West gate", pick_up).replace("Core A", set_down)
-}
-
 test "after a jib is lengthened, new lifts keep clear of its whole circle" with scenarios {
   inbox = message("ann", "1", lift_lines("Rebar"))
     + message("ann", "2", between("Mesh", "-10, 20", "Core A", "13:00-14:00"))
@@ -378,11 +369,6 @@ test "holds lapse unless they're accepted, and their offers stay open" with scen
     expect contents("out").contains("10:00-10:30\n\nHeld until 2027-01-07 09:10.\n")
     expect contents("in").count("\nX-Status: A\n") == 9
   })
-}
-
-// Ann's message 1 is refused, and she's offered 07:00-07:30 on Friday.
-fn early_on_friday() -> Text {
-  message("ann", "1", lift_lines("Rebar", "05:00-06:00") + "\nDate: 2027-01-08")
 }
 
 const lapsed_rebar = "LAPSED: Rebar, TC1 on Friday 2027-01-08, 07:00-07:30, for ann.\n"
@@ -799,10 +785,6 @@ test "a site file with too much notice is refused" with scenarios {
   })
 }
 
-fn chiller(more: Str = "") -> Text { "{lift_lines("Chiller", weight: "4000 kg")}\n{more}" }
-
-const rigging_queried = "unreadable: The Rigging line wasn't understood."
-
 test "a remark below the Window line doesn't hide the lines after it" with scenarios {
   beam = "The spreader beam is 2000 kg, according to bob@hire.example:\nRigging: 2000 kg"
   plan = "From our 2027 lift plan, agreed with jo@plant.example:\nDate: 2027-01-08\nDuration: 2 h"
@@ -866,11 +848,6 @@ test "an acceptance that gives rigging with no unit isn't booked" with scenarios
     expect book_at("06:30").ends_with("\nann: unreadable: It asks for more than one thing.\n")
     expect contents("out").contains("\n> Rigging weight: 2000\n")
   })
-}
-
-// The text of that reply in the outbox.
-fn answer_text(index: Size) -> Text {
-  mime.parse(mbox.parse(contents("out"))[index].bytes, mime.Limits {}).0.text_lossy()
 }
 
 test "our answer isn't read as a request, whatever it's quoted under" with scenarios {
@@ -1072,9 +1049,6 @@ test "a run that fails leaves no lock" with scenarios {
     expect run_command(locking_command()).exit_code == 1 and not has_locks()
   })
 }
-
-// More than a run makes.
-const most_operations = 150
 
 test "whenever another program can take a mailbox's lock, it has the mailbox to itself"
     with scenarios {
@@ -1318,6 +1292,7 @@ test "an older diary's lifts can be cancelled, and then amended" with scenarios 
 
 // What the next test's two runs save. The first has a booking and a held offer.
 const diary_at_0630: [u8] = embed "tests/golden/diary-at-0630.json"
+
 const diary_at_0910: [u8] = embed "tests/golden/diary-at-0910.json"
 
 test "a diary is written and read in the same form as before, byte for byte" with scenarios {
