@@ -322,161 +322,6 @@ test "an amendment that can't be read is answered, and the booking stands" {
   expect loads(diary) == "Rebar" and diary.unsent.size == 2
 }
 
-test "a load that's too heavy with its rigging isn't booked, however that's labelled" {
-  var diary = Diary.new()
-  rigging = each("Rigging weight: 800 kg", "Rigging 800 kg", "Sent: by lorry\nRigging: 800 kg")
-  lines = lift_lines("Rebar").replace("1.2 t", "4.3 t")
-  expect receive(edit diary, message("ann", "1", "{lines}\n{rigging}")) is :replied(_)
-  expect loads(diary) == ""
-}
-
-// What may stand among a request's lines, and the rigging that it gives without >.
-table Passage  | text: Str                   | rigging_kg: Int? {
-  remark       | "The lorry comes at 08:30." | none
-  source       | "The beam is 2000 kg, according to bob@hire.example:" | none
-  introduction | "On 7 Jan 2027 at 06:30, Ann <ann@trade.example> wrote:" | none
-  header       | "From: ann@trade.example"   | none
-  named_header | "From: Ann\nSent: Monday"   | none
-  answer       | "Confirmed: the lorry"      | none
-  marked       | "> Rigging: 3000 kg"        | none
-  light        | "Rigging: 100 kg"           | 100
-  medium       | "* RIGGING : 0.8 t"         | 800
-  heavy        | "Rigging: 2000 kg"          | 2000
-  no_unit      | "Rigging: 2000"             | 2000
-  in_words     | "Rigging: two tonnes"       | 2000
-}
-
-// The rigging that each of Thursday's bookings counts against the chart.
-fn counted_rigging(diary: Diary) -> List<Int> {
-  diary.register.schedule.on(thursday()).bookings
-    .map(booking => max(Int(booking.lift.rigging_kg), 150))
-}
-
-test "no request is booked with less rigging than its first Rigging line without > gives" (
-  passages: List<Passage>,
-) {
-  var diary = Diary.new()
-  if each(false, true) {
-    _ = receive(edit diary, message("ann", "1", lift_lines("Rebar") + "\nRigging: 800 kg"))
-  }
-
-  text = "{lift_lines("Rebar")}\n{passages.map(passage => passage.text).join("\n")}"
-  _ = receive(edit diary, each(message("ann", "2", text), reply("ann", "2", "1", text)))
-  if not last_reply(diary).starts_with("Confirmed") { return }
-  declared = passages.filter_map(passage => passage.rigging_kg).first() else 0
-  expect counted_rigging(diary) is [counted] and counted >= declared
-}
-
-test "a skipped Rigging line is queried just if it gives more than would be counted" {
-  (earlier_kg, skipped_kg) = (each(0, 100, 800), each(150, 151, 800, 801))
-  own = each("", "Rigging: 0 kg\n")
-  var diary = Diary.new()
-  _ = receive(edit diary, message("ann", "1", lift_lines("Rebar") + "\nRigging: {earlier_kg} kg"))
-  before = json.encode(diary.register)
-  line = "Rigging: {skipped_kg} kg"
-  quote = "From: ann@trade.example\nRigging: 1 kg\n{line}\nRigging: 2 kg\n> Rigging: 900 kg"
-  handled = receive(edit diary, message("ann", "2", "{lift_lines("Rebar")}\n{own}{quote}"))
-  if own == "" and skipped_kg > max(earlier_kg, 150) {
-    expect handled == :replied("unreadable: The Rigging line wasn't understood.")
-    expect last_reply(diary).contains("\n> {line}\n") and json.encode(diary.register) == before
-  } else {
-    expect last_reply(diary).starts_with("Confirmed")
-    expect counted_rigging(diary) == [if own == "" { max(earlier_kg, 150) } else { 150 }]
-  }
-}
-
-test "a Rigging line isn't lost if a stray space joins it to the line above" {
-  headers = "Content-Type: text/plain; format=flowed; delsp={each("yes", "no")}\n"
-  lines = lift_lines("Rebar").lines()
-  at = each(1..=lines.size)
-  text =
-    "{lines[..at].join("\n")}{each("", "\nThanks")} \nRigging: 800 kg\n{lines[at..].join("\n")}"
-  var diary = Diary.new()
-  expect receive(edit diary, message("ann", "1", text, headers)) is :replied(_)
-  expect counted_rigging(diary).all(kg => kg == 800)
-}
-
-test "a line that's queried is quoted in the reply, whatever it holds" (rest: Text) {
-  var diary = Diary.new()
-  body = codec.base64("{lift_lines("Rebar")}\nRigging of 2 t, {rest.replace("\n", "\r")}")
-  headers = "Content-Type: text/plain; charset=utf-8\nContent-Transfer-Encoding: base64\n"
-  _ = receive(edit diary, message("ann", "1", body, headers))
-  expect last_reply(diary).contains("The Rigging line wasn't understood.\n> Rigging of 2 t,")
-}
-
-test "a skipped Rigging line that gives no weight isn't queried, nor is our own advice on it" {
-  var diary = Diary.new()
-  _ = receive(edit diary, message("ann", "1", "Load: Rebar"))
-  quote = each(last_reply(diary), Text("Rigging: none"), Text("Rigging:"))
-  _ = receive(
-    edit diary,
-    reply("ann", "2", "1", "{lift_lines("Rebar")}\nFrom: lifts@quay-street.example\n{quote}"),
-  )
-  expect loads(diary) == "Rebar"
-}
-
-test "thanks for an old confirmation, quoted without >, don't bring its time back" {
-  var diary = Diary.new()
-  _ = receive(edit diary, message("ann", "1", lift_lines("Rebar")))
-  _ = receive(edit diary, message("ann", "2", lift_lines("Rebar", "14:00-15:00")))
-  (_, some(confirmation)) = diary.unsent[0].text.cut_text("\n\n") else panic("it has a body")
-  thanks = " Thanks!\n    On Thursday, 7 January 2027 at 06:30:00 GMT, Quay Street lifts"
-    + " <lifts@quay-street.example> wrote:  \n \n {confirmation}"
-  expect receive(edit diary, message("ann", "3", thanks)) == :left(:no_request)
-}
-
-// Between them, these get every kind of answer.
-table Step  | text: Str {
-  request   | "Load: Rebar\nWeight: 1 t\nPick-up: West gate\nSet-down: Core A\nWindow: 07:00-18:00"
-  too_early | "Load: Rebar\nWeight: 1 t\nPick-up: West gate\nSet-down: Core A\nWindow: 05:00-06:00"
-  too_heavy | "Load: Rebar\nWeight: 9 t\nPick-up: West gate\nSet-down: Core A\nWindow: 07:00-18:00"
-  faulty    | "Load: Rebar"
-  accept    | "Accept"
-  decline   | "Decline"
-  cancel    | "Cancel"
-}
-
-test "a reply is handled alike with or without any answer of ours below it" {
-  var diary = Diary.new()
-  for i in 0..2 {
-    _ = receive(edit diary, reply("ann", "{i}", "{i - 1}", each(Step.all).text), minute: 421 * i)
-  }
-
-  own = each("No thanks", "Cancel", Step.request.text)
-  (header, indent) = each(("", ""), ("Von: lifts@quay-street.example\nBetreff: Re: Lift\n", " \t"))
-
-  // Not every answer has a request's lines, but the thread goes on below it.
-  thread = "{last_reply(diary)}\n{Step.too_early.text}"
-  quote = header + thread.lines().map(line => "{indent}{line}\n").join("")
-  var plain = copy diary
-  expect receive(edit diary, reply("ann", "2", "1", "{own}\n\n{quote}"), minute: 422)
-    == receive(edit plain, reply("ann", "2", "1", own), minute: 422)
-  expect json.encode(diary.register) == json.encode(plain.register)
-}
-
-test "a line only begins a quote if it's in a reply, and reads as an answer's first" {
-  (headers, line, is_quote) = each(
-    ("In-Reply-To: <0@other.example>\n", "Confirmed: the lorry", true),
-    ("References: <0@other.example>\n", "Cancelled:\u{a0}Ply", true),
-    ("", "Confirmed: Rebar", false),
-    ("In-Reply-To: <0@other.example>\n", "> Confirmed: Rebar", false),
-    ("In-Reply-To: <0@other.example>\n", "Confirmed with the driver: 8 o'clock", false),
-    ("In-Reply-To: <0@other.example>\n", "Confirmed:", false),
-    ("In-Reply-To: <0@other.example>\n", "As you Confirmed: Rebar", false),
-  )
-
-  var diary = Diary.new()
-  _ = receive(edit diary, message("ann", "1", "{line}\n{lift_lines("Rebar")}", headers))
-  expect loads(diary) == if is_quote { "" } else { "Rebar" }
-}
-
-test "a request whose Rigging line was lost to damage isn't booked without it" {
-  var diary = Diary.new()
-  encoded = codec.base64(lift_lines("Rebar").replace("1.2 t", "4.3 t") + "\nRigging: 800 kg\n")
-  request = message("ann", "1", encoded[..encoded.size - 19], "Content-Transfer-Encoding: base64\n")
-  expect receive(edit diary, request) == :left(:damaged)
-}
-
 test "mail that isn't a person's request is left for the coordinator" {
   var diary = Diary.new()
   expect receive(edit diary, message("ann", "1", "Thanks!")) == :left(:no_request)

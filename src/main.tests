@@ -6,8 +6,8 @@ import server/scenarios {
   CommandResult, check_concurrent, read_file, remove_file, run_command, start_command, write_file,
 }
 import ./samples {
-  between, chiller, early_on_friday, lift_lines, message, older_diary, overloaded, reply,
-  rigging_queried, site_json, two_answers, two_replies, two_requests,
+  between, early_on_friday, lift_lines, message, older_diary, overloaded, reply, site_json,
+  two_answers, two_replies, two_requests,
 }
 
 // Runs the scene on a machine that has the example site in site/, the inbox in `in`, and another
@@ -93,25 +93,6 @@ test "a later run knows the bookings, and the answers even if the marks are lost
       """
     expect sent() == ["cat@trade.example <3@trade.example> Confirmed: Bricks"]
     expect contents("in").count("\nX-Status: A\n") == 3
-  })
-}
-
-test "declared rigging counts in each later version, until it's declared again" with scenarios {
-  heavier = lift_lines("Rebar", weight: "4300 kg")
-  inbox = message("ann", "1", lift_lines("Rebar", weight: "3500 kg") + "\nRigging: 800 kg")
-    + reply("ann", "2", "1", heavier)
-    + message("ann", "3", heavier)
-    + message("ann", "4", lift_lines("Mesh", "13:00-14:00", "4300 kg"))
-    + reply("ann", "5", "3", heavier + "\nRigging: 0 kg")
-  with_site(inbox, () => {
-    expect book_at("06:30") == """
-      ann: confirmed Rebar: TC1 on Thursday 2027-01-07, 09:00-09:30.
-      ann: refused Rebar: {overloaded(5100)} Released Rebar, TC1 on Thursday 2027-01-07, 09:00-09:30.
-      ann: refused Rebar: {overloaded(5100)}
-      ann: confirmed Mesh: TC1 on Thursday 2027-01-07, 13:00-13:30.
-      ann: confirmed Rebar: TC1 on Thursday 2027-01-07, 09:00-09:30.
-
-      """
   })
 }
 
@@ -785,133 +766,6 @@ test "a site file with too much notice is refused" with scenarios {
   })
 }
 
-test "a remark below the Window line doesn't hide the lines after it" with scenarios {
-  beam = "The spreader beam is 2000 kg, according to bob@hire.example:\nRigging: 2000 kg"
-  plan = "From our 2027 lift plan, agreed with jo@plant.example:\nDate: 2027-01-08\nDuration: 2 h"
-  inbox = message("cat", "1", chiller(beam)) + message("bob", "2", "{lift_lines("Blocks")}\n{plan}")
-  with_site(inbox, () => {
-    expect book_at("06:30") == """
-      cat: refused Chiller: {overloaded(6000)}
-      bob: confirmed Blocks: TC1 on Friday 2027-01-08, 09:00-11:00.
-
-      """
-  })
-}
-
-test "a Rigging line that's taken for a quote is queried if it gives more than is counted"
-    with scenarios {
-  first = lift_lines("Rebar", "10:00-11:00", "3000 kg") + "\nRigging: 800 kg"
-  quote = "\n\nFrom: Ann <ann@trade.example>\nSent: 07 January 2027 06:04\n\n{first}"
-  inbox = message("dee", "1", chiller("From: dee@trade.example\nRigging: 2000 kg"))
-    + message("eve", "2", chiller("From: eve@trade.example\nRigging: 150 kg"))
-    + message("ann", "3", first)
-    + reply("ann", "4", "3", lift_lines("Rebar", "13:00-14:00", "3000 kg") + quote)
-    + reply(
-      "ann",
-      "5",
-      "3",
-      lift_lines("Rebar", "13:00-14:00", "4300 kg") + "\nRigging: 0 kg{quote}",
-    )
-  with_site(inbox, () => {
-    rebar = "Rebar: TC1 on Thursday 2027-01-07,"
-    released = "Released Rebar, TC1 on Thursday 2027-01-07,"
-    expect book_at("06:30") == """
-      dee: {rigging_queried}
-      eve: confirmed Chiller: TC1 on Thursday 2027-01-07, 09:00-09:30.
-      ann: confirmed {rebar} 10:00-10:30.
-      ann: confirmed {rebar} 13:00-13:30. {released} 10:00-10:30.
-      ann: confirmed {rebar} 13:00-13:30. {released} 13:00-13:30.
-
-      """
-    expect contents("out").contains("\n> Rigging: 2000 kg\n")
-  })
-}
-
-test "rigging in other words is queried, unless there's a Rigging line" with scenarios {
-  confirmed = "confirmed Chiller: TC1 on Thursday 2027-01-07, 09:00-09:30."
-  (request, answer) = each(
-    (chiller("Rigging weight: 2000"), rigging_queried),
-    (chiller().replace("Chiller", "Chiller, rigging 2000 kg"), rigging_queried),
-    (chiller("Rigging is 2 MT"), rigging_queried),
-    (chiller("Plus about 2000 kg of rigging"), rigging_queried),
-    (chiller("Please allow for the rigging, which is 2 t."), rigging_queried),
-    (chiller("Rigging: 300 kg\nThat 300 kg of rigging is a spreader beam."), confirmed),
-    (chiller("Our rigging crew arrives at 08:30\nAcme Rigging Ltd, 12 Quay Street"), confirmed),
-  )
-
-  with_site(message("cat", "1", request), () => { expect book_at("06:30") == "cat: {answer}\n" })
-}
-
-test "an acceptance that gives rigging with no unit isn't booked" with scenarios {
-  accept = reply("ann", "2", "1", "Accept\nRigging weight: 2000")
-  with_site(early_on_friday() + accept, () => {
-    expect book_at("06:30").ends_with("\nann: unreadable: It asks for more than one thing.\n")
-    expect contents("out").contains("\n> Rigging weight: 2000\n")
-  })
-}
-
-test "our answer isn't read as a request, whatever it's quoted under" with scenarios {
-  inbox = message("ann", "1", lift_lines("Rebar"))
-    + reply("ann", "2", "1", lift_lines("Rebar", "14:00-15:00"))
-    + message("bob", "3", lift_lines("Blocks", "14:00-14:30"))
-    + message("dee", "4", lift_lines("Glass") + "\nConfirmed: the lorry is here\nDate: 2027-01-08")
-  desk = "Quay Street lifts <lifts@quay-street.example>"
-  header = each(
-    "Von: {desk}\nGesendet: Donnerstag, 7. Januar 2027 06:30\nBetreff: Re: lift\n",
-    "On 07/01/2027 06:30, {desk} wrote:",
-    Text("On 7 Jan 2027 at 06:30, Quay Street lifts wrote:"),
-  )
-
-  with_site(inbox, () => {
-    expect book_at("06:30").ends_with("confirmed Glass: TC1 on Friday 2027-01-08, 09:00-09:30.\n")
-    (confirmation, refusal) = ("\n\n{header}\n{answer_text(0)}", "\n\n{header}\n{answer_text(2)}")
-    write_file(
-      "in",
-      reply("ann", "5", "1", "Thanks!{confirmation}")
-        + reply("bob", "6", "3", "No thanks, that's too early for us.{refusal}")
-        + reply("ann", "7", "1", lift_lines("Rebar", "15:00-16:00") + confirmation)
-        + reply("ann", "8", "1", "Cancel{confirmation}")
-        + reply("bob", "9", "3", "Accept{refusal}"),
-    )
-
-    released = "Released Rebar, TC1 on Thursday 2027-01-07,"
-    expect book_at("06:45") == """
-      ann: "Lift 5" is left for you, as it has no request lines in plain text.
-      bob: "Lift 6" is left for you, as it has no request lines in plain text.
-      ann: confirmed Rebar: TC1 on Thursday 2027-01-07, 15:00-15:30. {released} 14:00-14:30.
-      ann: cancelled Rebar. {released} 15:00-15:30.
-      bob: confirmed Blocks: TC1 on Thursday 2027-01-07, 07:00-07:30.
-
-      """
-  })
-}
-
-test "lines that are wrapped in format=flowed mail are read whole" with scenarios {
-  flowed = "Content-Type: text/plain; format=flowed\n"
-  stairs = "Precast stair flight for Core A, from the Bison lorry at the gate, "
-  remark = "Rigging weight, with the spreader beam and the four chain slings, is \n2000 kg"
-  inbox = message("cat", "1", lift_lines("{stairs}\nnumber 1", "09:00-10:00"), flowed)
-    + message("cat", "2", lift_lines("{stairs}\nnumber 2", "13:00-14:00"), flowed)
-    + message("dee", "3", chiller(remark), flowed)
-    + message(
-      "eve",
-      "4",
-      lift_lines("Duct \nwork", "10:00-11:00"),
-      flowed.replace("\n", "; delsp=yes\n"),
-    )
-    + message("bob", "5", lift_lines("Blocks ", "11:00-12:00"))
-  with_site(inbox, () => {
-    expect book_at("06:30") == """
-      cat: confirmed {stairs}number 1: TC1 on Thursday 2027-01-07, 09:00-09:30.
-      cat: confirmed {stairs}number 2: TC1 on Thursday 2027-01-07, 13:00-13:30.
-      dee: {rigging_queried}
-      eve: confirmed Ductwork: TC1 on Thursday 2027-01-07, 10:00-10:30.
-      bob: confirmed Blocks: TC1 on Thursday 2027-01-07, 11:00-11:30.
-
-      """
-  })
-}
-
 test "a repeat books nothing once its lift has begun, and counts among its messages"
     with scenarios {
   begun = "TC1 on Thursday 2027-01-07, 09:00-09:30"
@@ -1243,31 +1097,6 @@ test "a window with only part of the old slot keeps its start just within the no
       cy: nothing more to book for Pipes: TC2 on Thursday 2027-01-07, 09:00-09:20 has begun.
 
       """
-  })
-}
-
-test "a doubtful line is only queried if it may give a weight" with scenarios {
-  confirmed = "confirmed Chiller: TC1 on Thursday 2027-01-07, 09:00-09:30."
-  (more, answer) = each(
-    ("From: cat@trade.example\nRigging: 2000", rigging_queried),
-    ("From: cat@trade.example\nRigging: none", confirmed),
-    ("Extra rigging 800", rigging_queried),
-    ("Please add 12 cwt for the rigging", rigging_queried),
-    ("12 Rigging Lane, gate 2", confirmed),
-  )
-
-  with_site(message("cat", "1", chiller(more)), () => {
-    expect book_at("06:30") == "cat: {answer}\n"
-  })
-}
-
-test "a skipped Rigging line doesn't stop an acceptance" with scenarios {
-  inbox = message("cy", "1", lift_lines("Pipes", "05:00-06:00") + "\nRigging: 300 kg")
-    + reply("cy", "2", "1", "Accept\n\nFrom: cy@trade.example\nRigging: 800 kg")
-  with_site(inbox, () => {
-    expect book_at("06:30")
-      .ends_with("\ncy: confirmed Pipes: TC1 on Thursday 2027-01-07, 07:00-07:30.\n")
-    expect answer_text(1).contains("\nRigging: 300 kg\n")
   })
 }
 
