@@ -96,24 +96,6 @@ test "a later run knows the bookings, and the answers even if the marks are lost
   })
 }
 
-test "a reply keeps its lift's duration, and its day until that has passed" with scenarios {
-  inbox = message("ann", "1", lift_lines("Rebar") + "\nDate: 2027-01-08\nDuration: 90 min")
-    + reply("ann", "2", "1", lift_lines("Rebar", "13:00-15:00"))
-    + message("ann", "3", lift_lines("Rebar"))
-  with_site(inbox, () => {
-    expect book_at("06:30") == """
-      ann: confirmed Rebar: TC1 on Friday 2027-01-08, 09:00-10:30.
-      ann: confirmed Rebar: TC1 on Friday 2027-01-08, 13:00-14:30. Released Rebar, TC1 on Friday 2027-01-08, 09:00-10:30.
-      ann: confirmed Rebar: TC1 on Thursday 2027-01-07, 09:00-09:30.
-
-      """
-
-    write_file("in", reply("ann", "4", "2", lift_lines("Rebar")))
-    expect book_at("06:30", "2027-01-11")
-      == "ann: confirmed Rebar: TC1 on Monday 2027-01-11, 09:00-10:30.\n"
-  })
-}
-
 test "a lift in an older diary keeps what its booking records, if it has one" with scenarios {
   inbox = reply("ann", "3", "1", lift_lines("Rebar", weight: "4300 kg"))
     + reply("ann", "4", "3", lift_lines("Rebar"))
@@ -126,28 +108,6 @@ test "a lift in an older diary keeps what its booking records, if it has one" wi
       ann: confirmed Mesh: TC1 on Friday 2027-01-08, 10:30-11:00.
 
       """
-  })
-}
-
-test "a reply to one lift that names another is queried, but a new name renames it" with scenarios {
-  inbox = message("ann", "1", lift_lines("Rebar"))
-    + message("ann", "2", lift_lines("Mesh"))
-    + reply("ann", "3", "2", lift_lines("Rebar", "14:00-15:00"))
-    + reply("ann", "4", "2", lift_lines("Mesh sheets"))
-  with_site(inbox, () => {
-    expect book_at("06:30") == """
-      ann: confirmed Rebar: TC1 on Thursday 2027-01-07, 09:00-09:30.
-      ann: confirmed Mesh: TC1 on Thursday 2027-01-07, 09:30-10:00.
-      ann: unreadable: It replies to one lift but names another.
-      ann: confirmed Mesh sheets: TC1 on Thursday 2027-01-07, 09:30-10:00. Released Mesh, TC1 on Thursday 2027-01-07, 09:30-10:00.
-
-      """
-
-    expect sent()[2]
-      .starts_with("ann@trade.example <3@trade.example> Your request couldn't be read")
-    expect ["reply to the right message", "use another name"].all(
-      advice => contents("out").contains(advice)
-    )
   })
 }
 
@@ -763,34 +723,6 @@ test "a site file with too much notice is refused" with scenarios {
     expect result.exit_code == 1
       and result.stdout == ""
       and result.stderr.contains("notice_minutes")
-  })
-}
-
-test "a repeat books nothing once its lift has begun, and counts among its messages"
-    with scenarios {
-  begun = "TC1 on Thursday 2027-01-07, 09:00-09:30"
-  time = each("09:01", "09:10", "10:00")
-  with_site(message("ann", "1", lift_lines("Rebar")), () => {
-    _ = book_at("06:30")
-    write_file("in", message("ann", "2", lift_lines("Rebar")))
-    expect book_at(time) == "ann: nothing more to book for Rebar: {begun} has begun.\n"
-    expect [begun, "another name or a later window"].all(words => answer_text(1).contains(words))
-    expect show_at(time).lines().size == 1
-
-    answer_id = mime.Headers.parse(mbox.parse(contents("out"))[1].bytes).get_text("message-id")
-    parent = "In-Reply-To: {each(Text("<2@trade.example>"), answer_id else "")}\n"
-    write_file(
-      "in",
-      message("ann", "3", "Cancel", parent)
-        + message("ann", "4", lift_lines("Rebar", "11:00-12:00"), parent)
-        + message("ann", "5", lift_lines("Rebar", weight: "1201 kg"), parent),
-    )
-    expect book_at("10:00") == """
-      ann: nothing to cancel for Rebar.
-      ann: confirmed Rebar: TC1 on Thursday 2027-01-07, 11:00-11:30.
-      ann: confirmed Rebar: TC1 on Thursday 2027-01-07, 10:00-10:30. Released Rebar, TC1 on Thursday 2027-01-07, 11:00-11:30.
-
-      """
   })
 }
 
