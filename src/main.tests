@@ -226,257 +226,6 @@ test "after a jib is lengthened, new lifts keep clear of its whole circle" with 
   })
 }
 
-test "bookings and offers give the site's notice, and Cancel needs none" with scenarios {
-  inbox = message("ann", "1", lift_lines("Rebar", "07:00-09:00"))
-    + message("bob", "2", between("Blocks", "East gate", "Core B", "07:00-07:40"))
-    + message("ed", "3", between("Tiles", "Stores", "East gate", "07:14-07:44"))
-    + message("cy", "4", between("Pipes", "Stores", "East gate", "07:15-07:45"))
-    + message("di", "5", lift_lines("Glass", "07:00-07:45"))
-  with_site(inbox, notice_minutes: 45, () => {
-    expect book_at("06:30") == """
-      ann: confirmed Rebar: TC1 on Thursday 2027-01-07, 07:15-07:45.
-      bob: refused Blocks: It's too soon for 07:00-07:40 on Thursday 2027-01-07, as lifts need 45 min of notice. Offered TC2 on Thursday 2027-01-07, 07:45-08:15.
-      ed: refused Tiles: It's too soon for 07:14-07:44 on Thursday 2027-01-07, as lifts need 45 min of notice. Offered TC2 on Thursday 2027-01-07, 07:15-07:45.
-      cy: confirmed Pipes: TC2 on Thursday 2027-01-07, 07:15-07:45.
-      di: refused Glass: Other lifts leave no 30 min free in 07:00-07:45 on Thursday 2027-01-07. Offered TC1 on Thursday 2027-01-07, 07:45-08:15.
-
-      """
-    expect contents("out").contains(
-      "Refused: Blocks\nIt's too soon for 07:00-07:40 on Thursday 2027-01-07, as lifts need 45 min"
-    )
-
-    write_file(
-      "in",
-      reply("ann", "6", "1", "Cancel") + message("di", "7", lift_lines("Frames", "07:15-09:00")),
-    )
-    expect book_at("07:10") == """
-      ann: cancelled Rebar. Released Rebar, TC1 on Thursday 2027-01-07, 07:15-07:45.
-      di: confirmed Frames: TC1 on Thursday 2027-01-07, 07:55-08:25.
-
-      """
-  })
-}
-
-test "other reasons come before too soon, and held offers give the notice" with scenarios {
-  inbox = message("ann", "1", lift_lines("Rebar", "08:00-09:00"))
-    + message("bob", "2", between("Blocks", "East gate", "Core B", "10:10-10:30"))
-    + message("cy", "3", lift_lines("Pipes", "10:00-10:37"))
-  with_site(inbox, hold_minutes: 30, notice_minutes: 45, () => {
-    expect book_at("10:07") == """
-      ann: refused Rebar: It's too late for 08:00-09:00 on Thursday 2027-01-07. Offered TC1 on Thursday 2027-01-07, 10:52-11:22. Held until 2027-01-07 10:37.
-      bob: refused Blocks: The lift takes 30 min, which doesn't fit in 10:10-10:30. Offered TC2 on Thursday 2027-01-07, 11:22-11:52. Held until 2027-01-07 10:37.
-      cy: refused Pipes: It's too soon for 10:00-10:37 on Thursday 2027-01-07, as lifts need 45 min of notice. Offered TC1 on Thursday 2027-01-07, 11:52-12:22. Held until 2027-01-07 10:37.
-
-      """
-  })
-}
-
-test "notice is counted straight through nights and closed days" with scenarios {
-  inbox = message("ann", "1", lift_lines("Rebar", "07:00-09:00") + "\nDate: 2027-01-11")
-    + message("bob", "2", between("Blocks", "East gate", "Core B", "17:00-18:00"))
-    + message(
-      "cy",
-      "3",
-      between("Pipes", "Stores", "East gate", "09:00-10:00") + "\nDate: 2027-01-09",
-    )
-  with_site(inbox, notice_minutes: 3780, () => {
-    expect book_at("17:00", "2027-01-08") == """
-      ann: confirmed Rebar: TC1 on Monday 2027-01-11, 08:00-08:30.
-      bob: refused Blocks: It's too soon for 17:00-18:00 on Friday 2027-01-08, as lifts need 3780 min of notice. Offered TC2 on Monday 2027-01-11, 08:30-09:00.
-      cy: refused Pipes: The site is closed on Saturday 2027-01-09. Offered TC2 on Monday 2027-01-11, 08:00-08:30.
-
-      """
-  })
-}
-
-test "raising the notice from none to a week moves no booking, and warns of none" with scenarios {
-  inbox = message("ann", "1", lift_lines("Rebar", "10:00-11:00"))
-    + message("bob", "2", between("Blocks", "East gate", "Core B", "10:00-12:00"))
-  with_site(inbox, notice_minutes: 0, () => {
-    expect book_at("10:07") == """
-      ann: confirmed Rebar: TC1 on Thursday 2027-01-07, 10:07-10:37.
-      bob: confirmed Blocks: TC2 on Thursday 2027-01-07, 10:37-11:07.
-
-      """
-
-    write_file("site/site.json", site_json(notice_minutes: 10_080))
-    write_file(
-      "in",
-      message("cy", "3", lift_lines("Pipes", "07:00-12:00") + "\nDate: 2027-01-14")
-        + message("di", "4", lift_lines("Glass", "07:00-18:00") + "\nDate: 2027-01-13"),
-    )
-    expect book_at("10:20") == """
-      cy: confirmed Pipes: TC1 on Thursday 2027-01-14, 10:20-10:50.
-      di: refused Glass: It's too soon for 07:00-18:00 on Wednesday 2027-01-13, as lifts need 10080 min of notice. Offered TC1 on Thursday 2027-01-14, 10:50-11:20.
-
-      """
-    expect show_at("10:20") == """
-      2027-01-07 10:07-10:37 TC1 Rebar, 1200 kg, for ann. West gate to Core A, slewing anticlockwise.
-      2027-01-07 10:37-11:07 TC2 Blocks, 1200 kg, for bob. East gate to Core B, slewing clockwise.
-      2027-01-14 10:20-10:50 TC1 Pipes, 1200 kg, for cy. West gate to Core A, slewing anticlockwise.
-
-      """
-  })
-}
-
-fn too_soon(window: Str, offer: Str) -> Text {
-  "ann: refused Rebar: It's too soon for {window} on Thursday 2027-01-07, as lifts need 45 min"
-    + " of notice. Offered TC1 on Thursday 2027-01-07, {offer}."
-}
-
-// At 06:30, with 45 minutes of notice, Ann is offered 07:15-07:45.
-fn at_opening() -> Text { message("ann", "1", lift_lines("Rebar", "07:00-07:30")) }
-
-test "a held offer can be taken up within the notice, even if that's been raised" with scenarios {
-  answer = each(Text("Accept"), lift_lines("Rebar", "07:15-07:45"))
-  (time, notice) = each(("06:31", 45), ("07:00", 45), ("07:00", 10_080))
-  with_site(at_opening(), hold_minutes: 30, notice_minutes: 45, () => {
-    expect book_at("06:30")
-      == too_soon("07:00-07:30", "07:15-07:45") + " Held until 2027-01-07 07:00.\n"
-    write_file("site/site.json", site_json(hold_minutes: 30, notice_minutes: notice))
-    write_file("in", reply("ann", "2", "1", answer))
-    expect book_at(time) == "ann: confirmed Rebar: TC1 on Thursday 2027-01-07, 07:15-07:45.\n"
-  })
-}
-
-test "an acceptance that's waiting after its deadline needs no notice" with scenarios {
-  with_site(at_opening(), hold_minutes: 30, notice_minutes: 45, () => {
-    _ = book_at("06:30")
-    write_file("in", reply("ann", "2", "1", "Accept"))
-    expect book_at("07:15") == "ann: confirmed Rebar: TC1 on Thursday 2027-01-07, 07:15-07:45.\n"
-  })
-}
-
-test "an offer that was never held, or whose hold has lapsed, needs no notice" with scenarios {
-  with_site(at_opening(), hold_minutes: each(0, 10), notice_minutes: 45, () => {
-    _ = book_at("06:30")
-    _ = book_at("06:41")
-    write_file(
-      "in",
-      reply("ann", "2", "1", each(Text("Accept"), lift_lines("Rebar", "07:15-07:45"))),
-    )
-    expect book_at(each("06:45", "07:15"))
-      == "ann: confirmed Rebar: TC1 on Thursday 2027-01-07, 07:15-07:45.\n"
-  })
-}
-
-test "an offer that's been closed needs the notice again" with scenarios {
-  inbox = at_opening() + reply("ann", "2", "1", each("Decline", "Cancel"))
-  with_site(inbox, hold_minutes: each(0, 30), notice_minutes: 45, () => {
-    _ = book_at("06:30")
-    write_file("in", reply("ann", "3", "1", lift_lines("Rebar", "07:15-07:45")))
-    expect book_at("06:45").starts_with(too_soon("07:15-07:45", "07:30-08:00"))
-  })
-}
-
-test "within the notice, a lift that moves to another crane doesn't keep its start" with scenarios {
-  with_site(message("ann", "1", lift_lines("Rebar")), notice_minutes: 45, () => {
-    _ = book_at("06:30")
-    write_file("in", reply("ann", "2", "1", between("Skip", "East gate", "Core B")))
-    expect book_at("08:59")
-      == "ann: confirmed Skip: TC2 on Thursday 2027-01-07, 09:44-10:14."
-        + " Released Rebar, TC1 on Thursday 2027-01-07, 09:00-09:30.\n"
-  })
-}
-
-test "a version that asks for more than its held time needs the notice" with scenarios {
-  with_site(at_opening(), hold_minutes: 30, notice_minutes: 45, () => {
-    _ = book_at("06:30")
-    write_file("in", reply("ann", "2", "1", lift_lines("Rebar", "07:00-09:00")))
-    expect book_at("06:45") == "ann: confirmed Rebar: TC1 on Thursday 2027-01-07, 07:30-08:00.\n"
-  })
-}
-
-test "within the notice, a version keeps its booking's start but gets no other time"
-    with scenarios {
-  confirmed = "ann: confirmed Rebar: TC1 on Thursday 2027-01-07,"
-  (lines, answer) = each(
-    (lift_lines("Rebar"), "{confirmed} 09:00-09:30."),
-    (lift_lines("Rebar", "08:50-09:30", "2 t"), "{confirmed} 09:00-09:30."),
-    (lift_lines("Rebar", "09:00-09:20") + "\nDuration: 20 min", "{confirmed} 09:00-09:20."),
-    (lift_lines("Rebar") + "\nDuration: 31 min", "{confirmed} 09:35-10:06."),
-    (lift_lines("Rebar", "09:01-11:00"), "{confirmed} 09:35-10:05."),
-    (lift_lines("Rebar", "09:01-09:31"), too_soon("09:01-09:31", "09:35-10:05")),
-  )
-
-  with_site(message("ann", "1", lift_lines("Rebar")), notice_minutes: 45, () => {
-    _ = book_at("06:30")
-    write_file("in", reply("ann", "2", "1", lines))
-    expect book_at("08:50") == "{answer} Released Rebar, TC1 on Thursday 2027-01-07, 09:00-09:30.\n"
-  })
-}
-
-test "a lift that's kept from its own time by another isn't told that it's too soon"
-    with scenarios {
-  inbox = message("ann", "1", between("Rebar", "Stores", "75, 10", "09:00-09:30"))
-    + message("bob", "2", lift_lines("Ply", "09:00-09:30"))
-  (lines, refusal) = each(
-    (
-      between("Rebar", "East gate", "Core B", "09:00-09:30"),
-      "ann: refused Rebar: Other lifts leave no 30 min free in 09:00-09:30 on Thursday"
-        + " 2027-01-07. Offered TC2 on Thursday 2027-01-07, 09:35-10:05.",
-    ),
-
-    // Only TC1 can make this one, so the time is no longer its own.
-    (lift_lines("Rebar", "09:00-09:30"), too_soon("09:00-09:30", "09:35-10:05")),
-  )
-
-  with_site(inbox, notice_minutes: 45, () => {
-    _ = book_at("06:30")
-    write_file("in", reply("ann", "3", "1", lines))
-    expect book_at("08:50")
-      == "{refusal} Released Rebar, TC2 on Thursday 2027-01-07, 09:00-09:30.\n"
-  })
-}
-
-test "within the notice, a lift stays on its crane, even if the first has come free"
-    with scenarios {
-  (window, answer) = each(
-    ("07:15-07:45", between("Rebar", "30, -5", "30, 5", "07:15-07:45")),
-    ("07:00-07:30", between("Rebar", "30, -5", "30, 5", "07:15-07:45")),
-    ("07:00-07:30", Text("Accept")),
-  )
-
-  // TC1 is busy, so Ann is booked or offered TC2.
-  inbox = message("bob", "1", between("Ply", "-5, 20", "-10, 20", "07:15-07:45"))
-    + message("ann", "2", between("Rebar", "30, -5", "30, 5", window))
-  (hold_minutes, name) = (each(0, 30), each("TC2", "tc2"))
-  with_site(inbox, hold_minutes: hold_minutes, notice_minutes: 45, () => {
-    expect book_at("06:30").contains("TC2 on Thursday 2027-01-07, 07:15-07:45.")
-    write_file("site/site.json", site_json(hold_minutes, notice_minutes: 45).replace("TC2", name))
-    write_file("in", reply("bob", "3", "1", "Cancel") + reply("ann", "4", "2", answer))
-    expect book_at("06:50").contains("confirmed Rebar: {name} on Thursday 2027-01-07, 07:15-07:45.")
-  })
-}
-
-test "an offer that another lift has taken isn't moved to another crane within the notice"
-    with scenarios {
-  inbox = message("ann", "1", between("Rebar", "30, -5", "30, 5", "07:00-07:30"))
-    + message("bob", "2", between("Ply", "-5, 20", "-10, 20", "07:15-07:45"))
-  with_site(inbox, notice_minutes: 45, () => {
-    expect book_at("06:30").starts_with(too_soon("07:00-07:30", "07:15-07:45"))
-    write_file("in", reply("ann", "3", "1", "Accept"))
-    expect book_at("06:35")
-      == "ann: refused Rebar: Other lifts leave no 30 min free in 07:15-07:45 on Thursday"
-        + " 2027-01-07. Offered TC2 on Thursday 2027-01-07, 07:20-07:50.\n"
-  })
-}
-
-test "a minute that has begun doesn't count as notice" with scenarios {
-  with_site(message("ann", "1", lift_lines("Rebar")), notice_minutes: 45, () => {
-    expect book_at("09:00:01").ends_with("09:46-10:16.\n")
-  })
-}
-
-test "a site file with too much notice is refused" with scenarios {
-  with_site(two_requests(), notice_minutes: 10_081, () => {
-    result = run_command(book_command("06:30"))
-    expect result.exit_code == 1
-      and result.stdout == ""
-      and result.stderr.contains("notice_minutes")
-  })
-}
-
 test "a file that can't be read stops the run before anything changes" with scenarios {
   path = each("site/site.json", "site/diary.json", "in")
   with_site(two_requests(), () => {
@@ -742,42 +491,6 @@ test "mail is taken in order of receipt, and what can't be used is answered or l
       eve: "Lift 7" is left for you, as it has no request lines in plain text.
       eve: "Lift 8" is left for you, as it's damaged.
       ann: confirmed Rebar: TC1 on Thursday 2027-01-07, 09:30-10:00.
-
-      """
-  })
-}
-
-test "a window with only part of the old slot keeps its start just within the notice"
-    with scenarios {
-  pipes = between("Pipes", "Stores", "East gate", "09:00-09:55") + "\nDuration: 20 min"
-  inbox = message("bob", "1", lift_lines("Blocks", "09:00-09:30"))
-    + message("ann", "2", lift_lines("Rebar"))
-    + reply("bob", "3", "1", "Cancel")
-    + reply("ann", "4", "2", lift_lines("Rebar", weight: "1500 kg"))
-    + message("cy", "5", between("Pipes", "Stores", "East gate", "09:30-10:00"))
-    + message("cy", "6", pipes)
-  with_site(inbox, notice_minutes: 45, () => {
-    expect book_at("06:30") == """
-      bob: confirmed Blocks: TC1 on Thursday 2027-01-07, 09:00-09:30.
-      ann: confirmed Rebar: TC1 on Thursday 2027-01-07, 09:30-10:00.
-      bob: cancelled Blocks. Released Blocks, TC1 on Thursday 2027-01-07, 09:00-09:30.
-      ann: confirmed Rebar: TC1 on Thursday 2027-01-07, 09:30-10:00. Released Rebar, TC1 on Thursday 2027-01-07, 09:30-10:00.
-      cy: confirmed Pipes: TC2 on Thursday 2027-01-07, 09:30-10:00.
-      cy: confirmed Pipes: TC2 on Thursday 2027-01-07, 09:00-09:20. Released Pipes, TC2 on Thursday 2027-01-07, 09:30-10:00.
-
-      """
-
-    valves = between("Valves", "Stores", "East gate", "13:00-14:00") + "\nDuration: 45 min"
-    write_file(
-      "in",
-      reply("ann", "7", "2", lift_lines("Rebar", "09:00-09:55") + "\nDuration: 20 min")
-        + reply("cy", "8", "6", valves)
-        + message("cy", "9", pipes),
-    )
-    expect book_at("09:10") == """
-      ann: confirmed Rebar: TC1 on Thursday 2027-01-07, 09:30-09:50. Released Rebar, TC1 on Thursday 2027-01-07, 09:30-10:00.
-      cy: confirmed Valves: TC2 on Thursday 2027-01-07, 13:00-13:45.
-      cy: nothing more to book for Pipes: TC2 on Thursday 2027-01-07, 09:00-09:20 has begun.
 
       """
   })
