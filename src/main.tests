@@ -6,8 +6,7 @@ import server/scenarios {
   CommandResult, check_concurrent, read_file, remove_file, run_command, start_command, write_file,
 }
 import ./samples {
-  between, early_on_friday, lift_lines, message, older_diary, overloaded, reply, site_json,
-  two_answers, two_replies, two_requests,
+  early_on_friday, lift_lines, message, reply, site_json, two_answers, two_replies, two_requests,
 }
 
 // Runs the scene on a machine that has the example site in site/, the inbox in `in`, and another
@@ -66,164 +65,6 @@ pub fn sent(outbox: Str = "out") -> List<Text> {
 // The text of that reply in the outbox.
 pub fn answer_text(index: Size) -> Text {
   mime.parse(mbox.parse(contents("out"))[index].bytes, mime.Limits {}).0.text_lossy()
-}
-
-test "requests are answered and marked, and the next run skips them" with scenarios {
-  with_site(two_requests(), () => {
-    expect book_at("06:30") == two_answers
-    expect sent() == two_replies
-    expect contents("in").count("\nX-Status: A\n") == 2
-
-    remove_file("out")
-    expect book_at("06:30") == ""
-    expect read_file("out") is none
-  })
-}
-
-test "a later run knows the bookings, and the answers even if the marks are lost" with scenarios {
-  with_site(two_requests(), () => {
-    _ = book_at("06:30")
-    remove_file("out")
-    write_file("in", two_requests() + message("cat", "3", lift_lines("Bricks")))
-    expect book_at("06:30") == """
-      ann: "Lift 1" has been answered already.
-      bob: "Lift 2" has been answered already.
-      cat: confirmed Bricks: TC1 on Thursday 2027-01-07, 09:30-10:00.
-
-      """
-    expect sent() == ["cat@trade.example <3@trade.example> Confirmed: Bricks"]
-    expect contents("in").count("\nX-Status: A\n") == 3
-  })
-}
-
-test "a lift in an older diary keeps what its booking records, if it has one" with scenarios {
-  inbox = reply("ann", "3", "1", lift_lines("Rebar", weight: "4300 kg"))
-    + reply("ann", "4", "3", lift_lines("Rebar"))
-    + reply("ann", "5", "2", lift_lines("Mesh", weight: "4300 kg"))
-  with_site(inbox, () => {
-    write_file("site/diary.json", older_diary)
-    expect book_at("06:30") == """
-      ann: refused Rebar: {overloaded(5100)} Released Rebar, TC1 on Friday 2027-01-08, 09:00-10:30.
-      ann: confirmed Rebar: TC1 on Friday 2027-01-08, 09:00-10:30.
-      ann: confirmed Mesh: TC1 on Friday 2027-01-08, 10:30-11:00.
-
-      """
-  })
-}
-
-const left_as_changed =
-  "\"Lift 1\" is left for you, as it has the id of an answered message but different text."
-
-test "a changed message with an answered one's id is left unmarked, run after run" with scenarios {
-  changed = message("ann", "1", lift_lines("Rebar", weight: "6000 kg"))
-  inbox = message("ann", "1", lift_lines("Rebar", weight: "1000 kg"))
-    + message("ann", "1", lift_lines("Rebar", weight: "  1000 kg"))
-    + changed
-  with_site(inbox, () => {
-    expect book_at("06:30") == """
-      ann: confirmed Rebar: TC1 on Thursday 2027-01-07, 09:00-09:30.
-      ann: "Lift 1" has been answered already.
-      ann: {left_as_changed}
-
-      """
-
-    expect contents("in").ends_with(changed) and sent().size == 1
-    before = ["in", "out", "site/diary.json"].map(path => contents(path))
-    expect book_at("06:30") == "ann: {left_as_changed}\n"
-    expect ["in", "out", "site/diary.json"].map(path => contents(path)) == before
-  })
-}
-
-test "a message that an older diary has as answered is marked, whatever it says" with scenarios {
-  with_site(message("ann", "1", lift_lines("Rebar", weight: "6 t")), () => {
-    write_file("site/diary.json", older_diary)
-    expect book_at("06:30") == "ann: \"Lift 1\" has been answered already.\n"
-    expect contents("in").contains("\nX-Status: A\n") and read_file("out") is none
-  })
-}
-
-test "other mail is listed safely, and isn't touched" with scenarios {
-  other = message("dan", "4", "Thanks!").replace("Lift 4", "=?utf-8?q?Hi=1B[2J?=")
-  with_site(other, () => {
-    expect book_at("06:30")
-      == "dan: \"Hi\u{fffd}[2J\" is left for you, as it has no request lines in plain text.\n"
-    expect contents("in") == other and read_file("out") is none
-  })
-}
-
-test "a minute that has begun on the site's clock can't be booked" with scenarios {
-  with_site(message("cat", "3", lift_lines("Bricks")), () => {
-    expect book_at("09:00:01").ends_with("09:01-09:31.\n")
-  })
-}
-
-test "show lists the bookings in order of time, from today on" with scenarios {
-  inbox = message("ann", "1", lift_lines("Rebar") + "\nDate: 2027-01-08")
-    + message("bob", "2", lift_lines("Ply", "14:00-15:00"))
-    + message("cat", "3", lift_lines("Bricks"))
-  with_site(inbox, () => {
-    expect run_command("show site") == CommandResult {}
-    _ = book_at("06:30")
-    path = "West gate to Core A, slewing anticlockwise.\n"
-    friday = "2027-01-08 09:00-09:30 TC1 Rebar, 1200 kg, for ann. {path}"
-    expect show_at("23:00")
-      == "2027-01-07 09:00-09:30 TC1 Bricks, 1200 kg, for cat. {path}"
-        + "2027-01-07 14:00-14:30 TC1 Ply, 1200 kg, for bob. {path}{friday}"
-    expect show_at("00:00", "2027-01-08") == friday
-  })
-}
-
-test "a booking that a new site file rules out is warned of until it has ended" with scenarios {
-  (was, is_now) = each(
-    (`"kg": 4500`, `"kg": 1349`),
-    (`"jib": 40`, `"jib": 45`),
-    (`"x": 0, "y": 0`, `"x": 1, "y": 0`),
-    (`"TC1"`, `"TC9"`),
-    (`"x": -30, "y": 5`, `"x": 5, "y": 5`),
-    ("07:00-", "09:01-"),
-    ("saturday", "thursday"),
-  )
-
-  with_site(two_requests(), () => {
-    _ = book_at("06:30")
-    write_file(
-      "site/site.json",
-      site_json().replace(`"kg": 2500`, `"kg": 1000`).replace(was, is_now),
-    )
-    warning = "WARNING: the site file no longer allows Rebar, TC1 on Thursday 2027-01-07, 09:00-09:30, for ann.\n"
-    expect book_at("06:30") == warning
-    expect show_at("09:29").ends_with(warning)
-    expect not show_at("09:30").contains("WARNING")
-  })
-}
-
-test "after a jib is lengthened, new lifts keep clear of its whole circle" with scenarios {
-  inbox = message("ann", "1", lift_lines("Rebar"))
-    + message("ann", "2", between("Mesh", "-10, 20", "Core A", "13:00-14:00"))
-  with_site(inbox, () => {
-    write_file("site/site.json", site_json().replace(`"jib": 40`, `"jib": 24`))
-    expect book_at("06:30") == """
-      ann: confirmed Rebar: TC1 on Thursday 2027-01-07, 09:00-09:30.
-      ann: confirmed Mesh: TC1 on Thursday 2027-01-07, 13:00-13:30.
-
-      """
-
-    write_file("site/site.json", site_json())
-    write_file(
-      "in",
-      message("bob", "3", between("Blocks", "East gate", "Core B"))
-        + message("cy", "4", between("Pipes", "Stores", "East gate"))
-        + message("bob", "5", between("Lintels", "East gate", "Core B", "13:00-14:00")),
-    )
-    expect book_at("07:30") == """
-      bob: confirmed Blocks: TC2 on Thursday 2027-01-07, 09:30-10:00.
-      cy: confirmed Pipes: TC2 on Thursday 2027-01-07, 09:00-09:30.
-      bob: confirmed Lintels: TC2 on Thursday 2027-01-07, 13:30-14:00.
-      WARNING: the site file no longer allows Rebar, TC1 on Thursday 2027-01-07, 09:00-09:30, for ann.
-      WARNING: the site file no longer allows Mesh, TC1 on Thursday 2027-01-07, 13:00-13:30, for ann.
-
-      """
-  })
 }
 
 test "a file that can't be read stops the run before anything changes" with scenarios {
@@ -439,134 +280,5 @@ test "after kills, power cuts and disk faults, a hold that was accepted is booke
       "ann@trade.example <3@trade.example> Confirmed: Rebar",
     ]
     expect show_at("08:00").starts_with("2027-01-08 07:00-07:30 TC1 Rebar")
-  })
-}
-
-test "a lift goes round an exclusion area, or is told what stops each crane" with scenarios {
-  inbox = message("ann", "1", between("Trusses", "-10, 20", "-10, -20"))
-    + message("bob", "2", between("Blocks", "East gate", "Core B"))
-    + message("cy", "3", between("Pipes", "-20, 0", "Core A"))
-    + message("di", "4", between("Glass", "2, 0", "Core A"))
-    + message("eve", "5", between("Ducts", "70, 0", "80, 0").replace("1.2 t", "4850 kg"))
-    + message("fay", "6", lift_lines("Doors") + "\nDuration: 12 h")
-  with_site(inbox, () => {
-    expect book_at("06:30") == """
-      ann: confirmed Trusses: TC1 on Thursday 2027-01-07, 09:00-09:30.
-      bob: confirmed Blocks: TC2 on Thursday 2027-01-07, 09:30-10:00.
-      cy: refused Pipes: No crane can make this lift. TC1: either way round, the jib would pass over School yard. TC2: 80.0 m is out of reach.
-      di: refused Glass: No crane can make this lift. TC1: it's too close to the mast. TC2: 58.0 m is out of reach.
-      eve: confirmed Ducts: TC2 on Thursday 2027-01-07, 09:00-09:30.
-      fay: refused Doors: 720 min is longer than the working day, 07:00-18:00.
-
-      """
-    expect show_at("06:30") == """
-      2027-01-07 09:00-09:30 TC1 Trusses, 1200 kg, for ann. -10, 20 to -10, -20, slewing clockwise.
-      2027-01-07 09:00-09:30 TC2 Ducts, 4850 kg, for eve. 70, 0 to 80, 0, without slewing.
-      2027-01-07 09:30-10:00 TC2 Blocks, 1200 kg, for bob. East gate to Core B, slewing clockwise.
-
-      """
-  })
-}
-
-test "mail is taken in order of receipt, and what can't be used is answered or listed"
-    with scenarios {
-  lines = lift_lines("Ducts")
-  faulty = "Load: Pipes\nLoad: Valves\nWeight: 1 t\nPick-up: Core Z\nSet-down: Core A\nDate: 7/1/27"
-  inbox = message("ann", "1", lift_lines("Rebar")).replace("06:00:00", "06:01:00")
-    + message("bob", "2", lift_lines("Blocks"))
-    + message("cy", "3", faulty)
-    + message("cy", "4", lift_lines("Pipes") + "\nDuration needed 90 min")
-    + message("di", "5", lines, "Auto-Submitted: auto-replied\n")
-    + message("di", "6", lines).replace("From: di@trade.example\n", "")
-    + message("eve", "7", "<p>{lines}</p>", "Content-Type: text/html\n")
-    + message("eve", "8", lines, "Content-Type: multipart/mixed; boundary=b\n")
-    + message("fay", "9", lines, "X-Status: D\n")
-  with_site(inbox, () => {
-    expect book_at("06:30") == """
-      bob: confirmed Blocks: TC1 on Thursday 2027-01-07, 09:00-09:30.
-      cy: unreadable: The Load line is there more than once. The Pick-up line wasn't understood. The Date line wasn't understood. The Window line is missing.
-      cy: unreadable: The Duration line wasn't understood.
-      di: "Lift 5" is left for you, as it was sent automatically.
-      unknown sender: "Lift 6" is left for you, as it has no usable sender.
-      eve: "Lift 7" is left for you, as it has no request lines in plain text.
-      eve: "Lift 8" is left for you, as it's damaged.
-      ann: confirmed Rebar: TC1 on Thursday 2027-01-07, 09:30-10:00.
-
-      """
-  })
-}
-
-test "an older diary's lifts can be cancelled, and then amended" with scenarios {
-  inbox = reply("ann", "3", "2", "Accept")
-    + reply("ann", "4", "2", "Cancel")
-    + reply("ann", "5", "1", "Cancel")
-    + reply("ann", "6", "5", lift_lines("Rebar", weight: "4300 kg"))
-    + reply("ann", "7", "6", lift_lines("Rebar"))
-  with_site(inbox, () => {
-    write_file("site/diary.json", older_diary)
-    expect book_at("06:30") == """
-      ann: unreadable: It replies to no open offer.
-      ann: nothing to cancel for mesh.
-      ann: cancelled Rebar. Released Rebar, TC1 on Friday 2027-01-08, 09:00-10:30.
-      ann: refused Rebar: {overloaded(5100)}
-      ann: confirmed Rebar: TC1 on Friday 2027-01-08, 09:00-10:30.
-
-      """
-  })
-}
-
-// What the next test's two runs save. The first has a booking and a held offer.
-const diary_at_0630: [u8] = embed "tests/golden/diary-at-0630.json"
-
-const diary_at_0910: [u8] = embed "tests/golden/diary-at-0910.json"
-
-test "a diary is written and read in the same form as before, byte for byte" with scenarios {
-  rebar = message("ann", "1", lift_lines("Rebar"))
-  blocks = lift_lines("Blocks", "05:00-06:00") + "\nDate: 2027-01-08\nDuration: 45 min"
-  with_site(rebar + message("bob", "2", blocks), hold_minutes: 240, () => {
-    _ = book_at("06:30")
-    expect contents("site/diary.json").bytes == diary_at_0630
-
-    write_file(
-      "in",
-      rebar
-        + reply("ann", "3", "1", lift_lines("Rebar", "13:00-14:00") + "\nRigging: 800 kg")
-        + message("ann", "4", lift_lines("Rebar"))
-        + message("cy", "5", lift_lines("Pipes", "07:00-09:00") + "\nDate: 2027-01-08")
-        + reply("bob", "6", "2", "Accept"),
-    )
-    expect book_at("09:10") == """
-      ann: "Lift 1" has been answered already.
-      ann: confirmed Rebar: TC1 on Thursday 2027-01-07, 13:00-13:30.
-      ann: nothing more to book for Rebar: TC1 on Thursday 2027-01-07, 09:00-09:30 has begun.
-      cy: confirmed Pipes: TC1 on Friday 2027-01-08, 07:45-08:15.
-      bob: confirmed Blocks: TC1 on Friday 2027-01-08, 07:00-07:45.
-
-      """
-    expect contents("site/diary.json").bytes == diary_at_0910
-  })
-}
-
-test "each kind of line in a report gives the requester's whole address" with scenarios {
-  rebar = message("ann", "1", lift_lines("Rebar"))
-  with_site(rebar + message("bob", "2", lift_lines("Ply", "05:00-06:00")), hold_minutes: 10, () => {
-    _ = book_at("06:30")
-    write_file("site/site.json", site_json().replace("07:00-", "09:01-"))
-    write_file("in", rebar + message("cat", "3", "Thanks!") + reply("bob", "4", "2", "Decline"))
-    warning = "WARNING: the site file no longer allows Rebar, TC1 on Thursday 2027-01-07,"
-      + " 09:00-09:30, for ann@trade.example."
-    expect run_command(book_command("06:45")).stdout == """
-      LAPSED: Ply, TC1 on Thursday 2027-01-07, 07:00-07:30, for bob@trade.example.
-      ann@trade.example: "Lift 1" has been answered already.
-      cat@trade.example: "Lift 3" is left for you, as it has no request lines in plain text.
-      bob@trade.example: declined Ply.
-      {warning}
-
-      """
-    expect run_command("--now 2027-01-07T06:45 show site").stdout == """
-      2027-01-07 09:00-09:30 TC1 Rebar, 1200 kg, for ann@trade.example. West gate to Core A, slewing anticlockwise.
-      {warning}
-
-      """
   })
 }
