@@ -1,3 +1,5 @@
+// How a test hands messages to a diary, with no files. The tests are in tests/, a file for each
+// rule.
 import extra/mime
 import lifting/days { Booking }
 import lifting/times { Date }
