@@ -1,19 +1,14 @@
 #!/bin/sh
 # A mailbox in the site's folder is locked however it's named, and any kind of file is a lock.
 set -eu
+site_file=$(realpath "$(dirname "$0")/site.json")
 
 # In a folder of its own, runs the commands in $1, and then `book` with the arguments in $2. That
 # has to give up on the lock named $3, and leave it there.
 expect_held() (
   cd "$(mktemp -d ./case.XXXXXX)"
   mkdir site other
-  cat > site/site.json <<'END'
-{
-  "name": "Test", "email": "lifts@site.example", "hours": "07:00-18:00",
-  "lift_minutes": 30, "rigging_kg": 150,
-  "cranes": [{"name": "TC1", "mast": {"x": 0, "y": 0}, "jib": 40, "chart": [{"radius": 40, "kg": 2500}]}]
-}
-END
+  cp "$site_file" site
   printf 'From a@a.example Thu Jan  7 06:00:00 2027\nFrom: a@a.example\n\nLoad: Rebar\n' > site/in
   lock=$PWD/site/$3
   eval "$1"

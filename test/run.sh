@@ -3,13 +3,7 @@
 set -eu
 
 mkdir site
-cat > site/site.json <<'END'
-{
-  "name": "Test", "email": "lifts@site.example", "hours": "00:00-24:00",
-  "lift_minutes": 30, "rigging_kg": 150,
-  "cranes": [{"name": "TC1", "mast": {"x": 0, "y": 0}, "jib": 40, "chart": [{"radius": 40, "kg": 2500}]}]
-}
-END
+sed 's/07:00-18:00/00:00-24:00/' "$(dirname "$0")/site.json" > site/site.json
 
 cat > inbox <<'END'
 From ann@steel.example Thu Jan  7 06:00:00 2021
