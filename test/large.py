@@ -1,191 +1,187 @@
 #!/usr/bin/env python3
-"""Runs a large mailbox through the built program, and checks what it wrote with Python's own
-mail reader and with geometry that shares nothing with the program's."""
-import collections, datetime, itertools, json, mailbox, math, os, random, re, subprocess, sys, time
+"""Runs large mailboxes through the built program, and checks what it wrote with Python's own mail
+reader and with geometry.py. The stages share one diary, and each starts where the last left it."""
+import collections, datetime, mailbox, random, re, sys, time
+import common, geometry
 
 REQUESTS = int(sys.argv[1]) if len(sys.argv) > 1 else 3000
 DAYS = REQUESTS // 200 + 1
-CHART = [(15, 8000), (25, 4500), (40, 2500)]
-MASTS = {f"TC{i + 1}": (50 * (i % 4), 50 * (i // 4)) for i in range(12)}
-SCHOOL = [(-45, -5), (-30, -5), (-30, 5), (-45, 5)]
 rng = random.Random(1)
 
+# As in "TC1", "Thursday" and "2027-01-07, 09:00-09:30".
+Slot = collections.namedtuple("Slot", "crane weekday when")
+SLOT = r"(?P<crane>TC\d+) on (?P<weekday>\w+) (?P<when>\S+, \d\d:\d\d-\d\d:\d\d)"
 
-def xy(point):
-    return {"x": point[0], "y": point[1]}
+
+class Answer:
+    """A line of the report. A slot or a deadline that it doesn't give is None."""
+
+    def __init__(self, line):
+        self.line = line
+        self.booked = self.slot(rf": confirmed \S+: {SLOT}\.$")  # with nothing released
+        self.offered = self.slot(rf" Offered {SLOT}\.")
+        self.begun = self.slot(rf": nothing more to book for \S+: {SLOT} has begun\.$")
+        held = re.search(r" Held until (\S+ \S+)\.", line)
+        self.held_until = held and held[1]
+
+    def slot(self, pattern):
+        found = re.search(pattern, self.line)
+        return found and Slot(**found.groupdict())
+
+    def confirms(self, load, when):
+        return f": confirmed {load}: " in self.line and self.booked and self.booked.when == when
 
 
-def run(*arguments, now="2027-01-07T06:30"):
+def at(clock):
+    return f"2027-01-07T{clock}"
+
+
+def sender(i):
+    return f"t{i % 20}"
+
+
+def write_site(**more):
+    common.write_site(**geometry.site_fields(), **more)
+
+
+def request(i, load=None):
+    """Request i, for a random lift. With no load, it's one of fifty, so it often amends another."""
+    x, y, hour = rng.randint(-25, 170), rng.randint(-20, 120), rng.randint(7, 16)
+    date = datetime.date(2027, 1, 7) + datetime.timedelta(rng.randrange(DAYS))
+    return common.message(sender(i), i, (
+        f"Load: {load or f'L{rng.randrange(50)}'}\nWeight: {rng.randint(100, 5000)} kg\n"
+        f"Pick-up: {x}, {y}\nSet-down: {x + rng.randint(-15, 15)}, {y + rng.randint(-15, 15)}\n"
+        f"Date: {date}\nWindow: {hour}:00-{hour + 2}:00\n"))
+
+
+def new_requests(prefix, first, count=REQUESTS // 2):
+    """Requests by their numbers, each with a load of its own."""
+    return {i: request(i, f"{prefix}{i}") for i in range(first, first + count)}
+
+
+def reply(i, word):
+    return common.message(sender(i), f"{word}{i}", f"{word}\n", f"In-Reply-To: <{i}@trade.example>\n")
+
+
+def run(*arguments, now):
     began = time.time()
-    output = subprocess.check_output([os.environ["PROGRAM"], "--now", now, *arguments], text=True)
+    output = common.run(*arguments, now=now)
     print(f"{arguments[0]}: {time.time() - began:.1f} s")
     return output
 
 
-def write_site(**more):
-    chart = [{"radius": radius, "kg": kg} for radius, kg in CHART]
-    cranes = [{"name": n, "mast": xy(m), "jib": 40, "chart": chart} for n, m in MASTS.items()]
-    with open("site/site.json", "w") as file:
-        json.dump({
-            "name": "Large", "email": "lifts@site.example", "hours": "07:00-18:00",
-            "lift_minutes": 30, "rigging_kg": 150, "cranes": cranes,
-            "exclusions": [{"name": "School", "corners": [xy(corner) for corner in SCHOOL]}], **more,
-        }, file)
-
-
-def message(i, body, word=""):
-    """Request i, or with a word, its sender's reply to it."""
-    parent = f"In-Reply-To: <{i}@trade.example>\n" if word else ""
-    return (f"From t{i % 20}@trade.example Thu Jan  7 06:00:00 2027\n"
-            f"From: t{i % 20}@trade.example\nMessage-ID: <{word}{i}@trade.example>\n{parent}\n{body}\n\n")
-
-
-def request(i, load):
-    x, y, hour = rng.randint(-25, 170), rng.randint(-20, 120), rng.randint(7, 16)
-    date = datetime.date(2027, 1, 7) + datetime.timedelta(rng.randrange(DAYS))
-    return message(i, (
-        f"Load: {load()}\nWeight: {rng.randint(100, 5000)} kg\nPick-up: {x}, {y}\n"
-        f"Set-down: {x + rng.randint(-15, 15)}, {y + rng.randint(-15, 15)}\n"
-        f"Date: {date}\nWindow: {hour}:00-{hour + 2}:00"))
-
-
-def write_inbox(messages):
+def book_with_lapses(messages, now):
+    """Returns each message's answer by its number, and how many holds lapsed. Any other line in
+    the report, such as a warning, is a failure."""
     with open("inbox", "w") as file:
-        file.writelines(messages)
+        file.writelines(messages.values())
+    report = run("book", "site", "inbox", "outbox", now=now).splitlines()
+    answers = [Answer(line) for line in report if not line.startswith("LAPSED")]
+    return dict(zip(messages, answers, strict=True)), len(report) - len(answers)
 
 
-os.mkdir("site")
-write_site()
-write_inbox(request(i, lambda: f"L{rng.randrange(50)}") for i in range(REQUESTS))
-report = run("book", "site", "inbox", "outbox")
-assert all(word in report for word in ["confirmed", "Offered", "Released", "School"])
-assert run("book", "site", "inbox", "outbox") == ""
-assert [m.get_flags() for m in mailbox.mbox("inbox")] == ["A"] * REQUESTS
-assert [(m["To"], m["In-Reply-To"], m.defects) for m in mailbox.mbox("outbox")] == [
-    (f"t{i % 20}@trade.example", f"<{i}@trade.example>", []) for i in range(REQUESTS)]
-
-Lift = collections.namedtuple("Lift", "start end mast bearing sweep")
-LINE = re.compile(r"(\S+) (\S+)-(\S+) (\S+) (\S+), (\d+) kg, for (\S+)\. (.+) to (.+), (\D+)\.")
+def book(messages, now):
+    answers, lapsed = book_with_lapses(messages, now)
+    assert lapsed == 0, lapsed
+    return answers
 
 
-def lifts_by_day(shown):
-    days, latest_versions = collections.defaultdict(list), set()
-    for line in shown.splitlines():
-        date, start, end, crane, load, kg, who, *ends, slew = LINE.fullmatch(line.split(" Held until")[0]).groups()
-        assert (date, load, who) not in latest_versions, line
-        latest_versions.add((date, load, who))
-        mast, ends = MASTS[crane], [tuple(map(float, text.split(","))) for text in ends]
-        radius = max(math.dist(mast, point) for point in ends)
-        assert int(kg) + 150 <= next(most for out, most in CHART if radius <= out + 1e-9), line
-        first, last = (math.atan2(y - mast[1], x - mast[0]) for x, y in ends)
-        if slew == "slewing clockwise":
-            first, last = last, first
-        sweep = 0 if slew == "without slewing" else (last - first) % math.tau
-        days[date].append(Lift(start, end, mast, first, sweep))
-    return days
-
-
-def outline(lift):
-    steps = [(lift.sweep * i / 100, 40) for i in range(101)]
-    steps += [(turn, out) for turn in (0, lift.sweep) for out in range(40)]
-    for turn, out in steps:
-        angle = lift.bearing + turn
-        yield lift.mast[0] + out * math.cos(angle), lift.mast[1] + out * math.sin(angle)
-
-
-def covers(lift, point):
-    angle = math.atan2(point[1] - lift.mast[1], point[0] - lift.mast[0])
-    return math.dist(lift.mast, point) <= 40 and (angle - lift.bearing) % math.tau <= lift.sweep
+def show(now):
+    return run("show", "site", now=now)
 
 
 def check_clear(shown):
-    neighbours = 0
-    for lifts in lifts_by_day(shown).values():
-        for lift in lifts:
-            assert not any(-45 <= x <= -30 and -5 <= y <= 5 for x, y in outline(lift)), lift
-        for a, b in itertools.permutations(lifts, 2):
-            if a.start < b.end and b.start < a.end and math.dist(a.mast, b.mast) <= 80:
-                neighbours += 1
-                assert a.mast != b.mast and not any(covers(a, point) for point in outline(b)), (a, b)
-
+    neighbours = geometry.check_clear(shown)
     assert neighbours > REQUESTS / 10, neighbours
 
 
-check_clear(run("show", "site"))
+def some_say(answers, words):
+    return any(words in answer.line for answer in answers.values())
 
-# More lifts are asked for, with holds. Once the deadlines have passed, their requesters' words wait
-# behind yet more requests.
-write_site(hold_minutes=10)
-numbers = range(REQUESTS, REQUESTS * 3 // 2)
-write_inbox(request(i, lambda: f"H{i}") for i in numbers)
-report = run("book", "site", "inbox", "outbox").splitlines()
-held = {i: line.split(" Offered ")[1].split(" on ")[1].split(" Held")[0]
-        for i, line in zip(numbers, report, strict=True) if "Held until 2027-01-07 06:40." in line}
-assert len(held) > REQUESTS / 30, len(held)
-shown = run("show", "site")
-assert shown.count("Held until") == len(held)
-check_clear(shown)
 
-words = {i: rng.choice(["Accept", "Accept", "Decline", "Cancel"]) for i in numbers}
-rivals = [request(i, lambda: f"R{i}") for i in range(numbers.stop, numbers.stop + REQUESTS // 4)]
-write_inbox(rivals + [message(i, word, word) for i, word in words.items()])
-report = run("book", "site", "inbox", "outbox", now="2027-01-07T06:50").splitlines()
-accepted = [i for i in held if words[i] == "Accept"]
-assert sum(line.startswith("LAPSED") for line in report) == len(held) - len(accepted)
-answers = dict(zip(numbers, report[-len(numbers):]))
-for i in accepted:
-    assert f"confirmed H{i}: " in answers[i] and answers[i].endswith(held[i]), answers[i]
-check_clear(run("show", "site", now="2027-01-07T06:50"))
+def each_request_is_answered_once():
+    write_site()
+    answers = book({i: request(i) for i in range(REQUESTS)}, at("06:30"))
+    assert all(some_say(answers, word) for word in ["confirmed", "Offered", "Released", "School"])
+    assert run("book", "site", "inbox", "outbox", now=at("06:30")) == ""
+    assert [m.get_flags() for m in mailbox.mbox("inbox")] == ["A"] * REQUESTS
+    assert [(m["To"], m["In-Reply-To"], m.defects) for m in mailbox.mbox("outbox")] == [
+        (f"{sender(i)}@trade.example", f"<{i}@trade.example>", []) for i in range(REQUESTS)]
+    check_clear(show(at("06:30")))
 
-# The site now needs notice, so no slot is given before 09:20.
-write_site(hold_minutes=10, notice_minutes=150)
-numbers = range(REQUESTS * 2, REQUESTS * 5 // 2)
-before = run("show", "site", now="2027-01-07T06:50")
-write_inbox(request(i, lambda: f"N{i}") for i in numbers)
-report = run("book", "site", "inbox", "outbox", now="2027-01-07T06:50")
-assert "as lifts need 150 min of notice" in report and "WARNING" not in report
-given = re.findall(r"TC\d+ on \w+ (\S+, \d\d:\d\d)-\d\d:\d\d\.", report)
-assert len(given) > REQUESTS / 10 and min(given) >= "2027-01-07, 09:20", min(given)
-shown = run("show", "site", now="2027-01-07T06:50")
-assert set(before.splitlines()) <= set(shown.splitlines())
 
-# The holds can be accepted although the notice has been raised to a week.
-write_site(hold_minutes=10, notice_minutes=10080)
-held = {i: line.split(" Offered ")[1].split(" on ")[1].split(" Held")[0]
-        for i, line in zip(numbers, report.splitlines(), strict=True) if "Held until" in line}
-assert len(held) > REQUESTS / 30, len(held)
-write_inbox(message(i, "Accept", "Accept") for i in held)
-report = run("book", "site", "inbox", "outbox", now="2027-01-07T07:00").splitlines()
-for (i, slot), line in zip(held.items(), report, strict=True):
-    assert f"confirmed N{i}: " in line and line.endswith(slot), line
-check_clear(run("show", "site", now="2027-01-07T07:00"))
+def accepted_holds_outlast_their_deadlines():
+    write_site(hold_minutes=10)
+    offers = book(new_requests("H", REQUESTS), at("06:30"))
+    held = {i: answer.offered for i, answer in offers.items() if answer.held_until == "2027-01-07 06:40"}
+    assert len(held) > REQUESTS / 30, len(held)
+    shown = show(at("06:30"))
+    assert shown.count("Held until") == len(held)
+    check_clear(shown)
 
-# With no holds, an offer can still be taken inside the notice, but only on its own crane.
-write_site(notice_minutes=45)
-numbers = range(REQUESTS * 3, REQUESTS * 7 // 2)
-write_inbox(request(i, lambda: f"U{i}") for i in numbers)
-report = dict(zip(numbers, run("book", "site", "inbox", "outbox", now="2027-01-07T07:00").splitlines()))
-offered = {i: line.split(" Offered ")[1] for i, line in report.items() if " Offered " in line}
-write_site(notice_minutes=10080)
-write_inbox(message(i, "Accept", "Accept") for i in offered)
-answers = run("book", "site", "inbox", "outbox", now="2027-01-07T07:05").splitlines()
-answers = [line for line in answers if not line.startswith("LAPSED")]
-taken = [(i, line) for i, line in zip(offered, answers, strict=True) if ": confirmed " in line]
-assert taken and not any("too soon" in line for line in answers)
-for i, line in taken:
-    assert line.endswith(offered[i]) or offered[i].split(" on ")[1].split()[1] >= "2027-01-14", line
+    # The deadlines have passed, and the words wait behind yet more requests.
+    words = {i: rng.choice(["Accept", "Accept", "Decline", "Cancel"]) for i in offers}
+    rivals = new_requests("R", REQUESTS * 3 // 2, REQUESTS // 4)
+    replies = {i: reply(i, word) for i, word in words.items()}
+    answers, lapsed = book_with_lapses(rivals | replies, at("06:50"))
+    accepted = [i for i in held if words[i] == "Accept"]
+    assert lapsed == len(held) - len(accepted)
+    for i in accepted:
+        assert answers[i].confirms(f"H{i}", held[i].when), answers[i].line
+    check_clear(show(at("06:50")))
 
-# Lifts are booked on empty days. Once they've begun, repeating their requests changes nothing.
-write_site()
-numbers = range(REQUESTS * 4, REQUESTS * 9 // 2)
-asked = {i: request(i, lambda: f"U{i}").replace("Date: 2027", "Date: 2029") for i in numbers}
-write_inbox(asked.values())
-report = dict(zip(numbers, run("book", "site", "inbox", "outbox", now="2027-01-07T07:05").splitlines()))
-booked = {i: line.split(": ")[2][:-1] for i, line in report.items() if ": confirmed " in line}
-assert len(booked) > REQUESTS / 30, len(booked)
-before = run("show", "site", now="2027-01-07T07:05")
-write_inbox(asked[i].replace("Message-ID: <", "Message-ID: <again") for i in booked)
-answers = run("book", "site", "inbox", "outbox", now="2037-01-07T07:05").splitlines()
-assert answers == [f"t{i % 20}@trade.example: nothing more to book for U{i}: {slot} has begun."
-                   for i, slot in booked.items()]
-assert run("show", "site", now="2027-01-07T07:05") == before
+
+def new_slots_give_notice():
+    """Returns the slots that are now held, by their requests' numbers."""
+    write_site(hold_minutes=10, notice_minutes=150)
+    before = show(at("06:50"))
+    answers = book(new_requests("N", REQUESTS * 2), at("06:50"))
+    assert some_say(answers, "as lifts need 150 min of notice") and not some_say(answers, "Released")
+    given = [slot.when for answer in answers.values() if (slot := answer.booked or answer.offered)]
+    assert len(given) > REQUESTS / 10 and min(given) >= "2027-01-07, 09:20", min(given)
+    assert set(before.splitlines()) <= set(show(at("06:50")).splitlines())
+    return {i: answer.offered for i, answer in answers.items() if answer.held_until}
+
+
+def holds_are_accepted_despite_a_week_of_notice(held):
+    assert len(held) > REQUESTS / 30, len(held)
+    write_site(hold_minutes=10, notice_minutes=10080)
+    answers = book({i: reply(i, "Accept") for i in held}, at("07:00"))
+    for i, slot in held.items():
+        assert answers[i].confirms(f"N{i}", slot.when), answers[i].line
+    check_clear(show(at("07:00")))
+
+
+def unheld_offers_stay_on_their_cranes_inside_the_notice():
+    write_site(notice_minutes=45)
+    offers = book(new_requests("U", REQUESTS * 3), at("07:00"))
+    offered = {i: answer.offered for i, answer in offers.items() if answer.offered}
+    write_site(notice_minutes=10080)
+    answers, _ = book_with_lapses({i: reply(i, "Accept") for i in offered}, at("07:05"))
+    taken = {i: answer for i, answer in answers.items() if ": confirmed " in answer.line}
+    assert taken and not some_say(answers, "too soon")
+    for i, answer in taken.items():
+        assert answer.booked == offered[i] or offered[i].when >= "2027-01-14", answer.line
+
+
+def repeats_of_begun_lifts_change_nothing():
+    write_site()
+
+    # These days are still empty.
+    asked = {i: text.replace("Date: 2027", "Date: 2029")
+             for i, text in new_requests("U", REQUESTS * 4).items()}
+    booked = {i: answer.booked for i, answer in book(asked, at("07:05")).items() if answer.booked}
+    assert len(booked) > REQUESTS / 30, len(booked)
+    before = show(at("07:05"))
+    again = {i: asked[i].replace("Message-ID: <", "Message-ID: <again") for i in booked}
+    for i, answer in book(again, "2037-01-07T07:05").items():
+        assert answer.line.startswith(f"{sender(i)}@trade.example: nothing more to book for U{i}: ")
+        assert answer.begun == booked[i], answer.line
+    assert show(at("07:05")) == before
+
+
+each_request_is_answered_once()
+accepted_holds_outlast_their_deadlines()
+holds_are_accepted_despite_a_week_of_notice(new_slots_give_notice())
+unheld_offers_stay_on_their_cranes_inside_the_notice()
+repeats_of_begun_lifts_change_nothing()
