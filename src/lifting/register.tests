@@ -148,7 +148,7 @@ test "a lift from an older diary hands on the terms of its latest booking, on wh
   expect decision.job.lift.rigging_kg == 800 and decision.job.minutes == 20
 }
 
-// The rules in NOTES.md for one crane, on plain lists. Times are minutes since 1970.
+// The rules in README.md and NOTES.md for one crane, on plain lists. Times are minutes since 1970.
 type Model {
   versions: List<Version> = [],
   held: List<Held> = [],
