@@ -13,6 +13,11 @@ fn Register.find_newest(self, is_wanted: fn(History) -> Bool) -> Int? {
 }
 
 fn Register.record(edit self, number: Int, take history: History) {
+  proved require 1 <= number <= @histories.size + 1
+  claim @histories.size == max(old @histories.size, number)
+  claim numbered(@histories, number) == old history
+  claim changes_only(old @histories, @histories, number)
+
   if number == @next_number() { @histories.push(history) } else { @histories[number - 1] = history }
 }
 

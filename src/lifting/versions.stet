@@ -68,10 +68,10 @@ fn Register.add_version(
 
   @record(tag.number, history)
   var decision = Decision { tag, job, superseded, outcome, held_until: none }
+  prove is_recorded(was.histories, @histories, own_ids, decision)
   hold_offer(edit @schedule, site, now, edit decision)
   prove if was.tracks_bookings(now) { has_only_latest(@schedule, now, decision) }
   prove changes_as_told(was.schedule, @schedule, decision)
-  prove is_recorded(was.histories, @histories, own_ids, decision)
   prove if was.tracks_bookings(now) { @tracks_bookings_from(now) } by {
     version_is_tracked(was, self, now, own_ids, decision)
   }
